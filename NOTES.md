@@ -1,0 +1,50 @@
+# Notes
+
+## Open questions
+The brief leaves these open. Each says what the app does until the owner decides otherwise.
+
+1. **Who is a new donor?** Someone who had never given before the pledge's first day: they aren't
+   marked as having given before this ledger, and it has no earlier gift of theirs. They stay new
+   for the whole of that pledge, so two gifts of $50 unlock what one of $100 would. The other
+   reading is that only their very first gift counts.
+2. **Can several pledges match one gift?** Yes. Each matches it dollar for dollar, so $100 under two
+   pledges unlocks $200.
+3. **Which date has to be within a pledge's dates?** The day the gift was received, which staff may
+   set to an earlier day, even after the pledge has ended. It doesn't move the gift up the queue.
+4. **Does a new or raised pledge match gifts that are already recorded?** No. Nor does the room that
+   a voided gift frees. A gift's match is settled when it's recorded.
+
+## Rules that must always hold
+Who may see and do what:
+- **A visitor** can only sign in, or reset a password. Nobody joins without an invitation.
+- **A sponsor** sees their own pledges and what they owe. They never see anyone else's pledge, or a
+  donor's name or address, and they change nothing in the ledger.
+- **Staff** see every pledge, gift and donor. They preview and record gifts, correct donors' details,
+  and void the gifts that they recorded themselves.
+- **A manager** does all that, and alone enters pledges and sponsors' payments, voids other people's
+  gifts, sets up the appeal, and invites people and gives them roles.
+
+The money:
+- No pledge matches more than its cap, even when two gifts arrive together.
+- No pledge matches more than its limit for one donor, however their giving is split.
+- No pledge matches more than the gift, a gift outside its dates, or a donor that it doesn't cover.
+- Within those bounds, every pledge matches all that it can.
+- Gifts are matched in the order they're recorded. A later gift never takes an earlier one's match.
+- A preview uses up nothing, and gives the reason for each pledge that doesn't match in full.
+- A gift is recorded with the match that its preview showed, or not at all.
+- A gift is recorded once, even if the connection drops and it's sent again.
+- A recorded gift is never edited or removed. A mistake is voided, with a reason, and stays listed.
+- A sponsor owes the sum of their matches that aren't void, less what they've paid.
+
+## Other rules that a user would notice
+- Amounts are US dollars and cents, from $0.01 to $1,000,000,000.
+- A pledge's first and last days both count. A limit per donor can be left blank, for none.
+- "Today" is in the appeal's time zone, or in UTC until the appeal is set up.
+- A gift can be previewed for a future day, but not recorded for one.
+- Once a pledge has matched a gift, it can't be deleted, and its sponsor, its first day and whom it
+  covers are fixed. Its limit per donor can only go up, its cap can't go below what it has matched,
+  and it can't end before the latest gift that it has matched.
+- Someone who has a pledge stays a sponsor, so they can't be given a role that sees donors.
+- Two donors never share an email address. Capitals and a "+tag" don't make it a different one.
+- Two donors can share a name only if each has an email address.
+- Correcting a donor's details changes no match that's already recorded.
