@@ -1,0 +1,38 @@
+// The pledges, as staff and sponsors see them and as a manager enters them.
+import calls
+import server/backend { Staff, Tx, User }
+import ../share/money { Usd }
+import ./access
+import ./account
+import ./roles { Role }
+import ./state { Pledge, State }
+import ./terms { Terms }
+
+pub data PledgeView { key id: Text, terms: Terms, sponsor: Text, matched: Usd }
+
+export query list(user: User, db: State) -> List<PledgeView> {
+  access.pledges(db, user).map(((id, pledge)) => shown(db, id, pledge))
+}
+
+fn shown(db: State, id: Str, pledge: Pledge) -> PledgeView {
+  PledgeView {
+    id,
+    terms: pledge.terms,
+    sponsor: account.name_of(db, pledge.terms.sponsor_id),
+    matched: pledge.matched,
+  }
+}
+
+export mutation add(staff: Staff, edit db: State, edit tx: Tx, terms: Terms) -> Text {
+  access.check_manager(staff)
+  check_sponsor(tx, terms.sponsor_id)
+  id = tx.new_id()
+  db.pledges.insert(id, Pledge { terms })
+  id
+}
+
+fn check_sponsor(tx: Tx, id: Str) {
+  if tx.members.get(id)?.role != Role.sponsor.rank() {
+    fail calls.invalid("Choose one of the sponsors.", field: "sponsor_id")
+  }
+}
