@@ -1,12 +1,12 @@
-// What staff and admins do to other people's accounts. Each can change those of a lower rank, and
-// admins can also demote or disable each other. Nobody can change their own, so an admin is always
-// left.
+// What a manager does to other people's accounts. Managers can demote or disable each other. Nobody
+// can change their own account, so a manager is always left.
 //
 // Nothing here sets a password or an address, since whoever can do that can sign in as anyone, and
 // read what's private to them. People choose their own passwords, by a link that's mailed to them.
 import server/backend { After, Staff, Tx }
 import server/members
 import server/password_reset
+import ./access
 import ./account
 import ./account { UserName }
 import ./account_mail
@@ -14,7 +14,7 @@ import ./roles
 import ./roles { Role }
 import ./state { database, State }
 
-// If the role went to whoever joined first, a stranger could take over a new server. If no admin
+// If the role went to whoever joined first, a stranger could take over a new server. If no manager
 // can sign in, a new ADMIN_EMAIL adds another, who can then disable the old ones.
 pub fn add_first_admin() {
   members.add_admin_from_env_with(
@@ -22,7 +22,7 @@ pub fn add_first_admin() {
     "ADMIN_PASSWORD",
     database,
     Role.manager.rank(),
-    (draft, admin) => { draft.state.names.insert(admin.id, "Admin") },
+    (draft, admin) => { draft.state.names.insert(admin.id, "Manager") },
   )
 }
 
@@ -37,6 +37,7 @@ pub data Person {
 }
 
 export query list(staff: Staff) -> List<Person> {
+  access.check_manager(staff)
   database.members().list().items.map(member => Person {
     id: member.id,
     name: account.name_of(database.state(), member.id),
@@ -44,10 +45,7 @@ export query list(staff: Staff) -> List<Person> {
     role: roles.with_rank(member.role),
     is_invited: member.invited,
     is_disabled: member.disabled,
-    may_change: member.role < staff.role
-      or (member.role == staff.role
-        and staff.role >= Role.manager.rank()
-        and member.id != staff.id),
+    may_change: member.id != staff.id,
   })
 }
 
@@ -63,7 +61,7 @@ data Invitation { name: UserName, email: Text, role: Role }
 
 Invitation is backend.Change {
   fn save(self, staff: Staff, edit db: State, edit tx: Tx) {
-    if @role is not :sponsor { roles.check_at_least(staff.role, :manager) }
+    access.check_manager(staff)
     member = password_reset.invite(edit tx, @email, members.as_staff(staff), database)
     members.set_role(edit tx, member.id, @role.rank(), members.as_staff(staff), database)
     db.names.put(member.id, @name)
@@ -72,12 +70,13 @@ Invitation is backend.Change {
 
 // Removes someone who hasn't accepted, which ends their link and frees their address.
 export mutation withdraw(staff: Staff, edit db: State, edit tx: Tx, id: Text) {
+  access.check_manager(staff)
   members.withdraw_invitation(edit tx, id, members.as_staff(staff), database)
   db.names.remove(id)
 }
 
 export mutation set_role(staff: Staff, edit _db: State, edit tx: Tx, id: Text, role: Role) {
-  roles.check_at_least(staff.role, :manager)
+  access.check_manager(staff)
   members.set_role(edit tx, id, role.rank(), members.as_staff(staff), database)
 }
 
@@ -89,6 +88,7 @@ export mutation set_disabled(
   id: Text,
   is_disabled: Bool,
 ) {
+  access.check_manager(staff)
   if is_disabled {
     members.disable(edit tx, id, members.as_staff(staff), database)
   } else {

@@ -6,7 +6,7 @@ import ./people
 import ./reset
 import ./roles { Role }
 
-// Returns someone whom the admin has invited, and their account's id.
+// Returns someone whom the manager has invited, and their account's id.
 pub fn invited(name: Str, role: Role = :sponsor) -> (TestClient, Text) {
   (admin, since) = (signed_in("admin"), checkpoint())
   admin.send(Server.people.invite(name, "{name.lower_ascii()}@example.com", role))
@@ -20,11 +20,12 @@ fn id_of(staff: TestClient, name: Str) -> Text {
     else panic("not listed")).id
 }
 
-test "an admin invites someone as staff, demotes them, and disables them"
+test "a manager invites someone as staff, demotes them, and disables them"
     with scenarios, test_tabs {
   play(() => {
     (office, since) = (signed_in("admin").open_tab("/account"), checkpoint())
     office.click("People")
+    office.click("Invite someone")
     office.type("Their name", "ann")
     office.type("Their email", "ann@example.com")
     office.type("Their role", "staff")
@@ -32,26 +33,33 @@ test "an admin invites someone as staff, demotes them, and disables them"
     anonymous().send(Server.reset.set_password(mailed_code("ann", since), "a-password"))
 
     ann = signed_in("ann")
-    expect ann.send(Server.people.list()).size == 2
+    expect ann.send(Server.account.me()).is_staff
+    office.click("Manage ann@example.com")
     office.click("Make ann@example.com sponsor")
-    expect ann.send(Server.people.list()) fails e and e.kind is :forbidden
-    office.click("Disable ann@example.com")
+    expect not ann.send(Server.account.me()).is_staff
+    office.click("Disable account")
     expect ann.send(Server.people.list()) fails e and e.kind is :signed_out
   })
 }
 
-test "staff can't give a role, or change their equals or an admin" with scenarios {
+test "staff can't list, invite or change anyone" with scenarios {
   play(() => {
-    ((ann, _), _) = (invited("ann", :staff), invited("bo", :staff))
-    inviting = Server.people.invite("cy", "cy@example.com", :staff)
-    expect ann.send(inviting) fails e and e.kind is :forbidden
-    for person in ann.send(Server.people.list()) {
+    ((ann, _), _, _) = (invited("ann", :staff), invited("bo", :staff), invited("acme"))
+    expect ann.send(Server.people.list()) fails e and e.kind is :forbidden
+    for role in Role.all {
+      expect ann.send(Server.people.invite("cy", "cy@example.com", role)) fails e
+        and e.kind is :forbidden
+    }
+
+    for person in signed_in("admin").send(Server.people.list()) {
       expect ann.send(Server.people.set_disabled(person.id, true)) fails e and e.kind is :forbidden
+      expect ann.send(Server.people.set_role(person.id, :staff)) fails e and e.kind is :forbidden
+      expect ann.send(Server.people.withdraw(person.id)) fails e and e.kind is :forbidden
     }
   })
 }
 
-test "an admin can disable another, even the first, but not themselves" with scenarios {
+test "a manager can disable another, even the first, but not themselves" with scenarios {
   play(() => {
     ((ann, ann_id), first) = (invited("ann", :manager), signed_in("admin"))
     ann.send(Server.people.set_disabled(id_of(ann, "admin"), true))

@@ -2,10 +2,10 @@
 // import that file here.
 import calls { CallError }
 import site
-import ./layout { Layout }
 import ./account_screen
-import ./pledges_screen
+import ./layout { Brand, Layout }
 import ./people_screen
+import ./pledges_screen
 import ./reset_screens
 import ./sign_in { SignInForm }
 
@@ -17,9 +17,25 @@ const config = site.Config {}
 view ErrorPage(error: CallError) at else in Layout {
   // If a session has just ended, the layout is already offering a sign-in.
   if error.kind is :signed_out and not Server.session_ended {
-    <SignInForm/>
+    <Welcome/>
   } else {
-    <h1>{error.message}</h1>
-    <a href="/">"Go to the list"</a>
+    <main class="flow narrow">
+      <Brand/>
+      <h1>{error.message}</h1>
+      <a href="/">"Go to the first page"</a>
+    </main>
   }
+}
+
+view Welcome() {
+  <main class="welcome">
+    <div class="stack">
+      <Brand/>
+      <p class="tagline">"Know what a gift will unlock, before you say so."</p>
+      <p class="muted">
+        "Staff check gifts against sponsors' pledges, and record them. Sponsors see what they owe. For an account, ask the fundraising manager."
+      </p>
+    </div>
+    <SignInForm/>
+  </main>
 }

@@ -1,77 +1,140 @@
-// The staff's list of accounts. For anyone else the query is refused, and they get the error page.
-import ../../src/account
+// The manager's list of accounts. For anyone else the query is refused, and they get the error
+// page.
+import fields
+import icons { Icon }
+import extra/data_table { DataTable }
+import widgets/dialog
+import widgets/toasts
 import ../../src/people { Person }
 import ../../src/roles { Role }
-import ./layout { Field, Layout }
+import ./layout { Field, Shell }
 
-view PeopleScreen() at "/people" in Layout {
-  live everyone = await Server.people.list()
-  live is_admin = await Server.account.is_admin()
+data PersonRow { id: Text, name: Text, email: Text, role: Text, status: Text }
+PersonRow is fields.Fields
 
-  <title>"People"</title>
-  <nav><a href="/account">"Back"</a></nav>
-  <h1>"People"</h1>
-  <ul class="list">
-    for person in @everyone { <PersonRow person={person} is_admin={@is_admin}/> }
-  </ul>
-  <h2>"Invite someone"</h2>
-  <form
-    class="card"
-    on.submit={
-      await Server.people.invite(form)
-      form.reset()
-    }
-  >
-    <Field label="Their name" name="name" required autocomplete="off"/>
-    <Field label="Their email" name="email" type="email" required autocomplete="off"/>
-    <label>
-      "Their role"
-      <select name="role">
-        for role in Role.all.filter(it => @is_admin or it is :sponsor) key role {
-          <option value={role}>{role.name}</option>
-        }
-      </select>
-    </label>
-    if @is_admin {
-      <p class="muted">"An admin can demote or disable any other admin, including you."</p>
-    }
-    <button class="primary">"Invite"</button>
-  </form>
+table role_label(role: Role) -> Str {
+  :sponsor => "Sponsor"
+  :staff   => "Staff"
+  :manager => "Manager"
 }
 
-view PersonRow(person: Person, is_admin: Bool) {
-  <li tabindex="-1">
-    <div>
-      "{person.name} ({person.email})"
-      <small>
-        {person.role.name}
-        if person.is_invited { ", invited" }
-      </small>
-    </div>
-    if person.may_change {
-      for role in Role.all.filter(it => is_admin and it != person.role) key role {
-        <button
-          aria-label="Make {person.email} {role.name}"
-          on.click={await Server.people.set_role(person.id, role)}
-        >
-          "Make {role.name}"
+fn row_for(person: Person) -> PersonRow {
+  status = if person.is_disabled {
+    "Disabled"
+  } else if person.is_invited {
+    "Invited"
+  } else {
+    "Active"
+  }
+
+  PersonRow {
+    id: person.id,
+    name: person.name,
+    email: person.email,
+    role: role_label(person.role),
+    status,
+  }
+}
+
+view PeopleScreen() at "/people" in Shell {
+  live everyone = await Server.people.list()
+  var is_inviting = false
+  var open_id: Text? = none
+  live columns = [
+    data_table.column("name", "Name"),
+    data_table.column("email", "Email"),
+    data_table.column("role", "Role", filter: true),
+    data_table.column("status", "Status"),
+  ]
+  live table =
+    data_table.table(@everyone.map(row_for), row => row.id, @columns, default_sort: "name")
+
+  <title>"People"</title>
+  <header>
+    <hgroup>
+      <h1>"People"</h1>
+      <p>"Sponsors see only their own pledges. Staff see every gift and donor."</p>
+    </hgroup>
+    <button class="primary" on.click={@is_inviting = true}>
+      <Icon name={icons.plus}/>"Invite someone"
+    </button>
+  </header>
+  <DataTable table={@table} label="People">
+    view cell(row, field) {
+      if field == "name" and @everyone.any(it => it.id == row.id and it.may_change) {
+        <button class="link" aria-label="Manage {row.email}" on.click={@open_id = row.id}>
+          {row.name}
         </button>
-      }
-      verb = if person.is_disabled { "Enable" } else { "Disable" }
-      <button
-        aria-label="{verb} {person.email}"
-        on.click={await Server.people.set_disabled(person.id, not person.is_disabled)}
-      >
-        {verb}
-      </button>
-      if person.is_invited {
-        <button
-          aria-label="Delete {person.email}"
-          on.click={await Server.people.withdraw(person.id)}
-        >
-          "Delete"
-        </button>
+      } else {
+        "{@table.cell_text(row, field)}"
       }
     }
-  </li>
+  </DataTable>
+  if @is_inviting { <InviteDialog on.close={@is_inviting = false}/> }
+  if @everyone.first_where(it => it.id == @open_id) is some(person) {
+    <PersonDialog person={person} on.close={@open_id = none}/>
+  }
+}
+
+view InviteDialog(on.close) {
+  <dialog.Dialog aria-label="New invitation" on.close={on.close()}>
+    <form
+      on.submit={
+        await Server.people.invite(form)
+        toasts.show("Their invitation is on its way.", kind: :success)
+        await on.close()
+      }
+    >
+      <h2>"Invite someone"</h2>
+      <Field
+        label="Their name"
+        hint="For a sponsor, use the name that donors should hear."
+        name="name"
+        required
+        autocomplete="off"
+      />
+      <Field label="Their email" name="email" type="email" required autocomplete="off"/>
+      <label>
+        "Their role"
+        <select name="role">
+          for role in Role.all key role { <option value={role}>{role_label(role)}</option> }
+        </select>
+      </label>
+      <small class="muted">
+        "A manager can demote or disable any other manager, including you."
+      </small>
+      <footer>
+        <button type="button" on.click={on.close()}>"Cancel"</button>
+        <button class="primary">"Invite"</button>
+      </footer>
+    </form>
+  </dialog.Dialog>
+}
+
+view PersonDialog(person: Person, on.close) {
+  <dialog.Dialog aria-label="Manage an account" on.close={on.close()}>
+    <div class="stack">
+      <hgroup><h2>{person.name}</h2><p>{person.email}</p></hgroup>
+      <div class="segmented" role="group" aria-label="Their role">
+        for role in Role.all key role {
+          <button
+            aria-label="Make {person.email} {role.name}"
+            aria-pressed={role == person.role}
+            on.click={await Server.people.set_role(person.id, role)}
+          >
+            {role_label(role)}
+          </button>
+        }
+      </div>
+      <div class="row">
+        <button on.click={await Server.people.set_disabled(person.id, not person.is_disabled)}>
+          if person.is_disabled { "Enable account" } else { "Disable account" }
+        </button>
+        if person.is_invited {
+          <button on.click={await Server.people.withdraw(person.id)}>"Withdraw invitation"</button>
+        }
+        <button class="primary end" autofocus on.click={on.close()}>"Done"</button>
+      </div>
+    </div>
+  </dialog.Dialog>
 }

@@ -1,15 +1,13 @@
 // The list of pledges.
 import ../../share/money { dollars }
 import ../../src/pledges
-import ./layout { Layout }
+import ./layout { Shell }
 
-view PledgesScreen() at "/" in Layout {
+view PledgesScreen() at "/" in Shell {
   live listed = await Server.pledges.list()
 
   <header>
     <h1>"Pledges"</h1>
-    <a href="/account">"Your account"</a>
-    <button on.click={Server.sign_out("/")}>"Sign out"</button>
   </header>
   <ul class="list">
     for pledge in @listed {
