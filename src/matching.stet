@@ -1,0 +1,120 @@
+// How much one pledge matches of one gift, and why. A preview and a recorded gift both come here.
+import time { Date }
+import ../share/money { Amount, Total, Usd }
+import ./terms { Terms }
+
+// When a donor first gave.
+pub type FirstGift = not_yet | received(Date) | before_the_ledger
+
+// A gift that has come in, or that someone is thinking of.
+pub data Offer { amount: Amount, day: Date, first_gift: FirstGift }
+
+// What a pledge has already matched, in all and for the gift's donor.
+pub data Used { in_all: Total, for_donor: Total }
+
+// `cap` and `donor_limit` may leave part of the gift matched. Those after them leave none of it.
+pub type Reason = in_full | cap | donor_limit | not_started | ended | not_new
+
+pub data Verdict { amount: Total, reason: Reason }
+
+pub fn decide(terms: Terms, used: Used, offer: Offer) -> Verdict {
+  // A sponsor is never asked for more than they promised.
+  claim result.amount <= offer.amount
+  claim if result.amount > 0 {
+    covers(terms, offer) and fits(terms, used, result.amount.units)
+  }
+
+  // A donor gets all that was promised: the whole gift, or so much that a cent more wouldn't fit.
+  claim if covers(terms, offer) {
+    result.amount == offer.amount or not fits(terms, used, result.amount.units + 1)
+  }
+
+  // The reason that staff are given is true.
+  claim (result.reason is :in_full) == (result.amount == offer.amount)
+  claim match result.reason {
+    :in_full => true
+    :cap => used.in_all + result.amount >= terms.cap
+    :donor_limit => terms.donor_limit is some(limit) and used.for_donor + result.amount >= limit
+    :not_started => offer.day < terms.starts
+    :ended => offer.day > terms.ends
+    :not_new => terms.new_donors_only and gave_before(offer.first_gift, terms.starts)
+  }
+
+  if offer.day < terms.starts { return Verdict { amount: 0, reason: :not_started } }
+  if offer.day > terms.ends { return Verdict { amount: 0, reason: :ended } }
+  if terms.new_donors_only and not is_new(offer.first_gift, terms) {
+    return Verdict { amount: 0, reason: :not_new }
+  }
+
+  room = tightest_bound(terms, used)
+  if offer.amount <= room.amount {
+    Verdict { amount: offer.amount, reason: :in_full }
+  } else {
+    room
+  }
+}
+
+// A donor who first gave during a pledge stays new for the rest of it.
+fn is_new(first_gift: FirstGift, terms: Terms) -> Bool {
+  match first_gift {
+    :not_yet => true
+    :received(day) => day >= terms.starts
+    :before_the_ledger => false
+  }
+}
+
+// The most that the pledge can still match for this donor, and which of its bounds sets that.
+fn tightest_bound(terms: Terms, used: Used) -> Verdict {
+  under_cap = left(terms.cap, used.in_all)
+  if terms.donor_limit is some(limit) and left(limit, used.for_donor) < under_cap {
+    return Verdict { amount: left(limit, used.for_donor), reason: :donor_limit }
+  }
+
+  Verdict { amount: under_cap, reason: :cap }
+}
+
+fn left(bound: Amount, used: Total) -> Total {
+  if used < bound { bound - used } else { 0 }
+}
+
+// ## What the claims mean
+// These are kept apart from the code above, so that one slip can't change both.
+
+spec fn gave_before(first_gift: FirstGift, day: Date) -> Bool {
+  first_gift is :before_the_ledger or (first_gift is :received(first) and first < day)
+}
+
+spec fn covers(terms: Terms, offer: Offer) -> Bool {
+  terms.starts <= offer.day <= terms.ends
+    and not (terms.new_donors_only and gave_before(offer.first_gift, terms.starts))
+}
+
+spec fn fits(terms: Terms, used: Used, cents: Int) -> Bool {
+  within_limit = if terms.donor_limit is some(limit) {
+    used.for_donor.units + cents <= limit.units
+  } else {
+    true
+  }
+
+  within_limit and used.in_all.units + cents <= terms.cap.units
+}
+
+// Two gifts in a row on one day unlock exactly what a single gift of their sum would.
+pub proof fn splitting_changes_nothing(
+  terms: Terms,
+  used: Used,
+  whole: Offer,
+  first: Offer,
+  second: Offer,
+  then: Used,
+) {
+  require first.amount + second.amount == whole.amount
+  require first.day == whole.day and second.day == whole.day
+  require first.first_gift == whole.first_gift
+  require second.first_gift
+    == if whole.first_gift is :not_yet { :received(whole.day) } else { whole.first_gift }
+  require then.in_all == used.in_all + decide(terms, used, first).amount
+  require then.for_donor == used.for_donor + decide(terms, used, first).amount
+  claim decide(terms, used, first).amount + decide(terms, then, second).amount
+    == decide(terms, used, whole).amount
+}
