@@ -5,6 +5,7 @@ import ../share/money { Amount }
 import ./account { signed_in }
 import ./people { invited }
 import ./pledges { PledgeView }
+import ./state { Gift }
 import ./terms { Terms, Title }
 
 // A manager, Sam from the staff, and a sponsor called Acme.
@@ -33,6 +34,10 @@ pub fn march_terms(
     donor_limit,
     new_donors_only,
   }
+}
+
+pub fn march_gift(donor_id: Str, amount: Amount) -> Gift {
+  Gift { donor_id, amount, received: date("2027-03-10"), note: "", recorded_by: "sam", recorded_at: Moment.epoch() }
 }
 
 // Returns the new pledge's id.

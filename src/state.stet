@@ -1,23 +1,53 @@
 // What the server saves, and the rules that it follows. Rows are held in memory, and each change is
 // synced to a log on disk before the reply is sent.
+import time { Date }
 import server/members
 import server/saved_state
 import server/store
-import ../share/money { Total }
+import ../share/money { Amount, Total }
 import ./roles { Role }
+import ./rules
 import ./terms { Terms }
 
 // A form shows the message that follows each `where`.
 pub type UserName = Text
   where not it.is_blank() and it.char_count() <= 100, "Enter a name of up to 100 characters."
 
+pub type Note = Text where it.char_count() <= 300, "Keep the note to 300 characters."
+
 // `matched` is the sum of the pledge's matches. No row can be made in which it's over the cap.
 pub data Pledge { terms: Terms, matched: Total = 0 } where matched <= terms.cap
+
+pub data Gift {
+  donor_id: Text,
+  amount: Amount,
+  received: Date,
+  note: Note,
+  recorded_by: Text,
+  recorded_at: Moment,
+}
+
+pub data GiftIndexes { donor: store.Index<Text> }
+
+pub GiftIndexes is store.Indexes<Int, Gift> {
+  fn add_keys(edit self, _number: Int, gift: Gift) { @donor.add(gift.donor_id) }
+}
+
+// What one pledge adds to one gift. `day` is when the gift was received.
+pub data Match { pledge_id: Text, donor_id: Text, amount: Amount, day: Date }
 
 pub type State {
   // By user id. Show these to others, and not email addresses.
   pub names: store.Table<Text, UserName> = store.Table(),
   pub pledges: store.Table<Text, Pledge> = store.Table(),  // by id
+  // numbered from 1, in the order recorded
+  pub gifts: store.Table<Int, Gift, store.InMemory, GiftIndexes> = store.Table(),
+
+  // By the gift's number and the pledge's id.
+  pub matches: store.Table<(Int, Text), Match> = store.Table(),
+
+  // The sum of a pledge's matches for one donor, by the pledge's id and the donor's.
+  pub donor_totals: store.Table<(Text, Text), Total> = store.Table(),
 }
 
 pub State is store.Tables
@@ -44,19 +74,63 @@ pub State is saved_state.Stored {
   // nothing is saved. To add a rule, copy one of these, and test it in state.tests.
   fn rules(before: State, after: State, edit tx: saved_state.Tx) {
     // A new table won't compile until it's listed here. Give it a rule, or write `name: _`.
-    State { names, pledges } = after
+    State { names, pledges: _, gifts: _, matches: _, donor_totals: _ } = after
+    (is_staff, is_manager) = (tx.role >= Role.staff.rank(), tx.role >= Role.manager.rank())
 
     only_own_name = names.all_changes(before.names, (member_id, _, _) => member_id == tx.user_id)
-    tx.guard_rule(
-      "only staff can set someone else's name",
-      only_own_name or tx.role >= Role.staff.rank(),
-    )
+    tx.guard_rule("only a manager can set someone else's name", only_own_name or is_manager)
 
-    same_terms = pledges.all_changes(before.pledges, (_, was, now) => was?.terms == now?.terms)
     kept_terms = tx.keeps_rule(
       "only a manager sets a pledge's terms",
-      same_terms or tx.role >= Role.manager.rank(),
+      is_manager or rules.terms_are_unchanged(before, after),
     )
     proved require kept_terms
+
+    kept_recorder = tx.keeps_rule(
+      "only staff record gifts, each in their own name",
+      rules.gifts_are_recorded_by(before, after, tx.user_id, is_staff),
+    )
+    proved require kept_recorder
+
+    kept_order =
+      tx.keeps_rule("a gift gets the next number", rules.gifts_join_the_end(before, after))
+    proved require kept_order
+
+    kept_gifts =
+      tx.keeps_rule("a gift is never edited or removed", rules.gifts_are_fixed(before, after))
+    proved require kept_gifts
+
+    kept_matches = tx.keeps_rule(
+      "a gift's match is settled when it's recorded",
+      rules.matches_are_fixed(before, after),
+    )
+    proved require kept_matches
+
+    kept_fit = tx.keeps_rule(
+      "a match is at most its gift, and within its pledge's dates",
+      rules.matches_fit_their_gifts(before, after),
+    )
+    proved require kept_fit
+
+    kept_limits = tx.keeps_rule(
+      "no donor is matched beyond a pledge's limit",
+      rules.donors_are_within_limits(before, after),
+    )
+    proved require kept_limits
+  }
+
+  // The cap and the limit per donor are held on totals, so these tie each total to its matches.
+  fn invariants(before: State, after: State, edit checks: saved_state.Checks) {
+    kept_pledge_totals = checks.keeps_rule(
+      "a pledge's total is the sum of its matches",
+      rules.pledge_totals_add_up(before, after),
+    )
+    proved require kept_pledge_totals
+
+    kept_donor_totals = checks.keeps_rule(
+      "a donor's total is the sum of their matches",
+      rules.donor_totals_add_up(before, after),
+    )
+    proved require kept_donor_totals
   }
 }

@@ -1,28 +1,77 @@
 // These tests break each rule in `State.rules` on purpose. The mutations never do, so nothing else
 // would notice if a rule were weakened or removed.
-import ./office { march_terms }
+import ./ledger
+import ./office { date, march_gift, march_terms }
 
-// Returns whether the rules let `user_id` make this edit, starting from a State that has one
-// pledge.
-fn is_allowed(user_id: Str, role: Int = 0, make_edit: fn(edit State)) -> Bool {
+// Returns the rule that Sam would break by this edit, or "" if it's allowed. The edit starts from
+// one pledge, "p", which has matched gift 1, of $100 from Ann.
+fn broken_by(role: Role, make_edit: fn(edit State)) -> Text {
   var before = State {}
-  before.pledges.insert("p", Pledge { terms: march_terms("acme") })
-  var after = copy before, tx = saved_state.fake_tx(user_id, Moment.epoch(), role)
+  before.pledges.insert("p", Pledge { terms: march_terms("acme", donor_limit: 150) })
+  _ = ledger.record(edit before, march_gift("ann", 100), gave_before: false)
+  var after = copy before, tx = saved_state.fake_tx("sam", Moment.epoch(), role.rank())
   make_edit(edit after)
   saved_state.run_rules(before, after, edit tx)
-  tx.broken_rule is none  // It's an Error, whose text() is the rule's message, or else its name.
+  if tx.broken_rule is some(rule) { "{rule.text()}" } else { "" }
 }
 
-test "only staff can set someone else's name" {
-  expect is_allowed("ann", current => current.names.put("ann", "Ann"))
-  expect not is_allowed("bo", current => current.names.put("ann", "Ann"))
-  expect is_allowed("bo", Role.staff.rank(), current => current.names.put("ann", "Ann"))
+test "only a manager can set someone else's name" {
+  expect broken_by(:sponsor, db => db.names.put("sam", "Sam")) == ""
+  expect broken_by(:staff, db => db.names.put("ann", "Ann")).contains("someone else's name")
+  expect broken_by(:manager, db => db.names.put("ann", "Ann")) == ""
 }
 
 test "only a manager sets a pledge's terms" {
-  role = each(Role.sponsor, Role.staff, Role.manager)
-  raised = Pledge { terms: march_terms("acme", cap: 2_000) }
-  id = each("p", "another")
-  expect is_allowed("acme", role.rank(), db => db.pledges.put(id, raised)) == (role is :manager)
-  expect is_allowed("acme", role.rank(), db => db.pledges.remove("p")) == (role is :manager)
+  (id, raised) = (each("p", "another"), march_terms("acme", cap: 2_000))
+  pledge = Pledge { terms: raised, matched: if id == "p" { 100 } else { 0 } }
+  expect broken_by(:manager, db => db.pledges.put(id, pledge)) == ""
+  role = each(Role.sponsor, Role.staff)
+  expect broken_by(role, db => db.pledges.put(id, pledge)).contains("only a manager sets")
+  expect broken_by(role, db => db.pledges.remove("p")).contains("only a manager sets")
+}
+
+test "only staff record a gift, in their own name and with the next number" {
+  gift = march_gift("bo", 5)
+  expect broken_by(:staff, db => db.gifts.put(2, gift)) == ""
+  expect broken_by(:sponsor, db => db.gifts.put(2, gift)).contains("only staff record")
+  expect broken_by(:staff, db => db.gifts.put(2, Gift { ..gift, recorded_by: "cy" }))
+    .contains("own name")
+  expect broken_by(:staff, db => db.gifts.put(each(0, 3), gift)).contains("next number")
+}
+
+test "not even a manager can edit or remove a gift or its match" {
+  expect broken_by(:manager, db => db.gifts.put(1, march_gift("ann", 500))).contains("never edited")
+  expect broken_by(:manager, db => db.gifts.remove(1)).contains("never edited")
+  expect broken_by(:manager, db => db.matches.remove((1, "p"))).contains("is settled")
+  expect broken_by(:manager, db => db.matches.put((1, "q"), match_of(march_gift("ann", 100), 1)))
+    .contains("is settled")
+}
+
+fn match_of(gift: Gift, amount: Amount) -> Match {
+  Match { pledge_id: "p", donor_id: gift.donor_id, amount, day: gift.received }
+}
+
+// Records a second gift from Ann with any match at all, and keeps the totals right.
+fn force_match(edit db: State, gift: Gift, amount: Amount) {
+  db.gifts.put(2, gift)
+  db.matches.put((2, "p"), match_of(gift, amount))
+  _ = db.pledges.update("p", pledge => { pledge.matched += amount })
+  db.donor_totals.put(("p", "ann"), amount + 100)
+}
+
+test "a match stays within its gift, its pledge's dates and its donor's limit" {
+  late = Gift { ..march_gift("ann", 50), received: date("2027-04-01") }
+  expect broken_by(:staff, db => force_match(edit db, march_gift("ann", 60), 50)) == ""
+  expect broken_by(:staff, db => force_match(edit db, march_gift("ann", 60), 50.01))
+    .contains("limit")
+  expect broken_by(:staff, db => force_match(edit db, march_gift("ann", 49), 50))
+    .contains("at most its gift")
+  expect broken_by(:staff, db => force_match(edit db, late, 50)).contains("pledge's dates")
+}
+
+test "a total can't be reset to make room" {
+  expect broken_by(:manager, db => db.donor_totals.remove(("p", "ann"))).contains("a donor's total")
+  expect broken_by(:manager, db => {
+    _ = db.pledges.update("p", pledge => { pledge.matched = 1 })
+  }).contains("a pledge's total")
 }

@@ -1,0 +1,43 @@
+// Puts gifts in the ledger, with their matches.
+import ./matching { FirstGift, Offer, Used, Verdict }
+import ./state { Gift, Match, Pledge, State }
+
+// What `pledge` would match of this offer if it were recorded now.
+pub fn verdict(db: State, pledge_id: Str, pledge: Pledge, donor_id: Str, offer: Offer) -> Verdict {
+  for_donor = db.donor_totals.get((pledge_id, donor_id)) else 0
+  matching.decide(pledge.terms, Used { in_all: pledge.matched, for_donor }, offer)
+}
+
+// `gave_before` says that the donor made a gift before there was a ledger.
+pub fn first_gift(db: State, donor_id: Str, gave_before: Bool) -> FirstGift {
+  if gave_before { return :before_the_ledger }
+  days = db.gifts.all_with_key(it => it.donor, donor_id).values().map(gift => gift.received)
+  if days.min() is some(day) { :received(day) } else { :not_yet }
+}
+
+// Returns the gift's number.
+pub fn record(edit db: State, gift: Gift, gave_before: Bool) -> Int {
+  offer = Offer {
+    amount: gift.amount,
+    day: gift.received,
+    first_gift: first_gift(db, gift.donor_id, gave_before),
+  }
+
+  number = db.gifts.size() + 1
+  db.gifts.insert(number, gift)
+  for pledge_id in db.pledges.all().keys() {
+    match_gift(edit db, number, pledge_id, gift.donor_id, offer)
+  }
+
+  number
+}
+
+fn match_gift(edit db: State, number: Int, pledge_id: Str, donor_id: Str, offer: Offer) {
+  pledge = db.pledges.get(pledge_id) else panic("its id has just been listed")
+  amount = verdict(db, pledge_id, pledge, donor_id, offer).amount
+  if amount == 0 { return }
+  for_donor = db.donor_totals.get((pledge_id, donor_id)) else 0
+  db.matches.insert((number, pledge_id), Match { pledge_id, donor_id, amount, day: offer.day })
+  db.pledges.put(pledge_id, Pledge { ..pledge, matched: pledge.matched + amount })
+  db.donor_totals.put((pledge_id, donor_id), for_donor + amount)
+}

@@ -1,0 +1,88 @@
+// Compares the ledger with a slow model, which keeps no totals and matches one dollar at a time.
+import time { Date }
+import ../share/money { Amount, Usd }
+import ./office { date, march_gift, march_terms }
+import ./terms { Terms }
+
+type Dollars = Int where 1 <= it <= 12
+type DayNumber = Int where 0 <= it <= 4
+type DonorNumber = Int where 0 <= it <= 2
+
+data Promise { starts: DayNumber, lasts: DayNumber, cap: Dollars, limit: Dollars?, new_only: Bool }
+data Giving { donor: DonorNumber, dollars: Dollars, day: DayNumber }
+type Step = promise(Promise) | give(Giving)
+
+data MatchedDollar { gift: Int, pledge: Int, donor: Int }
+
+data Model {
+  promises: List<Promise> = [],
+  gifts: List<Giving> = [],
+  dollars: List<MatchedDollar> = [],
+}
+
+// Donor 0 gave before there was a ledger. Caps are tripled, so that one lasts for several gifts.
+fn Model.give(edit self, gift: Giving) {
+  for pledge, promise in copy @promises {
+    is_known =
+      gift.donor == 0 or @gifts.any(it => it.donor == gift.donor and it.day < promise.starts)
+    if not (promise.starts <= gift.day <= promise.starts + promise.lasts) { continue }
+    if promise.new_only and is_known { continue }
+    for _ in 0..gift.dollars {
+      if @dollars.count(it => it.pledge == pledge) == promise.cap * 3 { break }
+      if @dollars.count(it => it.pledge == pledge and it.donor == gift.donor) == promise.limit {
+        break
+      }
+
+      @dollars.push(MatchedDollar { gift: @gifts.size + 1, pledge, donor: gift.donor })
+    }
+  }
+
+  @gifts.push(gift)
+}
+
+fn amount_of(dollars: Int) -> Amount {
+  Amount.of(Usd.units(dollars * 100)) else panic("it's small")
+}
+
+fn march(day: Int) -> Date { date("2027-03-01").plus_days(day) else panic("it's small") }
+
+fn terms_of(promise: Promise) -> Terms {
+  Terms {
+    ..march_terms("acme"),
+    starts: march(promise.starts),
+    ends: march(promise.starts + promise.lasts),
+    cap: amount_of(promise.cap * 3),
+    donor_limit: promise.limit.map(limit => amount_of(limit)),
+    new_donors_only: promise.new_only,
+  }
+}
+
+test "the ledger matches what the model does" (steps: List<Step>) {
+  var db = State {}, model = Model {}
+  for step in steps {
+    match step {
+      :promise(promise) => {
+        db.pledges.insert("{model.promises.size}", Pledge { terms: terms_of(promise) })
+        model.promises.push(promise)
+      }
+      :give(giving) => {
+        gift = Gift {
+          ..march_gift("{giving.donor}", amount_of(giving.dollars)),
+          received: march(giving.day),
+        }
+
+        model.give(giving)
+        expect record(edit db, gift, gave_before: giving.donor == 0) == model.gifts.size
+      }
+    }
+  }
+
+  for pledge in 0..model.promises.size {
+    dollars = model.dollars.filter(it => it.pledge == pledge)
+    expect db.pledges.get("{pledge}")?.matched.units == dollars.size * 100
+    for gift in 1..=model.gifts.size {
+      cents = db.matches.get((gift, "{pledge}"))?.amount.units else 0
+      expect cents == dollars.count(it => it.gift == gift) * 100
+    }
+  }
+}

@@ -1,0 +1,72 @@
+// The conditions behind `State.rules` and `State.invariants`. Each compares the saved data before a
+// change with the data after it.
+import ./state { State }
+
+pub fn terms_are_unchanged(before: State, after: State) -> Bool {
+  after.pledges.all_changes(before.pledges, (_, was, now) => was?.terms == now?.terms)
+}
+
+pub fn gifts_are_recorded_by(before: State, after: State, user_id: Str, is_staff: Bool) -> Bool {
+  after.gifts.all_new_values(before.gifts, gift => gift.recorded_by, id => is_staff and id == user_id)
+}
+
+pub fn gifts_join_the_end(before: State, after: State) -> Bool {
+  after.gifts.all_changes(before.gifts, (number, was, _) => {
+    was is not none or number == before.gifts.size() + 1
+  })
+}
+
+pub fn gifts_are_fixed(before: State, after: State) -> Bool {
+  after.gifts.all_old_rows(before.gifts, _ => false)
+}
+
+// A match is made in the same change as its gift, so a later gift or pledge can't alter it.
+pub fn matches_are_fixed(before: State, after: State) -> Bool {
+  after.matches.all_changes(before.matches, (key, was, _) => {
+    was is none and not before.gifts.has(key.0)
+  })
+}
+
+pub fn matches_fit_their_gifts(before: State, after: State) -> Bool {
+  after.matches.all_changes(before.matches, (key, was, now) => {
+    if was is not none { return true }
+    made = now else return true
+    gift = after.gifts.get(key.0) else return false
+    pledge = after.pledges.get(made.pledge_id) else return false
+    made.donor_id == gift.donor_id
+      and made.amount <= gift.amount
+      and made.day == gift.received
+      and pledge.terms.starts <= made.day <= pledge.terms.ends
+  })
+}
+
+pub fn donors_are_within_limits(before: State, after: State) -> Bool {
+  after.donor_totals.all_changes(before.donor_totals, (key, was, now) => {
+    total = now else 0
+    if total <= (was else 0) { return true }
+    pledge = after.pledges.get(key.0) else return false
+    total <= (pledge.terms.donor_limit else total)
+  })
+}
+
+pub fn pledge_totals_add_up(before: State, after: State) -> Bool {
+  after.matches.totals_match(
+    before.matches,
+    key: made => made.pledge_id,
+    amount: made => made.amount.units,
+    totals: after.pledges,
+    totals_before: before.pledges,
+    total: pledge => pledge.matched.units,
+  )
+}
+
+pub fn donor_totals_add_up(before: State, after: State) -> Bool {
+  after.matches.totals_match(
+    before.matches,
+    key: made => (made.pledge_id, made.donor_id),
+    amount: made => made.amount.units,
+    totals: after.donor_totals,
+    totals_before: before.donor_totals,
+    total: total => total.units,
+  )
+}
