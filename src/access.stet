@@ -3,8 +3,10 @@
 // that takes one can't be called for a sponsor.
 import calls
 import server/backend { Staff, User }
+import server/private_rows { Private }
+import ./donor { Donor }
 import ./roles { Role }
-import ./state { Pledge, State }
+import ./state { DonorRow, Pledge, State }
 
 pub fn is_staff(rank: Int) -> Bool { rank >= Role.staff.rank() }
 pub fn is_manager(rank: Int) -> Bool { rank >= Role.manager.rank() }
@@ -26,4 +28,22 @@ pub fn pledges(db: State, user: User) -> List<(Text, Pledge)> {
 
 fn may_see(user: User, pledge: Pledge) -> Bool {
   is_staff(user.role) or pledge.terms.sponsor_id == user.id
+}
+
+// ## Donors
+// Their rows are private, and main.stet claims that only `read_donor` looks inside one.
+
+const staff_owner = "staff"
+
+pub fn for_staff(take details: Donor) -> Private<DonorRow> {
+  Private(staff_owner, DonorRow { details })
+}
+
+pub fn read_donor(db: State, staff: Staff, id: Str) -> Donor {
+  claim if succeeds { staff.role > Role.sponsor.rank() }
+
+  if not is_staff(staff.role) { fail calls.forbidden("Only staff can see donors.") }
+  row = db.donors.get(id) else fail calls.not_found("There's no such donor.")
+  row.read(private_rows.read_as(staff_owner))?.details
+    else panic("every donor's row is the staff's")
 }

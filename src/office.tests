@@ -1,8 +1,11 @@
 // What the scenes share. Each starts on March 1, 2027.
+import calls { Seen }
 import time { Date }
 import server/scenarios { TestClient }
-import ../share/money { Amount }
+import ../share/money { Amount, Usd }
 import ./account { signed_in }
+import ./desk { Giver, Proposal, Unlisted }
+import ./donors
 import ./people { invited }
 import ./pledges { PledgeView }
 import ./state { Gift }
@@ -37,8 +40,40 @@ pub fn march_terms(
 }
 
 pub fn march_gift(donor_id: Str, amount: Amount) -> Gift {
-  Gift { donor_id, amount, received: date("2027-03-10"), note: "", recorded_by: "sam", recorded_at: Moment.epoch() }
+  Gift {
+    donor_id,
+    amount,
+    received: date("2027-03-10"),
+    note: "",
+    recorded_by: "sam",
+    recorded_at: Moment.epoch(),
+  }
 }
 
 // Returns the new pledge's id.
 pub fn Office.add_pledge(self, terms: Terms) -> Text { @manager.send(Server.pledges.add(terms)) }
+
+// What each pledge has matched, in the order that they were entered.
+pub fn Office.matched(self) -> List<Usd> { @sam.send(Server.pledges.list()).map(it => it.matched) }
+
+// A gift on March 1 from the donor with this name, who is added if they aren't listed.
+pub fn Office.proposal(self, name: Str, amount: Amount) -> Proposal {
+  found = @sam.send(Server.donors.suggest(name))
+  giver: Giver = if found.first_where(it => it.details.name == name) is some(listed) {
+    :listed(listed.id)
+  } else {
+    :unlisted(Unlisted { name })
+  }
+
+  Proposal { giver, amount, day: date("2027-03-01") }
+}
+
+// Previews a gift and records it, as the page does. Returns its number.
+pub fn record_as(staff: TestClient, proposal: Proposal) -> Int {
+  shares = staff.send(Server.desk.preview(proposal)).shares
+  staff.send(Server.desk.record(proposal, Seen.of(shares), ""))
+}
+
+pub fn Office.give(self, name: Str, amount: Amount) -> Int {
+  record_as(@sam, @proposal(name, amount))
+}

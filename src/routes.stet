@@ -3,6 +3,9 @@ import server/backend
 import server/http
 import ./account
 import ./account_mail
+import ./appeal
+import ./desk
+import ./donors
 import ./people
 import ./pledges
 import ./reset
@@ -18,6 +21,9 @@ pub fn config() -> http.Config {
 // A file's add_routes serves its queries and mutations.
 pub fn add(edit router: backend.Router) {
   account.add_routes(edit router)
+  appeal.add_routes(edit router)
+  desk.add_routes(edit router)
+  donors.add_routes(edit router)
   pledges.add_routes(edit router)
   people.add_routes(edit router)
   reset.add_routes(edit router)

@@ -7,7 +7,11 @@ pub fn terms_are_unchanged(before: State, after: State) -> Bool {
 }
 
 pub fn gifts_are_recorded_by(before: State, after: State, user_id: Str, is_staff: Bool) -> Bool {
-  after.gifts.all_new_values(before.gifts, gift => gift.recorded_by, id => is_staff and id == user_id)
+  after.gifts.all_new_values(
+    before.gifts,
+    gift => gift.recorded_by,
+    id => is_staff and id == user_id,
+  )
 }
 
 pub fn gifts_join_the_end(before: State, after: State) -> Bool {

@@ -2,9 +2,11 @@
 // synced to a log on disk before the reply is sent.
 import time { Date }
 import server/members
+import server/private_rows { Private }
 import server/saved_state
 import server/store
 import ../share/money { Amount, Total }
+import ./donor { Donor }
 import ./roles { Role }
 import ./rules
 import ./terms { Terms }
@@ -17,6 +19,18 @@ pub type Note = Text where it.char_count() <= 300, "Keep the note to 300 charact
 
 // `matched` is the sum of the pledge's matches. No row can be made in which it's over the cap.
 pub data Pledge { terms: Terms, matched: Total = 0 } where matched <= terms.cap
+
+pub data DonorRow { details: Donor }
+
+pub data DonorIndexes { name: store.Index<donor.Key>, email: store.Index<donor.Key> }
+
+pub DonorIndexes is store.Indexes<Text, Private<DonorRow>> {
+  fn add_keys(edit self, _id: Text, row: Private<DonorRow>) {
+    details = copy row.read_for_index(@name).details
+    @name.add(donor.name_key(details.name))
+    if details.email is some(address) { @email.add_unique(donor.email_key(address)) }
+  }
+}
 
 pub data Gift {
   donor_id: Text,
@@ -40,6 +54,7 @@ pub type State {
   // By user id. Show these to others, and not email addresses.
   pub names: store.Table<Text, UserName> = store.Table(),
   pub pledges: store.Table<Text, Pledge> = store.Table(),  // by id
+  pub donors: store.Table<Text, Private<DonorRow>, store.InMemory, DonorIndexes> = store.Table(),
   // numbered from 1, in the order recorded
   pub gifts: store.Table<Int, Gift, store.InMemory, GiftIndexes> = store.Table(),
 
@@ -74,11 +89,16 @@ pub State is saved_state.Stored {
   // nothing is saved. To add a rule, copy one of these, and test it in state.tests.
   fn rules(before: State, after: State, edit tx: saved_state.Tx) {
     // A new table won't compile until it's listed here. Give it a rule, or write `name: _`.
-    State { names, pledges: _, gifts: _, matches: _, donor_totals: _ } = after
+    State { names, pledges: _, donors, gifts: _, matches: _, donor_totals: _ } = after
     (is_staff, is_manager) = (tx.role >= Role.staff.rank(), tx.role >= Role.manager.rank())
 
     only_own_name = names.all_changes(before.names, (member_id, _, _) => member_id == tx.user_id)
     tx.guard_rule("only a manager can set someone else's name", only_own_name or is_manager)
+
+    donors_are_kept = donors.all_changes(before.donors, (_, _, now) => is_staff and now is not none)
+    kept_donors =
+      tx.keeps_rule("only staff change a donor, and nobody removes one", donors_are_kept)
+    proved require kept_donors
 
     kept_terms = tx.keeps_rule(
       "only a manager sets a pledge's terms",

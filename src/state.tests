@@ -1,5 +1,6 @@
 // These tests break each rule in `State.rules` on purpose. The mutations never do, so nothing else
 // would notice if a rule were weakened or removed.
+import ./access
 import ./ledger
 import ./office { date, march_gift, march_terms }
 
@@ -74,4 +75,10 @@ test "a total can't be reset to make room" {
   expect broken_by(:manager, db => {
     _ = db.pledges.update("p", pledge => { pledge.matched = 1 })
   }).contains("a pledge's total")
+}
+
+test "only staff change a donor" {
+  ann = access.for_staff(Donor { name: "Ann", email: none, gave_before: false })
+  expect broken_by(:staff, db => db.donors.put("ann", ann)) == ""
+  expect broken_by(:sponsor, db => db.donors.put("ann", ann)).contains("only staff change a donor")
 }

@@ -1,0 +1,119 @@
+// Previewing a gift, and recording it.
+import calls { Seen }
+import email { Email }
+import time { Date }
+import unicode
+import server/backend { Staff, Tx, User }
+import ../share/money { Amount, Usd, dollars }
+import ./access
+import ./account
+import ./appeal
+import ./donor { Donor, DonorName }
+import ./donors
+import ./ledger
+import ./matching { Offer, Verdict }
+import ./state { Gift, Note, State }
+import ./terms { Terms }
+
+// Someone who isn't on the list, as far as they've been typed in. A preview needs no name.
+pub data Unlisted { name: Text = "", email: Text = "", gave_before: Bool = false }
+
+pub type Giver = listed(id: Text) | unlisted(Unlisted)
+
+pub data Proposal { giver: Giver, amount: Amount, day: Date }
+
+// One pledge's answer to a proposal.
+pub data Line { key pledge_id: Text, sponsor: Text, terms: Terms, verdict: Verdict }
+
+// What a donor is told that one pledge will add.
+pub data Share { pledge_id: Text, amount: Usd }
+
+// `lines` has every pledge, and `shares` just those that add something.
+pub data Preview { lines: List<Line>, shares: List<Share>, unlocked: Usd }
+
+// A query can't change the saved data, so this uses up nothing.
+export query preview(staff: Staff, db: State, proposal: Proposal) -> Preview {
+  (donor_id, gave_before) = look_up(db, staff, proposal.giver)
+  first_gift = ledger.first_gift(db, donor_id, gave_before)
+  offer = Offer { amount: proposal.amount, day: proposal.day, first_gift }
+  lines = access.pledges(db, User.of_staff(staff)).map(((id, pledge)) => Line {
+    pledge_id: id,
+    sponsor: account.name_of(db, pledge.terms.sponsor_id),
+    terms: pledge.terms,
+    verdict: ledger.verdict(db, id, pledge, donor_id, offer),
+  })
+
+  shares = lines
+    .filter(line => line.verdict.amount > 0)
+    .map(line => Share { pledge_id: line.pledge_id, amount: line.verdict.amount })
+  Preview { lines, unlocked: shares.sum(share => share.amount), shares }
+}
+
+// Returns the gift's number. `quoted` is what the preview showed, and so what the donor may have
+// been told. Mutations run one at a time, so nothing can change between this check and the save.
+export mutation record(
+  staff: Staff,
+  edit db: State,
+  edit tx: Tx,
+  proposal: Proposal,
+  quoted: Seen<List<Share>>,
+  note: Note,
+) -> Int {
+  if proposal.day > appeal.date_at(db, tx.now) {
+    fail calls.invalid("A gift can't be recorded before the day it's received.")
+  }
+
+  current = preview(staff, db, proposal)
+  quoted.check_unchanged(
+    current.shares,
+    message: "The match has changed, and this gift now unlocks {dollars(current.unlocked)}. It hasn't been recorded yet, so check the preview and record it again.",
+  )
+
+  (listed_id, gave_before) = look_up(db, staff, proposal.giver)
+  donor_id = if proposal.giver is :unlisted(typed) {
+    add_donor(edit db, edit tx, typed)
+  } else {
+    listed_id
+  }
+
+  gift = Gift {
+    donor_id,
+    amount: proposal.amount,
+    received: proposal.day,
+    note,
+    recorded_by: tx.user_id,
+    recorded_at: tx.now,
+  }
+
+  ledger.record(edit db, gift, gave_before)
+}
+
+// Returns the giver's id, which is "" if they aren't listed, and whether they gave before the
+// ledger.
+fn look_up(db: State, staff: Staff, giver: Giver) -> (Text, Bool) {
+  match giver {
+    :listed(id) => (id, access.read_donor(db, staff, id).gave_before)
+    :unlisted(typed) => {
+      donors.check_distinct(db, staff, "", typed.name, Email.read(unicode.trim(typed.email)))
+      ("", typed.gave_before)
+    }
+  }
+}
+
+fn add_donor(edit db: State, edit tx: Tx, typed: Unlisted) -> Text {
+  name = DonorName.of(unicode.trim(typed.name))
+    else fail calls.invalid("Enter the donor's name, in up to 100 characters.", field: "name")
+  address = Email.read(unicode.trim(typed.email))
+  if address is none and not typed.email.is_blank() {
+    fail calls.invalid("That isn't an email address.", field: "email")
+  }
+
+  id = tx.new_id()
+  db.donors.insert(id, access.for_staff(Donor {
+    name,
+    email: address,
+    gave_before: typed.gave_before,
+  }))
+
+  id
+}

@@ -1,0 +1,124 @@
+import tasks
+import server/scenarios { anonymous, kill, start, stored_rows }
+import ./main { play }
+import ./office { date, march_terms, open_office, record_as }
+
+test "pledges stack, and a split gift stops at the donor's limit" with scenarios {
+  play(() => {
+    office = open_office()
+    _ = office.add_pledge(march_terms(office.acme_id, donor_limit: 250))
+    _ = office.add_pledge(march_terms(office.acme_id, cap: 450))
+    for _ in 0..4 { _ = office.give("Ann Lee", 100) }
+    expect office.matched() == [250, 400]
+    _ = office.give("Bo Chen", 80)
+    expect office.matched() == [330, 450]
+  })
+}
+
+test "a preview saves nothing" with scenarios {
+  play(() => {
+    office = open_office()
+    _ = office.add_pledge(march_terms(office.acme_id))
+    for _ in 0..3 {
+      expect office.sam.send(Server.desk.preview(office.proposal("Ann Lee", 900))).unlocked == 900
+    }
+
+    expect office.matched() == [0]
+    expect stored_rows("gifts").is_empty() and stored_rows("donors").is_empty()
+  })
+}
+
+test "a donor can't get a second limit by being entered again" with scenarios {
+  play(() => {
+    office = open_office()
+    _ = record_as(office.sam, from_unlisted("Ann Lee", "ann@example.com"))
+    _ = record_as(office.sam, from_unlisted("Bo Chen", ""))
+    for (name, address) in [
+      ("ann  LEE ", ""), ("A. Lee", " Ann+2@Example.com"), ("Bo Chen", "bo@example.com"),
+    ] {
+      again = from_unlisted(name, address)
+      expect office.sam.send(Server.desk.preview(again)) fails e
+        and e.message.contains("already on the list")
+      expect office.sam.send(Server.desk.record(again, Seen.of([]), "")) fails e
+        and e.message.contains("already on the list")
+    }
+
+    expect record_as(office.sam, from_unlisted("Ann Lee", "another.ann@example.com")) == 3
+  })
+}
+
+fn from_unlisted(name: Str, address: Str) -> Proposal {
+  Proposal {
+    giver: :unlisted(Unlisted { name, email: address }),
+    amount: 10,
+    day: date("2027-03-01"),
+  }
+}
+
+test "a mistake is refused in plain words" with scenarios {
+  play(() => {
+    (sam, ann) = (open_office().sam, from_unlisted("Ann Lee", ""))
+    expect record_as(sam, from_unlisted(" ", "")) fails e
+      and e.message.contains("Enter the donor's name")
+    expect record_as(sam, from_unlisted("Ann", "ann@")) fails e
+      and e.message == "That isn't an email address."
+    expect record_as(sam, Proposal { ..ann, day: date("2027-03-02") }) fails e
+      and e.message.contains("before the day")
+    expect record_as(sam, Proposal { ..ann, giver: :listed("nobody") }) fails e
+      and e.message == "There's no such donor."
+  })
+}
+
+test "neither a sponsor nor a visitor can preview or record a gift, or look for a donor"
+    with scenarios {
+  play(() => {
+    (office, ann) = (open_office(), from_unlisted("Ann Lee", ""))
+    for (caller, status) in [(office.acme, 403), (anonymous(), 401)] {
+      expect caller.post_call(Server.desk.preview(ann)).status() == status
+      expect caller.post_call(Server.desk.record(ann, Seen.of([]), "")).status() == status
+      expect caller.post_call(Server.donors.suggest("a")).status() == status
+    }
+  })
+}
+
+test "of two gifts that arrive together, the second is told what's left of the cap" with scenarios {
+  set_time_limit(5m)
+  simulate(only: [], () => play(() => {
+    office = open_office()
+    pledge_id = office.add_pledge(march_terms(office.acme_id, cap: 150))
+    (callers, proposals) = (
+      [copy office.sam, copy office.manager],
+      [office.proposal("Ann", 100), office.proposal("Bo", 100)],
+    )
+    quoted: List<Share> = [Share { pledge_id, amount: 100 }]
+    replies = tasks.map_index(
+      2,
+      i => callers[i].post_call(Server.desk.record(proposals[i], Seen.of(quoted), "")),
+    )
+    expect replies.count(reply => reply.status() == 200) == 1
+    second =
+      replies.find_where(reply => reply.contains("now unlocks $50.")) else panic("one is told")
+    expect office.matched() == [100]
+    expect record_as(callers[second], proposals[second]) == 2
+    expect office.matched() == [150]
+  }))
+}
+
+test "a gift is recorded once, even if it's sent again after the server is killed" with scenarios {
+  play(() => {
+    office = open_office()
+    pledge_id = office.add_pledge(march_terms(office.acme_id, donor_limit: 150))
+    same_call = office.sam.with_header("idempotency-key", "k1")
+    recording = Server.desk.record(
+      office.proposal("Ann", 100),
+      Seen.of([Share { pledge_id, amount: 100 }]),
+      "",
+    )
+    expect same_call.send(recording) == 1
+    kill()
+    start([])
+    expect same_call.send(recording) == 1
+    expect office.give("Ann", 100) == 2
+    expect office.matched() == [150]
+  })
+}
