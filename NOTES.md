@@ -46,5 +46,6 @@ The money:
   and it can't end before the latest gift that it has matched.
 - Someone who has a pledge stays a sponsor, so they can't be given a role that sees donors.
 - Two donors never share an email address. Capitals and a "+tag" don't make it a different one.
-- Two donors can share a name only if each has an email address.
+- Two donors can share a name only if each has an email address. Capitals, spacing and punctuation
+  don't make it a different name.
 - Correcting a donor's details changes no match that's already recorded.

@@ -13,9 +13,15 @@ pub data Donor { name: DonorName, email: Email?, gave_before: Bool }
 // Any query can read an index, so donors are indexed by hashes.
 pub type Key = [u8; 32]
 
-// Capitals and spacing don't make a name a different one. Pasted names often have no-break spaces.
+// Capitals, spacing and punctuation don't make a name a different one.
 pub fn name_key(name: Str) -> Key {
-  sha256.sha256(unicode.name_key(name).replace("\u{a0}", " ").words().list().join(" "))
+  var letters = ""
+  for character in unicode.name_key(name).chars {
+    if unicode.is_word_char(character) { letters.push_char(character) }
+  }
+
+  // A name such as "?" mustn't be taken for one that hasn't been typed yet.
+  sha256.sha256(if letters.is_empty() { name } else { letters })
 }
 
 // Mail to Ann+gala@Example.com reaches ann@example.com.
@@ -27,3 +33,5 @@ pub fn email_key(address: Email) -> Key {
 expect name_key("  ann   LEE ") == name_key("Ann Lee")
 expect name_key("Ann Lee") != name_key("Anna Lee")
 expect name_key("Ann\u{a0}Lee") == name_key("Ann Lee")
+expect name_key("Jo O’Neil, Jr.") == name_key("Jo O'Neil Jr")
+expect name_key("?") != name_key("")
