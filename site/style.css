@@ -29,3 +29,17 @@ h2 { font-size: 1.25rem }
 .sign-in-again > .row { order: -1 }
 .sign-in-again::backdrop { background: var(--background) }
 fieldset[name=code] { display: contents }
+
+/* Forms and rows */
+.pair { display: grid; grid-template-columns: repeat(auto-fit, minmax(9rem, 1fr)); gap: 1rem }
+.money::before { content: "$" / ""; color: var(--muted-foreground) }
+.money input { min-width: 0; width: 100% }
+.spread { justify-content: space-between }
+
+/* Pledges */
+.meter { height: .5rem; border-radius: 1rem; background: var(--border); overflow: hidden }
+.meter > div { height: 100%; border-radius: inherit; background: var(--match); transition: width .4s }
+.pledge-cards { display: grid; grid-template-columns: repeat(auto-fill, minmax(min(20rem, 100%), 1fr)); gap: 1rem }
+.pledge-card { position: relative; display: flex; flex-direction: column; gap: .25rem; overflow-wrap: anywhere }
+.pledge-card .covers { flex: 1 }
+.pledge-card .meter { margin-block: .75rem .25rem }

@@ -5,7 +5,7 @@ import ../share/money { Usd }
 import ./access
 import ./account
 import ./roles { Role }
-import ./state { Pledge, State }
+import ./state { Pledge, State, database }
 import ./terms { Terms }
 
 pub data PledgeView { key id: Text, terms: Terms, sponsor: Text, matched: Usd }
@@ -21,6 +21,21 @@ fn shown(db: State, id: Str, pledge: Pledge) -> PledgeView {
     sponsor: account.name_of(db, pledge.terms.sponsor_id),
     matched: pledge.matched,
   }
+}
+
+pub data Sponsor { key id: Text, name: Text, email: Text }
+
+// Those whom a pledge can be entered for.
+export query sponsors(staff: Staff) -> List<Sponsor> {
+  access.check_manager(staff)
+  accounts = database.members().list().items.filter(member => member.role == Role.sponsor.rank())
+  listed = accounts.map(member => Sponsor {
+    id: member.id,
+    name: account.name_of(database.state(), member.id),
+    email: member.name,
+  })
+
+  listed.sorted_by(sponsor => sponsor.name.lower_ascii())
 }
 
 export mutation add(staff: Staff, edit db: State, edit tx: Tx, terms: Terms) -> Text {

@@ -1,6 +1,7 @@
+import test_tabs { css }
 import server/scenarios { anonymous }
 import ./main { play }
-import ./office { march_terms, open_office }
+import ./office { date, march_terms, open_office }
 import ./people { invited }
 
 test "staff see every pledge, a sponsor their own, and a visitor none" with scenarios {
@@ -24,5 +25,59 @@ test "only a manager enters a pledge, and only for a sponsor" with scenarios {
       expect office.add_pledge(march_terms(id)) fails e
         and e.message == "Choose one of the sponsors."
     }
+  })
+}
+
+// ## Through the page
+
+test "a manager enters a pledge, and is told what's wrong with it" with scenarios, test_tabs {
+  play(() => {
+    office = open_office()
+    tab = office.manager.open_tab("/")
+    expect tab.is_visible("No pledges have been entered yet.")
+    tab.click("New pledge")
+    tab.type("Name of the pledge", "Spring match")
+    tab.type("Sponsor", office.acme_id)
+    tab.type("First day", "2027-03-01")
+    tab.type("Last day", "2027-02-28")
+    tab.type("Overall cap", "0")
+    tab.type("Limit per donor", "250.50")
+    tab.click("New donors only")
+    tab.click("Add pledge")
+    expect tab.is_visible("Enter an amount from $0.01 to $1 billion.")
+    tab.type("Overall cap", "5,000")
+    tab.click("Add pledge")
+    expect tab.has_text(css("form"), "The last day can't be before the first.")
+    tab.type("Last day", "2027-03-31")
+    tab.click("Add pledge")
+    expect office.sam.send(Server.pledges.list()).map(it => it.terms)
+      == [march_terms(office.acme_id, cap: 5_000, donor_limit: 250.50, new_donors_only: true)]
+  })
+}
+
+test "each card shows its pledge's status, terms and figures" with scenarios, test_tabs {
+  play(() => {
+    office = open_office()
+    march = march_terms(office.acme_id)
+    _ = office.add_pledge(Terms { ..march, starts: date("2026-12-01"), ends: date("2027-02-28") })
+    _ = office.add_pledge(Terms { ..march, cap: 40, new_donors_only: true })
+    _ = office.add_pledge(Terms { ..march, starts: date("2027-03-02") })
+    _ = office.add_pledge(Terms { ..march, ends: date("2027-03-01"), donor_limit: 60.50 })
+    _ = office.give("Ann Lee", 100)
+    tab = office.sam.open_tab("/")
+    expect tab.texts(css(".badge")) == ["Matching now", "Not started", "Cap reached", "Ended"]
+    expect tab.texts(css(".dates")) == [
+      "Mar 1, 2027",
+      "Mar 2 to Mar 31, 2027",
+      "Mar 1 to Mar 31, 2027",
+      "Dec 1, 2026 to Feb 28, 2027",
+    ]
+    expect tab.texts(css(".covers"))[..3] == [
+      "All donors, up to $60.50 each",
+      "All donors, no limit per donor",
+      "New donors only, no limit per donor",
+    ]
+    expect tab.texts(css(".figures > span"))[..2] == ["$60.50 of $1,000 matched", "$939.50 unused"]
+    expect not tab.is_visible("New pledge")
   })
 }

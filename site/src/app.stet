@@ -5,6 +5,7 @@ import site
 import ./account_screen
 import ./layout { Brand, Layout }
 import ./people_screen
+import ./pledge_forms
 import ./pledges_screen
 import ./reset_screens
 import ./sign_in { SignInForm }

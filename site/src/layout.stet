@@ -79,3 +79,11 @@ pub view Field(label: Str, hint: Str = "", ...input) {
     if not hint.is_empty() { <small class="muted">{hint}</small> }
   </div>
 }
+
+// The style sheet draws the dollar sign, so that it isn't read as part of the label.
+pub view MoneyField(label: Str, hint: Str = "", ...input) {
+  <div class="field">
+    <label>{label} <span class="input money"><input inputmode="decimal" autocomplete="off" .../></span></label>
+    if not hint.is_empty() { <small class="muted">{hint}</small> }
+  </div>
+}

@@ -1,17 +1,26 @@
 // The list of pledges.
-import ../../share/money { dollars }
+import icons { Icon }
+import ../../src/account
+import ../../src/appeal
 import ../../src/pledges
 import ./layout { Shell }
+import ./pledge_parts { PledgeCards }
 
 view PledgesScreen() at "/" in Shell {
+  live me = await Server.account.me()
   live listed = await Server.pledges.list()
+  live today = await Server.appeal.today()
 
+  <title>"Pledges"</title>
   <header>
-    <h1>"Pledges"</h1>
-  </header>
-  <ul class="list">
-    for pledge in @listed {
-      <li>"{pledge.terms.title}, up to {dollars(pledge.terms.cap)}"</li>
+    <hgroup>
+      <h1>"Pledges"</h1>
+      <p>"Each one matches gifts dollar for dollar, in the order they're recorded."</p>
+    </hgroup>
+    if @me.is_manager {
+      <a class="button primary" href="/pledges/new"><Icon name={icons.plus}/>"New pledge"</a>
     }
-  </ul>
+  </header>
+  if @listed.is_empty() { <p class="empty">"No pledges have been entered yet."</p> }
+  <PledgeCards listed={@listed} today={@today}/>
 }

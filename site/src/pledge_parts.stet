@@ -1,0 +1,72 @@
+// The pieces that show a pledge, on whichever screen.
+import locale
+import time { Date }
+import ../../share/money { Usd, dollars }
+import ../../src/pledges { PledgeView }
+import ../../src/terms { Terms }
+
+table Status | label: Str | tone: Literal {
+  open | "Matching now" | "success"
+  upcoming | "Not started" | ""
+  full | "Cap reached" | "warning"
+  ended | "Ended" | ""
+}
+
+fn status_of(pledge: PledgeView, today: Date) -> Status {
+  if today > pledge.terms.ends { return :ended }
+  if today < pledge.terms.starts { return :upcoming }
+  if pledge.matched == pledge.terms.cap { :full } else { :open }
+}
+
+pub view StatusBadge(pledge: PledgeView, today: Date) {
+  live status = status_of(pledge, today)
+
+  <span class="badge {@status.tone}">{@status.label}</span>
+}
+
+pub fn date_range(starts: Date, ends: Date) -> Text {
+  if starts == ends { return locale.date(ends) }
+  first = if starts.year == ends.year { locale.date(starts, :month_and_day) } else { locale.date(starts) }
+  "{first} to {locale.date(ends)}"
+}
+
+pub fn summary(terms: Terms) -> Text {
+  who = if terms.new_donors_only { "New donors only" } else { "All donors" }
+  limit = if terms.donor_limit is some(most) { "up to {dollars(most)} each" } else { "no limit per donor" }
+  "{who}, {limit}"
+}
+
+// The figures beside it say the same, so screen readers skip it.
+pub view Meter(part: Usd, whole: Usd) {
+  <div class="meter" aria-hidden="true">
+    <div style.width="{min(100.0, 100.0 * F64(part.units) / F64(whole.units))}%"></div>
+  </div>
+}
+
+// Those that are matching now come first, and those that have ended last.
+pub view PledgeCards(listed: [PledgeView], today: Date) {
+  <div class="pledge-cards">
+    for pledge in listed.sorted_by(it => Int(status_of(it, today))) {
+      <PledgeCard pledge={pledge} today={today}/>
+    }
+  </div>
+}
+
+view PledgeCard(pledge: PledgeView, today: Date) {
+  live promised = pledge.terms
+
+  <article class="card pledge-card">
+    <div class="row spread">
+      <span class="muted">{pledge.sponsor}</span>
+      <StatusBadge pledge={pledge} today={today}/>
+    </div>
+    <h2>{@promised.title}</h2>
+    <p class="muted dates">{date_range(@promised.starts, @promised.ends)}</p>
+    <p class="muted covers">{summary(@promised)}</p>
+    <Meter part={pledge.matched} whole={@promised.cap}/>
+    <div class="row spread figures">
+      <span><strong>{dollars(pledge.matched)}</strong> " of {dollars(@promised.cap)} matched"</span>
+      <span class="muted">"{dollars(@promised.cap - pledge.matched)} unused"</span>
+    </div>
+  </article>
+}
