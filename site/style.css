@@ -43,3 +43,22 @@ fieldset[name=code] { display: contents }
 .pledge-card { position: relative; display: flex; flex-direction: column; gap: .25rem; overflow-wrap: anywhere }
 .pledge-card .covers { flex: 1 }
 .pledge-card .meter { margin-block: .75rem .25rem }
+
+/* The gift desk */
+.desk { display: grid; grid-template-columns: minmax(0, 23rem) minmax(0, 1fr); gap: 1.25rem; align-items: start }
+@media (max-width: 68rem) { .desk { grid-template-columns: minmax(0, 1fr) } }
+.chosen-donor { display: flex; align-items: center; gap: .75rem }
+.chosen-donor > div { display: grid; flex: 1; overflow-wrap: anywhere }
+.headline { padding: 1.1rem 1.25rem; border-radius: var(--radius); background: var(--muted) }
+.headline h2 { font-size: 1.9rem; line-height: 1.25 }
+.headline.matched { background: var(--match-tint) }
+.headline.matched h2 { color: var(--match) }
+.verdicts { margin: 0; padding: 0; list-style: none }
+.verdicts li { display: flex; gap: .75rem; margin: 0; padding-block: .6rem; border-bottom: 1px solid var(--border); color: var(--muted-foreground) }
+.verdicts li > div { flex: 1; overflow-wrap: anywhere }
+.verdicts svg { flex: none; width: 1.25rem; height: 1.25rem; margin-top: .1rem }
+.verdicts .matched { color: inherit }
+.verdicts .matched > :is(svg, b) { color: var(--match) }
+.record { display: flex; flex-flow: row wrap; align-items: end; gap: .75rem }
+.record .field { flex: 1 1 14rem }
+.record .form-error { flex-basis: 100% }

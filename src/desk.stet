@@ -102,10 +102,10 @@ fn look_up(db: State, staff: Staff, giver: Giver) -> (Text, Bool) {
 
 fn add_donor(edit db: State, edit tx: Tx, typed: Unlisted) -> Text {
   name = DonorName.of(unicode.trim(typed.name))
-    else fail calls.invalid("Enter the donor's name, in up to 100 characters.", field: "name")
+    else fail calls.invalid("Enter the donor's name, in up to 100 characters.")
   address = Email.read(unicode.trim(typed.email))
   if address is none and not typed.email.is_blank() {
-    fail calls.invalid("That isn't an email address.", field: "email")
+    fail calls.invalid("That isn't an email address.")
   }
 
   id = tx.new_id()

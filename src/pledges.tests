@@ -33,7 +33,7 @@ test "only a manager enters a pledge, and only for a sponsor" with scenarios {
 test "a manager enters a pledge, and is told what's wrong with it" with scenarios, test_tabs {
   play(() => {
     office = open_office()
-    tab = office.manager.open_tab("/")
+    tab = office.manager.open_tab("/pledges")
     expect tab.is_visible("No pledges have been entered yet.")
     tab.click("New pledge")
     tab.type("Name of the pledge", "Spring match")
@@ -64,7 +64,7 @@ test "each card shows its pledge's status, terms and figures" with scenarios, te
     _ = office.add_pledge(Terms { ..march, starts: date("2027-03-02") })
     _ = office.add_pledge(Terms { ..march, ends: date("2027-03-01"), donor_limit: 60.50 })
     _ = office.give("Ann Lee", 100)
-    tab = office.sam.open_tab("/")
+    tab = office.sam.open_tab("/pledges")
     expect tab.texts(css(".badge")) == ["Matching now", "Not started", "Cap reached", "Ended"]
     expect tab.texts(css(".dates")) == [
       "Mar 1, 2027",

@@ -35,7 +35,12 @@ pub view Shell(children: view()) in Layout {
     <header>
       <Brand/>
       <nav>
-        <a href="/" aria-current={current("")}><Icon name={icons.handshake}/>"Pledges"</a>
+        if @me.is_staff {
+          <a href="/" aria-current={current("")}><Icon name={icons.gift}/>"Gift desk"</a>
+          <a href="/pledges" aria-current={current("pledges")}><Icon name={icons.handshake}/>"Pledges"</a>
+        } else {
+          <a href="/" aria-current={current("")}><Icon name={icons.handshake}/>"Your pledges"</a>
+        }
         if @me.is_manager {
           <a href="/people" class="wide-only" aria-current={current("people")}>
             <Icon name={icons.key_round}/>"People"

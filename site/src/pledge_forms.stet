@@ -28,12 +28,12 @@ view NewPledge() at "/pledges/new" in Shell {
     on.submit={
       _ = await Server.pledges.add(form)
       form.reset()
-      router.push("/")
+      router.push("/pledges")
     }
   >
     <TermsFields draft={edit @draft} sponsors={@sponsors}/>
     <footer>
-      <button type="button" on.click={router.push("/")}>"Cancel"</button>
+      <button type="button" on.click={router.push("/pledges")}>"Cancel"</button>
       <button class="primary">"Add pledge"</button>
     </footer>
   </form>

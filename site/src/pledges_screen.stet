@@ -6,7 +6,7 @@ import ../../src/pledges
 import ./layout { Shell }
 import ./pledge_parts { PledgeCards }
 
-view PledgesScreen() at "/" in Shell {
+view PledgesScreen() at "/pledges" in Shell {
   live me = await Server.account.me()
   live listed = await Server.pledges.list()
   live today = await Server.appeal.today()

@@ -1,0 +1,74 @@
+// Choosing who is giving. It starts with a search, so that nobody is added twice.
+import calls
+import avatar { Avatar }
+import widgets/combobox
+import ../../src/desk { Unlisted }
+import ../../src/donors { ListedDonor }
+import ./layout { Field }
+
+pub type Choice = listed(ListedDonor) | unlisted
+
+pub view DonorPicker(edit choice: Choice?, edit newcomer: Unlisted) {
+  match @choice {
+    none => <DonorSearch choice={edit @choice} newcomer={edit @newcomer}/>
+    some(:listed(chosen)) => {
+      <div class="chosen-donor">
+        <Avatar name={chosen.details.name}/>
+        <div>
+          <strong>{chosen.details.name}</strong>
+          <small class="muted">{email_text(chosen)}</small>
+        </div>
+        <button type="button" class="small" aria-label="Change donor" on.click={@choice = none}>"Change"</button>
+      </div>
+    }
+    some(:unlisted) => {
+      <div class="row spread">
+        <strong>"Someone who isn't on the list"</strong>
+        <button type="button" class="small" aria-label="Change donor" on.click={@choice = none}>"Change"</button>
+      </div>
+      <Field label="Name" hint="Not needed for a preview." value={edit @newcomer.name} autocomplete="off"/>
+      <Field label="Email, if they have one" type="email" value={edit @newcomer.email} autocomplete="off"/>
+      <label><input type="checkbox" checked={edit @newcomer.gave_before}/> "They've given to us before"</label>
+    }
+  }
+}
+
+fn email_text(listed: ListedDonor) -> Text {
+  if listed.details.email is some(address) { "{address}" } else { "No email address" }
+}
+
+view DonorSearch(edit choice: Choice?, edit newcomer: Unlisted) {
+  var typed = ""
+  live latest = Server.donors.suggest(@typed)
+  live found = calls.keep_previous(@latest)
+  live options = (@found.value else []).map(listed => Choice.listed(listed)) + [Choice.unlisted]
+
+  fn pick(picked: Choice) {
+    @newcomer = if @typed.has('@') { Unlisted { email: @typed } } else { Unlisted { name: @typed } }
+    @choice = picked
+    Window.focus("gift-amount")
+  }
+
+  <label>
+    "Donor"
+    <combobox.Combobox
+      aria-label="Donor"
+      placeholder="Search by name or email"
+      text={@typed}
+      options={@options}
+      mode={:auto_highlight}
+      on.input={@typed = value}
+      on.pick={pick(value)}
+    >
+      view row(option) {
+        match option {
+          :listed(listed) => {
+            <span>{listed.details.name}</span>
+            <small class="muted">{email_text(listed)}</small>
+          }
+          :unlisted => <em>"Someone who isn't on the list"</em>
+        }
+      }
+    </combobox.Combobox>
+  </label>
+}

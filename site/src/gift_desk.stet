@@ -1,0 +1,67 @@
+// Where staff describe a gift, see what it would unlock, and record it.
+import icons { Icon }
+import time { Date }
+import ../../share/money { Amount, dollars }
+import ../../src/desk { Giver, Proposal, Unlisted }
+import ./donor_picker { Choice, DonorPicker }
+import ./gift_preview { GiftPreview, Receipt }
+import ./layout { Field, MoneyField }
+
+pub view GiftDesk(today: Date) {
+  var choice: Choice? = none
+  var newcomer = Unlisted {}
+  var amount: Amount? = none
+  var other_day: Date? = none  // While this is none, the date follows today past midnight.
+  var receipt: Receipt? = none
+  live day = @other_day else today
+
+  fn start_over(recorded: Receipt) {
+    @receipt = recorded
+    @choice = none
+    @amount = none
+    @other_day = none
+  }
+
+  <title>"Gift desk"</title>
+  <header>
+    <hgroup>
+      <h1>"Is this gift matched?"</h1>
+      <p>"Try any amount. Nothing is used up or held until you record it."</p>
+    </hgroup>
+  </header>
+  <div class="desk">
+    <div class="card stack" data-never-store="">
+      <DonorPicker choice={edit @choice} newcomer={edit @newcomer}/>
+      <div class="pair">
+        <MoneyField label="Amount" id="gift-amount" value={edit @amount}/>
+        <Field label="Date received" type="date" value={@day} on.change={@other_day = value}/>
+      </div>
+    </div>
+    <div class="stack">
+      if proposal_for(@choice, @newcomer, @amount, @day) is some(proposal) {
+        <GiftPreview proposal={proposal} today={today} on.recorded={start_over(value)}/>
+      } else {
+        if @receipt is some(last) {
+          <p class="alert success" role="status">
+            "Gift #{last.number} is recorded. Its {dollars(last.amount)} unlocked {dollars(last.unlocked)}."
+          </p>
+        }
+        <div class="empty">
+          <Icon name={icons.sparkles}/>
+          <p>
+            if @choice is none { "Choose a donor and an amount to see what the gift would unlock." } else { "Now enter an amount, such as 100 or 25.50." }
+          </p>
+        </div>
+      }
+    </div>
+  </div>
+}
+
+fn proposal_for(choice: Choice?, newcomer: Unlisted, amount: Amount?, day: Date) -> Proposal? {
+  giver: Giver = match try choice {
+    :listed(chosen) => :listed(chosen.id)
+    :unlisted => :unlisted(newcomer)
+  }
+
+  Proposal { giver, amount: try amount, day }
+}

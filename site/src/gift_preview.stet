@@ -1,0 +1,92 @@
+// What a gift would unlock, pledge by pledge, and the button that records it.
+import calls
+import icons { Icon }
+import locale
+import time { Date }
+import ../../share/money { Usd, dollars }
+import ../../src/desk { Line, Preview, Proposal }
+import ./layout { Field }
+
+pub data Receipt { number: Int, amount: Usd, unlocked: Usd }
+
+// No answer is kept while the next one is on its way, since staff might read it out for the wrong gift.
+pub view GiftPreview(proposal: Proposal, today: Date, on.recorded: Receipt) {
+  live answer = Server.desk.preview(proposal)
+
+  if @answer.failure is some(refusal) {
+    <p class="alert warning" role="alert">{refusal.message}</p>
+  } else if @answer is some(preview) {
+    <div class="card stack">
+      <Headline amount={proposal.amount} unlocked={preview.unlocked}/>
+      <ul class="verdicts">
+        for line in preview.lines.sorted_by(it => (-it.verdict.amount.units, it.verdict.reason is :ended)) {
+          <VerdictRow line={line}/>
+        }
+      </ul>
+      if proposal.day > today {
+        <p class="muted">"That day hasn't come yet, so other gifts may use these pledges first. Record this one once it's received."</p>
+      } else {
+        <RecordForm proposal={proposal} preview={preview} on.recorded={await on.recorded(value)}/>
+      }
+    </div>
+  } else {
+    <p class="empty">"Checking the pledges…"</p>
+  }
+}
+
+view Headline(amount: Usd, unlocked: Usd) {
+  <div class="headline" class.matched={unlocked > 0} role="status">
+    if unlocked > 0 {
+      <h2>"Yes, it unlocks {dollars(unlocked)}"</h2>
+      <p>"Recorded now, this {dollars(amount)} gift becomes {dollars(amount + unlocked)}."</p>
+    } else {
+      <h2>"No, it isn't matched"</h2>
+      <p>"No pledge applies to this {dollars(amount)} gift. It still counts in full."</p>
+    }
+  </div>
+}
+
+view VerdictRow(line: Line) {
+  live is_matched = line.verdict.amount > 0
+
+  <li class.matched={@is_matched}>
+    if @is_matched { <Icon name={icons.circle_check}/> } else { <Icon name={icons.circle_minus}/> }
+    <div>
+      <p><strong>{line.sponsor}</strong> " · {line.terms.title}"</p>
+      <small class="muted">{explain(line)}</small>
+    </div>
+    <b class="number">if @is_matched { "+{dollars(line.verdict.amount)}" } else { "$0" }</b>
+  </li>
+}
+
+fn explain(line: Line) -> Text {
+  (promised, left) = (line.terms, line.verdict.amount)
+  (cap, limit) = (dollars(promised.cap), dollars(promised.donor_limit else promised.cap))
+  match line.verdict.reason {
+    :in_full => "Matches the whole gift."
+    :cap if left > 0 => "Only {dollars(left)} is left of its {cap} cap."
+    :cap => "It has reached its {cap} cap."
+    :donor_limit if left > 0 => "This donor has {dollars(left)} left of its {limit} limit per donor."
+    :donor_limit => "This donor has reached its {limit} limit per donor."
+    :not_started => "It doesn't start until {locale.date(promised.starts)}."
+    :ended => "Its last day is {locale.date(promised.ends)}, before this gift."
+    :not_new => "It's only for new donors, and this donor has given before."
+  }
+}
+
+// If someone else's gift changes the match while it's on the screen, the next press is stopped once.
+view RecordForm(proposal: Proposal, preview: Preview, on.recorded: Receipt) {
+  live quote = calls.deciding_on(preview.shares)
+
+  <form
+    class="record"
+    on.submit={
+      (amount, unlocked) = (proposal.amount, preview.unlocked)
+      number = await Server.desk.record(proposal, @quote.seen, form)
+      await on.recorded(Receipt { number, amount, unlocked })
+    }
+  >
+    <Field label="Note for staff" name="note" placeholder="Optional, such as a check number" autocomplete="off"/>
+    <button class="primary">"Record this gift"</button>
+  </form>
+}

@@ -1,0 +1,21 @@
+// The first screen, which is the gift desk for staff, and a sponsor's own pledges for a sponsor.
+import ../../src/account
+import ../../src/appeal
+import ../../src/pledges
+import ./gift_desk { GiftDesk }
+import ./layout { Shell }
+import ./pledge_parts { PledgeCards }
+
+view Home() at "/" in Shell {
+  live me = await Server.account.me()
+  live listed = await Server.pledges.list()
+  live today = await Server.appeal.today()
+
+  if @me.is_staff {
+    <GiftDesk today={@today}/>
+  } else {
+    <title>"Your pledges"</title>
+    <header><h1>"Your pledges"</h1></header>
+    <PledgeCards listed={@listed} today={@today}/>
+  }
+}

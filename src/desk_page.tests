@@ -1,0 +1,117 @@
+// The gift desk, as staff use it.
+import test_tabs { BrowserTab, css }
+import server/scenarios { stored_rows, wait }
+import ./main { play }
+import ./office { date, march_terms, open_office }
+import ./terms { Terms }
+
+const not_listed = "Someone who isn't on the list"
+
+pub fn describe_gift(tab: BrowserTab, typed: Str, option: Str, amount: Str) {
+  tab.type("Donor", typed)
+  tab.click(css("[role=option] > *", text: option))
+  tab.type("Amount", amount)
+}
+
+test "a preview gives each pledge's amount and reason" with scenarios, test_tabs {
+  play(() => {
+    office = open_office()
+    march = march_terms(office.acme_id)
+    for promised in [
+      Terms { ..march, starts: date("2027-02-01"), ends: date("2027-02-28") },
+      Terms { ..march, starts: date("2027-03-15") },
+      Terms { ..march, cap: 100 },
+      Terms { ..march, donor_limit: 90 },
+      Terms { ..march, cap: 130 },
+      Terms { ..march, donor_limit: 150.50 },
+      copy march,
+    ] {
+      _ = office.add_pledge(promised)
+    }
+
+    _ = office.give("Ann Lee", 100)
+    tab = office.sam.open_tab("/")
+    describe_gift(tab, "lee an", "Ann Lee", "80")
+    expect tab.texts(css(".headline > *"))
+      == ["Yes, it unlocks $160.50", "Recorded now, this $80 gift becomes $240.50."]
+    expect tab.texts(css(".verdicts b")) == ["+$80", "+$50.50", "+$30", "$0", "$0", "$0", "$0"]
+    expect tab.texts(css(".verdicts small")) == [
+      "Matches the whole gift.",
+      "This donor has $50.50 left of its $150.50 limit per donor.",
+      "Only $30 is left of its $130 cap.",
+      "It doesn't start until Mar 15, 2027.",
+      "It has reached its $100 cap.",
+      "This donor has reached its $90 limit per donor.",
+      "Its last day is Feb 28, 2027, before this gift.",
+    ]
+
+    tab.type("Date received", "2027-03-15")
+    expect tab.is_visible("Yes, it unlocks $240.50") and not tab.is_visible("Record this gift")
+    tab.type("Date received", "2027-02-28")
+    tab.click("Record this gift")
+    expect tab.is_visible("Gift #2 is recorded. Its $80 unlocked $80.")
+    expect tab.value("Date received") == "2027-03-01" and tab.value("Amount") == ""
+  })
+}
+
+test "a preview needs no name, but a recorded gift does" with scenarios, test_tabs {
+  play(() => {
+    office = open_office()
+    _ = office.give("Bo Chen", 5)
+    _ = office.add_pledge(march_terms(office.acme_id, new_donors_only: true))
+    tab = office.sam.open_tab("/")
+    describe_gift(tab, " ", not_listed, "40")
+    expect tab.is_visible("Yes, it unlocks $40")
+    tab.click("They've given to us before")
+    expect tab.is_visible("No, it isn't matched")
+    expect tab.is_visible("It's only for new donors, and this donor has given before.")
+    tab.click("Record this gift")
+    expect tab.has_text(css("form"), "Enter the donor's name")
+    tab.type("Name", "bo chen")
+    expect tab.has_text(css(".alert"), "Bo Chen is already on the list.")
+    tab.type("Name", "Cy Diaz")
+    tab.type("Amount", "4o")
+    expect tab.is_visible("Now enter an amount, such as 100 or 25.50.")
+    tab.type("Amount", "1,040")
+    tab.type("Note for staff", "Check 1041")
+    tab.click("Record this gift")
+    expect tab.is_visible("Gift #2 is recorded. Its $1,040 unlocked $0.")
+    expect not tab.screen().contains("Check 1041") and not tab.screen().contains("Cy Diaz")
+  })
+}
+
+test "a gift isn't recorded at once if another has just taken its match" with scenarios, test_tabs {
+  is_overtaken = each(false, true)  // The other gift comes in after the button is pressed.
+  play(() => {
+    office = open_office()
+    _ = office.add_pledge(march_terms(office.acme_id, cap: 150))
+    tab = office.sam.open_tab("/")
+    describe_gift(tab, "Ann Lee", not_listed, "100")
+    if is_overtaken {
+      tab.set_network(:late_request(1s))
+      tab.click("Record this gift")
+    }
+
+    _ = office.give("Bo Chen", 120)
+    wait(3s)
+    if not is_overtaken { tab.click("Record this gift") }
+    expect tab.has_text(css("form"), "has changed") and tab.is_visible("Yes, it unlocks $30")
+    expect office.matched() == [120]
+    tab.click("Record this gift")
+    expect tab.is_visible("Gift #2 is recorded. Its $100 unlocked $30.")
+  })
+}
+
+test "a gift whose reply is lost is recorded once" with scenarios, test_tabs {
+  play(() => {
+    office = open_office()
+    _ = office.add_pledge(march_terms(office.acme_id))
+    tab = office.sam.open_tab("/")
+    describe_gift(tab, "Ann Lee", not_listed, "100")
+    tab.set_network(:lost_reply(1))
+    tab.click("Record this gift")
+    wait(10s)
+    expect tab.is_visible("Gift #1 is recorded. Its $100 unlocked $100.")
+    expect office.matched() == [100] and stored_rows("gifts").size == 1
+  })
+}
