@@ -62,3 +62,7 @@ fieldset[name=code] { display: contents }
 .record { display: flex; flex-flow: row wrap; align-items: end; gap: .75rem }
 .record .field { flex: 1 1 14rem }
 .record .form-error { flex-basis: 100% }
+
+/* Figures */
+.match { color: var(--match) }
+.void:not(dl), dl.void dd { color: var(--muted-foreground); text-decoration: line-through }

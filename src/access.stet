@@ -6,7 +6,7 @@ import server/backend { Staff, User }
 import server/private_rows { Private }
 import ./donor { Donor }
 import ./roles { Role }
-import ./state { DonorRow, Pledge, State }
+import ./state { DonorRow, Gift, Pledge, State }
 
 pub fn is_staff(rank: Int) -> Bool { rank >= Role.staff.rank() }
 pub fn is_manager(rank: Int) -> Bool { rank >= Role.manager.rank() }
@@ -26,8 +26,30 @@ pub fn pledges(db: State, user: User) -> List<(Text, Pledge)> {
   db.pledges.all().to_list().filter(row => may_see(user, row.1))
 }
 
-fn may_see(user: User, pledge: Pledge) -> Bool {
-  is_staff(user.role) or pledge.terms.sponsor_id == user.id
+// Someone else's pledge gets the same answer as one that doesn't exist.
+pub fn pledge(db: State, user: User, id: Str) -> Pledge {
+  claim succeeds == (db.pledges.get(id) is some(saved) and (user.role >= Role.staff.rank() or saved.terms.sponsor_id == user.id))
+  claim if succeeds { db.pledges.get(id) == result }
+
+  if db.pledges.get(id) is some(found) and may_see(user, found) { return found }
+  fail calls.not_found("There's no such pledge.")
+}
+
+fn may_see(user: User, saved: Pledge) -> Bool {
+  is_staff(user.role) or saved.terms.sponsor_id == user.id
+}
+
+// ## Gifts
+
+pub fn gift(db: State, _staff: Staff, number: Int) -> Gift {
+  db.gifts.get(number) else fail calls.not_found("There's no such gift.")
+}
+
+// Why this member of staff may not void the gift, or none if they may.
+pub fn void_refusal(staff_id: Str, rank: Int, saved: Gift) -> Literal? {
+  if saved.voided is not none { return "This gift has already been voided." }
+  if is_manager(rank) or saved.recorded_by == staff_id { return none }
+  "Only a manager can void a gift that someone else recorded."
 }
 
 // ## Donors

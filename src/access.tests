@@ -73,7 +73,7 @@ test "a sponsor can't tell what another has pledged" with scenarios {
 // List what a lower role may use after `except`, so that a route that's added later is refused too.
 const only_for_managers = """
   /_calls/* except /_calls/account/* /_calls/reset/* /_calls/session /_calls/sign_out
-  /_calls/pledges/list /_calls/appeal/today /_calls/desk/* /_calls/donors/*
+  /_calls/pledges/list /_calls/appeal/today /_calls/desk/* /_calls/donors/* /_calls/gifts/*
   """
 
 // This is called for each of two users, on one server. If the test can't make an export work, it
@@ -91,7 +91,7 @@ fn set_up_users(name: Str) -> Customer {
   Customer {
     people: [user],
     staff: [copy admin, copy clerk],  // They may see every user's data.
-    staff_only: ["/_calls/people/*", "/_calls/pledges/add", "/_calls/pledges/sponsors", "/_calls/desk/*", "/_calls/donors/*"],
+    staff_only: ["/_calls/people/*", "/_calls/pledges/add", "/_calls/pledges/sponsors", "/_calls/desk/*", "/_calls/gifts/*", "/_calls/donors/*"],
     refused: [(signed_out, "/_calls/account/me"), (clerk, only_for_managers)],
     leavers: [(leaver, admin.new_call(Server.people.set_disabled(leaver_id, true)))],
   }

@@ -6,25 +6,29 @@ import ./terms { Terms }
 
 type Dollars = Int where 1 <= it <= 12
 type DayNumber = Int where 0 <= it <= 4
+type GiftNumber = Int where 1 <= it <= 6
 type DonorNumber = Int where 0 <= it <= 2
 
 data Promise { starts: DayNumber, lasts: DayNumber, cap: Dollars, limit: Dollars?, new_only: Bool }
 data Giving { donor: DonorNumber, dollars: Dollars, day: DayNumber }
-type Step = promise(Promise) | give(Giving)
+type Step = promise(Promise) | give(Giving) | void_gift(GiftNumber)
 
 data MatchedDollar { gift: Int, pledge: Int, donor: Int }
 
 data Model {
   promises: List<Promise> = [],
-  gifts: List<Giving> = [],
+  gifts: List<Giving?> = [],  // A void gift is none.
+
   dollars: List<MatchedDollar> = [],
 }
 
 // Donor 0 gave before there was a ledger. Caps are tripled, so that one lasts for several gifts.
 fn Model.give(edit self, gift: Giving) {
   for pledge, promise in copy @promises {
-    is_known =
-      gift.donor == 0 or @gifts.any(it => it.donor == gift.donor and it.day < promise.starts)
+    is_known = gift.donor == 0
+      or @gifts.any(
+        it => it is some(other) and other.donor == gift.donor and other.day < promise.starts
+      )
     if not (promise.starts <= gift.day <= promise.starts + promise.lasts) { continue }
     if promise.new_only and is_known { continue }
     for _ in 0..gift.dollars {
@@ -65,6 +69,12 @@ test "the ledger matches what the model does" (steps: List<Step>) {
         db.pledges.insert("{model.promises.size}", Pledge { terms: terms_of(promise) })
         model.promises.push(promise)
       }
+      :void_gift(number) => {
+        if number > model.gifts.size or model.gifts[number - 1] is none { continue }
+        model.gifts[number - 1] = none
+        model.dollars.retain(it => it.gift != number)
+        void(edit db, number, Voiding { by: "sam", at: Moment.epoch(), reason: "A mistake" })
+      }
       :give(giving) => {
         gift = Gift {
           ..march_gift("{giving.donor}", amount_of(giving.dollars)),
@@ -81,7 +91,7 @@ test "the ledger matches what the model does" (steps: List<Step>) {
     dollars = model.dollars.filter(it => it.pledge == pledge)
     expect db.pledges.get("{pledge}")?.matched.units == dollars.size * 100
     for gift in 1..=model.gifts.size {
-      cents = db.matches.get((gift, "{pledge}"))?.amount.units else 0
+      cents = db.matches.get((gift, "{pledge}"))?.cents() else 0
       expect cents == dollars.count(it => it.gift == gift) * 100
     }
   }

@@ -6,6 +6,7 @@ import ./account_mail
 import ./appeal
 import ./desk
 import ./donors
+import ./gifts
 import ./people
 import ./pledges
 import ./reset
@@ -24,6 +25,7 @@ pub fn add(edit router: backend.Router) {
   appeal.add_routes(edit router)
   desk.add_routes(edit router)
   donors.add_routes(edit router)
+  gifts.add_routes(edit router)
   pledges.add_routes(edit router)
   people.add_routes(edit router)
   reset.add_routes(edit router)

@@ -1,6 +1,6 @@
 // The conditions behind `State.rules` and `State.invariants`. Each compares the saved data before a
 // change with the data after it.
-import ./state { State }
+import ./state { Gift, Match, State }
 
 pub fn terms_are_unchanged(before: State, after: State) -> Bool {
   after.pledges.all_changes(before.pledges, (_, was, now) => was?.terms == now?.terms)
@@ -20,14 +20,33 @@ pub fn gifts_join_the_end(before: State, after: State) -> Bool {
   })
 }
 
+// All that can happen to a gift is to be voided, once.
 pub fn gifts_are_fixed(before: State, after: State) -> Bool {
-  after.gifts.all_old_rows(before.gifts, _ => false)
+  after.gifts.all_changes(before.gifts, (_, was, now) => {
+    earlier = was else return true
+    now is some(gift) and earlier == Gift { ..gift, voided: none }
+  })
 }
 
-// A match is made in the same change as its gift, so a later gift or pledge can't alter it.
+pub fn gifts_are_voided_by(before: State, after: State, user_id: Str, is_manager: Bool) -> Bool {
+  after.gifts.all_changes(before.gifts, (_, _, now) => {
+    gift = now else return true
+    voiding = gift.voided else return true
+    voiding.by == user_id and (is_manager or gift.recorded_by == user_id)
+  })
+}
+
+pub fn void_gifts_have_no_match(before: State, after: State) -> Bool {
+  after.gifts.all_changes(before.gifts, (number, _, now) => {
+    now?.voided is none or after.matches.all().under(number).values().all(made => made.is_void)
+  })
+}
+
+// A match is made in the same change as its gift, and can then only be voided along with it.
 pub fn matches_are_fixed(before: State, after: State) -> Bool {
-  after.matches.all_changes(before.matches, (key, was, _) => {
-    was is none and not before.gifts.has(key.0)
+  after.matches.all_changes(before.matches, (key, was, now) => {
+    earlier = was else return not before.gifts.has(key.0)
+    now == Match { ..earlier, is_void: true } and after.gifts.get(key.0)?.voided is not none
   })
 }
 
@@ -57,7 +76,7 @@ pub fn pledge_totals_add_up(before: State, after: State) -> Bool {
   after.matches.totals_match(
     before.matches,
     key: made => made.pledge_id,
-    amount: made => made.amount.units,
+    amount: made => made.cents(),
     totals: after.pledges,
     totals_before: before.pledges,
     total: pledge => pledge.matched.units,
@@ -68,7 +87,7 @@ pub fn donor_totals_add_up(before: State, after: State) -> Bool {
   after.matches.totals_match(
     before.matches,
     key: made => (made.pledge_id, made.donor_id),
-    amount: made => made.amount.units,
+    amount: made => made.cents(),
     totals: after.donor_totals,
     totals_before: before.donor_totals,
     total: total => total.units,

@@ -32,6 +32,11 @@ pub DonorIndexes is store.Indexes<Text, Private<DonorRow>> {
   }
 }
 
+pub type VoidReason = Text
+  where not it.is_blank() and it.char_count() <= 300, "Give a reason of up to 300 characters."
+
+pub data Voiding { by: Text, at: Moment, reason: VoidReason }
+
 pub data Gift {
   donor_id: Text,
   amount: Amount,
@@ -39,6 +44,7 @@ pub data Gift {
   note: Note,
   recorded_by: Text,
   recorded_at: Moment,
+  voided: Voiding? = none,
 }
 
 pub data GiftIndexes { donor: store.Index<Text> }
@@ -48,7 +54,14 @@ pub GiftIndexes is store.Indexes<Int, Gift> {
 }
 
 // What one pledge adds to one gift. `day` is when the gift was received.
-pub data Match { pledge_id: Text, donor_id: Text, amount: Amount, day: Date }
+pub data Match { pledge_id: Text, donor_id: Text, amount: Amount, day: Date, is_void: Bool = false }
+
+// What the match adds to its pledge's total, in cents.
+pub fn Match.cents(self) -> Int {
+  claim result == if @is_void { 0 } else { @amount.units }
+
+  if @is_void { 0 } else { @amount.units }
+}
 
 pub type State {
   // By user id. Show these to others, and not email addresses.
@@ -119,6 +132,14 @@ pub State is saved_state.Stored {
     kept_gifts =
       tx.keeps_rule("a gift is never edited or removed", rules.gifts_are_fixed(before, after))
     proved require kept_gifts
+
+    kept_voiders = tx.keeps_rule(
+      "only a manager voids someone else's gift",
+      rules.gifts_are_voided_by(before, after, tx.user_id, is_manager),
+    )
+    proved require kept_voiders
+
+    tx.guard_rule("a void gift's matches are void", rules.void_gifts_have_no_match(before, after))
 
     kept_matches = tx.keeps_rule(
       "a gift's match is settled when it's recorded",

@@ -82,3 +82,15 @@ test "only staff change a donor" {
   expect broken_by(:staff, db => db.donors.put("ann", ann)) == ""
   expect broken_by(:sponsor, db => db.donors.put("ann", ann)).contains("only staff change a donor")
 }
+
+test "a gift is voided in the voider's own name, and along with its matches" {
+  by_sam = Voiding { by: "sam", at: Moment.epoch(), reason: "It bounced" }
+  voided = Gift { ..march_gift("ann", 100), voided: by_sam }
+  expect broken_by(:staff, db => ledger.void(edit db, 1, by_sam)) == ""
+  expect broken_by(:staff, db => ledger.void(edit db, 1, Voiding { ..by_sam, by: "cy" }))
+    .contains("voids")
+  expect broken_by(:staff, db => db.gifts.put(1, voided)).contains("a void gift's matches")
+  expect broken_by(:manager, db => {
+    _ = db.matches.update((1, "p"), made => { made.is_void = true })
+  }).contains("is settled")
+}

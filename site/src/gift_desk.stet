@@ -43,7 +43,7 @@ pub view GiftDesk(today: Date) {
       } else {
         if @receipt is some(last) {
           <p class="alert success" role="status">
-            "Gift #{last.number} is recorded. Its {dollars(last.amount)} unlocked {dollars(last.unlocked)}."
+            <span><a href="/gifts/{last.number}">"Gift #{last.number}"</a> " is recorded. Its {dollars(last.amount)} unlocked {dollars(last.unlocked)}."</span>
           </p>
         }
         <div class="empty">
