@@ -41,6 +41,9 @@ fieldset[name=code] { display: contents }
 .meter > div { height: 100%; border-radius: inherit; background: var(--match); transition: width .4s }
 .pledge-cards { display: grid; grid-template-columns: repeat(auto-fill, minmax(min(20rem, 100%), 1fr)); gap: 1rem }
 .pledge-card { position: relative; display: flex; flex-direction: column; gap: .25rem; overflow-wrap: anywhere }
+.pledge-card:hover { border-color: var(--primary) }
+.pledge-card h2 a { color: inherit; text-decoration: none }
+.pledge-card h2 a::after { content: ""; position: absolute; inset: 0 }
 .pledge-card .covers { flex: 1 }
 .pledge-card .meter { margin-block: .75rem .25rem }
 

@@ -6,7 +6,7 @@ import server/backend { Staff, User }
 import server/private_rows { Private }
 import ./donor { Donor }
 import ./roles { Role }
-import ./state { DonorRow, Gift, Pledge, State }
+import ./state { DonorRow, Gift, Match, Pledge, State }
 
 pub fn is_staff(rank: Int) -> Bool { rank >= Role.staff.rank() }
 pub fn is_manager(rank: Int) -> Bool { rank >= Role.manager.rank() }
@@ -33,6 +33,12 @@ pub fn pledge(db: State, user: User, id: Str) -> Pledge {
 
   if db.pledges.get(id) is some(found) and may_see(user, found) { return found }
   fail calls.not_found("There's no such pledge.")
+}
+
+// A pledge's matches, in the order that they were recorded.
+pub fn matches_of(db: State, user: User, pledge_id: Str) -> List<Match> {
+  _ = pledge(db, user, pledge_id)
+  db.matches.all_with_key(it => it.pledge, pledge_id).values()
 }
 
 fn may_see(user: User, saved: Pledge) -> Bool {

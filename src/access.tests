@@ -74,6 +74,7 @@ test "a sponsor can't tell what another has pledged" with scenarios {
 const only_for_managers = """
   /_calls/* except /_calls/account/* /_calls/reset/* /_calls/session /_calls/sign_out
   /_calls/pledges/list /_calls/appeal/today /_calls/desk/* /_calls/donors/* /_calls/gifts/*
+  /_calls/pledges/one /_calls/statements/*
   """
 
 // This is called for each of two users, on one server. If the test can't make an export work, it

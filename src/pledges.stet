@@ -14,6 +14,10 @@ export query list(user: User, db: State) -> List<PledgeView> {
   access.pledges(db, user).map(((id, pledge)) => shown(db, id, pledge))
 }
 
+export query one(user: User, db: State, id: Text) -> PledgeView {
+  shown(db, id, access.pledge(db, user, id))
+}
+
 fn shown(db: State, id: Str, pledge: Pledge) -> PledgeView {
   PledgeView {
     id,

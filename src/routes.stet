@@ -11,6 +11,7 @@ import ./people
 import ./pledges
 import ./reset
 import ./state { database }
+import ./statements
 
 // To keep one user from filling the server, add `calls_per_tenant` (`stet doc OVERLOAD`).
 pub fn config() -> http.Config {
@@ -28,6 +29,7 @@ pub fn add(edit router: backend.Router) {
   gifts.add_routes(edit router)
   pledges.add_routes(edit router)
   people.add_routes(edit router)
+  statements.add_routes(edit router)
   reset.add_routes(edit router)
   backend.add_sign_out(edit router, database)
   router.background(() => account_mail.send_codes(database))

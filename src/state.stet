@@ -58,9 +58,13 @@ pub data Match { pledge_id: Text, donor_id: Text, amount: Amount, day: Date, is_
 
 // What the match adds to its pledge's total, in cents.
 pub fn Match.cents(self) -> Int {
-  claim result == if @is_void { 0 } else { @amount.units }
-
   if @is_void { 0 } else { @amount.units }
+}
+
+pub data MatchIndexes { pledge: store.Index<Text> }
+
+pub MatchIndexes is store.Indexes<(Int, Text), Match> {
+  fn add_keys(edit self, _key: (Int, Text), made: Match) { @pledge.add(made.pledge_id) }
 }
 
 pub type State {
@@ -72,7 +76,7 @@ pub type State {
   pub gifts: store.Table<Int, Gift, store.InMemory, GiftIndexes> = store.Table(),
 
   // By the gift's number and the pledge's id.
-  pub matches: store.Table<(Int, Text), Match> = store.Table(),
+  pub matches: store.Table<(Int, Text), Match, store.InMemory, MatchIndexes> = store.Table(),
 
   // The sum of a pledge's matches for one donor, by the pledge's id and the donor's.
   pub donor_totals: store.Table<(Text, Text), Total> = store.Table(),

@@ -8,6 +8,7 @@ import ./home_screen
 import ./layout { Brand, Layout }
 import ./people_screen
 import ./pledge_forms
+import ./pledge_screen
 import ./pledges_screen
 import ./reset_screens
 import ./sign_in { SignInForm }

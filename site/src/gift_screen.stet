@@ -32,7 +32,7 @@ view GiftScreen(number: Int) at "/gifts/{number}" in Shell {
     <ul class="list">
       for made in @detail.matches {
         <li>
-          <div>{made.title}<small>{made.sponsor}</small></div>
+          <div><a href="/pledges/{made.pledge_id}">{made.title}</a><small>{made.sponsor}</small></div>
           <b class="number" class.void={@gift.is_void}>{dollars(made.amount)}</b>
         </li>
       }

@@ -60,7 +60,7 @@ view PledgeCard(pledge: PledgeView, today: Date) {
       <span class="muted">{pledge.sponsor}</span>
       <StatusBadge pledge={pledge} today={today}/>
     </div>
-    <h2>{@promised.title}</h2>
+    <h2><a href="/pledges/{pledge.id}">{@promised.title}</a></h2>
     <p class="muted dates">{date_range(@promised.starts, @promised.ends)}</p>
     <p class="muted covers">{summary(@promised)}</p>
     <Meter part={pledge.matched} whole={@promised.cap}/>
