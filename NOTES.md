@@ -49,3 +49,6 @@ The money:
 - Two donors can share a name only if each has an email address. Capitals, spacing and punctuation
   don't make it a different name.
 - Correcting a donor's details changes no match that's already recorded.
+- A sponsor may pay in advance, up to the cap. That isn't set against their other pledges.
+- A sponsor sees each match's date and amount, which is the gift's amount if it was matched in full.
+- A void gift doesn't count against a donor's limit, or stop them from being new.

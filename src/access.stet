@@ -6,7 +6,7 @@ import server/backend { Staff, User }
 import server/private_rows { Private }
 import ./donor { Donor }
 import ./roles { Role }
-import ./state { DonorRow, Gift, Match, Pledge, State }
+import ./state { DonorRow, Gift, Match, Payment, Pledge, State }
 
 pub fn is_staff(rank: Int) -> Bool { rank >= Role.staff.rank() }
 pub fn is_manager(rank: Int) -> Bool { rank >= Role.manager.rank() }
@@ -39,6 +39,16 @@ pub fn pledge(db: State, user: User, id: Str) -> Pledge {
 pub fn matches_of(db: State, user: User, pledge_id: Str) -> List<Match> {
   _ = pledge(db, user, pledge_id)
   db.matches.all_with_key(it => it.pledge, pledge_id).values()
+}
+
+pub fn payments_on(db: State, user: User, pledge_id: Str) -> List<((Text, Text), Payment)> {
+  _ = pledge(db, user, pledge_id)
+  db.payments.all().under(pledge_id).to_list()
+}
+
+pub fn pledge_to_manage(db: State, staff: Staff, id: Str) -> Pledge {
+  check_manager(staff)
+  pledge(db, User.of_staff(staff), id)
 }
 
 fn may_see(user: User, saved: Pledge) -> Bool {

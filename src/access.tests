@@ -6,6 +6,7 @@ import ./account { joined, signed_in }
 import ./desk { Proposal, Share, Unlisted }
 import ./main { play }
 import ./office { date, march_terms, open_office, record_as }
+import ./payments
 import ./people { invited }
 import ./pledges
 
@@ -74,7 +75,7 @@ test "a sponsor can't tell what another has pledged" with scenarios {
 const only_for_managers = """
   /_calls/* except /_calls/account/* /_calls/reset/* /_calls/session /_calls/sign_out
   /_calls/pledges/list /_calls/appeal/today /_calls/desk/* /_calls/donors/* /_calls/gifts/*
-  /_calls/pledges/one /_calls/statements/*
+  /_calls/pledges/one /_calls/statements/* /_calls/payments/list
   """
 
 // This is called for each of two users, on one server. If the test can't make an export work, it
@@ -82,17 +83,18 @@ const only_for_managers = """
 fn set_up_users(name: Str) -> Customer {
   ((user, sponsor_id), signed_out, admin) =
     (invited(name), joined("old-{name}"), signed_in("admin"))
-  _ = admin.send(Server.pledges.add(march_terms(sponsor_id, title: "{name}'s match")))
+  pledge_id = admin.send(Server.pledges.add(march_terms(sponsor_id, title: "{name}'s match")))
   expect signed_out.post("/_calls/sign_out", "").status() == 204
   ((clerk, _), (leaver, leaver_id)) =
     (invited("clerk-{name}", :staff), invited("left-{name}", :staff))
+  admin.send(Server.payments.add(pledge_id, Seen.of(0), 10, date("2027-03-01")))
   donor = Unlisted { name: "{name}'s friend" }
   _ = record_as(admin, Proposal { giver: :unlisted(donor), amount: 1_000, day: date("2027-03-01") })
 
   Customer {
     people: [user],
     staff: [copy admin, copy clerk],  // They may see every user's data.
-    staff_only: ["/_calls/people/*", "/_calls/pledges/add", "/_calls/pledges/sponsors", "/_calls/desk/*", "/_calls/gifts/*", "/_calls/donors/*"],
+    staff_only: ["/_calls/people/*", "/_calls/pledges/add", "/_calls/pledges/sponsors", "/_calls/payments/add", "/_calls/payments/remove", "/_calls/desk/*", "/_calls/gifts/*", "/_calls/donors/*"],
     refused: [(signed_out, "/_calls/account/me"), (clerk, only_for_managers)],
     leavers: [(leaver, admin.new_call(Server.people.set_disabled(leaver_id, true)))],
   }

@@ -8,7 +8,7 @@ import ./roles { Role }
 import ./state { Pledge, State, database }
 import ./terms { Terms }
 
-pub data PledgeView { key id: Text, terms: Terms, sponsor: Text, matched: Usd }
+pub data PledgeView { key id: Text, terms: Terms, sponsor: Text, matched: Usd, paid: Usd }
 
 export query list(user: User, db: State) -> List<PledgeView> {
   access.pledges(db, user).map(((id, pledge)) => shown(db, id, pledge))
@@ -24,6 +24,7 @@ fn shown(db: State, id: Str, pledge: Pledge) -> PledgeView {
     terms: pledge.terms,
     sponsor: account.name_of(db, pledge.terms.sponsor_id),
     matched: pledge.matched,
+    paid: db.paid_on(id),
   }
 }
 

@@ -7,6 +7,7 @@ import ./appeal
 import ./desk
 import ./donors
 import ./gifts
+import ./payments
 import ./people
 import ./pledges
 import ./reset
@@ -27,6 +28,7 @@ pub fn add(edit router: backend.Router) {
   desk.add_routes(edit router)
   donors.add_routes(edit router)
   gifts.add_routes(edit router)
+  payments.add_routes(edit router)
   pledges.add_routes(edit router)
   people.add_routes(edit router)
   statements.add_routes(edit router)

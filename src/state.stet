@@ -5,7 +5,7 @@ import server/members
 import server/private_rows { Private }
 import server/saved_state
 import server/store
-import ../share/money { Amount, Total }
+import ../share/money { Amount, Total, Usd }
 import ./donor { Donor }
 import ./roles { Role }
 import ./rules
@@ -67,6 +67,8 @@ pub MatchIndexes is store.Indexes<(Int, Text), Match> {
   fn add_keys(edit self, _key: (Int, Text), made: Match) { @pledge.add(made.pledge_id) }
 }
 
+pub data Payment { amount: Amount, day: Date }
+
 pub type State {
   // By user id. Show these to others, and not email addresses.
   pub names: store.Table<Text, UserName> = store.Table(),
@@ -80,9 +82,16 @@ pub type State {
 
   // The sum of a pledge's matches for one donor, by the pledge's id and the donor's.
   pub donor_totals: store.Table<(Text, Text), Total> = store.Table(),
+
+  // By the pledge's id and the payment's own.
+  pub payments: store.Table<(Text, Text), Payment> = store.Table(),
 }
 
 pub State is store.Tables
+
+pub fn State.paid_on(self, pledge_id: Str) -> Usd {
+  @payments.all().under(pledge_id).values().sum(payment => payment.amount)
+}
 
 pub const database = saved_state.Database<State>.new()
 
@@ -106,7 +115,7 @@ pub State is saved_state.Stored {
   // nothing is saved. To add a rule, copy one of these, and test it in state.tests.
   fn rules(before: State, after: State, edit tx: saved_state.Tx) {
     // A new table won't compile until it's listed here. Give it a rule, or write `name: _`.
-    State { names, pledges: _, donors, gifts: _, matches: _, donor_totals: _ } = after
+    State { names, pledges: _, donors, gifts: _, matches: _, donor_totals: _, payments } = after
     (is_staff, is_manager) = (tx.role >= Role.staff.rank(), tx.role >= Role.manager.rank())
 
     only_own_name = names.all_changes(before.names, (member_id, _, _) => member_id == tx.user_id)
@@ -122,6 +131,12 @@ pub State is saved_state.Stored {
       is_manager or rules.terms_are_unchanged(before, after),
     )
     proved require kept_terms
+
+    kept_payments = tx.keeps_rule(
+      "only a manager changes payments",
+      payments.all_changes(before.payments, (_, _, _) => is_manager),
+    )
+    proved require kept_payments
 
     kept_recorder = tx.keeps_rule(
       "only staff record gifts, each in their own name",

@@ -94,3 +94,9 @@ test "a gift is voided in the voider's own name, and along with its matches" {
     _ = db.matches.update((1, "p"), made => { made.is_void = true })
   }).contains("is settled")
 }
+
+test "only a manager changes payments" {
+  (role, payment) =
+    (each(Role.sponsor, Role.staff, Role.manager), Payment { amount: 5, day: date("2027-03-01") })
+  expect (broken_by(role, db => db.payments.put(("p", "1"), payment)) == "") == (role is :manager)
+}

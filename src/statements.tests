@@ -32,7 +32,7 @@ test "a sponsor's statement follows the gifts, and names no donor" with scenario
       (office.give("Ann Lee", 400), office.give("Bo Chen", 60), office.give("Cy Diaz", 12.50))
     office.sam.send(Server.gifts.void(bounced, "Bo Chen's check bounced"))
     wait(3s)
-    expect tab.texts(css("dd")) == ["$262.50", "$737.50"]
+    expect tab.texts(css("dd")) == ["$262.50", "$262.50", "of $1,000 pledged", "$0"]
     expect tab.texts(css("tbody td")) == [
       "Mar 1, 2027", "$12.50", "$262.50", "Mar 1, 2027 Void", "$60", "$250", "Mar 1, 2027", "$250",
       "$250",

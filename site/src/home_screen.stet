@@ -4,7 +4,7 @@ import ../../src/appeal
 import ../../src/pledges
 import ./gift_desk { GiftDesk }
 import ./layout { Shell }
-import ./pledge_parts { PledgeCards }
+import ./pledge_parts { Balance, PledgeCards }
 
 view Home() at "/" in Shell {
   live me = await Server.account.me()
@@ -15,7 +15,8 @@ view Home() at "/" in Shell {
     <GiftDesk today={@today}/>
   } else {
     <title>"Your pledges"</title>
-    <header><h1>"Your pledges"</h1></header>
+    <header><hgroup><h1>"Your pledges"</h1><p>"Thank you, {@me.name}. These figures follow each gift as it's recorded."</p></hgroup></header>
+    if @listed.is_empty() { <p class="empty">"Your pledge will appear here once the fundraising manager has entered it."</p> } else { <Balance listed={@listed}/> }
     <PledgeCards listed={@listed} today={@today}/>
   }
 }

@@ -70,3 +70,24 @@ view PledgeCard(pledge: PledgeView, today: Date) {
     </div>
   </article>
 }
+
+pub fn owed(pledge: PledgeView) -> Usd { max(pledge.matched - pledge.paid, 0) }
+
+// Money that's paid ahead on one pledge isn't set against another.
+pub view Balance(listed: [PledgeView]) {
+  live ahead = listed.sum(it => max(it.paid - it.matched, 0))
+
+  <dl class="stats">
+    <div><dt>"Owed so far"</dt><dd class="match">{dollars(listed.sum(owed))}</dd></div>
+    <div>
+      <dt>"Matched"</dt>
+      <dd>{dollars(listed.sum(it => it.matched))}</dd>
+      <dd>"of {dollars(listed.sum(it => it.terms.cap))} pledged"</dd>
+    </div>
+    <div>
+      <dt>"Paid"</dt>
+      <dd>{dollars(listed.sum(it => it.paid))}</dd>
+      if @ahead > 0 { <dd>"{dollars(@ahead)} of it in advance"</dd> }
+    </div>
+  </dl>
+}

@@ -3,15 +3,20 @@ import icons { Icon }
 import locale
 import extra/data_table { Query }
 import ../../share/money { dollars }
+import ../../src/account
 import ../../src/appeal
+import ../../src/payments
 import ../../src/pledges
 import ../../src/statements
 import ./download { save_csv }
 import ./layout { Shell }
-import ./pledge_parts { Meter, StatusBadge, date_range, summary }
+import ./payment_list { PaymentList }
+import ./pledge_parts { Balance, Meter, StatusBadge, date_range, summary }
 
 view PledgeScreen(id: Text, edit page: Int = 1, edit page_size: Int = 25) at "/pledges/{id}" in Shell {
   live pledge = await Server.pledges.one(id)
+  live me = await Server.account.me()
+  live paid = await Server.payments.list(id)
   live today = await Server.appeal.today()
   live found = await Server.statements.lines(id, Query { page: @page, page_size: @page_size })
   live promised = @pledge.terms
@@ -31,10 +36,7 @@ view PledgeScreen(id: Text, edit page: Int = 1, edit page_size: Int = 25) at "/p
     </hgroup>
     <StatusBadge pledge={@pledge} today={@today}/>
   </header>
-  <dl class="stats">
-    <div><dt>"Matched"</dt><dd>{dollars(@pledge.matched)}</dd></div>
-    <div><dt>"Unused, of the {dollars(@promised.cap)} cap"</dt><dd>{dollars(@promised.cap - @pledge.matched)}</dd></div>
-  </dl>
+  <Balance listed={[@pledge]}/>
   <Meter part={@pledge.matched} whole={@promised.cap}/>
   <div class="columns">
     <section class="wide">
@@ -58,5 +60,6 @@ view PledgeScreen(id: Text, edit page: Int = 1, edit page_size: Int = 25) at "/p
       </data_table.Table>
       <data_table.Footer table={@table}/>
     </section>
+    <PaymentList pledge={@pledge} rows={@paid} today={@today} may_change={@me.is_manager}/>
   </div>
 }

@@ -4,7 +4,7 @@ import ../../src/account
 import ../../src/appeal
 import ../../src/pledges
 import ./layout { Shell }
-import ./pledge_parts { PledgeCards }
+import ./pledge_parts { Balance, PledgeCards }
 
 view PledgesScreen() at "/pledges" in Shell {
   live me = await Server.account.me()
@@ -21,6 +21,6 @@ view PledgesScreen() at "/pledges" in Shell {
       <a class="button primary" href="/pledges/new"><Icon name={icons.plus}/>"New pledge"</a>
     }
   </header>
-  if @listed.is_empty() { <p class="empty">"No pledges have been entered yet."</p> }
+  if @listed.is_empty() { <p class="empty">"No pledges have been entered yet."</p> } else { <Balance listed={@listed}/> }
   <PledgeCards listed={@listed} today={@today}/>
 }
