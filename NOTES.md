@@ -44,6 +44,7 @@ The money:
 - Once a pledge has matched a gift, it can't be deleted, and its sponsor, its first day and whom it
   covers are fixed. Its limit per donor can only go up, its cap can't go below what it has matched,
   and it can't end before the latest gift that it has matched.
+- A pledge that has a payment can't be deleted or change its sponsor either.
 - Someone who has a pledge stays a sponsor, so they can't be given a role that sees donors.
 - Two donors never share an email address. Capitals and a "+tag" don't make it a different one.
 - Two donors can share a name only if each has an email address. Capitals, spacing and punctuation

@@ -3,14 +3,13 @@
 //
 // Nothing here sets a password or an address, since whoever can do that can sign in as anyone, and
 // read what's private to them. People choose their own passwords, by a link that's mailed to them.
+import calls
 import server/backend { After, Staff, Tx }
 import server/members
 import server/password_reset
 import ./access
-import ./account
 import ./account { UserName }
 import ./account_mail
-import ./roles
 import ./roles { Role }
 import ./state { database, State }
 
@@ -63,6 +62,7 @@ Invitation is backend.Change {
   fn save(self, staff: Staff, edit db: State, edit tx: Tx) {
     access.check_manager(staff)
     member = password_reset.invite(edit tx, @email, members.as_staff(staff), database)
+    if @role is not :sponsor { check_has_no_pledge(db, member.id) }
     members.set_role(edit tx, member.id, @role.rank(), members.as_staff(staff), database)
     db.names.put(member.id, @name)
   }
@@ -71,12 +71,14 @@ Invitation is backend.Change {
 // Removes someone who hasn't accepted, which ends their link and frees their address.
 export mutation withdraw(staff: Staff, edit db: State, edit tx: Tx, id: Text) {
   access.check_manager(staff)
+  check_has_no_pledge(db, id)
   members.withdraw_invitation(edit tx, id, members.as_staff(staff), database)
   db.names.remove(id)
 }
 
-export mutation set_role(staff: Staff, edit _db: State, edit tx: Tx, id: Text, role: Role) {
+export mutation set_role(staff: Staff, edit db: State, edit tx: Tx, id: Text, role: Role) {
   access.check_manager(staff)
+  if role is not :sponsor { check_has_no_pledge(db, id) }
   members.set_role(edit tx, id, role.rank(), members.as_staff(staff), database)
 }
 
@@ -93,5 +95,12 @@ export mutation set_disabled(
     members.disable(edit tx, id, members.as_staff(staff), database)
   } else {
     members.enable(edit tx, id, members.as_staff(staff), database)
+  }
+}
+
+// A pledge mustn't lose its sponsor, and its sponsor mustn't come to see donors' names.
+fn check_has_no_pledge(db: State, id: Str) {
+  if db.pledges.all().values().any(pledge => pledge.terms.sponsor_id == id) {
+    fail calls.invalid("They have a pledge, so they have to stay a sponsor.")
   }
 }

@@ -2,6 +2,7 @@ import test_tabs { open_tab }
 import server/scenarios { TestClient, anonymous, checkpoint }
 import ./account { mailed_code, signed_in }
 import ./main { play }
+import ./office { march_terms, open_office }
 import ./people
 import ./reset
 import ./roles { Role }
@@ -65,5 +66,21 @@ test "a manager can disable another, even the first, but not themselves" with sc
     ann.send(Server.people.set_disabled(id_of(ann, "admin"), true))
     expect first.send(Server.people.list()) fails e and e.kind is :signed_out
     expect ann.send(Server.people.set_disabled(ann_id, true)) fails e and e.kind is :forbidden
+  })
+}
+
+test "someone who has a pledge stays a sponsor, even if they're invited again" with scenarios {
+  play(() => {
+    office = open_office()
+    office.manager.send(Server.people.invite("Bolt", "bolt@example.com", :sponsor))
+    id = id_of(office.manager, "bolt")
+    _ = office.add_pledge(march_terms(id))
+    for call in [
+      Server.people.set_role(id, :staff),
+      Server.people.withdraw(id),
+      Server.people.invite("Bolt", "bolt@example.com", :staff),
+    ] {
+      expect office.manager.send(call) fails e and e.message.contains("have to stay a sponsor")
+    }
   })
 }

@@ -1,14 +1,22 @@
 // The pledges, as staff and sponsors see them and as a manager enters them.
-import calls
+import calls { Edit, Seen }
+import zone
 import server/backend { Staff, Tx, User }
-import ../share/money { Usd }
+import ../share/money { Usd, dollars }
 import ./access
 import ./account
 import ./roles { Role }
 import ./state { Pledge, State, database }
 import ./terms { Terms }
 
-pub data PledgeView { key id: Text, terms: Terms, sponsor: Text, matched: Usd, paid: Usd }
+pub data PledgeView {
+  key id: Text,
+  terms: Terms,
+  sponsor: Text,
+  matched: Usd,
+  paid: Usd,
+  has_history: Bool,
+}
 
 export query list(user: User, db: State) -> List<PledgeView> {
   access.pledges(db, user).map(((id, pledge)) => shown(db, id, pledge))
@@ -25,6 +33,7 @@ fn shown(db: State, id: Str, pledge: Pledge) -> PledgeView {
     sponsor: account.name_of(db, pledge.terms.sponsor_id),
     matched: pledge.matched,
     paid: db.paid_on(id),
+    has_history: has_history(db, id),
   }
 }
 
@@ -49,6 +58,67 @@ export mutation add(staff: Staff, edit db: State, edit tx: Tx, terms: Terms) -> 
   id = tx.new_id()
   db.pledges.insert(id, Pledge { terms })
   id
+}
+
+export mutation update(
+  staff: Staff,
+  edit db: State,
+  edit tx: Tx,
+  id: Text,
+  change: Edit<Terms>,
+) -> Terms {
+  pledge = access.pledge_to_manage(db, staff, id)
+  terms = change.over(pledge.terms)
+  check_sponsor(tx, terms.sponsor_id)
+  if terms.sponsor_id != pledge.terms.sponsor_id and has_history(db, id) {
+    fail calls.invalid("A pledge with matches or payments keeps its sponsor.", field: "sponsor_id")
+  }
+
+  if pledge.matched > 0 { check_matches_stand(db, id, pledge, terms) }
+  db.pledges.put(id, Pledge { ..pledge, terms })
+  terms
+}
+
+export mutation delete(staff: Staff, edit db: State, id: Text, seen: Seen<Terms>) {
+  seen.check_unchanged(access.pledge_to_manage(db, staff, id).terms)
+  if has_history(db, id) {
+    fail calls.invalid("A pledge with matches or payments can't be deleted. End it sooner instead.")
+  }
+
+  db.pledges.remove(id)
+}
+
+// Void matches count too, since they're still on the sponsor's statement.
+fn has_history(db: State, id: Str) -> Bool {
+  db.pledges.get(id)?.matched != 0
+    or db.matches.count_by(it => it.pledge, id) > 0
+    or db.payments.count_under(id) > 0
+}
+
+// Donors have been told of a pledge's matches, so its new terms still have to allow every one.
+fn check_matches_stand(db: State, id: Str, pledge: Pledge, terms: Terms) {
+  if terms.starts != pledge.terms.starts { refuse("its first day is fixed", "starts") }
+  if terms.new_donors_only != pledge.terms.new_donors_only {
+    refuse("whom it covers is fixed", "new_donors_only")
+  }
+
+  if terms.cap < pledge.matched {
+    refuse("its cap can't go below {dollars(pledge.matched)}", "cap")
+  }
+
+  if terms.donor_limit is some(limit)
+      and not (pledge.terms.donor_limit is some(was) and was <= limit) {
+    refuse("its limit per donor can only be raised or removed", "donor_limit")
+  }
+
+  standing = db.matches.all_with_key(it => it.pledge, id).values().filter(made => not made.is_void)
+  if standing.map(made => made.day).max() is some(latest) and terms.ends < latest {
+    refuse("it can't end before {zone.format("%b %-d, %Y", latest.start_of_day())}", "ends")
+  }
+}
+
+fn refuse(why: Str, field: Literal) {
+  fail calls.invalid("This pledge has matched gifts, so {why}.", field: field)
 }
 
 fn check_sponsor(tx: Tx, id: Str) {

@@ -28,6 +28,58 @@ test "only a manager enters a pledge, and only for a sponsor" with scenarios {
   })
 }
 
+test "nobody but a manager edits or deletes a pledge, and not from an old screen" with scenarios {
+  play(() => {
+    office = open_office()
+    was = march_terms(office.acme_id)
+    id = office.add_pledge(was)
+    for caller in [copy office.sam, copy office.acme] {
+      expect caller.send(Server.pledges.update(id, Edit.of(was, was))) fails e
+        and e.kind is :forbidden
+      expect caller.send(Server.pledges.delete(id, Seen.of(was))) fails e and e.kind is :forbidden
+    }
+
+    _ = office.manager.send(Server.pledges.update(id, Edit.of(was, Terms { ..was, cap: 5 })))
+    expect office.manager.send(Server.pledges.update(id, Edit.of(was, Terms {
+      ..was,
+      cap: 6,
+    }))) fails e and e.message.contains("changed")
+
+    expect office.manager.send(Server.pledges.delete(id, Seen.of(was))) fails e
+      and e.message.contains("changed")
+  })
+}
+
+test "a pledge's new terms have to allow the matches that it has made" with scenarios {
+  play(() => {
+    (office, (_, bolt_id)) = (open_office(), invited("Bolt"))
+    was = Terms { ..march_terms(office.acme_id, donor_limit: 100), starts: date("2027-02-01") }
+    id = office.add_pledge(was)
+    _ = office.give("Ann", 300)
+    refused: List<(Terms, Text)> = [
+      (Terms { ..was, cap: 99.99 }, "can't go below $100"),
+      (Terms { ..was, donor_limit: 99 }, "can only be raised"),
+      (Terms { ..was, starts: date("2027-02-02") }, "first day is fixed"),
+      (Terms { ..was, ends: date("2027-02-28") }, "can't end before Mar 1, 2027"),
+      (Terms { ..was, new_donors_only: true }, "whom it covers is fixed"),
+      (Terms { ..was, sponsor_id: bolt_id }, "keeps its sponsor"),
+    ]
+    for (terms, why) in refused {
+      expect office.manager.send(Server.pledges.update(id, Edit.of(was, terms))) fails e
+        and e.message.contains(why)
+    }
+
+    expect office.manager.send(Server.pledges.delete(id, Seen.of(was))) fails e
+      and e.message.contains("can't be deleted")
+
+    raised = Terms { ..was, donor_limit: 130, ends: date("2027-03-01") }
+    _ = office.manager.send(Server.pledges.update(id, Edit.of(was, raised)))
+    expect office.matched() == [100]
+    _ = office.give("Ann", 50)
+    expect office.matched() == [130]
+  })
+}
+
 // ## Through the page
 
 test "a manager enters a pledge, and is told what's wrong with it" with scenarios, test_tabs {
@@ -79,5 +131,20 @@ test "each card shows its pledge's status, terms and figures" with scenarios, te
     ]
     expect tab.texts(css(".figures > span"))[..2] == ["$60.50 of $1,000 matched", "$939.50 unused"]
     expect not tab.is_visible("New pledge")
+  })
+}
+
+test "a manager edits a pledge, and deletes it while it's unused" with scenarios, test_tabs {
+  play(() => {
+    office = open_office()
+    tab = office.manager.open_tab("/pledges/{office.add_pledge(march_terms(office.acme_id))}")
+    tab.click("Edit")
+    tab.type("Overall cap", "2500")
+    tab.click("Save")
+    expect tab.is_visible("of $2,500 pledged")
+    tab.click("Edit")
+    tab.click("Delete pledge")
+    tab.click("Delete")
+    expect tab.is_visible("No pledges have been entered yet.")
   })
 }

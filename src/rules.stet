@@ -6,6 +6,28 @@ pub fn terms_are_unchanged(before: State, after: State) -> Bool {
   after.pledges.all_changes(before.pledges, (_, was, now) => was?.terms == now?.terms)
 }
 
+// Its cap is held by the Pledge type, and its last day by `pledges_outlast_their_matches`.
+pub fn used_pledges_keep_their_word(before: State, after: State) -> Bool {
+  after.pledges.all_changes(before.pledges, (_, was, now) => {
+    earlier = was else return true
+    if earlier.matched == 0 { return true }
+    terms = now?.terms else return false
+    limit_is_no_lower = if terms.donor_limit is some(limit) { earlier.terms.donor_limit is some(first) and first <= limit } else { true }
+    limit_is_no_lower
+      and terms.sponsor_id == earlier.terms.sponsor_id
+      and terms.starts == earlier.terms.starts
+      and terms.new_donors_only == earlier.terms.new_donors_only
+  })
+}
+
+pub fn pledges_outlast_their_matches(before: State, after: State) -> Bool {
+  after.pledges.all_changes(before.pledges, (id, was, now) => {
+    ends = now?.terms.ends else return true
+    if was?.terms.ends == ends { return true }
+    after.matches.all_with_key(it => it.pledge, id).values().all(it => it.is_void or it.day <= ends)
+  })
+}
+
 pub fn gifts_are_recorded_by(before: State, after: State, user_id: Str, is_staff: Bool) -> Bool {
   after.gifts.all_new_values(
     before.gifts,

@@ -132,6 +132,17 @@ pub State is saved_state.Stored {
     )
     proved require kept_terms
 
+    kept_word = tx.keeps_rule(
+      "a pledge that has matched gifts keeps its word",
+      rules.used_pledges_keep_their_word(before, after),
+    )
+    proved require kept_word
+
+    tx.guard_rule(
+      "a pledge doesn't end before its matches",
+      rules.pledges_outlast_their_matches(before, after),
+    )
+
     kept_payments = tx.keeps_rule(
       "only a manager changes payments",
       payments.all_changes(before.payments, (_, _, _) => is_manager),

@@ -31,6 +31,19 @@ test "only a manager sets a pledge's terms" {
   expect broken_by(role, db => db.pledges.remove("p")).contains("only a manager sets")
 }
 
+test "a pledge that has matched a gift can't be changed so as to rule it out" {
+  was = march_terms("acme", donor_limit: 150)
+  terms = each(
+    Terms { ..was, donor_limit: 149 },
+    Terms { ..was, sponsor_id: "bolt" },
+    Terms { ..was, new_donors_only: true },
+    Terms { ..was, starts: date("2027-03-11") },
+    Terms { ..was, ends: date("2027-03-09") },
+  )
+  expect broken_by(:manager, db => db.pledges.put("p", Pledge { terms, matched: 100 })) != ""
+  expect broken_by(:manager, db => db.pledges.remove("p")).contains("keeps its word")
+}
+
 test "only staff record a gift, in their own name and with the next number" {
   gift = march_gift("bo", 5)
   expect broken_by(:staff, db => db.gifts.put(2, gift)) == ""

@@ -1,6 +1,8 @@
 // The screens on which a manager enters a pledge's terms.
+import calls
 import editing { Draft }
 import router
+import widgets/dialog
 import ../../src/pledges { Sponsor }
 import ../../src/terms { Terms }
 import ./layout { Field, MoneyField, Shell }
@@ -26,15 +28,57 @@ view NewPledge() at "/pledges/new" in Shell {
     edits={edit @draft}
     key={1}
     on.submit={
-      _ = await Server.pledges.add(form)
+      id = await Server.pledges.add(form)
       form.reset()
-      router.push("/pledges")
+      router.push("/pledges/{id}")
     }
   >
     <TermsFields draft={edit @draft} sponsors={@sponsors}/>
     <footer>
       <button type="button" on.click={router.push("/pledges")}>"Cancel"</button>
       <button class="primary">"Add pledge"</button>
+    </footer>
+  </form>
+}
+
+view EditPledge(id: Text) at "/pledges/{id}/edit" in Shell {
+  live sponsors = await Server.pledges.sponsors()
+  live pledge = await Server.pledges.one(id)
+  live decision = calls.deciding_on(@pledge.terms)
+  var draft = Draft.of(@pledge.terms)
+
+  <title>"Edit pledge"</title>
+  <header><h1>"Edit pledge"</h1></header>
+  if @pledge.matched > 0 {
+    <p class="alert short">"This pledge has matched gifts, so its sponsor, its first day and whom it covers are fixed. A change only applies to gifts that are recorded from now on."</p>
+  }
+  <form
+    class="card short"
+    edits={edit @draft}
+    key={id}
+    on.submit={
+      await Server.pledges.update(id, form)
+      router.push("/pledges/{id}")
+    }
+  >
+    <TermsFields draft={edit @draft} sponsors={@sponsors}/>
+    <footer>
+      if not @pledge.has_history {
+        <button
+          type="button"
+          class="ghost danger"
+          on.click={
+            if await dialog.confirm("Delete this pledge?", accept: "Delete", is_destructive: true) {
+              await Server.pledges.delete(id, @decision.seen)
+              router.push("/pledges")
+            }
+          }
+        >
+          "Delete pledge"
+        </button>
+      }
+      <button type="button" on.click={router.push("/pledges/{id}")}>"Cancel"</button>
+      <button class="primary">"Save"</button>
     </footer>
   </form>
 }

@@ -35,6 +35,7 @@ view PledgeScreen(id: Text, edit page: Int = 1, edit page_size: Int = 25) at "/p
       <p>"{@pledge.sponsor} · {date_range(@promised.starts, @promised.ends)} · {summary(@promised)}"</p>
     </hgroup>
     <StatusBadge pledge={@pledge} today={@today}/>
+    if @me.is_manager { <a class="button" href="/pledges/{id}/edit"><Icon name={icons.pencil}/>"Edit"</a> }
   </header>
   <Balance listed={[@pledge]}/>
   <Meter part={@pledge.matched} whole={@promised.cap}/>
