@@ -28,7 +28,9 @@ pub fn pledges(db: State, user: User) -> List<(Text, Pledge)> {
 
 // Someone else's pledge gets the same answer as one that doesn't exist.
 pub fn pledge(db: State, user: User, id: Str) -> Pledge {
-  claim succeeds == (db.pledges.get(id) is some(saved) and (user.role >= Role.staff.rank() or saved.terms.sponsor_id == user.id))
+  claim succeeds
+    == (db.pledges.get(id) is some(saved)
+      and (user.role >= Role.staff.rank() or saved.terms.sponsor_id == user.id))
   claim if succeeds { db.pledges.get(id) == result }
 
   if db.pledges.get(id) is some(found) and may_see(user, found) { return found }

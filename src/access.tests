@@ -94,7 +94,11 @@ fn set_up_users(name: Str) -> Customer {
   Customer {
     people: [user],
     staff: [copy admin, copy clerk],  // They may see every user's data.
-    staff_only: ["/_calls/people/*", "/_calls/pledges/add", "/_calls/pledges/update", "/_calls/pledges/delete", "/_calls/pledges/sponsors", "/_calls/payments/add", "/_calls/payments/remove", "/_calls/desk/*", "/_calls/gifts/*", "/_calls/donors/*"],
+    staff_only: [
+      "/_calls/people/*", "/_calls/pledges/add", "/_calls/pledges/update", "/_calls/pledges/delete",
+      "/_calls/pledges/sponsors", "/_calls/payments/add", "/_calls/payments/remove",
+      "/_calls/desk/*", "/_calls/gifts/*", "/_calls/donors/*",
+    ],
     refused: [(signed_out, "/_calls/account/me"), (clerk, only_for_managers)],
     leavers: [(leaver, admin.new_call(Server.people.set_disabled(leaver_id, true)))],
   }

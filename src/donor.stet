@@ -10,6 +10,10 @@ pub type DonorName = Text
 // `gave_before` says that they made a gift before there was a ledger.
 pub data Donor { name: DonorName, email: Email?, gave_before: Bool }
 
+pub fn Donor.email_text(self) -> Text {
+  if @email is some(address) { "{address}" } else { "" }
+}
+
 // Any query can read an index, so donors are indexed by hashes.
 pub type Key = [u8; 32]
 

@@ -2,6 +2,7 @@
 import calls
 import email { Email }
 import text_search
+import extra/data_table { Query }
 import server/backend { Staff }
 import ./access
 import ./donor { Donor }
@@ -11,22 +12,25 @@ pub data ListedDonor { key id: Text, details: Donor }
 
 const max_suggestions = 8
 
-pub fn matches_search(details: Donor, words: [Text]) -> Bool {
-  text = "{details.name} {details.email.map(address => "{address}") else ""}"
-  words.all(word => text_search.contains(text, word))
-}
-
-// The first few donors whose name or address has every word that was typed.
-export query suggest(staff: Staff, db: State, typed: Text) -> List<ListedDonor> {
-  words = typed.words().list().map(word => Text(word))
+// The donors whose name or address has every one of these words, which are already folded.
+pub fn search(db: State, staff: Staff, words: [Text]) -> List<ListedDonor> {
   var found = List<ListedDonor>()
-  if words.is_empty() { return found }
   for id in db.donors.all().keys() {
     details = access.read_donor(db, staff, id)
-    if matches_search(details, words) { found.push(ListedDonor { id, details }) }
-    if found.size == max_suggestions { break }
+    text = text_search.fold("{details.name} {details.email_text()}")
+    if words.all(word => text.contains(word)) { found.push(ListedDonor { id, details }) }
   }
 
+  found
+}
+
+// The shortest names come first, so that Ann Lee can't be crowded out by Joanna Leeson.
+export query suggest(staff: Staff, db: State, typed: Text) -> List<ListedDonor> {
+  words = Query { search: typed }.search_words()
+  if words.is_empty() { return [] }
+  var found = search(db, staff, words)
+  found.sort_by(it => it.details.name.size)
+  found.truncate(max_suggestions)
   found
 }
 

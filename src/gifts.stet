@@ -1,10 +1,14 @@
 // The gifts that have been recorded, which only staff see.
 import calls
+import csv
+import fields
 import time { Date }
+import extra/data_table { Query, ServerPage }
 import server/backend { Staff, Tx, User }
 import ../share/money { Usd }
 import ./access
 import ./account
+import ./donors
 import ./ledger
 import ./state { Gift, State, VoidReason, Voiding }
 
@@ -19,6 +23,8 @@ pub data GiftRow {
   is_void: Bool,
 }
 
+pub GiftRow is fields.Fields
+
 pub data MatchRow { key pledge_id: Text, sponsor: Text, title: Text, amount: Usd }
 pub data Act { by: Text, at: Moment, note: Text }
 
@@ -30,7 +36,8 @@ pub data GiftDetail {
   may_void: Bool,
 }
 
-pub fn row_for(db: State, staff: Staff, number: Int, gift: Gift) -> GiftRow {
+pub fn row_for(db: State, staff: Staff, number: Int) -> GiftRow {
+  gift = access.gift(db, staff, number)
   GiftRow {
     number,
     received: gift.received,
@@ -40,6 +47,49 @@ pub fn row_for(db: State, staff: Staff, number: Int, gift: Gift) -> GiftRow {
     unlocked: db.matches.all().under(number).values().sum(made => made.amount),
     is_void: gift.voided is not none,
   }
+}
+
+export query list(staff: Staff, db: State, query: Query) -> ServerPage<GiftRow> {
+  var numbers = numbers_from(db, staff, query.search_words())
+  order = query.order("-number")
+  match order.field {
+    "received" => numbers.sort_by(number => access.gift(db, staff, number).received)
+    "amount" => numbers.sort_by(number => access.gift(db, staff, number).amount)
+    else => {}
+  }
+
+  if order.is_descending { numbers.reverse() }
+  page = query.page_of(numbers)
+  ServerPage {
+    rows: page.rows.map(number => row_for(db, staff, number)),
+    total: page.total,
+    query: page.query,
+  }
+}
+
+// The numbers of the gifts whose donors have these words in their name or address, in order.
+fn numbers_from(db: State, staff: Staff, words: [Text]) -> List<Int> {
+  if words.is_empty() { return db.gifts.all().keys() }
+  found = donors.search(db, staff, words)
+  found.flat_map(listed => db.gifts.all_with_key(it => it.donor, listed.id).keys()).sorted()
+}
+
+// A void gift's amount has a column of its own, so that the others can be added up.
+export query as_csv(staff: Staff, db: State) -> Text {
+  var sheet = csv.Writer.for_people(',')
+  sheet.write_row(["Gift", "Received", "Donor", "Given", "Matched", "Voided"])
+  for number in db.gifts.all().keys() {
+    row = row_for(db, staff, number)
+    amounts: List<Text> = if row.is_void {
+      ["", "", "{row.amount}"]
+    } else {
+      ["{row.amount}", "{row.unlocked}", ""]
+    }
+
+    sheet.write_row(["{number}", "{row.received}", row.donor] + amounts)
+  }
+
+  sheet.take_text()
 }
 
 export query one(staff: Staff, db: State, number: Int) -> GiftDetail {
@@ -55,7 +105,7 @@ export query one(staff: Staff, db: State, number: Int) -> GiftDetail {
   })
 
   GiftDetail {
-    gift: row_for(db, staff, number, gift),
+    gift: row_for(db, staff, number),
     matches,
     recorded: Act {
       by: account.name_of(db, gift.recorded_by),

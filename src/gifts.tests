@@ -51,3 +51,30 @@ test "a gift's screen lists its matches, and voids it" with scenarios, test_tabs
     expect tab.is_visible("There's no such gift.")
   })
 }
+
+test "the ledger lists gifts newest first, and can be sorted, searched and downloaded"
+    with scenarios, test_tabs {
+  play(() => {
+    office = open_office()
+    tab = office.sam.open_tab("/gifts")
+    expect tab.is_visible("No gifts have been recorded yet.")
+    _ = office.give("Zoë Lee", 100)
+    _ = office.add_pledge(march_terms(office.acme_id, donor_limit: 250))
+    _ = office.give("Bo Chen", 300)
+    office.sam.send(Server.gifts.void(office.give("Zoë Lee", 20), "Entered twice"))
+    tab.reload()
+    expect tab.texts(css("tbody a")) == ["#3", "#2", "#1"]
+    expect tab.texts(css("tbody span")) == ["$20", "Void", "$300", "+$250", "$100", "Not matched"]
+    tab.visit("/gifts?sort=amount")
+    expect tab.texts(css("tbody a")) == ["#3", "#1", "#2"]
+    tab.visit("/gifts?search=zoe")
+    expect tab.texts(css("tbody a")) == ["#3", "#1"]
+    second_page = office.sam.send(Server.gifts.list(Query { page: 2, page_size: 2 }))
+    expect second_page.total == 3 and second_page.rows.map(it => it.number) == [1]
+    expect office.sam.send(Server.gifts.as_csv()).replace("\"", "").lines()[1..] == [
+      "1,2027-03-01,Zoë Lee,100.00,0.00,",
+      "2,2027-03-01,Bo Chen,300.00,250.00,",
+      "3,2027-03-01,Zoë Lee,,,20.00",
+    ]
+  })
+}

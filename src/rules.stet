@@ -12,7 +12,12 @@ pub fn used_pledges_keep_their_word(before: State, after: State) -> Bool {
     earlier = was else return true
     if earlier.matched == 0 { return true }
     terms = now?.terms else return false
-    limit_is_no_lower = if terms.donor_limit is some(limit) { earlier.terms.donor_limit is some(first) and first <= limit } else { true }
+    limit_is_no_lower = if terms.donor_limit is some(limit) {
+      earlier.terms.donor_limit is some(first) and first <= limit
+    } else {
+      true
+    }
+
     limit_is_no_lower
       and terms.sponsor_id == earlier.terms.sponsor_id
       and terms.starts == earlier.terms.starts

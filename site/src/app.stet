@@ -4,6 +4,7 @@ import calls { CallError }
 import site
 import ./account_screen
 import ./gift_screen
+import ./gifts_screen
 import ./home_screen
 import ./layout { Brand, Layout }
 import ./people_screen

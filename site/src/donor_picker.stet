@@ -1,6 +1,6 @@
 // Choosing who is giving. It starts with a search, so that nobody is added twice.
-import calls
 import avatar { Avatar }
+import calls
 import widgets/combobox
 import ../../src/desk { Unlisted }
 import ../../src/donors { ListedDonor }
@@ -18,17 +18,33 @@ pub view DonorPicker(edit choice: Choice?, edit newcomer: Unlisted) {
           <strong>{chosen.details.name}</strong>
           <small class="muted">{email_text(chosen)}</small>
         </div>
-        <button type="button" class="small" aria-label="Change donor" on.click={@choice = none}>"Change"</button>
+        <button type="button" class="small" aria-label="Change donor" on.click={@choice = none}>
+          "Change"
+        </button>
       </div>
     }
     some(:unlisted) => {
       <div class="row spread">
         <strong>"Someone who isn't on the list"</strong>
-        <button type="button" class="small" aria-label="Change donor" on.click={@choice = none}>"Change"</button>
+        <button type="button" class="small" aria-label="Change donor" on.click={@choice = none}>
+          "Change"
+        </button>
       </div>
-      <Field label="Name" hint="Not needed for a preview." value={edit @newcomer.name} autocomplete="off"/>
-      <Field label="Email, if they have one" type="email" value={edit @newcomer.email} autocomplete="off"/>
-      <label><input type="checkbox" checked={edit @newcomer.gave_before}/> "They've given to us before"</label>
+      <Field
+        label="Name"
+        hint="Not needed for a preview."
+        value={edit @newcomer.name}
+        autocomplete="off"
+      />
+      <Field
+        label="Email, if they have one"
+        type="email"
+        value={edit @newcomer.email}
+        autocomplete="off"
+      />
+      <label>
+        <input type="checkbox" checked={edit @newcomer.gave_before}/> "They've given to us before"
+      </label>
     }
   }
 }

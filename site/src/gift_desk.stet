@@ -43,13 +43,20 @@ pub view GiftDesk(today: Date) {
       } else {
         if @receipt is some(last) {
           <p class="alert success" role="status">
-            <span><a href="/gifts/{last.number}">"Gift #{last.number}"</a> " is recorded. Its {dollars(last.amount)} unlocked {dollars(last.unlocked)}."</span>
+            <span>
+              <a href="/gifts/{last.number}">"Gift #{last.number}"</a>
+              " is recorded. Its {dollars(last.amount)} unlocked {dollars(last.unlocked)}."
+            </span>
           </p>
         }
         <div class="empty">
           <Icon name={icons.sparkles}/>
           <p>
-            if @choice is none { "Choose a donor and an amount to see what the gift would unlock." } else { "Now enter an amount, such as 100 or 25.50." }
+            if @choice is none {
+              "Choose a donor and an amount to see what the gift would unlock."
+            } else {
+              "Now enter an amount, such as 100 or 25.50."
+            }
           </p>
         </div>
       }

@@ -9,7 +9,8 @@ import ./layout { Field }
 
 pub data Receipt { number: Int, amount: Usd, unlocked: Usd }
 
-// No answer is kept while the next one is on its way, since staff might read it out for the wrong gift.
+// No answer is kept while the next one is on its way, since staff might read it out for the wrong
+// gift.
 pub view GiftPreview(proposal: Proposal, today: Date, on.recorded: Receipt) {
   live answer = Server.desk.preview(proposal)
 
@@ -19,12 +20,16 @@ pub view GiftPreview(proposal: Proposal, today: Date, on.recorded: Receipt) {
     <div class="card stack">
       <Headline amount={proposal.amount} unlocked={preview.unlocked}/>
       <ul class="verdicts">
-        for line in preview.lines.sorted_by(it => (-it.verdict.amount.units, it.verdict.reason is :ended)) {
+        for line in preview.lines.sorted_by(
+          it => (-it.verdict.amount.units, it.verdict.reason is :ended)
+        ) {
           <VerdictRow line={line}/>
         }
       </ul>
       if proposal.day > today {
-        <p class="muted">"That day hasn't come yet, so other gifts may use these pledges first. Record this one once it's received."</p>
+        <p class="muted">
+          "That day hasn't come yet, so other gifts may use these pledges first. Record this one once it's received."
+        </p>
       } else {
         <RecordForm proposal={proposal} preview={preview} on.recorded={await on.recorded(value)}/>
       }
@@ -55,7 +60,9 @@ view VerdictRow(line: Line) {
       <p><strong>{line.sponsor}</strong> " · {line.terms.title}"</p>
       <small class="muted">{explain(line)}</small>
     </div>
-    <b class="number">if @is_matched { "+{dollars(line.verdict.amount)}" } else { "$0" }</b>
+    <b class="number">
+      if @is_matched { "+{dollars(line.verdict.amount)}" } else { "$0" }
+    </b>
   </li>
 }
 
@@ -66,7 +73,8 @@ fn explain(line: Line) -> Text {
     :in_full => "Matches the whole gift."
     :cap if left > 0 => "Only {dollars(left)} is left of its {cap} cap."
     :cap => "It has reached its {cap} cap."
-    :donor_limit if left > 0 => "This donor has {dollars(left)} left of its {limit} limit per donor."
+    :donor_limit if left > 0 =>
+      "This donor has {dollars(left)} left of its {limit} limit per donor."
     :donor_limit => "This donor has reached its {limit} limit per donor."
     :not_started => "It doesn't start until {locale.date(promised.starts)}."
     :ended => "Its last day is {locale.date(promised.ends)}, before this gift."
@@ -74,7 +82,8 @@ fn explain(line: Line) -> Text {
   }
 }
 
-// If someone else's gift changes the match while it's on the screen, the next press is stopped once.
+// If someone else's gift changes the match while it's on the screen, the next press is stopped
+// once.
 view RecordForm(proposal: Proposal, preview: Preview, on.recorded: Receipt) {
   live quote = calls.deciding_on(preview.shares)
 
@@ -86,7 +95,12 @@ view RecordForm(proposal: Proposal, preview: Preview, on.recorded: Receipt) {
       await on.recorded(Receipt { number, amount, unlocked })
     }
   >
-    <Field label="Note for staff" name="note" placeholder="Optional, such as a check number" autocomplete="off"/>
+    <Field
+      label="Note for staff"
+      name="note"
+      placeholder="Optional, such as a check number"
+      autocomplete="off"
+    />
     <button class="primary">"Record this gift"</button>
   </form>
 }

@@ -15,8 +15,19 @@ view Home() at "/" in Shell {
     <GiftDesk today={@today}/>
   } else {
     <title>"Your pledges"</title>
-    <header><hgroup><h1>"Your pledges"</h1><p>"Thank you, {@me.name}. These figures follow each gift as it's recorded."</p></hgroup></header>
-    if @listed.is_empty() { <p class="empty">"Your pledge will appear here once the fundraising manager has entered it."</p> } else { <Balance listed={@listed}/> }
+    <header>
+      <hgroup>
+        <h1>"Your pledges"</h1>
+        <p>"Thank you, {@me.name}. These figures follow each gift as it's recorded."</p>
+      </hgroup>
+    </header>
+    if @listed.is_empty() {
+      <p class="empty">
+        "Your pledge will appear here once the fundraising manager has entered it."
+      </p>
+    } else {
+      <Balance listed={@listed}/>
+    }
     <PledgeCards listed={@listed} today={@today}/>
   }
 }

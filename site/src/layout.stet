@@ -37,7 +37,10 @@ pub view Shell(children: view()) in Layout {
       <nav>
         if @me.is_staff {
           <a href="/" aria-current={current("")}><Icon name={icons.gift}/>"Gift desk"</a>
-          <a href="/pledges" aria-current={current("pledges")}><Icon name={icons.handshake}/>"Pledges"</a>
+          <a href="/pledges" aria-current={current("pledges")}>
+            <Icon name={icons.handshake}/>"Pledges"
+          </a>
+          <a href="/gifts" aria-current={current("gifts")}><Icon name={icons.book_open}/>"Gifts"</a>
         } else {
           <a href="/" aria-current={current("")}><Icon name={icons.handshake}/>"Your pledges"</a>
         }
@@ -88,7 +91,9 @@ pub view Field(label: Str, hint: Str = "", ...input) {
 // The style sheet draws the dollar sign, so that it isn't read as part of the label.
 pub view MoneyField(label: Str, hint: Str = "", ...input) {
   <div class="field">
-    <label>{label} <span class="input money"><input inputmode="decimal" autocomplete="off" .../></span></label>
+    <label>
+      {label} <span class="input money"><input inputmode="decimal" autocomplete="off" .../></span>
+    </label>
     if not hint.is_empty() { <small class="muted">{hint}</small> }
   </div>
 }

@@ -16,7 +16,11 @@ pub view PaymentList(pledge: PledgeView, rows: [PaymentRow], today: Date, may_ch
   <section>
     <header>
       <h2>"Payments"</h2>
-      if may_change { <button class="ghost" on.click={@is_adding = true}><Icon name={icons.plus}/>"Add a payment"</button> }
+      if may_change {
+        <button class="ghost" on.click={@is_adding = true}>
+          <Icon name={icons.plus}/>"Add a payment"
+        </button>
+      }
     </header>
     if rows.is_empty() { <p class="muted">"Nothing has been paid yet."</p> }
     <ul class="list">
@@ -29,7 +33,11 @@ pub view PaymentList(pledge: PledgeView, rows: [PaymentRow], today: Date, may_ch
               class="ghost icon small"
               aria-label="Remove the payment of {dollars(row.amount)}"
               on.click={
-                if await dialog.confirm("Remove the payment of {dollars(row.amount)}?", accept: "Remove", is_destructive: true) {
+                if await dialog.confirm(
+                  "Remove the payment of {dollars(row.amount)}?",
+                  accept: "Remove",
+                  is_destructive: true,
+                ) {
                   await Server.payments.remove(pledge.id, row.id)
                 }
               }
@@ -40,7 +48,9 @@ pub view PaymentList(pledge: PledgeView, rows: [PaymentRow], today: Date, may_ch
         </li>
       }
     </ul>
-    if @is_adding { <PaymentDialog pledge={pledge} today={today} on.close={@is_adding = false}/> }
+    if @is_adding {
+      <PaymentDialog pledge={pledge} today={today} on.close={@is_adding = false}/>
+    }
   </section>
 }
 
@@ -54,7 +64,10 @@ view PaymentDialog(pledge: PledgeView, today: Date, on.close) {
         await on.close()
       }
     >
-      <hgroup><h2>"Payment from {pledge.sponsor}"</h2><p>"They owe {dollars(owed(pledge))} on this pledge."</p></hgroup>
+      <hgroup>
+        <h2>"Payment from {pledge.sponsor}"</h2>
+        <p>"They owe {dollars(owed(pledge))} on this pledge."</p>
+      </hgroup>
       <div class="pair">
         <MoneyField label="Amount" name="amount" required/>
         <Field label="Date paid" name="day" type="date" value={today} required/>

@@ -50,7 +50,9 @@ view EditPledge(id: Text) at "/pledges/{id}/edit" in Shell {
   <title>"Edit pledge"</title>
   <header><h1>"Edit pledge"</h1></header>
   if @pledge.matched > 0 {
-    <p class="alert short">"This pledge has matched gifts, so its sponsor, its first day and whom it covers are fixed. A change only applies to gifts that are recorded from now on."</p>
+    <p class="alert short">
+      "This pledge has matched gifts, so its sponsor, its first day and whom it covers are fixed. A change only applies to gifts that are recorded from now on."
+    </p>
   }
   <form
     class="card short"
@@ -90,7 +92,9 @@ view TermsFields(edit draft: Draft<Terms>, sponsors: [Sponsor]) {
       "Sponsor"
       <select value={edit @draft.sponsor_id} required>
         <option value="">"Choose a sponsor"</option>
-        for sponsor in sponsors { <option value={sponsor.id}>"{sponsor.name} ({sponsor.email})"</option> }
+        for sponsor in sponsors {
+          <option value={sponsor.id}>"{sponsor.name} ({sponsor.email})"</option>
+        }
       </select>
     </label>
   </div>
@@ -99,8 +103,17 @@ view TermsFields(edit draft: Draft<Terms>, sponsors: [Sponsor]) {
     <Field label="Last day" type="date" value={edit @draft.ends} required/>
   </div>
   <div class="pair">
-    <MoneyField label="Overall cap" hint="The most that the sponsor will owe." value={edit @draft.cap} required/>
-    <MoneyField label="Limit per donor" hint="For all their gifts. Leave blank for none." value={edit @draft.donor_limit}/>
+    <MoneyField
+      label="Overall cap"
+      hint="The most that the sponsor will owe."
+      value={edit @draft.cap}
+      required
+    />
+    <MoneyField
+      label="Limit per donor"
+      hint="For all their gifts. Leave blank for none."
+      value={edit @draft.donor_limit}
+    />
   </div>
   <div class="field">
     <label><input type="checkbox" checked={edit @draft.new_donors_only}/> "New donors only"</label>

@@ -5,11 +5,11 @@ import ../../share/money { Usd, dollars }
 import ../../src/pledges { PledgeView }
 import ../../src/terms { Terms }
 
-table Status | label: Str | tone: Literal {
-  open | "Matching now" | "success"
-  upcoming | "Not started" | ""
-  full | "Cap reached" | "warning"
-  ended | "Ended" | ""
+table Status | label: Str     | tone: Literal {
+  open       | "Matching now" | "success"
+  upcoming   | "Not started"  | ""
+  full       | "Cap reached"  | "warning"
+  ended      | "Ended"        | ""
 }
 
 fn status_of(pledge: PledgeView, today: Date) -> Status {
@@ -26,13 +26,23 @@ pub view StatusBadge(pledge: PledgeView, today: Date) {
 
 pub fn date_range(starts: Date, ends: Date) -> Text {
   if starts == ends { return locale.date(ends) }
-  first = if starts.year == ends.year { locale.date(starts, :month_and_day) } else { locale.date(starts) }
+  first = if starts.year == ends.year {
+    locale.date(starts, :month_and_day)
+  } else {
+    locale.date(starts)
+  }
+
   "{first} to {locale.date(ends)}"
 }
 
 pub fn summary(terms: Terms) -> Text {
   who = if terms.new_donors_only { "New donors only" } else { "All donors" }
-  limit = if terms.donor_limit is some(most) { "up to {dollars(most)} each" } else { "no limit per donor" }
+  limit = if terms.donor_limit is some(most) {
+    "up to {dollars(most)} each"
+  } else {
+    "no limit per donor"
+  }
+
   "{who}, {limit}"
 }
 

@@ -13,7 +13,11 @@ import ./layout { Shell }
 import ./payment_list { PaymentList }
 import ./pledge_parts { Balance, Meter, StatusBadge, date_range, summary }
 
-view PledgeScreen(id: Text, edit page: Int = 1, edit page_size: Int = 25) at "/pledges/{id}" in Shell {
+view PledgeScreen(
+  id: Text,
+  edit page: Int = 1,
+  edit page_size: Int = 25,
+) at "/pledges/{id}" in Shell {
   live pledge = await Server.pledges.one(id)
   live me = await Server.account.me()
   live paid = await Server.payments.list(id)
@@ -25,17 +29,27 @@ view PledgeScreen(id: Text, edit page: Int = 1, edit page_size: Int = 25) at "/p
     data_table.column("amount", "Matched", sortable: false, numeric: true),
     data_table.column("total", "Running total", sortable: false, numeric: true),
   ]
-  live table = data_table.table(@found.rows, line => "{line.position}", @columns, Query { page: @page, page_size: @page_size }, server_total: @found.total,
-    on.query: (@page, @page_size) = (value.page, value.page_size))
+  live table = data_table.table(
+    @found.rows,
+    line => "{line.position}",
+    @columns,
+    Query { page: @page, page_size: @page_size },
+    server_total: @found.total,
+    on.query: (@page, @page_size) = (value.page, value.page_size),
+  )
 
   <title>{@promised.title}</title>
   <header>
     <hgroup>
       <h1>{@promised.title}</h1>
-      <p>"{@pledge.sponsor} · {date_range(@promised.starts, @promised.ends)} · {summary(@promised)}"</p>
+      <p>
+        "{@pledge.sponsor} · {date_range(@promised.starts, @promised.ends)} · {summary(@promised)}"
+      </p>
     </hgroup>
     <StatusBadge pledge={@pledge} today={@today}/>
-    if @me.is_manager { <a class="button" href="/pledges/{id}/edit"><Icon name={icons.pencil}/>"Edit"</a> }
+    if @me.is_manager {
+      <a class="button" href="/pledges/{id}/edit"><Icon name={icons.pencil}/>"Edit"</a>
+    }
   </header>
   <Balance listed={[@pledge]}/>
   <Meter part={@pledge.matched} whole={@promised.cap}/>
@@ -43,11 +57,19 @@ view PledgeScreen(id: Text, edit page: Int = 1, edit page_size: Int = 25) at "/p
     <section class="wide">
       <header>
         <h2>"Matched gifts"</h2>
-        <button class="ghost" on.click={save_csv("statement.csv", await Server.statements.as_csv(id))}>
+        <button
+          class="ghost"
+          on.click={save_csv("statement.csv", await Server.statements.as_csv(id))}
+        >
           <Icon name={icons.download}/>"Download"
         </button>
       </header>
-      <data_table.Table table={@table} label="Matched gifts" cards={false} empty="No gifts have been matched yet.">
+      <data_table.Table
+        table={@table}
+        label="Matched gifts"
+        cards={false}
+        empty="No gifts have been matched yet."
+      >
         view cell(line, field) {
           match field {
             "day" => {

@@ -21,6 +21,10 @@ view PledgesScreen() at "/pledges" in Shell {
       <a class="button primary" href="/pledges/new"><Icon name={icons.plus}/>"New pledge"</a>
     }
   </header>
-  if @listed.is_empty() { <p class="empty">"No pledges have been entered yet."</p> } else { <Balance listed={@listed}/> }
+  if @listed.is_empty() {
+    <p class="empty">"No pledges have been entered yet."</p>
+  } else {
+    <Balance listed={@listed}/>
+  }
   <PledgeCards listed={@listed} today={@today}/>
 }
