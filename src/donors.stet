@@ -1,14 +1,31 @@
 // The list of donors, which only staff see.
-import calls
+import calls { Edit }
 import email { Email }
+import fields
 import text_search
-import extra/data_table { Query }
+import extra/data_table { Query, ServerPage }
 import server/backend { Staff }
+import ../share/money { Usd }
 import ./access
 import ./donor { Donor }
+import ./gifts { GiftRow }
 import ./state { State }
 
 pub data ListedDonor { key id: Text, details: Donor }
+
+// These figures leave out void gifts.
+pub data DonorTotals {
+  key id: Text,
+  name: Text,
+  email: Text,
+  gift_count: Int,
+  given: Usd,
+  unlocked: Usd,
+}
+
+pub DonorTotals is fields.Fields
+
+pub data History { details: Donor, totals: DonorTotals, gifts: List<GiftRow> }
 
 const max_suggestions = 8
 
@@ -32,6 +49,53 @@ export query suggest(staff: Staff, db: State, typed: Text) -> List<ListedDonor> 
   found.sort_by(it => it.details.name.size)
   found.truncate(max_suggestions)
   found
+}
+
+export query list(staff: Staff, db: State, query: Query) -> ServerPage<DonorTotals> {
+  found = search(db, staff, query.search_words())
+  order = query.order("name")
+  var ids = if order.field == "given" {
+    found.map(it => (given_by(db, it.id), it.id)).sorted().map(it => it.1)
+  } else {
+    found.map(it => (text_search.fold(it.details.name), it.id)).sorted().map(it => it.1)
+  }
+
+  if order.is_descending { ids.reverse() }
+  page = query.page_of(ids)
+  ServerPage {
+    rows: page.rows.map(id => one(staff, db, id).totals),
+    total: page.total,
+    query: page.query,
+  }
+}
+
+fn given_by(db: State, id: Str) -> Usd {
+  given = db.gifts.all_with_key(it => it.donor, id).values()
+  given.filter(gift => gift.voided is none).sum(gift => gift.amount)
+}
+
+export query one(staff: Staff, db: State, id: Text) -> History {
+  details = access.read_donor(db, staff, id)
+  numbers = db.gifts.all_with_key(it => it.donor, id).keys()
+  rows = numbers.map(number => gifts.row_for(db, staff, number))
+  standing = rows.filter(row => not row.is_void)
+  totals = DonorTotals {
+    id,
+    name: details.name,
+    email: details.email_text(),
+    gift_count: standing.size,
+    given: given_by(db, id),
+    unlocked: standing.sum(row => row.unlocked),
+  }
+
+  History { details, totals, gifts: rows }
+}
+
+export mutation update(staff: Staff, edit db: State, id: Text, change: Edit<Donor>) -> Donor {
+  details = change.over(access.read_donor(db, staff, id))
+  check_distinct(db, staff, id, details.name, details.email)
+  db.donors.put(id, access.for_staff(details))
+  details
 }
 
 // Refuses a name and an address that would list someone twice. `own_id` is the donor whom they're

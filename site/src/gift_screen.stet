@@ -14,7 +14,11 @@ view GiftScreen(number: Int) at "/gifts/{number}" in Shell {
   <header>
     <hgroup>
       <h1>"Gift #{number}"</h1>
-      <p>"From {@gift.donor}, received {locale.date(@gift.received)}"</p>
+      <p>
+        "From "
+        <a href="/donors/{@gift.donor_id}">{@gift.donor}</a>
+        ", received {locale.date(@gift.received)}"
+      </p>
     </hgroup>
     if @detail.may_void {
       <button on.click={@is_voiding = true}>"Void this gift"</button>

@@ -41,6 +41,7 @@ pub view Shell(children: view()) in Layout {
             <Icon name={icons.handshake}/>"Pledges"
           </a>
           <a href="/gifts" aria-current={current("gifts")}><Icon name={icons.book_open}/>"Gifts"</a>
+          <a href="/donors" aria-current={current("donors")}><Icon name={icons.users}/>"Donors"</a>
         } else {
           <a href="/" aria-current={current("")}><Icon name={icons.handshake}/>"Your pledges"</a>
         }

@@ -1,0 +1,49 @@
+import test_tabs { css }
+import server/scenarios
+import ./main { play }
+import ./office { march_terms, open_office }
+
+test "donors' totals leave out void gifts, and their details can be corrected"
+    with scenarios, test_tabs {
+  play(() => {
+    office = open_office()
+    _ = office.add_pledge(march_terms(office.acme_id, donor_limit: 250))
+    _ = (office.give("Bo Chen", 200), office.give("ann Lee", 40), office.give("Bo Chen", 100))
+    office.sam.send(Server.gifts.void(office.give("ann Lee", 900), "A slip"))
+    tab = office.sam.open_tab("/donors")
+    expect tab.texts(css("tbody td")).filter(it => not it.is_empty())
+      == ["ann Lee", "1", "$40", "$40", "Bo Chen", "2", "$300", "$250"]
+    tab.visit("/donors?sort=-given")
+    expect tab.texts(css("tbody a")) == ["Bo Chen", "ann Lee"]
+
+    tab.click("Bo Chen")
+    expect tab.texts(css("dd")) == ["2", "$300", "$250"]
+      and tab.texts(css("tbody a")) == ["#3", "#1"]
+    tab.click("Edit")
+    tab.type("Name", "Ann Lee")
+    tab.click("Save")
+    expect tab.has_text(css("dialog"), "ann Lee is already on the list.")
+    tab.type("Name", "Bo Chen")
+    tab.type("Email", "bo@example.com")
+    tab.click("Save")
+    expect tab.is_visible("bo@example.com")
+  })
+}
+
+test "a donor who is renamed keeps their used limit, and a sponsor can't reach them"
+    with scenarios {
+  play(() => {
+    office = open_office()
+    _ = office.add_pledge(march_terms(office.acme_id, donor_limit: 100))
+    _ = office.give("Ann Lee", 100)
+    ann = copy office.sam.send(Server.donors.suggest("ANN"))[0]
+    renaming =
+      Server.donors.update(ann.id, Edit.of(ann.details, Donor { ..ann.details, name: "Ann Ruiz" }))
+    expect office.acme.send(renaming) fails e and e.kind is :forbidden
+    expect office.acme.send(Server.donors.one(ann.id)) fails e and e.kind is :forbidden
+    expect office.acme.send(Server.donors.list(Query {})) fails e and e.kind is :forbidden
+    _ = office.sam.send(renaming)
+    _ = office.give("Ann Ruiz", 100)
+    expect office.matched() == [100]
+  })
+}
