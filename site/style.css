@@ -69,3 +69,13 @@ fieldset[name=code] { display: contents }
 /* Figures */
 .match { color: var(--match) }
 .void:not(dl), dl.void dd { color: var(--muted-foreground); text-decoration: line-through }
+.gift { color: var(--primary-text) }
+
+/* The appeal's progress */
+.meter.goal { display: flex; height: 1rem }
+.meter.goal > div { border-radius: 0 }
+.chart { display: flex; height: 17rem; border-top: 1px dashed var(--border); border-bottom: 1px solid var(--input) }
+.chart > div { display: flex; flex: 1; flex-direction: column; justify-content: end; align-items: center }
+.chart > div:hover { background: var(--muted) }
+.chart > div > div { width: 72%; max-width: 4rem; background: var(--match) }
+:is(.chart, .meter) .given { background: var(--primary-text) }

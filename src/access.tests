@@ -75,7 +75,7 @@ test "a sponsor can't tell what another has pledged" with scenarios {
 const only_for_managers = """
   /_calls/* except /_calls/account/* /_calls/reset/* /_calls/session /_calls/sign_out
   /_calls/pledges/list /_calls/appeal/today /_calls/desk/* /_calls/donors/* /_calls/gifts/*
-  /_calls/pledges/one /_calls/statements/* /_calls/payments/list
+  /_calls/pledges/one /_calls/statements/* /_calls/payments/list /_calls/appeal/progress
   """
 
 // This is called for each of two users, on one server. If the test can't make an export work, it
@@ -97,7 +97,8 @@ fn set_up_users(name: Str) -> Customer {
     staff_only: [
       "/_calls/people/*", "/_calls/pledges/add", "/_calls/pledges/update", "/_calls/pledges/delete",
       "/_calls/pledges/sponsors", "/_calls/payments/add", "/_calls/payments/remove",
-      "/_calls/desk/*", "/_calls/gifts/*", "/_calls/donors/*",
+      "/_calls/appeal/progress", "/_calls/appeal/settings", "/_calls/appeal/save", "/_calls/desk/*",
+      "/_calls/gifts/*", "/_calls/donors/*",
     ],
     refused: [(signed_out, "/_calls/account/me"), (clerk, only_for_managers)],
     leavers: [(leaver, admin.new_call(Server.people.set_disabled(leaver_id, true)))],

@@ -6,6 +6,7 @@ import server/private_rows { Private }
 import server/saved_state
 import server/store
 import ../share/money { Amount, Total, Usd }
+import ./appeal { Appeal }
 import ./donor { Donor }
 import ./roles { Role }
 import ./rules
@@ -47,10 +48,13 @@ pub data Gift {
   voided: Voiding? = none,
 }
 
-pub data GiftIndexes { donor: store.Index<Text> }
+pub data GiftIndexes { donor: store.Index<Text>, cents_on: store.Index<Date> }
 
 pub GiftIndexes is store.Indexes<Int, Gift> {
-  fn add_keys(edit self, _number: Int, gift: Gift) { @donor.add(gift.donor_id) }
+  fn add_keys(edit self, _number: Int, gift: Gift) {
+    @donor.add(gift.donor_id)
+    if gift.voided is none { @cents_on.add_amount(gift.received, gift.amount.units) }
+  }
 }
 
 // What one pledge adds to one gift. `day` is when the gift was received.
@@ -61,15 +65,22 @@ pub fn Match.cents(self) -> Int {
   if @is_void { 0 } else { @amount.units }
 }
 
-pub data MatchIndexes { pledge: store.Index<Text> }
+pub data MatchIndexes { pledge: store.Index<Text>, cents_on: store.Index<Date> }
 
 pub MatchIndexes is store.Indexes<(Int, Text), Match> {
-  fn add_keys(edit self, _key: (Int, Text), made: Match) { @pledge.add(made.pledge_id) }
+  fn add_keys(edit self, _key: (Int, Text), made: Match) {
+    @pledge.add(made.pledge_id)
+    @cents_on.add_amount(made.day, made.cents())
+  }
 }
 
 pub data Payment { amount: Amount, day: Date }
 
+pub data AppealRow { details: Appeal }
+
 pub type State {
+  pub appeal: AppealRow? = none,
+
   // By user id. Show these to others, and not email addresses.
   pub names: store.Table<Text, UserName> = store.Table(),
   pub pledges: store.Table<Text, Pledge> = store.Table(),  // by id
@@ -115,11 +126,23 @@ pub State is saved_state.Stored {
   // nothing is saved. To add a rule, copy one of these, and test it in state.tests.
   fn rules(before: State, after: State, edit tx: saved_state.Tx) {
     // A new table won't compile until it's listed here. Give it a rule, or write `name: _`.
-    State { names, pledges: _, donors, gifts: _, matches: _, donor_totals: _, payments } = after
+    State {
+      appeal: _,
+      names,
+      pledges: _,
+      donors,
+      gifts: _,
+      matches: _,
+      donor_totals: _,
+      payments,
+    } = after
+
     (is_staff, is_manager) = (tx.role >= Role.staff.rank(), tx.role >= Role.manager.rank())
 
     only_own_name = names.all_changes(before.names, (member_id, _, _) => member_id == tx.user_id)
     tx.guard_rule("only a manager can set someone else's name", only_own_name or is_manager)
+
+    tx.guard_rule("only a manager sets up the appeal", is_manager or after.appeal == before.appeal)
 
     donors_are_kept = donors.all_changes(before.donors, (_, _, now) => is_staff and now is not none)
     kept_donors =

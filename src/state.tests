@@ -113,3 +113,10 @@ test "only a manager changes payments" {
     (each(Role.sponsor, Role.staff, Role.manager), Payment { amount: 5, day: date("2027-03-01") })
   expect (broken_by(role, db => db.payments.put(("p", "1"), payment)) == "") == (role is :manager)
 }
+
+test "only a manager sets up the appeal" {
+  day = date("2027-03-01")
+  details = Appeal { title: "Spring", goal: 5, starts: day, ends: day, time_zone: none }
+  role = each(Role.sponsor, Role.staff, Role.manager)
+  expect (broken_by(role, db => { db.appeal = AppealRow { details } }) == "") == (role is :manager)
+}

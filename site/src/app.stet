@@ -3,6 +3,8 @@
 import calls { CallError }
 import site
 import ./account_screen
+import ./appeal_form
+import ./appeal_screen
 import ./donor_screen
 import ./donors_screen
 import ./gift_screen

@@ -42,6 +42,9 @@ pub view Shell(children: view()) in Layout {
           </a>
           <a href="/gifts" aria-current={current("gifts")}><Icon name={icons.book_open}/>"Gifts"</a>
           <a href="/donors" aria-current={current("donors")}><Icon name={icons.users}/>"Donors"</a>
+          <a href="/appeal" aria-current={current("appeal")}>
+            <Icon name={icons.chart_column}/>"Appeal"
+          </a>
         } else {
           <a href="/" aria-current={current("")}><Icon name={icons.handshake}/>"Your pledges"</a>
         }

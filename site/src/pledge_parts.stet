@@ -46,10 +46,12 @@ pub fn summary(terms: Terms) -> Text {
   "{who}, {limit}"
 }
 
+pub fn percent(part: Usd, whole: Usd) -> F64 { 100.0 * F64(part.units) / F64(whole.units) }
+
 // The figures beside it say the same, so screen readers skip it.
 pub view Meter(part: Usd, whole: Usd) {
   <div class="meter" aria-hidden="true">
-    <div style.width="{min(100.0, 100.0 * F64(part.units) / F64(whole.units))}%"></div>
+    <div style.width="{percent(part, whole)}%"></div>
   </div>
 }
 
