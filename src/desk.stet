@@ -12,8 +12,10 @@ import ./donor { Donor, DonorName }
 import ./donors
 import ./ledger
 import ./matching { Offer, Verdict }
-import ./state { Gift, Note, State }
+import ./state { Gift, State }
 import ./terms { Terms }
+
+pub type Note = state.Note
 
 // Someone who isn't on the list, as far as they've been typed in. A preview needs no name.
 pub data Unlisted { name: Text = "", email: Text = "", gave_before: Bool = false }

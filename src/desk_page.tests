@@ -11,6 +11,7 @@ pub fn describe_gift(tab: BrowserTab, typed: Str, option: Str, amount: Str) {
   tab.type("Donor", typed)
   tab.click(css("[role=option] > *", text: option))
   tab.type("Amount", amount)
+  expect not tab.screen().contains("may not have been saved")
 }
 
 test "a preview gives each pledge's amount and reason" with scenarios, test_tabs {
@@ -70,13 +71,15 @@ test "a preview needs no name, but a recorded gift does" with scenarios, test_ta
     tab.type("Name", "bo chen")
     expect tab.has_text(css(".alert"), "Bo Chen is already on the list.")
     tab.type("Name", "Cy Diaz")
+    tab.type("Note for staff", "Check 1041")
     tab.type("Amount", "4o")
     expect tab.is_visible("Now enter an amount, such as 100 or 25.50.")
     tab.type("Amount", "1,040")
-    tab.type("Note for staff", "Check 1041")
     tab.click("Record this gift")
     expect tab.is_visible("Gift #2 is recorded. Its $1,040 unlocked $0.")
     expect not tab.screen().contains("Check 1041") and not tab.screen().contains("Cy Diaz")
+    tab.click("Gift #2")
+    expect tab.is_visible("Note: Check 1041")
   })
 }
 

@@ -9,8 +9,17 @@ import ./layout { Field }
 pub type Choice = listed(ListedDonor) | unlisted
 
 pub view DonorPicker(edit choice: Choice?, edit newcomer: Unlisted) {
+  fn search_again() {
+    @choice = none
+    Window.focus("donor-search")
+  }
+
+  // This is only hidden, since the page would take a removed field's text for unsaved work.
+  <div hidden={@choice is not none}>
+    <DonorSearch choice={edit @choice} newcomer={edit @newcomer}/>
+  </div>
   match @choice {
-    none => <DonorSearch choice={edit @choice} newcomer={edit @newcomer}/>
+    none => {}
     some(:listed(chosen)) => {
       <div class="chosen-donor">
         <Avatar name={chosen.details.name}/>
@@ -18,7 +27,7 @@ pub view DonorPicker(edit choice: Choice?, edit newcomer: Unlisted) {
           <strong>{chosen.details.name}</strong>
           <small class="muted">{email_text(chosen)}</small>
         </div>
-        <button type="button" class="small" aria-label="Change donor" on.click={@choice = none}>
+        <button type="button" class="small" aria-label="Change donor" on.click={search_again()}>
           "Change"
         </button>
       </div>
@@ -26,7 +35,7 @@ pub view DonorPicker(edit choice: Choice?, edit newcomer: Unlisted) {
     some(:unlisted) => {
       <div class="row spread">
         <strong>"Someone who isn't on the list"</strong>
-        <button type="button" class="small" aria-label="Change donor" on.click={@choice = none}>
+        <button type="button" class="small" aria-label="Change donor" on.click={search_again()}>
           "Change"
         </button>
       </div>
@@ -62,12 +71,14 @@ view DonorSearch(edit choice: Choice?, edit newcomer: Unlisted) {
   fn pick(picked: Choice) {
     @newcomer = if @typed.has('@') { Unlisted { email: @typed } } else { Unlisted { name: @typed } }
     @choice = picked
+    @typed = ""
     Window.focus("gift-amount")
   }
 
   <label>
     "Donor"
     <combobox.Combobox
+      id="donor-search"
       aria-label="Donor"
       placeholder="Search by name or email"
       text={@typed}

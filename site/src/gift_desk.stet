@@ -2,7 +2,7 @@
 import icons { Icon }
 import time { Date }
 import ../../share/money { Amount, dollars }
-import ../../src/desk { Giver, Proposal, Unlisted }
+import ../../src/desk { Giver, Note, Proposal, Unlisted }
 import ./donor_picker { Choice, DonorPicker }
 import ./gift_preview { GiftPreview, Receipt }
 import ./layout { Field, MoneyField }
@@ -12,6 +12,7 @@ pub view GiftDesk(today: Date) {
   var newcomer = Unlisted {}
   var amount: Amount? = none
   var other_day: Date? = none  // While this is none, the date follows today past midnight.
+  var note: Note = ""
   var receipt: Receipt? = none
   live day = @other_day else today
 
@@ -19,6 +20,7 @@ pub view GiftDesk(today: Date) {
     @receipt = recorded
     @choice = none
     @amount = none
+    @note = ""
     @other_day = none
   }
 
@@ -36,10 +38,22 @@ pub view GiftDesk(today: Date) {
         <MoneyField label="Amount" id="gift-amount" value={edit @amount}/>
         <Field label="Date received" type="date" value={@day} on.change={@other_day = value}/>
       </div>
+      <Field
+        label="Note for staff"
+        value={edit @note}
+        maxlength="300"
+        placeholder="Optional, such as a check number"
+        autocomplete="off"
+      />
     </div>
     <div class="stack">
       if proposal_for(@choice, @newcomer, @amount, @day) is some(proposal) {
-        <GiftPreview proposal={proposal} today={today} on.recorded={start_over(value)}/>
+        <GiftPreview
+          proposal={proposal}
+          note={@note}
+          today={today}
+          on.recorded={start_over(value)}
+        />
       } else {
         if @receipt is some(last) {
           <p class="alert success" role="status">

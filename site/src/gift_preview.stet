@@ -4,14 +4,13 @@ import icons { Icon }
 import locale
 import time { Date }
 import ../../share/money { Usd, dollars }
-import ../../src/desk { Line, Preview, Proposal }
-import ./layout { Field }
+import ../../src/desk { Line, Note, Preview, Proposal }
 
 pub data Receipt { number: Int, amount: Usd, unlocked: Usd }
 
 // No answer is kept while the next one is on its way, since staff might read it out for the wrong
 // gift.
-pub view GiftPreview(proposal: Proposal, today: Date, on.recorded: Receipt) {
+pub view GiftPreview(proposal: Proposal, note: Note, today: Date, on.recorded: Receipt) {
   live answer = Server.desk.preview(proposal)
 
   if @answer.failure is some(refusal) {
@@ -31,7 +30,12 @@ pub view GiftPreview(proposal: Proposal, today: Date, on.recorded: Receipt) {
           "That day hasn't come yet, so other gifts may use these pledges first. Record this one once it's received."
         </p>
       } else {
-        <RecordForm proposal={proposal} preview={preview} on.recorded={await on.recorded(value)}/>
+        <RecordForm
+          proposal={proposal}
+          note={note}
+          preview={preview}
+          on.recorded={await on.recorded(value)}
+        />
       }
     </div>
   } else {
@@ -84,23 +88,16 @@ fn explain(line: Line) -> Text {
 
 // If someone else's gift changes the match while it's on the screen, the next press is stopped
 // once.
-view RecordForm(proposal: Proposal, preview: Preview, on.recorded: Receipt) {
+view RecordForm(proposal: Proposal, note: Note, preview: Preview, on.recorded: Receipt) {
   live quote = calls.deciding_on(preview.shares)
 
   <form
-    class="record"
     on.submit={
       (amount, unlocked) = (proposal.amount, preview.unlocked)
-      number = await Server.desk.record(proposal, @quote.seen, form)
+      number = await Server.desk.record(proposal, @quote.seen, note)
       await on.recorded(Receipt { number, amount, unlocked })
     }
   >
-    <Field
-      label="Note for staff"
-      name="note"
-      placeholder="Optional, such as a check number"
-      autocomplete="off"
-    />
     <button class="primary">"Record this gift"</button>
   </form>
 }
