@@ -32,8 +32,8 @@ fieldset[name=code] { display: contents }
 
 /* Forms and rows */
 .pair { display: grid; grid-template-columns: repeat(auto-fit, minmax(9rem, 1fr)); gap: 1rem }
-.money::before { content: "$" / ""; color: var(--muted-foreground) }
-.money input { min-width: 0; width: 100% }
+.money::before { content: "$" / ""; padding-inline-start: .5rem; color: var(--muted-foreground) }
+.money input { padding-inline-start: .25rem; min-width: 0; width: 100% }
 .spread { justify-content: space-between }
 
 /* Pledges */
@@ -41,6 +41,7 @@ fieldset[name=code] { display: contents }
 .meter > div { height: 100%; border-radius: inherit; background: var(--match); transition: width .4s }
 .pledge-cards { display: grid; grid-template-columns: repeat(auto-fill, minmax(min(20rem, 100%), 1fr)); gap: 1rem }
 .pledge-card { position: relative; display: flex; flex-direction: column; gap: .25rem; overflow-wrap: anywhere }
+.pledge-card > * { margin: 0; line-height: 1.4 }
 .pledge-card:hover { border-color: var(--primary) }
 .pledge-card h2 a { color: inherit; text-decoration: none }
 .pledge-card h2 a::after { content: ""; position: absolute; inset: 0 }
@@ -53,7 +54,7 @@ fieldset[name=code] { display: contents }
 .chosen-donor { display: flex; align-items: center; gap: .75rem }
 .chosen-donor > div { display: grid; flex: 1; overflow-wrap: anywhere }
 .headline { padding: 1.1rem 1.25rem; border-radius: var(--radius); background: var(--muted) }
-.headline h2 { font-size: 1.9rem; line-height: 1.25 }
+.headline h2 { font: 700 2rem/1.3 var(--font-heading) }
 .headline.matched { background: var(--match-tint) }
 .headline.matched h2 { color: var(--match) }
 .verdicts { margin: 0; padding: 0; list-style: none }
@@ -62,13 +63,13 @@ fieldset[name=code] { display: contents }
 .verdicts svg { flex: none; width: 1.25rem; height: 1.25rem; margin-top: .1rem }
 .verdicts .matched { color: inherit }
 .verdicts .matched > :is(svg, b) { color: var(--match) }
-.record { display: flex; flex-flow: row wrap; align-items: end; gap: .75rem }
-.record .field { flex: 1 1 14rem }
-.record .form-error { flex-basis: 100% }
+.headline > *, .verdicts p { margin: 0 }
+.desk form .primary { width: 100%; min-height: 2.6rem }
 
 /* Figures */
 .match { color: var(--match) }
 .void:not(dl), dl.void dd { color: var(--muted-foreground); text-decoration: line-through }
+.statement .badge { margin-inline: .4rem }
 .gift { color: var(--primary-text) }
 
 /* The appeal's progress */

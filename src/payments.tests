@@ -55,6 +55,7 @@ test "a sponsor owes what's matched less what's paid, pledge by pledge" with sce
     expect tab.texts(css("dd")) == ["$0", "$50", "of $500 pledged", "$80", "$30 of it in advance"]
     expect theirs.texts(css("dd"))
       == ["$180", "$350", "of $1,500 pledged", "$200", "$30 of it in advance"]
+    expect theirs.texts(css(".figures .muted")) == ["$180 owed", "$0 owed"]
     theirs.visit(tab.address())
     expect theirs.texts(css(".list li > *")) == ["Mar 1, 2027", "$80"]
       and not theirs.is_visible("Add a payment")

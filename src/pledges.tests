@@ -129,8 +129,10 @@ test "each card shows its pledge's status, terms and figures" with scenarios, te
       "All donors, no limit per donor",
       "New donors only, no limit per donor",
     ]
-    expect tab.texts(css(".figures > span"))[..2] == ["$60.50 of $1,000 matched", "$939.50 unused"]
+    expect tab.texts(css(".figures > span"))[..2] == ["$60.50 of $1,000 matched", "$60.50 owed"]
     expect not tab.is_visible("New pledge")
+    tab.click("Gift desk")
+    expect tab.texts(css(".list b")) == ["$939.50 left"]
   })
 }
 

@@ -1,13 +1,14 @@
 // Where staff describe a gift, see what it would unlock, and record it.
-import icons { Icon }
 import time { Date }
 import ../../share/money { Amount, dollars }
 import ../../src/desk { Giver, Note, Proposal, Unlisted }
+import ../../src/pledges { PledgeView }
 import ./donor_picker { Choice, DonorPicker }
 import ./gift_preview { GiftPreview, Receipt }
 import ./layout { Field, MoneyField }
+import ./pledge_parts { OpenPledges }
 
-pub view GiftDesk(today: Date) {
+pub view GiftDesk(listed: [PledgeView], today: Date) {
   var choice: Choice? = none
   var newcomer = Unlisted {}
   var amount: Amount? = none
@@ -63,16 +64,14 @@ pub view GiftDesk(today: Date) {
             </span>
           </p>
         }
-        <div class="empty">
-          <Icon name={icons.sparkles}/>
-          <p>
-            if @choice is none {
-              "Choose a donor and an amount to see what the gift would unlock."
-            } else {
-              "Now enter an amount, such as 100 or 25.50."
-            }
-          </p>
-        </div>
+        <p class="alert">
+          if @choice is none {
+            "Choose a donor and an amount to see what the gift would unlock."
+          } else {
+            "Now enter an amount, such as 100 or 25.50."
+          }
+        </p>
+        <OpenPledges listed={listed} today={today}/>
       }
     </div>
   </div>

@@ -12,7 +12,7 @@ view Home() at "/" in Shell {
   live today = await Server.appeal.today()
 
   if @me.is_staff {
-    <GiftDesk today={@today}/>
+    <GiftDesk listed={@listed} today={@today}/>
   } else {
     <title>"Your pledges"</title>
     <header>

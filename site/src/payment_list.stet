@@ -17,8 +17,8 @@ pub view PaymentList(pledge: PledgeView, rows: [PaymentRow], today: Date, may_ch
     <header>
       <h2>"Payments"</h2>
       if may_change {
-        <button class="ghost" on.click={@is_adding = true}>
-          <Icon name={icons.plus}/>"Add a payment"
+        <button class="ghost" aria-label="Add a payment" on.click={@is_adding = true}>
+          <Icon name={icons.plus}/>"Add"
         </button>
       }
     </header>

@@ -78,9 +78,28 @@ view PledgeCard(pledge: PledgeView, today: Date) {
     <Meter part={pledge.matched} whole={@promised.cap}/>
     <div class="row spread figures">
       <span><strong>{dollars(pledge.matched)}</strong> " of {dollars(@promised.cap)} matched"</span>
-      <span class="muted">"{dollars(@promised.cap - pledge.matched)} unused"</span>
+      <span class="muted">"{dollars(owed(pledge))} owed"</span>
     </div>
   </article>
+}
+
+pub view OpenPledges(listed: [PledgeView], today: Date) {
+  live open = listed.filter(it => status_of(it, today) is :open)
+
+  <div class="card stack">
+    <h2>"Matching today"</h2>
+    if @open.is_empty() {
+      <p class="muted">"No " <a href="/pledges">"pledge"</a> " is matching gifts today."</p>
+    }
+    <ul class="list">
+      for pledge in @open {
+        <li>
+          <div>{pledge.terms.title}<small>{summary(pledge.terms)}</small></div>
+          <b class="number match">"{dollars(pledge.terms.cap - pledge.matched)} left"</b>
+        </li>
+      }
+    </ul>
+  </div>
 }
 
 pub fn owed(pledge: PledgeView) -> Usd { max(pledge.matched - pledge.paid, 0) }

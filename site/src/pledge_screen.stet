@@ -54,7 +54,7 @@ view PledgeScreen(
   <Balance listed={[@pledge]}/>
   <Meter part={@pledge.matched} whole={@promised.cap}/>
   <div class="columns">
-    <section class="wide">
+    <section class="wide statement">
       <header>
         <h2>"Matched gifts"</h2>
         <button
