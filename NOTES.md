@@ -53,3 +53,5 @@ The money:
 - A sponsor may pay in advance, up to the cap. That isn't set against their other pledges.
 - A sponsor sees each match's date and amount, which is the gift's amount if it was matched in full.
 - A void gift doesn't count against a donor's limit, or stop them from being new.
+- The appeal lasts up to a year. Its progress counts the gifts received in its dates, and their
+  matches. A gift on any other day is still recorded and matched.
