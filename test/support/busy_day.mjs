@@ -1,0 +1,101 @@
+// Eight desks race for one pledge's cap. It has to go to the earliest gifts, and not a cent further.
+import assert from "node:assert/strict";
+import { spawn } from "node:child_process";
+import { once } from "node:events";
+import { mkdtempSync, rmSync } from "node:fs";
+import { createServer } from "node:net";
+import { tmpdir } from "node:os";
+import { join } from "node:path";
+import { setTimeout as sleep } from "node:timers/promises";
+
+const giftCount = 10_000;
+const giftDollars = 7;
+const cap = 50_000;
+const manager = { email: "manager@example.com", password: "a-long-password" };
+const port = await freePort();
+let cookie = "";
+
+async function freePort() {
+  const probe = createServer().listen(0, "127.0.0.1");
+  await once(probe, "listening");
+  const { port } = probe.address();
+  await once(probe.close(), "close");
+  return port;
+}
+
+async function waitForServer() {
+  for (let tries = 0; tries < 300; tries++) {
+    if (await fetch(`http://127.0.0.1:${port}/healthz`).then((it) => it.ok, () => false)) return;
+    await sleep(100);
+  }
+  assert.fail("the server didn't start");
+}
+
+async function call(path, args = {}) {
+  const reply = await fetch(`http://127.0.0.1:${port}/_calls/${path}`, {
+    method: "POST",
+    headers: { "content-type": "application/json", origin: `http://127.0.0.1:${port}`, cookie },
+    body: JSON.stringify(args),
+  });
+  cookie ||= reply.headers.getSetCookie().map((it) => it.split(";")[0]).join("; ");
+  const text = await reply.text();
+  assert(reply.ok, `${path}: ${reply.status} ${text}`);
+  return JSON.parse(text);
+}
+
+async function addPledge(day) {
+  await call("people/invite", { name: "Acme", email: "acme@example.com", role: "sponsor" });
+  const [{ id }] = await call("pledges/sponsors");
+  const terms = { title: "Match", sponsor_id: id, starts: day, ends: day, cap };
+  return call("pledges/add", { terms: { ...terms, new_donors_only: false } });
+}
+
+async function give(name, day) {
+  const giver = { unlisted: { name, email: "", gave_before: false } };
+  const proposal = { giver, amount: giftDollars, day };
+  const { shares, unlocked } = await call("desk/preview", { proposal });
+  try {
+    const number = await call("desk/record", { proposal, quoted: shares, note: "" });
+    const left = Math.max(0, cap - (number - 1) * giftDollars);
+    assert.equal(unlocked, Math.min(giftDollars, left));
+  } catch (error) {
+    if (!error.message.includes("The match has changed")) throw error;
+    await give(name, day);
+  }
+}
+
+async function runAppeal() {
+  await call("account/sign_in", manager);
+  const day = await call("appeal/today");
+  const id = await addPledge(day);
+  let started = 0;
+  const desk = async () => {
+    while (started < giftCount) await give(`Donor ${started++}`, day);
+  };
+  await Promise.all(Array.from({ length: 8 }, desk));
+
+  assert.equal((await call("pledges/one", { id })).matched, cap);
+  const rows = (await call("gifts/as_csv")).replaceAll('"', "").trim().split("\n").slice(1);
+  assert.equal(rows.length, giftCount);
+  assert.equal(rows.reduce((sum, row) => sum + Number(row.split(",")[4]), 0), cap);
+  console.time("finding a donor");
+  assert.equal((await call("donors/suggest", { typed: "donor 42" }))[0].details.name, "Donor 42");
+  console.timeEnd("finding a donor");
+}
+
+const folder = mkdtempSync(join(tmpdir(), "busy-day-"));
+const settings = { PORT: port, DATA: join(folder, "data"), SMTP: "log" };
+const server = spawn(process.argv[2], {
+  env: { ...process.env, ...settings, ADMIN_EMAIL: manager.email, ADMIN_PASSWORD: manager.password },
+  stdio: "ignore",
+  timeout: 300_000,
+});
+const exited = once(server, "exit");
+try {
+  await waitForServer();
+  await runAppeal();
+} finally {
+  server.kill();
+  await exited;
+  rmSync(folder, { recursive: true });
+}
