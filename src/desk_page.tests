@@ -49,6 +49,8 @@ test "a preview gives each pledge's amount and reason" with scenarios, test_tabs
     tab.type("Date received", "2027-03-15")
     expect tab.is_visible("Yes, it unlocks $240.50") and not tab.is_visible("Record this gift")
     tab.type("Date received", "2027-02-28")
+    tab.type("Date received", "")
+    expect tab.is_visible("It will be recorded as received on Feb 28, 2027.")
     tab.click("Record this gift")
     expect tab.is_visible("Gift #2 is recorded. Its $80 unlocked $80.")
     expect tab.value("Date received") == "2027-03-01" and tab.value("Amount") == ""

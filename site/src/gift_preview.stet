@@ -98,6 +98,7 @@ view RecordForm(proposal: Proposal, note: Note, preview: Preview, on.recorded: R
       await on.recorded(Receipt { number, amount, unlocked })
     }
   >
+    <small class="muted">"It will be recorded as received on {locale.date(proposal.day)}."</small>
     <button class="primary">"Record this gift"</button>
   </form>
 }
