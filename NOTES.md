@@ -41,11 +41,12 @@ The money:
 - A pledge's first and last days both count. A limit per donor can be left blank, for none.
 - "Today" is in the appeal's time zone, or in UTC until the appeal is set up.
 - A gift can be previewed for a future day, but not recorded for one.
-- Once a pledge has matched a gift, it can't be deleted, and its sponsor, its first day and whom it
-  covers are fixed. Its limit per donor can only go up, its cap can't go below what it has matched,
+- While a pledge has matches that aren't void, its first day and whom it covers are
+  fixed. Its limit per donor can only go up, its cap can't go below what it has matched,
   and it can't end before the latest gift that it has matched.
-- A pledge that has a payment can't be deleted or change its sponsor either.
+- A pledge that has a payment or a match, even a void one, can't be deleted or change its sponsor.
 - Someone who has a pledge stays a sponsor, so they can't be given a role that sees donors.
+- Everyone can change their own name. A sponsor's is the one that staff see in a preview.
 - Two donors never share an email address. Capitals and a "+tag" don't make it a different one.
 - Two donors can share a name only if each has an email address. Capitals, spacing and punctuation
   don't make it a different name.

@@ -21,7 +21,7 @@ That needs Node 22.15 or later. Open http://127.0.0.1:8081 and sign in as that f
 ## What's proved, and what's tested
 
 **Proved for every mutation** (src/state.stet and src/rules.stet), taking Stet's store on trust:
-- A pledge's total is the sum of its matches that aren't void. The row's type keeps that total within the cap.
+- A pledge's total is the sum of its matches that aren't void.
 - A listed donor's total under a pledge is the sum of their matches too, and never rises past its limit.
 - A new match is at most its gift, and within its pledge's dates.
 - A gift gets the next number, and its matches are made along with it. All that can happen to them later is to be voided.
@@ -30,11 +30,11 @@ That needs Node 22.15 or later. Open http://127.0.0.1:8081 and sign in as that f
 
 **Proved of the function that decides a match** (src/matching.stet). It stays within the pledge's terms, matches all that they allow, and gives a true reason. Two gifts in a row on one day unlock what their sum would. Handing it the right totals and the donor's history, and saving its answer, are only tested, against a slow model.
 
-**Proved of the functions that give out rows** (src/access.stet). A sponsor gets only their own pledges, and can't open a donor's row, which no other function can do. That every query gets its pledges there, and gives away nothing else, is only tested.
+**Proved of the functions that give out rows** (src/access.stet). A sponsor gets only their own pledges, and can't open a donor's row, which no other function can do, apart from the index that hashes it. That every query gets its pledges there, and gives away nothing else, is only tested.
 
-**Checked on every save, but not proved:** a void gift's matches are void, a pledge doesn't end before its matches, and only a manager sets up the appeal or names someone else.
+**Checked on every save, but not proved:** a pledge's total is within its cap (its row's type allows nothing else), a void gift's matches are void, a pledge doesn't end before its matches, and only a manager sets up the appeal or names someone else.
 
-**Only tested:** that a gift is recorded with the match that was previewed, gifts that arrive together, lost replies and restarts, what a sponsor owes after payments, noticing a donor who is entered twice, accounts, and everything on the page.
+**Only tested:** that a gift is recorded with the match that was previewed, gifts that arrive together, lost replies and restarts, what a sponsor owes after payments, that a sponsor who has a pledge keeps that role, noticing a donor who is entered twice, accounts, and the page.
 
 The limit per donor relies on staff choosing the right donor. The app refuses a repeated name or address, but can't tell that someone with a new address or another name is the same person. If that happens, void the gift and record it again under the right donor.
 
