@@ -15,6 +15,22 @@ test "pledges stack, and a split gift stops at the donor's limit" with scenarios
   })
 }
 
+test "on their second gift, a new donor is still new, and a past donor still isn't" with scenarios {
+  play(() => {
+    office = open_office()
+    _ = office.add_pledge(march_terms(office.acme_id, new_donors_only: true))
+    past_donor = Unlisted { name: "Bo Chen", gave_before: true }
+    _ = record_as(office.sam, Proposal {
+      giver: :unlisted(past_donor),
+      amount: 1,
+      day: date("2027-03-01"),
+    })
+
+    _ = (office.give("Bo Chen", 2), office.give("Ann Lee", 10), office.give("Ann Lee", 20))
+    expect office.matched() == [30]
+  })
+}
+
 test "a preview saves nothing" with scenarios {
   play(() => {
     office = open_office()
