@@ -34,6 +34,7 @@ The money:
 - A gift is recorded with the match that its preview showed, or not at all.
 - A gift is recorded once, even if the connection drops and it's sent again.
 - A recorded gift is never edited or removed. A mistake is voided, with a reason, and stays listed.
+- A sponsor's payments on a pledge stay within its cap, so a cap can't be lowered below them.
 - A sponsor owes the sum of their matches that aren't void, less what they've paid.
 
 ## Other rules that a user would notice
@@ -52,6 +53,8 @@ The money:
   don't make it a different name.
 - Correcting a donor's details changes no match that's already recorded.
 - A sponsor may pay in advance, up to the cap. That isn't set against their other pledges.
+- A pledge whose cap was lowered below its payments before that was refused still matches gifts.
+  It takes no more payments, and its cap can't go lower.
 - A sponsor sees each match's date and amount, which is the gift's amount if it was matched in full.
 - A void gift doesn't count against a donor's limit, or stop them from being new.
 - The appeal lasts up to a year. Its progress counts the gifts received in its dates, and their

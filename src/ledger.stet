@@ -18,6 +18,8 @@ pub fn first_gift(db: State, donor_id: Str, gave_before: Bool) -> FirstGift {
 
 // Returns the gift's number.
 pub fn record(edit db: State, gift: Gift, gave_before: Bool) -> Int {
+  claim every id: Text { db.pledges.row(id)?.terms == (old db).pledges.row(id)?.terms }
+
   offer = Offer {
     amount: gift.amount,
     day: gift.received,
@@ -44,6 +46,8 @@ fn match_gift(edit db: State, number: Int, pledge_id: Str, donor_id: Str, offer:
 }
 
 pub fn void(edit db: State, number: Int, voiding: Voiding) {
+  claim every id: Text { db.pledges.row(id)?.terms == (old db).pledges.row(id)?.terms }
+
   gift = db.gifts.get(number) else panic("the caller has found it")
   db.gifts.put(number, Gift { ..gift, voided: voiding })
   for pledge_id in db.pledges.all().keys() { void_match(edit db, number, pledge_id) }

@@ -32,14 +32,14 @@ export mutation add(
     fail calls.invalid("That day hasn't come yet.", field: "day")
   }
 
-  if db.paid_on(pledge_id) + amount > pledge.terms.cap {
+  // A refusal saves nothing, so this can test the total that would be saved.
+  db.payments.insert((pledge_id, tx.new_id()), Payment { amount, day })
+  if db.paid_on(pledge_id) > pledge.terms.cap {
     fail calls.invalid(
       "That would take their payments past the {dollars(pledge.terms.cap)} cap.",
       field: "amount",
     )
   }
-
-  db.payments.insert((pledge_id, tx.new_id()), Payment { amount, day })
 }
 
 // A payment is never edited, so its id is enough to say what the manager saw.

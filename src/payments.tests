@@ -1,8 +1,11 @@
+import calls { Edit }
 import test_tabs { css }
 import server/scenarios { wait }
 import ./main { play }
 import ./office { date, march_terms, open_office }
 import ./people { invited }
+import ./terms { Terms }
+import ./pledges
 
 test "only a manager changes payments, and no other sponsor sees them" with scenarios {
   play(() => {
@@ -32,6 +35,21 @@ test "a payment is refused from an old screen, for a future day, or past the cap
     expect office.manager.send(Server.payments.add(id, Seen.of(400), 600.01, today)) fails e
       and e.message.contains("past the $1,000 cap")
     office.manager.send(Server.payments.add(id, Seen.of(400), 600, today))
+  })
+}
+
+test "a cap can't be lowered below what has been paid" with scenarios {
+  play(() => {
+    office = open_office()
+    was = march_terms(office.acme_id, cap: 600)
+    id = office.add_pledge(was)
+    office.manager.send(Server.payments.add(id, Seen.of(0), 500, date("2027-03-01")))
+    for lowered in [Terms { ..was, cap: 100 }, Terms { ..was, cap: 499.99 }] {
+      expect office.manager.send(Server.pledges.update(id, Edit.of(was, lowered))) fails e
+        and e.message == "The cap can't go below the $500 that has been paid."
+    }
+
+    _ = office.manager.send(Server.pledges.update(id, Edit.of(was, Terms { ..was, cap: 500 })))
   })
 }
 

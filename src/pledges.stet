@@ -74,6 +74,13 @@ export mutation update(
     fail calls.invalid("A pledge with matches or payments keeps its sponsor.", field: "sponsor_id")
   }
 
+  if terms.cap < pledge.terms.cap and terms.cap < db.paid_on(id) {
+    fail calls.invalid(
+      "The cap can't go below the {dollars(db.paid_on(id))} that has been paid.",
+      field: "cap",
+    )
+  }
+
   if pledge.matched > 0 { check_matches_stand(db, id, pledge, terms) }
   db.pledges.put(id, Pledge { ..pledge, terms })
   terms

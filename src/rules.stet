@@ -33,6 +33,24 @@ pub fn pledges_outlast_their_matches(before: State, after: State) -> Bool {
   })
 }
 
+// A new payment could break this, and so could a lower cap. It isn't an invariant, since an earlier
+// release let a cap go below the payments, and the server has to start on such a pledge.
+pub fn payments_are_within_caps(before: State, after: State) -> Bool {
+  payments_fit = after.payments.all_changes(before.payments, (key, _, now) => {
+    if now is none { return true }
+    after.pledges.get(key.0) is some(pledge) and after.paid_on(key.0) <= pledge.terms.cap
+  })
+
+  caps_fit = after.pledges.all_changes(before.pledges, (id, was, now) => {
+    if was?.terms == now?.terms { return true }
+    earlier = was else return true
+    pledge = now else return true
+    pledge.terms.cap >= earlier.terms.cap or after.paid_on(id) <= pledge.terms.cap
+  })
+
+  payments_fit and caps_fit
+}
+
 pub fn gifts_are_recorded_by(before: State, after: State, user_id: Str, is_staff: Bool) -> Bool {
   after.gifts.all_new_values(
     before.gifts,

@@ -172,6 +172,12 @@ pub State is saved_state.Stored {
     )
     proved require kept_payments
 
+    kept_paid = tx.keeps_rule(
+      "payments stay within their pledge's cap",
+      rules.payments_are_within_caps(before, after),
+    )
+    proved require kept_paid
+
     kept_recorder = tx.keeps_rule(
       "only staff record gifts, each in their own name",
       rules.gifts_are_recorded_by(before, after, tx.user_id, is_staff),

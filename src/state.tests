@@ -4,12 +4,20 @@ import ./access
 import ./ledger
 import ./office { date, march_gift, march_terms }
 
-// Returns the rule that Sam would break by this edit, or "" if it's allowed. The edit starts from
-// one pledge, "p", which has matched gift 1, of $100 from Ann.
+// One pledge, "p", which has matched gift 1, of $100 from Ann.
+fn with_one_match() -> State {
+  var db = State {}
+  db.pledges.insert("p", Pledge { terms: march_terms("acme", donor_limit: 150) })
+  _ = ledger.record(edit db, march_gift("ann", 100), gave_before: false)
+  db
+}
+
 fn broken_by(role: Role, make_edit: fn(edit State)) -> Text {
-  var before = State {}
-  before.pledges.insert("p", Pledge { terms: march_terms("acme", donor_limit: 150) })
-  _ = ledger.record(edit before, march_gift("ann", 100), gave_before: false)
+  broken_from(with_one_match(), role, make_edit)
+}
+
+// Returns the rule that Sam would break by this edit, or "" if it's allowed.
+fn broken_from(before: State, role: Role, make_edit: fn(edit State)) -> Text {
   var after = copy before, tx = saved_state.fake_tx("sam", Moment.epoch(), role.rank())
   make_edit(edit after)
   saved_state.run_rules(before, after, edit tx)
@@ -112,6 +120,33 @@ test "only a manager changes payments" {
   (role, payment) =
     (each(Role.sponsor, Role.staff, Role.manager), Payment { amount: 5, day: date("2027-03-01") })
   expect (broken_by(role, db => db.payments.put(("p", "1"), payment)) == "") == (role is :manager)
+}
+
+fn payment_of(amount: Amount) -> Payment { Payment { amount, day: date("2027-03-01") } }
+
+test "payments stay within the cap, whether they go up or it comes down" {
+  var paid = with_one_match()
+  paid.payments.put(("p", "1"), payment_of(500))
+  just_enough = Pledge { terms: march_terms("acme", cap: 500), matched: 100 }
+  too_low = Pledge { terms: march_terms("acme", cap: 499.99), matched: 100 }
+  expect broken_from(paid, :manager, db => db.payments.put(("p", "2"), payment_of(500))) == ""
+  expect broken_from(paid, :manager, db => db.payments.put(("p", "2"), payment_of(500.01)))
+    .contains("payments stay within")
+  expect broken_from(paid, :manager, db => db.payments.put(("nothing", "2"), payment_of(1)))
+    .contains("payments stay within")
+  expect broken_from(paid, :manager, db => db.pledges.put("p", just_enough)) == ""
+  expect broken_from(paid, :manager, db => db.pledges.put("p", too_low))
+    .contains("payments stay within")
+}
+
+test "a pledge that an earlier release left overpaid still matches gifts, and can be mended" {
+  var overpaid = with_one_match()
+  overpaid.payments.put(("p", "1"), payment_of(2_000))
+  expect broken_from(overpaid, :staff, db => {
+    _ = ledger.record(edit db, march_gift("ann", 5), gave_before: false)
+  }) == ""
+
+  expect broken_from(overpaid, :manager, db => db.payments.remove(("p", "1"))) == ""
 }
 
 test "only a manager sets up the appeal" {
