@@ -71,9 +71,10 @@ pub fn void_refusal(staff_id: Str, rank: Int, saved: Gift) -> Literal? {
 }
 
 // ## Donors
-// Their rows are private, and main.stet claims that only `read_donor` looks inside one.
+// Their rows are private, and main.stet claims that only `read_donor` and the rules look inside
+// one.
 
-const staff_owner = "staff"
+pub const staff_owner = "staff"
 
 pub fn for_staff(take details: Donor) -> Private<DonorRow> {
   Private(staff_owner, DonorRow { details })

@@ -71,11 +71,9 @@ export mutation record(
     message: "The match has changed, and this gift now unlocks {dollars(current.unlocked)}. It hasn't been recorded yet, so check the preview and record it again.",
   )
 
-  (listed_id, gave_before) = look_up(db, staff, proposal.giver)
-  donor_id = if proposal.giver is :unlisted(typed) {
-    add_donor(edit db, edit tx, typed)
-  } else {
-    listed_id
+  donor_id = match proposal.giver {
+    :listed(id) => copy id
+    :unlisted(typed) => add_donor(edit db, edit tx, typed)
   }
 
   gift = Gift {
@@ -87,7 +85,7 @@ export mutation record(
     recorded_at: tx.now,
   }
 
-  ledger.record(edit db, gift, gave_before)
+  ledger.record(edit db, gift, access.read_donor(db, staff, donor_id).gave_before)
 }
 
 // Returns the giver's id, which is "" if they aren't listed, and whether they gave before the

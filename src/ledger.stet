@@ -1,5 +1,7 @@
 // Puts gifts in the ledger, with their matches, and voids them.
+import time { Date }
 import ./matching { FirstGift, Offer, Used, Verdict }
+import ./rules
 import ./state { Gift, Match, Pledge, State, Voiding }
 
 // What `pledge` would match of this offer if it were recorded now.
@@ -10,6 +12,13 @@ pub fn verdict(db: State, pledge_id: Str, pledge: Pledge, donor_id: Str, offer: 
 
 // `gave_before` says that the donor made a gift before there was a ledger.
 pub fn first_gift(db: State, donor_id: Str, gave_before: Bool) -> FirstGift {
+  claim (result is :before_the_ledger) == gave_before
+  claim if not gave_before {
+    every day: Date {
+      (result is :received(first) and first < day) == rules.has_gift_before(db, donor_id, day)
+    }
+  }
+
   if gave_before { return :before_the_ledger }
   given = db.gifts.all_with_key(it => it.donor, donor_id).values()
   days = given.filter(gift => gift.voided is none).map(gift => gift.received)
@@ -20,6 +29,21 @@ pub fn first_gift(db: State, donor_id: Str, gave_before: Bool) -> FirstGift {
 pub fn record(edit db: State, gift: Gift, gave_before: Bool) -> Int {
   claim every id: Text { db.pledges.row(id)?.terms == (old db).pledges.row(id)?.terms }
 
+  // Each pledge saves the verdict that it would have given just beforehand.
+  spec offered = Offer {
+    amount: gift.amount,
+    day: gift.received,
+    first_gift: first_gift(old db, gift.donor_id, gave_before),
+  }
+
+  claim every id: Text {
+    has_saved_verdict(old db, db, result, id, gift.donor_id, offered)
+  }
+
+  claim every key: (Int, Text) {
+    key.0 == result or db.matches.row(key) == (old db).matches.row(key)
+  }
+
   offer = Offer {
     amount: gift.amount,
     day: gift.received,
@@ -28,11 +52,51 @@ pub fn record(edit db: State, gift: Gift, gave_before: Bool) -> Int {
 
   number = db.gifts.size() + 1
   db.gifts.insert(number, gift)
-  for pledge_id in db.pledges.all().keys() {
+  pledge_ids = db.pledges.all().keys()
+  for done, pledge_id in pledge_ids {
+    invariant every id: Text {
+      if pledge_ids[..done].has(id) {
+        has_saved_verdict(old db, db, number, id, gift.donor_id, offer)
+      } else {
+        is_untouched(old db, db, number, id, gift.donor_id)
+      }
+    }
+
     match_gift(edit db, number, pledge_id, gift.donor_id, offer)
   }
 
   number
+}
+
+// Whether gift `number` got this pledge's verdict, which was added to both of its totals.
+spec fn has_saved_verdict(
+  was: State,
+  now: State,
+  number: Int,
+  pledge_id: Str,
+  donor_id: Str,
+  offer: Offer,
+) -> Bool {
+  (old_match, new_match) =
+    (was.matches.row((number, pledge_id)), now.matches.row((number, pledge_id)))
+  pledge = was.pledges.row(pledge_id) else return new_match == old_match
+  amount = verdict(was, pledge_id, pledge, donor_id, offer).amount
+  is_saved = if amount == 0 {
+    new_match == old_match
+  } else {
+    new_match == Match { pledge_id, donor_id, amount, day: offer.day }
+  }
+
+  is_saved
+    and now.pledges.row(pledge_id)?.matched == pledge.matched + amount
+    and (now.donor_totals.row((pledge_id, donor_id)) else 0)
+      == (was.donor_totals.row((pledge_id, donor_id)) else 0) + amount
+}
+
+spec fn is_untouched(was: State, now: State, number: Int, pledge_id: Str, donor_id: Str) -> Bool {
+  identical(now.pledges.row(pledge_id), was.pledges.row(pledge_id))
+    and now.matches.row((number, pledge_id)) == was.matches.row((number, pledge_id))
+    and now.donor_totals.row((pledge_id, donor_id)) == was.donor_totals.row((pledge_id, donor_id))
 }
 
 fn match_gift(edit db: State, number: Int, pledge_id: Str, donor_id: Str, offer: Offer) {

@@ -17,8 +17,8 @@ import ./people
 import ./routes
 import ./state { database }
 
-// There's no other way to a saved donor's name or address.
-claim never uses private_rows.read_as except [access.read_donor]
+// There's no other way to a saved donor's name or address. The rules only say yes or no.
+claim never uses private_rows.read_as except [access.read_donor, state.State.rules]
 
 fn main() {
   system.private_file_modes()  // so that this machine's other users can't read what it saves

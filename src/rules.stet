@@ -1,6 +1,9 @@
 // The conditions behind `State.rules` and `State.invariants`. Each compares the saved data before a
 // change with the data after it.
+import time { Date }
+import server/private_rows { Reader }
 import ./state { Gift, Match, State }
+import ./terms { Terms }
 
 pub fn terms_are_unchanged(before: State, after: State) -> Bool {
   after.pledges.all_changes(before.pledges, (_, was, now) => was?.terms == now?.terms)
@@ -101,7 +104,8 @@ pub fn matches_fit_their_gifts(before: State, after: State) -> Bool {
     made = now else return true
     gift = after.gifts.get(key.0) else return false
     pledge = after.pledges.get(made.pledge_id) else return false
-    made.donor_id == gift.donor_id
+    made.pledge_id == key.1
+      and made.donor_id == gift.donor_id
       and made.amount <= gift.amount
       and made.day == gift.received
       and pledge.terms.starts <= made.day <= pledge.terms.ends
@@ -116,6 +120,57 @@ pub fn donors_are_within_limits(before: State, after: State) -> Bool {
     total <= (pledge.terms.donor_limit else total)
   })
 }
+
+// ## Who is matched, and how much
+// These don't call ledger.stet or matching.stet, so that one slip can't change both.
+
+pub fn matches_are_for_covered_donors(before: State, after: State, reader: Reader) -> Bool {
+  after.matches.all_changes(before.matches, (_, was, now) => {
+    if was is not none { return true }
+    made = now else return true
+    pledge = after.pledges.get(made.pledge_id) else return false
+    covers_donor(before, after, reader, pledge.terms, made.donor_id)
+  })
+}
+
+// A pledge that covers a gift matches all of it, unless that uses up its cap or the donor's limit.
+pub fn gifts_get_all_they_can(before: State, after: State, reader: Reader) -> Bool {
+  after.gifts.all_changes(before.gifts, (number, was, now) => {
+    if was is not none { return true }
+    gift = now else return true
+    after.pledges.all().keys().all(id => {
+      pledge = after.pledges.get(id) else return true
+      terms = pledge.terms
+      if not (terms.starts <= gift.received <= terms.ends) { return true }
+      if not covers_donor(before, after, reader, terms, gift.donor_id) { return true }
+      for_donor = after.donor_totals.get((id, gift.donor_id)) else 0
+      after.matches.get((number, id))?.cents() == gift.amount.units
+        or pledge.matched == terms.cap
+        or (terms.donor_limit is some(limit) and for_donor >= limit)
+    })
+  })
+}
+
+fn covers_donor(before: State, after: State, reader: Reader, terms: Terms, donor_id: Str) -> Bool {
+  if not terms.new_donors_only { return true }
+  row = after.donors.get(donor_id) else return false
+  row.read(reader)?.details.gave_before == false
+    and not has_gift_before(before, donor_id, terms.starts)
+}
+
+pub fn has_gift_before(db: State, donor_id: Str, day: Date) -> Bool {
+  claim result == any number: Int {
+    db.gifts.row(number) is some(gift)
+      and gift.donor_id == donor_id
+      and gift.voided is none
+      and gift.received < day
+  }
+
+  given = db.gifts.all_with_key(it => it.donor, donor_id).values()
+  given.any(gift => gift.voided is none and gift.received < day)
+}
+
+// ## Totals
 
 pub fn pledge_totals_add_up(before: State, after: State) -> Bool {
   after.matches.totals_match(

@@ -6,6 +6,7 @@ import server/private_rows { Private }
 import server/saved_state
 import server/store
 import ../share/money { Amount, Total, Usd }
+import ./access
 import ./appeal { Appeal }
 import ./donor { Donor }
 import ./roles { Role }
@@ -217,6 +218,19 @@ pub State is saved_state.Stored {
       rules.donors_are_within_limits(before, after),
     )
     proved require kept_limits
+
+    reader = private_rows.read_as(access.staff_owner)
+    kept_new_donors = tx.keeps_rule(
+      "a pledge for new donors matches only a new donor",
+      rules.matches_are_for_covered_donors(before, after, reader),
+    )
+    proved require kept_new_donors
+
+    kept_in_full = tx.keeps_rule(
+      "a gift gets all that each pledge allows",
+      rules.gifts_get_all_they_can(before, after, reader),
+    )
+    proved require kept_in_full
   }
 
   // The cap and the limit per donor are held on totals, so these tie each total to its matches.

@@ -53,7 +53,7 @@ test "a pledge that has matched a gift can't be changed so as to rule it out" {
 }
 
 test "only staff record a gift, in their own name and with the next number" {
-  gift = march_gift("bo", 5)
+  gift = Gift { ..march_gift("bo", 5), received: date("2027-04-01") }  // No pledge covers it.
   expect broken_by(:staff, db => db.gifts.put(2, gift)) == ""
   expect broken_by(:sponsor, db => db.gifts.put(2, gift)).contains("only staff record")
   expect broken_by(:staff, db => db.gifts.put(2, Gift { ..gift, recorded_by: "cy" }))
@@ -91,6 +91,58 @@ test "a match stays within its gift, its pledge's dates and its donor's limit" {
   expect broken_by(:staff, db => force_match(edit db, late, 50)).contains("pledge's dates")
 }
 
+test "a pledge can't match one gift twice, under another's id" {
+  expect broken_by(:staff, db => {
+    force_match(edit db, march_gift("ann", 10), 10)
+    db.matches.put((2, "q"), match_of(march_gift("ann", 10), 10))
+  }).contains("at most its gift")
+}
+
+// One pledge, "p", for new donors. Ann is new, Bo gave before the ledger, Cy gave the day before
+// the pledge began, and so did Di, whose gift is void.
+fn with_new_donor_pledge() -> State {
+  var db = State {}
+  db.pledges.insert("p", Pledge { terms: march_terms("acme", cap: 80, new_donors_only: true) })
+  for id in ["ann", "bo", "cy", "di"] {
+    db.donors.put(id, access.for_staff(Donor { name: "A", email: none, gave_before: id == "bo" }))
+  }
+
+  early = Gift { ..march_gift("cy", 5), received: date("2027-02-28") }
+  db.gifts.put(1, early)
+  db.gifts.put(2, Gift { ..early, donor_id: "di", voided: by_sam() })
+  db
+}
+
+// Records the first gift that "p" could match, with any match at all.
+fn force_first_match(edit db: State, gift: Gift, amount: Amount?) {
+  db.gifts.put(3, gift)
+  matched = amount else return
+  db.matches.put((3, "p"), match_of(gift, matched))
+  _ = db.pledges.update("p", pledge => { pledge.matched = matched })
+  db.donor_totals.put(("p", gift.donor_id), matched)
+}
+
+test "a pledge for new donors matches every new donor, and nobody else" {
+  (donor_id, is_new) = each(("ann", true), ("bo", false), ("cy", false), ("di", true))
+  (before, gift) = (with_new_donor_pledge(), march_gift(donor_id, 10))
+  if_matched = broken_from(before, :staff, db => force_first_match(edit db, gift, 10))
+  if_not = broken_from(before, :staff, db => force_first_match(edit db, gift, none))
+  if is_new {
+    expect if_matched == "" and if_not.contains("all that each pledge allows")
+  } else {
+    expect if_matched.contains("only a new donor") and if_not == ""
+  }
+}
+
+test "a gift isn't left a cent short of its amount, the cap or the donor's limit" {
+  (before, short) = (with_new_donor_pledge(), "all that each pledge allows")
+  (small, large) = (march_gift("ann", 10), march_gift("ann", 100))
+  expect broken_from(before, :staff, db => force_first_match(edit db, small, 9.99)).contains(short)
+  expect broken_from(before, :staff, db => force_first_match(edit db, large, 79.99)).contains(short)
+  expect broken_from(before, :staff, db => force_first_match(edit db, large, 80)) == ""
+  expect broken_by(:staff, db => force_match(edit db, large, 49.99)).contains(short)
+}
+
 test "a total can't be reset to make room" {
   expect broken_by(:manager, db => db.donor_totals.remove(("p", "ann"))).contains("a donor's total")
   expect broken_by(:manager, db => {
@@ -104,11 +156,14 @@ test "only staff change a donor" {
   expect broken_by(:sponsor, db => db.donors.put("ann", ann)).contains("only staff change a donor")
 }
 
+fn by_sam() -> Voiding {
+  Voiding { by: "sam", at: Moment.epoch(), reason: "It bounced" }
+}
+
 test "a gift is voided in the voider's own name, and along with its matches" {
-  by_sam = Voiding { by: "sam", at: Moment.epoch(), reason: "It bounced" }
-  voided = Gift { ..march_gift("ann", 100), voided: by_sam }
-  expect broken_by(:staff, db => ledger.void(edit db, 1, by_sam)) == ""
-  expect broken_by(:staff, db => ledger.void(edit db, 1, Voiding { ..by_sam, by: "cy" }))
+  voided = Gift { ..march_gift("ann", 100), voided: by_sam() }
+  expect broken_by(:staff, db => ledger.void(edit db, 1, by_sam())) == ""
+  expect broken_by(:staff, db => ledger.void(edit db, 1, Voiding { ..by_sam(), by: "cy" }))
     .contains("voids")
   expect broken_by(:staff, db => db.gifts.put(1, voided)).contains("a void gift's matches")
   expect broken_by(:manager, db => {
