@@ -38,6 +38,37 @@ export query preview(staff: Staff, db: State, proposal: Proposal) -> Preview {
   (donor_id, gave_before) = look_up(db, staff, proposal.giver)
   first_gift = ledger.first_gift(db, donor_id, gave_before)
   offer = Offer { amount: proposal.amount, day: proposal.day, first_gift }
+  preview_for(db, staff, donor_id, offer)
+}
+
+fn preview_for(db: State, staff: Staff, donor_id: Str, offer: Offer) -> Preview {
+  // Staff are given every pledge's verdict, and a total that's the sum of those.
+  claim if access.is_staff(staff.role) {
+    result.lines.map(line => line.pledge_id) == db.pledges.entries().map(row => row.0)
+  }
+
+  claim every line in result.lines {
+    db.pledges.row(line.pledge_id) is some(pledge)
+      and line.verdict == ledger.verdict(db, line.pledge_id, pledge, donor_id, offer)
+  }
+
+  claim result.unlocked.units == result.lines.sum(line => line.verdict.amount.units)
+
+  // The shares are just the verdicts that add something.
+  claim every share in result.shares {
+    db.pledges.row(share.pledge_id) is some(pledge)
+      and 0 < share.amount == ledger.verdict(db, share.pledge_id, pledge, donor_id, offer).amount
+  }
+
+  claim if access.is_staff(staff.role) {
+    every id: Text {
+      if db.pledges.row(id) is some(pledge)
+          and ledger.verdict(db, id, pledge, donor_id, offer).amount > 0 {
+        result.shares.any(share => share.pledge_id == id)
+      }
+    }
+  }
+
   lines = access.pledges(db, User.of_staff(staff)).map(((id, pledge)) => Line {
     pledge_id: id,
     sponsor: account.name_of(db, pledge.terms.sponsor_id),
@@ -61,20 +92,42 @@ export mutation record(
   quoted: Seen<List<Share>>,
   note: Note,
 ) -> Int {
+  // What's saved is the gift that was sent, with the shares that were quoted and no others.
+  claim if succeeds {
+    db.gifts.row(result) is some(saved)
+      and saved.amount == proposal.amount
+      and saved.received == proposal.day
+      and (proposal.giver is :unlisted(_) or proposal.giver == :listed(saved.donor_id))
+  }
+
+  claim if succeeds {
+    every share in quoted.value {
+      db.matches.row((result, share.pledge_id))?.cents() == share.amount.units
+    }
+  }
+
+  claim if succeeds {
+    every id: Text {
+      db.matches.row((result, id)) == (old db).matches.row((result, id))
+        or quoted.value.any(share => share.pledge_id == id)
+    }
+  }
+
   if proposal.day > appeal.date_at(db, tx.now) {
     fail calls.invalid("A gift can't be recorded before the day it's received.")
   }
 
-  current = preview(staff, db, proposal)
+  // A refusal saves nothing, so the quote can be checked against the donor as they'd be saved.
+  donor_id = match proposal.giver {
+    :listed(id) => copy id
+    :unlisted(typed) => add_donor(edit db, edit tx, staff, typed)
+  }
+
+  current = preview(staff, db, Proposal { ..proposal, giver: :listed(donor_id) })
   quoted.check_unchanged(
     current.shares,
     message: "The match has changed, and this gift now unlocks {dollars(current.unlocked)}. It hasn't been recorded yet, so check the preview and record it again.",
   )
-
-  donor_id = match proposal.giver {
-    :listed(id) => copy id
-    :unlisted(typed) => add_donor(edit db, edit tx, typed)
-  }
 
   gift = Gift {
     donor_id,
@@ -100,7 +153,7 @@ fn look_up(db: State, staff: Staff, giver: Giver) -> (Text, Bool) {
   }
 }
 
-fn add_donor(edit db: State, edit tx: Tx, typed: Unlisted) -> Text {
+fn add_donor(edit db: State, edit tx: Tx, staff: Staff, typed: Unlisted) -> Text {
   name = DonorName.of(unicode.trim(typed.name))
     else fail calls.invalid("Enter the donor's name, in up to 100 characters.")
   address = Email.read(unicode.trim(typed.email))
@@ -108,6 +161,7 @@ fn add_donor(edit db: State, edit tx: Tx, typed: Unlisted) -> Text {
     fail calls.invalid("That isn't an email address.")
   }
 
+  donors.check_distinct(db, staff, "", name, address)
   id = tx.new_id()
   db.donors.insert(id, access.for_staff(Donor {
     name,

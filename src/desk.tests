@@ -44,6 +44,31 @@ test "a preview saves nothing" with scenarios {
   })
 }
 
+test "a gift whose quote is wrong in any way saves nothing, not even its donor" with scenarios {
+  play(() => {
+    office = open_office()
+    (large, small) = (
+      office.add_pledge(march_terms(office.acme_id)),
+      office.add_pledge(march_terms(office.acme_id, cap: 4)),
+    )
+    (ann, in_full) = (from_unlisted("Ann Lee", ""), Share { pledge_id: large, amount: 10 })
+    right: List<Share> = [copy in_full, Share { pledge_id: small, amount: 4 }]
+    wrong: List<List<Share>> = [
+      [],
+      [copy in_full],
+      [copy in_full, Share { pledge_id: small, amount: 4.01 }],
+      right + [Share { pledge_id: "another", amount: 1 }],
+    ]
+    for quoted in wrong {
+      expect office.sam.send(Server.desk.record(ann, Seen.of(quoted), "")) fails e
+        and e.message.contains("now unlocks $14.")
+    }
+
+    expect stored_rows("gifts").is_empty() and stored_rows("donors").is_empty()
+    expect office.sam.send(Server.desk.record(ann, Seen.of(right), "")) == 1
+  })
+}
+
 test "a donor can't get a second limit by being entered again" with scenarios {
   play(() => {
     office = open_office()
