@@ -3,6 +3,7 @@ import time { Date }
 import ./matching { FirstGift, Offer, Used, Verdict }
 import ./rules
 import ./state { Gift, Match, Pledge, State, Voiding }
+import ./terms { Terms }
 
 // What `pledge` would match of this offer if it were recorded now.
 pub fn verdict(db: State, pledge_id: Str, pledge: Pledge, donor_id: Str, offer: Offer) -> Verdict {
@@ -44,6 +45,24 @@ pub fn record(edit db: State, gift: Gift, gave_before: Bool) -> Int {
     key.0 == result or db.matches.row(key) == (old db).matches.row(key)
   }
 
+  // This is what `State.rules` needs of those verdicts.
+  claim every key: (Int, Text) {
+    if (old db).matches.row(key) is none and db.matches.row(key) is some(made) {
+      made.donor_id == gift.donor_id
+        and db.pledges.row(made.pledge_id) is some(pledge)
+        and covers(old db, pledge.terms, gift, gave_before)
+    }
+  }
+
+  claim every id: Text {
+    if db.pledges.row(id) is some(pledge) and covers(old db, pledge.terms, gift, gave_before) {
+      for_donor = db.donor_totals.row((id, gift.donor_id)) else 0
+      db.matches.row((result, id))?.cents() == gift.amount.units
+        or pledge.matched == pledge.terms.cap
+        or (pledge.terms.donor_limit is some(limit) and for_donor >= limit)
+    }
+  }
+
   offer = Offer {
     amount: gift.amount,
     day: gift.received,
@@ -66,6 +85,11 @@ pub fn record(edit db: State, gift: Gift, gave_before: Bool) -> Int {
   }
 
   number
+}
+
+spec fn covers(db: State, terms: Terms, gift: Gift, gave_before: Bool) -> Bool {
+  is_known = gave_before or rules.has_gift_before(db, gift.donor_id, terms.starts)
+  terms.starts <= gift.received <= terms.ends and not (terms.new_donors_only and is_known)
 }
 
 // Whether gift `number` got this pledge's verdict, which was added to both of its totals.

@@ -10,6 +10,7 @@ import server/compression
 import server/config
 import server/earlier_pages
 import server/http
+import server/members
 import server/private_rows
 import server/saved_state
 import ./access
@@ -19,6 +20,12 @@ import ./state { database }
 
 // There's no other way to a saved donor's name or address. The rules only say yes or no.
 claim never uses private_rows.read_as except [access.read_donor, state.State.rules]
+
+// Each of those listed here refuses to take a pledge's sponsor out of that role.
+claim never uses members.set_role except [people.give_role]
+claim never uses members.withdraw_invitation except [people.remove_invitee]
+claim never uses members.remove_account except [people.remove_invitee]
+claim never uses members.delete_account
 
 fn main() {
   system.private_file_modes()  // so that this machine's other users can't read what it saves

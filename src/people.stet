@@ -62,8 +62,7 @@ Invitation is backend.Change {
   fn save(self, staff: Staff, edit db: State, edit tx: Tx) {
     access.check_manager(staff)
     member = password_reset.invite(edit tx, @email, members.as_staff(staff), database)
-    if @role is not :sponsor { check_has_no_pledge(db, member.id) }
-    members.set_role(edit tx, member.id, @role.rank(), members.as_staff(staff), database)
+    give_role(db, edit tx, staff, member.id, @role)
     db.names.put(member.id, @name)
   }
 }
@@ -71,15 +70,13 @@ Invitation is backend.Change {
 // Removes someone who hasn't accepted, which ends their link and frees their address.
 export mutation withdraw(staff: Staff, edit db: State, edit tx: Tx, id: Text) {
   access.check_manager(staff)
-  check_has_no_pledge(db, id)
-  members.withdraw_invitation(edit tx, id, members.as_staff(staff), database)
+  remove_invitee(db, edit tx, staff, id)
   db.names.remove(id)
 }
 
 export mutation set_role(staff: Staff, edit db: State, edit tx: Tx, id: Text, role: Role) {
   access.check_manager(staff)
-  if role is not :sponsor { check_has_no_pledge(db, id) }
-  members.set_role(edit tx, id, role.rank(), members.as_staff(staff), database)
+  give_role(db, edit tx, staff, id, role)
 }
 
 // For someone who has left. They're signed out and can't sign in, and their rows stay.
@@ -98,7 +95,30 @@ export mutation set_disabled(
   }
 }
 
-// A pledge mustn't lose its sponsor, and its sponsor mustn't come to see donors' names.
+// ## Someone who has a pledge stays a sponsor
+// A pledge mustn't lose its sponsor, and its sponsor mustn't come to see donors' names. main.stet
+// claims that nothing else sets a role or removes an account.
+
+fn give_role(db: State, edit tx: Tx, staff: Staff, id: Str, role: Role) {
+  claim before members.set_role(_, given_to, rank, _, _) {
+    rank == Role.sponsor.rank() or has_no_pledge(db, given_to)
+  }
+
+  if role is not :sponsor { check_has_no_pledge(db, id) }
+  members.set_role(edit tx, id, role.rank(), members.as_staff(staff), database)
+}
+
+fn remove_invitee(db: State, edit tx: Tx, staff: Staff, id: Str) {
+  claim before members.withdraw_invitation(_, removed, _, _) { has_no_pledge(db, removed) }
+
+  check_has_no_pledge(db, id)
+  members.withdraw_invitation(edit tx, id, members.as_staff(staff), database)
+}
+
+spec fn has_no_pledge(db: State, account_id: Str) -> Bool {
+  every id: Text { db.pledges.row(id)?.terms.sponsor_id != account_id }
+}
+
 fn check_has_no_pledge(db: State, id: Str) {
   if db.pledges.all().values().any(pledge => pledge.terms.sponsor_id == id) {
     fail calls.invalid("They have a pledge, so they have to stay a sponsor.")

@@ -1,11 +1,13 @@
+import calls { Edit }
 import test_tabs { open_tab }
-import server/scenarios { TestClient, anonymous, checkpoint }
+import server/scenarios { TestClient, anonymous, checkpoint, kill, start }
 import ./account { mailed_code, signed_in }
 import ./main { play }
 import ./office { march_terms, open_office }
 import ./people
 import ./reset
 import ./roles { Role }
+import ./donors
 
 // Returns someone whom the manager has invited, and their account's id.
 pub fn invited(name: Str, role: Role = :sponsor) -> (TestClient, Text) {
@@ -82,5 +84,31 @@ test "someone who has a pledge stays a sponsor, even if they're invited again" w
     ] {
       expect office.manager.send(call) fails e and e.message.contains("have to stay a sponsor")
     }
+  })
+}
+
+test "naming a sponsor in ADMIN_EMAIL doesn't make them a manager" with scenarios {
+  play(() => {
+    office = open_office()
+    _ = office.add_pledge(march_terms(office.acme_id))
+    kill()
+    start(["ADMIN_EMAIL=acme@example.com"])
+    expect not office.acme.send(Server.account.me()).is_staff
+  })
+}
+
+test "a clerk who becomes a sponsor can't fetch a donor's name by repeating an old call"
+    with scenarios {
+  play(() => {
+    (office, (cy, cy_id)) = (open_office(), invited("Cy", :staff))
+    _ = office.give("Ann Lee", 5)
+    ann = copy cy.send(Server.donors.suggest("Ann"))[0]
+    same_call = cy.with_header("idempotency-key", "k1")
+    saving = Server.donors.update(ann.id, Edit.of(ann.details, ann.details))
+    expect same_call.post_call(saving).contains("Ann Lee")
+    office.manager.send(Server.people.set_role(cy_id, :sponsor))
+    _ = office.add_pledge(march_terms(cy_id))
+    repeated = same_call.post_call(saving)
+    expect repeated.status() == 403 and not repeated.contains("Ann Lee")
   })
 }

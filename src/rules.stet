@@ -1,7 +1,9 @@
 // The conditions behind `State.rules` and `State.invariants`. Each compares the saved data before a
 // change with the data after it.
 import time { Date }
+import server/members { Members }
 import server/private_rows { Reader }
+import ./roles { Role }
 import ./state { Gift, Match, State }
 import ./terms { Terms }
 
@@ -25,6 +27,32 @@ pub fn used_pledges_keep_their_word(before: State, after: State) -> Bool {
       and terms.sponsor_id == earlier.terms.sponsor_id
       and terms.starts == earlier.terms.starts
       and terms.new_donors_only == earlier.terms.new_donors_only
+  })
+}
+
+// Otherwise one sponsor would be shown another's statement and payments.
+pub fn histories_keep_their_sponsors(before: State, after: State) -> Bool {
+  after.pledges.all_changes(before.pledges, (id, was, now) => {
+    was is none
+      or was?.terms.sponsor_id == now?.terms.sponsor_id
+      or (before.matches.count_by(it => it.pledge, id) == 0
+        and before.payments.count_under(id) == 0)
+  })
+}
+
+// With the next rule, this is what keeps donors' names from anyone who has a pledge.
+pub fn pledges_go_to_sponsors(before: State, after: State, accounts: Members) -> Bool {
+  after.pledges.all_new_values(
+    before.pledges,
+    pledge => pledge.terms.sponsor_id,
+    id => accounts.get(id)?.role == Role.sponsor.rank(),
+  )
+}
+
+pub fn sponsors_keep_their_role(after: State, accounts: Members) -> Bool {
+  accounts.new_roles().all(given => {
+    given.role == Role.sponsor.rank()
+      or after.pledges.all().values().all(pledge => pledge.terms.sponsor_id != given.id)
   })
 }
 

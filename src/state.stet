@@ -162,6 +162,24 @@ pub State is saved_state.Stored {
     )
     proved require kept_word
 
+    kept_history = tx.keeps_rule(
+      "a pledge with matches or payments stays its sponsor's",
+      rules.histories_keep_their_sponsors(before, after),
+    )
+    proved require kept_history
+
+    kept_sponsors = tx.keeps_rule(
+      "only a sponsor is given a pledge",
+      rules.pledges_go_to_sponsors(before, after, tx.members),
+    )
+    proved require kept_sponsors
+
+    // A rule's proof can't follow a change of role, so people.stet has the claims about this one.
+    tx.guard_rule(
+      "someone who has a pledge stays a sponsor",
+      rules.sponsors_keep_their_role(after, tx.members),
+    )
+
     tx.guard_rule(
       "a pledge doesn't end before its matches",
       rules.pledges_outlast_their_matches(before, after),

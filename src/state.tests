@@ -20,6 +20,10 @@ fn broken_by(role: Role, make_edit: fn(edit State)) -> Text {
 fn broken_from(before: State, role: Role, make_edit: fn(edit State)) -> Text {
   var after = copy before, tx = saved_state.fake_tx("sam", Moment.epoch(), role.rank())
   make_edit(edit after)
+  broken_in(edit tx, before, after)
+}
+
+fn broken_in(edit tx: saved_state.Tx, before: State, after: State) -> Text {
   saved_state.run_rules(before, after, edit tx)
   if tx.broken_rule is some(rule) { "{rule.text()}" } else { "" }
 }
@@ -33,7 +37,12 @@ test "only a manager can set someone else's name" {
 test "only a manager sets a pledge's terms" {
   (id, raised) = (each("p", "another"), march_terms("acme", cap: 2_000))
   pledge = Pledge { terms: raised, matched: if id == "p" { 100 } else { 0 } }
-  expect broken_by(:manager, db => db.pledges.put(id, pledge)) == ""
+
+  // A manager's new pledge needs a sponsor's account, so "only a sponsor is given a pledge" has it.
+  if id == "p" {
+    expect broken_by(:manager, db => db.pledges.put(id, pledge)) == ""
+  }
+
   role = each(Role.sponsor, Role.staff)
   expect broken_by(role, db => db.pledges.put(id, pledge)).contains("only a manager sets")
   expect broken_by(role, db => db.pledges.remove("p")).contains("only a manager sets")
@@ -50,6 +59,52 @@ test "a pledge that has matched a gift can't be changed so as to rule it out" {
   )
   expect broken_by(:manager, db => db.pledges.put("p", Pledge { terms, matched: 100 })) != ""
   expect broken_by(:manager, db => db.pledges.remove("p")).contains("keeps its word")
+}
+
+test "a pledge with a payment or a void match isn't deleted, or given to another sponsor" {
+  var voided = with_one_match(), paid = State {}
+  ledger.void(edit voided, 1, by_sam())
+  paid.pledges.put("p", Pledge { terms: march_terms("acme") })
+  paid.payments.put(("p", "1"), payment_of(5))
+  for before in [voided, paid] {
+    expect broken_from(before, :manager, db => db.pledges.remove("p")).contains("its sponsor's")
+    expect broken_from(before, :manager, db => db.pledges.put("p", Pledge {
+      terms: march_terms("bolt"),
+    })).contains("its sponsor's")
+  }
+}
+
+// Returns a manager's change, and the id of an account that it has added in this role.
+fn adding_account(role: Role) -> (saved_state.Tx, Text) {
+  var tx = saved_state.fake_tx("sam", Moment.epoch(), Role.manager.rank())
+  id = copy members.add_account(edit tx, "acme", members.no_password(), database).id
+  members.set_role(edit tx, id, role.rank(), members.allowed_by_app(), database)
+  (tx, id)
+}
+
+fn with_pledge_of(sponsor_id: Str) -> State {
+  var db = State {}
+  db.pledges.put("p", Pledge { terms: march_terms(sponsor_id) })
+  db
+}
+
+test "only a sponsor is given a pledge" {
+  role = each(Role.sponsor, Role.staff, Role.manager)
+  var (tx, id) = adding_account(role)
+  broken = broken_in(edit tx, State {}, with_pledge_of(id))
+  expect if role is :sponsor { broken == "" } else { broken.contains("only a sponsor is given") }
+}
+
+test "someone who has a pledge can't be given another role, but anyone else can" {
+  (role, has_pledge) = (each(Role.sponsor, Role.staff, Role.manager), each(true, false))
+  var (tx, id) = adding_account(role)
+  db = with_pledge_of(if has_pledge { id } else { "bolt" })
+  broken = broken_in(edit tx, db, db)
+  expect if has_pledge and role is not :sponsor {
+    broken.contains("stays a sponsor")
+  } else {
+    broken == ""
+  }
 }
 
 test "only staff record a gift, in their own name and with the next number" {
