@@ -1,6 +1,6 @@
 // Joining, signing in, and a user's own account.
 import calls { Edit }
-import server/backend { Password, Session, User }
+import server/backend { Password, Session, Tx, User }
 import ../share/joining { anyone_may_join }
 import ./access
 import ./account_mail
@@ -20,9 +20,14 @@ export query me(user: User, db: State) -> Me {
   }
 }
 
-export mutation rename(user: User, edit db: State, change: Edit<UserName>) -> UserName {
+export mutation rename(
+  user: User,
+  edit db: State,
+  edit tx: Tx,
+  change: Edit<UserName>,
+) -> UserName {
   name = change.over(own_name(db, user))
-  db.names.put(user.id, name)
+  db.names.put(tx.user_id, name)
   name
 }
 

@@ -135,18 +135,26 @@ fn match_gift(edit db: State, number: Int, pledge_id: Str, donor_id: Str, offer:
 
 pub fn void(edit db: State, number: Int, voiding: Voiding) {
   claim every id: Text { db.pledges.row(id)?.terms == (old db).pledges.row(id)?.terms }
+  claim every key: (Int, Text) {
+    if key.0 == number and db.matches.row(key) is some(made) { made.is_void }
+  }
 
   gift = db.gifts.get(number) else panic("the caller has found it")
   db.gifts.put(number, Gift { ..gift, voided: voiding })
-  for pledge_id in db.pledges.all().keys() { void_match(edit db, number, pledge_id) }
+  keys = db.matches.all().under(number).keys()
+  for done, key in keys {
+    invariant every i in 0..done { db.matches.row(keys[i])?.is_void == true }
+
+    void_match(edit db, key)
+  }
 }
 
-fn void_match(edit db: State, number: Int, pledge_id: Str) {
-  made = db.matches.get((number, pledge_id)) else return
+fn void_match(edit db: State, key: (Int, Text)) {
+  made = db.matches.get(key) else panic("its key has just been listed")
   if made.is_void { panic("a gift is only voided once") }
   pledge = db.pledges.get(made.pledge_id) else panic("a pledge that has matches is never deleted")
   for_donor = db.donor_totals.get((made.pledge_id, made.donor_id)) else 0
-  db.matches.put((number, pledge_id), Match { ..made, is_void: true })
+  db.matches.put(key, Match { ..made, is_void: true })
   db.pledges.put(made.pledge_id, Pledge { ..pledge, matched: pledge.matched - made.amount })
   db.donor_totals.put((made.pledge_id, made.donor_id), for_donor - made.amount)
 }

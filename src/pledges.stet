@@ -1,5 +1,6 @@
 // The pledges, as staff and sponsors see them and as a manager enters them.
 import calls { Edit, Seen }
+import time { Date }
 import zone
 import server/backend { Staff, Tx, User }
 import ../share/money { Usd, dollars }
@@ -81,7 +82,8 @@ export mutation update(
     )
   }
 
-  if pledge.matched > 0 { check_matches_stand(db, id, pledge, terms) }
+  if pledge.matched > 0 { check_matches_stand(pledge, terms) }
+  check_last_day(db, id, terms.ends)
   db.pledges.put(id, Pledge { ..pledge, terms })
   terms
 }
@@ -103,7 +105,7 @@ fn has_history(db: State, id: Str) -> Bool {
 }
 
 // Donors have been told of a pledge's matches, so its new terms still have to allow every one.
-fn check_matches_stand(db: State, id: Str, pledge: Pledge, terms: Terms) {
+fn check_matches_stand(pledge: Pledge, terms: Terms) {
   if terms.starts != pledge.terms.starts { refuse("its first day is fixed", "starts") }
   if terms.new_donors_only != pledge.terms.new_donors_only {
     refuse("whom it covers is fixed", "new_donors_only")
@@ -117,9 +119,11 @@ fn check_matches_stand(db: State, id: Str, pledge: Pledge, terms: Terms) {
       and not (pledge.terms.donor_limit is some(was) and was <= limit) {
     refuse("its limit per donor can only be raised or removed", "donor_limit")
   }
+}
 
+fn check_last_day(db: State, id: Str, ends: Date) {
   standing = db.matches.all_with_key(it => it.pledge, id).values().filter(made => not made.is_void)
-  if standing.map(made => made.day).max() is some(latest) and terms.ends < latest {
+  if standing.map(made => made.day).max() is some(latest) and ends < latest {
     refuse("it can't end before {zone.format("%b %-d, %Y", latest.start_of_day())}", "ends")
   }
 }

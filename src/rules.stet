@@ -58,8 +58,9 @@ pub fn sponsors_keep_their_role(after: State, accounts: Members) -> Bool {
 
 pub fn pledges_outlast_their_matches(before: State, after: State) -> Bool {
   after.pledges.all_changes(before.pledges, (id, was, now) => {
+    earlier = was else return true
     ends = now?.terms.ends else return true
-    if was?.terms.ends == ends { return true }
+    if ends == earlier.terms.ends { return true }
     after.matches.all_with_key(it => it.pledge, id).values().all(it => it.is_void or it.day <= ends)
   })
 }
@@ -104,11 +105,17 @@ pub fn gifts_are_fixed(before: State, after: State) -> Bool {
   })
 }
 
-pub fn gifts_are_voided_by(before: State, after: State, user_id: Str, is_manager: Bool) -> Bool {
+pub fn gifts_are_voided_by(
+  before: State,
+  after: State,
+  user_id: Str,
+  is_staff: Bool,
+  is_manager: Bool,
+) -> Bool {
   after.gifts.all_changes(before.gifts, (_, _, now) => {
     gift = now else return true
     voiding = gift.voided else return true
-    voiding.by == user_id and (is_manager or gift.recorded_by == user_id)
+    voiding.by == user_id and (is_manager or (is_staff and gift.recorded_by == user_id))
   })
 }
 

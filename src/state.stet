@@ -141,9 +141,15 @@ pub State is saved_state.Stored {
     (is_staff, is_manager) = (tx.role >= Role.staff.rank(), tx.role >= Role.manager.rank())
 
     only_own_name = names.all_changes(before.names, (member_id, _, _) => member_id == tx.user_id)
-    tx.guard_rule("only a manager can set someone else's name", only_own_name or is_manager)
+    kept_names =
+      tx.keeps_rule("only a manager can set someone else's name", only_own_name or is_manager)
+    proved require kept_names
 
-    tx.guard_rule("only a manager sets up the appeal", is_manager or after.appeal == before.appeal)
+    kept_appeal = tx.keeps_rule(
+      "only a manager sets up the appeal",
+      is_manager or after.appeal == before.appeal,
+    )
+    proved require kept_appeal
 
     donors_are_kept = donors.all_changes(before.donors, (_, _, now) => is_staff and now is not none)
     kept_donors =
@@ -180,10 +186,11 @@ pub State is saved_state.Stored {
       rules.sponsors_keep_their_role(after, tx.members),
     )
 
-    tx.guard_rule(
+    kept_last_day = tx.keeps_rule(
       "a pledge doesn't end before its matches",
       rules.pledges_outlast_their_matches(before, after),
     )
+    proved require kept_last_day
 
     kept_payments = tx.keeps_rule(
       "only a manager changes payments",
@@ -212,12 +219,14 @@ pub State is saved_state.Stored {
     proved require kept_gifts
 
     kept_voiders = tx.keeps_rule(
-      "only a manager voids someone else's gift",
-      rules.gifts_are_voided_by(before, after, tx.user_id, is_manager),
+      "only staff void a gift, and only a manager voids someone else's",
+      rules.gifts_are_voided_by(before, after, tx.user_id, is_staff, is_manager),
     )
     proved require kept_voiders
 
-    tx.guard_rule("a void gift's matches are void", rules.void_gifts_have_no_match(before, after))
+    kept_voids =
+      tx.keeps_rule("a void gift's matches are void", rules.void_gifts_have_no_match(before, after))
+    proved require kept_voids
 
     kept_matches = tx.keeps_rule(
       "a gift's match is settled when it's recorded",

@@ -57,7 +57,9 @@ test "a pledge that has matched a gift can't be changed so as to rule it out" {
     Terms { ..was, starts: date("2027-03-11") },
     Terms { ..was, ends: date("2027-03-09") },
   )
-  expect broken_by(:manager, db => db.pledges.put("p", Pledge { terms, matched: 100 })) != ""
+  rule = if terms.ends == was.ends { "keeps its word" } else { "doesn't end before" }
+  expect broken_by(:manager, db => db.pledges.put("p", Pledge { terms, matched: 100 }))
+    .contains(rule)
   expect broken_by(:manager, db => db.pledges.remove("p")).contains("keeps its word")
 }
 
@@ -224,6 +226,29 @@ test "a gift is voided in the voider's own name, and along with its matches" {
   expect broken_by(:manager, db => {
     _ = db.matches.update((1, "p"), made => { made.is_void = true })
   }).contains("is settled")
+}
+
+test "staff void only their own gifts, and lose that once they're made a sponsor" {
+  var by_cy = State {}
+  by_cy.gifts.put(1, Gift { ..march_gift("ann", 100), recorded_by: "cy" })
+  expect broken_from(by_cy, :manager, db => ledger.void(edit db, 1, by_sam())) == ""
+  expect broken_from(by_cy, :staff, db => ledger.void(edit db, 1, by_sam())).contains("voids")
+  expect broken_by(:sponsor, db => ledger.void(edit db, 1, by_sam())).contains("only staff void")
+}
+
+test "a void gift isn't brought back or given another reason" {
+  var before = with_one_match()
+  ledger.void(edit before, 1, by_sam())
+  voided: Voiding? = each(none, some(Voiding { ..by_sam(), reason: "Something else" }))
+  expect broken_from(before, :manager, db => db.gifts.put(1, Gift {
+    ..march_gift("ann", 100),
+    voided,
+  })).contains("never edited")
+}
+
+test "not even a manager removes a donor" {
+  expect broken_from(with_new_donor_pledge(), :manager, db => db.donors.remove("ann"))
+    .contains("nobody removes one")
 }
 
 test "only a manager changes payments" {
