@@ -45,7 +45,7 @@ pub fn matches_of(db: State, user: User, pledge_id: Str) -> List<Match> {
 
 pub fn payments_on(db: State, user: User, pledge_id: Str) -> List<((Text, Text), Payment)> {
   _ = pledge(db, user, pledge_id)
-  db.payments.all().under(pledge_id).to_list()
+  db.payments_on(pledge_id)
 }
 
 pub fn pledge_to_manage(db: State, staff: Staff, id: Str) -> Pledge {

@@ -10,30 +10,55 @@ import ./roles { Role }
 import ./state { Pledge, State, database }
 import ./terms { Terms }
 
+// What's paid beyond `matched` is `in_advance`, and isn't set against the sponsor's other pledges.
 pub data PledgeView {
   key id: Text,
   terms: Terms,
   sponsor: Text,
   matched: Usd,
   paid: Usd,
+  owed: Usd,
+  in_advance: Usd,
   has_history: Bool,
 }
 
 export query list(user: User, db: State) -> List<PledgeView> {
+  claim if succeeds {
+    every listed in result { has_true_figures(db, listed) }
+  }
+
   access.pledges(db, user).map(((id, pledge)) => shown(db, id, pledge))
 }
 
 export query one(user: User, db: State, id: Text) -> PledgeView {
+  claim if succeeds { result.id == id and has_true_figures(db, result) }
+
   shown(db, id, access.pledge(db, user, id))
 }
 
+spec fn has_true_figures(db: State, shown: PledgeView) -> Bool {
+  pledge = db.pledges.row(shown.id) else return false
+  is_as_saved = shown.terms == pledge.terms
+    and shown.matched == pledge.matched
+    and shown.paid == db.paid_on(shown.id)
+  is_difference = shown.owed - shown.in_advance == shown.matched - shown.paid
+
+  // A sponsor is never asked for what they've already paid, or for more than they pledged.
+  is_fair = min(shown.owed, shown.in_advance) == 0
+    and (shown.owed == 0 or shown.paid + shown.owed <= pledge.terms.cap)
+  is_as_saved and is_difference and is_fair
+}
+
 fn shown(db: State, id: Str, pledge: Pledge) -> PledgeView {
+  paid = db.paid_on(id)
   PledgeView {
     id,
     terms: pledge.terms,
     sponsor: account.name_of(db, pledge.terms.sponsor_id),
     matched: pledge.matched,
-    paid: db.paid_on(id),
+    paid,
+    owed: max(pledge.matched - paid, 0),
+    in_advance: max(paid - pledge.matched, 0),
     has_history: has_history(db, id),
   }
 }

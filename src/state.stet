@@ -102,7 +102,21 @@ pub type State {
 pub State is store.Tables
 
 pub fn State.paid_on(self, pledge_id: Str) -> Usd {
-  @payments.all().under(pledge_id).values().sum(payment => payment.amount)
+  claim result.units == @payments_on(pledge_id).sum(row => row.1.amount.units)
+
+  @payments_on(pledge_id).sum(row => row.1.amount)
+}
+
+pub fn State.payments_on(self, pledge_id: Str) -> List<((Text, Text), Payment)> {
+  // These are all of this pledge's payments, once each, and none of another's.
+  claim every row in result { row.0.0 == pledge_id and @payments.row(row.0) == row.1 }
+  claim every id: Text {
+    if @payments.row((pledge_id, id)) is some(payment) { result.has(((pledge_id, id), payment)) }
+  }
+
+  claim result.all_distinct(row => row.0)
+
+  @payments.all().under(pledge_id).to_list()
 }
 
 pub const database = saved_state.Database<State>.new()

@@ -7,7 +7,7 @@ import extra/data_table { Query, ServerPage }
 import server/backend { User }
 import ../share/money { Usd }
 import ./access
-import ./state { State }
+import ./state { Match, State }
 
 // `position` counts only this pledge's lines, since gifts' numbers would show how many others there
 // are. `total` is what has been matched up to and including this line.
@@ -15,8 +15,21 @@ pub data StatementLine { position: Int, day: Date, amount: Usd, total: Usd, is_v
 pub StatementLine is fields.Fields
 
 fn all_lines(db: State, user: User, pledge_id: Str) -> List<StatementLine> {
+  lines_for(access.matches_of(db, user, pledge_id))
+}
+
+fn lines_for(matches: [Match]) -> List<StatementLine> {
+  // Each match has a line, and the running total leaves out those that are void.
+  claim result.size == matches.size
+  claim every i in 0..result.size {
+    result[i].amount == matches[i].amount
+      and result[i].is_void == matches[i].is_void
+      and result[i].total.units
+        == matches[..i + 1].sum(made => if made.is_void { 0 } else { made.amount.units })
+  }
+
   var found = List<StatementLine>(), total: Usd = 0
-  for made in access.matches_of(db, user, pledge_id) {
+  for made in matches {
     total += Usd.units(made.cents())
     found.push(StatementLine {
       position: found.size + 1,

@@ -8,7 +8,6 @@ import ../../share/money { dollars }
 import ../../src/payments { PaymentRow }
 import ../../src/pledges { PledgeView }
 import ./layout { Field, MoneyField }
-import ./pledge_parts { owed }
 
 pub view PaymentList(pledge: PledgeView, rows: [PaymentRow], today: Date, may_change: Bool) {
   var is_adding = false
@@ -66,7 +65,7 @@ view PaymentDialog(pledge: PledgeView, today: Date, on.close) {
     >
       <hgroup>
         <h2>"Payment from {pledge.sponsor}"</h2>
-        <p>"They owe {dollars(owed(pledge))} on this pledge."</p>
+        <p>"They owe {dollars(pledge.owed)} on this pledge."</p>
       </hgroup>
       <div class="pair">
         <MoneyField label="Amount" name="amount" required/>

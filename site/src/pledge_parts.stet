@@ -78,7 +78,7 @@ view PledgeCard(pledge: PledgeView, today: Date) {
     <Meter part={pledge.matched} whole={@promised.cap}/>
     <div class="row spread figures">
       <span><strong>{dollars(pledge.matched)}</strong> " of {dollars(@promised.cap)} matched"</span>
-      <span class="muted">"{dollars(owed(pledge))} owed"</span>
+      <span class="muted">"{dollars(pledge.owed)} owed"</span>
     </div>
   </article>
 }
@@ -102,14 +102,12 @@ pub view OpenPledges(listed: [PledgeView], today: Date) {
   </div>
 }
 
-pub fn owed(pledge: PledgeView) -> Usd { max(pledge.matched - pledge.paid, 0) }
-
 // Money that's paid ahead on one pledge isn't set against another.
 pub view Balance(listed: [PledgeView]) {
-  live ahead = listed.sum(it => max(it.paid - it.matched, 0))
+  live ahead = listed.sum(it => it.in_advance)
 
   <dl class="stats">
-    <div><dt>"Owed so far"</dt><dd class="match">{dollars(listed.sum(owed))}</dd></div>
+    <div><dt>"Owed so far"</dt><dd class="match">{dollars(listed.sum(it => it.owed))}</dd></div>
     <div>
       <dt>"Matched"</dt>
       <dd>{dollars(listed.sum(it => it.matched))}</dd>
