@@ -118,3 +118,41 @@ pub proof fn splitting_changes_nothing(
   claim decide(terms, used, first).amount + decide(terms, then, second).amount
     == decide(terms, used, whole).amount
 }
+
+// One piece of a donor's giving. `by_others` is the most that other donors' gifts take of the cap
+// just before it's recorded.
+pub data Piece { amount: Amount, day: Date, by_others: Total }
+
+// However many pieces a donor gives in, on whatever days and in whatever order, and whoever else
+// gives in between, they unlock no more than one gift of the whole would have at the start, on any
+// of the pledge's days. The app doesn't call this, which is here to be proved.
+pub fn splitting_gains_nothing(terms: Terms, start: Used, whole: Offer, pieces: [Piece]) -> Bool {
+  require pieces.sum(piece => piece.amount.units) == whole.amount.units
+  require terms.starts <= whole.day <= terms.ends
+  claim result
+
+  at_once = decide(terms, start, whole).amount
+  var used = start, first_gift = whole.first_gift, unlocked: Usd = 0
+  for done, piece in pieces {
+    invariant unlocked.units <= pieces[..done].sum(earlier => earlier.amount.units)
+    invariant used.for_donor == start.for_donor + unlocked
+      and used.in_all >= start.in_all + unlocked
+    invariant if gave_before(whole.first_gift, terms.starts) {
+      gave_before(first_gift, terms.starts)
+    }
+
+    invariant unlocked == 0 or (covers(terms, whole) and fits(terms, start, unlocked.units))
+
+    used.in_all += min(piece.by_others, left(terms.cap, used.in_all))
+    amount = decide(terms, used, Offer { amount: piece.amount, day: piece.day, first_gift }).amount
+    used = Used { in_all: used.in_all + amount, for_donor: used.for_donor + amount }
+    unlocked += amount
+    first_gift = match first_gift {
+      :not_yet => :received(piece.day)
+      :received(day) => :received(min(day, piece.day))
+      :before_the_ledger => :before_the_ledger
+    }
+  }
+
+  unlocked <= at_once
+}

@@ -32,3 +32,15 @@ test "a donor is new if they hadn't given before the pledge's first day" {
   reasons = firsts.map(first => decide(terms, unused, offer_of(10, first_gift: first)).reason)
   expect reasons == [:in_full, :in_full, :not_new, :not_new]
 }
+
+// The proof says nothing of a call that panics, so this shows that an ordinary one doesn't.
+test "pieces that are backdated, late or interrupted unlock no more than their sum" {
+  terms = march_terms("acme", cap: 300, donor_limit: 250, new_donors_only: each(true, false))
+  pieces: List<Piece> = [
+    Piece { amount: 200, day: date("2027-03-31"), by_others: 0 },
+    Piece { amount: 0.01, day: date("2027-02-28"), by_others: 60 },
+    Piece { amount: 99.99, day: date("2027-03-01"), by_others: 0 },
+    Piece { amount: 100, day: date("9999-12-31"), by_others: 1_000 },
+  ]
+  expect splitting_gains_nothing(terms, unused, offer_of(400), pieces)
+}
