@@ -23,6 +23,13 @@ pub fn pledges(db: State, user: User) -> List<(Text, Pledge)> {
     user.role >= Role.staff.rank() or row.1.terms.sponsor_id == user.id
   }
 
+  // None of theirs is left out.
+  claim identical(
+    result,
+    db.pledges.entries()
+      .filter(row => user.role >= Role.staff.rank() or row.1.terms.sponsor_id == user.id),
+  )
+
   db.pledges.all().to_list().filter(row => may_see(user, row.1))
 }
 
@@ -39,11 +46,27 @@ pub fn pledge(db: State, user: User, id: Str) -> Pledge {
 
 // A pledge's matches, in the order that they were recorded.
 pub fn matches_of(db: State, user: User, pledge_id: Str) -> List<Match> {
+  claim if succeeds { pledge(db, user, pledge_id) succeeds }
+  claim if succeeds {
+    every made in result { made.pledge_id == pledge_id }
+  }
+
+  claim if succeeds {
+    every key: (Int, Text) {
+      if db.matches.row(key) is some(made) and made.pledge_id == pledge_id { result.has(made) }
+    }
+  }
+
   _ = pledge(db, user, pledge_id)
   db.matches.all_with_key(it => it.pledge, pledge_id).values()
 }
 
 pub fn payments_on(db: State, user: User, pledge_id: Str) -> List<((Text, Text), Payment)> {
+  claim if succeeds { pledge(db, user, pledge_id) succeeds }
+  claim if succeeds {
+    every row in result { row.0.0 == pledge_id }
+  }
+
   _ = pledge(db, user, pledge_id)
   db.payments_on(pledge_id)
 }

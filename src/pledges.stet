@@ -59,7 +59,7 @@ fn shown(db: State, id: Str, pledge: Pledge) -> PledgeView {
     paid,
     owed: max(pledge.matched - paid, 0),
     in_advance: max(paid - pledge.matched, 0),
-    has_history: has_history(db, id),
+    has_history: has_history(db, id, pledge),
   }
 }
 
@@ -96,7 +96,7 @@ export mutation update(
   pledge = access.pledge_to_manage(db, staff, id)
   terms = change.over(pledge.terms)
   check_sponsor(tx, terms.sponsor_id)
-  if terms.sponsor_id != pledge.terms.sponsor_id and has_history(db, id) {
+  if terms.sponsor_id != pledge.terms.sponsor_id and has_history(db, id, pledge) {
     fail calls.invalid("A pledge with matches or payments keeps its sponsor.", field: "sponsor_id")
   }
 
@@ -114,8 +114,9 @@ export mutation update(
 }
 
 export mutation delete(staff: Staff, edit db: State, id: Text, seen: Seen<Terms>) {
-  seen.check_unchanged(access.pledge_to_manage(db, staff, id).terms)
-  if has_history(db, id) {
+  pledge = access.pledge_to_manage(db, staff, id)
+  seen.check_unchanged(pledge.terms)
+  if has_history(db, id, pledge) {
     fail calls.invalid("A pledge with matches or payments can't be deleted. End it sooner instead.")
   }
 
@@ -123,8 +124,8 @@ export mutation delete(staff: Staff, edit db: State, id: Text, seen: Seen<Terms>
 }
 
 // Void matches count too, since they're still on the sponsor's statement.
-fn has_history(db: State, id: Str) -> Bool {
-  db.pledges.get(id)?.matched != 0
+fn has_history(db: State, id: Str, pledge: Pledge) -> Bool {
+  pledge.matched != 0
     or db.matches.count_by(it => it.pledge, id) > 0
     or db.payments.count_under(id) > 0
 }

@@ -19,10 +19,13 @@ fn all_lines(db: State, user: User, pledge_id: Str) -> List<StatementLine> {
 }
 
 fn lines_for(matches: [Match]) -> List<StatementLine> {
-  // Each match has a line, and the running total leaves out those that are void.
+  // Each match has a line, and the running total leaves out those that are void. This fixes every
+  // field of a line without the donor's id, so nothing in a statement depends on who gave.
   claim result.size == matches.size
   claim every i in 0..result.size {
-    result[i].amount == matches[i].amount
+    result[i].position == i + 1
+      and result[i].day == matches[i].day
+      and result[i].amount == matches[i].amount
       and result[i].is_void == matches[i].is_void
       and result[i].total.units
         == matches[..i + 1].sum(made => if made.is_void { 0 } else { made.amount.units })
@@ -54,9 +57,13 @@ export query lines(
 }
 
 export query as_csv(user: User, db: State, pledge_id: Text) -> Text {
+  csv_of(all_lines(db, user, pledge_id))
+}
+
+fn csv_of(listed: [StatementLine]) -> Text {
   var sheet = csv.Writer.for_people(',')
   sheet.write_row(["Line", "Gift received", "Matched", "Running total"])
-  for line in all_lines(db, user, pledge_id) {
+  for line in listed {
     if not line.is_void {
       sheet.write_row(["{line.position}", "{line.day}", "{line.amount}", "{line.total}"])
     }
