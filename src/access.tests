@@ -1,14 +1,20 @@
-import calls { Seen }
+import calls { Edit, Seen }
 import server/access_test { Customer }
+import server/request_search
 import server/scenarios { anonymous }
 import server/two_worlds
 import ./account { joined, signed_in }
 import ./desk { Proposal, Share, Unlisted }
+import ./donor { Donor }
+import ./donors
+import ./gifts
 import ./main { play }
-import ./office { date, march_terms, open_office, record_as }
+import ./office { Office, date, march_terms, open_office, record_as }
 import ./payments
-import ./people { invited }
+import ./people { id_of, invited }
 import ./pledges
+import ./roles { Role }
+import ./terms { Terms }
 
 // This fails if a user can see or change what's another's, or use what's only for staff. It finds
 // each export by itself.
@@ -25,13 +31,15 @@ test "each route keeps users apart" with scenarios {
 test "only staff can tell what a member's email address is" with scenarios {
   set_time_limit(5m)
   two_worlds.run(play, worlds => {
-    (admin, (bo, _)) = (signed_in("admin"), invited("bo"))
+    office = open_office()
+    _ = office.give("Ann Lee", 50)
     _ = worlds.secretly_either(
-      owner: admin,
-      outsiders: [bo, anonymous()],
-      () => admin.post_call(Server.people.invite("Ann", "ann@example.com", :sponsor)),
-      () => admin.post_call(Server.people.invite("Ann", "amy@example.com", :sponsor)),
+      owner: office.manager,
+      outsiders: [office.acme, anonymous()],
+      () => office.manager.post_call(Server.people.invite("Ann", "ann@example.com", :sponsor)),
+      () => office.manager.post_call(Server.people.invite("Ann", "amy@example.com", :sponsor)),
     )
+    try_donor_writes(office, [])
   })
 }
 
@@ -49,6 +57,52 @@ test "a sponsor can't tell who gave, or what staff noted about it" with scenario
       () => office.sam.post_call(Server.desk.record(ann, Seen.of(quoted), "Ann phoned")),
       () => office.sam.post_call(Server.desk.record(bo, Seen.of(quoted), "Bo wrote")),
     )
+    try_donor_writes(office, quoted)
+  })
+}
+
+test "a sponsor can't tell whether one donor gave twice or two gave once, or why a gift is void"
+    with scenarios {
+  set_time_limit(5m)
+  two_worlds.run(play, worlds => {
+    office = open_office()
+    quoted: List<Share> = [
+      Share { pledge_id: office.add_pledge(march_terms(office.acme_id)), amount: 50 },
+    ]
+    _ = (office.give("Ann Lee", 50), office.give("Bo Chen", 50))
+    (ann, bo) = (office.proposal("Ann Lee", 50), office.proposal("Bo Chen", 50))
+    _ = worlds.secretly_either(
+      owner: office.sam,
+      outsiders: [office.acme, anonymous()],
+      () => {
+        _ = office.sam.send(Server.desk.record(ann, Seen.of(quoted), ""))
+        office.sam.post_call(Server.gifts.void(1, "Ann's check bounced"))
+      },
+      () => {
+        _ = office.sam.send(Server.desk.record(bo, Seen.of(quoted), ""))
+        office.sam.post_call(Server.gifts.void(1, "Entered twice"))
+      },
+    )
+    try_donor_writes(office, quoted)
+  })
+}
+
+test "a sponsor can't tell that another has paid" with scenarios {
+  set_time_limit(5m)
+  two_worlds.run(play, worlds => {
+    (office, (_, bolt_id)) = (open_office(), invited("Bolt"))
+    (own, bolts) =
+      (office.add_pledge(march_terms(office.acme_id)), office.add_pledge(march_terms(bolt_id)))
+    office.manager.send(Server.payments.add(own, Seen.of(0), 10, date("2027-03-01")))
+    _ = worlds.secretly(
+      owner: office.manager,
+      outsiders: [office.acme, anonymous()],
+      () => office.manager.post_call(
+        Server.payments.add(bolts, Seen.of(0), 70, date("2027-03-01"))
+      ),
+    )
+    _ = office.give("Ann Lee", 50)
+    try_donor_writes(office, [])
   })
 }
 
@@ -68,7 +122,25 @@ test "a sponsor can't tell what another has pledged" with scenarios {
       ),
     )
     _ = office.give("Ann Lee", 50)
+    try_donor_writes(office, [])
   })
+}
+
+// `two_worlds` can't make up these two calls. If either got as far as gift 1's donor, its answer
+// would show whether that's Ann.
+fn try_donor_writes(office: Office, quoted: List<Share>) {
+  donor_id = copy office.sam.send(Server.gifts.one(1)).gift.donor_id
+  details = Donor { name: "Ann Lee", email: none, gave_before: false }
+  proposal = Proposal {
+    giver: :unlisted(Unlisted { name: "Ann Lee" }),
+    amount: 50,
+    day: date("2027-03-01"),
+  }
+
+  for outsider in [copy office.acme, anonymous()] {
+    _ = outsider.post_call(Server.desk.record(proposal, Seen.of(quoted), ""))
+    _ = outsider.post_call(Server.donors.update(donor_id, Edit.of(details, details)))
+  }
 }
 
 // List what a lower role may use after `except`, so that a route that's added later is refused too.
@@ -81,13 +153,27 @@ const only_for_managers = """
 // This is called for each of two users, on one server. If the test can't make an export work, it
 // prints a line to add here, and a release waits for that.
 fn set_up_users(name: Str) -> Customer {
+  // The sponsor has been staff and the clerk a manager, so each has to have lost those rights.
   ((user, sponsor_id), signed_out, admin) =
-    (invited(name), joined("old-{name}"), signed_in("admin"))
-  pledge_id = admin.send(Server.pledges.add(march_terms(sponsor_id, title: "{name}'s match")))
+    (invited(name, :staff), joined("old-{name}"), signed_in("admin"))
+  ((clerk, clerk_id), (leaver, leaver_id)) =
+    (invited("clerk-{name}", :manager), invited("left-{name}", :staff))
+  admin.send(Server.people.set_role(sponsor_id, :sponsor))
+  admin.send(Server.people.set_role(clerk_id, :staff))
+  terms = march_terms(sponsor_id, title: "{name}'s match", donor_limit: 1_000)
+  pledge_id = admin.send(Server.pledges.add(terms))
   expect signed_out.post("/_calls/sign_out", "").status() == 204
-  ((clerk, _), (leaver, leaver_id)) =
-    (invited("clerk-{name}", :staff), invited("left-{name}", :staff))
   admin.send(Server.payments.add(pledge_id, Seen.of(0), 10, date("2027-03-01")))
+
+  // These give the tests a working request of each kind to copy.
+  raised = Terms { ..terms, donor_limit: 1_020 }
+  _ = admin.send(Server.pledges.update(pledge_id, Edit.of(terms, raised)))
+  admin.send(Server.pledges.delete(admin.send(Server.pledges.add(terms)), Seen.of(terms)))
+  admin.send(Server.people.invite("Spare", "spare-{name}@example.com", :sponsor))
+  spare_id = id_of(admin, "spare-{name}")
+  for role in [Role.manager, :staff] { admin.send(Server.people.set_role(spare_id, role)) }
+
+  // This only works once, so it comes last.
   donor = Unlisted { name: "{name}'s friend" }
   _ = record_as(admin, Proposal { giver: :unlisted(donor), amount: 1_000, day: date("2027-03-01") })
 
@@ -103,4 +189,10 @@ fn set_up_users(name: Str) -> Customer {
     refused: [(signed_out, "/_calls/account/me"), (clerk, only_for_managers)],
     leavers: [(leaver, admin.new_call(Server.people.set_disabled(leaver_id, true)))],
   }
+}
+
+// A 500 here means that a route let a request get as far as breaking one of `State.rules`.
+test "no request breaks a rule" (seed: request_search.Seed) with scenarios {
+  set_time_limit(10m)
+  request_search.run(play, seed, set_up_users, requests: 200)
 }
