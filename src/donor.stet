@@ -19,13 +19,14 @@ pub type Key = [u8; 32]
 
 // Capitals, spacing and punctuation don't make a name a different one.
 pub fn name_key(name: Str) -> Key {
-  var letters = ""
+  var letters = "", unspaced = ""
   for character in unicode.name_key(name).chars {
     if unicode.is_word_char(character) { letters.push_char(character) }
+    if not character.is_space() { unspaced.push_char(character) }
   }
 
   // A name such as "?" mustn't be taken for one that hasn't been typed yet.
-  sha256.sha256(if letters.is_empty() { name } else { letters })
+  sha256.sha256(if letters.is_empty() { unspaced } else { letters })
 }
 
 // Mail to Ann+gala@Example.com reaches ann@example.com.
@@ -39,3 +40,4 @@ expect name_key("Ann Lee") != name_key("Anna Lee")
 expect name_key("Ann\u{a0}Lee") == name_key("Ann Lee")
 expect name_key("Jo O’Neil, Jr.") == name_key("Jo O'Neil Jr")
 expect name_key("?") != name_key("")
+expect name_key(" ? ? ") == name_key("??")

@@ -47,3 +47,24 @@ test "a donor who is renamed keeps their used limit, and a sponsor can't reach t
     expect office.matched() == [100]
   })
 }
+
+test "a correction can't list someone twice" with scenarios {
+  play(() => {
+    office = open_office()
+    _ = (office.give("?", 5), office.give("Ann Lee", 5), office.give("Bo Chen", 5))
+    (ann, bo) = (
+      copy office.sam.send(Server.donors.suggest("Ann"))[0],
+      copy office.sam.send(Server.donors.suggest("Bo"))[0],
+    )
+    with_address = Donor { ..ann.details, email: Email.read("ann@example.com") }
+    _ = office.sam.send(Server.donors.update(ann.id, Edit.of(ann.details, with_address)))
+    for details in [
+      Donor { ..bo.details, name: "? " },
+      Donor { ..bo.details, name: "ann lee" },
+      Donor { ..bo.details, email: Email.read("Ann+2@example.com") },
+    ] {
+      expect office.sam.send(Server.donors.update(bo.id, Edit.of(bo.details, details))) fails e
+        and e.message.contains("already on the list")
+    }
+  })
+}

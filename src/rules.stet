@@ -3,6 +3,7 @@
 import time { Date }
 import server/members { Members }
 import server/private_rows { Reader }
+import ./donor
 import ./roles { Role }
 import ./state { Gift, Match, State }
 import ./terms { Terms }
@@ -153,6 +154,16 @@ pub fn donors_are_within_limits(before: State, after: State) -> Bool {
     if total <= (was else 0) { return true }
     pledge = after.pledges.get(key.0) else return false
     total <= (pledge.terms.donor_limit else total)
+  })
+}
+
+// Someone who was listed twice would get each limit twice. An index refuses a repeated address.
+pub fn namesakes_have_addresses(before: State, after: State, reader: Reader) -> Bool {
+  after.donors.all_changes(before.donors, (_, _, now) => {
+    row = now else return true
+    name = row.read(reader)?.details.name else return false
+    namesakes = after.donors.all_with_key(it => it.name, donor.name_key(name)).values()
+    namesakes.size == 1 or namesakes.all(other => other.read(reader)?.details.email is not none)
   })
 }
 

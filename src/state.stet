@@ -261,6 +261,11 @@ pub State is saved_state.Stored {
     proved require kept_limits
 
     reader = private_rows.read_as(access.staff_owner)
+    tx.guard_rule(
+      "two donors share a name only if each has an email address",
+      rules.namesakes_have_addresses(before, after, reader),
+    )
+
     kept_new_donors = tx.keeps_rule(
       "a pledge for new donors matches only a new donor",
       rules.matches_are_for_covered_donors(before, after, reader),

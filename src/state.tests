@@ -1,6 +1,8 @@
 // These tests break each rule in `State.rules` on purpose. The mutations never do, so nothing else
 // would notice if a rule were weakened or removed.
+import email { Email }
 import ./access
+import ./donor { DonorName }
 import ./ledger
 import ./office { date, march_gift, march_terms }
 
@@ -244,6 +246,19 @@ test "a void gift isn't brought back or given another reason" {
     ..march_gift("ann", 100),
     voided,
   })).contains("never edited")
+}
+
+fn donor_row(name: DonorName, address: Str) -> Private<DonorRow> {
+  access.for_staff(Donor { name, email: Email.read(address), gave_before: false })
+}
+
+test "two donors share a name only if each has an email address" {
+  (first, second) = (each("", "ann@example.com"), each("", "lee@example.com"))
+  var before = State {}
+  before.donors.put("1", donor_row("Ann Lee", first))
+  broken = broken_from(before, :staff, db => db.donors.put("2", donor_row("ANN-LEE", second)))
+  expect if first == "" or second == "" { broken.contains("share a name") } else { broken == "" }
+  expect broken_from(before, :staff, db => db.donors.put("2", donor_row("Bo Chen", second))) == ""
 }
 
 test "not even a manager removes a donor" {
