@@ -1,0 +1,315 @@
+// Compares the whole server with a slow model, which is written from NOTES.md. It keeps no totals,
+// matches a cent at a time, and shares no code with the server.
+import calls { Edit, Seen }
+import time { Date }
+import extra/data_table { Query }
+import server/scenarios { TestClient, kill, start }
+import ../share/money { Amount, Usd }
+import ./desk { Giver, Proposal, Unlisted }
+import ./donor { Donor, DonorName }
+import ./donors
+import ./gifts
+import ./main { play }
+import ./matching { Reason }
+import ./office { Office, date, march_terms, open_office }
+import ./payments
+import ./people { invited }
+import ./pledges
+import ./statements
+import ./terms { Terms }
+
+type Cents = Int where 1 <= it <= 150
+type Day = Int where 0 <= it <= 4
+type Pick = Int where 0 <= it <= 5  // Which pledge or gift. It wraps around.
+type DonorNumber = Int where 0 <= it <= 2
+type SponsorNumber = Int where 0 <= it <= 1
+
+const today = 3
+
+data Promise { sponsor: SponsorNumber, days: (Day, Day), cap: Cents, limit: Cents?, new_only: Bool }
+data Giving { donor: DonorNumber, cents: Cents, day: Day }
+
+type Amendment = cap(Cents) | limit(Cents?) | starts(Day) | ends(Day) | whom | sponsor
+
+type Step =
+  | promise(Promise)
+  | amend(Pick, Amendment)
+  | preview(Giving)
+  | give(Giving)
+  | give_twice(Giving, Giving)  // This makes gifts the commonest step.
+  | void_gift(Pick)
+  | correct(DonorNumber)
+  | pay(Pick, Cents)
+  | restart
+
+// ## The model
+
+data ModelPledge {
+  sponsor: Int,
+  starts: Int,
+  ends: Int,
+  cap: Int,
+  limit: Int?,
+  new_only: Bool,
+  paid: Int = 0,
+}
+
+// `matches` has what each pledge added, for those that there were at the time.
+data ModelGift { giving: Giving, matches: List<Int>, is_void: Bool = false }
+
+data Model {
+  pledges: List<ModelPledge> = [],
+  gifts: List<ModelGift> = [],
+  gave_before: List<Bool> = [true, false, false],
+}
+
+fn ModelGift.matched_by(self, pledge: Int) -> Int { @matches.get(pledge) else 0 }
+
+fn Model.standing(self) -> List<ModelGift> { @gifts.filter(gift => not gift.is_void) }
+
+fn Model.matched(self, pledge: Int) -> Int { @standing().sum(gift => gift.matched_by(pledge)) }
+
+fn Model.verdict(self, number: Int, giving: Giving) -> (Int, Reason) {
+  pledge = @pledges[number]
+  theirs = @standing().filter(gift => gift.giving.donor == giving.donor)
+  is_known = @gave_before[giving.donor] or theirs.any(gift => gift.giving.day < pledge.starts)
+  if giving.day < pledge.starts { return (0, :not_started) }
+  if giving.day > pledge.ends { return (0, :ended) }
+  if pledge.new_only and is_known { return (0, :not_new) }
+  (in_all, for_donor) = (@matched(number), theirs.sum(gift => gift.matched_by(number)))
+  for cents in 0..giving.cents {
+    if in_all + cents == pledge.cap { return (cents, :cap) }
+    if for_donor + cents == pledge.limit { return (cents, :donor_limit) }
+  }
+
+  (giving.cents, :in_full)
+}
+
+fn Model.verdicts(self, giving: Giving) -> List<(Int, Reason)> {
+  List.filled_by(@pledges.size, number => @verdict(number, giving))
+}
+
+fn amended(pledge: ModelPledge, amendment: Amendment) -> ModelPledge {
+  match amendment {
+    :cap(cents) => ModelPledge { ..pledge, cap: cents }
+    :limit(cents) => ModelPledge { ..pledge, limit: cents.map(it => Int(it)) }
+    :starts(day) => ModelPledge { ..pledge, starts: min(day, pledge.ends) }
+    :ends(day) => ModelPledge { ..pledge, ends: max(day, pledge.starts) }
+    :whom => ModelPledge { ..pledge, new_only: not pledge.new_only }
+    :sponsor => ModelPledge { ..pledge, sponsor: 1 - pledge.sponsor }
+  }
+}
+
+fn Model.allows(self, number: Int, now: ModelPledge) -> Bool {
+  was = @pledges[number]
+  has_history = was.paid > 0 or @gifts.any(gift => gift.matched_by(number) > 0)
+  if now.cap < was.paid or (has_history and now.sponsor != was.sponsor) { return false }
+  matched = @standing().filter(gift => gift.matched_by(number) > 0)
+  matched.is_empty()
+    or (now.starts == was.starts
+      and now.new_only == was.new_only
+      and now.cap >= @matched(number)
+      and (now.limit else 1_000) >= (was.limit else 1_000)
+      and matched.all(gift => gift.giving.day <= now.ends))
+}
+
+// ## Taking each step on both
+
+data Run {
+  office: Office,
+  sponsors: List<(TestClient, Text)>,
+  model: Model = Model {},
+  pledge_ids: List<Text> = [],
+  donor_ids: List<Text?> = [none, none, none],
+}
+
+fn amount_of(cents: Int) -> Amount { Amount.of(Usd.units(cents)) else panic("it's small") }
+
+fn date_of(day: Int) -> Date {
+  date("2027-03-01").plus_days(day - today) else panic("it's near")
+}
+
+fn Run.terms(self, pledge: ModelPledge) -> Terms {
+  Terms {
+    ..march_terms(@sponsors[pledge.sponsor].1),
+    starts: date_of(pledge.starts),
+    ends: date_of(pledge.ends),
+    cap: amount_of(pledge.cap),
+    donor_limit: pledge.limit.map(cents => amount_of(cents)),
+    new_donors_only: pledge.new_only,
+  }
+}
+
+// A cap is tripled, so that it lasts for several gifts.
+fn Run.promise(edit self, promise: Promise) {
+  pledge = ModelPledge {
+    sponsor: promise.sponsor,
+    starts: min(promise.days.0, promise.days.1),
+    ends: max(promise.days.0, promise.days.1),
+    cap: promise.cap * 3,
+    limit: promise.limit.map(it => Int(it)),
+    new_only: promise.new_only,
+  }
+
+  @pledge_ids.push(@office.add_pledge(@terms(pledge)))
+  @model.pledges.push(pledge)
+}
+
+fn Run.amend(edit self, number: Int, amendment: Amendment) {
+  now = amended(@model.pledges[number], amendment)
+  change = Edit.of(@terms(@model.pledges[number]), @terms(now))
+  call = Server.pledges.update(@pledge_ids[number], change)
+  if @model.allows(number, now) {
+    _ = @office.manager.send(call)
+    @model.pledges[number] = now
+  } else {
+    expect @office.manager.send(call) fails e and e.kind is :invalid
+  }
+}
+
+// Returns the gift and its quote, as they'd be sent to record it.
+fn Run.preview(self, giving: Giving) -> (Proposal, Seen<List<desk.Share>>) {
+  giver: Giver = if @donor_ids[giving.donor] is some(id) {
+    :listed(id)
+  } else {
+    :unlisted(Unlisted {
+      name: "Donor {giving.donor}",
+      gave_before: @model.gave_before[giving.donor],
+    })
+  }
+
+  proposal = Proposal { giver, amount: amount_of(giving.cents), day: date_of(giving.day) }
+  (shown, verdicts) = (@office.sam.send(Server.desk.preview(proposal)), @model.verdicts(giving))
+  expect shown.lines.map(line => (line.verdict.amount.units, line.verdict.reason)) == verdicts
+  expect shown.unlocked.units == verdicts.sum(verdict => verdict.0)
+  (proposal, Seen.of(shown.shares))
+}
+
+fn Run.give(edit self, giving: Giving) {
+  (proposal, quoted) = @preview(giving)
+  call = Server.desk.record(proposal, quoted, "")
+  if giving.day > today {
+    expect @office.sam.send(call) fails e and e.kind is :invalid
+    return
+  }
+
+  @model.gifts.push(ModelGift {
+    giving,
+    matches: @model.verdicts(giving).map(verdict => verdict.0),
+  })
+
+  expect @office.sam.send(call) == @model.gifts.size
+  saved = @office.sam.send(Server.gifts.one(@model.gifts.size))
+  @donor_ids[giving.donor] = saved.gift.donor_id
+}
+
+fn Run.void(edit self, index: Int) {
+  call = Server.gifts.void(index + 1, "A mistake")
+  if @model.gifts[index].is_void {
+    expect @office.sam.send(call) fails e and e.kind is :forbidden
+  } else {
+    @office.sam.send(call)
+    @model.gifts[index].is_void = true
+  }
+}
+
+// Renames the donor, and changes whether they gave before the ledger.
+fn Run.correct(edit self, donor: Int) {
+  @model.gave_before[donor] = not @model.gave_before[donor]
+  id = @donor_ids[donor] else return
+  was = copy @office.sam.send(Server.donors.one(id)).details
+  name = DonorName.of("{was.name}x") else panic("it's short")
+  now = Donor { ..was, name, gave_before: @model.gave_before[donor] }
+  _ = @office.sam.send(Server.donors.update(id, Edit.of(was, now)))
+}
+
+fn Run.pay(edit self, number: Int, cents: Int) {
+  (paid, cap) = (@model.pledges[number].paid, @model.pledges[number].cap)
+  call = Server.payments.add(
+    @pledge_ids[number],
+    Seen.of(Usd.units(paid)),
+    amount_of(cents),
+    date_of(today),
+  )
+  if paid + cents <= cap {
+    @office.manager.send(call)
+    @model.pledges[number].paid += cents
+  } else {
+    expect @office.manager.send(call) fails e and e.kind is :invalid
+  }
+}
+
+fn Run.take_step(edit self, step: Step) {
+  match step {
+    :promise(promise) => @promise(promise)
+    :amend(pick, amendment) => @amend(pick % @pledge_ids.size, amendment)
+    :preview(giving) => { _ = @preview(giving) }
+    :give(giving) => @give(giving)
+    :give_twice(first, second) => {
+      @give(first)
+      @give(second)
+    }
+    :void_gift(pick) => if not @model.gifts.is_empty() { @void(pick % @model.gifts.size) }
+    :correct(donor) => @correct(donor)
+    :pay(pick, cents) => @pay(pick % @pledge_ids.size, cents)
+    :restart => {
+      kill()
+      start([])
+    }
+  }
+}
+
+// Each sponsor is shown just their own pledges, with the model's terms and figures.
+fn Run.check_sponsors(self) {
+  for sponsor, (client, _) in @sponsors {
+    var expected = List<(Text, Terms, Int, Int, Int)>()
+    for number, pledge in @model.pledges {
+      if pledge.sponsor != sponsor { continue }
+      matched = @model.matched(number)
+      expected.push(
+        (@pledge_ids[number], @terms(pledge), matched, pledge.paid, max(matched - pledge.paid, 0))
+      )
+    }
+
+    expect client.send(Server.pledges.list())
+        .map(it => (it.id, it.terms, it.matched.units, it.paid.units, it.owed.units))
+      == expected
+  }
+}
+
+// Every gift still has the matches that it was recorded with, and so does each statement.
+fn Run.check_history(self) {
+  for number, id in @pledge_ids {
+    matched = @model.gifts.filter(gift => gift.matched_by(number) > 0)
+    sponsor = @sponsors[@model.pledges[number].sponsor].0
+    lines = sponsor.send(Server.statements.lines(id, Query { page_size: 100 })).rows.reversed()
+    expect lines.map(line => (line.day, line.amount.units, line.is_void))
+      == matched.map(gift => (date_of(gift.giving.day), gift.matched_by(number), gift.is_void))
+  }
+
+  for index, gift in @model.gifts {
+    saved = @office.sam.send(Server.gifts.one(index + 1)).gift
+    expect (saved.amount.units, saved.unlocked.units, saved.is_void)
+      == (Int(gift.giving.cents), gift.matches.sum(), gift.is_void)
+  }
+}
+
+type Steps = List<Step> where it.size <= 40
+
+// The first pledge lasts for all the days, so that every run has matches.
+test "the server agrees with the model" (cap: Cents, limit: Cents?, second: Promise, steps: Steps)
+    with scenarios {
+  set_time_limit(5m)
+  play(() => {
+    office = open_office()
+    var run = Run { sponsors: [(copy office.acme, copy office.acme_id), invited("Bolt")], office }
+    run.promise(Promise { sponsor: 0, days: (0, 4), cap, limit, new_only: false })
+    run.promise(second)
+    for step in steps {
+      run.take_step(step)
+      run.check_sponsors()
+    }
+
+    run.check_history()
+  })
+}
