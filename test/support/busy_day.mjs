@@ -1,4 +1,5 @@
 // Eight desks race for one pledge's cap. It has to go to the earliest gifts, and not a cent further.
+// Then they race for one donor's limit.
 import assert from "node:assert/strict";
 import { spawn } from "node:child_process";
 import { once } from "node:events";
@@ -11,6 +12,7 @@ import { setTimeout as sleep } from "node:timers/promises";
 const giftCount = 10_000;
 const giftDollars = 7;
 const cap = 50_000;
+const donorLimit = 1_000;
 const manager = { email: "manager@example.com", password: "a-long-password" };
 const port = await freePort();
 let cookie = "";
@@ -50,18 +52,43 @@ async function addPledge(day) {
   return call("pledges/add", { terms: { ...terms, new_donors_only: false } });
 }
 
-async function give(name, day) {
-  const giver = { unlisted: { name, email: "", gave_before: false } };
+const unlisted = (name) => ({ unlisted: { name, email: "", gave_before: false } });
+const atEachDesk = (work) => Array.from({ length: 8 }, work);
+
+// Returns the gift's number, and what it was quoted.
+async function give(giver, day) {
   const proposal = { giver, amount: giftDollars, day };
   const { shares, unlocked } = await call("desk/preview", { proposal });
   try {
-    const number = await call("desk/record", { proposal, quoted: shares, note: "" });
-    const left = Math.max(0, cap - (number - 1) * giftDollars);
-    assert.equal(unlocked, Math.min(giftDollars, left));
+    return { number: await call("desk/record", { proposal, quoted: shares, note: "" }), unlocked };
   } catch (error) {
     if (!error.message.includes("The match has changed")) throw error;
-    await give(name, day);
+    return give(giver, day);
   }
+}
+
+// Every desk adds the same new donor at once, and then they all split that donor's giving.
+async function raceForOneDonor(day) {
+  const [{ id: sponsor_id }] = await call("pledges/sponsors");
+  const terms = { title: "Limited", sponsor_id, starts: day, ends: day, cap, donor_limit: donorLimit };
+  const id = await call("pledges/add", { terms: { ...terms, new_donors_only: true } });
+  const proposal = { giver: unlisted("Zed Quill"), amount: giftDollars, day };
+  const { shares } = await call("desk/preview", { proposal });
+  const tries = await Promise.allSettled(atEachDesk(() => call("desk/record", { proposal, quoted: shares, note: "" })));
+  assert.equal(tries.filter((it) => it.status === "fulfilled").length, 1);
+  for (const { reason } of tries) if (reason) assert.match(reason.message, /already on the list/);
+
+  const [donor, ...others] = await call("donors/suggest", { typed: "zed quill" });
+  assert.deepEqual(others, []);
+  let quoted = giftDollars;
+  await Promise.all(atEachDesk(async () => {
+    for (let count = 0; count < 25; count++) {
+      const { unlocked } = await give({ listed: donor.id }, day);
+      quoted += unlocked;
+    }
+  }));
+  assert.equal(quoted, donorLimit);
+  assert.equal((await call("pledges/one", { id })).matched, donorLimit);
 }
 
 async function runAppeal() {
@@ -70,9 +97,13 @@ async function runAppeal() {
   const id = await addPledge(day);
   let started = 0;
   const desk = async () => {
-    while (started < giftCount) await give(`Donor ${started++}`, day);
+    while (started < giftCount) {
+      const { number, unlocked } = await give(unlisted(`Donor ${started++}`), day);
+      const left = Math.max(0, cap - (number - 1) * giftDollars);
+      assert.equal(unlocked, Math.min(giftDollars, left));
+    }
   };
-  await Promise.all(Array.from({ length: 8 }, desk));
+  await Promise.all(atEachDesk(desk));
 
   assert.equal((await call("pledges/one", { id })).matched, cap);
   const rows = (await call("gifts/as_csv")).replaceAll('"', "").trim().split("\n").slice(1);
@@ -81,6 +112,7 @@ async function runAppeal() {
   console.time("finding a donor");
   assert.equal((await call("donors/suggest", { typed: "donor 42" }))[0].details.name, "Donor 42");
   console.timeEnd("finding a donor");
+  await raceForOneDonor(day);
 }
 
 const folder = mkdtempSync(join(tmpdir(), "busy-day-"));

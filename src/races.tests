@@ -1,0 +1,196 @@
+// Two people act at the same moment. Either may win, and each test says exactly what follows then.
+// The race for a cap is in desk.tests.
+import calls { Edit, Seen }
+import tasks
+import server/scenarios { Reply, power_loss, start, stored_rows }
+import ../share/money { Amount }
+import ./desk { Share }
+import ./gifts
+import ./main { play }
+import ./office { date, march_terms, open_office }
+import ./payments
+import ./people
+import ./pledges
+import ./terms { Terms }
+import ./account
+
+with scenarios
+
+// Sends both at once, in many orders of the server's tasks. Each gets a turn at a head start, or
+// one of them might always win.
+fn race(first: concurrent fn() -> Reply, second: concurrent fn() -> Reply) -> (Reply, Reply) {
+  is_swapped = each(false, true)
+  var replies = List<Reply>()
+  simulate(only: [], () => {
+    replies = tasks.map_index(2, i => if (i == 0) != is_swapped { first() } else { second() })
+  })
+
+  if is_swapped { (replies[1], replies[0]) } else { (replies[0], replies[1]) }
+}
+
+fn won(reply: Reply) -> Bool { reply.status() == 200 }
+
+fn quote(pledge_id: Str, amount: Amount) -> Seen<List<Share>> {
+  Seen.of([Share { pledge_id, amount }])
+}
+
+test "two desks can't both use what's left of one donor's limit" {
+  set_time_limit(5m)
+  play(() => {
+    office = open_office()
+    id = office.add_pledge(march_terms(office.acme_id, donor_limit: 150))
+    _ = office.give("Ann", 20)
+    call = Server.desk.record(office.proposal("Ann", 100), quote(id, 100), "")
+    (sams, managers) = race(() => office.sam.post_call(call), () => office.manager.post_call(call))
+    expect won(sams) != won(managers)
+    expect (if won(sams) { managers } else { sams }).contains("now unlocks $30.")
+    expect office.matched() == [120] and stored_rows("gifts").size == 2
+  })
+}
+
+test "two desks that add the same unlisted donor list them once" {
+  set_time_limit(5m)
+  play(() => {
+    office = open_office()
+    id = office.add_pledge(march_terms(office.acme_id, donor_limit: 100))
+    (one, other) = (
+      Server.desk.record(office.proposal("Ann Lee", 100), quote(id, 100), ""),
+      Server.desk.record(office.proposal("ann  lee", 100), quote(id, 100), ""),
+    )
+    (sams, managers) = race(() => office.sam.post_call(one), () => office.manager.post_call(other))
+    expect won(sams) != won(managers)
+    expect (if won(sams) { managers } else { sams }).contains("already on the list")
+    expect office.matched() == [100]
+    expect stored_rows("donors").size == 1 and stored_rows("gifts").size == 1
+  })
+}
+
+test "a gift that arrives with a void gets its quote, or is told of the room that was freed" {
+  set_time_limit(5m)
+  play(() => {
+    office = open_office()
+    id = office.add_pledge(march_terms(office.acme_id, cap: 150))
+    voiding = Server.gifts.void(office.give("Ann", 100), "It bounced")
+    giving = Server.desk.record(office.proposal("Bo", 100), quote(id, 50), "")
+    (gift, void) = race(() => office.sam.post_call(giving), () => office.manager.post_call(voiding))
+    expect won(void)
+    if won(gift) {
+      expect office.matched() == [50]
+    } else {
+      expect gift.contains("now unlocks $100.") and office.matched() == [0]
+    }
+  })
+}
+
+test "a gift and a lowered cap that it wouldn't fit under aren't both saved" {
+  set_time_limit(5m)
+  play(() => {
+    office = open_office()
+    was = march_terms(office.acme_id)
+    id = office.add_pledge(was)
+    lowering = Server.pledges.update(id, Edit.of(was, Terms { ..was, cap: 60 }))
+    giving = Server.desk.record(office.proposal("Ann", 100), quote(id, 100), "")
+    (gift, lowered) =
+      race(() => office.sam.post_call(giving), () => office.manager.post_call(lowering))
+    pledge = office.acme.send(Server.pledges.one(id))
+    if won(gift) {
+      expect lowered.contains("can't go below $100")
+        and pledge.matched == 100
+        and pledge.terms.cap == 1_000
+    } else {
+      expect won(lowered) and gift.contains("now unlocks $60.")
+      expect pledge.matched == 0 and pledge.terms.cap == 60
+    }
+  })
+}
+
+test "a payment and a lowered cap that it wouldn't fit under aren't both saved" {
+  set_time_limit(5m)
+  play(() => {
+    office = open_office()
+    was = march_terms(office.acme_id, cap: 500)
+    id = office.add_pledge(was)
+    lowering = Server.pledges.update(id, Edit.of(was, Terms { ..was, cap: 100 }))
+    paying = Server.payments.add(id, Seen.of(0), 500, date("2027-03-01"))
+    (payment, lowered) =
+      race(() => office.manager.post_call(paying), () => office.manager.post_call(lowering))
+    pledge = office.acme.send(Server.pledges.one(id))
+    if won(payment) {
+      expect lowered.contains("can't go below the $500")
+        and pledge.paid == 500
+        and pledge.terms.cap == 500
+    } else {
+      expect won(lowered) and payment.contains("past the $100 cap")
+      expect pledge.paid == 0 and pledge.terms.cap == 100
+    }
+  })
+}
+
+test "a gift that two people void at once frees its match once" {
+  set_time_limit(5m)
+  play(() => {
+    office = open_office()
+    _ = office.add_pledge(march_terms(office.acme_id))
+    _ = office.give("Ann", 300)
+    call = Server.gifts.void(office.give("Ann", 100), "Entered twice")
+    (sams, managers) = race(() => office.sam.post_call(call), () => office.manager.post_call(call))
+    expect won(sams) != won(managers)
+    expect (if won(sams) { managers } else { sams }).contains("already been voided")
+    expect office.matched() == [300]
+  })
+}
+
+test "nobody is given both a pledge and a role that sees donors" {
+  set_time_limit(5m)
+  play(() => {
+    office = open_office()
+    (adding, promoting) = (
+      Server.pledges.add(march_terms(office.acme_id)),
+      Server.people.set_role(office.acme_id, :staff),
+    )
+    (pledge, promotion) =
+      race(() => office.manager.post_call(adding), () => office.manager.post_call(promoting))
+    is_staff = office.acme.send(Server.account.me()).is_staff
+    if won(pledge) {
+      expect promotion.contains("have to stay a sponsor")
+        and not is_staff
+        and office.matched() == [0]
+    } else {
+      expect won(promotion) and pledge.contains("Choose one of the sponsors.")
+      expect is_staff and office.matched().is_empty()
+    }
+  })
+}
+
+test "whatever fails while two gifts are recorded, each is saved once, with its match" {
+  set_time_limit(5m)
+  play(() => {
+    office = open_office()
+    id = office.add_pledge(march_terms(office.acme_id))
+    desks = [
+      office.sam.with_header("idempotency-key", "k1"),
+      office.manager.with_header("idempotency-key", "k2"),
+    ]
+    gifts = [
+      Server.desk.record(office.proposal("Ann", 100), quote(id, 100), ""),
+      Server.desk.record(office.proposal("Bo", 20), quote(id, 20), ""),
+    ]
+    var replies = List<Reply>()
+    simulate(() => {
+      replies = tasks.map_index(2, i => desks[i].post_call(gifts[i]))
+    })
+
+    // A gift that was acknowledged is there before anyone sends it again.
+    power_loss()
+    start([])
+    for i, reply in replies {
+      if reply.end is :status(200) {
+        number = reply.body.to_int() else panic("it's the gift's number")
+        expect office.sam.send(Server.gifts.one(number)).gift.donor == ["Ann", "Bo"][i]
+      }
+    }
+
+    expect [desks[0].send(gifts[0]), desks[1].send(gifts[1])].sorted() == [1, 2]
+    expect office.matched() == [120] and stored_rows("donors").size == 2
+  })
+}
