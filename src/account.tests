@@ -81,6 +81,15 @@ test "nobody joins without the code that was mailed to their address" with scena
   })
 }
 
+// The test above follows `anyone_may_join`, so it would still pass if that were switched on.
+test "nobody joins without an invitation" with scenarios {
+  play(() => {
+    expect post_join("ann", none).contains("You need an invitation")
+    expect signed_in("admin").send(Server.people.list()).map(it => it.email)
+      == ["admin@example.com"]
+  })
+}
+
 test "someone changes their own name" with scenarios, test_tabs {
   play(() => {
     manager = signed_in("admin")

@@ -188,11 +188,11 @@ pub fn gifts_get_all_they_can(before: State, after: State, reader: Reader) -> Bo
       pledge = after.pledges.get(id) else return true
       terms = pledge.terms
       if not (terms.starts <= gift.received <= terms.ends) { return true }
-      if not covers_donor(before, after, reader, terms, gift.donor_id) { return true }
       for_donor = after.donor_totals.get((id, gift.donor_id)) else 0
       after.matches.get((number, id))?.cents() == gift.amount.units
         or pledge.matched == terms.cap
         or (terms.donor_limit is some(limit) and for_donor >= limit)
+        or not covers_donor(before, after, reader, terms, gift.donor_id)
     })
   })
 }

@@ -194,7 +194,9 @@ pub State is saved_state.Stored {
     )
     proved require kept_sponsors
 
-    // A rule's proof can't follow a change of role, so people.stet has the claims about this one.
+    // A rule's proof can't follow a change of role, so these two are only checked. people.stet has
+    // claims about the second.
+    tx.guard_rule("only a manager gives a role", is_manager or tx.members.new_roles().is_empty())
     tx.guard_rule(
       "someone who has a pledge stays a sponsor",
       rules.sponsors_keep_their_role(after, tx.members),

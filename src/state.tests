@@ -78,12 +78,19 @@ test "a pledge with a payment or a void match isn't deleted, or given to another
   }
 }
 
-// Returns a manager's change, and the id of an account that it has added in this role.
-fn adding_account(role: Role) -> (saved_state.Tx, Text) {
-  var tx = saved_state.fake_tx("sam", Moment.epoch(), Role.manager.rank())
+// Returns Sam's change, and the id of an account that it has added in this role.
+fn adding_account(role: Role, by: Role = :manager) -> (saved_state.Tx, Text) {
+  var tx = saved_state.fake_tx("sam", Moment.epoch(), by.rank())
   id = copy members.add_account(edit tx, "acme", members.no_password(), database).id
   members.set_role(edit tx, id, role.rank(), members.allowed_by_app(), database)
   (tx, id)
+}
+
+test "only a manager gives a role" {
+  role = each(Role.sponsor, Role.staff, Role.manager)
+  var (tx, _) = adding_account(:staff, by: role)
+  broken = broken_in(edit tx, State {}, State {})
+  expect if role is :manager { broken == "" } else { broken.contains("only a manager gives") }
 }
 
 fn with_pledge_of(sponsor_id: Str) -> State {
