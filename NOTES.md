@@ -13,12 +13,15 @@ The brief leaves these open. Each says what the app does until the owner decides
    set to an earlier day, even after the pledge has ended. It doesn't move the gift up the queue.
 4. **Does a new or raised pledge match gifts that are already recorded?** No. Nor does the room that
    a voided gift frees. A gift's match is settled when it's recorded.
+5. **Can a cap be lowered below what the sponsor has paid?** No, since the app has no refunds. To
+   show one, the manager removes the payment and enters what was kept.
 
 ## Rules that must always hold
 Who may see and do what:
 - **A visitor** can only sign in, or reset a password. Nobody joins without an invitation.
 - **A sponsor** sees their own pledges and what they owe. They never see anyone else's pledge, or a
   donor's name or address, and they change nothing in the ledger.
+- **Someone who has a pledge** stays a sponsor, so they can't be given a role that sees donors.
 - **Staff** see every pledge, gift and donor. They preview and record gifts, correct donors' details,
   and void the gifts that they recorded themselves.
 - **A manager** does all that, and alone enters pledges and sponsors' payments, voids other people's
@@ -35,7 +38,8 @@ The money:
 - A gift is recorded once, even if the connection drops and it's sent again.
 - A recorded gift is never edited or removed. A mistake is voided, with a reason, and stays listed.
 - A sponsor's payments on a pledge stay within its cap, so a cap can't be lowered below them.
-- A sponsor owes the sum of their matches that aren't void, less what they've paid.
+- A sponsor owes the sum of their matches that aren't void, less what they've paid, or nothing if
+  they've paid ahead.
 
 ## Other rules that a user would notice
 - Amounts are US dollars and cents, from $0.01 to $1,000,000,000.
@@ -46,15 +50,14 @@ The money:
   fixed. Its limit per donor can only go up, its cap can't go below what it has matched,
   and it can't end before the latest gift that it has matched.
 - A pledge that has a payment or a match, even a void one, can't be deleted or change its sponsor.
-- Someone who has a pledge stays a sponsor, so they can't be given a role that sees donors.
 - Everyone can change their own name. A sponsor's is the one that staff see in a preview.
 - Two donors never share an email address. Capitals and a "+tag" don't make it a different one.
 - Two donors can share a name only if each has an email address. Capitals, spacing and punctuation
   don't make it a different name.
 - Correcting a donor's details changes no match that's already recorded.
 - A sponsor may pay in advance, up to the cap. That isn't set against their other pledges.
-- A pledge whose cap was lowered below its payments before that was refused still matches gifts.
-  It takes no more payments, and its cap can't go lower.
+- If older data has a pledge that's paid beyond its cap, it still matches gifts. It takes no more
+  payments, and its cap can't go lower.
 - A sponsor sees each match's date and amount, which is the gift's amount if it was matched in full.
 - A void gift doesn't count against a donor's limit, or stop them from being new.
 - The appeal lasts up to a year. Its progress counts the gifts received in its dates, and their

@@ -20,21 +20,41 @@ That needs Node 22.15 or later. Open http://127.0.0.1:8081 and sign in as that f
 
 ## What's proved, and what's tested
 
-**Proved for every mutation** (src/state.stet and src/rules.stet), taking Stet's store on trust:
-- A pledge's total is the sum of its matches that aren't void.
-- A listed donor's total under a pledge is the sum of their matches too, and never rises past its limit.
-- A new match is at most its gift, and within its pledge's dates.
-- A gift gets the next number, and its matches are made along with it. All that can happen to them later is to be voided.
-- While a pledge has matches that aren't void, it keeps its sponsor, its first day and whom it covers, and its limit per donor doesn't go down.
-- Only staff and managers record gifts or change donors. Only a manager changes a pledge's terms or payments, or voids a gift that someone else recorded.
+The proofs take Stet's store and accounts on trust, and say nothing of a call that panics or is refused. That fair requests are accepted is only tested.
 
-**Proved of the function that decides a match** (src/matching.stet). It stays within the pledge's terms, matches all that they allow, and gives a true reason. Two gifts in a row on one day unlock what their sum would. Handing it the right totals and the donor's history, and saving its answer, are only tested, against a slow model.
+**Proved for every mutation, including any that's added later** (src/state.stet and src/rules.stet). Each is also checked on every save. They're about changes, so only the first is checked of the rows that an earlier release saved.
+- A pledge's total, and each donor's total under it, is the sum of their matches that aren't void.
+- A listed donor's total never rises past the pledge's limit.
+- A new match is at most its gift, and within its pledge's dates. A pledge for new donors matches only a donor who isn't marked as having given before, and has no standing gift from before its first day.
+- Each pledge that covers a new gift matches all of it, unless that uses up its cap or the donor's limit.
+- A gift gets the next number, and its matches are made along with it. All that can happen to them later is to be voided, together.
+- While a pledge has matches that aren't void, it keeps its first day and whom it covers, its limit per donor doesn't go down, and it doesn't end before them.
+- A pledge is only given to someone who is a sponsor. Once it has a match or a payment, it keeps that sponsor and isn't deleted.
+- Neither a payment nor a lower cap takes a pledge's payments past its cap.
+- Only staff and managers record or void gifts, or change donors. Only a manager changes a pledge's terms or payments, voids a gift that someone else recorded, sets up the appeal or names someone else.
 
-**Proved of the functions that give out rows** (src/access.stet). A sponsor gets only their own pledges, and can't open a donor's row, which no other function can do, apart from the index that hashes it. That every query gets its pledges there, and gives away nothing else, is only tested.
+**Proved of previewing and recording** (src/matching.stet, src/ledger.stet and src/desk.stet):
+- A preview has a verdict from every pledge, and its total is their sum. Each verdict stays within the pledge's terms, matches all that they allow, and gives a true reason. That a preview looks up the right donor is only tested.
+- A gift is saved with the amount and the day that were sent, and with just the shares that were quoted, or else it's refused. That the page sends the quote that it showed is only tested.
+- However a donor splits their giving, over any days and among other people's gifts, the pieces unlock no more than one gift of the whole would have. This is proved of the function that decides a match, while the pledge's terms stay the same and nothing is voided.
 
-**Checked on every save, but not proved:** a pledge's total is within its cap (its row's type allows nothing else), a void gift's matches are void, a pledge doesn't end before its matches, and only a manager sets up the appeal or names someone else.
+**Proved of what a sponsor owes** (src/pledges.stet and src/statements.stet). On each pledge it's the total matched less that pledge's payments, or nothing if they've paid ahead, and paying it never takes them past the cap. A statement's running total leaves out void matches. The order of its lines, its pages and its download are only tested, and so is the page's sum over several pledges.
 
-**Only tested:** that a gift is recorded with the match that was previewed, gifts that arrive together, lost replies and restarts, what a sponsor owes after payments, that a sponsor who has a pledge keeps that role, noticing a donor who is entered twice, accounts, and the page.
+**Proved of what a sponsor can learn** (src/privacy.stet and src/access.stet):
+- No answer or refusal that they get depends on a donor's details, on a gift's note or on why it was voided, and a statement's lines don't depend on who gave. They do show what was matched and when, so a match that's cut short can hint that a donor has reached the limit.
+- No answer or refusal depends on another sponsor's pledge, or on whether it exists. The matches and payments that they're listed are their own pledge's. That another's matches and payments show in no other way is only tested.
+- Those two cover the seven queries that src/privacy.stet lists, which are all that a sponsor can call today. A query that's added later is only tested until it's listed there. So is what a mutation's reply gives away, and nothing covers how long a reply takes.
+- Only one function opens a donor's row, and it refuses a sponsor. The rules and the index that hashes it can look inside too.
+- Only one of the app's functions sets a role, and only one removes an account. Neither takes someone who has a pledge out of the sponsor's role. That a sponsor's address in ADMIN_EMAIL doesn't either is only tested.
+
+**Checked on every save, but not proved:** a pledge's total is within its cap (its row's type allows nothing else), only a manager gives a role, and not to someone who has a pledge unless it's the sponsor's, two donors never share an address, and they share a name only if each has one.
+
+**Only tested:**
+- The whole server against a slow model, to the cent, with previews, voids, changed terms, corrected donors, payments and restarts (src/model.tests).
+- Two people acting at once, on a cap, a donor's limit, a new donor, a void, a payment or a role (src/races.tests and src/desk.tests). On the built server, eight desks race for a cap and for a limit (test/busy_day.sh).
+- That a gift is recorded once through lost replies, crashes and disk faults.
+- That each route refuses whom it should, even after a change of role, and that no request gets as far as breaking a rule (src/access.tests).
+- Which names and addresses count as the same, "today" in the appeal's time zone, the appeal's progress, accounts, and the page.
 
 The limit per donor relies on staff choosing the right donor. The app refuses a repeated name or address, but can't tell that someone with a new address or another name is the same person. If that happens, void the gift and record it again under the right donor.
 
