@@ -120,3 +120,17 @@ test "a gift whose reply is lost is recorded once" with scenarios, test_tabs {
     expect office.matched() == [100] and stored_rows("gifts").size == 1
   })
 }
+
+test "a newcomer's quote goes once another desk has listed them" with scenarios, test_tabs {
+  play(() => {
+    office = open_office()
+    _ = office.add_pledge(march_terms(office.acme_id, donor_limit: 150))
+    tab = office.sam.open_tab("/")
+    describe_gift(tab, "Bo Chen", not_listed, "100")
+    expect tab.is_visible("Yes, it unlocks $100")
+    _ = office.give("Bo Chen", 150)
+    wait(3s)
+    expect not tab.is_visible("Yes, it unlocks $100")
+    expect tab.has_text(css(".desk .alert"), "Bo Chen is already on the list.")
+  })
+}
