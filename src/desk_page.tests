@@ -1,8 +1,14 @@
 // The gift desk, as staff use it.
+import calls { Edit }
+import email { Email }
 import test_tabs { BrowserTab, css }
 import server/scenarios { stored_rows, wait }
+import ./donor { Donor }
+import ./donors
+import ./gifts
 import ./main { play }
-import ./office { date, march_terms, open_office }
+import ./office { Office, date, march_terms, open_office }
+import ./pledges
 import ./terms { Terms }
 
 const not_listed = "Someone who isn't on the list"
@@ -132,5 +138,61 @@ test "a newcomer's quote goes once another desk has listed them" with scenarios,
     wait(3s)
     expect not tab.is_visible("Yes, it unlocks $100")
     expect tab.has_text(css(".desk .alert"), "Bo Chen is already on the list.")
+  })
+}
+
+// What someone else can do while a preview is on the screen.
+type Interruption =
+  | gift_from_ann
+  | gift_from_bo
+  | void_gift
+  | rename_ann
+  | give_ann_an_address
+  | mark_ann_as_known
+  | lower_cap
+  | add_pledge
+
+fn interrupt(office: Office, interruption: Interruption) {
+  ann = copy office.sam.send(Server.donors.suggest("Ann"))[0]
+  pledge = copy office.sam.send(Server.pledges.list())[0]
+  var details = copy ann.details, terms = copy pledge.terms
+  match interruption {
+    :gift_from_ann => { _ = office.give("Ann Lee", 100) }
+    :gift_from_bo => { _ = office.give("Bo Chen", 100) }
+    :void_gift => office.sam.send(Server.gifts.void(1, "It bounced"))
+    :rename_ann => details.name = "Bo Chen"
+    :give_ann_an_address => details.email = Email.read("bo@example.com")
+    :mark_ann_as_known => details.gave_before = true
+    :lower_cap => terms.cap = 90
+    :add_pledge => { _ = office.add_pledge(terms) }
+  }
+
+  _ = office.sam.send(Server.donors.update(ann.id, Edit.of(ann.details, details)))
+  _ = office.manager.send(Server.pledges.update(pledge.id, Edit.of(pledge.terms, terms)))
+}
+
+test "whatever others do, an open desk says what a fresh one would" with scenarios, test_tabs {
+  set_time_limit(2m)
+  interruption = each(Interruption.all)
+  typed = each("Ann Lee", "Bo Chen", "bo@example.com")
+  play(() => {
+    office = open_office()
+    _ = office.add_pledge(march_terms(office.acme_id, donor_limit: 150, new_donors_only: true))
+    _ = office.give("Ann Lee", 70)
+    open = office.sam.open_tab("/")
+    describe_gift(open, typed, if typed == "Ann Lee" { typed } else { not_listed }, "100")
+    interrupt(office, interruption)
+    wait(3s)
+
+    fresh = office.manager.open_tab("/")
+    if typed == "Ann Lee" {
+      name = copy office.sam.send(Server.gifts.one(1)).gift.donor
+      describe_gift(fresh, name, name, "100")
+    } else {
+      describe_gift(fresh, typed, not_listed, "100")
+    }
+
+    answer = css(".desk > :last-child")
+    expect open.texts(answer) == fresh.texts(answer)
   })
 }
