@@ -33,12 +33,29 @@ pub data Share { pledge_id: Text, amount: Usd }
 // `lines` has every pledge, and `shares` just those that add something.
 pub data Preview { lines: List<Line>, shares: List<Share>, unlocked: Usd }
 
+// An open page keeps its last answer if the next call is refused. So any reason that other people's
+// work can bring about, such as that this donor has just been listed, has to be a `no_quote`.
+pub type Answer = quote(Preview) | no_quote(why: Text)
+
 // A query can't change the saved data, so this uses up nothing.
-export query preview(staff: Staff, db: State, proposal: Proposal) -> Preview {
-  (donor_id, gave_before) = look_up(db, staff, proposal.giver)
+export query preview(staff: Staff, db: State, proposal: Proposal) -> Answer {
+  match proposal.giver {
+    :listed(id) => {
+      offer = offer_from(db, id, access.read_donor(db, staff, id).gave_before, proposal)
+      :quote(preview_for(db, staff, id, offer))
+    }
+    :unlisted(typed) => {
+      address = Email.read(unicode.trim(typed.email))
+      if donors.clash(db, staff, "", typed.name, address) is some(why) { return :no_quote(why) }
+      :quote(preview_for(db, staff, "", offer_from(db, "", typed.gave_before, proposal)))
+    }
+  }
+}
+
+// `donor_id` is "" for someone who isn't listed.
+fn offer_from(db: State, donor_id: Str, gave_before: Bool, proposal: Proposal) -> Offer {
   first_gift = ledger.first_gift(db, donor_id, gave_before)
-  offer = Offer { amount: proposal.amount, day: proposal.day, first_gift }
-  preview_for(db, staff, donor_id, offer)
+  Offer { amount: proposal.amount, day: proposal.day, first_gift }
 }
 
 fn preview_for(db: State, staff: Staff, donor_id: Str, offer: Offer) -> Preview {
@@ -123,7 +140,8 @@ export mutation record(
     :unlisted(typed) => add_donor(edit db, edit tx, staff, typed)
   }
 
-  current = preview(staff, db, Proposal { ..proposal, giver: :listed(donor_id) })
+  gave_before = access.read_donor(db, staff, donor_id).gave_before
+  current = preview_for(db, staff, donor_id, offer_from(db, donor_id, gave_before, proposal))
   quoted.check_unchanged(
     current.shares,
     message: "The match has changed, and this gift now unlocks {dollars(current.unlocked)}. It hasn't been recorded yet, so check the preview and record it again.",
@@ -138,19 +156,7 @@ export mutation record(
     recorded_at: tx.now,
   }
 
-  ledger.record(edit db, gift, access.read_donor(db, staff, donor_id).gave_before)
-}
-
-// Returns the giver's id, which is "" if they aren't listed, and whether they gave before the
-// ledger.
-fn look_up(db: State, staff: Staff, giver: Giver) -> (Text, Bool) {
-  match giver {
-    :listed(id) => (id, access.read_donor(db, staff, id).gave_before)
-    :unlisted(typed) => {
-      donors.check_distinct(db, staff, "", typed.name, Email.read(unicode.trim(typed.email)))
-      ("", typed.gave_before)
-    }
-  }
+  ledger.record(edit db, gift, gave_before)
 }
 
 fn add_donor(edit db: State, edit tx: Tx, staff: Staff, typed: Unlisted) -> Text {

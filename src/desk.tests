@@ -1,7 +1,7 @@
 import tasks
 import server/scenarios { anonymous, kill, start, stored_rows }
 import ./main { play }
-import ./office { date, march_terms, open_office, record_as }
+import ./office { date, march_terms, open_office, quote_for, record_as }
 
 test "pledges stack, and a split gift stops at the donor's limit" with scenarios {
   play(() => {
@@ -36,7 +36,7 @@ test "a preview saves nothing" with scenarios {
     office = open_office()
     _ = office.add_pledge(march_terms(office.acme_id))
     for _ in 0..3 {
-      expect office.sam.send(Server.desk.preview(office.proposal("Ann Lee", 900))).unlocked == 900
+      expect quote_for(office.sam, office.proposal("Ann Lee", 900)).unlocked == 900
     }
 
     expect office.matched() == [0]
@@ -78,8 +78,8 @@ test "a donor can't get a second limit by being entered again" with scenarios {
       ("ann  LEE ", ""), ("A. Lee", " Ann+2@Example.com"), ("Bo Chen", "bo@example.com"),
     ] {
       again = from_unlisted(name, address)
-      expect office.sam.send(Server.desk.preview(again)) fails e
-        and e.message.contains("already on the list")
+      expect office.sam.send(Server.desk.preview(again)) is :no_quote(why)
+        and why.contains("already on the list")
       expect office.sam.send(Server.desk.record(again, Seen.of([]), "")) fails e
         and e.message.contains("already on the list")
     }

@@ -3,7 +3,6 @@ import calls { Edit }
 import email { Email }
 import test_tabs { BrowserTab, css }
 import server/scenarios { stored_rows, wait }
-import ./donor { Donor }
 import ./donors
 import ./gifts
 import ./main { play }

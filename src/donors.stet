@@ -98,22 +98,26 @@ export mutation update(staff: Staff, edit db: State, id: Text, change: Edit<Dono
   details
 }
 
-// Refuses a name and an address that would list someone twice. `own_id` is the donor whom they're
-// for, or "" for one who isn't listed yet.
 pub fn check_distinct(db: State, staff: Staff, own_id: Str, name: Str, address: Email?) {
+  if clash(db, staff, own_id, name, address) is some(why) { fail calls.invalid(why) }
+}
+
+// Why this name and address would list someone twice, or none if they wouldn't. `own_id` is the
+// donor whom they're for, or "" for one who isn't listed yet.
+pub fn clash(db: State, staff: Staff, own_id: Str, name: Str, address: Email?) -> Text? {
   if address is some(given)
       and db.donors.find(it => it.email, donor.email_key(given)) is some((id, _))
       and id != own_id {
     holder = access.read_donor(db, staff, id).name
-    fail calls.invalid("{holder} is already on the list with that email address.")
+    return "{holder} is already on the list with that email address."
   }
 
   for id in db.donors.all_with_key(it => it.name, donor.name_key(name)).keys() {
     namesake = access.read_donor(db, staff, id)
     if id != own_id and (address is none or namesake.email is none) {
-      fail calls.invalid(
-        "{namesake.name} is already on the list. If this is someone else, add a middle name or a town, or give both an email address."
-      )
+      return "{namesake.name} is already on the list. If this is someone else, add a middle name or a town, or give both an email address."
     }
   }
+
+  none
 }

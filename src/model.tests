@@ -11,7 +11,7 @@ import ./donors
 import ./gifts
 import ./main { play }
 import ./matching { Reason }
-import ./office { Office, date, march_terms, open_office }
+import ./office { Office, date, march_terms, open_office, quote_for }
 import ./payments
 import ./people { invited }
 import ./pledges
@@ -179,7 +179,7 @@ fn Run.preview(self, giving: Giving) -> (Proposal, Seen<List<desk.Share>>) {
   }
 
   proposal = Proposal { giver, amount: amount_of(giving.cents), day: date_of(giving.day) }
-  (shown, verdicts) = (@office.sam.send(Server.desk.preview(proposal)), @model.verdicts(giving))
+  (shown, verdicts) = (quote_for(@office.sam, proposal), @model.verdicts(giving))
   expect shown.lines.map(line => (line.verdict.amount.units, line.verdict.reason)) == verdicts
   expect shown.unlocked.units == verdicts.sum(verdict => verdict.0)
   (proposal, Seen.of(shown.shares))

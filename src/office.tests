@@ -4,7 +4,7 @@ import time { Date }
 import server/scenarios { TestClient }
 import ../share/money { Amount, Usd }
 import ./account { signed_in }
-import ./desk { Giver, Proposal, Unlisted }
+import ./desk { Giver, Preview, Proposal, Unlisted }
 import ./donors
 import ./people { invited }
 import ./pledges { PledgeView }
@@ -68,9 +68,17 @@ pub fn Office.proposal(self, name: Str, amount: Amount) -> Proposal {
   Proposal { giver, amount, day: date("2027-03-01") }
 }
 
+// Fails if the desk gives no quote.
+pub fn quote_for(staff: TestClient, proposal: Proposal) -> Preview {
+  match staff.send(Server.desk.preview(proposal)) {
+    :quote(preview) => preview
+    :no_quote(why) => fail calls.invalid(why)
+  }
+}
+
 // Previews a gift and records it, as the page does. Returns its number.
 pub fn record_as(staff: TestClient, proposal: Proposal) -> Int {
-  shares = staff.send(Server.desk.preview(proposal)).shares
+  shares = quote_for(staff, proposal).shares
   staff.send(Server.desk.record(proposal, Seen.of(shares), ""))
 }
 

@@ -15,7 +15,9 @@ pub view GiftPreview(proposal: Proposal, note: Note, today: Date, on.recorded: R
 
   if @answer.failure is some(refusal) {
     <p class="alert warning" role="alert">{refusal.message}</p>
-  } else if @answer is some(preview) {
+  } else if @answer is some(:no_quote(why)) {
+    <p class="alert warning" role="alert">{why}</p>
+  } else if @answer is some(:quote(preview)) {
     <div class="card stack">
       <Headline amount={proposal.amount} unlocked={preview.unlocked}/>
       <ul class="verdicts">

@@ -58,7 +58,7 @@ const atEachDesk = (work) => Array.from({ length: 8 }, work);
 // Returns the gift's number, and what it was quoted.
 async function give(giver, day) {
   const proposal = { giver, amount: giftDollars, day };
-  const { shares, unlocked } = await call("desk/preview", { proposal });
+  const { shares, unlocked } = (await call("desk/preview", { proposal })).quote;
   try {
     return { number: await call("desk/record", { proposal, quoted: shares, note: "" }), unlocked };
   } catch (error) {
@@ -73,7 +73,7 @@ async function raceForOneDonor(day) {
   const terms = { title: "Limited", sponsor_id, starts: day, ends: day, cap, donor_limit: donorLimit };
   const id = await call("pledges/add", { terms: { ...terms, new_donors_only: true } });
   const proposal = { giver: unlisted("Zed Quill"), amount: giftDollars, day };
-  const { shares } = await call("desk/preview", { proposal });
+  const { shares } = (await call("desk/preview", { proposal })).quote;
   const tries = await Promise.allSettled(atEachDesk(() => call("desk/record", { proposal, quoted: shares, note: "" })));
   assert.equal(tries.filter((it) => it.status === "fulfilled").length, 1);
   for (const { reason } of tries) if (reason) assert.match(reason.message, /already on the list/);
