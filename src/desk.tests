@@ -1,7 +1,7 @@
 import tasks
 import server/scenarios { anonymous, kill, start, stored_rows }
 import ./main { play }
-import ./office { date, march_terms, open_office, quote_for, record_as }
+import ./office { date, from_unlisted, march_terms, open_office, quote_for, record_as }
 
 test "pledges stack, and a split gift stops at the donor's limit" with scenarios {
   play(() => {
@@ -86,14 +86,6 @@ test "a donor can't get a second limit by being entered again" with scenarios {
 
     expect record_as(office.sam, from_unlisted("Ann Lee", "another.ann@example.com")) == 3
   })
-}
-
-fn from_unlisted(name: Str, address: Str) -> Proposal {
-  Proposal {
-    giver: :unlisted(Unlisted { name, email: address }),
-    amount: 10,
-    day: date("2027-03-01"),
-  }
 }
 
 test "a mistake is refused in plain words" with scenarios {

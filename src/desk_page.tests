@@ -6,7 +6,7 @@ import server/scenarios { stored_rows, wait }
 import ./donors
 import ./gifts
 import ./main { play }
-import ./office { Office, date, march_terms, open_office }
+import ./office { Office, date, from_unlisted, march_terms, open_office, record_as }
 import ./pledges
 import ./terms { Terms }
 
@@ -193,5 +193,19 @@ test "whatever others do, an open desk says what a fresh one would" with scenari
 
     answer = css(".desk > :last-child")
     expect open.texts(answer) == fresh.texts(answer)
+  })
+}
+
+test "an address that's pasted with its name isn't taken for a stranger's"
+    with scenarios, test_tabs {
+  play(() => {
+    office = open_office()
+    _ = office.add_pledge(march_terms(office.acme_id, donor_limit: 10))
+    _ = record_as(office.sam, from_unlisted("Ann Lee", "ann@example.com"))
+    tab = office.sam.open_tab("/")
+    describe_gift(tab, "Ann Lee <ann@example.com>", not_listed, "10")
+    expect not tab.is_visible("Yes, it unlocks $10")
+    tab.type("Email, if they have one", "ann@example.com")
+    expect tab.is_visible("Ann Lee is already on the list with that email address.")
   })
 }

@@ -68,6 +68,15 @@ pub fn Office.proposal(self, name: Str, amount: Amount) -> Proposal {
   Proposal { giver, amount, day: date("2027-03-01") }
 }
 
+// A gift of $10 on March 1, from someone who is typed in.
+pub fn from_unlisted(name: Str, address: Str) -> Proposal {
+  Proposal {
+    giver: :unlisted(Unlisted { name, email: address }),
+    amount: 10,
+    day: date("2027-03-01"),
+  }
+}
+
 // Fails if the desk gives no quote.
 pub fn quote_for(staff: TestClient, proposal: Proposal) -> Preview {
   match staff.send(Server.desk.preview(proposal)) {
