@@ -155,3 +155,20 @@ test "a gift is recorded once, even if it's sent again after the server is kille
     expect office.matched() == [150]
   })
 }
+
+// Staff have told the donor by the time that they record the gift, so a refusal then is too late.
+test "a newcomer who has a name and a quote can be recorded" with scenarios {
+  set_time_limit(2m)
+  name = each("Ann Lee", "Bo Chen")
+  (before, after) = (each("", " ", "<", "mailto:"), each("", "\u{a0}", ">", ".", ", b@example.com"))
+  play(() => {
+    sam = open_office().sam
+    _ = record_as(sam, from_unlisted("Ann Lee", "ann@example.com"))
+    for address in ["", "ann@", "ann@example.com", "new@example.com"] {
+      proposal = from_unlisted(name, "{before}{address}{after}")
+      if sam.send(Server.desk.preview(proposal)) is :quote(preview) {
+        expect sam.send(Server.desk.record(proposal, Seen.of(preview.shares), "")) succeeds
+      }
+    }
+  })
+}
