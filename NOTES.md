@@ -54,6 +54,8 @@ The money:
 - Two donors never share an email address. Capitals and a "+tag" don't make it a different one.
 - Two donors can share a name only if each has an email address. Capitals, spacing and punctuation
   don't make it a different name.
+- A preview for someone who isn't listed needs no name or address. It gives no quote if what's typed
+  is a listed donor's, or if the address doesn't read.
 - Correcting a donor's details changes no match that's already recorded.
 - A sponsor may pay in advance, up to the cap. That isn't set against their other pledges.
 - If older data has a pledge that's paid beyond its cap, it still matches gifts. It takes no more

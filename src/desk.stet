@@ -45,8 +45,7 @@ export query preview(staff: Staff, db: State, proposal: Proposal) -> Answer {
       :quote(preview_for(db, staff, id, offer))
     }
     :unlisted(typed) => {
-      address = Email.read(unicode.trim(typed.email))
-      if donors.clash(db, staff, "", typed.name, address) is some(why) { return :no_quote(why) }
+      if objection(db, staff, typed) is some(why) { return :no_quote(why) }
       :quote(preview_for(db, staff, "", offer_from(db, "", typed.gave_before, proposal)))
     }
   }
@@ -159,19 +158,25 @@ export mutation record(
   ledger.record(edit db, gift, gave_before)
 }
 
+fn Unlisted.address(self) -> Email? { Email.read(unicode.trim(@email)) }
+
+// Why this can't be taken for someone who isn't listed, whether in a preview or to record a gift.
+fn objection(db: State, staff: Staff, typed: Unlisted) -> Text? {
+  if typed.address() is none and not typed.email.is_blank() {
+    return "That isn't an email address."
+  }
+
+  donors.clash(db, staff, "", typed.name, typed.address())
+}
+
 fn add_donor(edit db: State, edit tx: Tx, staff: Staff, typed: Unlisted) -> Text {
   name = DonorName.of(unicode.trim(typed.name))
     else fail calls.invalid("Enter the donor's name, in up to 100 characters.")
-  address = Email.read(unicode.trim(typed.email))
-  if address is none and not typed.email.is_blank() {
-    fail calls.invalid("That isn't an email address.")
-  }
-
-  donors.check_distinct(db, staff, "", name, address)
+  if objection(db, staff, typed) is some(why) { fail calls.invalid(why) }
   id = tx.new_id()
   db.donors.insert(id, access.for_staff(Donor {
     name,
-    email: address,
+    email: typed.address(),
     gave_before: typed.gave_before,
   }))
 

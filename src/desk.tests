@@ -93,7 +93,7 @@ test "a mistake is refused in plain words" with scenarios {
     (sam, ann) = (open_office().sam, from_unlisted("Ann Lee", ""))
     expect record_as(sam, from_unlisted(" ", "")) fails e
       and e.message.contains("Enter the donor's name")
-    expect record_as(sam, from_unlisted("Ann", "ann@")) fails e
+    expect sam.send(Server.desk.record(from_unlisted("Ann", "ann@"), Seen.of([]), "")) fails e
       and e.message == "That isn't an email address."
     expect record_as(sam, Proposal { ..ann, day: date("2027-03-02") }) fails e
       and e.message.contains("before the day")

@@ -93,13 +93,9 @@ export query one(staff: Staff, db: State, id: Text) -> History {
 
 export mutation update(staff: Staff, edit db: State, id: Text, change: Edit<Donor>) -> Donor {
   details = change.over(access.read_donor(db, staff, id))
-  check_distinct(db, staff, id, details.name, details.email)
+  if clash(db, staff, id, details.name, details.email) is some(why) { fail calls.invalid(why) }
   db.donors.put(id, access.for_staff(details))
   details
-}
-
-pub fn check_distinct(db: State, staff: Staff, own_id: Str, name: Str, address: Email?) {
-  if clash(db, staff, own_id, name, address) is some(why) { fail calls.invalid(why) }
 }
 
 // Why this name and address would list someone twice, or none if they wouldn't. `own_id` is the
