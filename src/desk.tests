@@ -172,3 +172,18 @@ test "a newcomer who has a name and a quote can be recorded" with scenarios {
     }
   })
 }
+
+test "Turkish capitals, another apostrophe or an unseen mark don't get a donor a second limit"
+    with scenarios {
+  (listed, again) = each(
+    ("Işık Demir", "IŞIK DEMİR"),
+    ("Jo O'Neil", "Jo O\u{2bc}Neil"),
+    ("Ann Lee", "Ann Lee\u{fe0f}"),
+  )
+  play(() => {
+    sam = open_office().sam
+    _ = record_as(sam, from_unlisted(listed, ""))
+    expect sam.send(Server.desk.record(from_unlisted(again, ""), Seen.of([]), "")) fails e
+      and e.message.contains("already on the list")
+  })
+}
