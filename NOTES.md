@@ -52,8 +52,10 @@ The money:
 - A pledge that has a payment or a match, even a void one, can't be deleted or change its sponsor.
 - Everyone can change their own name. A sponsor's is the one that staff see in a preview.
 - Two donors never share an email address. Capitals and a "+tag" don't make it a different one.
-- Two donors can share a name only if each has an email address. Capitals, spacing and punctuation
-  don't make it a different name.
+- Two donors can share a name only if each has an email address. Capitals, spacing, punctuation and
+  unseen characters don't make it a different name, and the Turkish ı and İ count as i.
+- If older data has two donors who break that rule, they still give and are matched. A correction to
+  either has to tell them apart.
 - A preview for someone who isn't listed needs no name or address. It gives no quote if what's typed
   is a listed donor's, or if the address doesn't read.
 - Correcting a donor's details changes no match that's already recorded.

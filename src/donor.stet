@@ -17,16 +17,27 @@ pub fn Donor.email_text(self) -> Text {
 // Any query can read an index, so donors are indexed by hashes.
 pub type Key = [u8; 32]
 
-// Capitals, spacing and punctuation don't make a name a different one.
+// Capitals, spacing, punctuation and unseen characters don't make a name a different one.
 pub fn name_key(name: Str) -> Key {
-  var letters = "", unspaced = ""
-  for character in unicode.name_key(name).chars {
-    if unicode.is_word_char(character) { letters.push_char(character) }
-    if not character.is_space() { unspaced.push_char(character) }
-  }
+  // Folding can split an apostrophe off a letter, as it does with ŉ.
+  letters = letters_of(unicode.name_key(letters_of(name)))
 
   // A name such as "?" mustn't be taken for one that hasn't been typed yet.
-  sha256.sha256(if letters.is_empty() { unspaced } else { letters })
+  if letters.is_empty() { return sha256.sha256(unicode.words(name).join("")) }
+
+  // Turkish pairs i with İ and ı with I, so all four are taken for one letter.
+  sha256.sha256(letters.replace("ı", "i").replace("i\u{307}", "i"))
+}
+
+fn letters_of(name: Str) -> Text {
+  var letters = ""
+  for character in name.chars {
+    is_apostrophe = character is '\u{2b9}'..='\u{2bf}'  // Unicode counts these as letters.
+    if is_apostrophe or unicode.is_default_ignorable(character) { continue }
+    if unicode.is_word_char(character) { letters.push_char(character) }
+  }
+
+  letters
 }
 
 // Mail to Ann+gala@Example.com reaches ann@example.com.
