@@ -1,7 +1,7 @@
 import test_tabs { css }
 import server/scenarios
 import ./main { play }
-import ./office { march_terms, open_office }
+import ./office { from_unlisted, march_terms, open_office, record_as }
 
 test "donors' totals leave out void gifts, and their details can be corrected"
     with scenarios, test_tabs {
@@ -66,5 +66,17 @@ test "a correction can't list someone twice" with scenarios {
       expect office.sam.send(Server.donors.update(bo.id, Edit.of(bo.details, details))) fails e
         and e.message.contains("already on the list")
     }
+  })
+}
+
+test "a company that gives isn't crowded out of the search by its employees" with scenarios {
+  play(() => {
+    sam = open_office().sam
+    _ = record_as(sam, from_unlisted("Birch Bank", ""))
+    for number in 0..8 {
+      _ = record_as(sam, from_unlisted("Teller {number}", "teller{number}@birchbank.example"))
+    }
+
+    expect sam.send(Server.donors.suggest("Birch Bank"))[0].details.name == "Birch Bank"
   })
 }
