@@ -2,6 +2,7 @@ import test_tabs { css }
 import server/scenarios
 import ./main { play }
 import ./office { from_unlisted, march_terms, open_office, record_as }
+import ./desk
 
 test "donors' totals leave out void gifts, and their details can be corrected"
     with scenarios, test_tabs {
@@ -78,5 +79,24 @@ test "a company that gives isn't crowded out of the search by its employees" wit
     }
 
     expect sam.send(Server.donors.suggest("Birch Bank"))[0].details.name == "Birch Bank"
+  })
+}
+
+// Otherwise staff are told that someone is on the list, and can't choose them.
+test "whoever is already on the list is offered first, however many others fit" with scenarios {
+  play(() => {
+    sam = open_office().sam
+    _ = record_as(sam, from_unlisted("Ann O'Lee-Ruiz", "ann@example.com"))
+    for number in 0..max_suggestions {
+      _ = record_as(sam, from_unlisted("Jo {number}", "o'lee-ruiz{number}.joann@example.com"))
+    }
+
+    names: List<Text> = ["Ann O'Lee-Ruiz", "ann olee ruiz", "ANN O LEE, RUIZ."]
+    for typed in names + ["ann@example.com", " Ann+gala@Example.com "] {
+      again = if typed.has('@') { from_unlisted("", typed) } else { from_unlisted(typed, "") }
+      expect sam.send(Server.desk.preview(again)) is :no_quote(why) and why.contains("already")
+      offered = sam.send(Server.donors.suggest(typed)).map(it => it.details.name)
+      expect offered.first() == "Ann O'Lee-Ruiz" and Set.of(offered).size == offered.size
+    }
   })
 }
