@@ -3,6 +3,7 @@ import calls { Edit }
 import email { Email }
 import fields
 import text_search
+import unicode
 import extra/data_table { Query, ServerPage }
 import server/backend { Staff }
 import ../share/money { Usd }
@@ -41,14 +42,26 @@ pub fn search(db: State, staff: Staff, words: [Text]) -> List<ListedDonor> {
   found
 }
 
-// The shortest names come first, so that Ann Lee can't be crowded out by Joanna Leeson.
+// Whoever has this very name or address comes first, since the desk won't list them again. Then
+// come the shortest names, so that Ann Leeds isn't crowded out by Joanna Leeson.
 export query suggest(staff: Staff, db: State, typed: Text) -> List<ListedDonor> {
   words = Query { search: typed }.search_words()
   if words.is_empty() { return [] }
-  var found = search(db, staff, words)
-  found.sort_by(it => it.details.name.size)
+  exact = ids_known_as(db, typed)
+  others = search(db, staff, words).filter(it => not exact.has(it.id))
+  var found = exact.map(id => ListedDonor { id, details: access.read_donor(db, staff, id) })
+  found.append(others.sorted_by(it => it.details.name.size))
   found.truncate(max_suggestions)
   found
+}
+
+fn ids_known_as(db: State, typed: Str) -> List<Text> {
+  if Email.read(unicode.trim(typed)) is some(address)
+      and db.donors.find(it => it.email, donor.email_key(address)) is some((id, _)) {
+    return [id]
+  }
+
+  db.donors.all_with_key(it => it.name, donor.name_key(typed)).keys()
 }
 
 export query list(staff: Staff, db: State, query: Query) -> ServerPage<DonorTotals> {
