@@ -209,3 +209,16 @@ test "an address that's pasted with its name isn't taken for a stranger's"
     expect tab.is_visible("Ann Lee is already on the list with that email address.")
   })
 }
+
+test "Enter doesn't choose a donor who was found for earlier text" with scenarios, test_tabs {
+  play(() => {
+    office = open_office()
+    _ = office.give("Ann Lee", 5)
+    tab = office.sam.open_tab("/")
+    tab.type("Donor", "Ann")
+    tab.set_network(:offline)
+    tab.type("Donor", "Anna Smith")
+    tab.press("enter")
+    expect tab.texts(css(".chosen-donor strong")) == []
+  })
+}
