@@ -222,3 +222,26 @@ test "Enter doesn't choose a donor who was found for earlier text" with scenario
     expect tab.texts(css(".chosen-donor strong")) == []
   })
 }
+
+test "Enter chooses the same donor on a bad network as on a good one" with scenarios, test_tabs {
+  set_time_limit(2m)
+  (earlier, typed) = (each("A", "Anna", "Bo", "Nobody"), each("Ann Lee", "Anna Smith", "Anna Wu"))
+  is_offline = each(false, true)
+  play(() => {
+    office = open_office()
+    _ = (office.give("Ann Lee", 5), office.give("Anna Smith", 5), office.give("Bo Chen", 5))
+    tab = office.sam.open_tab("/")
+    tab.type("Donor", earlier)
+    if is_offline { tab.set_network(:offline) }
+    tab.type("Donor", typed)
+    tab.press("enter")
+    tab.set_network(:ok)
+    wait(10s)
+    if is_offline and tab.is_visible("Donor") { tab.press_in("Donor", "enter") }
+    if typed == "Anna Wu" {
+      expect tab.is_visible("Name") and tab.value("Name") == typed
+    } else {
+      expect tab.texts(css(".chosen-donor strong")) == [typed]
+    }
+  })
+}
