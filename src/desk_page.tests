@@ -237,7 +237,6 @@ test "Enter chooses the same donor on a bad network as on a good one" with scena
     tab.press("enter")
     tab.set_network(:ok)
     wait(10s)
-    if is_offline and tab.is_visible("Donor") { tab.press_in("Donor", "enter") }
     if typed == "Anna Wu" {
       expect tab.is_visible("Name") and tab.value("Name") == typed
     } else {

@@ -68,10 +68,21 @@ view DonorSearch(edit choice: Choice?, edit newcomer: Unlisted) {
   live found = calls.keep_previous(@latest)
   live options = (@found.value else []).map(listed => Choice.listed(listed)) + [Choice.unlisted]
 
+  // Until the answer comes, the options are for earlier text. So none is highlighted, and Enter
+  // waits for the right ones.
+  live mode: combobox.Mode = if @latest is none { :suggest } else { :auto_highlight }
+  var is_enter_waiting = false
+
+  task pick_when_found {
+    run while @is_enter_waiting and @latest is not none
+
+    pick(@options[0])
+  }
+
   fn pick(picked: Choice) {
     @newcomer = if @typed.has('@') { Unlisted { email: @typed } } else { Unlisted { name: @typed } }
     @choice = picked
-    @typed = ""
+    (@typed, @is_enter_waiting) = ("", false)
     Window.focus("gift-amount")
   }
 
@@ -83,8 +94,9 @@ view DonorSearch(edit choice: Choice?, edit newcomer: Unlisted) {
       placeholder="Search by name or email"
       text={@typed}
       options={@options}
-      mode={:auto_highlight}
-      on.input={@typed = value}
+      mode={@mode}
+      on.input={(@typed, @is_enter_waiting) = (value, false)}
+      on.keydown.enter={@is_enter_waiting = @choice is none and @latest is none}
       on.pick={pick(value)}
     >
       view row(option) {
