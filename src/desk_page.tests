@@ -244,3 +244,12 @@ test "Enter chooses the same donor on a bad network as on a good one" with scena
     }
   })
 }
+
+test "a date with a short year isn't taken for one in this year" with scenarios, test_tabs {
+  play(() => {
+    tab = open_office().sam.open_tab("/")
+    describe_gift(tab, "Ann Lee", not_listed, "100")
+    tab.type("Date received", "0026-02-15")  // as a browser reads 02/15/26
+    expect not tab.is_visible("Record this gift")
+  })
+}
