@@ -253,3 +253,25 @@ test "a date with a short year isn't taken for one in this year" with scenarios,
     expect not tab.is_visible("Record this gift")
   })
 }
+
+test "a gift is recorded as its fields read, or not at all" with scenarios, test_tabs {
+  set_time_limit(2m)
+  (amount, cents) = each(("1,040.5", some(104_050)), ("12,50", none), ("0", none), ("", none))
+  (day, is_day) =
+    each(("2027-02-15", true), ("0027-02-15", false), ("2027-02-30", false), ("", false))
+  play(() => {
+    office = open_office()
+    tab = office.sam.open_tab("/")
+    describe_gift(tab, "Ann Lee", not_listed, "100")
+    tab.type("Date received", "2027-02-03")
+    tab.type("Amount", amount)
+    tab.type("Date received", day)
+    if tab.is_visible("Record this gift") { tab.click("Record this gift") }
+    if is_day and cents is not none {
+      saved = office.sam.send(Server.gifts.one(1)).gift
+      expect saved.amount.units == cents and saved.received == date(day)
+    } else {
+      expect stored_rows("gifts").is_empty()
+    }
+  })
+}
