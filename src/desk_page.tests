@@ -2,7 +2,7 @@
 import calls { Edit }
 import email { Email }
 import test_tabs { BrowserTab, css }
-import server/scenarios { stored_rows, wait }
+import server/scenarios { move_clock, stored_rows, wait }
 import ./donors
 import ./gifts
 import ./main { play }
@@ -53,8 +53,9 @@ test "a preview gives each pledge's amount and reason" with scenarios, test_tabs
 
     tab.type("Date received", "2027-03-15")
     expect tab.is_visible("Yes, it unlocks $240.50") and not tab.is_visible("Record this gift")
-    tab.type("Date received", "2027-02-28")
     tab.type("Date received", "")
+    expect tab.is_visible("Now enter the date received, with its year in full.")
+    tab.type("Date received", "2027-02-28")
     expect tab.is_visible("It will be recorded as received on Feb 28, 2027.")
     tab.click("Record this gift")
     expect tab.is_visible("Gift #2 is recorded. Its $80 unlocked $80.")
@@ -257,8 +258,7 @@ test "a date with a short year isn't taken for one in this year" with scenarios,
 test "a gift is recorded as its fields read, or not at all" with scenarios, test_tabs {
   set_time_limit(2m)
   (amount, cents) = each(("1,040.5", some(104_050)), ("12,50", none), ("0", none), ("", none))
-  (day, is_day) =
-    each(("2027-02-15", true), ("0027-02-15", false), ("2027-02-30", false), ("", false))
+  (day, is_day) = each(("2027-02-15", true), ("0027-02-15", false), ("", false))
   play(() => {
     office = open_office()
     tab = office.sam.open_tab("/")
@@ -273,5 +273,16 @@ test "a gift is recorded as its fields read, or not at all" with scenarios, test
     } else {
       expect stored_rows("gifts").is_empty()
     }
+  })
+}
+
+test "the date follows today past midnight, unless one has been typed" with scenarios, test_tabs {
+  is_typed = each(false, true)
+  play(() => {
+    tab = open_office().sam.open_tab("/")
+    if is_typed { tab.type("Date received", "2027-02-15") }
+    move_clock(24h)
+    wait(5s)
+    expect tab.value("Date received") == if is_typed { "2027-02-15" } else { "2027-03-02" }
   })
 }

@@ -12,17 +12,24 @@ pub view GiftDesk(listed: [PledgeView], today: Date) {
   var choice: Choice? = none
   var newcomer = Unlisted {}
   var amount: Amount? = none
-  var other_day: Date? = none  // While this is none, the date follows today past midnight.
+  var day: Date? = today
+  var is_day_typed = false
   var note: Note = ""
   var receipt: Receipt? = none
-  live day = @other_day else today
+
+  task follow_today_past_midnight {
+    run while not @is_day_typed
+    restart on today
+
+    @day = today
+  }
 
   fn start_over(recorded: Receipt) {
     @receipt = recorded
     @choice = none
     @amount = none
     @note = ""
-    @other_day = none
+    @is_day_typed = false
   }
 
   <title>"Gift desk"</title>
@@ -37,7 +44,7 @@ pub view GiftDesk(listed: [PledgeView], today: Date) {
       <DonorPicker choice={edit @choice} newcomer={edit @newcomer}/>
       <div class="pair">
         <MoneyField label="Amount" id="gift-amount" value={edit @amount}/>
-        <Field label="Date received" type="date" value={@day} on.change={@other_day = value}/>
+        <Field label="Date received" type="date" value={edit @day} on.input={@is_day_typed = true}/>
       </div>
       <Field
         label="Note for staff"
@@ -67,8 +74,10 @@ pub view GiftDesk(listed: [PledgeView], today: Date) {
         <p class="alert">
           if @choice is none {
             "Choose a donor and an amount to see what the gift would unlock."
-          } else {
+          } else if @amount is none {
             "Now enter an amount, such as 100 or 25.50."
+          } else {
+            "Now enter the date received, with its year in full."
           }
         </p>
         <OpenPledges listed={listed} today={today}/>
@@ -77,11 +86,11 @@ pub view GiftDesk(listed: [PledgeView], today: Date) {
   </div>
 }
 
-fn proposal_for(choice: Choice?, newcomer: Unlisted, amount: Amount?, day: Date) -> Proposal? {
+fn proposal_for(choice: Choice?, newcomer: Unlisted, amount: Amount?, day: Date?) -> Proposal? {
   giver: Giver = match try choice {
     :listed(chosen) => :listed(chosen.id)
     :unlisted => :unlisted(newcomer)
   }
 
-  Proposal { giver, amount: try amount, day }
+  Proposal { giver, amount: try amount, day: try day }
 }
