@@ -286,3 +286,13 @@ test "the date follows today past midnight, unless one has been typed" with scen
     expect tab.value("Date received") == if is_typed { "2027-02-15" } else { "2027-03-02" }
   })
 }
+
+test "a note can't be typed while its gift is being saved without it" with scenarios, test_tabs {
+  play(() => {
+    tab = open_office().sam.open_tab("/")
+    describe_gift(tab, "Ann Lee", not_listed, "100")
+    tab.set_network(:late_reply(1s))
+    tab.click("Record this gift")
+    expect tab.is_disabled("Note for staff")
+  })
+}
