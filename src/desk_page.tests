@@ -296,3 +296,24 @@ test "a note can't be typed while its gift is being saved without it" with scena
     expect tab.is_disabled("Note for staff")
   })
 }
+
+test "nothing on the desk takes a change during a save, and it all does afterwards"
+    with scenarios, test_tabs {
+  set_time_limit(2m)
+  (is_listed, is_saved) = (each(false, true), each(false, true))
+  play(() => {
+    office = open_office()
+    if is_listed { _ = office.give("Ann Lee", 5) }
+    tab = office.sam.open_tab("/")
+    describe_gift(tab, "Ann Lee", if is_listed { "Ann Lee" } else { not_listed }, "100")
+    tab.set_network(if is_saved { :late_reply(1s) } else { :late_request(1s) })
+    tab.click("Record this gift")
+    controls = ".desk > :first-child :is(input, button)"
+    expect tab.count(css(controls)) >= 4 and tab.count(css("{controls}:enabled")) == 0
+
+    if not is_saved { _ = office.add_pledge(march_terms(office.acme_id)) }
+    wait(5s)
+    expect tab.count(css("{controls}:disabled")) == 0
+    expect tab.value("Amount") == if is_saved { "" } else { "100" }
+  })
+}
