@@ -16,6 +16,7 @@ pub view GiftDesk(listed: [PledgeView], today: Date) {
   var is_day_typed = false
   var note: Note = ""
   var receipt: Receipt? = none
+  live is_saving = not Server.desk.record.pending.is_empty()
 
   task follow_today_past_midnight {
     run while not @is_day_typed
@@ -40,7 +41,8 @@ pub view GiftDesk(listed: [PledgeView], today: Date) {
     </hgroup>
   </header>
   <div class="desk">
-    <div class="card stack" data-never-store="">
+    // These are cleared once the gift is saved, so anything that was typed meanwhile would be lost.
+    <fieldset class="card stack" aria-label="The gift" disabled={@is_saving} data-never-store="">
       <DonorPicker choice={edit @choice} newcomer={edit @newcomer}/>
       <div class="pair">
         <MoneyField label="Amount" id="gift-amount" value={edit @amount}/>
@@ -53,7 +55,7 @@ pub view GiftDesk(listed: [PledgeView], today: Date) {
         placeholder="Optional, such as a check number"
         autocomplete="off"
       />
-    </div>
+    </fieldset>
     <div class="stack">
       if proposal_for(@choice, @newcomer, @amount, @day) is some(proposal) {
         <GiftPreview
