@@ -1,5 +1,5 @@
-import test_tabs { css }
-import server/scenarios { move_clock }
+import test_tabs { css, role }
+import server/scenarios { move_clock, wait }
 import ./desk { Proposal }
 import ./gifts
 import ./main { play }
@@ -64,5 +64,18 @@ test "the appeal's figures and chart leave out void gifts and other dates"
     expect tab.attribute(css(".chart > :nth-child(1) .given"), "style")?.contains("12.5") == true
     expect tab.attribute(css(".chart > :nth-child(2) > :first-child"), "style")?.contains("25")
       == true
+  })
+}
+
+test "the keyboard can read each day's figures off the chart" with scenarios, test_tabs {
+  play(() => {
+    office = open_office()
+    _ = office.manager.send(Server.appeal.save(Edit.of(none, appeal_in("Europe/London"))))
+    _ = office.add_pledge(march_terms(office.acme_id, donor_limit: 100))
+    _ = office.give("Bo", 300)
+    tab = office.manager.open_tab("/appeal")
+    tab.press_in("Settings", "tab")
+    wait(1s)
+    expect tab.texts(role(:tooltip)) == ["Mar 1: $300 given, $100 matched"]
   })
 }
