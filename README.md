@@ -61,7 +61,7 @@ The limit per donor relies on staff choosing the right donor. The app refuses a 
 ## The code
 src/ is the server, site/ is the page, and share/ is used by both. Start with src/matching.stet, src/state.stet and src/access.stet. Each .tests file is beside what it tests.
 
-The page uses Stet's look, data tables, combobox, dialogs, toasts, avatars and icons. The daily chart and the meters are plain markup, since there's no part for them.
+The page uses Stet's look, data tables, combobox, dialogs, toasts, tooltips, avatars and icons. The daily chart and the meters are plain markup, since there's no part for them.
 
 ## Putting it online
 Stet's pages are experimental, and `stet doc KNOWN.pages` lists their known bugs.

@@ -59,7 +59,7 @@ test "the appeal's figures and chart leave out void gifts and other dates"
     expect tab.texts(css("dd")) == ["$450", "45% of the $1,000 goal", "$350", "2 gifts", "$100"]
     expect tab.attribute(css(".goal .given"), "style")?.contains("35") == true
     expect tab.count(css(".chart > div")) == 3
-    expect tab.attribute(css(".chart > :nth-child(2)"), "title")
+    expect tab.attribute(css(".chart > :nth-child(2)"), "data-tip")
       == "Mar 1: $300 given, $100 matched"
     expect tab.attribute(css(".chart > :nth-child(1) .given"), "style")?.contains("12.5") == true
     expect tab.attribute(css(".chart > :nth-child(2) > :first-child"), "style")?.contains("25")

@@ -1,6 +1,7 @@
 // How the appeal is going.
 import icons { Icon }
 import locale
+import widgets/tooltips
 import ../../share/money { Usd, dollars }
 import ../../src/account
 import ../../src/appeal { DayTotal, Progress }
@@ -80,6 +81,7 @@ view DailyChart(days: [DayTotal]) {
           <small>{locale.date(days[days.size - 1].day, :month_and_day)}</small>
         </div>
       </div>
+      <tooltips.Tooltips/>
     }
   </section>
 }
@@ -87,7 +89,8 @@ view DailyChart(days: [DayTotal]) {
 view DayBar(total: DayTotal, best: Usd) {
   live label = "{locale.date(total.day, :month_and_day)}: {dollars(total.given)} given, {dollars(total.matched)} matched"
 
-  <div role="img" aria-label={@label} title={@label}>
+  // Tab skips the days with no gifts, since an appeal can last for a year.
+  <div role="img" aria-label={@label} data-tip={@label} tabindex={if total.gift_count > 0 { 0 }}>
     <div style.height="{percent(total.matched, best)}%"></div>
     <div class="given" style.height="{percent(total.given, best)}%"></div>
   </div>
