@@ -24,7 +24,7 @@ The proofs take Stet's store and accounts on trust, and say nothing of a call th
 
 **Proved for every mutation, including any that's added later** (src/state.stet and src/rules.stet). Each is also checked on every save. They're about changes, so only the first is checked of the rows that an earlier release saved.
 - A pledge's total, and each donor's total under it, is the sum of their matches that aren't void.
-- A listed donor's total never rises past the pledge's limit.
+- Every gift is from a listed donor, and a donor's total never rises past the pledge's limit.
 - A new match is at most its gift, and within its pledge's dates. A pledge for new donors matches only a donor who isn't marked as having given before, and has no standing gift from before its first day.
 - Each pledge that covers a new gift matches all of it, unless that uses up its cap or the donor's limit.
 - A gift gets the next number, and its matches are made along with it. All that can happen to them later is to be voided, together.
@@ -34,8 +34,8 @@ The proofs take Stet's store and accounts on trust, and say nothing of a call th
 - Only staff and managers record or void gifts, or change donors. Only a manager changes a pledge's terms or payments, voids a gift that someone else recorded, sets up the appeal or names someone else.
 
 **Proved of previewing and recording** (src/matching.stet, src/ledger.stet and src/desk.stet):
-- A preview has a verdict from every pledge, and its total is their sum. Each verdict stays within the pledge's terms, matches all that they allow, and gives a true reason. That a preview looks up the right donor is only tested.
-- A gift is saved with the amount and the day that were sent, and with just the shares that were quoted, or else it's refused. That the page sends the quote that it showed is only tested.
+- A preview has a verdict from every pledge, and its total is their sum. Each verdict stays within the pledge's terms, matches all that they allow, and gives a true reason. It's worked out for the amount, the day and the donor that were sent. That a newcomer isn't someone who's already listed is only checked, by name and address.
+- A gift is saved with the amount and the day that were sent, under the chosen donor or else a new one, and with just the shares that were quoted, or else it's refused. That the page sends the quote that it showed is only tested.
 - However a donor splits their giving, over any days and among other people's gifts, the pieces unlock no more than one gift of the whole would have. This is proved of the function that decides a match, while the pledge's terms stay the same and nothing is voided.
 
 **Proved of what a sponsor owes** (src/pledges.stet and src/statements.stet). On each pledge it's the total matched less that pledge's payments, or nothing if they've paid ahead, and paying it never takes them past the cap. A statement's running total leaves out void matches. The order of its lines, its pages and its download are only tested, and so is the page's sum over several pledges.

@@ -39,6 +39,17 @@ pub type Answer = quote(Preview) | no_quote(why: Text)
 
 // A query can't change the saved data, so this uses up nothing.
 export query preview(staff: Staff, db: State, proposal: Proposal) -> Answer {
+  // It's for the amount and the day that were asked about, and for that donor's own past giving.
+  claim if succeeds and result is :quote(shown) {
+    every line in shown.lines { is_verdict_on(db, staff, proposal, line) }
+  }
+
+  claim if succeeds and result is :quote(shown) {
+    shown.unlocked.units == shown.lines.sum(line => line.verdict.amount.units)
+      and shown.lines.map(line => line.pledge_id)
+        == access.pledges(db, User.of_staff(staff)).map(row => row.0)
+  }
+
   match proposal.giver {
     :listed(id) => {
       offer = offer_from(db, id, access.read_donor(db, staff, id).gave_before, proposal)
@@ -49,6 +60,18 @@ export query preview(staff: Staff, db: State, proposal: Proposal) -> Answer {
       :quote(preview_for(db, staff, "", offer_from(db, "", typed.gave_before, proposal)))
     }
   }
+}
+
+spec fn is_verdict_on(db: State, staff: Staff, proposal: Proposal, line: Line) -> Bool {
+  pledge = db.pledges.row(line.pledge_id) else return false
+  (donor_id, gave_before) = match proposal.giver {
+    :listed(id) => (id, access.read_donor(db, staff, id) returns saved and saved.gave_before)
+    :unlisted(typed) => ("", typed.gave_before)
+  }
+
+  first_gift = ledger.first_gift(db, donor_id, gave_before)
+  offer = Offer { amount: proposal.amount, day: proposal.day, first_gift }
+  line.verdict == ledger.verdict(db, line.pledge_id, pledge, donor_id, offer)
 }
 
 // `donor_id` is "" for someone who isn't listed.
@@ -113,7 +136,10 @@ export mutation record(
     db.gifts.row(result) is some(saved)
       and saved.amount == proposal.amount
       and saved.received == proposal.day
-      and (proposal.giver is :unlisted(_) or proposal.giver == :listed(saved.donor_id))
+      and match proposal.giver {
+        :listed(id) => saved.donor_id == id
+        :unlisted(_) => (old db).donors.row(saved.donor_id) is none
+      }
   }
 
   claim if succeeds {

@@ -92,6 +92,11 @@ pub fn gifts_are_recorded_by(before: State, after: State, user_id: Str, is_staff
   )
 }
 
+// Limits go by a donor's id, so a gift under any other id would get a limit of its own.
+pub fn gifts_are_from_listed_donors(before: State, after: State) -> Bool {
+  after.gifts.all_new_values(before.gifts, gift => gift.donor_id, id => after.donors.has(id))
+}
+
 pub fn gifts_join_the_end(before: State, after: State) -> Bool {
   after.gifts.all_changes(before.gifts, (number, was, _) => {
     was is not none or number == before.gifts.size() + 1

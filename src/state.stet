@@ -268,6 +268,12 @@ pub State is saved_state.Stored {
       rules.namesakes_have_addresses(before, after, reader),
     )
 
+    kept_givers = tx.keeps_rule(
+      "a gift is from a listed donor",
+      rules.gifts_are_from_listed_donors(before, after),
+    )
+    proved require kept_givers
+
     kept_new_donors = tx.keeps_rule(
       "a pledge for new donors matches only a new donor",
       rules.matches_are_for_covered_donors(before, after, reader),

@@ -6,9 +6,11 @@ import ./donor { DonorName }
 import ./ledger
 import ./office { date, march_gift, march_terms }
 
-// One pledge, "p", which has matched gift 1, of $100 from Ann.
+// One pledge, "p", which has matched gift 1, of $100 from Ann. Bo is listed too.
 fn with_one_match() -> State {
   var db = State {}
+  db.donors.put("ann", donor_row("Ann", ""))
+  db.donors.put("bo", donor_row("Bo", ""))
   db.pledges.insert("p", Pledge { terms: march_terms("acme", donor_limit: 150) })
   _ = ledger.record(edit db, march_gift("ann", 100), gave_before: false)
   db
@@ -127,6 +129,11 @@ test "only staff record a gift, in their own name and with the next number" {
   expect broken_by(:staff, db => db.gifts.put(each(0, 3), gift)).contains("next number")
 }
 
+test "a gift is from a listed donor" {
+  gift = Gift { ..march_gift(each("", "nobody"), 5), received: date("2027-04-01") }
+  expect broken_by(:staff, db => db.gifts.put(2, gift)).contains("from a listed donor")
+}
+
 test "not even a manager can edit or remove a gift or its match" {
   expect broken_by(:manager, db => db.gifts.put(1, march_gift("ann", 500))).contains("never edited")
   expect broken_by(:manager, db => db.gifts.remove(1)).contains("never edited")
@@ -217,9 +224,9 @@ test "a total can't be reset to make room" {
 }
 
 test "only staff change a donor" {
-  ann = access.for_staff(Donor { name: "Ann", email: none, gave_before: false })
-  expect broken_by(:staff, db => db.donors.put("ann", ann)) == ""
-  expect broken_by(:sponsor, db => db.donors.put("ann", ann)).contains("only staff change a donor")
+  (id, row) = (each("ann", "cy"), donor_row("Cy", ""))
+  expect broken_by(:staff, db => db.donors.put(id, row)) == ""
+  expect broken_by(:sponsor, db => db.donors.put(id, row)).contains("only staff change a donor")
 }
 
 fn by_sam() -> Voiding {
