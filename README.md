@@ -38,10 +38,10 @@ The proofs take Stet's store and accounts on trust, and say nothing of a call th
 - A gift is saved with the amount and the day that were sent, under the chosen donor or else a new one, and with just the shares that were quoted, or else it's refused. That the page sends the quote that it showed is only tested.
 - However a donor splits their giving, over any days and among other people's gifts, the pieces unlock no more than one gift of the whole would have. This is proved of the function that decides a match, while the pledge's terms stay the same and nothing is voided.
 
-**Proved of what a sponsor owes** (src/pledges.stet and src/statements.stet). On each pledge it's the total matched less that pledge's payments, or nothing if they've paid ahead, and paying it never takes them past the cap. A statement's running total leaves out void matches. The order of its lines, its pages and its download are only tested, and so is the page's sum over several pledges.
+**Proved of what a sponsor owes** (src/pledges.stet and src/statements.stet). Their list has every pledge of theirs. On each it's the total matched less that pledge's payments, or nothing if they've paid ahead, and paying it never takes them past the cap. A statement's running total leaves out void matches. That it lists each match just once and in order is only tested, as are its pages and its download, and the page's sum over several pledges.
 
 **Proved of what a sponsor can learn** (src/privacy.stet and src/access.stet):
-- No answer or refusal that they get depends on a donor's details, on a gift's note or on why it was voided, and a statement's lines don't depend on who gave. They do show what was matched and when, so a match that's cut short can hint that a donor has reached the limit.
+- No answer or refusal that they get depends on a donor's details, on a gift's note or on why it was voided, and nothing in a statement's line depends on who gave. That the order of the lines doesn't either is only tested. They do show what was matched and when, so a match that's cut short can hint that a donor has reached the limit.
 - No answer or refusal depends on another sponsor's pledge, or on whether it exists. The matches and payments that they're listed are their own pledge's. That another's matches and payments show in no other way is only tested.
 - Those two cover the seven queries that src/privacy.stet lists, which are all that a sponsor can call today. A query that's added later is only tested until it's listed there. So is what a mutation's reply gives away, and nothing covers how long a reply takes.
 - Only one function opens a donor's row, and it refuses a sponsor. The rules and the index that hashes it can look inside too.

@@ -27,6 +27,11 @@ export query list(user: User, db: State) -> List<PledgeView> {
     every listed in result { has_true_figures(db, listed) }
   }
 
+  // A pledge that was left out would be missing from what the sponsor is told they owe.
+  claim if succeeds {
+    result.map(it => it.id) == access.pledges(db, user).map(row => row.0)
+  }
+
   access.pledges(db, user).map(((id, pledge)) => shown(db, id, pledge))
 }
 

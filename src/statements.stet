@@ -15,6 +15,10 @@ pub data StatementLine { position: Int, day: Date, amount: Usd, total: Usd, is_v
 pub StatementLine is fields.Fields
 
 fn all_lines(db: State, user: User, pledge_id: Str) -> List<StatementLine> {
+  claim if succeeds {
+    access.matches_of(db, user, pledge_id) returns matches and result == lines_for(matches)
+  }
+
   lines_for(access.matches_of(db, user, pledge_id))
 }
 
