@@ -112,3 +112,20 @@ test "a clerk who becomes a sponsor can't fetch a donor's name by repeating an o
     expect repeated.status() == 403 and not repeated.contains("Ann Lee")
   })
 }
+
+test "an invitation's link ends if it's withdrawn, disabled or sent again" with scenarios {
+  ending = each("withdrawn", "disabled", "sent again")
+  play(() => {
+    (manager, since) = (signed_in("admin"), checkpoint())
+    manager.send(Server.people.invite("Cy", "cy@example.com", :manager))
+    (code, id) = (mailed_code("cy", since), id_of(manager, "cy"))
+    match ending {
+      "withdrawn" => manager.send(Server.people.withdraw(id))
+      "disabled" => manager.send(Server.people.set_disabled(id, true))
+      else => manager.send(Server.people.invite("Cy", "cy@example.com", :sponsor))
+    }
+
+    expect anonymous().send(Server.reset.set_password(code, "a-password")) fails e
+      and e.message == "This link has been used or has expired."
+  })
+}
