@@ -15,6 +15,21 @@ The brief leaves these open. Each says what the app does until the owner decides
    a voided gift frees. A gift's match is settled when it's recorded.
 5. **Can a cap be lowered below what the sponsor has paid?** No, since the app has no refunds. To
    show one, the manager removes the payment and enters what was kept.
+6. **Can a sponsor's address be corrected?** No, and a pledge that has a match keeps its sponsor. So
+   if the invitation was mistyped, or the contact has left, the manager can disable that account,
+   but the sponsor can never see that pledge. The alternative lets a manager move it to a new account.
+7. **Can a sponsor choose the name that staff read out?** Yes, even another sponsor's, which could
+   mislead a donor or get a payment entered on the wrong pledge. The alternative is that only a
+   manager names a sponsor.
+8. **Is a second gift with the same donor, amount and day a mistake?** It's recorded and matched with
+   no warning, whether two desks enter one check or someone enters it again after a reload. The
+   alternative is to ask first.
+9. **Do accents make a name a different one?** Yes, so "Jose Diaz" can be listed beside "José Díaz",
+   with a limit of his own, though the search finds both. The alternative refuses some real
+   namesakes until they're told apart.
+10. **May a sponsor see each match?** Yes, with its date and amount. That names nobody, but someone
+    who knows of a gift can pick it out, and a match that's cut short can show that its donor gave
+    before. The alternative is a total for each day.
 
 ## Rules that must always hold
 Who may see and do what:
@@ -35,7 +50,7 @@ The money:
 - Gifts are matched in the order they're recorded. A later gift never takes an earlier one's match.
 - A preview uses up nothing, and gives the reason for each pledge that doesn't match in full.
 - A gift is recorded with the match that its preview showed, or not at all.
-- A gift is recorded once, even if the connection drops and it's sent again.
+- A gift is recorded once, even if the connection drops and the page sends it again.
 - A recorded gift is never edited or removed. A mistake is voided, with a reason, and stays listed.
 - A sponsor's payments on a pledge stay within its cap, so a cap can't be lowered below them.
 - A sponsor owes the sum of their matches that aren't void, less what they've paid, or nothing if
@@ -46,6 +61,8 @@ The money:
 - A pledge's first and last days both count. A limit per donor can be left blank, for none.
 - "Today" is in the appeal's time zone, or in UTC until the appeal is set up.
 - A gift can be previewed for a future day, but not recorded for one.
+- The desk gives no preview until its amount and date both read, and is locked while a gift is saved.
+- The desk's search offers up to eight donors. Whoever has the very name or address comes first.
 - While a pledge has matches that aren't void, its first day and whom it covers are
   fixed. Its limit per donor can only go up, its cap can't go below what it has matched,
   and it can't end before the latest gift that it has matched.

@@ -54,6 +54,7 @@ The proofs take Stet's store and accounts on trust, and say nothing of a call th
 - Two people acting at once, on a cap, a donor's limit, a new donor, a void, a payment or a role (src/races.tests and src/desk.tests). On the built server, eight desks race for a cap and for a limit (test/busy_day.sh).
 - That a gift is recorded once through lost replies, crashes and disk faults.
 - That each route refuses whom it should, even after a change of role, and that no request gets as far as breaking a rule (src/access.tests).
+- That an open desk keeps up with other people, chooses the right donor on a bad network, and records just what its fields show (src/desk_page.tests).
 - Which names and addresses count as the same, "today" in the appeal's time zone, the appeal's progress, accounts, and the page.
 
 The limit per donor relies on staff choosing the right donor. The app refuses a repeated name or address, but can't tell that someone with a new address or another name is the same person. If that happens, void the gift and record it again under the right donor.
