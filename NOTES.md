@@ -3,18 +3,6 @@
 ## Open questions
 The brief leaves these open. Each says what the app does until the owner decides otherwise.
 
-1. **Who is a new donor?** Someone who had never given before the pledge's first day: they aren't
-   marked as having given before this ledger, and it has no earlier gift of theirs. They stay new
-   for the whole of that pledge, so two gifts of $50 unlock what one of $100 would. The other
-   reading is that only their very first gift counts.
-2. **Can several pledges match one gift?** Yes. Each matches it dollar for dollar, so $100 under two
-   pledges unlocks $200.
-3. **Which date has to be within a pledge's dates?** The day the gift was received, which staff may
-   set to an earlier day, even after the pledge has ended. It doesn't move the gift up the queue.
-4. **Does a new or raised pledge match gifts that are already recorded?** No. Nor does the room that
-   a voided gift frees. A gift's match is settled when it's recorded.
-5. **Can a cap be lowered below what the sponsor has paid?** No, since the app has no refunds. To
-   show one, the manager removes the payment and enters what was kept.
 6. **Can a sponsor's address be corrected?** No, and a pledge that has a match keeps its sponsor. So
    if the invitation was mistyped, or the contact has left, the manager can disable that account,
    but the sponsor can never see that pledge. The alternative lets a manager move it to a new account.
@@ -27,9 +15,6 @@ The brief leaves these open. Each says what the app does until the owner decides
 9. **Do accents make a name a different one?** Yes, so "Jose Diaz" can be listed beside "José Díaz",
    with a limit of his own, though the search finds both. The alternative refuses some real
    namesakes until they're told apart.
-10. **May a sponsor see each match?** Yes, with its date and amount. That names nobody, but someone
-    who knows of a gift can pick it out, and a match that's cut short can show that its donor gave
-    before. The alternative is a total for each day.
 
 ## Rules that must always hold
 Who may see and do what:
@@ -46,19 +31,27 @@ The money:
 - No pledge matches more than its cap, even when two gifts arrive together.
 - No pledge matches more than its limit for one donor, however their giving is split.
 - No pledge matches more than the gift, a gift outside its dates, or a donor that it doesn't cover.
-- Within those bounds, every pledge matches all that it can.
+- Within those bounds, every pledge matches all that it can. So $100 under two pledges unlocks $200.
 - Gifts are matched in the order they're recorded. A later gift never takes an earlier one's match.
+- A gift's match is settled when it's recorded. A new or raised pledge doesn't add to it, and nor
+  does the room that a voided gift frees.
 - A preview uses up nothing, and gives the reason for each pledge that doesn't match in full.
 - A gift is recorded with the match that its preview showed, or not at all.
 - A gift is recorded once, even if the connection drops and the page sends it again.
 - A recorded gift is never edited or removed. A mistake is voided, with a reason, and stays listed.
-- A sponsor's payments on a pledge stay within its cap, so a cap can't be lowered below them.
+- A sponsor's payments on a pledge stay within its cap, so a cap can't be lowered below them. The
+  app has no refunds. To show one, the manager removes the payment and enters what was kept.
 - A sponsor owes the sum of their matches that aren't void, less what they've paid, or nothing if
   they've paid ahead.
 
 ## Other rules that a user would notice
 - Amounts are US dollars and cents, from $0.01 to $1,000,000,000.
 - A pledge's first and last days both count. A limit per donor can be left blank, for none.
+- It's the day a gift was received that has to be within a pledge's dates. Staff may set that to an
+  earlier day, even after the pledge has ended, which doesn't move the gift up the queue.
+- A donor is new if they had never given before the pledge's first day: they aren't marked as having
+  given before this ledger, and it has no earlier gift of theirs. They stay new for the whole of
+  that pledge, so two gifts of $50 unlock what one of $100 would.
 - "Today" is in the appeal's time zone, or in UTC until the appeal is set up.
 - A gift can be previewed for a future day, but not recorded for one.
 - The desk gives no preview until its amount and date both read, and is locked while a gift is saved.
@@ -80,6 +73,8 @@ The money:
 - If older data has a pledge that's paid beyond its cap, it still matches gifts. It takes no more
   payments, and its cap can't go lower.
 - A sponsor sees each match's date and amount, which is the gift's amount if it was matched in full.
+  That names nobody, though someone who knows of a gift can pick it out, and a match that's cut
+  short can show that its donor gave before.
 - A void gift doesn't count against a donor's limit, or stop them from being new.
 - The appeal lasts up to a year. Its progress counts the gifts received in its dates, and their
   matches. A gift on any other day is still recorded and matched.
