@@ -1,9 +1,11 @@
 // Scenes get their users from `joined`, `signed_in` and `join_by_form`, and from people.tests.
+import calls { Edit }
 import test_tabs { BrowserTab, open_tab }
 import server/scenarios {
   Checkpoint, Reply, TestClient, anonymous, as_user, becomes_true, checkpoint, last_as_reply,
 }
 import ./main { play }
+import ./office { march_terms, open_office, quote_for }
 import ./people { invited }
 
 // `Server.FILE.NAME(…)` makes the call that the page would. A client's `send` sends it and returns
@@ -97,5 +99,18 @@ test "someone changes their own name" with scenarios, test_tabs {
     tab.type("Your name", "Maya Ortiz")
     tab.click("Change name")
     expect manager.send(Server.account.me()).name == "Maya Ortiz"
+  })
+}
+
+test "a sponsor can't take another's name, and their page doesn't offer it"
+    with scenarios, test_tabs {
+  play(() => {
+    (office, _) = (open_office(), invited("Bolt"))
+    _ = office.add_pledge(march_terms(office.acme_id))
+    expect office.acme.send(Server.account.rename(Edit.of("Acme", "Bolt"))) fails e
+      and e.kind is :forbidden
+    expect quote_for(office.sam, office.proposal("Ann", 5)).lines.map(it => it.sponsor) == ["Acme"]
+    tab = office.acme.open_tab("/account")
+    expect tab.is_visible("Change password") and not tab.is_visible("Change name")
   })
 }
