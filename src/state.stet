@@ -159,6 +159,11 @@ pub State is saved_state.Stored {
       tx.keeps_rule("only a manager can set someone else's name", only_own_name or is_manager)
     proved require kept_names
 
+    // Staff know a pledge by its sponsor's name. With the rule above, only a manager changes that.
+    renamed_by_staff = names.all_changes(before.names, (_, was, _) => was is none or is_staff)
+    kept_sponsor_names = tx.keeps_rule("a sponsor changes nobody's name", renamed_by_staff)
+    proved require kept_sponsor_names
+
     kept_appeal = tx.keeps_rule(
       "only a manager sets up the appeal",
       is_manager or after.appeal == before.appeal,

@@ -38,6 +38,14 @@ test "only a manager can set someone else's name" {
   expect broken_by(:manager, db => db.names.put("ann", "Ann")) == ""
 }
 
+test "a sponsor can't change or remove even their own name" {
+  var named = State {}
+  named.names.put("sam", "Sam")
+  expect broken_from(named, :sponsor, db => db.names.put("sam", "Bolt")).contains("nobody's name")
+  expect broken_from(named, :sponsor, db => db.names.remove("sam")).contains("nobody's name")
+  expect broken_from(named, :staff, db => db.names.put("sam", "Samuel")) == ""
+}
+
 test "only a manager sets a pledge's terms" {
   (id, raised) = (each("p", "another"), march_terms("acme", cap: 2_000))
   pledge = Pledge { terms: raised, matched: if id == "p" { 100 } else { 0 } }
