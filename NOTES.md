@@ -6,9 +6,6 @@ The brief leaves these open. Each says what the app does until the owner decides
 6. **Can a sponsor's address be corrected?** No, and a pledge that has a match keeps its sponsor. So
    if the invitation was mistyped, or the contact has left, the manager can disable that account,
    but the sponsor can never see that pledge. The alternative lets a manager move it to a new account.
-7. **Can a sponsor choose the name that staff read out?** Yes, even another sponsor's, which could
-   mislead a donor or get a payment entered on the wrong pledge. The alternative is that only a
-   manager names a sponsor.
 8. **Is a second gift with the same donor, amount and day a mistake?** It's recorded and matched with
    no warning, whether two desks enter one check or someone enters it again after a reload. The
    alternative is to ask first.
@@ -25,7 +22,7 @@ Who may see and do what:
 - **Staff** see every pledge, gift and donor. They preview and record gifts, correct donors' details,
   and void the gifts that they recorded themselves.
 - **A manager** does all that, and alone enters pledges and sponsors' payments, voids other people's
-  gifts, sets up the appeal, and invites people and gives them roles.
+  gifts, sets up the appeal, invites people and gives them roles, and changes a sponsor's name.
 
 The money:
 - No pledge matches more than its cap, even when two gifts arrive together.
@@ -60,7 +57,7 @@ The money:
   fixed. Its limit per donor can only go up, its cap can't go below what it has matched,
   and it can't end before the latest gift that it has matched.
 - A pledge that has a payment or a match, even a void one, can't be deleted or change its sponsor.
-- Everyone can change their own name. A sponsor's is the one that staff see in a preview.
+- Staff and managers change their own names. A sponsor's is the one that staff see in a preview.
 - Two donors never share an email address. Capitals and a "+tag" don't make it a different one.
 - Two donors can share a name only if each has an email address. Capitals, spacing, punctuation and
   unseen characters don't make it a different name, and the Turkish ı and İ count as i.

@@ -31,7 +31,7 @@ The proofs take Stet's store and accounts on trust, and say nothing of a call th
 - While a pledge has matches that aren't void, it keeps its first day and whom it covers, its limit per donor doesn't go down, and it doesn't end before them.
 - A pledge is only given to someone who is a sponsor. Once it has a match or a payment, it keeps that sponsor and isn't deleted.
 - Neither a payment nor a lower cap takes a pledge's payments past its cap.
-- Only staff and managers record or void gifts, or change donors. Only a manager changes a pledge's terms or payments, voids a gift that someone else recorded, sets up the appeal or names someone else.
+- Only staff and managers record or void gifts, or change donors. Only a manager changes a pledge's terms or payments, voids a gift that someone else recorded, sets up the appeal, or names someone else. A sponsor can't change even their own name.
 
 **Proved of previewing and recording** (src/matching.stet, src/ledger.stet and src/desk.stet):
 - A preview has a verdict from every pledge, and its total is their sum. Each verdict stays within the pledge's terms, matches all that they allow, and gives a true reason. It's worked out for the amount, the day and the donor that were sent. That a newcomer isn't someone who's already listed is only checked, by name and address.

@@ -3,6 +3,7 @@
 // that takes one can't be called for a sponsor.
 import calls
 import server/backend { Staff, User }
+import server/members { Member, Members }
 import server/private_rows { Private }
 import ./donor { Donor }
 import ./roles { Role }
@@ -13,6 +14,19 @@ pub fn is_manager(rank: Int) -> Bool { rank >= Role.manager.rank() }
 
 pub fn check_manager(staff: Staff) {
   if not is_manager(staff.role) { fail calls.forbidden("Only a manager can do that.") }
+}
+
+// ## Accounts
+
+// A manager can change a sponsor's details, and nobody else's.
+pub fn sponsor_to_manage(accounts: Members, staff: Staff, id: Str) -> Member {
+  check_manager(staff)
+  member = accounts.get(id) else fail calls.not_found("There's no such account.")
+  if is_staff(member.role) {
+    fail calls.forbidden("Only a sponsor's details can be changed.")
+  }
+
+  member
 }
 
 // ## Pledges

@@ -126,8 +126,8 @@ test "a sponsor can't tell what another has pledged" with scenarios {
   })
 }
 
-// `two_worlds` can't make up these two calls. If either got as far as gift 1's donor, its answer
-// would show whether that's Ann.
+// `two_worlds` can't make up these calls. If one got as far as gift 1's donor, its answer would
+// show whether that's Ann.
 fn try_donor_writes(office: Office, quoted: List<Share>) {
   donor_id = copy office.sam.send(Server.gifts.one(1)).gift.donor_id
   details = Donor { name: "Ann Lee", email: none, gave_before: false }
@@ -140,6 +140,7 @@ fn try_donor_writes(office: Office, quoted: List<Share>) {
   for outsider in [copy office.acme, anonymous()] {
     _ = outsider.post_call(Server.desk.record(proposal, Seen.of(quoted), ""))
     _ = outsider.post_call(Server.donors.update(donor_id, Edit.of(details, details)))
+    _ = outsider.post_call(Server.account.rename(Edit.of("Acme", "Ann Lee")))
   }
 }
 
@@ -169,6 +170,7 @@ fn set_up_users(name: Str) -> Customer {
   raised = Terms { ..terms, donor_limit: 1_020 }
   _ = admin.send(Server.pledges.update(pledge_id, Edit.of(terms, raised)))
   admin.send(Server.pledges.delete(admin.send(Server.pledges.add(terms)), Seen.of(terms)))
+  _ = admin.send(Server.people.rename_sponsor(sponsor_id, Edit.of(name, name)))
   admin.send(Server.people.invite("Spare", "spare-{name}@example.com", :sponsor))
   spare_id = id_of(admin, "spare-{name}")
   for role in [Role.manager, :staff] { admin.send(Server.people.set_role(spare_id, role)) }
@@ -184,7 +186,7 @@ fn set_up_users(name: Str) -> Customer {
       "/_calls/people/*", "/_calls/pledges/add", "/_calls/pledges/update", "/_calls/pledges/delete",
       "/_calls/pledges/sponsors", "/_calls/payments/add", "/_calls/payments/remove",
       "/_calls/appeal/progress", "/_calls/appeal/settings", "/_calls/appeal/save", "/_calls/desk/*",
-      "/_calls/gifts/*", "/_calls/donors/*",
+      "/_calls/gifts/*", "/_calls/donors/*", "/_calls/account/rename",
     ],
     refused: [(signed_out, "/_calls/account/me"), (clerk, only_for_managers)],
     leavers: [(leaver, admin.new_call(Server.people.set_disabled(leaver_id, true)))],

@@ -1,6 +1,6 @@
 // Joining, signing in, and a user's own account.
 import calls { Edit }
-import server/backend { Password, Session, Tx, User }
+import server/backend { Password, Session, Staff, Tx, User }
 import ../share/joining { anyone_may_join }
 import ./access
 import ./account_mail
@@ -14,25 +14,26 @@ pub data Me { name: UserName, is_staff: Bool, is_manager: Bool }
 
 export query me(user: User, db: State) -> Me {
   Me {
-    name: own_name(db, user),
+    name: saved_name(db, user.id),
     is_staff: access.is_staff(user.role),
     is_manager: access.is_manager(user.role),
   }
 }
 
+// A sponsor's name is what staff read out, so only `people.rename_sponsor` changes that.
 export mutation rename(
-  user: User,
+  staff: Staff,
   edit db: State,
   edit tx: Tx,
   change: Edit<UserName>,
 ) -> UserName {
-  name = change.over(own_name(db, user))
+  name = change.over(saved_name(db, staff.id))
   db.names.put(tx.user_id, name)
   name
 }
 
-fn own_name(db: State, user: User) -> UserName {
-  db.names.get(user.id) else panic("every account is made with a name")
+pub fn saved_name(db: State, user_id: Str) -> UserName {
+  db.names.get(user_id) else panic("every account is made with a name")
 }
 
 // The page calls this twice: the first call mails a code, and the second brings it. Without that, a

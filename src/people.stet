@@ -3,7 +3,7 @@
 //
 // Nothing here sets a password or an address, since whoever can do that can sign in as anyone, and
 // read what's private to them. People choose their own passwords, by a link that's mailed to them.
-import calls
+import calls { Edit }
 import server/backend { After, Staff, Tx }
 import server/members
 import server/password_reset
@@ -93,6 +93,21 @@ export mutation set_disabled(
   } else {
     members.enable(edit tx, id, members.as_staff(staff), database)
   }
+}
+
+// ## A sponsor's details
+
+export mutation rename_sponsor(
+  staff: Staff,
+  edit db: State,
+  edit tx: Tx,
+  id: Text,
+  change: Edit<UserName>,
+) -> UserName {
+  _ = access.sponsor_to_manage(tx.members, staff, id)
+  name = change.over(account.saved_name(db, id))
+  db.names.put(id, name)
+  name
 }
 
 // ## Someone who has a pledge stays a sponsor

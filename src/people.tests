@@ -3,7 +3,7 @@ import test_tabs { open_tab }
 import server/scenarios { TestClient, anonymous, checkpoint, kill, start }
 import ./account { mailed_code, signed_in }
 import ./main { play }
-import ./office { march_terms, open_office }
+import ./office { march_terms, open_office, quote_for }
 import ./people
 import ./reset
 import ./roles { Role }
@@ -127,5 +127,40 @@ test "an invitation's link ends if it's withdrawn, disabled or sent again" with 
 
     expect anonymous().send(Server.reset.set_password(code, "a-password")) fails e
       and e.message == "This link has been used or has expired."
+  })
+}
+
+// ## A sponsor's name
+
+test "a manager renames a sponsor, and previews show that" with scenarios, test_tabs {
+  play(() => {
+    office = open_office()
+    _ = office.add_pledge(march_terms(office.acme_id))
+    tab = office.manager.open_tab("/people")
+    tab.click("Manage acme@example.com")
+    tab.type("Their name", "Acme Foundation")
+    tab.click("Change name")
+    expect quote_for(office.sam, office.proposal("Ann", 5)).lines.map(it => it.sponsor)
+      == ["Acme Foundation"]
+    tab.click("Done")
+    tab.click("Manage sam@example.com")
+    expect tab.is_visible("Disable account") and not tab.is_visible("Change name")
+  })
+}
+
+test "only a manager renames a sponsor, and staff rename only themselves" with scenarios {
+  play(() => {
+    office = open_office()
+    renaming = Server.people.rename_sponsor(office.acme_id, Edit.of("Acme", "Bolt"))
+    for caller in [copy office.sam, copy office.acme] {
+      expect caller.send(renaming) fails e and e.kind is :forbidden
+    }
+
+    sam_id = id_of(office.manager, "sam")
+    expect office.manager.send(Server.people.rename_sponsor(sam_id, Edit.of("Sam", "Bo"))) fails e
+      and e.kind is :forbidden
+    _ = office.sam.send(Server.account.rename(Edit.of("Sam", "Sam Reyes")))
+    expect office.manager.send(Server.people.list()).map(it => it.name).sorted()
+      == ["Acme", "Manager", "Sam Reyes"]
   })
 }

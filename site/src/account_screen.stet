@@ -16,7 +16,11 @@ view AccountScreen() at "/account" in Shell {
       <a class="button narrow-only" href="/people">"Manage people"</a>
     }
   </header>
-  <NameForm name={@me.name}/>
+  if @me.is_staff {
+    <NameForm name={@me.name}/>
+  } else {
+    <p class="muted">"Staff know you as {@me.name}. To change that, ask the fundraising manager."</p>
+  }
   <form
     class="card short"
     on.submit={

@@ -1,10 +1,12 @@
 // The manager's list of accounts. For anyone else the query is refused, and they get the error
 // page.
+import editing { Draft }
 import fields
 import icons { Icon }
 import extra/data_table { DataTable }
 import widgets/dialog
 import widgets/toasts
+import ../../src/account { UserName }
 import ../../src/people { Person }
 import ../../src/roles { Role }
 import ./layout { Field, Shell }
@@ -126,6 +128,9 @@ view PersonDialog(person: Person, on.close) {
           </button>
         }
       </div>
+      if person.role is :sponsor and UserName.of(person.name) is some(name) {
+        <SponsorNameForm id={person.id} name={name}/>
+      }
       <div class="row">
         <button on.click={await Server.people.set_disabled(person.id, not person.is_disabled)}>
           if person.is_disabled { "Enable account" } else { "Disable account" }
@@ -137,4 +142,26 @@ view PersonDialog(person: Person, on.close) {
       </div>
     </div>
   </dialog.Dialog>
+}
+
+view SponsorNameForm(id: Str, name: UserName) {
+  var draft = Draft.of(name)
+
+  <form
+    edits={edit @draft}
+    key={id}
+    on.submit={
+      await Server.people.rename_sponsor(id, form)
+      toasts.show("Their name has been changed.", kind: :success)
+    }
+  >
+    <Field
+      label="Their name"
+      hint="Use the name that donors should hear."
+      value={edit @draft}
+      required
+      autocomplete="off"
+    />
+    <button>"Change name"</button>
+  </form>
 }
