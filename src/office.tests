@@ -1,9 +1,9 @@
 // What the scenes share. Each starts on March 1, 2027.
 import calls { Seen }
 import time { Date }
-import server/scenarios { TestClient }
+import server/scenarios { TestClient, checkpoint }
 import ../share/money { Amount, Usd }
-import ./account { signed_in }
+import ./account { code_mailed_to, signed_in }
 import ./desk { Giver, Preview, Proposal, Unlisted }
 import ./donors
 import ./people { invited }
@@ -52,6 +52,23 @@ pub fn march_gift(donor_id: Str, amount: Amount) -> Gift {
 
 // Returns the new pledge's id.
 pub fn Office.add_pledge(self, terms: Terms) -> Text { @manager.send(Server.pledges.add(terms)) }
+
+// `code` is from the link in her invitation.
+pub data Ruth { id: Text, code: Text }
+
+// Invites Ruth Cole at a mistyped address. She and then Acme each get a pledge that covers
+// yesterday and today, with a cap of $1,000 and a limit of $250.
+pub fn Office.add_two_pledges(self) -> Ruth {
+  since = checkpoint()
+  @manager.send(Server.people.invite("Ruth Cole", "ruth@exmaple.org", :sponsor))
+  id = copy @manager.send(Server.pledges.sponsors()).filter(it => it.name == "Ruth Cole")[0].id
+  for sponsor_id in [copy id, copy @acme_id] {
+    terms = march_terms(sponsor_id, donor_limit: 250)
+    _ = @add_pledge(Terms { ..terms, starts: date("2027-02-28") })
+  }
+
+  Ruth { id, code: code_mailed_to("ruth@exmaple.org", since) }
+}
 
 // What each pledge has matched, in the order that they were entered.
 pub fn Office.matched(self) -> List<Usd> { @sam.send(Server.pledges.list()).map(it => it.matched) }
