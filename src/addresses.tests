@@ -1,11 +1,12 @@
 // A manager changes a sponsor's address.
 import calls { Seen }
 import test_tabs
-import server/scenarios { TestClient, anonymous, as_user, checkpoint }
+import server/scenarios { TestClient, anonymous, as_user, checkpoint, kill, start, wait }
 import ./account { code_mailed_to }
 import ./main { play }
 import ./office { Office, date, open_office }
 import ./payments
+import ./people
 import ./pledges
 import ./reset
 
@@ -47,5 +48,85 @@ test "a sponsor whose address was mistyped can still get to their pledge"
     expect listed[0].matched == 100 and listed[0].paid == 40 and listed[0].owed == 60
     _ = office.give("Ann Lee", 200)
     expect office.matched() == [250, 250]
+  })
+}
+
+// ## Whatever has happened to the account
+
+type Step = accept | ask_for_link | disable | restart | change_address(goes_back: Bool)
+type Steps = List<Step> where it.size <= 6
+
+// All that has been given to whoever has one address.
+data Holder {
+  address: Text,
+  codes: List<Text> = [],
+  passwords: List<Text> = [],
+  sessions: List<TestClient> = [],
+}
+
+// Follows the newest link, which has to lead to this pledge alone.
+fn Holder.accept(edit self, password: Str, pledge_id: Str) {
+  code = @codes.pop() else return
+  session = follow_link(code, @address, password)
+  expect session.send(Server.pledges.list()).map(it => it.id) == [pledge_id]
+  @passwords.push(password)
+  @sessions.push(session)
+}
+
+fn Holder.check_shut_out(self, newest_address: Str) {
+  for code in @codes { expect is_dead_link(code) }
+  for session in @sessions {
+    expect session.send(Server.pledges.list()) fails e and e.kind is :signed_out
+  }
+
+  password = @passwords.last() else return
+  for address in [copy @address, Text(newest_address)] {
+    expect anonymous().send(Server.account.sign_in(address, password)) fails e
+      and e.message == "Those details don't match an account."
+  }
+}
+
+test "a sponsor's newest address gets to their pledge, and no earlier one does" (steps: Steps)
+    with scenarios, test_tabs {
+  set_time_limit(5m)
+  play(() => {
+    office = open_office()
+    invitee = office.add_two_pledges()
+    _ = office.give("Ann Lee", 100)
+    pledge_id = copy office.sam.send(Server.pledges.list())[0].id
+    var holder = Holder { address: "ruth@exmaple.org", codes: [invitee.code] }
+    var earlier = List<Holder>(), is_disabled = false
+    for number, step in steps + [Step.change_address(false), Step.accept] {
+      match step {
+        :accept => if not is_disabled { holder.accept("password-{number}", pledge_id) }
+        :ask_for_link => {
+          if is_disabled { continue }
+          wait(11m)  // At most one link is sent every ten minutes.
+          since = checkpoint()
+          anonymous().send(Server.reset.send_link(holder.address))
+          holder.codes.push(code_mailed_to(holder.address, since))
+        }
+        :disable => {
+          office.manager.send(Server.people.set_disabled(invitee.id, true))
+          is_disabled = true
+        }
+        :restart => {
+          kill()
+          start([])
+        }
+        :change_address(goes_back) => {
+          address = if goes_back and earlier.last() is some(last) {
+            copy last.address
+          } else {
+            "contact{number}@example.org"
+          }
+
+          code = change_by_page(office, holder.address, address)
+          earlier.push(replace(edit holder, Holder { address, codes: [code] }))
+          is_disabled = false
+          for replaced in earlier { replaced.check_shut_out(holder.address) }
+        }
+      }
+    }
   })
 }
