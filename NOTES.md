@@ -3,9 +3,6 @@
 ## Open questions
 The brief leaves these open. Each says what the app does until the owner decides otherwise.
 
-6. **Can a sponsor's address be corrected?** No, and a pledge that has a match keeps its sponsor. So
-   if the invitation was mistyped, or the contact has left, the manager can disable that account,
-   but the sponsor can never see that pledge. The alternative lets a manager move it to a new account.
 8. **Is a second gift with the same donor, amount and day a mistake?** It's recorded and matched with
    no warning, whether two desks enter one check or someone enters it again after a reload. The
    alternative is to ask first.
@@ -18,11 +15,14 @@ Who may see and do what:
 - **A visitor** can only sign in, or reset a password. Nobody joins without an invitation.
 - **A sponsor** sees their own pledges and what they owe. They never see anyone else's pledge, or a
   donor's name or address, and they change nothing in the ledger.
+- **An address that has been replaced** loses its password, sessions and links at once, and so sees
+  none of that sponsor's pledges.
 - **Someone who has a pledge** stays a sponsor, so they can't be given a role that sees donors.
 - **Staff** see every pledge, gift and donor. They preview and record gifts, correct donors' details,
   and void the gifts that they recorded themselves.
 - **A manager** does all that, and alone enters pledges and sponsors' payments, voids other people's
-  gifts, sets up the appeal, invites people and gives them roles, and changes a sponsor's name.
+  gifts, sets up the appeal, invites people and gives them roles, and changes a sponsor's name or
+  address. Nobody else's address can be changed.
 
 The money:
 - No pledge matches more than its cap, even when two gifts arrive together.
@@ -58,6 +58,9 @@ The money:
   and it can't end before the latest gift that it has matched.
 - A pledge that has a payment or a match, even a void one, can't be deleted or change its sponsor.
 - Staff and managers change their own names. A sponsor's is the one that staff see in a preview.
+- A sponsor's new address is mailed a link that lasts a week, and they're listed as invited until
+  it's used. The change enables a disabled account. It's refused if the address doesn't read, is
+  another account's, or is the one that they have. The old one is free to be used again.
 - Two donors never share an email address. Capitals and a "+tag" don't make it a different one.
 - Two donors can share a name only if each has an email address. Capitals, spacing, punctuation and
   unseen characters don't make it a different name, and the Turkish ı and İ count as i.

@@ -3,7 +3,7 @@
 A charity's appeal ledger, written in Stet. It works out which sponsors' pledges match a gift, so staff can truthfully tell a donor what it will unlock.
 
 - **Staff** preview a gift, with each pledge's amount and reason, and record it. They can search and download the ledger, void a mistake, and follow the appeal's progress.
-- **The manager** also enters pledges and sponsors' payments, sets up the appeal, and invites people.
+- **The manager** also enters pledges and sponsors' payments, sets up the appeal, invites people, and changes a sponsor's name or address.
 - **Sponsors** see what they owe on their own pledges, with a statement that names no donor.
 
 NOTES.md has the rules, and the questions that the brief left open.
@@ -12,7 +12,7 @@ NOTES.md has the rules, and the questions that the brief left open.
 
     ADMIN_EMAIL=you@example.org ADMIN_PASSWORD=choose-a-password stet run --watch
 
-That needs Node 22.15 or later. Open http://127.0.0.1:8081 and sign in as that first manager. Set the time zone under Appeal, invite staff and sponsors under People, and enter the pledges. `stet run` prints each invitation instead of mailing it. The server starts with no settings too, but then nobody has an account. Any manager can demote or disable another.
+That needs Node 22.15 or later. Open http://127.0.0.1:8081 and sign in as that first manager. Set the time zone under Appeal, invite staff and sponsors under People, and enter the pledges. `stet run` prints each invitation instead of mailing it. The server starts with no settings too, but then nobody has an account. Any manager can demote or disable another. A manager who changes a sponsor's address to one of their own can sign in as that sponsor, and could do that to anyone else by first making them a sponsor.
 
     stet prove                # proves the claims
     stet test --scripts       # runs the tests, and then tries the built server
@@ -46,12 +46,14 @@ The proofs take Stet's store and accounts on trust, and say nothing of a call th
 - Those two cover the seven queries that src/privacy.stet lists, which are all that a sponsor can call today. A query that's added later is only tested until it's listed there. So is what a mutation's reply gives away, and nothing covers how long a reply takes.
 - Only one function opens a donor's row, and it refuses a sponsor. The rules and the index that hashes it can look inside too.
 - Only one of the app's functions sets a role, and only one removes an account. Neither takes someone who has a pledge out of the sponsor's role. That a sponsor's address in ADMIN_EMAIL doesn't either is only tested.
+- Only one function changes an address, and only when a manager asks it for a sponsor's. That the old address then loses everything is only tested.
 
 **Checked on every save, but not proved:** a pledge's total is within its cap (its row's type allows nothing else), only a manager gives a role, and not to someone who has a pledge unless it's the sponsor's, two donors never share an address, and they share a name only if each has one.
 
 **Only tested:**
 - The whole server against a slow model, to the cent, with previews, voids, changed terms, corrected donors, payments and restarts (src/model.tests).
-- Two people acting at once, on a cap, a donor's limit, a new donor, a void, a payment or a role (src/races.tests and src/desk.tests). On the built server, eight desks race for a cap and for a limit (test/busy_day.sh).
+- Two people acting at once, on a cap, a donor's limit, a new donor, a void, a payment, a role or an address (src/races.tests and src/desk.tests). On the built server, eight desks race for a cap and for a limit (test/busy_day.sh).
+- That a sponsor's newest address gets to their pledge and no earlier one does, whatever has happened to the account (src/addresses.tests).
 - That a gift is recorded once through lost replies, crashes and disk faults.
 - That each route refuses whom it should, even after a change of role, and that no request gets as far as breaking a rule (src/access.tests).
 - That an open desk keeps up with other people, chooses the right donor on a bad network, and records just what its fields show (src/desk_page.tests).

@@ -174,6 +174,11 @@ fn set_up_users(name: Str) -> Customer {
   admin.send(Server.people.invite("Spare", "spare-{name}@example.com", :sponsor))
   spare_id = id_of(admin, "spare-{name}")
   for role in [Role.manager, :staff] { admin.send(Server.people.set_role(spare_id, role)) }
+  admin.send(Server.people.invite("Typo", "typo-{name}@example.com", :sponsor))
+  (typo_id, typo, mended) =
+    (id_of(admin, "typo-{name}"), "typo-{name}@example.com", "mended-{name}@example.com")
+  _ = admin.send(Server.people.change_address(typo_id, Edit.of(typo, mended)))
+  _ = admin.send(Server.people.change_address(typo_id, Edit.of(mended, typo)))
 
   // This only works once, so it comes last.
   donor = Unlisted { name: "{name}'s friend" }

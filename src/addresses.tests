@@ -1,12 +1,14 @@
 // A manager changes a sponsor's address.
-import calls { Seen }
+import calls { Edit, Seen }
 import test_tabs
-import server/scenarios { TestClient, anonymous, as_user, checkpoint, kill, start, wait }
+import server/scenarios {
+  TestClient, anonymous, as_user, checkpoint, kill, move_clock, start, wait,
+}
 import ./account { code_mailed_to }
 import ./main { play }
 import ./office { Office, date, open_office }
 import ./payments
-import ./people
+import ./people { id_of, invited }
 import ./pledges
 import ./reset
 
@@ -51,6 +53,106 @@ test "a sponsor whose address was mistyped can still get to their pledge"
   })
 }
 
+test "a contact who has left loses their open page, their link and their password"
+    with scenarios, test_tabs {
+  play(() => {
+    office = open_office()
+    _ = office.add_two_pledges()
+    (tab, since) = (office.acme.open_tab("/"), checkpoint())
+    anonymous().send(Server.reset.send_link("acme@example.com"))
+    reset_code = code_mailed_to("acme@example.com", since)
+
+    pats_code = change_by_page(office, "acme@example.com", "pat@example.org")
+    wait(3s)
+    expect tab.is_visible("Your session has ended.") and is_dead_link(reset_code)
+    for address in ["acme@example.com", "pat@example.org"] {
+      expect anonymous().send(Server.account.sign_in(address, "a-password")) fails _
+    }
+
+    code = change_by_page(office, "pat@example.org", "acme@example.com")
+    expect is_dead_link(pats_code) and is_dead_link(reset_code)
+    acme = follow_link(code, "acme@example.com", "another-password")
+    expect acme.send(Server.pledges.list()).map(it => it.sponsor) == ["Acme"]
+  })
+}
+
+test "an address that doesn't read, is taken or is unchanged is refused, and nothing changes"
+    with scenarios {
+  play(() => {
+    office = open_office()
+    invitee = office.add_two_pledges()
+    (was, everyone) = ("ruth@exmaple.org", office.manager.send(Server.people.list()))
+    taken = "That name or email address already has an account."
+    for (address, why) in [
+      ("ruth@", "That isn't an email address."),
+      ("", "That isn't an email address."),
+      ("ruth@example", "That isn't an email address."),
+      ("acme@example.com", taken),
+      ("SAM@example.com", taken),
+      (was, "That's their address already."),
+    ] {
+      changing = Server.people.change_address(invitee.id, Edit.of(was, address))
+      expect office.manager.send(changing) fails e and e.message == why
+    }
+
+    from_old_screen: Edit<Text> = Edit.of("ruth@example.net", "ruth@example.org")
+    expect office.manager.send(Server.people.change_address(invitee.id, from_old_screen)) fails e
+      and e.message.contains("changed")
+    expect office.manager.send(Server.people.list()) == everyone
+    expect follow_link(invitee.code, was, "a-password").send(Server.pledges.list()).size == 1
+  })
+}
+
+test "only a manager changes an address, and only a sponsor's" with scenarios {
+  play(() => {
+    office = open_office()
+    _ = (office.add_two_pledges(), invited("Maya", :manager))
+    everyone = office.manager.send(Server.people.list())
+    for person in everyone {
+      changing = Server.people.change_address(person.id, Edit.of(person.email, "new@example.org"))
+      var refused: List<TestClient> = [copy office.sam, copy office.acme]
+      if person.role is not :sponsor { refused.push(office.manager) }
+      for caller in refused {
+        expect caller.send(changing) fails e and e.kind is :forbidden
+      }
+    }
+
+    expect office.manager.send(Server.people.list()) == everyone
+  })
+}
+
+test "a replaced address can be invited afresh, and sees nothing of its old account"
+    with scenarios, test_tabs {
+  play(() => {
+    office = open_office()
+    _ = office.add_two_pledges()
+    _ = change_by_page(office, "acme@example.com", "pat@example.org")
+    expect invited("Acme").0.send(Server.pledges.list()).is_empty()
+  })
+}
+
+test "a new contact who lets their link expire can be invited again, to the same pledge"
+    with scenarios, test_tabs {
+  play(() => {
+    office = open_office()
+    _ = office.add_two_pledges()
+    code = change_by_page(office, "acme@example.com", "pat@example.com")
+    move_clock(200h)
+    expect is_dead_link(code)
+    expect invited("Pat").0.send(Server.pledges.list()).size == 1
+  })
+}
+
+test "a corrected invitation can still be withdrawn" with scenarios, test_tabs {
+  play(() => {
+    office = open_office()
+    office.manager.send(Server.people.invite("Bolt", "blot@example.com", :sponsor))
+    code = change_by_page(office, "blot@example.com", "bolt@example.com")
+    office.manager.send(Server.people.withdraw(id_of(office.manager, "bolt")))
+    expect is_dead_link(code)
+  })
+}
+
 // ## Whatever has happened to the account
 
 type Step = accept | ask_for_link | disable | restart | change_address(goes_back: Bool)
@@ -67,6 +169,7 @@ data Holder {
 // Follows the newest link, which has to lead to this pledge alone.
 fn Holder.accept(edit self, password: Str, pledge_id: Str) {
   code = @codes.pop() else return
+  @codes.clear()  // A newer link has ended these.
   session = follow_link(code, @address, password)
   expect session.send(Server.pledges.list()).map(it => it.id) == [pledge_id]
   @passwords.push(password)
@@ -98,7 +201,7 @@ test "a sponsor's newest address gets to their pledge, and no earlier one does" 
     var earlier = List<Holder>(), is_disabled = false
     for number, step in steps + [Step.change_address(false), Step.accept] {
       match step {
-        :accept => if not is_disabled { holder.accept("password-{number}", pledge_id) }
+        :accept => if not is_disabled { holder.accept("a-password-of-step-{number}", pledge_id) }
         :ask_for_link => {
           if is_disabled { continue }
           wait(11m)  // At most one link is sent every ten minutes.

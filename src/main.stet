@@ -28,6 +28,10 @@ claim never uses members.withdraw_invitation except [people.remove_invitee]
 claim never uses members.remove_account except [people.remove_invitee]
 claim never uses members.delete_account
 
+// Either of these can give an account to someone else.
+claim never uses members.set_name except [people.hand_over]
+claim never uses members.set_password except [people.hand_over]
+
 fn main() {
   system.private_file_modes()  // so that this machine's other users can't read what it saves
   host = settings.host("HOST") else "127.0.0.1"

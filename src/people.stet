@@ -1,9 +1,10 @@
 // What a manager does to other people's accounts. Managers can demote or disable each other. Nobody
 // can change their own account, so a manager is always left.
 //
-// Nothing here sets a password or an address, since whoever can do that can sign in as anyone, and
-// read what's private to them. People choose their own passwords, by a link that's mailed to them.
+// People choose their own passwords, by a link that's mailed to them. Whoever changes an address can
+// sign in as its owner, so only a sponsor's can be changed. A manager already sees all that they do.
 import calls { Edit }
+import email { Email }
 import server/backend { After, Staff, Tx }
 import server/members
 import server/password_reset
@@ -108,6 +109,49 @@ export mutation rename_sponsor(
   name = change.over(account.saved_name(db, id))
   db.names.put(id, name)
   name
+}
+
+// Gives the account to whoever reads the new address's mail. Like `invite`, this returns `After`.
+export mutation change_address(_: Staff, id: Text, change: Edit<Text>) -> After<AddressChange, Text> {
+  account_mail.check_can_send()
+  After(AddressChange { id, change })
+}
+
+data AddressChange { id: Text, change: Edit<Text> }
+
+AddressChange is backend.Change {
+  fn save(self, staff: Staff, edit _db: State, edit tx: Tx) -> Text {
+    was = access.sponsor_to_manage(tx.members, staff, @id).name
+    address = @change.over(was)
+    if Email.read(address) is none { fail calls.invalid("That isn't an email address.") }
+
+    // Or a stray press would sign a sponsor out, or let a contact who has left back in.
+    if address == was { fail calls.invalid("That's their address already.") }
+    hand_over(edit tx, staff, @id, address)
+    address
+  }
+}
+
+// main.stet claims that nothing else sets an address, or someone else's password.
+fn hand_over(edit tx: Tx, staff: Staff, id: Str, address: Str) {
+  claim before members.set_name(_, moved, _, _, _) {
+    staff.role >= Role.manager.rank()
+      and (old tx).members.get(moved) is some(member)
+      and member.role <= Role.sponsor.rank()
+  }
+
+  sponsor = access.sponsor_to_manage(tx.members, staff, id)
+  permission = members.as_staff(staff)
+  members.set_name(edit tx, id, address, permission, database)  // This ends their links.
+
+  // This ends their sessions. An invitee has none, and could no longer be withdrawn after it.
+  if not sponsor.invited {
+    members.set_password(edit tx, id, members.no_password(), permission, database)
+  }
+
+  // A disabled account isn't mailed, and whoever it was to keep out has just lost it.
+  if sponsor.disabled { members.enable(edit tx, id, permission, database) }
+  password_reset.queue_code(edit tx, id, database)
 }
 
 // ## Someone who has a pledge stays a sponsor

@@ -2,7 +2,7 @@
 // The race for a cap is in desk.tests.
 import calls { Edit, Seen }
 import tasks
-import server/scenarios { Reply, power_loss, start, stored_rows }
+import server/scenarios { Reply, anonymous, as_user, checkpoint, power_loss, start, stored_rows }
 import ../share/money { Amount }
 import ./desk { Share }
 import ./gifts
@@ -12,7 +12,8 @@ import ./payments
 import ./people
 import ./pledges
 import ./terms { Terms }
-import ./account
+import ./account { mailed_code }
+import ./reset
 
 with scenarios
 
@@ -158,6 +159,36 @@ test "nobody is given both a pledge and a role that sees donors" {
     } else {
       expect won(promotion) and pledge.contains("Choose one of the sponsors.")
       expect is_staff and office.matched().is_empty()
+    }
+  })
+}
+
+test "an address gets nothing by signing in or using its link just as it's replaced" {
+  set_time_limit(5m)
+  uses_link = each(false, true)
+  play(() => {
+    (office, since) = (open_office(), checkpoint())
+    _ = office.add_pledge(march_terms(office.acme_id))
+    anonymous().send(Server.reset.send_link("acme@example.com"))
+    code = mailed_code("acme", since)
+    changing =
+      Server.people.change_address(office.acme_id, Edit.of("acme@example.com", "pat@example.org"))
+    entering = if uses_link {
+      Server.reset.set_password(code, "a-password")
+    } else {
+      Server.account.sign_in("acme@example.com", "a-password")
+    }
+
+    (change, entry) =
+      race(() => office.manager.post_call(changing), () => anonymous().post_call(entering))
+    expect won(change)
+    if won(entry) and not uses_link {
+      expect as_user("Acme").with_login(entry).send(Server.pledges.list()) fails e
+        and e.kind is :signed_out
+    }
+
+    for address in ["acme@example.com", "pat@example.org"] {
+      expect anonymous().send(Server.account.sign_in(address, "a-password")) fails _
     }
   })
 }

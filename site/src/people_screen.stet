@@ -128,8 +128,9 @@ view PersonDialog(person: Person, on.close) {
           </button>
         }
       </div>
-      if person.role is :sponsor and UserName.of(person.name) is some(name) {
-        <SponsorNameForm id={person.id} name={name}/>
+      if person.role is :sponsor {
+        if UserName.of(person.name) is some(name) { <SponsorNameForm id={person.id} name={name}/> }
+        <SponsorAddressForm person={person}/>
       }
       <div class="row">
         <button on.click={await Server.people.set_disabled(person.id, not person.is_disabled)}>
@@ -163,5 +164,28 @@ view SponsorNameForm(id: Str, name: UserName) {
       autocomplete="off"
     />
     <button>"Change name"</button>
+  </form>
+}
+
+view SponsorAddressForm(person: Person) {
+  var draft = Draft.of(person.email)
+
+  <form
+    edits={edit @draft}
+    key={person.id}
+    on.submit={
+      await Server.people.change_address(person.id, form)
+      toasts.show("A link is on its way to their new address.", kind: :success)
+    }
+  >
+    <Field
+      label="Their email"
+      hint="The old address loses its password, sessions and links at once. The new one is mailed a link to this account, which is enabled if it was disabled."
+      type="email"
+      value={edit @draft}
+      required
+      autocomplete="off"
+    />
+    <button>"Change address"</button>
   </form>
 }
