@@ -1,3 +1,4 @@
+import calls { Edit }
 import tasks
 import server/scenarios { anonymous, kill, start, stored_rows }
 import ./main { play }
@@ -185,5 +186,25 @@ test "Turkish capitals, another apostrophe or an unseen mark don't get a donor a
     _ = record_as(sam, from_unlisted(listed, ""))
     expect sam.send(Server.desk.record(from_unlisted(again, ""), Seen.of([]), "")) fails e
       and e.message.contains("already on the list")
+  })
+}
+
+test "leaving off an accent or a stroke doesn't get a donor a second limit" with scenarios {
+  play(() => {
+    sam = open_office().sam
+    for name in ["José Díaz", "Łukasz Bąk", "राम"] { _ = record_as(sam, from_unlisted(name, "")) }
+    for name in ["Jose Diaz", "Lukasz Bak"] {
+      again = from_unlisted(name, "")
+      expect sam.send(Server.desk.preview(again)) is :no_quote(why) and why.contains("already")
+      expect sam.send(Server.desk.record(again, Seen.of([]), "")) fails e
+        and e.message.contains("already on the list")
+    }
+
+    expect record_as(sam, from_unlisted("रमा", "")) == 4
+
+    jose = copy sam.send(Server.donors.suggest("Jose Diaz"))[0]
+    with_address = Donor { ..jose.details, email: Email.read("jose@example.com") }
+    _ = sam.send(Server.donors.update(jose.id, Edit.of(jose.details, with_address)))
+    expect record_as(sam, from_unlisted("Jose Diaz", "jd@example.com")) == 5
   })
 }
