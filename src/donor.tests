@@ -1,4 +1,5 @@
 // These try every character that Unicode has, in the middle of a name.
+import text_search
 
 // The characters that `is_wrong` is true of, in hexadecimal.
 fn characters_where(is_wrong: fn(Char) -> Bool) -> List<Text> {
@@ -37,4 +38,47 @@ test "no letter or digit is dropped from a name" {
     unicode.category(character).label is "Lu" | "Ll" | "Nd"
       and name_key("Jo{character}Lee") == name_key("Jo Lee")
   }) == []
+}
+
+test "no accent on a Latin letter makes a different name, whether or not it's typed apart" {
+  expect characters_where(character => {
+    if unicode.script(character) is not :latin { return false }
+    plain = unicode.nfd("{character}").chars.first() else panic("it has a first")
+    name_key("B{character}b") != name_key("B{plain}b")
+  }) == []
+
+  expect characters_where(character => {
+    is_accent = unicode.mark_category(character) is not none
+      and unicode.script(character) is :inherited
+      and character != '\u{345}'  // Greek's iota below is a letter in capitals.
+    is_accent and name_key("Łé{character}x{character}") != name_key("Lex")
+  }) == []
+}
+
+// Unicode doesn't split a stroke from its letter, so this goes by the donor search, which does.
+test "no stroke through a Latin letter makes a different name" {
+  // The search simplifies these too, but they're neither accented nor stroked.
+  letters_of_their_own = "ĸŋƃƈƌƒƙƞƥƭƴǝȥɋɓɔɖɗəɛɠɣɩɲʃʈʊʋʌʒ"
+  expect characters_where(character => {
+    (letter, plain) = ("{character}", text_search.fold("{character}"))
+    is_stroked = unicode.category(character).label == "Ll"
+      and unicode.nfkd(letter) == letter
+      and plain.size == 1
+      and not letters_of_their_own.contains(letter)
+    is_stroked and name_key("B{letter}b") != name_key("B{plain}b")
+  }) == []
+}
+
+test "a mark in any other script makes a different name" {
+  expect characters_where(character => {
+    is_mark =
+      unicode.mark_category(character) is not none and not unicode.is_default_ignorable(character)
+    is_mark
+      and ["र", "α", "и", "ب"].any(it => name_key("Jo {it}{character}") == name_key("Jo {it}"))
+  }) == []
+}
+
+test "no two letters from A to Z are taken for each other" {
+  alphabet = "abcdefghijklmnopqrstuvwxyz".chars.list()
+  expect Set.of(alphabet.map(letter => name_key("{letter}"))).size == 26
 }
