@@ -6,9 +6,6 @@ The brief leaves these open. Each says what the app does until the owner decides
 8. **Is a second gift with the same donor, amount and day a mistake?** It's recorded and matched with
    no warning, whether two desks enter one check or someone enters it again after a reload. The
    alternative is to ask first.
-9. **Do accents make a name a different one?** Yes, so "Jose Diaz" can be listed beside "José Díaz",
-   with a limit of his own, though the search finds both. The alternative refuses some real
-   namesakes until they're told apart.
 
 ## Rules that must always hold
 Who may see and do what:
@@ -63,7 +60,9 @@ The money:
   another account's, or is the one that they have. The old one is free to be used again.
 - Two donors never share an email address. Capitals and a "+tag" don't make it a different one.
 - Two donors can share a name only if each has an email address. Capitals, spacing, punctuation and
-  unseen characters don't make it a different name, and the Turkish ı and İ count as i.
+  unseen characters don't make it a different name. Nor does an accent or a stroke on a Latin
+  letter, so ł counts as l, ð as d, and the Turkish ı and İ as i. Marks in other scripts do count,
+  and æ, þ and hooked letters such as ɗ are letters of their own.
 - If older data has two donors who break that rule, they still give and are matched. A correction to
   either has to tell them apart.
 - A preview for someone who isn't listed needs no name or address. It gives no quote if what's typed

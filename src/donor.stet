@@ -17,16 +17,15 @@ pub fn Donor.email_text(self) -> Text {
 // Any query can read an index, so donors are indexed by hashes.
 pub type Key = [u8; 32]
 
-// Capitals, spacing, punctuation and unseen characters don't make a name a different one.
+// Capitals, spacing, punctuation, unseen characters, and accents or strokes on Latin letters don't
+// make a name a different one.
 pub fn name_key(name: Str) -> Key {
   // Folding can split an apostrophe off a letter, as it does with ŉ.
   letters = letters_of(unicode.name_key(letters_of(name)))
 
   // A name such as "?" mustn't be taken for one that hasn't been typed yet.
   if letters.is_empty() { return sha256.sha256(unicode.words(name).join("")) }
-
-  // Turkish pairs i with İ and ı with I, so all four are taken for one letter.
-  sha256.sha256(letters.replace("ı", "i").replace("i\u{307}", "i"))
+  sha256.sha256(without_latin_accents(letters))
 }
 
 fn letters_of(name: Str) -> Text {
@@ -38,6 +37,48 @@ fn letters_of(name: Str) -> Text {
   }
 
   letters
+}
+
+// In other scripts a mark can be a vowel, or make another letter, so those are kept.
+fn without_latin_accents(letters: Str) -> Text {
+  var plain = "", follows_latin = false
+  for character in unicode.nfd(letters).chars {
+    script = unicode.script(character)
+    if script is :inherited and follows_latin { continue }
+    follows_latin = script is :latin
+    plain.push_char(base_letter(character))
+  }
+
+  plain
+}
+
+// Unicode doesn't split these into a letter and a mark. Turkish pairs ı with I, so that's here too.
+table base_letter(letter: Char) -> Char {
+  'ⱥ'                                    => 'a'
+  'ƀ'                                    => 'b'
+  'ȼ' or 'ꞓ'                             => 'c'
+  'đ' or 'ð' or 'ꟈ'                      => 'd'
+  'ɇ' or 'ꬳ'                             => 'e'
+  'ꞙ'                                    => 'f'
+  'ǥ' or 'ꞡ'                             => 'g'
+  'ħ'                                    => 'h'
+  'ı' or 'ɨ'                             => 'i'
+  'ɉ'                                    => 'j'
+  'ꝁ' or 'ꝃ' or 'ꝅ' or 'ꞣ'               => 'k'
+  'ł' or 'ŀ' or 'ƚ' or 'ɫ' or 'ⱡ' or 'ꝉ' => 'l'
+  'ꞥ'                                    => 'n'
+  'ø' or 'ɵ' or 'ꝋ'                      => 'o'
+  'ᵽ' or 'ꝑ'                             => 'p'
+  'ꝗ' or 'ꝙ'                             => 'q'
+  'ɍ' or 'ꞧ'                             => 'r'
+  'ꞩ' or 'ꟊ' or 'ꟍ'                      => 's'
+  'ŧ' or 'ⱦ'                             => 't'
+  'ʉ' or 'ꞹ'                             => 'u'
+  'ꝟ'                                    => 'v'
+  'ɏ'                                    => 'y'
+  'ƶ'                                    => 'z'
+  'ǆ'                                    => 'ǳ'
+  else                                   => letter
 }
 
 // Mail to Ann+gala@Example.com reaches ann@example.com.

@@ -283,6 +283,20 @@ test "two donors share a name only if each has an email address" {
   expect broken_from(before, :staff, db => db.donors.put("2", donor_row("Bo Chen", second))) == ""
 }
 
+test "two donors whom older data lists under one name still give, and are told apart to be corrected" {
+  var older = with_one_match()
+  older.donors.put("ann", donor_row("José Díaz", ""))
+  older.donors.put("bo", donor_row("Jose Diaz", ""))
+  expect broken_from(older, :staff, db => {
+    _ = ledger.record(edit db, march_gift("bo", 5), gave_before: false)
+  }) == ""
+
+  for (name, is_apart) in [("José Diaz", false), ("Jose M. Diaz", true)] {
+    broken = broken_from(older, :staff, db => db.donors.put("bo", donor_row(name, "")))
+    expect if is_apart { broken == "" } else { broken.contains("share a name") }
+  }
+}
+
 test "not even a manager removes a donor" {
   expect broken_from(with_new_donor_pledge(), :manager, db => db.donors.remove("ann"))
     .contains("nobody removes one")
