@@ -208,3 +208,21 @@ test "leaving off an accent or a stroke doesn't get a donor a second limit" with
     expect record_as(sam, from_unlisted("Jose Diaz", "jd@example.com")) == 5
   })
 }
+
+test "a pledge adds nothing to its sponsor's own gift, and the others match it" with scenarios {
+  (name, address, from_ruth, from_acme) = each(
+    ("Acme Giving", "ACME+gala@example.com", 100, 0),
+    ("ruth cole", "", 0, 100),
+    ("Ruth Cole", "ruth@other.org", 100, 100),
+  )
+  play(() => {
+    office = open_office()
+    _ = office.add_two_pledges()
+    proposal = Proposal { ..from_unlisted(name, address), amount: 100 }
+    expected: List<Usd> = [Usd.units(from_ruth * 100), Usd.units(from_acme * 100)]
+    lines = quote_for(office.sam, proposal).lines
+    expect lines.map(line => Usd(line.verdict.amount)) == expected
+    _ = record_as(office.sam, proposal)
+    expect office.matched() == expected
+  })
+}
