@@ -1,5 +1,6 @@
 // The conditions behind `State.rules` and `State.invariants`. Each compares the saved data before a
 // change with the data after it.
+import email { Email }
 import time { Date }
 import server/members { Members }
 import server/private_rows { Reader }
@@ -184,8 +185,22 @@ pub fn matches_are_for_covered_donors(before: State, after: State, reader: Reade
   })
 }
 
+pub fn matches_are_for_other_people(
+  before: State,
+  after: State,
+  reader: Reader,
+  accounts: Members,
+) -> Bool {
+  after.matches.all_changes(before.matches, (_, was, now) => {
+    if was is not none { return true }
+    made = now else return true
+    pledge = after.pledges.get(made.pledge_id) else return false
+    not is_sponsor(after, reader, accounts, made.donor_id, pledge.terms.sponsor_id)
+  })
+}
+
 // A pledge that covers a gift matches all of it, unless that uses up its cap or the donor's limit.
-pub fn gifts_get_all_they_can(before: State, after: State, reader: Reader) -> Bool {
+pub fn gifts_get_all_they_can(before: State, after: State, reader: Reader, accounts: Members) -> Bool {
   after.gifts.all_changes(before.gifts, (number, was, now) => {
     if was is not none { return true }
     gift = now else return true
@@ -198,6 +213,7 @@ pub fn gifts_get_all_they_can(before: State, after: State, reader: Reader) -> Bo
         or pledge.matched == terms.cap
         or (terms.donor_limit is some(limit) and for_donor >= limit)
         or not covers_donor(before, after, reader, terms, gift.donor_id)
+        or is_sponsor(after, reader, accounts, gift.donor_id, terms.sponsor_id)
     })
   })
 }
@@ -207,6 +223,18 @@ fn covers_donor(before: State, after: State, reader: Reader, terms: Terms, donor
   row = after.donors.get(donor_id) else return false
   row.read(reader)?.details.gave_before == false
     and not has_gift_before(before, donor_id, terms.starts)
+}
+
+// A donor is the sponsor if they have the sponsor's address, or have none and the sponsor's name.
+fn is_sponsor(db: State, reader: Reader, accounts: Members, donor_id: Str, sponsor_id: Str) -> Bool {
+  row = db.donors.get(donor_id) else return false
+  giver = row.read(reader)?.details else return false
+  if giver.email is some(address) {
+    account = accounts.get(sponsor_id) else return false
+    Email.read(account.name) is some(theirs) and donor.email_key(theirs) == donor.email_key(address)
+  } else {
+    db.names.get(sponsor_id) is some(name) and donor.name_key(name) == donor.name_key(giver.name)
+  }
 }
 
 pub fn has_gift_before(db: State, donor_id: Str, day: Date) -> Bool {

@@ -285,9 +285,15 @@ pub State is saved_state.Stored {
     )
     proved require kept_new_donors
 
+    kept_others = tx.keeps_rule(
+      "no pledge matches its sponsor's own gift",
+      rules.matches_are_for_other_people(before, after, reader, tx.members),
+    )
+    proved require kept_others
+
     kept_in_full = tx.keeps_rule(
       "a gift gets all that each pledge allows",
-      rules.gifts_get_all_they_can(before, after, reader),
+      rules.gifts_get_all_they_can(before, after, reader, tx.members),
     )
     proved require kept_in_full
   }

@@ -215,6 +215,30 @@ test "a pledge for new donors matches every new donor, and nobody else" {
   }
 }
 
+test "a pledge matches everyone's gift but its sponsor's" {
+  (name, address, is_sponsor) = each(
+    ("Acme Giving", "ACME+gala@example.org", true),
+    ("ACMÉ", "", true),
+    ("Acme", "acme@other.org", false),
+    ("Acme Giving", "", false),
+  )
+  is_matched = each(true, false)
+  var tx = saved_state.fake_tx("sam", Moment.epoch(), Role.staff.rank())
+  id = copy members.add_account(edit tx, "acme@example.org", members.no_password(), database).id
+  var before = with_pledge_of(id)
+  before.names.put(id, "Acme")
+  before.donors.put("giver", donor_row(name, address))
+  for number in 1..=2 { before.gifts.put(number, march_gift("ann", 5)) }
+  var after = copy before
+  force_first_match(edit after, march_gift("giver", 10), if is_matched { 10 } else { none })
+  broken = broken_in(edit tx, before, after)
+  expect match (is_sponsor, is_matched) {
+    (true, true) => broken.contains("its sponsor's own gift")
+    (false, false) => broken.contains("all that each pledge allows")
+    else => broken == ""
+  }
+}
+
 test "a gift isn't left a cent short of its amount, the cap or the donor's limit" {
   (before, short) = (with_new_donor_pledge(), "all that each pledge allows")
   (small, large) = (march_gift("ann", 10), march_gift("ann", 100))
