@@ -25,6 +25,9 @@ The money:
 - No pledge matches more than its cap, even when two gifts arrive together.
 - No pledge matches more than its limit for one donor, however their giving is split.
 - No pledge matches more than the gift, a gift outside its dates, or a donor that it doesn't cover.
+- No pledge matches a gift from its own sponsor. A donor is the sponsor if they have the sponsor's
+  address, or have no address and the sponsor's name. Those are compared as donors' are, as they
+  stand when the gift is previewed or recorded.
 - Within those bounds, every pledge matches all that it can. So $100 under two pledges unlocks $200.
 - Gifts are matched in the order they're recorded. A later gift never takes an earlier one's match.
 - A gift's match is settled when it's recorded. A new or raised pledge doesn't add to it, and nor
@@ -67,7 +70,8 @@ The money:
   either has to tell them apart.
 - A preview for someone who isn't listed needs no name or address. It gives no quote if what's typed
   is a listed donor's, or if the address doesn't read.
-- Correcting a donor's details changes no match that's already recorded.
+- Correcting a donor's or a sponsor's details changes no match that's already recorded.
+- If a gift is its sponsor's own, the preview gives that reason ahead of any other.
 - A sponsor may pay in advance, up to the cap. That isn't set against their other pledges.
 - If older data has a pledge that's paid beyond its cap, it still matches gifts. It takes no more
   payments, and its cap can't go lower.

@@ -26,7 +26,8 @@ The proofs take Stet's store and accounts on trust, and say nothing of a call th
 - A pledge's total, and each donor's total under it, is the sum of their matches that aren't void.
 - Every gift is from a listed donor, and a donor's total never rises past the pledge's limit.
 - A new match is at most its gift, and within its pledge's dates. A pledge for new donors matches only a donor who isn't marked as having given before, and has no standing gift from before its first day.
-- Each pledge that covers a new gift matches all of it, unless that uses up its cap or the donor's limit.
+- No new match is for a gift from the pledge's own sponsor, by the rule below.
+- Each other pledge that covers a new gift matches all of it, unless that uses up its cap or the donor's limit.
 - A gift gets the next number, and its matches are made along with it. All that can happen to them later is to be voided, together.
 - While a pledge has matches that aren't void, it keeps its first day and whom it covers, its limit per donor doesn't go down, and it doesn't end before them.
 - A pledge is only given to someone who is a sponsor. Once it has a match or a payment, it keeps that sponsor and isn't deleted.
@@ -34,7 +35,7 @@ The proofs take Stet's store and accounts on trust, and say nothing of a call th
 - Only staff and managers record or void gifts, or change donors. Only a manager changes a pledge's terms or payments, voids a gift that someone else recorded, sets up the appeal, or names someone else. A sponsor can't change even their own name.
 
 **Proved of previewing and recording** (src/matching.stet, src/ledger.stet and src/desk.stet):
-- A preview has a verdict from every pledge, and its total is their sum. Each verdict stays within the pledge's terms, matches all that they allow, and gives a true reason. It's worked out for the amount, the day and the donor that were sent. That a newcomer isn't someone who's already listed is only checked, by name and address.
+- A preview has a verdict from every pledge, and its total is their sum. Each verdict stays within the pledge's terms, matches all that they allow, and gives a true reason. It's worked out for the amount, the day and the donor that it's asked about. That the query passes those on, with the accounts as they stand, is only tested. That a newcomer isn't someone who's already listed is only checked, by name and address.
 - A gift is saved with the amount and the day that were sent, under the chosen donor or else a new one, and with just the shares that were quoted, or else it's refused. That the page sends the quote that it showed is only tested.
 - However a donor splits their giving, over any days and among other people's gifts, the pieces unlock no more than one gift of the whole would have. This is proved of the function that decides a match, while the pledge's terms stay the same and nothing is voided.
 
@@ -51,7 +52,7 @@ The proofs take Stet's store and accounts on trust, and say nothing of a call th
 **Checked on every save, but not proved:** a pledge's total is within its cap (its row's type allows nothing else), only a manager gives a role, and not to someone who has a pledge unless it's the sponsor's, two donors never share an address, and they share a name only if each has one.
 
 **Only tested:**
-- The whole server against a slow model, to the cent, with previews, voids, changed terms, corrected donors, payments and restarts (src/model.tests).
+- The whole server against a slow model, to the cent, with previews, voids, changed terms, corrected donors and sponsors, payments and restarts (src/model.tests).
 - Two people acting at once, on a cap, a donor's limit, a new donor, a void, a payment, a role or an address (src/races.tests and src/desk.tests). On the built server, eight desks race for a cap and for a limit (test/busy_day.sh).
 - That a sponsor's newest address gets to their pledge and no earlier one does, whatever has happened to the account (src/addresses.tests).
 - That a gift is recorded once through lost replies, crashes and disk faults.
@@ -60,6 +61,8 @@ The proofs take Stet's store and accounts on trust, and say nothing of a call th
 - Which names and addresses count as the same, "today" in the appeal's time zone, the appeal's progress, accounts, and the page.
 
 The limit per donor relies on staff choosing the right donor. The app refuses a repeated name or address, but can't tell that someone with a new address or another name is the same person. If that happens, void the gift and record it again under the right donor.
+
+The app can't always know that a gift is a sponsor's own. It takes a donor for the sponsor if they have the sponsor's address, or have no address and the sponsor's name. So a sponsor is still matched by their own pledge if they give under any other address, even the one that they used to sign in with, or under another name with no address. And a stranger who has the sponsor's name and no address isn't matched by that pledge. Staff can correct the donor's details before they record the gift, or else void it and record it again.
 
 ## The code
 src/ is the server, site/ is the page, and share/ is used by both. Start with src/matching.stet, src/state.stet and src/access.stet. Each .tests file is beside what it tests.

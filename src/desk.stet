@@ -3,7 +3,8 @@ import calls { Seen }
 import email { Email }
 import time { Date }
 import unicode
-import server/backend { Staff, Tx, User }
+import server/backend { Request, Staff, Tx, User }
+import server/members { Members }
 import ../share/money { Amount, Usd, dollars }
 import ./access
 import ./account
@@ -12,7 +13,7 @@ import ./donor { Donor, DonorName }
 import ./donors
 import ./ledger
 import ./matching { Offer, Verdict }
-import ./state { Gift, State }
+import ./state { Gift, State, database }
 import ./terms { Terms }
 
 pub type Note = state.Note
@@ -37,11 +38,17 @@ pub data Preview { lines: List<Line>, shares: List<Share>, unlocked: Usd }
 // work can bring about, such as that this donor has just been listed, has to be a `no_quote`.
 pub type Answer = quote(Preview) | no_quote(why: Text)
 
-// A query can't change the saved data, so this uses up nothing.
-export query preview(staff: Staff, db: State, proposal: Proposal) -> Answer {
+// A query can't change the saved data, so this uses up nothing. It needs the sponsors' addresses,
+// which a query that takes `db` can't read.
+export query preview(staff: Staff, request: Request, proposal: Proposal) -> Answer {
+  accounts = database.members()
+  database.read(request, db => answer_to(db, accounts, staff, proposal))
+}
+
+fn answer_to(db: State, accounts: Members, staff: Staff, proposal: Proposal) -> Answer {
   // It's for the amount and the day that were asked about, and for that donor's own past giving.
   claim if succeeds and result is :quote(shown) {
-    every line in shown.lines { is_verdict_on(db, staff, proposal, line) }
+    every line in shown.lines { is_verdict_on(db, accounts, staff, proposal, line) }
   }
 
   claim if succeeds and result is :quote(shown) {
@@ -52,34 +59,65 @@ export query preview(staff: Staff, db: State, proposal: Proposal) -> Answer {
 
   match proposal.giver {
     :listed(id) => {
-      offer = offer_from(db, id, access.read_donor(db, staff, id).gave_before, proposal)
+      offer = offer_from(db, accounts, id, access.read_donor(db, staff, id), proposal)
       :quote(preview_for(db, staff, id, offer))
     }
     :unlisted(typed) => {
       if objection(db, staff, typed) is some(why) { return :no_quote(why) }
-      :quote(preview_for(db, staff, "", offer_from(db, "", typed.gave_before, proposal)))
+      offer = Offer {
+        amount: proposal.amount,
+        day: proposal.day,
+        first_gift: ledger.first_gift(db, "", typed.gave_before),
+        sponsor_ids: donors.sponsors_known_as(
+          db,
+          accounts,
+          unicode.trim(typed.name),
+          typed.address(),
+        ),
+      }
+
+      :quote(preview_for(db, staff, "", offer))
     }
   }
 }
 
-spec fn is_verdict_on(db: State, staff: Staff, proposal: Proposal, line: Line) -> Bool {
+spec fn is_verdict_on(
+  db: State,
+  accounts: Members,
+  staff: Staff,
+  proposal: Proposal,
+  line: Line,
+) -> Bool {
   pledge = db.pledges.row(line.pledge_id) else return false
-  (donor_id, gave_before) = match proposal.giver {
-    :listed(id) => (id, access.read_donor(db, staff, id) returns saved and saved.gave_before)
-    :unlisted(typed) => ("", typed.gave_before)
+  (donor_id, gave_before, name, address) = match proposal.giver {
+    :listed(id) if access.read_donor(db, staff, id) returns saved =>
+      (id, saved.gave_before, saved.name, saved.email)
+    :listed(_) => return false
+    :unlisted(typed) => ("", typed.gave_before, unicode.trim(typed.name), typed.address())
   }
 
+  sponsor_ids = donors.sponsors_known_as(db, accounts, name, address)
   first_gift = ledger.first_gift(db, donor_id, gave_before)
-  offer = Offer { amount: proposal.amount, day: proposal.day, first_gift }
+  offer = Offer { amount: proposal.amount, day: proposal.day, first_gift, sponsor_ids }
   line.verdict == ledger.verdict(db, line.pledge_id, pledge, donor_id, offer)
 }
 
-// `donor_id` is "" for someone who isn't listed.
-fn offer_from(db: State, donor_id: Str, gave_before: Bool, proposal: Proposal) -> Offer {
-  first_gift = ledger.first_gift(db, donor_id, gave_before)
-  Offer { amount: proposal.amount, day: proposal.day, first_gift }
+fn offer_from(
+  db: State,
+  accounts: Members,
+  donor_id: Str,
+  giver: Donor,
+  proposal: Proposal,
+) -> Offer {
+  Offer {
+    amount: proposal.amount,
+    day: proposal.day,
+    first_gift: ledger.first_gift(db, donor_id, giver.gave_before),
+    sponsor_ids: donors.sponsors_known_as(db, accounts, giver.name, giver.email),
+  }
 }
 
+// `donor_id` is "" for someone who isn't listed.
 fn preview_for(db: State, staff: Staff, donor_id: Str, offer: Offer) -> Preview {
   // Staff are given every pledge's verdict, and a total that's the sum of those.
   claim if access.is_staff(staff.role) {
@@ -165,8 +203,9 @@ export mutation record(
     :unlisted(typed) => add_donor(edit db, edit tx, staff, typed)
   }
 
-  gave_before = access.read_donor(db, staff, donor_id).gave_before
-  current = preview_for(db, staff, donor_id, offer_from(db, donor_id, gave_before, proposal))
+  giver = access.read_donor(db, staff, donor_id)
+  offer = offer_from(db, tx.members, donor_id, giver, proposal)
+  current = preview_for(db, staff, donor_id, offer)
   quoted.check_unchanged(
     current.shares,
     message: "The match has changed, and this gift now unlocks {dollars(current.unlocked)}. It hasn't been recorded yet, so check the preview and record it again.",
@@ -181,7 +220,7 @@ export mutation record(
     recorded_at: tx.now,
   }
 
-  ledger.record(edit db, gift, gave_before)
+  ledger.record(edit db, gift, giver.gave_before, offer.sponsor_ids)
 }
 
 fn Unlisted.address(self) -> Email? { Email.read(unicode.trim(@email)) }

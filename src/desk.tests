@@ -222,6 +222,7 @@ test "a pledge adds nothing to its sponsor's own gift, and the others match it" 
     expected: List<Usd> = [Usd.units(from_ruth * 100), Usd.units(from_acme * 100)]
     lines = quote_for(office.sam, proposal).lines
     expect lines.map(line => Usd(line.verdict.amount)) == expected
+    expect lines.all(line => line.verdict.reason is :in_full | :own_gift)
     _ = record_as(office.sam, proposal)
     expect office.matched() == expected
   })

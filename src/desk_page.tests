@@ -7,6 +7,7 @@ import ./donors
 import ./gifts
 import ./main { play }
 import ./office { Office, date, from_unlisted, march_terms, open_office, record_as }
+import ./people
 import ./pledges
 import ./terms { Terms }
 
@@ -60,6 +61,33 @@ test "a preview gives each pledge's amount and reason" with scenarios, test_tabs
     tab.click("Record this gift")
     expect tab.is_visible("Gift #2 is recorded. Its $80 unlocked $80.")
     expect tab.value("Date received") == "2027-03-01" and tab.value("Amount") == ""
+  })
+}
+
+test "a sponsor who gives is told why their own pledge adds nothing" with scenarios, test_tabs {
+  play(() => {
+    office = open_office()
+    _ = office.add_two_pledges()
+    tab = office.sam.open_tab("/")
+    describe_gift(tab, "acme@example.com", not_listed, "100")
+    expect tab.is_visible("Yes, it unlocks $100")
+      and tab.texts(css(".verdicts b")) == ["+$100", "$0"]
+    expect tab.texts(css(".verdicts small"))[1]
+      == "This is its sponsor's own gift, and it only matches other people's."
+  })
+}
+
+test "a preview follows another desk's gift at once" with scenarios, test_tabs {
+  delay = each(0ms, 700ms, 1400ms)
+  play(() => {
+    office = open_office()
+    _ = office.add_pledge(march_terms(office.acme_id, cap: 150))
+    tab = office.sam.open_tab("/")
+    describe_gift(tab, "Ann Lee", not_listed, "100")
+    wait(5s + delay)
+    _ = office.give("Bo Chen", 120)
+    wait(500ms)
+    expect tab.is_visible("Yes, it unlocks $30")
   })
 }
 
@@ -151,6 +179,8 @@ type Interruption =
   | mark_ann_as_known
   | lower_cap
   | add_pledge
+  | name_sponsor_after_ann
+  | give_sponsor_bos_address
 
 fn interrupt(office: Office, interruption: Interruption) {
   ann = copy office.sam.send(Server.donors.suggest("Ann"))[0]
@@ -165,6 +195,16 @@ fn interrupt(office: Office, interruption: Interruption) {
     :mark_ann_as_known => details.gave_before = true
     :lower_cap => terms.cap = 90
     :add_pledge => { _ = office.add_pledge(terms) }
+    :name_sponsor_after_ann => {
+      _ = office.manager.send(
+        Server.people.rename_sponsor(office.acme_id, Edit.of("Acme", "Ann Lee"))
+      )
+    }
+    :give_sponsor_bos_address => {
+      _ = office.manager.send(
+        Server.people.change_address(office.acme_id, Edit.of("acme@example.com", "bo@example.com"))
+      )
+    }
   }
 
   _ = office.sam.send(Server.donors.update(ann.id, Edit.of(ann.details, details)))

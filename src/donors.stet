@@ -6,10 +6,12 @@ import text_search
 import unicode
 import extra/data_table { Query, ServerPage }
 import server/backend { Staff }
+import server/members { Members }
 import ../share/money { Usd }
 import ./access
 import ./donor { Donor }
 import ./gifts { GiftRow }
+import ./rules
 import ./state { State }
 
 pub data ListedDonor { key id: Text, details: Donor }
@@ -129,4 +131,32 @@ pub fn clash(db: State, staff: Staff, own_id: Str, name: Str, address: Email?) -
   }
 
   none
+}
+
+// The ids of the pledges' sponsors whom a donor with this name and address is taken for. There can
+// be several, since sponsors can share a name, or an address apart from its "+tag".
+pub fn sponsors_known_as(db: State, accounts: Members, name: Str, address: Email?) -> List<Text> {
+  claim every id: Text {
+    if db.pledges.row(id)?.terms.sponsor_id is some(sponsor_id) {
+      result.has(sponsor_id) == rules.describes_sponsor(
+        name,
+        address,
+        db.names.row(sponsor_id),
+        accounts.get(sponsor_id),
+      )
+    }
+  }
+
+  sponsor_ids = db.pledges.all().values().map(pledge => copy pledge.terms.sponsor_id)
+  if address is some(given) {
+    key = donor.email_key(given)
+    sponsor_ids.filter(id => {
+      accounts.get(id) is some(account)
+        and Email.read(account.name) is some(theirs)
+        and donor.email_key(theirs) == key
+    })
+  } else {
+    key = donor.name_key(name)
+    sponsor_ids.filter(id => db.names.get(id) is some(theirs) and donor.name_key(theirs) == key)
+  }
 }

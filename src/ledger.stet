@@ -26,8 +26,8 @@ pub fn first_gift(db: State, donor_id: Str, gave_before: Bool) -> FirstGift {
   if days.min() is some(day) { :received(day) } else { :not_yet }
 }
 
-// Returns the gift's number.
-pub fn record(edit db: State, gift: Gift, gave_before: Bool) -> Int {
+// Returns the gift's number. `sponsor_ids` has each sponsor whom its donor is taken for.
+pub fn record(edit db: State, gift: Gift, gave_before: Bool, sponsor_ids: List<Text>) -> Int {
   claim every id: Text { db.pledges.row(id)?.terms == (old db).pledges.row(id)?.terms }
 
   // Each pledge saves the verdict that it would have given just beforehand.
@@ -35,6 +35,7 @@ pub fn record(edit db: State, gift: Gift, gave_before: Bool) -> Int {
     amount: gift.amount,
     day: gift.received,
     first_gift: first_gift(old db, gift.donor_id, gave_before),
+    sponsor_ids,
   }
 
   claim every id: Text {
@@ -50,12 +51,13 @@ pub fn record(edit db: State, gift: Gift, gave_before: Bool) -> Int {
     if (old db).matches.row(key) is none and db.matches.row(key) is some(made) {
       made.donor_id == gift.donor_id
         and db.pledges.row(made.pledge_id) is some(pledge)
-        and covers(old db, pledge.terms, gift, gave_before)
+        and covers(old db, pledge.terms, gift, gave_before, sponsor_ids)
     }
   }
 
   claim every id: Text {
-    if db.pledges.row(id) is some(pledge) and covers(old db, pledge.terms, gift, gave_before) {
+    if db.pledges.row(id) is some(pledge)
+        and covers(old db, pledge.terms, gift, gave_before, sponsor_ids) {
       for_donor = db.donor_totals.row((id, gift.donor_id)) else 0
       db.matches.row((result, id))?.cents() == gift.amount.units
         or pledge.matched == pledge.terms.cap
@@ -67,6 +69,7 @@ pub fn record(edit db: State, gift: Gift, gave_before: Bool) -> Int {
     amount: gift.amount,
     day: gift.received,
     first_gift: first_gift(db, gift.donor_id, gave_before),
+    sponsor_ids,
   }
 
   number = db.gifts.size() + 1
@@ -87,9 +90,17 @@ pub fn record(edit db: State, gift: Gift, gave_before: Bool) -> Int {
   number
 }
 
-spec fn covers(db: State, terms: Terms, gift: Gift, gave_before: Bool) -> Bool {
+spec fn covers(
+  db: State,
+  terms: Terms,
+  gift: Gift,
+  gave_before: Bool,
+  sponsor_ids: [Text],
+) -> Bool {
   is_known = gave_before or rules.has_gift_before(db, gift.donor_id, terms.starts)
-  terms.starts <= gift.received <= terms.ends and not (terms.new_donors_only and is_known)
+  terms.starts <= gift.received <= terms.ends
+    and not (terms.new_donors_only and is_known)
+    and not sponsor_ids.has(terms.sponsor_id)
 }
 
 // Whether gift `number` got this pledge's verdict, which was added to both of its totals.

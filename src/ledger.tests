@@ -82,7 +82,8 @@ test "the ledger matches what the model does" (steps: List<Step>) {
         }
 
         model.give(giving)
-        expect record(edit db, gift, gave_before: giving.donor == 0) == model.gifts.size
+        expect record(edit db, gift, gave_before: giving.donor == 0, sponsor_ids: [])
+          == model.gifts.size
       }
     }
   }

@@ -6,14 +6,15 @@ import ./terms { Terms }
 // When a donor first gave.
 pub type FirstGift = not_yet | received(Date) | before_the_ledger
 
-// A gift that has come in, or that someone is thinking of.
-pub data Offer { amount: Amount, day: Date, first_gift: FirstGift }
+// A gift that has come in, or that someone is thinking of. `sponsor_ids` has each sponsor whom its
+// donor is taken for, which is usually nobody.
+pub data Offer { amount: Amount, day: Date, first_gift: FirstGift, sponsor_ids: List<Text> }
 
 // What a pledge has already matched, in all and for the gift's donor.
 pub data Used { in_all: Total, for_donor: Total }
 
 // `cap` and `donor_limit` may leave part of the gift matched. Those after them leave none of it.
-pub type Reason = in_full | cap | donor_limit | not_started | ended | not_new
+pub type Reason = in_full | cap | donor_limit | not_started | ended | not_new | own_gift
 
 pub data Verdict { amount: Total, reason: Reason }
 
@@ -38,8 +39,11 @@ pub fn decide(terms: Terms, used: Used, offer: Offer) -> Verdict {
     :not_started => offer.day < terms.starts
     :ended => offer.day > terms.ends
     :not_new => terms.new_donors_only and gave_before(offer.first_gift, terms.starts)
+    :own_gift => offer.sponsor_ids.has(terms.sponsor_id)
   }
 
+  // This comes first, so that a sponsor isn't told to wait for a day that won't help.
+  if offer.sponsor_ids.has(terms.sponsor_id) { return Verdict { amount: 0, reason: :own_gift } }
   if offer.day < terms.starts { return Verdict { amount: 0, reason: :not_started } }
   if offer.day > terms.ends { return Verdict { amount: 0, reason: :ended } }
   if terms.new_donors_only and not is_new(offer.first_gift, terms) {
@@ -87,6 +91,7 @@ spec fn gave_before(first_gift: FirstGift, day: Date) -> Bool {
 spec fn covers(terms: Terms, offer: Offer) -> Bool {
   terms.starts <= offer.day <= terms.ends
     and not (terms.new_donors_only and gave_before(offer.first_gift, terms.starts))
+    and not offer.sponsor_ids.has(terms.sponsor_id)
 }
 
 spec fn fits(terms: Terms, used: Used, cents: Int) -> Bool {
@@ -110,6 +115,7 @@ pub proof fn splitting_changes_nothing(
 ) {
   require first.amount + second.amount == whole.amount
   require first.day == whole.day and second.day == whole.day
+  require first.sponsor_ids == whole.sponsor_ids and second.sponsor_ids == whole.sponsor_ids
   require first.first_gift == whole.first_gift
   require second.first_gift
     == if whole.first_gift is :not_yet { :received(whole.day) } else { whole.first_gift }
@@ -144,7 +150,14 @@ pub fn splitting_gains_nothing(terms: Terms, start: Used, whole: Offer, pieces: 
     invariant unlocked == 0 or (covers(terms, whole) and fits(terms, start, unlocked.units))
 
     used.in_all += min(piece.by_others, left(terms.cap, used.in_all))
-    amount = decide(terms, used, Offer { amount: piece.amount, day: piece.day, first_gift }).amount
+    offer = Offer {
+      amount: piece.amount,
+      day: piece.day,
+      first_gift,
+      sponsor_ids: copy whole.sponsor_ids,
+    }
+
+    amount = decide(terms, used, offer).amount
     used = Used { in_all: used.in_all + amount, for_donor: used.for_donor + amount }
     unlocked += amount
     first_gift = match first_gift {

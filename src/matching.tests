@@ -3,7 +3,7 @@ import ./office { date, march_terms }
 const unused = Used { in_all: 0, for_donor: 0 }
 
 fn offer_of(amount: Amount, day: Str = "2027-03-10", first_gift: FirstGift = :not_yet) -> Offer {
-  Offer { amount, day: date(day), first_gift }
+  Offer { amount, day: date(day), first_gift, sponsor_ids: [] }
 }
 
 test "a pledge's first and last days both count" {

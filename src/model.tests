@@ -3,8 +3,9 @@
 import calls { Edit, Seen }
 import time { Date }
 import extra/data_table { Query }
-import server/scenarios { TestClient, kill, start }
+import server/scenarios { TestClient, anonymous, checkpoint, kill, start }
 import ../share/money { Amount, Usd }
+import ./account { UserName, mailed_code, signed_in }
 import ./desk { Giver, Proposal, Unlisted }
 import ./donor { Donor, DonorName }
 import ./donors
@@ -15,6 +16,7 @@ import ./office { Office, date, march_terms, open_office, quote_for }
 import ./payments
 import ./people { invited }
 import ./pledges
+import ./reset
 import ./statements
 import ./terms { Terms }
 
@@ -39,6 +41,8 @@ type Step =
   | give_twice(Giving, Giving)  // This makes gifts the commonest step.
   | void_gift(Pick)
   | correct(DonorNumber)
+  | name_sponsor_after(SponsorNumber, DonorNumber)
+  | change_address(SponsorNumber)  // to donor 1's, or away from it
   | pay(Pick, Cents)
   | restart
 
@@ -61,6 +65,15 @@ data Model {
   pledges: List<ModelPledge> = [],
   gifts: List<ModelGift> = [],
   gave_before: List<Bool> = [true, false, false],
+  donor_names: List<Text> = ["Donor 0", "Donor 1", "Donor 2"],
+  sponsor_names: List<Text> = ["Acme", "Bolt"],
+  has_donors_address: List<Bool> = [false, false],  // by sponsor
+}
+
+// Only donor 1 has an address.
+fn Model.is_sponsor(self, donor: Int, sponsor: Int) -> Bool {
+  if donor == 1 { return @has_donors_address[sponsor] }
+  @donor_names[donor] == @sponsor_names[sponsor]
 }
 
 fn ModelGift.matched_by(self, pledge: Int) -> Int { @matches.get(pledge) else 0 }
@@ -73,6 +86,7 @@ fn Model.verdict(self, number: Int, giving: Giving) -> (Int, Reason) {
   pledge = @pledges[number]
   theirs = @standing().filter(gift => gift.giving.donor == giving.donor)
   is_known = @gave_before[giving.donor] or theirs.any(gift => gift.giving.day < pledge.starts)
+  if @is_sponsor(giving.donor, pledge.sponsor) { return (0, :own_gift) }
   if giving.day < pledge.starts { return (0, :not_started) }
   if giving.day > pledge.ends { return (0, :ended) }
   if pledge.new_only and is_known { return (0, :not_new) }
@@ -173,7 +187,8 @@ fn Run.preview(self, giving: Giving) -> (Proposal, Seen<List<desk.Share>>) {
     :listed(id)
   } else {
     :unlisted(Unlisted {
-      name: "Donor {giving.donor}",
+      name: @model.donor_names[giving.donor],
+      email: if giving.donor == 1 { "Donor@Example.com" } else { "" },
       gave_before: @model.gave_before[giving.donor],
     })
   }
@@ -219,8 +234,34 @@ fn Run.correct(edit self, donor: Int) {
   id = @donor_ids[donor] else return
   was = copy @office.sam.send(Server.donors.one(id)).details
   name = DonorName.of("{was.name}x") else panic("it's short")
+  @model.donor_names[donor] = name
   now = Donor { ..was, name, gave_before: @model.gave_before[donor] }
   _ = @office.sam.send(Server.donors.update(id, Edit.of(was, now)))
+}
+
+fn Run.name_sponsor_after(edit self, sponsor: Int, donor: Int) {
+  (client, id) = copy @sponsors[sponsor]
+  name = UserName.of(@model.donor_names[donor].upper_ascii()) else panic("it's short")
+  change = Edit.of(client.send(Server.account.me()).name, name)
+  _ = @office.manager.send(Server.people.rename_sponsor(id, change))
+  @model.sponsor_names[sponsor] = @model.donor_names[donor]
+}
+
+fn Run.change_address(edit self, sponsor: Int) {
+  (id, since) = (copy @sponsors[sponsor].1, checkpoint())
+  mailboxes: List<Text> = [["acme", "bolt"][sponsor], "donor+{sponsor}"]
+  (was, now) = if @model.has_donors_address[sponsor] {
+    (mailboxes[1], mailboxes[0])
+  } else {
+    (mailboxes[0], mailboxes[1])
+  }
+
+  _ = @office.manager.send(
+    Server.people.change_address(id, Edit.of("{was}@example.com", "{now}@example.com"))
+  )
+  anonymous().send(Server.reset.set_password(mailed_code(now, since), "a-password"))
+  @sponsors[sponsor].0 = signed_in(now)
+  @model.has_donors_address[sponsor] = not @model.has_donors_address[sponsor]
 }
 
 fn Run.pay(edit self, number: Int, cents: Int) {
@@ -251,6 +292,8 @@ fn Run.take_step(edit self, step: Step) {
     }
     :void_gift(pick) => if not @model.gifts.is_empty() { @void(pick % @model.gifts.size) }
     :correct(donor) => @correct(donor)
+    :name_sponsor_after(sponsor, donor) => @name_sponsor_after(sponsor, donor)
+    :change_address(sponsor) => @change_address(sponsor)
     :pay(pick, cents) => @pay(pick % @pledge_ids.size, cents)
     :restart => {
       kill()

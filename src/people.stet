@@ -1,8 +1,9 @@
 // What a manager does to other people's accounts. Managers can demote or disable each other. Nobody
 // can change their own account, so a manager is always left.
 //
-// People choose their own passwords, by a link that's mailed to them. Whoever changes an address can
-// sign in as its owner, so only a sponsor's can be changed. A manager already sees all that they do.
+// People choose their own passwords, by a link that's mailed to them. Whoever changes an address
+// can sign in as its owner, so only a sponsor's can be changed. A manager already sees all that
+// they do.
 import calls { Edit }
 import email { Email }
 import server/backend { After, Staff, Tx }
@@ -112,7 +113,11 @@ export mutation rename_sponsor(
 }
 
 // Gives the account to whoever reads the new address's mail. Like `invite`, this returns `After`.
-export mutation change_address(_: Staff, id: Text, change: Edit<Text>) -> After<AddressChange, Text> {
+export mutation change_address(
+  _: Staff,
+  id: Text,
+  change: Edit<Text>,
+) -> After<AddressChange, Text> {
   account_mail.check_can_send()
   After(AddressChange { id, change })
 }

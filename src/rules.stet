@@ -2,11 +2,11 @@
 // change with the data after it.
 import email { Email }
 import time { Date }
-import server/members { Members }
+import server/members { Member, Members }
 import server/private_rows { Reader }
 import ./donor
 import ./roles { Role }
-import ./state { Gift, Match, State }
+import ./state { Gift, Match, State, UserName }
 import ./terms { Terms }
 
 pub fn terms_are_unchanged(before: State, after: State) -> Bool {
@@ -200,7 +200,12 @@ pub fn matches_are_for_other_people(
 }
 
 // A pledge that covers a gift matches all of it, unless that uses up its cap or the donor's limit.
-pub fn gifts_get_all_they_can(before: State, after: State, reader: Reader, accounts: Members) -> Bool {
+pub fn gifts_get_all_they_can(
+  before: State,
+  after: State,
+  reader: Reader,
+  accounts: Members,
+) -> Bool {
   after.gifts.all_changes(before.gifts, (number, was, now) => {
     if was is not none { return true }
     gift = now else return true
@@ -225,15 +230,31 @@ fn covers_donor(before: State, after: State, reader: Reader, terms: Terms, donor
     and not has_gift_before(before, donor_id, terms.starts)
 }
 
-// A donor is the sponsor if they have the sponsor's address, or have none and the sponsor's name.
-fn is_sponsor(db: State, reader: Reader, accounts: Members, donor_id: Str, sponsor_id: Str) -> Bool {
+fn is_sponsor(
+  db: State,
+  reader: Reader,
+  accounts: Members,
+  donor_id: Str,
+  sponsor_id: Str,
+) -> Bool {
   row = db.donors.get(donor_id) else return false
   giver = row.read(reader)?.details else return false
-  if giver.email is some(address) {
-    account = accounts.get(sponsor_id) else return false
-    Email.read(account.name) is some(theirs) and donor.email_key(theirs) == donor.email_key(address)
+  describes_sponsor(giver.name, giver.email, db.names.get(sponsor_id), accounts.get(sponsor_id))
+}
+
+// A donor is the sponsor if they have the sponsor's address, or have none and the sponsor's name.
+pub fn describes_sponsor(
+  name: Str,
+  address: Email?,
+  sponsor_name: UserName?,
+  account: Member?,
+) -> Bool {
+  if address is some(given) {
+    account is some(member)
+      and Email.read(member.name) is some(theirs)
+      and donor.email_key(theirs) == donor.email_key(given)
   } else {
-    db.names.get(sponsor_id) is some(name) and donor.name_key(name) == donor.name_key(giver.name)
+    sponsor_name is some(theirs) and donor.name_key(theirs) == donor.name_key(name)
   }
 }
 

@@ -12,7 +12,7 @@ fn with_one_match() -> State {
   db.donors.put("ann", donor_row("Ann", ""))
   db.donors.put("bo", donor_row("Bo", ""))
   db.pledges.insert("p", Pledge { terms: march_terms("acme", donor_limit: 150) })
-  _ = ledger.record(edit db, march_gift("ann", 100), gave_before: false)
+  _ = ledger.record(edit db, march_gift("ann", 100), gave_before: false, sponsor_ids: [])
   db
 }
 
@@ -312,7 +312,7 @@ test "two donors whom older data lists under one name still give, and are told a
   older.donors.put("ann", donor_row("José Díaz", ""))
   older.donors.put("bo", donor_row("Jose Diaz", ""))
   expect broken_from(older, :staff, db => {
-    _ = ledger.record(edit db, march_gift("bo", 5), gave_before: false)
+    _ = ledger.record(edit db, march_gift("bo", 5), gave_before: false, sponsor_ids: [])
   }) == ""
 
   for (name, is_apart) in [("José Diaz", false), ("Jose M. Diaz", true)] {
@@ -353,7 +353,7 @@ test "a pledge that an earlier release left overpaid still matches gifts, and ca
   var overpaid = with_one_match()
   overpaid.payments.put(("p", "1"), payment_of(2_000))
   expect broken_from(overpaid, :staff, db => {
-    _ = ledger.record(edit db, march_gift("ann", 5), gave_before: false)
+    _ = ledger.record(edit db, march_gift("ann", 5), gave_before: false, sponsor_ids: [])
   }) == ""
 
   expect broken_from(overpaid, :manager, db => db.payments.remove(("p", "1"))) == ""

@@ -19,7 +19,9 @@ view AccountScreen() at "/account" in Shell {
   if @me.is_staff {
     <NameForm name={@me.name}/>
   } else {
-    <p class="muted">"Staff know you as {@me.name}. To change that, ask the fundraising manager."</p>
+    <p class="muted">
+      "Staff know you as {@me.name}. To change that, ask the fundraising manager."
+    </p>
   }
   <form
     class="card short"

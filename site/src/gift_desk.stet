@@ -25,6 +25,15 @@ pub view GiftDesk(listed: [PledgeView], today: Date) {
     @day = today
   }
 
+  // The preview doesn't take `db`, so it's only followed every two seconds. The pledges are
+  // followed at once, and change whenever anyone's gift is matched.
+  task keep_preview_up_with_pledges {
+    run while @choice is not none
+    restart on listed
+
+    Server.refresh()
+  }
+
   fn start_over(recorded: Receipt) {
     @receipt = recorded
     @choice = none

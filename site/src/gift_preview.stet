@@ -85,6 +85,7 @@ fn explain(line: Line) -> Text {
     :not_started => "It doesn't start until {locale.date(promised.starts)}."
     :ended => "Its last day is {locale.date(promised.ends)}, before this gift."
     :not_new => "It's only for new donors, and this donor has given before."
+    :own_gift => "This is its sponsor's own gift, and it only matches other people's."
   }
 }
 
