@@ -155,6 +155,21 @@ test "a gift whose reply is lost is recorded once" with scenarios, test_tabs {
   })
 }
 
+test "a check that's entered twice isn't recorded until staff say that it's a separate gift"
+    with scenarios, test_tabs {
+  play(() => {
+    office = open_office()
+    _ = (office.add_two_pledges(), office.give("Ann Lee", 100))
+    tab = office.manager.open_tab("/")
+    describe_gift(tab, "Ann Lee", "Ann Lee", "100")
+    tab.click("Record this gift")
+    expect office.matched() == [100, 100] and stored_rows("gifts").size == 1
+    expect tab.texts(css(".repeats li")) == ["Gift #1, recorded by Sam"]
+    tab.click("Yes, it's a separate gift")
+    expect tab.is_visible("Gift #2 is recorded. Its $100 unlocked $200.")
+  })
+}
+
 test "a newcomer's quote goes once another desk has listed them" with scenarios, test_tabs {
   play(() => {
     office = open_office()
