@@ -193,6 +193,11 @@ export mutation record(
     }
   }
 
+  // Nobody's check is recorded twice.
+  claim if succeeds {
+    every earlier: Int { not is_repeat_of(old db, proposal, earlier) }
+  }
+
   if proposal.day > appeal.date_at(db, tx.now) {
     fail calls.invalid("A gift can't be recorded before the day it's received.")
   }
@@ -221,6 +226,14 @@ export mutation record(
   }
 
   ledger.record(edit db, gift, giver.gave_before, offer.sponsor_ids)
+}
+
+spec fn is_repeat_of(db: State, proposal: Proposal, number: Int) -> Bool {
+  gift = db.gifts.row(number) else return false
+  proposal.giver == :listed(gift.donor_id)
+    and gift.voided is none
+    and gift.amount == proposal.amount
+    and gift.received == proposal.day
 }
 
 fn Unlisted.address(self) -> Email? { Email.read(unicode.trim(@email)) }

@@ -14,6 +14,8 @@ import server/members
 import server/private_rows
 import server/saved_state
 import ./access
+import ./desk
+import ./ledger
 import ./people
 import ./privacy
 import ./routes
@@ -27,6 +29,9 @@ claim never uses members.set_role except [people.give_role]
 claim never uses members.withdraw_invitation except [people.remove_invitee]
 claim never uses members.remove_account except [people.remove_invitee]
 claim never uses members.delete_account
+
+// That one has a claim about gifts that repeat another.
+claim never uses ledger.record except [desk.record]
 
 // Either of these can give an account to someone else.
 claim never uses members.set_name except [people.hand_over]
