@@ -3,9 +3,11 @@
 ## Open questions
 The brief leaves these open. Each says what the app does until the owner decides otherwise.
 
-8. **Is a second gift with the same donor, amount and day a mistake?** It's recorded and matched with
-   no warning, whether two desks enter one check or someone enters it again after a reload. The
-   alternative is to ask first.
+1. **May the address of someone who used to be staff be changed?** Yes, once they're a sponsor. So a
+   manager can make a colleague a sponsor, change their address, give the role back, and then record
+   gifts in their name. The alternative refuses anyone who has ever been staff or a manager.
+2. **May a manager give two sponsors the same name?** Yes, as when inviting them, and a name that a
+   sponsor took earlier stays until a manager changes it. The alternative refuses a repeated name.
 
 ## Rules that must always hold
 Who may see and do what:
@@ -34,7 +36,9 @@ The money:
   does the room that a voided gift frees.
 - A preview uses up nothing, and gives the reason for each pledge that doesn't match in full.
 - A gift is recorded with the match that its preview showed, or not at all.
-- A gift is recorded once, even if the connection drops and the page sends it again.
+- A gift is recorded once, and with no question, if the connection drops and the page sends it again.
+- No gift repeats a standing gift's donor, amount and day unless staff confirmed that it's separate,
+  even when two arrive together. A confirmation covers only the gifts that were shown.
 - A recorded gift is never edited or removed. A mistake is voided, with a reason, and stays listed.
 - A sponsor's payments on a pledge stay within its cap, so a cap can't be lowered below them. The
   app has no refunds. To show one, the manager removes the payment and enters what was kept.
@@ -52,6 +56,9 @@ The money:
 - "Today" is in the appeal's time zone, or in UTC until the appeal is set up.
 - A gift can be previewed for a future day, but not recorded for one.
 - The desk gives no preview until its amount and date both read, and is locked while a gift is saved.
+- Staff are asked about a repeated gift when they record it, and are shown each earlier one's number
+  and who recorded it. If two desks add the same newcomer, the later is told that they're already
+  listed, and is asked once it has chosen them.
 - The desk's search offers up to eight donors. Whoever has the very name or address comes first.
 - While a pledge has matches that aren't void, its first day and whom it covers are
   fixed. Its limit per donor can only go up, its cap can't go below what it has matched,

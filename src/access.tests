@@ -182,7 +182,8 @@ fn set_up_users(name: Str) -> Customer {
 
   // This only works once, so it comes last.
   donor = Unlisted { name: "{name}'s friend" }
-  _ = record_as(admin, Proposal { giver: :unlisted(donor), amount: 1_000, day: date("2027-03-01") })
+  proposal = Proposal { giver: :unlisted(donor), amount: 1_000, day: date("2027-03-01") }
+  _ = record_as(admin, proposal, separate_from: [1, 2])
 
   Customer {
     people: [user],

@@ -5,6 +5,7 @@ import time { Date }
 import unicode
 import server/backend { Request, Staff, Tx, User }
 import server/members { Members }
+import server/private_rows
 import ../share/money { Amount, Usd, dollars }
 import ./access
 import ./account
@@ -13,6 +14,7 @@ import ./donor { Donor, DonorName }
 import ./donors
 import ./ledger
 import ./matching { Offer, Verdict }
+import ./rules
 import ./state { Gift, State, database }
 import ./terms { Terms }
 
@@ -159,8 +161,15 @@ fn preview_for(db: State, staff: Staff, donor_id: Str, offer: Offer) -> Preview 
   Preview { lines, unlocked: shares.sum(share => share.amount), shares }
 }
 
-// Returns the gift's number. `quoted` is what the preview showed, and so what the donor may have
-// been told. Mutations run one at a time, so nothing can change between this check and the save.
+// A standing gift that has the same donor, amount and day as the one being recorded.
+pub data Repeat { key number: Int, recorded_by: Text }
+
+// After `repeats`, nothing has been saved, and staff are asked whether this is a separate gift.
+pub type Outcome = recorded(number: Int) | repeats(List<Repeat>)
+
+// `quoted` is what the preview showed, and so what the donor may have been told. `separate_from`
+// has the numbers of the gifts that staff were shown, and said that this one isn't. Mutations run
+// one at a time, so nothing can change between those checks and the save.
 export mutation record(
   staff: Staff,
   edit db: State,
@@ -168,10 +177,11 @@ export mutation record(
   proposal: Proposal,
   quoted: Seen<List<Share>>,
   note: Note,
-) -> Int {
+  separate_from: List<Int> = [],
+) -> Outcome {
   // What's saved is the gift that was sent, with the shares that were quoted and no others.
-  claim if succeeds {
-    db.gifts.row(result) is some(saved)
+  claim if succeeds and result is :recorded(number) {
+    db.gifts.row(number) is some(saved)
       and saved.amount == proposal.amount
       and saved.received == proposal.day
       and match proposal.giver {
@@ -180,28 +190,57 @@ export mutation record(
       }
   }
 
-  claim if succeeds {
+  claim if succeeds and result is :recorded(number) {
     every share in quoted.value {
-      db.matches.row((result, share.pledge_id))?.cents() == share.amount.units
+      db.matches.row((number, share.pledge_id))?.cents() == share.amount.units
     }
   }
 
-  claim if succeeds {
+  claim if succeeds and result is :recorded(number) {
     every id: Text {
-      db.matches.row((result, id)) == (old db).matches.row((result, id))
+      db.matches.row((number, id)) == (old db).matches.row((number, id))
         or quoted.value.any(share => share.pledge_id == id)
     }
   }
 
-  // Nobody's check is recorded twice.
-  claim if succeeds {
-    every earlier: Int { not is_repeat_of(old db, proposal, earlier) }
+  // No check is recorded twice, unless staff have said of each earlier gift that this is another.
+  claim if succeeds and result is :recorded(_) {
+    every earlier: Int {
+      if is_repeat(old db, earlier, proposal) { separate_from.has(earlier) }
+    }
+  }
+
+  // A question saves nothing, and is only asked if there's a gift that they haven't confirmed.
+  claim if succeeds and result is :repeats(shown) {
+    identical(db, old db) and shown.any(it => not separate_from.has(it.number))
+  }
+
+  claim if succeeds and result is :repeats(shown) {
+    every earlier: Int {
+      shown.any(it => it.number == earlier) == is_repeat(db, earlier, proposal)
+    }
   }
 
   if proposal.day > appeal.date_at(db, tx.now) {
     fail calls.invalid("A gift can't be recorded before the day it's received.")
   }
 
+  // This comes before the quote is checked, since the same check's first entry may have changed it.
+  match question_about(db, staff, proposal, separate_from) {
+    some(repeats) => :repeats(repeats)
+    none => :recorded(save_gift(edit db, edit tx, staff, proposal, quoted, note))
+  }
+}
+
+// Returns the gift's number.
+fn save_gift(
+  edit db: State,
+  edit tx: Tx,
+  staff: Staff,
+  proposal: Proposal,
+  quoted: Seen<List<Share>>,
+  note: Note,
+) -> Int {
   // A refusal saves nothing, so the quote can be checked against the donor as they'd be saved.
   donor_id = match proposal.giver {
     :listed(id) => copy id
@@ -225,10 +264,49 @@ export mutation record(
     recorded_at: tx.now,
   }
 
-  ledger.record(edit db, gift, giver.gave_before, offer.sponsor_ids)
+  number = ledger.record(edit db, gift, giver.gave_before, offer.sponsor_ids)
+
+  // This is what `State.rules` asks, of the data after the change.
+  spec reader = private_rows.read_as(access.staff_owner)
+  prove every id: Text {
+    if db.pledges.row(id)?.terms.sponsor_id is some(sponsor_id) {
+      offer.sponsor_ids.has(sponsor_id)
+        == rules.is_sponsor(db, reader, tx.members, gift.donor_id, sponsor_id)
+    }
+  }
+
+  number
 }
 
-spec fn is_repeat_of(db: State, proposal: Proposal, number: Int) -> Bool {
+// The gifts that staff have to be asked about, or none if they've confirmed every one.
+fn question_about(
+  db: State,
+  staff: Staff,
+  proposal: Proposal,
+  separate_from: [Int],
+) -> List<Repeat>? {
+  (repeats, confirmed) = (repeats_of(db, proposal), Set.of(separate_from))
+  if repeats.all(number => confirmed.has(number)) { return none }
+  repeats.map(number => Repeat {
+    number,
+    recorded_by: account.name_of(db, access.gift(db, staff, number).recorded_by),
+  })
+}
+
+// The numbers of the standing gifts that have this donor, amount and day.
+fn repeats_of(db: State, proposal: Proposal) -> List<Int> {
+  claim every number: Int { result.has(number) == is_repeat(db, number, proposal) }
+
+  :listed(donor_id) = proposal.giver else return []
+  db.gifts.all_with_key(it => it.donor, donor_id).keys().filter(number => {
+    db.gifts.get(number) is some(gift)
+      and gift.voided is none
+      and gift.amount == proposal.amount
+      and gift.received == proposal.day
+  })
+}
+
+spec fn is_repeat(db: State, number: Int, proposal: Proposal) -> Bool {
   gift = db.gifts.row(number) else return false
   proposal.giver == :listed(gift.donor_id)
     and gift.voided is none

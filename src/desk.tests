@@ -1,6 +1,7 @@
 import calls { Edit }
 import tasks
 import server/scenarios { anonymous, kill, start, stored_rows }
+import ./gifts
 import ./main { play }
 import ./office { date, from_unlisted, march_terms, open_office, quote_for, record_as }
 
@@ -9,7 +10,7 @@ test "pledges stack, and a split gift stops at the donor's limit" with scenarios
     office = open_office()
     _ = office.add_pledge(march_terms(office.acme_id, donor_limit: 250))
     _ = office.add_pledge(march_terms(office.acme_id, cap: 450))
-    for _ in 0..4 { _ = office.give("Ann Lee", 100) }
+    for _ in 0..4 { _ = office.give("Ann Lee", 100, separate_from: [1, 2, 3]) }
     expect office.matched() == [250, 400]
     _ = office.give("Bo Chen", 80)
     expect office.matched() == [330, 450]
@@ -66,7 +67,7 @@ test "a gift whose quote is wrong in any way saves nothing, not even its donor" 
     }
 
     expect stored_rows("gifts").is_empty() and stored_rows("donors").is_empty()
-    expect office.sam.send(Server.desk.record(ann, Seen.of(right), "")) == 1
+    expect office.sam.send(Server.desk.record(ann, Seen.of(right), "")) == :recorded(1)
   })
 }
 
@@ -148,11 +149,11 @@ test "a gift is recorded once, even if it's sent again after the server is kille
       Seen.of([Share { pledge_id, amount: 100 }]),
       "",
     )
-    expect same_call.send(recording) == 1
+    expect same_call.send(recording) == :recorded(1)
     kill()
     start([])
-    expect same_call.send(recording) == 1
-    expect office.give("Ann", 100) == 2
+    expect same_call.send(recording) == :recorded(1)
+    expect office.give("Ann", 100, separate_from: [1]) == 2
     expect office.matched() == [150]
   })
 }
@@ -225,5 +226,21 @@ test "a pledge adds nothing to its sponsor's own gift, and the others match it" 
     expect lines.all(line => line.verdict.reason is :in_full | :own_gift)
     _ = record_as(office.sam, proposal)
     expect office.matched() == expected
+  })
+}
+
+test "there's no question for another amount, day or donor, or once the first gift is void"
+    with scenarios {
+  play(() => {
+    office = open_office()
+    _ = (office.add_two_pledges(), office.give("Ann Lee", 100))
+    again = office.proposal("Ann Lee", 100)
+    expect office.give("Ann Lee", 100.01) == 2
+    expect record_as(office.sam, Proposal { ..again, day: date("2027-02-28") }) == 3
+    expect office.give("Bo Chen", 100) == 4
+    expect office.sam.send(Server.desk.record(again, Seen.of([]), "", separate_from: [2, 3, 4]))
+      == :repeats([Repeat { number: 1, recorded_by: "Sam" }])
+    office.sam.send(Server.gifts.void(1, "It bounced"))
+    expect record_as(office.sam, again) == 5
   })
 }

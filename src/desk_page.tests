@@ -170,6 +170,50 @@ test "a check that's entered twice isn't recorded until staff say that it's a se
   })
 }
 
+test "a Yes covers only the gifts that were shown, and a No or a new amount drops the question"
+    with scenarios, test_tabs {
+  play(() => {
+    office = open_office()
+    _ = office.give("Ann Lee", 100)
+    tab = office.manager.open_tab("/")
+    describe_gift(tab, "Ann Lee", "Ann Lee", "100")
+    tab.click("Record this gift")
+    expect tab.is_focused("No, don't record it")
+    tab.press("enter")
+    tab.click("Record this gift")
+    tab.type("Amount", "10")
+    expect not tab.is_visible("Is this a separate gift?")
+    tab.type("Amount", "100")
+    tab.click("Record this gift")
+
+    _ = office.give("Ann Lee", 100, separate_from: [1])
+    wait(3s)
+    tab.click("Yes, it's a separate gift")
+    expect tab.texts(css(".repeats li")) == ["Gift #1, recorded by Sam", "Gift #2, recorded by Sam"]
+    expect stored_rows("gifts").size == 2 and tab.is_focused("No, don't record it")
+    tab.click("Yes, it's a separate gift")
+    expect tab.is_visible("Gift #3 is recorded. Its $100 unlocked $0.")
+  })
+}
+
+test "a listed donor's gift whose reply is lost is one gift, with no question about itself"
+    with scenarios, test_tabs {
+  is_repeat = each(false, true)
+  play(() => {
+    office = open_office()
+    _ = (office.add_two_pledges(), office.give("Ann Lee", if is_repeat { 100 } else { 5 }))
+    tab = office.sam.open_tab("/")
+    describe_gift(tab, "Ann Lee", "Ann Lee", "100")
+    if is_repeat { tab.click("Record this gift") }
+    tab.set_network(:lost_reply(1))
+    tab.click(if is_repeat { "Yes, it's a separate gift" } else { "Record this gift" })
+    expect not tab.screen().contains("Gift #2, recorded by")
+    wait(10s)
+    expect tab.is_visible("Gift #2 is recorded. Its $100 unlocked $200.")
+    expect stored_rows("gifts").size == 2
+  })
+}
+
 test "a newcomer's quote goes once another desk has listed them" with scenarios, test_tabs {
   play(() => {
     office = open_office()

@@ -44,7 +44,7 @@ test "a donor who is renamed keeps their used limit, and a sponsor can't reach t
     expect office.acme.send(Server.donors.one(ann.id)) fails e and e.kind is :forbidden
     expect office.acme.send(Server.donors.list(Query {})) fails e and e.kind is :forbidden
     _ = office.sam.send(renaming)
-    _ = office.give("Ann Ruiz", 100)
+    _ = office.give("Ann Ruiz", 100, separate_from: [1])
     expect office.matched() == [100]
   })
 }

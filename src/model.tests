@@ -39,6 +39,7 @@ type Step =
   | preview(Giving)
   | give(Giving)
   | give_twice(Giving, Giving)  // This makes gifts the commonest step.
+  | give_again(Pick, confirms: Bool)
   | void_gift(Pick)
   | correct(DonorNumber)
   | name_sponsor_after(SponsorNumber, DonorNumber)
@@ -101,6 +102,16 @@ fn Model.verdict(self, number: Int, giving: Giving) -> (Int, Reason) {
 
 fn Model.verdicts(self, giving: Giving) -> List<(Int, Reason)> {
   List.filled_by(@pledges.size, number => @verdict(number, giving))
+}
+
+// The numbers of the standing gifts that have this donor, amount and day.
+fn Model.repeats_of(self, giving: Giving) -> List<Int> {
+  var numbers = List<Int>()
+  for index, gift in @gifts {
+    if gift.giving == giving and not gift.is_void { numbers.push(index + 1) }
+  }
+
+  numbers
 }
 
 fn amended(pledge: ModelPledge, amendment: Amendment) -> ModelPledge {
@@ -200,12 +211,20 @@ fn Run.preview(self, giving: Giving) -> (Proposal, Seen<List<desk.Share>>) {
   (proposal, Seen.of(shown.shares))
 }
 
-fn Run.give(edit self, giving: Giving) {
+// If staff are asked whether it's a separate gift, `confirms` is their answer.
+fn Run.give(edit self, giving: Giving, confirms: Bool = true) {
   (proposal, quoted) = @preview(giving)
-  call = Server.desk.record(proposal, quoted, "")
+  var call = Server.desk.record(proposal, quoted, "")
   if giving.day > today {
     expect @office.sam.send(call) fails e and e.kind is :invalid
     return
+  }
+
+  repeats = @model.repeats_of(giving)
+  if not repeats.is_empty() {
+    expect @office.sam.send(call) is :repeats(shown) and shown.map(it => it.number) == repeats
+    if not confirms { return }
+    call = Server.desk.record(proposal, quoted, "", separate_from: repeats)
   }
 
   @model.gifts.push(ModelGift {
@@ -213,7 +232,7 @@ fn Run.give(edit self, giving: Giving) {
     matches: @model.verdicts(giving).map(verdict => verdict.0),
   })
 
-  expect @office.sam.send(call) == @model.gifts.size
+  expect @office.sam.send(call) == :recorded(@model.gifts.size)
   saved = @office.sam.send(Server.gifts.one(@model.gifts.size))
   @donor_ids[giving.donor] = saved.gift.donor_id
 }
@@ -289,6 +308,10 @@ fn Run.take_step(edit self, step: Step) {
     :give_twice(first, second) => {
       @give(first)
       @give(second)
+    }
+    :give_again(pick, confirms) => {
+      if @model.gifts.is_empty() { return }
+      @give(copy @model.gifts[pick % @model.gifts.size].giving, confirms: confirms)
     }
     :void_gift(pick) => if not @model.gifts.is_empty() { @void(pick % @model.gifts.size) }
     :correct(donor) => @correct(donor)

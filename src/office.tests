@@ -102,12 +102,16 @@ pub fn quote_for(staff: TestClient, proposal: Proposal) -> Preview {
   }
 }
 
-// Previews a gift and records it, as the page does. Returns its number.
-pub fn record_as(staff: TestClient, proposal: Proposal) -> Int {
+// Previews a gift and records it, as the page does. Returns its number, or fails if staff are asked
+// whether it repeats another.
+pub fn record_as(staff: TestClient, proposal: Proposal, separate_from: List<Int> = []) -> Int {
   shares = quote_for(staff, proposal).shares
-  staff.send(Server.desk.record(proposal, Seen.of(shares), ""))
+  match staff.send(Server.desk.record(proposal, Seen.of(shares), "", separate_from)) {
+    :recorded(number) => number
+    :repeats(_) => fail calls.invalid("Is this a separate gift?")
+  }
 }
 
-pub fn Office.give(self, name: Str, amount: Amount) -> Int {
-  record_as(@sam, @proposal(name, amount))
+pub fn Office.give(self, name: Str, amount: Amount, separate_from: List<Int> = []) -> Int {
+  record_as(@sam, @proposal(name, amount), separate_from: separate_from)
 }

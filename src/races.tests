@@ -4,12 +4,12 @@ import calls { Edit, Seen }
 import tasks
 import server/scenarios { Reply, anonymous, as_user, checkpoint, power_loss, start, stored_rows }
 import ../share/money { Amount }
-import ./desk { Share }
+import ./desk { Repeat, Share }
 import ./gifts
 import ./main { play }
-import ./office { date, march_terms, open_office }
+import ./office { date, march_terms, open_office, quote_for, record_as }
 import ./payments
-import ./people
+import ./people { invited }
 import ./pledges
 import ./terms { Terms }
 import ./account { mailed_code }
@@ -41,11 +41,48 @@ test "two desks can't both use what's left of one donor's limit" {
     office = open_office()
     id = office.add_pledge(march_terms(office.acme_id, donor_limit: 150))
     _ = office.give("Ann", 20)
-    call = Server.desk.record(office.proposal("Ann", 100), quote(id, 100), "")
+
+    // The later one would otherwise be asked about the other's gift before it got to the limit.
+    call = Server.desk.record(office.proposal("Ann", 100), quote(id, 100), "", separate_from: [2])
     (sams, managers) = race(() => office.sam.post_call(call), () => office.manager.post_call(call))
     expect won(sams) != won(managers)
     expect (if won(sams) { managers } else { sams }).contains("now unlocks $30.")
     expect office.matched() == [120] and stored_rows("gifts").size == 2
+  })
+}
+
+// A donor is only listed by a gift, so Ann's first is a void one, and these are gifts 2 to 4.
+test "of two desks that enter one check, the later is asked, and a third is asked about both" {
+  set_time_limit(5m)
+  play(() => {
+    office = open_office()
+    _ = office.add_two_pledges()
+    office.sam.send(Server.gifts.void(office.give("Ann Lee", 100), "A slip"))
+    proposal = office.proposal("Ann Lee", 100)
+    quoted = Seen.of(quote_for(office.sam, proposal).shares)
+    call = Server.desk.record(proposal, quoted, "")
+    (sams, managers) = race(() => office.sam.post_call(call), () => office.manager.post_call(call))
+    (saved, asked, first_by, later_desk, later_by) = if sams.contains("repeats") {
+      (managers, sams, "Manager", copy office.sam, "Sam")
+    } else {
+      (sams, managers, "Sam", copy office.manager, "Manager")
+    }
+
+    expect saved.int_at("recorded") == 2 and office.matched() == [100, 100]
+    expect asked.json_at("repeats") == `[{"number":2,"recorded_by":"` + first_by + `"}]`
+
+    confirming = Server.desk.record(proposal, quoted, "", separate_from: [2])
+    expect later_desk.send(confirming) == :recorded(3) and office.matched() == [200, 200]
+    third_desk = invited("Cy", :staff).0
+    expect third_desk.send(confirming) == :repeats([
+      Repeat { number: 2, recorded_by: first_by },
+      Repeat { number: 3, recorded_by: later_by },
+    ])
+
+    expect third_desk.send(Server.desk.record(proposal, quoted, "", separate_from: [2, 3])) fails e
+      and e.message.contains("now unlocks $100.")
+    expect record_as(third_desk, proposal, separate_from: [2, 3]) == 4
+    expect office.matched() == [250, 250]
   })
 }
 
@@ -216,12 +253,12 @@ test "whatever fails while two gifts are recorded, each is saved once, with its 
     start([])
     for i, reply in replies {
       if reply.end is :status(200) {
-        number = reply.body.to_int() else panic("it's the gift's number")
+        number = reply.int_at("recorded")
         expect office.sam.send(Server.gifts.one(number)).gift.donor == ["Ann", "Bo"][i]
       }
     }
 
-    expect [desks[0].send(gifts[0]), desks[1].send(gifts[1])].sorted() == [1, 2]
+    expect [0, 1].map(i => desks[i].post_call(gifts[i]).int_at("recorded")).sorted() == [1, 2]
     expect office.matched() == [120] and stored_rows("donors").size == 2
   })
 }

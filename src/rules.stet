@@ -230,7 +230,7 @@ fn covers_donor(before: State, after: State, reader: Reader, terms: Terms, donor
     and not has_gift_before(before, donor_id, terms.starts)
 }
 
-fn is_sponsor(
+pub fn is_sponsor(
   db: State,
   reader: Reader,
   accounts: Members,

@@ -4,7 +4,7 @@ import icons { Icon }
 import locale
 import time { Date }
 import ../../share/money { Usd, dollars }
-import ../../src/desk { Line, Note, Preview, Proposal }
+import ../../src/desk { Line, Note, Preview, Proposal, Repeat }
 
 pub data Receipt { number: Int, amount: Usd, unlocked: Usd }
 
@@ -94,14 +94,48 @@ fn explain(line: Line) -> Text {
 view RecordForm(proposal: Proposal, note: Note, preview: Preview, on.recorded: Receipt) {
   live quote = calls.deciding_on(preview.shares)
 
+  // This doesn't follow other desks, so that a Yes is only for gifts that were there to be read.
+  var asked_about: List<Repeat> = []
+
   <form
     on.submit={
       (amount, unlocked) = (proposal.amount, preview.unlocked)
-      number = await Server.desk.record(proposal, @quote.seen, note)
-      await on.recorded(Receipt { number, amount, unlocked })
+      separate_from = @asked_about.map(it => it.number)
+      match await Server.desk.record(proposal, @quote.seen, note, separate_from) {
+        :recorded(number) => await on.recorded(Receipt { number, amount, unlocked })
+        :repeats(repeats) => @asked_about = repeats
+      }
     }
   >
     <small class="muted">"It will be recorded as received on {locale.date(proposal.day)}."</small>
-    <button class="primary">"Record this gift"</button>
+    if @asked_about.last() is some(latest) {
+      <RepeatQuestion key={latest.number} repeats={@asked_about} on.decline={@asked_about = []}/>
+    } else {
+      <button class="primary">"Record this gift"</button>
+    }
   </form>
+}
+
+// No has the focus, so that a second Enter doesn't answer Yes.
+view RepeatQuestion(repeats: [Repeat], on.decline) {
+  <div class="alert warning repeats" role="alert">
+    <div>
+      <strong>"Is this a separate gift?"</strong>
+      <p>
+        "It hasn't been recorded, since this donor already gave the same amount on the same day:"
+      </p>
+      <ul>
+        for repeat in repeats {
+          <li>
+            <a href="/gifts/{repeat.number}" target="_blank">"Gift #{repeat.number}"</a>
+            ", recorded by {repeat.recorded_by}"
+          </li>
+        }
+      </ul>
+    </div>
+  </div>
+  <footer>
+    <button type="button" autofocus on.click={on.decline()}>"No, don't record it"</button>
+    <button>"Yes, it's a separate gift"</button>
+  </footer>
 }

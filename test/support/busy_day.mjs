@@ -55,15 +55,17 @@ async function addPledge(day) {
 const unlisted = (name) => ({ unlisted: { name, email: "", gave_before: false } });
 const atEachDesk = (work) => Array.from({ length: 8 }, work);
 
-// Returns the gift's number, and what it was quoted.
-async function give(giver, day) {
+// Returns the gift's number, and what it was quoted. If it repeats others, it's confirmed as separate.
+async function give(giver, day, separate_from = []) {
   const proposal = { giver, amount: giftDollars, day };
   const { shares, unlocked } = (await call("desk/preview", { proposal })).quote;
   try {
-    return { number: await call("desk/record", { proposal, quoted: shares, note: "" }), unlocked };
+    const { recorded, repeats } = await call("desk/record", { proposal, quoted: shares, note: "", separate_from });
+    if (repeats) return give(giver, day, repeats.map((it) => it.number));
+    return { number: recorded, unlocked, separate_from };
   } catch (error) {
     if (!error.message.includes("The match has changed")) throw error;
-    return give(giver, day);
+    return give(giver, day, separate_from);
   }
 }
 
@@ -80,10 +82,12 @@ async function raceForOneDonor(day) {
 
   const [donor, ...others] = await call("donors/suggest", { typed: "zed quill" });
   assert.deepEqual(others, []);
+  const first = tries.find((it) => it.status === "fulfilled").value.recorded;
   let quoted = giftDollars;
   await Promise.all(atEachDesk(async () => {
     for (let count = 0; count < 25; count++) {
-      const { unlocked } = await give({ listed: donor.id }, day);
+      const { number, unlocked, separate_from } = await give({ listed: donor.id }, day);
+      assert.equal(separate_from.length, number - first, "it was confirmed against every earlier one");
       quoted += unlocked;
     }
   }));
