@@ -38,7 +38,7 @@ The proofs take Stet's store and accounts on trust, and say nothing of a call th
 - A preview has a verdict from every pledge, and its total is their sum. Each verdict stays within the pledge's terms, matches all that they allow, and gives a true reason. It's worked out for the amount, the day and the donor that it's asked about. That the query passes those on, with the accounts as they stand, is only tested. That a newcomer isn't someone who's already listed is only checked, by name and address.
 - A gift is saved with the amount and the day that were sent, under the chosen donor or else a new one, and with just the shares that were quoted, or else it's refused. That the page sends the quote that it showed is only tested.
 - A listed donor's gift that has the amount and day of a standing gift of theirs is only recorded if the request confirms each such gift by its number. Otherwise nothing is saved, and the answer lists just those gifts. This is a claim about the one mutation that may call the ledger's `record`, and not a rule of the store. That the answer names who recorded each, and that the page confirms only those that it showed, is only tested.
-- However a donor splits their giving, over any days and among other people's gifts, the pieces unlock no more than one gift of the whole would have. This is proved of the function that decides a match, while the pledge's terms stay the same and nothing is voided.
+- However a donor splits their giving, over any days and among other people's gifts, the pieces unlock no more than one gift of the whole would have. This is proved of the function that decides a match, while the pledge's terms stay the same, nothing is voided, and nothing changes whether the donor is taken for its sponsor.
 
 **Proved of what a sponsor owes** (src/pledges.stet and src/statements.stet). Their list has every pledge of theirs. On each it's the total matched less that pledge's payments, or nothing if they've paid ahead, and paying it never takes them past the cap. A statement's running total leaves out void matches. That it lists each match just once and in order is only tested, as are its pages and its download, and the page's sum over several pledges.
 

@@ -33,9 +33,10 @@ claim never uses members.delete_account
 // That one has a claim about gifts that repeat another.
 claim never uses ledger.record except [desk.record]
 
-// Either of these can give an account to someone else.
+// Any of these can give an account to someone else.
 claim never uses members.set_name except [people.hand_over]
 claim never uses members.set_password except [people.hand_over]
+claim never uses members.change_name
 
 fn main() {
   system.private_file_modes()  // so that this machine's other users can't read what it saves
