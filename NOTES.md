@@ -1,27 +1,21 @@
 # Notes
 
 ## Open questions
-The brief leaves these open. Each says what the app does until the owner decides otherwise.
-
-1. **May the address of someone who used to be staff be changed?** Yes, once they're a sponsor. So a
-   manager can make a colleague a sponsor, change their address, give the role back, and then record
-   gifts in their name. The alternative refuses anyone who has ever been staff or a manager.
-2. **May a manager give two sponsors the same name?** Yes, as when inviting them, and a name that a
-   sponsor took earlier stays until a manager changes it. The alternative refuses a repeated name.
+There are none.
 
 ## Rules that must always hold
 Who may see and do what:
 - **A visitor** can only sign in, or reset a password. Nobody joins without an invitation.
-- **A sponsor** sees their own pledges and what they owe. They never see anyone else's pledge, or a
-  donor's name or address, and they change nothing in the ledger.
+- **A sponsor** sees their own pledges and what they owe. They never see anyone else's pledge, a
+  donor's name or address, or a gift's reference, and they change nothing in the ledger.
 - **An address that has been replaced** loses its password, sessions and links at once, and so sees
   none of that sponsor's pledges.
 - **Someone who has a pledge** stays a sponsor, so they can't be given a role that sees donors.
-- **Staff** see every pledge, gift and donor. They preview and record gifts, correct donors' details,
-  and void the gifts that they recorded themselves.
+- **Staff** see every pledge, gift and donor. They preview, record and import gifts, correct
+  donors' details, and void the gifts that they recorded or imported themselves.
 - **A manager** does all that, and alone enters pledges and sponsors' payments, voids other people's
-  gifts, sets up the appeal, invites people and gives them roles, and changes a sponsor's name or
-  address. Nobody else's address can be changed.
+  gifts, imports past donors, sets up the appeal, invites people and gives them roles, and changes a
+  sponsor's name or address. Nobody else's address can be changed.
 
 The money:
 - No pledge matches more than its cap, even when two gifts arrive together.
@@ -45,6 +39,16 @@ The money:
 - A sponsor owes the sum of their matches that aren't void, less what they've paid, or nothing if
   they've paid ahead.
 
+Imports:
+- No two gifts ever share a reference, even if one is void or two people import together.
+- An import leaves just the donors, gifts and matches that recording its accepted rows singly at the
+  desk would: oldest day first, in the file's order within a day, and after every recorded gift.
+- An import is saved whole and as previewed, or not at all, even through a crash. If any row's
+  donor, match or reason for being left out would now differ, the new preview is shown instead.
+- A confirmation that's sent again after a dropped connection gets its first result.
+- A row that's left out lists nobody, and doesn't stop the others.
+- An import changes no listed donor's name or address, and no recorded match.
+
 ## Other rules that a user would notice
 - Amounts are US dollars and cents, from $0.01 to $1,000,000,000.
 - A pledge's first and last days both count. A limit per donor can be left blank, for none.
@@ -65,6 +69,10 @@ The money:
   and it can't end before the latest gift that it has matched.
 - A pledge that has a payment or a match, even a void one, can't be deleted or change its sponsor.
 - Staff and managers change their own names. A sponsor's is the one that staff see in a preview.
+- A manager may give two sponsors the same name. A name that a sponsor took earlier stays until a
+  manager changes it.
+- The address of someone who used to be staff can be changed once they're a sponsor. So a manager can
+  make a colleague a sponsor, change their address, give the role back, and record gifts as them.
 - A sponsor's new address is mailed a link that lasts a week, and they're listed as invited until
   it's used. The change enables a disabled account. It's refused if the address doesn't read, is
   another account's, or is the one that they have. The old one is free to be used again.
@@ -88,3 +96,32 @@ The money:
 - A void gift doesn't count against a donor's limit, or stop them from being new.
 - The appeal lasts up to a year. Its progress counts the gifts received in its dates, and their
   matches. A gift on any other day is still recorded and matched.
+
+Importing:
+- A file is CSV in UTF-8, with commas. Its first row names the columns, in any order or capitals:
+  Reference, Name, Amount and Received for gifts, Name for past donors, and optionally Email. Other
+  columns, spaces around values, and rows with nothing in these columns are ignored.
+- A file is refused if it can't be read, lacks one of its columns or has it twice, or has more than
+  5,000 rows, not counting the first or the empty ones.
+- Amounts read like 1250.5 or $1,250.50, with two decimals at most. Dates read like 2027-02-27 or
+  2/27/2027, with the month first and the year in full.
+- A reference has up to 100 characters, and is compared exactly. Gifts from the desk have none.
+- A row belongs to the listed donor who has its address. With no address, it belongs to the one
+  listed donor who has its name. Any other row lists a newcomer, if the desk would. Donors that
+  earlier rows have listed count too.
+- A row is left out for the first of these that applies:
+  1. Its reference is a gift's, even a void one's, or an earlier accepted row's. That's ordinary, and
+     only needs attention if the amount or day differs or doesn't read. A row whose day doesn't read
+     is taken last.
+  2. A value is missing or doesn't read, the desk would refuse it, or several donors fit. That
+     includes a row with a value beyond the first row's last column, since a comma has split a cell.
+  3. It repeats the donor, amount and day of a standing gift or an earlier accepted row, and hasn't
+     been ticked as separate from each of them. So ticking one row can untick a later one.
+- The preview lists the rows that need attention or were ticked first, and then the rest in the order
+  that they're taken. It's brought up to date by a tick or a refused confirmation, and not otherwise.
+- A change that alters no row's donor, match or reason, such as a new pledge that adds nothing or a
+  corrected name, doesn't stop a confirmation.
+- Past donors are taken in the file's order, and each is marked as having given before. Whether a
+  row's donor is already marked has to be as it was previewed, too.
+- The search under Gifts finds a gift by its whole reference, in any capitals. The download puts a '
+  before a reference that a spreadsheet would change or run, such as 007 or =1.
