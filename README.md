@@ -35,7 +35,7 @@ The proofs take Stet's store and accounts on trust, and say nothing of a call th
 - Only staff and managers record or void gifts, or change donors. Only a manager changes a pledge's terms or payments, voids a gift that someone else recorded, sets up the appeal, or names someone else. A sponsor can't change even their own name.
 
 **Proved of previewing and recording** (src/matching.stet, src/ledger.stet and src/desk.stet):
-- A preview has a verdict from every pledge, and its total is their sum. Each verdict stays within the pledge's terms, matches all that they allow, and gives a true reason. It's worked out for the amount, the day and the donor that it's asked about. That the query passes those on, with the accounts as they stand, is only tested. That a newcomer isn't someone who's already listed is only checked, by name and address.
+- A preview has a verdict from every pledge, and its total is their sum. Each verdict stays within the pledge's terms, matches all that they allow, and gives a true reason. It's worked out for the amount, the day and the donor that it's asked about. That's proved of the very query that the desk calls, on the ledger and the accounts that it reads. That a newcomer isn't someone who's already listed is only checked, by name and address.
 - A gift is saved with the amount and the day that were sent, under the chosen donor or else a new one, and with just the shares that were quoted, or else it's refused. That the page sends the quote that it showed is only tested.
 - A listed donor's gift that has the amount and day of a standing gift of theirs is only recorded if the request confirms each such gift by its number. Otherwise nothing is saved, and the answer lists just those gifts. This is a claim about the one mutation that may call the ledger's `record`, and not a rule of the store. That the answer names who recorded each, and that the page confirms only those that it showed, is only tested.
 - However a donor splits their giving, over any days and among other people's gifts, the pieces unlock no more than one gift of the whole would have. This is proved of the function that decides a match, while the pledge's terms stay the same, nothing is voided, and nothing changes whether the donor is taken for its sponsor.

@@ -3,9 +3,10 @@ import calls { Seen }
 import email { Email }
 import time { Date }
 import unicode
-import server/backend { Request, Staff, Tx, User }
+import server/backend { Staff, Tx, User }
 import server/members { Members }
 import server/private_rows
+import server/saved_state
 import ../share/money { Amount, Usd, dollars }
 import ./access
 import ./account
@@ -42,21 +43,40 @@ pub type Answer = quote(Preview) | no_quote(why: Text)
 
 // A query can't change the saved data, so this uses up nothing. It needs the sponsors' addresses,
 // which a query that takes `db` can't read.
-export query preview(staff: Staff, request: Request, proposal: Proposal) -> Answer {
-  accounts = database.members()
-  database.read(request, db => answer_to(db, accounts, staff, proposal))
+export query preview(staff: Staff, proposal: Proposal) -> Answer {
+  // A quote is for what was asked, from the ledger and the accounts that this call read.
+  claim if succeeds and result is :quote(shown) {
+    any saved_state.Database<State>.state(_) returned db {
+      any saved_state.Database<State>.members(_) returned accounts {
+        is_quote_for(db, accounts, staff, proposal, shown)
+      }
+    }
+  }
+
+  answer_to(database.state(), database.members(), staff, proposal)
+}
+
+spec fn is_quote_for(
+  db: State,
+  accounts: Members,
+  staff: Staff,
+  proposal: Proposal,
+  shown: Preview,
+) -> Bool {
+  // It's for the amount and the day that were asked about, and for that donor's own past giving.
+  has_true_verdicts = every line in shown.lines {
+    is_verdict_on(db, accounts, staff, proposal, line)
+  }
+
+  has_true_verdicts
+    and shown.unlocked.units == shown.lines.sum(line => line.verdict.amount.units)
+    and shown.lines.map(line => line.pledge_id)
+      == access.pledges(db, User.of_staff(staff)).map(row => row.0)
 }
 
 fn answer_to(db: State, accounts: Members, staff: Staff, proposal: Proposal) -> Answer {
-  // It's for the amount and the day that were asked about, and for that donor's own past giving.
   claim if succeeds and result is :quote(shown) {
-    every line in shown.lines { is_verdict_on(db, accounts, staff, proposal, line) }
-  }
-
-  claim if succeeds and result is :quote(shown) {
-    shown.unlocked.units == shown.lines.sum(line => line.verdict.amount.units)
-      and shown.lines.map(line => line.pledge_id)
-        == access.pledges(db, User.of_staff(staff)).map(row => row.0)
+    is_quote_for(db, accounts, staff, proposal, shown)
   }
 
   match proposal.giver {
