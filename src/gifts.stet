@@ -3,6 +3,7 @@ import calls
 import csv
 import fields
 import time { Date }
+import unicode
 import extra/data_table { Query, ServerPage }
 import server/backend { Staff, Tx, User }
 import ../share/money { Usd }
@@ -30,6 +31,7 @@ pub data Act { by: Text, at: Moment, note: Text }
 
 pub data GiftDetail {
   gift: GiftRow,
+  reference: Text?,
   matches: List<MatchRow>,
   recorded: Act,
   voided: Act?,
@@ -50,7 +52,7 @@ pub fn row_for(db: State, staff: Staff, number: Int) -> GiftRow {
 }
 
 export query list(staff: Staff, db: State, query: Query) -> ServerPage<GiftRow> {
-  var numbers = numbers_from(db, staff, query.search_words())
+  var numbers = numbers_found(db, staff, query)
   order = query.order("-number")
   match order.field {
     "received" => numbers.sort_by(number => access.gift(db, staff, number).received)
@@ -67,17 +69,25 @@ export query list(staff: Staff, db: State, query: Query) -> ServerPage<GiftRow> 
   }
 }
 
-// The numbers of the gifts whose donors have these words in their name or address, in order.
-fn numbers_from(db: State, staff: Staff, words: [Text]) -> List<Int> {
+// The numbers of the gifts whose donors have the search's words in their name or address, or that
+// have it as their whole reference, in order. Part of one would also be found in a search for "bo".
+fn numbers_found(db: State, staff: Staff, query: Query) -> List<Int> {
+  words = query.search_words()
   if words.is_empty() { return db.gifts.all().keys() }
-  found = donors.search(db, staff, words)
-  found.flat_map(listed => db.gifts.all_with_key(it => it.donor, listed.id).keys()).sorted()
+  var numbers = donors.search(db, staff, words)
+    .flat_map(listed => db.gifts.all_with_key(it => it.donor, listed.id).keys())
+  reference = unicode.trim(query.search).lower_ascii()
+  for number in db.gifts.all_with_key(it => it.lowercase_reference, reference).keys() {
+    if not numbers.has(number) { numbers.push(number) }
+  }
+
+  numbers.sorted()
 }
 
 // A void gift's amount has a column of its own, so that the others can be added up.
 export query as_csv(staff: Staff, db: State) -> Text {
-  var sheet = csv.Writer.for_people(',')
-  sheet.write_row(["Gift", "Received", "Donor", "Given", "Matched", "Voided"])
+  var sheet = csv.Writer.for_people(',', List.filled(6, csv.ColumnFormat.general) + [:words])
+  sheet.write_row(["Gift", "Received", "Donor", "Given", "Matched", "Voided", "Reference"])
   for number in db.gifts.all().keys() {
     row = row_for(db, staff, number)
     amounts: List<Text> = if row.is_void {
@@ -86,7 +96,8 @@ export query as_csv(staff: Staff, db: State) -> Text {
       ["{row.amount}", "{row.unlocked}", ""]
     }
 
-    sheet.write_row(["{number}", "{row.received}", row.donor] + amounts)
+    reference: Text = access.gift(db, staff, number).reference else ""
+    sheet.write_row(["{number}", "{row.received}", row.donor] + amounts + [reference])
   }
 
   sheet.take_text()
@@ -106,6 +117,7 @@ export query one(staff: Staff, db: State, number: Int) -> GiftDetail {
 
   GiftDetail {
     gift: row_for(db, staff, number),
+    reference: gift.reference.map(it => Text(it)),
     matches,
     recorded: Act {
       by: account.name_of(db, gift.recorded_by),

@@ -72,9 +72,9 @@ test "the ledger lists gifts newest first, and can be sorted, searched and downl
     second_page = office.sam.send(Server.gifts.list(Query { page: 2, page_size: 2 }))
     expect second_page.total == 3 and second_page.rows.map(it => it.number) == [1]
     expect office.sam.send(Server.gifts.as_csv()).replace("\"", "").lines()[1..] == [
-      "1,2027-03-01,Zoë Lee,100.00,0.00,",
-      "2,2027-03-01,Bo Chen,300.00,250.00,",
-      "3,2027-03-01,Zoë Lee,,,20.00",
+      "1,2027-03-01,Zoë Lee,100.00,0.00,,",
+      "2,2027-03-01,Bo Chen,300.00,250.00,,",
+      "3,2027-03-01,Zoë Lee,,,20.00,",
     ]
   })
 }

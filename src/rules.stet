@@ -104,6 +104,18 @@ pub fn gifts_join_the_end(before: State, after: State) -> Bool {
   })
 }
 
+// An index refuses a repeat too, but a proof doesn't show that no request gets that far.
+pub fn references_are_unique(before: State, after: State) -> Bool {
+  after.gifts.all_new_values(
+    before.gifts,
+    gift => gift.reference,
+    given => {
+      reference = given else return true
+      after.gifts.count_by(it => it.reference, reference) == 1
+    },
+  )
+}
+
 // All that can happen to a gift is to be voided, once.
 pub fn gifts_are_fixed(before: State, after: State) -> Bool {
   after.gifts.all_changes(before.gifts, (_, was, now) => {

@@ -39,6 +39,9 @@ pub type VoidReason = Text
 
 pub data Voiding { by: Text, at: Moment, reason: VoidReason }
 
+// A payment's own id. Only a gift that was imported has one.
+pub type Reference = Text where not it.is_empty() and it.char_count() <= 100
+
 pub data Gift {
   donor_id: Text,
   amount: Amount,
@@ -47,14 +50,24 @@ pub data Gift {
   recorded_by: Text,
   recorded_at: Moment,
   voided: Voiding? = none,
+  reference: Reference? = none,
 }
 
-pub data GiftIndexes { donor: store.Index<Text>, cents_on: store.Index<Date> }
+pub data GiftIndexes {
+  donor: store.Index<Text>,
+  cents_on: store.Index<Date>,
+  reference: store.Index<Text>,
+  lowercase_reference: store.Index<Text>,  // for the search
+}
 
 pub GiftIndexes is store.Indexes<Int, Gift> {
   fn add_keys(edit self, _number: Int, gift: Gift) {
     @donor.add(gift.donor_id)
     if gift.voided is none { @cents_on.add_amount(gift.received, gift.amount.units) }
+    if gift.reference is some(reference) {
+      @reference.add_unique(reference)
+      @lowercase_reference.add(reference.lower_ascii())
+    }
   }
 }
 
@@ -234,6 +247,10 @@ pub State is saved_state.Stored {
     kept_order =
       tx.keeps_rule("a gift gets the next number", rules.gifts_join_the_end(before, after))
     proved require kept_order
+
+    kept_references =
+      tx.keeps_rule("no two gifts share a reference", rules.references_are_unique(before, after))
+    proved require kept_references
 
     kept_gifts =
       tx.keeps_rule("a gift is never edited or removed", rules.gifts_are_fixed(before, after))

@@ -137,6 +137,14 @@ test "only staff record a gift, in their own name and with the next number" {
   expect broken_by(:staff, db => db.gifts.put(each(0, 3), gift)).contains("next number")
 }
 
+test "no gift takes another's reference, even a void one's" {
+  gift = Gift { ..march_gift("bo", 5), received: date("2027-04-01"), reference: "A1" }
+  var before = with_one_match()
+  before.gifts.put(2, Gift { ..gift, voided: each(none, some(by_sam())) })
+  expect broken_from(before, :staff, db => db.gifts.put(3, gift)).contains("share a reference")
+  expect broken_from(before, :staff, db => db.gifts.put(3, Gift { ..gift, reference: "a1" })) == ""
+}
+
 test "a gift is from a listed donor" {
   gift = Gift { ..march_gift(each("", "nobody"), 5), received: date("2027-04-01") }
   expect broken_by(:staff, db => db.gifts.put(2, gift)).contains("from a listed donor")

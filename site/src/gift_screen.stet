@@ -50,6 +50,7 @@ view GiftScreen(number: Int) at "/gifts/{number}" in Shell {
       }
     </ul>
   </section>
+  if @detail.reference is some(reference) { <p class="reference">"Reference: {reference}"</p> }
   if not @detail.recorded.note.is_blank() { <p>"Note: {@detail.recorded.note}"</p> }
   <p class="muted">
     "Recorded by {@detail.recorded.by} on {locale.date_time(@detail.recorded.at)}."
