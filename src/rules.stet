@@ -98,9 +98,10 @@ pub fn gifts_are_from_listed_donors(before: State, after: State) -> Bool {
   after.gifts.all_new_values(before.gifts, gift => gift.donor_id, id => after.donors.has(id))
 }
 
+// A change can add several, and they then have to leave no gap.
 pub fn gifts_join_the_end(before: State, after: State) -> Bool {
   after.gifts.all_changes(before.gifts, (number, was, _) => {
-    was is not none or number == before.gifts.size() + 1
+    was is not none or before.gifts.size() < number <= after.gifts.size()
   })
 }
 
@@ -193,7 +194,7 @@ pub fn matches_are_for_covered_donors(before: State, after: State, reader: Reade
     if was is not none { return true }
     made = now else return true
     pledge = after.pledges.get(made.pledge_id) else return false
-    covers_donor(before, after, reader, pledge.terms, made.donor_id)
+    covers_donor(after, reader, pledge.terms, made.donor_id)
   })
 }
 
@@ -212,6 +213,7 @@ pub fn matches_are_for_other_people(
 }
 
 // A pledge that covers a gift matches all of it, unless that uses up its cap or the donor's limit.
+// It isn't enough that a later gift in the same change has used them up.
 pub fn gifts_get_all_they_can(
   before: State,
   after: State,
@@ -226,20 +228,40 @@ pub fn gifts_get_all_they_can(
       terms = pledge.terms
       if not (terms.starts <= gift.received <= terms.ends) { return true }
       for_donor = after.donor_totals.get((id, gift.donor_id)) else 0
+      has_reached_limit = terms.donor_limit is some(limit) and for_donor >= limit
       after.matches.get((number, id))?.cents() == gift.amount.units
-        or pledge.matched == terms.cap
-        or (terms.donor_limit is some(limit) and for_donor >= limit)
-        or not covers_donor(before, after, reader, terms, gift.donor_id)
+        or (has_reached_limit and not matches_donor_later(before, after, id, gift.donor_id, number))
+        or (pledge.matched == terms.cap and not matches_later(before, after, id, number))
+        or not covers_donor(after, reader, terms, gift.donor_id)
         or is_sponsor(after, reader, accounts, gift.donor_id, terms.sponsor_id)
     })
   })
 }
 
-fn covers_donor(before: State, after: State, reader: Reader, terms: Terms, donor_id: Str) -> Bool {
+// Whether this change has the pledge match any gift that comes after gift `number`.
+fn matches_later(before: State, after: State, pledge_id: Str, number: Int) -> Bool {
+  after.matches.all_with_key(it => it.pledge, pledge_id).after(number).count()
+    > before.matches.all_with_key(it => it.pledge, pledge_id).after(number).count()
+}
+
+fn matches_donor_later(
+  before: State,
+  after: State,
+  pledge_id: Str,
+  donor_id: Str,
+  number: Int,
+) -> Bool {
+  key = (Text(pledge_id), Text(donor_id))
+  after.matches.all_with_key(it => it.pledge_and_donor, key).after(number).count()
+    > before.matches.all_with_key(it => it.pledge_and_donor, key).after(number).count()
+}
+
+// The gifts that are recorded in the same change count too.
+fn covers_donor(after: State, reader: Reader, terms: Terms, donor_id: Str) -> Bool {
   if not terms.new_donors_only { return true }
   row = after.donors.get(donor_id) else return false
   row.read(reader)?.details.gave_before == false
-    and not has_gift_before(before, donor_id, terms.starts)
+    and not has_gift_before(after, donor_id, terms.starts)
 }
 
 pub fn is_sponsor(

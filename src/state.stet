@@ -79,11 +79,16 @@ pub fn Match.cents(self) -> Int {
   if @is_void { 0 } else { @amount.units }
 }
 
-pub data MatchIndexes { pledge: store.Index<Text>, cents_on: store.Index<Date> }
+pub data MatchIndexes {
+  pledge: store.Index<Text>,
+  pledge_and_donor: store.Index<(Text, Text)>,
+  cents_on: store.Index<Date>,
+}
 
 pub MatchIndexes is store.Indexes<(Int, Text), Match> {
   fn add_keys(edit self, _key: (Int, Text), made: Match) {
     @pledge.add(made.pledge_id)
+    @pledge_and_donor.add((made.pledge_id, made.donor_id))
     @cents_on.add_amount(made.day, made.cents())
   }
 }

@@ -256,6 +256,55 @@ test "a gift isn't left a cent short of its amount, the cap or the donor's limit
   expect broken_by(:staff, db => force_match(edit db, large, 49.99)).contains(short)
 }
 
+// Records several gifts in one change, each with any match from "p", and keeps the totals right.
+fn force_matches(edit db: State, given: List<(Gift, Total)>) {
+  for (gift, matched) in given {
+    number = db.gifts.size() + 1
+    db.gifts.put(number, gift)
+    amount = Amount.of(matched) else continue
+    db.matches.put((number, "p"), match_of(gift, amount))
+    _ = db.pledges.update("p", pledge => { pledge.matched += amount })
+    for_donor = db.donor_totals.get(("p", gift.donor_id)) else 0
+    db.donor_totals.put(("p", gift.donor_id), for_donor + amount)
+  }
+}
+
+test "gifts that are recorded together leave no gap, and share no reference" {
+  gift = Gift { ..march_gift("bo", 5), received: date("2027-04-01") }
+  expect broken_by(:staff, db => for number in [2, 3] { db.gifts.put(number, gift) }) == ""
+  expect broken_by(:staff, db => for number in [2, 4] { db.gifts.put(number, gift) })
+    .contains("next number")
+  imported = Gift { ..gift, reference: "A1" }
+  expect broken_by(:staff, db => for number in [2, 3] { db.gifts.put(number, imported) })
+    .contains("share a reference")
+}
+
+test "of gifts that are recorded together, a later one doesn't take an earlier one's match" {
+  first = each(Total(50), Total(49.99), Total(30))
+  (ann, di) = (march_gift("ann", 50), march_gift("di", 50))
+  under_cap = broken_from(with_new_donor_pledge(), :staff, db => {
+    force_matches(edit db, [(ann, first), (di, 80 - first)])
+  })
+
+  under_limit = broken_by(:staff, db => {
+    force_matches(edit db, [(ann, first), (ann, 50 - first), (march_gift("bo", 5), 5)])
+  })
+
+  for broken in [under_cap, under_limit] {
+    expect if first == 50 { broken == "" } else { broken.contains("all that each pledge allows") }
+  }
+}
+
+test "a donor isn't new if a gift from before the pledge is recorded along with their next" {
+  (gift, matched) = (march_gift("ann", 10), each(Total(0), Total(10)))
+  early = Gift { ..gift, received: date("2027-02-28") }
+  broken = broken_from(with_new_donor_pledge(), :staff, db => {
+    force_matches(edit db, [(early, 0), (gift, matched)])
+  })
+
+  expect if matched == 0 { broken == "" } else { broken.contains("only a new donor") }
+}
+
 test "a total can't be reset to make room" {
   expect broken_by(:manager, db => db.donor_totals.remove(("p", "ann"))).contains("a donor's total")
   expect broken_by(:manager, db => {
