@@ -2,6 +2,7 @@
 // are wanted, so the rest of a payment service's export never leaves the device. The server reads
 // the values.
 import csv
+import json { Json }
 import time { Date }
 import unicode
 import ./money { Amount, Usd }
@@ -30,6 +31,8 @@ pub data Row {
   received: Text = "",
   has_extra_cells: Bool = false,
 }
+
+pub Row is Json
 
 pub type Rows = List<Row> where it.size <= max_rows, "An import can have up to 5,000 rows."
 

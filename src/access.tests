@@ -7,7 +7,9 @@ import ./account { joined, signed_in }
 import ./desk { Proposal, Share, Unlisted }
 import ./donor { Donor }
 import ./donors
+import ./gift_import { Tick }
 import ./gifts
+import ./importing { file_of, import_as, rows_in }
 import ./main { play }
 import ./office { Office, date, march_terms, open_office, record_as }
 import ./payments
@@ -137,7 +139,9 @@ fn try_donor_writes(office: Office, quoted: List<Share>) {
     day: date("2027-03-01"),
   }
 
+  rows = rows_in(file_of(["A1,Ann Lee,,50,3/1/2027"]))
   for outsider in [copy office.acme, anonymous()] {
+    _ = outsider.post_call(Server.gift_import.confirm(rows, [], Seen.of("")))
     _ = outsider.post_call(Server.desk.record(proposal, Seen.of(quoted), ""))
     _ = outsider.post_call(Server.donors.update(donor_id, Edit.of(details, details)))
     _ = outsider.post_call(Server.account.rename(Edit.of("Acme", "Ann Lee")))
@@ -149,6 +153,7 @@ const only_for_managers = """
   /_calls/* except /_calls/account/* /_calls/reset/* /_calls/session /_calls/sign_out
   /_calls/pledges/list /_calls/appeal/today /_calls/desk/* /_calls/donors/* /_calls/gifts/*
   /_calls/pledges/one /_calls/statements/* /_calls/payments/list /_calls/appeal/progress
+  /_calls/gift_import/*
   """
 
 // This is called for each of two users, on one server. If the test can't make an export work, it
@@ -180,7 +185,10 @@ fn set_up_users(name: Str) -> Customer {
   _ = admin.send(Server.people.change_address(typo_id, Edit.of(typo, mended)))
   _ = admin.send(Server.people.change_address(typo_id, Edit.of(mended, typo)))
 
-  // This only works once, so it comes last.
+  // These only work once, so they come last.
+  ticks = [2, 3].map(row => Tick { row, separate_from: [:gift(1), :row(2)] })
+  rows = [1, 2].map(count => "{name}-{count},{name}'s neighbor,,7,2/1/2027")
+  _ = import_as(admin, file_of([rows[0], rows[1]]), ticks: ticks)
   donor = Unlisted { name: "{name}'s friend" }
   proposal = Proposal { giver: :unlisted(donor), amount: 1_000, day: date("2027-03-01") }
   _ = record_as(admin, proposal, separate_from: [1, 2])
@@ -192,7 +200,7 @@ fn set_up_users(name: Str) -> Customer {
       "/_calls/people/*", "/_calls/pledges/add", "/_calls/pledges/update", "/_calls/pledges/delete",
       "/_calls/pledges/sponsors", "/_calls/payments/add", "/_calls/payments/remove",
       "/_calls/appeal/progress", "/_calls/appeal/settings", "/_calls/appeal/save", "/_calls/desk/*",
-      "/_calls/gifts/*", "/_calls/donors/*", "/_calls/account/rename",
+      "/_calls/gifts/*", "/_calls/donors/*", "/_calls/account/rename", "/_calls/gift_import/*",
     ],
     refused: [(signed_out, "/_calls/account/me"), (clerk, only_for_managers)],
     leavers: [(leaver, admin.new_call(Server.people.set_disabled(leaver_id, true)))],

@@ -81,7 +81,8 @@ fn answer_to(db: State, accounts: Members, staff: Staff, proposal: Proposal) -> 
 
   match proposal.giver {
     :listed(id) => {
-      offer = offer_from(db, accounts, id, access.read_donor(db, staff, id), proposal)
+      giver = access.read_donor(db, staff, id)
+      offer = offer_from(db, accounts, id, giver, proposal.amount, proposal.day)
       :quote(preview_for(db, staff, id, offer))
     }
     :unlisted(typed) => {
@@ -129,11 +130,12 @@ fn offer_from(
   accounts: Members,
   donor_id: Str,
   giver: Donor,
-  proposal: Proposal,
+  amount: Amount,
+  day: Date,
 ) -> Offer {
   Offer {
-    amount: proposal.amount,
-    day: proposal.day,
+    amount,
+    day,
     first_gift: ledger.first_gift(db, donor_id, giver.gave_before),
     sponsor_ids: donors.sponsors_known_as(db, accounts, giver.name, giver.email),
   }
@@ -180,6 +182,8 @@ fn preview_for(db: State, staff: Staff, donor_id: Str, offer: Offer) -> Preview 
     .map(line => Share { pledge_id: line.pledge_id, amount: line.verdict.amount })
   Preview { lines, unlocked: shares.sum(share => share.amount), shares }
 }
+
+pub const too_soon = "A gift can't be recorded before the day it's received."
 
 // A standing gift that has the same donor, amount and day as the one being recorded.
 pub data Repeat { key number: Int, recorded_by: Text }
@@ -241,9 +245,7 @@ export mutation record(
     }
   }
 
-  if proposal.day > appeal.date_at(db, tx.now) {
-    fail calls.invalid("A gift can't be recorded before the day it's received.")
-  }
+  if proposal.day > appeal.date_at(db, tx.now) { fail calls.invalid(too_soon) }
 
   // This comes before the quote is checked, since the same check's first entry may have changed it.
   match question_about(db, staff, proposal, separate_from) {
@@ -261,29 +263,35 @@ fn save_gift(
   quoted: Seen<List<Share>>,
   note: Note,
 ) -> Int {
-  // A refusal saves nothing, so the quote can be checked against the donor as they'd be saved.
+  // A refusal saves nothing, so the quote can be checked against the gift as it would be saved.
   donor_id = match proposal.giver {
     :listed(id) => copy id
     :unlisted(typed) => add_donor(edit db, edit tx, staff, typed)
   }
 
-  giver = access.read_donor(db, staff, donor_id)
-  offer = offer_from(db, tx.members, donor_id, giver, proposal)
-  current = preview_for(db, staff, donor_id, offer)
-  quoted.check_unchanged(
-    current.shares,
-    message: "The match has changed, and this gift now unlocks {dollars(current.unlocked)}. It hasn't been recorded yet, so check the preview and record it again.",
-  )
-
-  gift = Gift {
+  (number, current) = enter(edit db, tx.members, staff, Gift {
     donor_id,
     amount: proposal.amount,
     received: proposal.day,
     note,
     recorded_by: tx.user_id,
     recorded_at: tx.now,
-  }
+  })
 
+  quoted.check_unchanged(
+    current.shares,
+    message: "The match has changed, and this gift now unlocks {dollars(current.unlocked)}. It hasn't been recorded yet, so check the preview and record it again.",
+  )
+
+  number
+}
+
+// Matches and records a listed donor's gift, from the desk or from an import. Returns its number,
+// and the preview that it had just beforehand.
+pub fn enter(edit db: State, accounts: Members, staff: Staff, gift: Gift) -> (Int, Preview) {
+  giver = access.read_donor(db, staff, gift.donor_id)
+  offer = offer_from(db, accounts, gift.donor_id, giver, gift.amount, gift.received)
+  current = preview_for(db, staff, gift.donor_id, offer)
   number = ledger.record(edit db, gift, giver.gave_before, offer.sponsor_ids)
 
   // This is what `State.rules` asks, of the data after the change.
@@ -291,11 +299,11 @@ fn save_gift(
   prove every id: Text {
     if db.pledges.row(id)?.terms.sponsor_id is some(sponsor_id) {
       offer.sponsor_ids.has(sponsor_id)
-        == rules.is_sponsor(db, reader, tx.members, gift.donor_id, sponsor_id)
+        == rules.is_sponsor(db, reader, accounts, gift.donor_id, sponsor_id)
     }
   }
 
-  number
+  (number, current)
 }
 
 // The gifts that staff have to be asked about, or none if they've confirmed every one.
@@ -314,7 +322,7 @@ fn question_about(
 }
 
 // The numbers of the standing gifts that have this donor, amount and day.
-fn repeats_of(db: State, proposal: Proposal) -> List<Int> {
+pub fn repeats_of(db: State, proposal: Proposal) -> List<Int> {
   claim every number: Int { result.has(number) == is_repeat(db, number, proposal) }
 
   :listed(donor_id) = proposal.giver else return []
@@ -326,7 +334,7 @@ fn repeats_of(db: State, proposal: Proposal) -> List<Int> {
   })
 }
 
-spec fn is_repeat(db: State, number: Int, proposal: Proposal) -> Bool {
+pub spec fn is_repeat(db: State, number: Int, proposal: Proposal) -> Bool {
   gift = db.gifts.row(number) else return false
   proposal.giver == :listed(gift.donor_id)
     and gift.voided is none

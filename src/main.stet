@@ -15,6 +15,7 @@ import server/private_rows
 import server/saved_state
 import ./access
 import ./desk
+import ./gift_import
 import ./ledger
 import ./people
 import ./privacy
@@ -30,8 +31,8 @@ claim never uses members.withdraw_invitation except [people.remove_invitee]
 claim never uses members.remove_account except [people.remove_invitee]
 claim never uses members.delete_account
 
-// That one has a claim about gifts that repeat another.
-claim never uses ledger.record except [desk.record]
+// Each of those has a claim about gifts that repeat another.
+claim never uses ledger.record except [desk.record, gift_import.take_row]
 
 // Any of these can give an account to someone else.
 claim never uses members.set_name except [people.hand_over]

@@ -6,6 +6,7 @@ import ./account_mail
 import ./appeal
 import ./desk
 import ./donors
+import ./gift_import
 import ./gifts
 import ./payments
 import ./people
@@ -28,6 +29,7 @@ pub fn add(edit router: backend.Router) {
   desk.add_routes(edit router)
   donors.add_routes(edit router)
   gifts.add_routes(edit router)
+  gift_import.add_routes(edit router)
   payments.add_routes(edit router)
   pledges.add_routes(edit router)
   people.add_routes(edit router)
