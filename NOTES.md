@@ -81,8 +81,8 @@ Imports:
   unseen characters don't make it a different name. Nor does an accent or a stroke on a Latin
   letter, so ł counts as l, ð as d, and the Turkish ı and İ as i. Marks in other scripts do count,
   and æ, þ and hooked letters such as ɗ are letters of their own.
-- If older data has two donors who break that rule, they still give and are matched. A correction to
-  either has to tell them apart.
+- If older data has two donors who break that rule, they still give and are matched, and an import
+  can mark one by their address. A correction to either has to tell them apart.
 - A preview for someone who isn't listed needs no name or address. It gives no quote if what's typed
   is a listed donor's, or if the address doesn't read.
 - Correcting a donor's or a sponsor's details changes no match that's already recorded.

@@ -6,6 +6,7 @@ import server/two_worlds
 import ./account { joined, signed_in }
 import ./desk { Proposal, Share, Unlisted }
 import ./donor { Donor }
+import ./donor_import { import_donors }
 import ./donors
 import ./gift_import { Tick }
 import ./gifts
@@ -141,6 +142,7 @@ fn try_donor_writes(office: Office, quoted: List<Share>) {
 
   rows = rows_in(file_of(["A1,Ann Lee,,50,3/1/2027"]))
   for outsider in [copy office.acme, anonymous()] {
+    _ = outsider.post_call(Server.donor_import.confirm(rows, Seen.of("")))
     _ = outsider.post_call(Server.gift_import.confirm(rows, [], Seen.of("")))
     _ = outsider.post_call(Server.desk.record(proposal, Seen.of(quoted), ""))
     _ = outsider.post_call(Server.donors.update(donor_id, Edit.of(details, details)))
@@ -186,6 +188,7 @@ fn set_up_users(name: Str) -> Customer {
   _ = admin.send(Server.people.change_address(typo_id, Edit.of(mended, typo)))
 
   // These only work once, so they come last.
+  _ = import_donors(admin, "{name}'s old friend,")
   ticks = [2, 3].map(row => Tick { row, separate_from: [:gift(1), :row(2)] })
   rows = [1, 2].map(count => "{name}-{count},{name}'s neighbor,,7,2/1/2027")
   _ = import_as(admin, file_of([rows[0], rows[1]]), ticks: ticks)
@@ -201,6 +204,7 @@ fn set_up_users(name: Str) -> Customer {
       "/_calls/pledges/sponsors", "/_calls/payments/add", "/_calls/payments/remove",
       "/_calls/appeal/progress", "/_calls/appeal/settings", "/_calls/appeal/save", "/_calls/desk/*",
       "/_calls/gifts/*", "/_calls/donors/*", "/_calls/account/rename", "/_calls/gift_import/*",
+      "/_calls/donor_import/*",
     ],
     refused: [(signed_out, "/_calls/account/me"), (clerk, only_for_managers)],
     leavers: [(leaver, admin.new_call(Server.people.set_disabled(leaver_id, true)))],

@@ -5,6 +5,7 @@ import ./account
 import ./account_mail
 import ./appeal
 import ./desk
+import ./donor_import
 import ./donors
 import ./gift_import
 import ./gifts
@@ -28,6 +29,7 @@ pub fn add(edit router: backend.Router) {
   appeal.add_routes(edit router)
   desk.add_routes(edit router)
   donors.add_routes(edit router)
+  donor_import.add_routes(edit router)
   gifts.add_routes(edit router)
   gift_import.add_routes(edit router)
   payments.add_routes(edit router)

@@ -4,7 +4,7 @@ import email { Email }
 import time { Date }
 import server/members { Member, Members }
 import server/private_rows { Reader }
-import ./donor
+import ./donor { Donor }
 import ./roles { Role }
 import ./state { Gift, Match, State, UserName }
 import ./terms { Terms }
@@ -177,11 +177,17 @@ pub fn donors_are_within_limits(before: State, after: State) -> Bool {
 }
 
 // Someone who was listed twice would get each limit twice. An index refuses a repeated address.
+// Older data can break this, and such a donor can still be marked as having given before.
 pub fn namesakes_have_addresses(before: State, after: State, reader: Reader) -> Bool {
-  after.donors.all_changes(before.donors, (_, _, now) => {
+  after.donors.all_changes(before.donors, (_, was, now) => {
     row = now else return true
-    name = row.read(reader)?.details.name else return false
-    namesakes = after.donors.all_with_key(it => it.name, donor.name_key(name)).values()
+    details = row.read(reader)?.details else return false
+    if was is some(old_row)
+        and old_row.read(reader)?.details == Donor { ..details, gave_before: false } {
+      return true
+    }
+
+    namesakes = after.donors.all_with_key(it => it.name, donor.name_key(details.name)).values()
     namesakes.size == 1 or namesakes.all(other => other.read(reader)?.details.email is not none)
   })
 }

@@ -376,6 +376,9 @@ test "two donors whom older data lists under one name still give, and are told a
     broken = broken_from(older, :staff, db => db.donors.put("bo", donor_row(name, "")))
     expect if is_apart { broken == "" } else { broken.contains("share a name") }
   }
+
+  past_donor = access.for_staff(Donor { name: "Jose Diaz", email: none, gave_before: true })
+  expect broken_from(older, :manager, db => db.donors.put("bo", past_donor)) == ""
 }
 
 test "not even a manager removes a donor" {
