@@ -20,10 +20,13 @@ import ./roles { Role }
 import ./terms { Terms }
 
 // This fails if a user can see or change what's another's, or use what's only for staff. It finds
-// each export by itself.
+// each export by itself. It copies one working request to each, and can't make up a donor's id or a
+// newcomer's name. So it runs once for each kind of giver, and each run notes that it lacks the
+// other.
 test "each route keeps users apart" with scenarios {
   set_time_limit(5m)
-  access_test.run(play, set_up_users, [
+  giver_is_listed = each(false, true)
+  access_test.run(play, name => set_up_users(name, giver_is_listed), [
     :shared("/_calls/account/join"),
     :shared("/_calls/reset/*"),
   ])
@@ -160,7 +163,7 @@ const only_for_managers = """
 
 // This is called for each of two users, on one server. If the test can't make an export work, it
 // prints a line to add here, and a release waits for that.
-fn set_up_users(name: Str) -> Customer {
+fn set_up_users(name: Str, giver_is_listed: Bool) -> Customer {
   // The sponsor has been staff and the clerk a manager, so each has to have lost those rights.
   ((user, sponsor_id), signed_out, admin) =
     (invited(name, :staff), joined("old-{name}"), signed_in("admin"))
@@ -187,14 +190,20 @@ fn set_up_users(name: Str) -> Customer {
   _ = admin.send(Server.people.change_address(typo_id, Edit.of(typo, mended)))
   _ = admin.send(Server.people.change_address(typo_id, Edit.of(mended, typo)))
 
-  // These only work once, so they come last.
+  // These only work once, so they come last. The gifts use up the pledge's cap.
   _ = import_donors(admin, "{name}'s old friend,")
-  ticks = [2, 3].map(row => Tick { row, separate_from: [:gift(1), :row(2)] })
-  rows = [1, 2].map(count => "{name}-{count},{name}'s neighbor,,7,2/1/2027")
-  _ = import_as(admin, file_of([rows[0], rows[1]]), ticks: ticks)
-  donor = Unlisted { name: "{name}'s friend" }
-  proposal = Proposal { giver: :unlisted(donor), amount: 1_000, day: date("2027-03-01") }
+  friend = Unlisted { name: "{name}'s friend" }
+  old_friend_id = copy admin.send(Server.donors.suggest("{name}'s old friend"))[0].id
+  proposal = if giver_is_listed {
+    Proposal { giver: :listed(old_friend_id), amount: 7, day: date("2027-02-01") }
+  } else {
+    Proposal { giver: :unlisted(friend), amount: 1_000, day: date("2027-03-01") }
+  }
+
   _ = record_as(admin, proposal, separate_from: [1, 2])
+  ticks = [2, 3].map(row => Tick { row, separate_from: [:gift(1), :row(2)] })
+  rows = [1, 2].map(count => "{name}-{count},{name}'s neighbor,,500,3/1/2027")
+  _ = import_as(admin, file_of([rows[0], rows[1]]), ticks: ticks)
 
   Customer {
     people: [user],
@@ -214,5 +223,5 @@ fn set_up_users(name: Str) -> Customer {
 // A 500 here means that a route let a request get as far as breaking one of `State.rules`.
 test "no request breaks a rule" (seed: request_search.Seed) with scenarios {
   set_time_limit(10m)
-  request_search.run(play, seed, set_up_users, requests: 200)
+  request_search.run(play, seed, name => set_up_users(name, giver_is_listed: false), requests: 200)
 }

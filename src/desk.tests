@@ -107,11 +107,14 @@ test "a mistake is refused in plain words" with scenarios {
 test "neither a sponsor nor a visitor can preview or record a gift, or look for a donor"
     with scenarios {
   play(() => {
-    (office, ann) = (open_office(), from_unlisted("Ann Lee", ""))
-    for (caller, status) in [(office.acme, 403), (anonymous(), 401)] {
-      expect caller.post_call(Server.desk.preview(ann)).status() == status
-      expect caller.post_call(Server.desk.record(ann, Seen.of([]), "")).status() == status
+    office = open_office()
+    _ = office.give("Bo Chen", 5)
+    gift = office.proposal(each("Ann Lee", "Bo Chen"), 10)  // She isn't listed, and he is.
+    for (caller, status) in [(copy office.acme, 403), (anonymous(), 401), (copy office.sam, 200)] {
+      expect caller.post_call(Server.desk.preview(gift)).status() == status
+      expect caller.post_call(Server.desk.record(gift, Seen.of([]), "")).status() == status
       expect caller.post_call(Server.donors.suggest("a")).status() == status
+      expect stored_rows("gifts").size == if status == 200 { 2 } else { 1 }
     }
   })
 }
