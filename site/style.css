@@ -66,6 +66,14 @@ fieldset[name=code] { display: contents }
 .headline > *, .verdicts p { margin: 0 }
 .desk form .primary { width: 100%; min-height: 2.6rem }
 
+/* Imports */
+.chooser > p { flex: 1 1 18rem; margin: 0 }
+.preview { min-width: 0; margin-inline: 0; padding: 0; border: 0 }
+.preview[aria-busy=true] .stats { opacity: .5 }
+.preview td { vertical-align: top; overflow-wrap: anywhere }
+.preview td p { margin: 0 }
+.preview td small { display: block }
+
 /* Figures */
 .match { color: var(--match) }
 .void:not(dl), dl.void dd { color: var(--muted-foreground); text-decoration: line-through }

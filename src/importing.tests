@@ -42,18 +42,17 @@ pub fn open_appeal() -> Office {
   office
 }
 
-pub const export_file = "\u{feff}" + """
-  Received,REFERENCE,Name,Email,Amount,Fee
-  2027-02-28,A4,Cy Diaz,cy@x.org,200,6.10
-  2/27/2027,A3,Annie Lee,ANN+web@x.org,$200.00,6.10
-  2027-02-26,A2,Cy Diaz,cy@x.org,100,3.20
-  2027-02-26,A1,"Acme Giving, Inc.",acme@example.org,"$1,000",29.30
+pub const export_file = "\u{feff}"
+  + """
+    Received,REFERENCE,Name,Email,Amount,Fee
+    2027-02-28,A4,Cy Diaz,cy@x.org,200,6.10
+    2/27/2027,A3,Annie Lee,ANN+web@x.org,$200.00,6.10
+    2027-02-26,A2,Cy Diaz,cy@x.org,100,3.20
+    2027-02-26,A1,"Acme Giving, Inc.",acme@example.org,"$1,000",29.30
 
-  """.replace("\n", "\r\n")
+    """.replace("\n", "\r\n")
 
-pub fn file_of(lines: [Str]) -> Text {
-  "Reference,Name,Email,Amount,Received\n{lines.join("\n")}"
-}
+pub fn file_of(lines: [Str]) -> Text { "Reference,Name,Email,Amount,Received\n{lines.join("\n")}" }
 
 pub fn rows_in(file: Str, columns: [Column] = sheet.gift_columns) -> Rows {
   sheet.read(file, columns) catch _ { panic("the file doesn't read") }
@@ -74,16 +73,18 @@ pub fn import_as(staff: TestClient, file: Str, ticks: List<Tick> = []) -> Import
 
 // A line for each row, in the order that they're taken. A newcomer has a star.
 pub fn summary(shown: Preview) -> List<Text> {
-  shown.lines.map(line => "{line.row.number}: " + match line.outcome {
-    :accepted(gift) => {
-      star = if gift.donor is :newcomer(_) { "*" } else { "" }
-      "{gift.donor_name}{star} {gift.verdicts.map(it => dollars(it.amount)).join(" ")}"
+  shown.lines.map(
+    line => "{line.row.number}: " + match line.outcome {
+      :accepted(gift) => {
+        star = if gift.donor is :newcomer(_) { "*" } else { "" }
+        "{gift.donor_name}{star} {gift.verdicts.map(it => dollars(it.amount)).join(" ")}"
+      }
+      :left_out(:imported(holder)) =>
+        "is {name_of(holder.earlier)}{if holder.differs { ", but differs" } else { "" }}"
+      :left_out(:repeats(repeats)) => "repeats {repeats.map(it => name_of(it)).join(", ")}"
+      :left_out(:bad(why)) => why
     }
-    :left_out(:imported(holder)) =>
-      "is {name_of(holder.earlier)}{if holder.differs { ", but differs" } else { "" }}"
-    :left_out(:repeats(repeats)) => "repeats {repeats.map(it => name_of(it)).join(", ")}"
-    :left_out(:bad(why)) => why
-  })
+  )
 }
 
 fn name_of(earlier: Earlier) -> Text {

@@ -7,6 +7,7 @@ import ./appeal_form
 import ./appeal_screen
 import ./donor_screen
 import ./donors_screen
+import ./gift_import_screen
 import ./gift_screen
 import ./gifts_screen
 import ./home_screen

@@ -5,6 +5,8 @@ import locale
 import time { Date }
 import ../../share/money { Usd, dollars }
 import ../../src/desk { Line, Note, Preview, Proposal, Repeat }
+import ../../src/matching { Verdict }
+import ../../src/terms { Terms }
 
 pub data Receipt { number: Int, amount: Usd, unlocked: Usd }
 
@@ -64,7 +66,7 @@ view VerdictRow(line: Line) {
     if @is_matched { <Icon name={icons.circle_check}/> } else { <Icon name={icons.circle_minus}/> }
     <div>
       <p><strong>{line.sponsor}</strong> " · {line.terms.title}"</p>
-      <small class="muted">{explain(line)}</small>
+      <small class="muted">{explain(line.terms, line.verdict)}</small>
     </div>
     <b class="number">
       if @is_matched { "+{dollars(line.verdict.amount)}" } else { "$0" }
@@ -72,10 +74,10 @@ view VerdictRow(line: Line) {
   </li>
 }
 
-fn explain(line: Line) -> Text {
-  (promised, left) = (line.terms, line.verdict.amount)
+pub fn explain(promised: Terms, verdict: Verdict) -> Text {
+  left = verdict.amount
   (cap, limit) = (dollars(promised.cap), dollars(promised.donor_limit else promised.cap))
-  match line.verdict.reason {
+  match verdict.reason {
     :in_full => "Matches the whole gift."
     :cap if left > 0 => "Only {dollars(left)} is left of its {cap} cap."
     :cap => "It has reached its {cap} cap."

@@ -47,6 +47,7 @@ view GiftsScreen(
     <hgroup>
       <h1>"Gifts"</h1><p>"They're numbered, and matched, in the order they were recorded."</p>
     </hgroup>
+    <a class="button" href="/gifts/import"><Icon name={icons.upload}/>"Import"</a>
     <button on.click={save_csv("gifts.csv", await Server.gifts.as_csv())}>
       <Icon name={icons.download}/>"Download all"
     </button>
