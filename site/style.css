@@ -68,9 +68,17 @@ fieldset[name=code] { display: contents }
 
 /* Imports */
 .chooser > p { flex: 1 1 18rem; margin: 0 }
-.preview { min-width: 0; margin-inline: 0; padding: 0; border: 0 }
+.preview { min-width: 0; max-width: none; margin-inline: 0; padding: 0; border: 0 }
 .preview[aria-busy=true] .stats { opacity: .5 }
+.chooser ~ header { margin-top: 2rem }
+.preview .list { display: grid; grid-template-columns: repeat(auto-fit, minmax(min(18rem, 100%), 1fr)); column-gap: 2.5rem }
+.preview .list li { border: 0 }
 .preview td { vertical-align: top; overflow-wrap: anywhere }
+.preview td .badge { margin-inline: 0 }
+@media (min-width: 48rem) {
+  .preview td { padding-block: .6rem }
+  .preview td:last-child { width: 45% }
+}
 .preview td p { margin: 0 }
 .preview td small { display: block }
 

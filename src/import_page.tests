@@ -10,7 +10,7 @@ with scenarios, test_tabs
 
 fn choose(tab: BrowserTab, contents: [u8]) {
   tab.add_file("export.csv", "text/csv", contents)
-  tab.drop_files(css(".drop-zone"), ["export.csv"])
+  tab.type(css("input[type=file]"), "export.csv")
 }
 
 fn previewing(staff: TestClient, file: Str) -> BrowserTab {
@@ -155,5 +155,44 @@ test "a sponsor isn't offered an import" {
     tab = open_appeal().acme.open_tab("/gifts/import")
     expect tab.is_visible("Only staff can import gifts.")
       and not tab.is_visible("Choose a CSV file")
+  })
+}
+
+// ## Past donors
+
+test "a manager previews past donors, is shown a changed preview again, and confirms it" {
+  play(() => {
+    office = open_appeal()
+    tab = office.manager.open_tab("/donors")
+    tab.click("Import past donors")
+    file = "name,EMAIL\nCy Diaz,cy@x.org\nBo Chen\nAnnie,ann@x.org\nDi Fox\nEve,eve@"
+    choose(tab, file)
+    expect figures(tab) == "2 1 1 1" and column(tab, 1) == ["6", "2", "3", "4", "5"]
+    expect column(tab, 3) == ["", "Cy Diaz", "Bo Chen", "Ann Lee", "Di Fox"]
+    expect column(tab, 4) == [
+      "Left out Its email address doesn't read as one.",
+      "Newcomer",
+      "To be marked",
+      "Already marked",
+      "Newcomer",
+    ]
+
+    _ = office.give("Di Fox", 5)
+    tab.click("Import 3 donors")
+    expect tab.screen().contains("nothing was imported.") and figures(tab) == "1 2 1 1"
+    wait(1s)
+    tab.click("Import 3 donors")
+    expect tab.is_visible("Listed 1 past donor, and marked 2 already on the list.")
+    choose(tab, file)
+    expect figures(tab) == "0 0 4 1" and tab.is_disabled("Import 0 donors")
+  })
+}
+
+test "staff aren't offered an import of past donors" {
+  play(() => {
+    tab = open_appeal().sam.open_tab("/donors")
+    expect tab.is_visible("Ann Lee") and not tab.is_visible("Import past donors")
+    tab.visit("/donors/import")
+    expect tab.is_visible("Only a manager can import past donors.")
   })
 }

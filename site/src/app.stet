@@ -5,6 +5,7 @@ import site
 import ./account_screen
 import ./appeal_form
 import ./appeal_screen
+import ./donor_import_screen
 import ./donor_screen
 import ./donors_screen
 import ./gift_import_screen

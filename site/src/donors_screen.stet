@@ -1,6 +1,8 @@
 // The list of donors.
+import icons { Icon }
 import extra/data_table { DataTable, Query }
 import ../../share/money { dollars }
+import ../../src/account
 import ../../src/donors
 import ./layout { Shell }
 
@@ -11,6 +13,7 @@ view DonorsScreen(
   edit page: Int = 1,
   edit page_size: Int = 25,
 ) at "/donors" in Shell {
+  live me = await Server.account.me()
   live query = Query {
     search: @search,
     filter: @filter,
@@ -48,8 +51,12 @@ view DonorsScreen(
   <title>"Donors"</title>
   <header>
     <hgroup>
-      <h1>"Donors"</h1><p>"Each is added with their first gift. Sponsors never see this list."</p>
+      <h1>"Donors"</h1>
+      <p>"Each is added with their first gift, or by an import. Sponsors never see this list."</p>
     </hgroup>
+    if @me.is_manager {
+      <a class="button" href="/donors/import"><Icon name={icons.upload}/>"Import past donors"</a>
+    }
   </header>
   <DataTable table={@table} label="Donors" empty="Nobody has given yet.">
     view cell(row, field) {
