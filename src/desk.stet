@@ -326,12 +326,7 @@ pub fn repeats_of(db: State, proposal: Proposal) -> List<Int> {
   claim every number: Int { result.has(number) == is_repeat(db, number, proposal) }
 
   :listed(donor_id) = proposal.giver else return []
-  db.gifts.all_with_key(it => it.donor, donor_id).keys().filter(number => {
-    db.gifts.get(number) is some(gift)
-      and gift.voided is none
-      and gift.amount == proposal.amount
-      and gift.received == proposal.day
-  })
+  db.gifts.all_with_key(it => it.standing, (donor_id, proposal.day, proposal.amount.units)).keys()
 }
 
 pub spec fn is_repeat(db: State, number: Int, proposal: Proposal) -> Bool {

@@ -123,14 +123,16 @@ pub fn clash(db: State, staff: Staff, own_id: Str, name: Str, address: Email?) -
     return "{holder} is already on the list with that email address."
   }
 
-  for id in db.donors.all_with_key(it => it.name, donor.name_key(name)).keys() {
-    namesake = access.read_donor(db, staff, id)
-    if id != own_id and (address is none or namesake.email is none) {
-      return "{namesake.name} is already on the list. If this is someone else, add a middle name or a town, or give both an email address."
-    }
+  // Two can share a name if each has an address.
+  key = donor.name_key(name)
+  in_the_way = if address is none {
+    db.donors.all_with_key(it => it.name, key).keys()
+  } else {
+    db.donors.all_with_key(it => it.name_without_email, key).keys()
   }
 
-  none
+  namesake = access.read_donor(db, staff, try in_the_way.first_where(id => id != own_id))
+  "{namesake.name} is already on the list. If this is someone else, add a middle name or a town, or give both an email address."
 }
 
 // The ids of the pledges' sponsors whom a donor with this name and address is taken for. There can

@@ -21,9 +21,8 @@ pub fn first_gift(db: State, donor_id: Str, gave_before: Bool) -> FirstGift {
   }
 
   if gave_before { return :before_the_ledger }
-  given = db.gifts.all_with_key(it => it.donor, donor_id).values()
-  days = given.filter(gift => gift.voided is none).map(gift => gift.received)
-  if days.min() is some(day) { :received(day) } else { :not_yet }
+  number = db.earliest_gift_of(donor_id) else return :not_yet
+  :received(db.gifts.get(number)?.received else panic("its number has just been listed"))
 }
 
 // Returns the gift's number. `sponsor_ids` has each sponsor whom its donor is taken for.

@@ -23,20 +23,26 @@ pub fn config() -> http.Config {
   }
 }
 
+// 5,000 rows of the longest values take about 6 MB.
+const import_limits = http.Options { max_body: 16 << 20 }
+
 // A file's add_routes serves its queries and mutations.
 pub fn add(edit router: backend.Router) {
   account.add_routes(edit router)
   appeal.add_routes(edit router)
   desk.add_routes(edit router)
   donors.add_routes(edit router)
-  donor_import.add_routes(edit router)
   gifts.add_routes(edit router)
-  gift_import.add_routes(edit router)
   payments.add_routes(edit router)
   pledges.add_routes(edit router)
   people.add_routes(edit router)
   statements.add_routes(edit router)
   reset.add_routes(edit router)
+  router.with(import_limits, group => {
+    donor_import.add_routes(edit group)
+    gift_import.add_routes(edit group)
+  })
+
   backend.add_sign_out(edit router, database)
   router.background(() => account_mail.send_codes(database))
   router.background(() => account_mail.send_links(database))

@@ -187,8 +187,9 @@ pub fn namesakes_have_addresses(before: State, after: State, reader: Reader) -> 
       return true
     }
 
-    namesakes = after.donors.all_with_key(it => it.name, donor.name_key(details.name)).values()
-    namesakes.size == 1 or namesakes.all(other => other.read(reader)?.details.email is not none)
+    name = donor.name_key(details.name)
+    after.donors.count_by(it => it.name, name) == 1
+      or after.donors.count_by(it => it.name_without_email, name) == 0
   })
 }
 
@@ -306,8 +307,9 @@ pub fn has_gift_before(db: State, donor_id: Str, day: Date) -> Bool {
       and gift.received < day
   }
 
-  given = db.gifts.all_with_key(it => it.donor, donor_id).values()
-  given.any(gift => gift.voided is none and gift.received < day)
+  db.earliest_gift_of(donor_id) is some(first)
+    and db.gifts.get(first) is some(gift)
+    and gift.received < day
 }
 
 // ## Totals

@@ -24,13 +24,21 @@ pub data Pledge { terms: Terms, matched: Total = 0 } where matched <= terms.cap
 
 pub data DonorRow { details: Donor }
 
-pub data DonorIndexes { name: store.Index<donor.Key>, email: store.Index<donor.Key> }
+pub data DonorIndexes {
+  name: store.Index<donor.Key>,
+  email: store.Index<donor.Key>,
+  name_without_email: store.Index<donor.Key>,
+}
 
 pub DonorIndexes is store.Indexes<Text, Private<DonorRow>> {
   fn add_keys(edit self, _id: Text, row: Private<DonorRow>) {
     details = copy row.read_for_index(@name).details
-    @name.add(donor.name_key(details.name))
-    if details.email is some(address) { @email.add_unique(donor.email_key(address)) }
+    name = donor.name_key(details.name)
+    @name.add(name)
+    match details.email {
+      some(address) => @email.add_unique(donor.email_key(address))
+      none => @name_without_email.add(name)
+    }
   }
 }
 
@@ -55,6 +63,7 @@ pub data Gift {
 
 pub data GiftIndexes {
   donor: store.Index<Text>,
+  standing: store.Index<(Text, Date, Int)>,  // by donor, day and cents, if it isn't void
   cents_on: store.Index<Date>,
   reference: store.Index<Text>,
   lowercase_reference: store.Index<Text>,  // for the search
@@ -63,7 +72,11 @@ pub data GiftIndexes {
 pub GiftIndexes is store.Indexes<Int, Gift> {
   fn add_keys(edit self, _number: Int, gift: Gift) {
     @donor.add(gift.donor_id)
-    if gift.voided is none { @cents_on.add_amount(gift.received, gift.amount.units) }
+    if gift.voided is none {
+      @standing.add((gift.donor_id, gift.received, gift.amount.units))
+      @cents_on.add_amount(gift.received, gift.amount.units)
+    }
+
     if gift.reference is some(reference) {
       @reference.add_unique(reference)
       @lowercase_reference.add(reference.lower_ascii())
@@ -135,6 +148,22 @@ pub fn State.payments_on(self, pledge_id: Str) -> List<((Text, Text), Payment)> 
   claim result.all_distinct(row => row.0)
 
   @payments.all().under(pledge_id).to_list()
+}
+
+// The number of the donor's standing gift that has the earliest day. An import asks this for every
+// row, so it doesn't read their other gifts.
+pub fn State.earliest_gift_of(self, donor_id: Str) -> Int? {
+  claim if result is some(first) {
+    @gifts.row(first) is some(gift) and gift.donor_id == donor_id and gift.voided is none
+  }
+
+  claim every number: Int {
+    if @gifts.row(number) is some(other) and other.donor_id == donor_id and other.voided is none {
+      result is some(first) and @gifts.row(first) is some(gift) and gift.received <= other.received
+    }
+  }
+
+  @gifts.all_by(it => it.standing).under(donor_id).limit(1).keys().first()
 }
 
 pub const database = saved_state.Database<State>.new()

@@ -1,49 +1,12 @@
 // Eight desks race for one pledge's cap. It has to go to the earliest gifts, and not a cent further.
 // Then they race for one donor's limit.
 import assert from "node:assert/strict";
-import { spawn } from "node:child_process";
-import { once } from "node:events";
-import { mkdtempSync, rmSync } from "node:fs";
-import { createServer } from "node:net";
-import { tmpdir } from "node:os";
-import { join } from "node:path";
-import { setTimeout as sleep } from "node:timers/promises";
+import { call, withServer } from "./server.mjs";
 
 const giftCount = 10_000;
 const giftDollars = 7;
 const cap = 50_000;
 const donorLimit = 1_000;
-const manager = { email: "manager@example.com", password: "a-long-password" };
-const port = await freePort();
-let cookie = "";
-
-async function freePort() {
-  const probe = createServer().listen(0, "127.0.0.1");
-  await once(probe, "listening");
-  const { port } = probe.address();
-  await once(probe.close(), "close");
-  return port;
-}
-
-async function waitForServer() {
-  for (let tries = 0; tries < 300; tries++) {
-    if (await fetch(`http://127.0.0.1:${port}/healthz`).then((it) => it.ok, () => false)) return;
-    await sleep(100);
-  }
-  assert.fail("the server didn't start");
-}
-
-async function call(path, args = {}) {
-  const reply = await fetch(`http://127.0.0.1:${port}/_calls/${path}`, {
-    method: "POST",
-    headers: { "content-type": "application/json", origin: `http://127.0.0.1:${port}`, cookie },
-    body: JSON.stringify(args),
-  });
-  cookie ||= reply.headers.getSetCookie().map((it) => it.split(";")[0]).join("; ");
-  const text = await reply.text();
-  assert(reply.ok, `${path}: ${reply.status} ${text}`);
-  return JSON.parse(text);
-}
 
 async function addPledge(day) {
   await call("people/invite", { name: "Acme", email: "acme@example.com", role: "sponsor" });
@@ -96,7 +59,6 @@ async function raceForOneDonor(day) {
 }
 
 async function runAppeal() {
-  await call("account/sign_in", manager);
   const day = await call("appeal/today");
   const id = await addPledge(day);
   let started = 0;
@@ -119,19 +81,4 @@ async function runAppeal() {
   await raceForOneDonor(day);
 }
 
-const folder = mkdtempSync(join(tmpdir(), "busy-day-"));
-const settings = { PORT: port, DATA: join(folder, "data"), SMTP: "log" };
-const server = spawn(process.argv[2], {
-  env: { ...process.env, ...settings, ADMIN_EMAIL: manager.email, ADMIN_PASSWORD: manager.password },
-  stdio: "ignore",
-  timeout: 300_000,
-});
-const exited = once(server, "exit");
-try {
-  await waitForServer();
-  await runAppeal();
-} finally {
-  server.kill();
-  await exited;
-  rmSync(folder, { recursive: true });
-}
+await withServer(runAppeal);
