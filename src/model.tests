@@ -8,8 +8,11 @@ import ../share/money { Amount, Usd }
 import ./account { UserName, mailed_code, signed_in }
 import ./desk { Giver, Proposal, Unlisted }
 import ./donor { Donor, DonorName }
+import ./donor_import { import_donors }
 import ./donors
+import ./gift_import { Earlier, Tick }
 import ./gifts
+import ./importing { confirming, file_of, preview_of }
 import ./main { play }
 import ./matching { Reason }
 import ./office { Office, date, march_terms, open_office, quote_for }
@@ -31,6 +34,9 @@ const today = 3
 data Promise { sponsor: SponsorNumber, days: (Day, Day), cap: Cents, limit: Cents?, new_only: Bool }
 data Giving { donor: DonorNumber, cents: Cents, day: Day }
 
+// A ticked row is said to be separate from every gift and row.
+data FileRow { giving: Giving, reference: Pick, is_ticked: Bool }
+
 type Amendment = cap(Cents) | limit(Cents?) | starts(Day) | ends(Day) | whom | sponsor
 
 type Step =
@@ -40,6 +46,8 @@ type Step =
   | give(Giving)
   | give_twice(Giving, Giving)  // This makes gifts the commonest step.
   | give_again(Pick, confirms: Bool)
+  | import_gifts(FileRow, FileRow, FileRow)
+  | import_past_donor(DonorNumber)
   | void_gift(Pick)
   | correct(DonorNumber)
   | name_sponsor_after(SponsorNumber, DonorNumber)
@@ -60,7 +68,7 @@ data ModelPledge {
 }
 
 // `matches` has what each pledge added, for those that there were at the time.
-data ModelGift { giving: Giving, matches: List<Int>, is_void: Bool = false }
+data ModelGift { giving: Giving, matches: List<Int>, is_void: Bool = false, reference: Int? = none }
 
 data Model {
   pledges: List<ModelPledge> = [],
@@ -237,6 +245,55 @@ fn Run.give(edit self, giving: Giving, confirms: Bool = true) {
   @donor_ids[giving.donor] = saved.gift.donor_id
 }
 
+fn Run.name_and_address(self, donor: Int) -> Text {
+  "{@model.donor_names[donor]},{if donor == 1 { "Donor@Example.com" } else { "" }}"
+}
+
+fn Run.import_gifts(edit self, rows: [FileRow]) {
+  var file = file_of([]), ticks = List<Tick>()
+  everything = List.filled_by(100, index => Earlier.gift(index + 1)) + [:row(2), :row(3), :row(4)]
+  for index, row in rows {
+    (amount, day) = (amount_of(row.giving.cents), date_of(row.giving.day))
+    file.add("R{row.reference},{@name_and_address(row.giving.donor)},{amount},{day}\n")
+    if row.is_ticked {
+      ticks.push(Tick { row: index + 2, separate_from: everything })
+    }
+  }
+
+  (shown, first) = (preview_of(@office.sam, file, ticks: ticks), @model.gifts.size)
+  for day in 0..=today {
+    for index, row in rows {
+      if row.giving.day != day { continue }
+      outcome = shown.lines.filter(line => line.row.number == index + 2)[0].outcome
+      if @model.gifts.any(gift => gift.reference == Int(row.reference)) {
+        expect outcome is :left_out(:imported(_))
+      } else if not row.is_ticked and not @model.repeats_of(row.giving).is_empty() {
+        expect outcome is :left_out(:repeats(_))
+      } else {
+        // A newcomer isn't marked as having given before.
+        if @donor_ids[row.giving.donor] is none { @model.gave_before[row.giving.donor] = false }
+        verdicts = @model.verdicts(row.giving)
+        expect outcome is :accepted(gift)
+          and gift.verdicts.map(it => (it.amount.units, it.reason)) == verdicts
+        matches = verdicts.map(verdict => verdict.0)
+        @model.gifts.push(ModelGift { giving: row.giving, matches, reference: row.reference })
+      }
+    }
+  }
+
+  expect @office.sam.send(confirming(file, shown, ticks: ticks)).count == @model.gifts.size - first
+  for index in first..@model.gifts.size {
+    saved = @office.sam.send(Server.gifts.one(index + 1))
+    @donor_ids[@model.gifts[index].giving.donor] = saved.gift.donor_id
+  }
+}
+
+fn Run.import_past_donor(edit self, donor: Int) {
+  _ = import_donors(@office.manager, @name_and_address(donor))
+  @model.gave_before[donor] = true
+  @donor_ids[donor] = @office.sam.send(Server.donors.suggest(@model.donor_names[donor]))[0].id
+}
+
 fn Run.void(edit self, index: Int) {
   call = Server.gifts.void(index + 1, "A mistake")
   if @model.gifts[index].is_void {
@@ -313,6 +370,8 @@ fn Run.take_step(edit self, step: Step) {
       if @model.gifts.is_empty() { return }
       @give(copy @model.gifts[pick % @model.gifts.size].giving, confirms: confirms)
     }
+    :import_gifts(first, second, third) => @import_gifts([first, second, third])
+    :import_past_donor(donor) => @import_past_donor(donor)
     :void_gift(pick) => if not @model.gifts.is_empty() { @void(pick % @model.gifts.size) }
     :correct(donor) => @correct(donor)
     :name_sponsor_after(sponsor, donor) => @name_sponsor_after(sponsor, donor)
