@@ -5,7 +5,11 @@ import tasks
 import server/scenarios { Reply, anonymous, as_user, checkpoint, power_loss, start, stored_rows }
 import ../share/money { Amount }
 import ./desk { Repeat, Share }
+import ./donor_import
 import ./gifts
+import ./importing {
+  confirming, export_file, ledger_from, open_appeal, preview_of, rows_in, summary,
+}
 import ./main { play }
 import ./office { date, march_terms, open_office, quote_for, record_as }
 import ./payments
@@ -14,6 +18,7 @@ import ./pledges
 import ./terms { Terms }
 import ./account { mailed_code }
 import ./reset
+import ../share/sheet
 
 with scenarios
 
@@ -260,5 +265,74 @@ test "whatever fails while two gifts are recorded, each is saved once, with its 
 
     expect [0, 1].map(i => desks[i].post_call(gifts[i]).int_at("recorded")).sorted() == [1, 2]
     expect office.matched() == [120] and stored_rows("donors").size == 2
+  })
+}
+
+// ## Imports
+
+test "of two people who confirm one export together, the later is shown that it's all imported" {
+  set_time_limit(5m)
+  play(() => {
+    office = open_appeal()
+    _ = office.give("Eve Gray", 10)
+    call = confirming(export_file, preview_of(office.sam, export_file))
+    (sams, managers) = race(() => office.sam.post_call(call), () => office.manager.post_call(call))
+    expect won(sams) != won(managers)
+    (saved, refused) = if won(sams) { (sams, managers) } else { (managers, sams) }
+    expect saved.int_at("count") == 4 and refused.contains("nothing was imported")
+    expect summary(preview_of(office.sam, export_file))
+      == ["4: is gift 4", "5: is gift 5", "3: is gift 6", "2: is gift 7"]
+    expect office.matched() == [560, 300] and stored_rows("donors").size == 5
+  })
+}
+
+test "an import and a desk can't both have what's left of a cap" {
+  set_time_limit(5m)
+  play(() => {
+    office = open_appeal()
+    eve = office.proposal("Eve Gray", 10)
+    (importing, recording) = (
+      confirming(export_file, preview_of(office.sam, export_file)),
+      Server.desk.record(eve, Seen.of(quote_for(office.manager, eve).shares), ""),
+    )
+    (sams, managers) =
+      race(() => office.sam.post_call(importing), () => office.manager.post_call(recording))
+    expect won(sams) != won(managers)
+    expect office.matched() == if won(sams) { [550, 300] } else { [160, 60] }
+  })
+}
+
+test "a donor who is in both kinds of import at once is listed once" {
+  set_time_limit(5m)
+  play(() => {
+    office = open_appeal()
+    rows = rows_in("Name,Email\nCy Diaz,cy@x.org", columns: sheet.donor_columns)
+    previewed = Seen.of(office.manager.send(Server.donor_import.preview(rows)).fingerprint)
+    gifts = confirming(export_file, preview_of(office.sam, export_file))
+    (sams, managers) = race(
+      () => office.sam.post_call(gifts),
+      () => office.manager.post_call(Server.donor_import.confirm(rows, previewed)),
+    )
+    expect won(sams) != won(managers)
+    expect stored_rows("donors").size == if won(sams) { 4 } else { 3 }
+  })
+}
+
+test "whatever fails during an import, it's saved whole or not at all, and only once" {
+  set_time_limit(5m)
+  play(() => {
+    office = open_appeal()
+    sam = office.sam.with_header("idempotency-key", "k1")
+    call = confirming(export_file, preview_of(office.sam, export_file))
+    var was_acknowledged = false
+    simulate(() => { was_acknowledged = sam.post_call(call).end is :status(200) })
+
+    power_loss()
+    start([])
+    counts = ["gifts", "donors", "matches"].map(table => stored_rows(table).size)
+    expect counts == [6, 4, 8] or (counts == [2, 2, 3] and not was_acknowledged)
+    done = sam.send(call)
+    expect (done.first, done.count) == (3, 4) and office.matched() == [550, 300]
+    expect ledger_from(office, 6) == ["A4 Cy Diaz $200, Acme $150"]
   })
 }
