@@ -5,7 +5,6 @@ import time { Date }
 import unicode
 import server/backend { Staff, Tx, User }
 import server/members { Members }
-import server/private_rows
 import server/saved_state
 import ../share/money { Amount, Usd, dollars }
 import ./access
@@ -13,6 +12,7 @@ import ./account
 import ./appeal
 import ./donor { Donor, DonorName }
 import ./donors
+import ./growth
 import ./ledger
 import ./matching { Offer, Verdict }
 import ./rules
@@ -269,6 +269,7 @@ fn save_gift(
     :unlisted(typed) => add_donor(edit db, edit tx, staff, typed)
   }
 
+  spec listed = db
   (number, current) = enter(edit db, tx.members, staff, Gift {
     donor_id,
     amount: proposal.amount,
@@ -278,6 +279,8 @@ fn save_gift(
     recorded_at: tx.now,
   })
 
+  proof growth.adding_more(old db, listed, db, tx.members)
+  proof growth.keeps_rules(old db, db, tx.members)
   quoted.check_unchanged(
     current.shares,
     message: "The match has changed, and this gift now unlocks {dollars(current.unlocked)}. It hasn't been recorded yet, so check the preview and record it again.",
@@ -289,20 +292,47 @@ fn save_gift(
 // Matches and records a listed donor's gift, from the desk or from an import. Returns its number,
 // and the preview that it had just beforehand.
 pub fn enter(edit db: State, accounts: Members, staff: Staff, gift: Gift) -> (Int, Preview) {
+  claim if succeeds { growth.adds_gifts(old db, db, accounts) }
+  claim if succeeds {
+    result.0 == (old db).gifts.size() + 1
+      and db.gifts.size() == result.0
+      and (old db).gifts.row(result.0) is none
+      and identical(db.gifts.row(result.0), some(gift))
+      and db.gifts.differs_only_at((old db).gifts, result.0)
+  }
+
+  claim if succeeds {
+    every share in result.1.shares {
+      db.matches.row((result.0, share.pledge_id))?.cents() == share.amount.units
+    }
+  }
+
+  claim identical(db.donors, (old db).donors)
+
   giver = access.read_donor(db, staff, gift.donor_id)
   offer = offer_from(db, accounts, gift.donor_id, giver, gift.amount, gift.received)
   current = preview_for(db, staff, gift.donor_id, offer)
   number = ledger.record(edit db, gift, giver.gave_before, offer.sponsor_ids)
 
-  // This is what `State.rules` asks, of the data after the change.
-  spec reader = private_rows.read_as(access.staff_owner)
-  prove every id: Text {
-    if db.pledges.row(id)?.terms.sponsor_id is some(sponsor_id) {
-      offer.sponsor_ids.has(sponsor_id)
-        == rules.is_sponsor(db, reader, accounts, gift.donor_id, sponsor_id)
+  prove growth.only_grows(old db, db)
+  prove growth.has_sound_gifts(old db, db)
+  prove growth.has_sound_matches(old db, db)
+  prove every day: Date {
+    if day <= gift.received {
+      growth.has_gift_before(db, gift.donor_id, day)
+        == rules.has_gift_before(old db, gift.donor_id, day)
     }
   }
 
+  prove every id: Text {
+    if db.pledges.row(id)?.terms.sponsor_id is some(sponsor) {
+      offer.sponsor_ids.has(sponsor)
+        == (growth.is_sponsor(giver, db.names.row(sponsor), accounts.get(sponsor)) == true)
+    }
+  }
+
+  prove growth.matches_the_right_donors(old db, db, accounts)
+  proof growth.adding_one(old db, db, accounts, number, gift)
   (number, current)
 }
 

@@ -52,6 +52,9 @@ export mutation confirm(
 
 // Newcomers' ids begin with `stem`.
 fn take_rows(edit db: State, staff: Staff, stem: Str, rows: [Row]) -> Preview {
+  // No gift, match or total changes.
+  claim identical(db, State { ..old db, donors: db.donors })
+
   var newcomers = Newcomers { stem }, lines = List<Line>()
   for row in rows { lines.push(take_row(edit db, edit newcomers, staff, row)) }
 
@@ -66,6 +69,9 @@ fn take_rows(edit db: State, staff: Staff, stem: Str, rows: [Row]) -> Preview {
 }
 
 fn take_row(edit db: State, edit newcomers: Newcomers, staff: Staff, row: Row) -> Line {
+  // A row that's left out lists and marks nobody.
+  claim if succeeds and result.outcome is :left_out(_) { identical(db, old db) }
+
   (details, listed_id) = {
     details = importing.read_donor(row, gave_before: true)
     (details, importing.find_donor(db, staff, details))

@@ -11,6 +11,8 @@ import ./access
 import ./account
 import ./appeal
 import ./desk { Proposal }
+import ./donor { Donor }
+import ./growth
 import ./importing { BadRow, Newcomers, Who }
 import ./matching { Verdict }
 import ./state { Gift, Reference, State, database }
@@ -94,6 +96,7 @@ export mutation confirm(
   first = db.gifts.size() + 1
   stamp = Stamp { id: tx.new_id(), by: tx.user_id, at: tx.now }
   done = take_rows(edit db, tx.members, staff, stamp, rows, ticks)
+  proof growth.keeps_rules(old db, db, tx.members)
   previewed.check_unchanged(
     done.fingerprint,
     message: "The ledger has changed since the preview, so nothing was imported.",
@@ -127,6 +130,13 @@ fn take_rows(
   rows: [Row],
   ticks: [Tick],
 ) -> Preview {
+  claim if succeeds {
+    growth.adds_gifts(old db, db, accounts) and has_imported_gifts(old db, db, stamp.by)
+  }
+
+  // The gifts are numbered, and so matched, oldest day first.
+  claim if succeeds { is_in_day_order(old db, db) }
+
   var progress = Progress {
     today: appeal.date_at(db, stamp.at),
     first: db.gifts.size() + 1,
@@ -135,19 +145,52 @@ fn take_rows(
 
   ticked = Map.of(ticks, tick => (tick.row, tick.separate_from))
   var lines = List<Line>()
-  for row in rows.sorted_by(row => turn_of(row)) {
+  turns = rows.map(row => (sheet.read_day(row.received), row)).sorted_by(it => it.0 else last_day)
+  for done, (day, row) in turns {
+    invariant growth.adds_gifts(old db, db, accounts)
+    invariant has_imported_gifts(old db, db, stamp.by) and is_in_day_order(old db, db)
+    invariant every number: Int {
+      if growth.new_gift(old db, db, number) is some(gift) {
+        done > 0 and gift.received <= (turns[done - 1].0 else last_day)
+      }
+    }
+
+    spec before = db
     separate_from = ticked.get(row.number) else []
-    outcome = take_row(edit db, edit progress, accounts, staff, stamp, row, separate_from)
+    outcome = take_row(edit db, edit progress, accounts, staff, stamp, row, day, separate_from)
+    prove done == 0 or (turns[done - 1].0 else last_day) <= (day else last_day)
+    proof growth.adding_more(old db, before, db, accounts)
     lines.push(Line { row, outcome })
   }
 
   sum_up(db, staff, lines, progress.newcomers.rows.size)
 }
 
-// The oldest come first. A row whose day doesn't read comes last, when every reference is known.
-fn turn_of(row: Row) -> Int {
-  day = sheet.read_day(row.received) else return Int.max_value()
-  (day.year * 100 + day.month) * 100 + day.day
+// A row whose day doesn't read is taken last, when every reference is known.
+const last_day: Date = Date.of(9_999, 12, 31) else panic("that's a date")
+
+// Each new gift stands in the importer's name, and has a reference that no other gift has.
+spec fn has_imported_gifts(was: State, now: State, by: Str) -> Bool {
+  every number: Int {
+    if growth.new_gift(was, now, number) is some(gift) {
+      gift.recorded_by == by
+        and gift.voided is none
+        and gift.reference is not none
+        and every other: Int {
+          other == number or now.gifts.row(other)?.reference != gift.reference
+        }
+    }
+  }
+}
+
+spec fn is_in_day_order(was: State, now: State) -> Bool {
+  every earlier: Int, later: Int {
+    if earlier < later
+        and growth.new_gift(was, now, earlier) is some(first)
+        and growth.new_gift(was, now, later) is some(second) {
+      first.received <= second.received
+    }
+  }
 }
 
 fn take_row(
@@ -157,26 +200,63 @@ fn take_row(
   staff: Staff,
   stamp: Stamp,
   row: Row,
+  received: Date?,
   separate_from: [Earlier],
 ) -> Outcome {
-  if holder_of(db, progress, row) is some(holder) { return :left_out(:imported(holder)) }
-  (reference, details, amount, day, listed_id) = {
-    (reference, details) = (read_reference(row), importing.read_donor(row, gave_before: false))
-    (amount, day) = (read_amount(row), read_day(row, progress.today))
-    (reference, details, amount, day, importing.find_donor(db, staff, details))
-  } catch BadRow(bad) {
+  claim if succeeds { growth.adds_gifts(old db, db, accounts) }
+  claim if succeeds { has_imported_gifts(old db, db, stamp.by) }
+
+  // A row that's left out lists nobody, and changes nothing else either.
+  claim if succeeds and result is :left_out(_) { identical(db, old db) }
+
+  // One that's accepted becomes the next gift and no other, with the amount and day that it shows.
+  spec number = (old db).gifts.size() + 1
+  claim if succeeds and result is :accepted(shown) {
+    growth.new_gift(old db, db, number) is some(saved)
+      and db.gifts.differs_only_at((old db).gifts, number)
+      and saved.amount == shown.amount
+      and saved.received == shown.day
+      and saved.received == received
+  }
+
+  // It repeats no standing gift, whether or not that's from this import, unless its tick says so.
+  claim if succeeds and result is :accepted(_) and db.gifts.row(number) is some(saved) {
+    every other: Int {
+      if (old db).donors.row(saved.donor_id) is not none
+          and desk.is_repeat(old db, other, Proposal {
+            giver: :listed(saved.donor_id),
+            amount: saved.amount,
+            day: saved.received,
+          }) {
+        separate_from.has((old progress).earlier(other))
+      }
+    }
+  }
+
+  reference = read_reference(row) catch bad { return :left_out(:bad(bad.why)) }
+  if db.gifts.find(it => it.reference, reference) is some((held_by, holder)) {
+    return :left_out(:imported(Holder {
+      earlier: progress.earlier(held_by),
+      amount: holder.amount,
+      day: holder.received,
+      differs: sheet.read_amount(row.amount) != holder.amount or received != holder.received,
+    }))
+  }
+
+  prove every other: Int { db.gifts.row(other)?.reference != reference }
+  Entry { details, listed_id, amount, day } = read_entry(
+    db, staff, row, received, progress.today,
+  ) catch BadRow(bad) {
     return :left_out(:bad(bad.why))
   }
 
-  var repeats = List<Earlier>()
-  if listed_id is some(id) {
-    numbers = desk.repeats_of(db, Proposal { giver: :listed(id), amount, day })
-    repeats = numbers.map(number => progress.earlier(number))
-    confirmed = Set.of(separate_from)
-    if not repeats.all(earlier => confirmed.has(earlier)) { return :left_out(:repeats(repeats)) }
-  }
+  repeats = if listed_id is some(id) { repeats_of(db, progress, id, amount, day) } else { [] }
+  confirmed = Set.of(separate_from)
+  if not repeats.all(earlier => confirmed.has(earlier)) { return :left_out(:repeats(repeats)) }
 
   donor_id = listed_id else progress.newcomers.list(edit db, details, row.number)
+  spec listed = db
+  prove growth.adds_gifts(old db, listed, accounts)
   (_, quote) = desk.enter(edit db, accounts, staff, Gift {
     donor_id,
     amount,
@@ -187,6 +267,7 @@ fn take_row(
     reference,
   })
 
+  proof growth.adding_more(old db, listed, db, accounts)
   progress.accepted.push(row.number)
   :accepted(Accepted {
     donor: progress.newcomers.who(donor_id),
@@ -198,16 +279,34 @@ fn take_row(
   })
 }
 
-fn holder_of(db: State, progress: Progress, row: Row) -> Holder? {
-  reference = read_reference(row) catch _ { return none }
-  (number, gift) = try db.gifts.find(it => it.reference, reference)
-  Holder {
-    earlier: progress.earlier(number),
-    amount: gift.amount,
-    day: gift.received,
-    differs: sheet.read_amount(row.amount) != gift.amount
-      or sheet.read_day(row.received) != gift.received,
+fn repeats_of(
+  db: State,
+  progress: Progress,
+  donor_id: Str,
+  amount: Amount,
+  day: Date,
+) -> List<Earlier> {
+  claim every number: Int {
+    if desk.is_repeat(db, number, Proposal { giver: :listed(donor_id), amount, day }) {
+      result.has(progress.earlier(number))
+    }
   }
+
+  numbers = desk.repeats_of(db, Proposal { giver: :listed(donor_id), amount, day })
+  numbers.map(number => progress.earlier(number))
+}
+
+// ## Reading a row
+
+// `listed_id` is none for a newcomer.
+data Entry { details: Donor, listed_id: Text?, amount: Amount, day: Date }
+
+fn read_entry(db: State, staff: Staff, row: Row, received: Date?, today: Date) -> Entry {
+  claim if succeeds { result.day == received and result.day <= today }
+
+  details = importing.read_donor(row, gave_before: false)
+  (amount, day) = (read_amount(row), check_day(row, received, today))
+  Entry { listed_id: importing.find_donor(db, staff, details), details, amount, day }
 }
 
 fn read_reference(row: Row) -> Reference fails BadRow {
@@ -223,9 +322,9 @@ fn read_amount(row: Row) -> Amount fails BadRow {
   }
 }
 
-fn read_day(row: Row, today: Date) -> Date fails BadRow {
+fn check_day(row: Row, received: Date?, today: Date) -> Date fails BadRow {
   if row.received.is_empty() { fail BadRow { why: "It has no date." } }
-  day = sheet.read_day(row.received)
+  day = received
     else fail BadRow { why: "Its date isn't a real one, written like 2027-02-27 or 2/27/2027." }
   if day > today { fail BadRow { why: desk.too_soon } }
   day

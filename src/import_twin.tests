@@ -6,7 +6,6 @@ import ../share/money { Amount, Usd }
 import ./desk { Giver, Proposal, Unlisted }
 import ./donors
 import ./gift_import { Earlier, Tick }
-import ./gifts
 import ./importing { file_of, import_as, ledger_from, open_appeal, preview_of }
 import ./main { play }
 import ./office { Office, date, record_as }

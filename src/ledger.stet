@@ -1,5 +1,6 @@
 // Puts gifts in the ledger, with their matches, and voids them.
 import time { Date }
+import ./growth
 import ./matching { FirstGift, Offer, Used, Verdict }
 import ./rules
 import ./state { Gift, Match, Pledge, State, Voiding }
@@ -46,6 +47,7 @@ pub fn record(edit db: State, gift: Gift, gave_before: Bool, sponsor_ids: List<T
   }
 
   // This is what `State.rules` needs of those verdicts.
+  claim growth.keeps_totals(old db, db)
   claim every key: (Int, Text) {
     if (old db).matches.row(key) is none and db.matches.row(key) is some(made) {
       made.donor_id == gift.donor_id
@@ -75,6 +77,7 @@ pub fn record(edit db: State, gift: Gift, gave_before: Bool, sponsor_ids: List<T
   db.gifts.insert(number, gift)
   pledge_ids = db.pledges.all().keys()
   for done, pledge_id in pledge_ids {
+    invariant growth.keeps_totals(old db, db)
     invariant every id: Text {
       if pledge_ids[..done].has(id) {
         has_saved_verdict(old db, db, number, id, gift.donor_id, offer)

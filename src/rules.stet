@@ -107,14 +107,11 @@ pub fn gifts_join_the_end(before: State, after: State) -> Bool {
 
 // An index refuses a repeat too, but a proof doesn't show that no request gets that far.
 pub fn references_are_unique(before: State, after: State) -> Bool {
-  after.gifts.all_new_values(
-    before.gifts,
-    gift => gift.reference,
-    given => {
-      reference = given else return true
-      after.gifts.count_by(it => it.reference, reference) == 1
-    },
-  )
+  after.gifts.all_changes(before.gifts, (number, was, now) => {
+    reference = now?.reference else return true
+    was?.reference == reference
+      or after.gifts.all_with_key(it => it.reference, reference).keys().all(it => it == number)
+  })
 }
 
 // All that can happen to a gift is to be voided, once.
@@ -230,25 +227,46 @@ pub fn gifts_get_all_they_can(
   after.gifts.all_changes(before.gifts, (number, was, now) => {
     if was is not none { return true }
     gift = now else return true
-    after.pledges.all().keys().all(id => {
-      pledge = after.pledges.get(id) else return true
-      terms = pledge.terms
-      if not (terms.starts <= gift.received <= terms.ends) { return true }
-      for_donor = after.donor_totals.get((id, gift.donor_id)) else 0
-      has_reached_limit = terms.donor_limit is some(limit) and for_donor >= limit
-      after.matches.get((number, id))?.cents() == gift.amount.units
-        or (has_reached_limit and not matches_donor_later(before, after, id, gift.donor_id, number))
-        or (pledge.matched == terms.cap and not matches_later(before, after, id, number))
-        or not covers_donor(after, reader, terms, gift.donor_id)
-        or is_sponsor(after, reader, accounts, gift.donor_id, terms.sponsor_id)
-    })
+    after.pledges.all()
+      .keys()
+      .all(id => gets_all_it_can(before, after, reader, accounts, number, gift, id))
   })
 }
 
-// Whether this change has the pledge match any gift that comes after gift `number`.
+pub fn gets_all_it_can(
+  before: State,
+  after: State,
+  reader: Reader,
+  accounts: Members,
+  number: Int,
+  gift: Gift,
+  id: Str,
+) -> Bool {
+  pledge = after.pledges.get(id) else return true
+  terms = pledge.terms
+  if not (terms.starts <= gift.received <= terms.ends) { return true }
+  for_donor = after.donor_totals.get((id, gift.donor_id)) else 0
+  has_reached_limit = terms.donor_limit is some(limit) and for_donor >= limit
+  after.matches.get((number, id))?.cents() == gift.amount.units
+    or not covers_donor(after, reader, terms, gift.donor_id)
+    or is_sponsor(after, reader, accounts, gift.donor_id, terms.sponsor_id)
+    or (has_reached_limit and not matches_donor_later(before, after, id, gift.donor_id, number))
+    or (pledge.matched == terms.cap and not matches_later(before, after, id, number))
+}
+
+// Whether this change has the pledge match any gift that comes after gift `number`. The walk's
+// start is only for speed, since a proof can't follow it.
 fn matches_later(before: State, after: State, pledge_id: Str, number: Int) -> Bool {
-  after.matches.all_with_key(it => it.pledge, pledge_id).after(number).count()
-    > before.matches.all_with_key(it => it.pledge, pledge_id).after(number).count()
+  claim if result {
+    any key: (Int, Text) {
+      key.0 > number
+        and before.matches.row(key) is none
+        and after.matches.row(key)?.pledge_id == pledge_id
+    }
+  }
+
+  later = after.matches.all_with_key(it => it.pledge, pledge_id).after(number).keys()
+  later.any(key => key.0 > number and not before.matches.has(key))
 }
 
 fn matches_donor_later(
@@ -258,9 +276,18 @@ fn matches_donor_later(
   donor_id: Str,
   number: Int,
 ) -> Bool {
-  key = (Text(pledge_id), Text(donor_id))
-  after.matches.all_with_key(it => it.pledge_and_donor, key).after(number).count()
-    > before.matches.all_with_key(it => it.pledge_and_donor, key).after(number).count()
+  claim if result {
+    any key: (Int, Text) {
+      key.0 > number
+        and before.matches.row(key) is none
+        and after.matches.row(key) is some(made)
+        and made.pledge_id == pledge_id
+        and made.donor_id == donor_id
+    }
+  }
+
+  theirs = after.matches.all_with_key(it => it.pledge_and_donor, (pledge_id, donor_id))
+  theirs.after(number).keys().any(key => key.0 > number and not before.matches.has(key))
 }
 
 // The gifts that are recorded in the same change count too.
