@@ -84,6 +84,21 @@ test "the rows that need attention come first, however many others there are" {
   })
 }
 
+test "a file of 5,001 rows is refused, and one of 5,000 is imported" {
+  set_time_limit(5m)
+  play(() => {
+    office = open_appeal()
+    rows = List.filled_by(5_001, count => "B{count},Donor {count},,1,3/1/2027")
+    tab = previewing(office.sam, file_of(rows))
+    expect tab.screen().contains("It has 5,001 rows, and an import can have up to 5,000.")
+    choose(tab, file_of(rows[..5_000]))
+    expect figures(tab) == "5,000 5,000 $5,000 $1,100 5,000 0 0 0"
+    expect tab.texts(css(".list b")) == ["$850", "$250"]
+    tab.click("Import 5,000 gifts")
+    expect office.matched() == [1_000, 300] and stored_rows("donors").size == 5_002
+  })
+}
+
 test "a tick updates the preview, and has to be made again if there's another gift to see" {
   play(() => {
     office = open_appeal()
