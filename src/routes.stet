@@ -23,8 +23,8 @@ pub fn config() -> http.Config {
   }
 }
 
-// 5,000 rows of the longest values take about 6 MB.
-const import_limits = http.Options { max_body: 16 << 20 }
+// 5,000 rows of the longest values take about 6 MB, and saving their matches about 8 MB a pledge.
+const import_limits = http.Options { max_body: 16 << 20, memory: 1 << 30, cpu: 30s }
 
 // A file's add_routes serves its queries and mutations.
 pub fn add(edit router: backend.Router) {

@@ -71,8 +71,8 @@ await withServer(async () => {
 });
 
 await withServer(async () => {
-  await addPledges(...Array(30).fill({ cap: 1e6, donor_limit: 100, new_donors_only: true }));
-  assert.equal((await importRows("with 30 pledges", rowsOf(() => ({})))).unlocked, 30 * maxRows);
+  await addPledges(...Array(40).fill({ cap: 1e6, donor_limit: 100, new_donors_only: true }));
+  assert.equal((await importRows("with 40 pledges", rowsOf(() => ({})))).unlocked, 40 * maxRows);
 });
 
 // Whenever the server is killed, the import is all there or not at all, and sending it again ends it.
