@@ -2,11 +2,11 @@
 
 A charity's appeal ledger, written in Stet. It works out which sponsors' pledges match a gift, so staff can truthfully tell a donor what it will unlock.
 
-- **Staff** preview a gift, with each pledge's amount and reason, and record it. They can search and download the ledger, void a mistake, and follow the appeal's progress.
-- **The manager** also enters pledges and sponsors' payments, sets up the appeal, invites people, and changes a sponsor's name or address.
+- **Staff** preview a gift, with each pledge's amount and reason, and record it. They import the payment service's export from a CSV file, with the same preview for each row. They can search and download the ledger, void a mistake, and follow the appeal's progress.
+- **The manager** also enters pledges and sponsors' payments, imports past donors, sets up the appeal, invites people, and changes a sponsor's name or address.
 - **Sponsors** see what they owe on their own pledges, with a statement that names no donor.
 
-NOTES.md has the rules, and the questions that the brief left open.
+NOTES.md has the rules, and says what an import's file has to look like.
 
 ## Starting it
 
@@ -27,8 +27,9 @@ The proofs take Stet's store and accounts on trust, and say nothing of a call th
 - Every gift is from a listed donor, and a donor's total never rises past the pledge's limit.
 - A new match is at most its gift, and within its pledge's dates. A pledge for new donors matches only a donor who isn't marked as having given before, and has no standing gift from before its first day.
 - No new match is for a gift from the pledge's own sponsor, by the rule below.
-- Each other pledge that covers a new gift matches all of it, unless that uses up its cap or the donor's limit.
-- A gift gets the next number, and its matches are made along with it. All that can happen to them later is to be voided, together.
+- Each other pledge that covers a new gift matches all of it, unless that uses up its cap or the donor's limit. Where several gifts are saved together, a later one never takes what an earlier one went without.
+- New gifts get the next numbers, with no gap, and a gift's matches are made along with it. All that can happen to them later is to be voided, together.
+- No two gifts share a reference, whether or not they're void.
 - While a pledge has matches that aren't void, it keeps its first day and whom it covers, its limit per donor doesn't go down, and it doesn't end before them.
 - A pledge is only given to someone who is a sponsor. Once it has a match or a payment, it keeps that sponsor and isn't deleted.
 - Neither a payment nor a lower cap takes a pledge's payments past its cap.
@@ -37,38 +38,54 @@ The proofs take Stet's store and accounts on trust, and say nothing of a call th
 **Proved of previewing and recording** (src/matching.stet, src/ledger.stet and src/desk.stet):
 - A preview has a verdict from every pledge, and its total is their sum. Each verdict stays within the pledge's terms, matches all that they allow, and gives a true reason. It's worked out for the amount, the day and the donor that it's asked about. That's proved of the very query that the desk calls, on the ledger and the accounts that it reads. That a newcomer isn't someone who's already listed is only checked, by name and address.
 - A gift is saved with the amount and the day that were sent, under the chosen donor or else a new one, and with just the shares that were quoted, or else it's refused. That the page sends the quote that it showed is only tested.
-- A listed donor's gift that has the amount and day of a standing gift of theirs is only recorded if the request confirms each such gift by its number. Otherwise nothing is saved, and the answer lists just those gifts. This is a claim about the one mutation that may call the ledger's `record`, and not a rule of the store. That the answer names who recorded each, and that the page confirms only those that it showed, is only tested.
+- A listed donor's gift that has the amount and day of a standing gift of theirs is only recorded if the request confirms each such gift by its number. Otherwise nothing is saved, and the answer lists just those gifts. This is a claim about the desk's mutation, and not a rule of the store. Only it and an import's row may call the ledger's `record`. That the answer names who recorded each, and that the page confirms only those that it showed, is only tested.
 - However a donor splits their giving, over any days and among other people's gifts, the pieces unlock no more than one gift of the whole would have. This is proved of the function that decides a match, while the pledge's terms stay the same, nothing is voided, and nothing changes whether the donor is taken for its sponsor.
+
+**Proved of an import** (src/gift_import.stet, src/donor_import.stet and src/growth.stet), besides the rules above:
+- Its gifts are numbered oldest day first, after every recorded gift. Each is in the importer's name and has a reference. No donor, gift or match that was already there changes. That a day's rows keep the file's order is only tested.
+- A row that's left out changes nothing, so it lists nobody. One that's accepted becomes one gift, with the amount and day that its line shows.
+- No row repeats the donor, amount and day of a standing gift or an accepted row, unless the tick that it's given names each of them. That it's given its own tick, and that the page ticks only what it showed, is only tested.
+- An import of past donors changes nothing but the list of donors, and a row that's left out doesn't change that. That it only lists and marks them is only tested.
+- Reading the file, finding each row's donor, which rows are left out and why, and the preview's matches and totals are only tested.
+
+That an import is saved as it was previewed is checked on every confirmation, and isn't proved. A preview carries out the import on a copy of the ledger, and takes a hash of each row with its donor and match, or its reason for being left out. The confirmation runs the same code as one change, and saves nothing unless it gets the same hash.
 
 **Proved of what a sponsor owes** (src/pledges.stet and src/statements.stet). Their list has every pledge of theirs. On each it's the total matched less that pledge's payments, or nothing if they've paid ahead, and paying it never takes them past the cap. A statement's running total leaves out void matches. That it lists each match just once and in order is only tested, as are its pages and its download, and the page's sum over several pledges.
 
 **Proved of what a sponsor can learn** (src/privacy.stet and src/access.stet):
-- No answer or refusal that they get depends on a donor's details, on a gift's note or on why it was voided, and nothing in a statement's line depends on who gave. That the order of the lines doesn't either is only tested. They do show what was matched and when, so a match that's cut short can hint that a donor has reached the limit.
+- No answer or refusal that they get depends on a donor's details, on a gift's note or reference, or on why it was voided, and nothing in a statement's line depends on who gave. That the order of the lines doesn't either is only tested. They do show what was matched and when, so a match that's cut short can hint that a donor has reached the limit.
 - No answer or refusal depends on another sponsor's pledge, or on whether it exists. The matches and payments that they're listed are their own pledge's. That another's matches and payments show in no other way is only tested.
 - Those two cover the seven queries that src/privacy.stet lists, which are all that a sponsor can call today. A query that's added later is only tested until it's listed there. So is what a mutation's reply gives away, and nothing covers how long a reply takes.
-- Only one function opens a donor's row, and it refuses a sponsor. The rules and the index that hashes it can look inside too.
+- Only one function opens a donor's row, and it refuses a sponsor. The rules and the indexes that hash it can look inside too.
 - Only one of the app's functions sets a role, and only one removes an account. Neither takes someone who has a pledge out of the sponsor's role. That a sponsor's address in ADMIN_EMAIL doesn't either is only tested.
 - Only one function changes an address, and only when a manager asks it for a sponsor's. That the old address then loses everything is only tested.
 
 **Checked on every save, but not proved:** a pledge's total is within its cap (its row's type allows nothing else), only a manager gives a role, and not to someone who has a pledge unless it's the sponsor's, two donors never share an address, and they share a name only if each has one.
 
 **Only tested:**
-- The whole server against a slow model, to the cent, with previews, repeated gifts, voids, changed terms, corrected donors and sponsors, payments and restarts (src/model.tests).
-- Two people acting at once, on a cap, a donor's limit, the same check, a new donor, a void, a payment, a role or an address (src/races.tests and src/desk.tests). On the built server, eight desks race for a cap and for a limit (test/busy_day.sh).
+- The whole server against a slow model, to the cent, with previews, repeated gifts, imports, voids, changed terms, corrected donors and sponsors, payments and restarts (src/model.tests).
+- That an import leaves the donors, gifts and matches that typing its accepted rows in at the desk would (src/import_twin.tests).
+- Two people acting at once, on a cap, a donor's limit, the same check, a new donor, an import, a void, a payment, a role or an address (src/races.tests and src/desk.tests). On the built server, eight desks race for a cap and for a limit (test/busy_day.sh).
 - That a sponsor's newest address gets to their pledge and no earlier one does, whatever has happened to the account (src/addresses.tests).
-- That a gift is recorded once through lost replies, crashes and disk faults.
-- That each route refuses whom it should, even after a change of role, and that no request gets as far as breaking a rule (src/access.tests).
+- That a gift is recorded once, and an import whole and once, through lost replies, crashes and disk faults. The built server is also killed during imports of 5,000 rows (test/large_import.sh).
+- That each route refuses whom it should, even after a change of role, and that no request gets as far as breaking a rule (src/access.tests). The first of those copies one working request to each route, and can't make up a donor's id or a newcomer's name. So it runs twice, with a listed giver and with a newcomer, and each run still notes that it lacks the other kind. The second can't make up a preview's hash, so it saves no import of gifts.
 - That an open desk keeps up with other people, chooses the right donor on a bad network, and records just what its fields show (src/desk_page.tests).
 - Which names and addresses count as the same, "today" in the appeal's time zone, the appeal's progress, accounts, and the page.
 
 The limit per donor relies on staff choosing the right donor. The app refuses a repeated name or address, but can't tell that someone with a new address or another name is the same person. If that happens, void the gift and record it again under the right donor.
 
+An import has nobody to ask, and knows a donor only by a row's address, or by its name if it has no address. So its rule has a limit, in both directions:
+- One person is taken for two if they give under an address that the ledger doesn't have for them, or under another name with no address. Unless the desk would refuse that, they're listed as a newcomer, get a second limit, and count as new even if they were imported as a past donor.
+- Two people are taken for one if they share an address, or if a row with no address has the name of just one listed donor. They then share that donor's limit and past.
+
+The preview shows each row's donor and marks the newcomers, so mend the file or the donor's details before you confirm. Afterwards, void the gift and record it at the desk, since the void gift keeps its reference.
+
 The app can't always know that a gift is a sponsor's own. It takes a donor for the sponsor if they have the sponsor's address, or have no address and the sponsor's name. So a sponsor is still matched by their own pledge if they give under any other address, even the one that they used to sign in with, or under another name with no address. And a stranger who has the sponsor's name and no address isn't matched by that pledge. Staff can correct the donor's details before they record the gift, or else void it and record it again.
 
 ## The code
-src/ is the server, site/ is the page, and share/ is used by both. Start with src/matching.stet, src/state.stet and src/access.stet. Each .tests file is beside what it tests.
+src/ is the server, site/ is the page, and share/ is used by both. Start with src/matching.stet, src/state.stet and src/access.stet, and for imports, with src/importing.stet. The page reads an import's file, by share/sheet.stet, and sends only the columns that are wanted. The server reads and checks each value. Each .tests file is beside what it tests.
 
-The page uses Stet's look, data tables, combobox, dialogs, toasts, tooltips, avatars and icons. The daily chart and the meters are plain markup, since there's no part for them.
+The page uses Stet's look, data tables, combobox, dialogs, toasts, tooltips, avatars and icons, and the file button and drop zone from uploads. It leaves out the upload queue, since no file is stored. The daily chart and the meters are plain markup, since there's no part for them.
 
 ## Putting it online
 Stet's pages are experimental, and `stet doc KNOWN.pages` lists their known bugs.
@@ -79,3 +96,7 @@ For a hosting service, run `stet release --verify --target x86_64-linux-gnu` and
 - DATA is the folder that it saves in, which has to be on a disk that lasts. After the first start, set DATA_THERE=1, so that it won't start empty if that disk is missing. Back it up with `out/backup --from FOLDER --to NEW_FOLDER`, and never with cp.
 - ADMIN_EMAIL and ADMIN_PASSWORD add a manager. Use an address that's yours, since its mail can reset the password. If no manager can sign in, a new address adds another.
 - SMTP is the mail relay's HOST:PORT, and SMTP_LOGIN is user:password@HOST if it needs a login. MAIL_FROM is the sender's address, and SITE_URL is where a mail's links lead.
+
+An import of 5,000 rows takes under a second with a few pledges. If 40 pledges each match every row, it takes about four seconds and 400 MB. At about 80, it's more than the store saves in one change, so it's refused whole, and the file has to be split by date.
+
+Data from before imports opens as it is. An earlier release refuses data that this one has saved, so take a backup before you upgrade.
