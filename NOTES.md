@@ -1,21 +1,28 @@
 # Notes
 
 ## Open questions
-There are none.
+- **Should a gift be restorable without a match that no longer fits?** While it's void, later gifts
+  can use its room, and its pledge's terms or its donor's past can change. The ticket brings back
+  all of its matches or nothing, and the money rules outrank it, so today that restore is refused.
+  Staff can still record the gift again, and get the match that's left.
+- **Should a restore be refused if its donor has since turned out to be the pledge's sponsor?** Today
+  it isn't, since the rule compares them as they stood when the gift was recorded.
 
 ## Rules that must always hold
 Who may see and do what:
 - **A visitor** can only sign in, or reset a password. Nobody joins without an invitation.
 - **A sponsor** sees their own pledges and what they owe. They never see anyone else's pledge, a
-  donor's name or address, or a gift's reference, and they change nothing in the ledger.
+  donor's name or address, a gift's reference or its list of voids and restores, and they change
+  nothing in the ledger.
 - **An address that has been replaced** loses its password, sessions and links at once, and so sees
   none of that sponsor's pledges.
 - **Someone who has a pledge** stays a sponsor, so they can't be given a role that sees donors.
 - **Staff** see every pledge, gift and donor. They preview, record and import gifts, correct
-  donors' details, and void the gifts that they recorded or imported themselves.
+  donors' details, and void the gifts that they recorded or imported themselves. They restore one
+  of those if its latest void was their own.
 - **A manager** does all that, and alone enters pledges and sponsors' payments, voids other people's
-  gifts, imports past donors, sets up the appeal, invites people and gives them roles, and changes a
-  sponsor's name or address. Nobody else's address can be changed.
+  gifts, restores any gift, imports past donors, sets up the appeal, invites people and gives them
+  roles, and changes a sponsor's name or address. Nobody else's address can be changed.
 
 The money:
 - No pledge matches more than its cap, even when two gifts arrive together.
@@ -38,6 +45,19 @@ The money:
   app has no refunds. To show one, the manager removes the payment and enters what was kept.
 - A sponsor owes the sum of their matches that aren't void, less what they've paid, or nothing if
   they've paid ahead.
+
+Restoring a void gift:
+- A restore needs a reason. It brings back the gift and its matches together, or changes nothing.
+- The gift has its own number and details, and just the matches that it had, each in its old place
+  on a statement. It counts again wherever a standing gift does.
+- A restore changes no other gift, and no other gift's matches.
+- It's refused, with the reason, if a match would pass its pledge's cap or the donor's limit, or is
+  for a day or a donor that the pledge doesn't cover now.
+- If it would repeat a standing gift, staff have to confirm that it's separate, as at the desk.
+- A gift can be voided and restored any number of times. Its page lists each, oldest first, with who
+  did it, when and why, and none ever drops out of that list.
+- Of two people who restore a gift together, the later is told that it already stands. A restore
+  that's sent again after a dropped connection gets its first result.
 
 Imports:
 - No two gifts ever share a reference, even if one is void or two people import together.
@@ -94,6 +114,12 @@ Imports:
   That names nobody, though someone who knows of a gift can pick it out, and a match that's cut
   short can show that its donor gave before.
 - A void gift doesn't count against a donor's limit, or stop them from being new.
+- Restoring a gift from before a pledge's first day stops its donor from being new from then on. As
+  when such a gift is recorded late, the matches that they already have stay.
+- A restore asks about a repeat even if the two were once confirmed as separate, and asks before it
+  looks at the pledges.
+- If a gift is restored and voided again while someone has the restore form open, their restore is
+  stopped once, so that they don't undo a void that they haven't seen.
 - The appeal lasts up to a year. Its progress counts the gifts received in its dates, and their
   matches. A gift on any other day is still recorded and matched.
 
