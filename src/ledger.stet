@@ -1,9 +1,9 @@
-// Puts gifts in the ledger, with their matches, and voids them.
+// Puts gifts in the ledger, with their matches, and voids and restores them.
 import time { Date }
 import ./growth
 import ./matching { FirstGift, Offer, Used, Verdict }
 import ./rules
-import ./state { Gift, Match, Pledge, State, Voiding }
+import ./state { Gift, Match, Pledge, Restore, State, Voiding }
 import ./terms { Terms }
 
 // What `pledge` would match of this offer if it were recorded now.
@@ -164,10 +164,39 @@ pub fn void(edit db: State, number: Int, voiding: Voiding) {
 
 fn void_match(edit db: State, key: (Int, Text)) {
   made = db.matches.get(key) else panic("its key has just been listed")
-  if made.is_void { panic("a gift is only voided once") }
+  if made.is_void { panic("a standing gift has no void match") }
   pledge = db.pledges.get(made.pledge_id) else panic("a pledge that has matches is never deleted")
   for_donor = db.donor_totals.get((made.pledge_id, made.donor_id)) else 0
   db.matches.put(key, Match { ..made, is_void: true })
   db.pledges.put(made.pledge_id, Pledge { ..pledge, matched: pledge.matched - made.amount })
   db.donor_totals.put((made.pledge_id, made.donor_id), for_donor - made.amount)
+}
+
+// A match that can't come back, and what its pledge would say to that amount now.
+pub data Misfit { made: Match, verdict: Verdict }
+
+// Brings back a void gift with just the matches that it had. If one no longer fits, this fails
+// partway, so the caller has to refuse its change.
+pub fn restore(edit db: State, number: Int, done: Restore, gave_before: Bool) fails Misfit {
+  gift = db.gifts.get(number) else panic("the caller has found it")
+  db.gifts.put(number, Gift { ..gift, voided: none })
+  db.restores.insert((number, db.restores.count_under(number) + 1), done)
+  first = first_gift(db, gift.donor_id, gave_before)
+  for key in db.matches.all().under(number).keys() { restore_match(edit db, key, first) }
+}
+
+fn restore_match(edit db: State, key: (Int, Text), first: FirstGift) fails Misfit {
+  made = db.matches.get(key) else panic("its key has just been listed")
+  if not made.is_void { panic("a void gift has no standing match") }
+  pledge = db.pledges.get(made.pledge_id) else panic("a pledge that has matches is never deleted")
+
+  // Whether the gift is its sponsor's own was settled when it was recorded.
+  offer = Offer { amount: made.amount, day: made.day, first_gift: first, sponsor_ids: [] }
+  now = verdict(db, made.pledge_id, pledge, made.donor_id, offer)
+  if now.reason is not :in_full { fail Misfit { made, verdict: now } }
+
+  for_donor = db.donor_totals.get((made.pledge_id, made.donor_id)) else 0
+  db.matches.put(key, Match { ..made, is_void: false })
+  db.pledges.put(made.pledge_id, Pledge { ..pledge, matched: pledge.matched + made.amount })
+  db.donor_totals.put((made.pledge_id, made.donor_id), for_donor + made.amount)
 }

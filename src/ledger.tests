@@ -11,7 +11,7 @@ type DonorNumber = Int where 0 <= it <= 2
 
 data Promise { starts: DayNumber, lasts: DayNumber, cap: Dollars, limit: Dollars?, new_only: Bool }
 data Giving { donor: DonorNumber, dollars: Dollars, day: DayNumber }
-type Step = promise(Promise) | give(Giving) | void_gift(GiftNumber)
+type Step = promise(Promise) | give(Giving) | void_gift(GiftNumber) | restore_gift(GiftNumber)
 
 data MatchedDollar { gift: Int, pledge: Int, donor: Int }
 
@@ -20,17 +20,19 @@ data Model {
   gifts: List<Giving?> = [],  // A void gift is none.
 
   dollars: List<MatchedDollar> = [],
+  set_aside: Map<Int, (Giving, List<MatchedDollar>)> = Map(),  // for each void gift
 }
 
-// Donor 0 gave before there was a ledger. Caps are tripled, so that one lasts for several gifts.
+// Donor 0 gave before there was a ledger.
+fn Model.gave_before(self, donor: Int, day: Int) -> Bool {
+  donor == 0 or @gifts.any(it => it is some(other) and other.donor == donor and other.day < day)
+}
+
+// Caps are tripled, so that one lasts for several gifts.
 fn Model.give(edit self, gift: Giving) {
   for pledge, promise in copy @promises {
-    is_known = gift.donor == 0
-      or @gifts.any(
-        it => it is some(other) and other.donor == gift.donor and other.day < promise.starts
-      )
     if not (promise.starts <= gift.day <= promise.starts + promise.lasts) { continue }
-    if promise.new_only and is_known { continue }
+    if promise.new_only and @gave_before(gift.donor, promise.starts) { continue }
     for _ in 0..gift.dollars {
       if @dollars.count(it => it.pledge == pledge) == promise.cap * 3 { break }
       if @dollars.count(it => it.pledge == pledge and it.donor == gift.donor) == promise.limit {
@@ -42,6 +44,23 @@ fn Model.give(edit self, gift: Giving) {
   }
 
   @gifts.push(gift)
+}
+
+// Returns false if any of the gift's dollars would break its pledge.
+fn Model.restore(edit self, number: Int) -> Bool {
+  (gift, own) = copy @set_aside.get(number) else panic("it's void")
+  dollars = @dollars + own
+  for dollar in own {
+    (promise, pledges) =
+      (@promises[dollar.pledge], dollars.filter(it => it.pledge == dollar.pledge))
+    if pledges.size > promise.cap * 3 { return false }
+    if pledges.count(it => it.donor == gift.donor) > (promise.limit else 1_000) { return false }
+    if promise.new_only and @gave_before(gift.donor, promise.starts) { return false }
+  }
+
+  @gifts[number - 1] = gift
+  @dollars = dollars
+  true
 }
 
 fn amount_of(dollars: Int) -> Amount {
@@ -70,10 +89,28 @@ test "the ledger matches what the model does" (steps: List<Step>) {
         model.promises.push(promise)
       }
       :void_gift(number) => {
-        if number > model.gifts.size or model.gifts[number - 1] is none { continue }
+        if number > model.gifts.size { continue }
+        gift = model.gifts[number - 1] else continue
+        model.set_aside[number] = (gift, model.dollars.filter(it => it.gift == number))
         model.gifts[number - 1] = none
         model.dollars.retain(it => it.gift != number)
         void(edit db, number, Voiding { by: "sam", at: Moment.epoch(), reason: "A mistake" })
+      }
+      :restore_gift(number) => {
+        gift = db.gifts.get(number) else continue
+        undid = gift.voided else continue
+        done = Restore { undid, by: "sam", at: Moment.epoch(), reason: "It wasn't" }
+        if model.restore(number) {
+          restore(edit db, number, done, gave_before: gift.donor_id == "0")
+        } else {
+          var unsaved = copy db
+          expect restore(
+            edit unsaved,
+            number,
+            done,
+            gave_before: gift.donor_id == "0",
+          ) fails Misfit { .. }
+        }
       }
       :give(giving) => {
         gift = Gift {

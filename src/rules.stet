@@ -114,11 +114,12 @@ pub fn references_are_unique(before: State, after: State) -> Bool {
   })
 }
 
-// All that can happen to a gift is to be voided, once.
+// All that can happen to a gift is to be voided if it stands, or restored if it's void.
 pub fn gifts_are_fixed(before: State, after: State) -> Bool {
   after.gifts.all_changes(before.gifts, (_, was, now) => {
     earlier = was else return true
-    now is some(gift) and earlier == Gift { ..gift, voided: none }
+    gift = now else return false
+    earlier == Gift { ..gift, voided: none } or gift == Gift { ..earlier, voided: none }
   })
 }
 
@@ -142,10 +143,53 @@ pub fn void_gifts_have_no_match(before: State, after: State) -> Bool {
   })
 }
 
-// A match is made in the same change as its gift, and can then only be voided along with it.
+// A void only leaves a gift's row for the end of its restores, and nothing else changes those.
+pub fn voids_and_restores_stay_listed(before: State, after: State) -> Bool {
+  voids_are_kept = after.gifts.all_changes(before.gifts, (number, was, _) => {
+    voiding = was?.voided else return true
+    after.restores.get((number, before.restores.count_under(number) + 1))?.undid == voiding
+  })
+
+  restores_are_added = after.restores.all_changes(before.restores, (key, was, _) => {
+    was is none
+      and key.1 == before.restores.count_under(key.0) + 1
+      and is_restored(before, after, key.0)
+  })
+
+  voids_are_kept and restores_are_added
+}
+
+fn is_restored(before: State, after: State, number: Int) -> Bool {
+  before.gifts.get(number)?.voided is not none
+    and after.gifts.get(number) is some(gift)
+    and gift.voided is none
+}
+
+pub fn gifts_are_restored_by(
+  before: State,
+  after: State,
+  user_id: Str,
+  is_staff: Bool,
+  is_manager: Bool,
+) -> Bool {
+  after.restores.all_changes(before.restores, (key, _, now) => {
+    restore = now else return true
+    is_own = restore.undid.by == user_id and after.gifts.get(key.0)?.recorded_by == user_id
+    restore.by == user_id and (is_manager or (is_staff and is_own))
+  })
+}
+
+pub fn restored_gifts_have_their_matches(before: State, after: State) -> Bool {
+  after.restores.all_changes(before.restores, (key, _, _) => {
+    after.matches.all().under(key.0).values().all(made => not made.is_void)
+  })
+}
+
+// A match is made in the same change as its gift, and is then only voided or restored along with it.
 pub fn matches_are_fixed(before: State, after: State) -> Bool {
   after.matches.all_changes(before.matches, (key, was, now) => {
     earlier = was else return not before.gifts.has(key.0)
+    if now == Match { ..earlier, is_void: false } { return is_restored(before, after, key.0) }
     now == Match { ..earlier, is_void: true } and after.gifts.get(key.0)?.voided is not none
   })
 }
@@ -199,6 +243,18 @@ pub fn matches_are_for_covered_donors(before: State, after: State, reader: Reade
     made = now else return true
     pledge = after.pledges.get(made.pledge_id) else return false
     covers_donor(after, reader, pledge.terms, made.donor_id)
+  })
+}
+
+// A pledge's terms needn't allow a match while it's void, and its donor's past can change too.
+pub fn restored_matches_are_covered(before: State, after: State, reader: Reader) -> Bool {
+  after.matches.all_changes(before.matches, (key, was, now) => {
+    made = now else return true
+    if was is none or made.is_void { return true }
+    gift = after.gifts.get(key.0) else return false
+    pledge = after.pledges.get(made.pledge_id) else return false
+    pledge.terms.starts <= made.day <= pledge.terms.ends
+      and covers_donor(after, reader, pledge.terms, gift.donor_id)
   })
 }
 

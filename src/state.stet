@@ -47,6 +47,9 @@ pub type VoidReason = Text
 
 pub data Voiding { by: Text, at: Moment, reason: VoidReason }
 
+// A gift's row only has the void that's in force, so a restore keeps the one that it undid.
+pub data Restore { undid: Voiding, by: Text, at: Moment, reason: VoidReason }
+
 // A payment's own id. Only a gift that was imported has one.
 pub type Reference = Text where not it.is_empty() and it.char_count() <= 100
 
@@ -128,6 +131,9 @@ pub type State {
 
   // By the pledge's id and the payment's own.
   pub payments: store.Table<(Text, Text), Payment> = store.Table(),
+
+  // By the gift's number, and then numbered from 1.
+  pub restores: store.Table<(Int, Int), Restore> = store.Table(),
 }
 
 pub State is store.Tables
@@ -197,6 +203,7 @@ pub State is saved_state.Stored {
       matches: _,
       donor_totals: _,
       payments,
+      restores: _,
     } = after
 
     (is_staff, is_manager) = (tx.role >= Role.staff.rank(), tx.role >= Role.manager.rank())
@@ -300,6 +307,24 @@ pub State is saved_state.Stored {
       tx.keeps_rule("a void gift's matches are void", rules.void_gifts_have_no_match(before, after))
     proved require kept_voids
 
+    kept_lists = tx.keeps_rule(
+      "a gift's list has each of its voids and restores, in order",
+      rules.voids_and_restores_stay_listed(before, after),
+    )
+    proved require kept_lists
+
+    kept_restorers = tx.keeps_rule(
+      "only a manager restores a gift that someone else recorded or voided",
+      rules.gifts_are_restored_by(before, after, tx.user_id, is_staff, is_manager),
+    )
+    proved require kept_restorers
+
+    kept_restores = tx.keeps_rule(
+      "a restored gift has all its matches back",
+      rules.restored_gifts_have_their_matches(before, after),
+    )
+    proved require kept_restores
+
     kept_matches = tx.keeps_rule(
       "a gift's match is settled when it's recorded",
       rules.matches_are_fixed(before, after),
@@ -335,6 +360,12 @@ pub State is saved_state.Stored {
       rules.matches_are_for_covered_donors(before, after, reader),
     )
     proved require kept_new_donors
+
+    kept_cover = tx.keeps_rule(
+      "a match only comes back for a day and a donor that its pledge covers",
+      rules.restored_matches_are_covered(before, after, reader),
+    )
+    proved require kept_cover
 
     kept_others = tx.keeps_rule(
       "no pledge matches its sponsor's own gift",

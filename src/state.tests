@@ -341,14 +341,102 @@ test "staff void only their own gifts, and lose that once they're made a sponsor
   expect broken_by(:sponsor, db => ledger.void(edit db, 1, by_sam())).contains("only staff void")
 }
 
-test "a void gift isn't brought back or given another reason" {
-  var before = with_one_match()
-  ledger.void(edit before, 1, by_sam())
-  voided: Voiding? = each(none, some(Voiding { ..by_sam(), reason: "Something else" }))
-  expect broken_from(before, :manager, db => db.gifts.put(1, Gift {
-    ..march_gift("ann", 100),
-    voided,
-  })).contains("never edited")
+fn with_void_match() -> State {
+  var db = with_one_match()
+  ledger.void(edit db, 1, by_sam())
+  db
+}
+
+fn undoing(undid: Voiding) -> Restore {
+  Restore { undid, by: "sam", at: Moment.epoch(), reason: "It cleared" }
+}
+
+// Restores gift 1 whether or not its match fits, and keeps the totals right.
+fn force_restore(edit db: State, restore: Restore) {
+  _ = db.gifts.update(1, gift => { gift.voided = none })
+  db.restores.put((1, db.restores.count_under(1) + 1), restore)
+  _ = db.matches.update((1, "p"), made => { made.is_void = false })
+  _ = db.pledges.update("p", pledge => { pledge.matched += 100 })
+  db.donor_totals.put(("p", "ann"), 100)
+}
+
+test "a void gift isn't given another reason, or edited as it's restored" {
+  voided = Voiding { ..by_sam(), reason: "Something else" }
+  edited = each(Gift { ..march_gift("ann", 100), voided }, march_gift("ann", 500))
+  expect broken_from(with_void_match(), :manager, db => db.gifts.put(1, edited))
+    .contains("never edited")
+}
+
+test "a restore goes at the end of its gift's list, with the void that it undid" {
+  (before, restore, rule) = (with_void_match(), undoing(by_sam()), "voids and restores")
+  reworded = undoing(Voiding { ..by_sam(), reason: "Something else" })
+  expect broken_from(before, :manager, db => force_restore(edit db, restore)) == ""
+  expect broken_from(before, :manager, db => force_restore(edit db, reworded)).contains(rule)
+  expect broken_from(before, :manager, db => db.gifts.put(1, march_gift("ann", 100))).contains(rule)
+  expect broken_from(before, :manager, db => db.restores.put((1, 1), restore)).contains(rule)
+  expect broken_by(:manager, db => db.restores.put((1, 1), restore)).contains(rule)
+  expect broken_from(before, :manager, db => {
+    force_restore(edit db, restore)
+    db.restores.put((1, 2), restore)
+  }).contains(rule)
+}
+
+test "not even a manager can edit or remove a restore" {
+  var before = with_void_match()
+  force_restore(edit before, undoing(by_sam()))
+  reworded = Restore { ..undoing(by_sam()), reason: "Something else" }
+  expect broken_from(before, :manager, db => db.restores.remove((1, 1))).contains("and restores")
+  expect broken_from(before, :manager, db => db.restores.put((1, 1), reworded))
+    .contains("and restores")
+}
+
+test "staff restore only what they both recorded and voided, and everyone in their own name" {
+  role = each(Role.sponsor, Role.staff, Role.manager)
+  (recorder, voider, restorer) = (each("sam", "cy"), each("sam", "cy"), each("sam", "cy"))
+  voiding = Voiding { ..by_sam(), by: voider }
+  var before = with_void_match()
+  before.gifts.put(1, Gift { ..march_gift("ann", 100), recorded_by: recorder, voided: voiding })
+  restore = Restore { ..undoing(voiding), by: restorer }
+  broken = broken_from(before, role, db => force_restore(edit db, restore))
+  is_own = role is :staff and recorder == "sam" and voider == "sam"
+  expect if restorer == "sam" and (role is :manager or is_own) {
+    broken == ""
+  } else {
+    broken.contains("only a manager restores")
+  }
+}
+
+test "a gift and its match only come back together, and as they were" {
+  (before, restore) = (with_void_match(), undoing(by_sam()))
+  expect broken_from(before, :manager, db => {
+    db.gifts.put(1, march_gift("ann", 100))
+    db.restores.put((1, 1), restore)
+  }).contains("all its matches back")
+
+  expect broken_from(before, :manager, db => {
+    _ = db.matches.update((1, "p"), made => { made.is_void = false })
+  }).contains("is settled")
+
+  key = each((1, "p"), (1, "q"))
+  expect broken_from(before, :manager, db => {
+    force_restore(edit db, restore)
+    db.matches.put(key, match_of(march_gift("ann", 100), 99))
+  }).contains("is settled")
+}
+
+test "a match doesn't come back past its pledge's limit or dates, or for a donor who isn't new" {
+  was = march_terms("acme")
+  (terms, rule) = each(
+    (Terms { ..was, donor_limit: 99.99 }, "limit"),
+    (Terms { ..was, starts: date("2027-03-11") }, "only comes back"),
+    (Terms { ..was, ends: date("2027-03-09") }, "only comes back"),
+    (Terms { ..was, new_donors_only: true }, "only comes back"),
+  )
+  var before = with_void_match()
+  before.pledges.put("p", Pledge { terms })
+  before.gifts.put(2, Gift { ..march_gift("ann", 5), received: date("2027-02-28") })
+  expect broken_from(before, :manager, db => force_restore(edit db, undoing(by_sam())))
+    .contains(rule)
 }
 
 fn donor_row(name: DonorName, address: Str) -> Private<DonorRow> {
