@@ -107,6 +107,13 @@ pub fn void_refusal(staff_id: Str, rank: Int, saved: Gift) -> Literal? {
   "Only a manager can void a gift that someone else recorded."
 }
 
+// Why this member of staff may not restore the gift, or none if they may.
+pub fn restore_refusal(staff_id: Str, rank: Int, saved: Gift) -> Literal? {
+  voiding = saved.voided else return "This gift already stands."
+  if is_manager(rank) or (saved.recorded_by == staff_id and voiding.by == staff_id) { return none }
+  "Only a manager can restore a gift that someone else recorded or voided."
+}
+
 // ## Donors
 // Their rows are private, and main.stet claims that only `read_donor` and the rules look inside
 // one.

@@ -337,7 +337,7 @@ pub fn enter(edit db: State, accounts: Members, staff: Staff, gift: Gift) -> (In
 }
 
 // The gifts that staff have to be asked about, or none if they've confirmed every one.
-fn question_about(
+pub fn question_about(
   db: State,
   staff: Staff,
   proposal: Proposal,

@@ -1,17 +1,18 @@
 // The gifts that have been recorded, which only staff see.
-import calls
+import calls { Seen }
 import csv
 import fields
 import time { Date }
 import unicode
 import extra/data_table { Query, ServerPage }
 import server/backend { Staff, Tx, User }
-import ../share/money { Usd }
+import ../share/money { Usd, dollars }
 import ./access
 import ./account
+import ./desk { Proposal, Repeat }
 import ./donors
-import ./ledger
-import ./state { Gift, State, VoidReason, Voiding }
+import ./ledger { Misfit }
+import ./state { Gift, Restore, State, VoidReason, Voiding }
 
 // `unlocked` is what the gift was matched with when it was recorded, even if it's now void.
 pub data GiftRow {
@@ -29,13 +30,18 @@ pub GiftRow is fields.Fields
 pub data MatchRow { key pledge_id: Text, sponsor: Text, title: Text, amount: Usd }
 pub data Act { by: Text, at: Moment, note: Text }
 
+pub type Event = voided(Act) | restored(Act)
+
+// `history` has each void and each restore, oldest first.
 pub data GiftDetail {
   gift: GiftRow,
   reference: Text?,
   matches: List<MatchRow>,
   recorded: Act,
   voided: Act?,
+  history: List<Event>,
   may_void: Bool,
+  may_restore: Bool,
 }
 
 pub fn row_for(db: State, staff: Staff, number: Int) -> GiftRow {
@@ -119,23 +125,85 @@ export query one(staff: Staff, db: State, number: Int) -> GiftDetail {
     gift: row_for(db, staff, number),
     reference: gift.reference.map(it => Text(it)),
     matches,
-    recorded: Act {
-      by: account.name_of(db, gift.recorded_by),
-      at: gift.recorded_at,
-      note: gift.note,
-    },
-    voided: gift.voided.map(it => Act {
-      by: account.name_of(db, it.by),
-      at: it.at,
-      note: it.reason,
-    }),
+    recorded: act(db, gift.recorded_by, gift.recorded_at, gift.note),
+    voided: gift.voided.map(it => act(db, it.by, it.at, it.reason)),
+    history: history_of(db, number, gift),
     may_void: access.void_refusal(staff.id, staff.role, gift) is none,
+    may_restore: access.restore_refusal(staff.id, staff.role, gift) is none,
   }
 }
 
-// A gift never changes until it's voided, so its number is enough to say what the person saw.
+fn act(db: State, by: Str, at: Moment, note: Str) -> Act {
+  Act { by: account.name_of(db, by), at, note }
+}
+
+fn history_of(db: State, number: Int, gift: Gift) -> List<Event> {
+  var events = List<Event>()
+  for done in db.restores.all().under(number).values() {
+    events.push(:voided(act(db, done.undid.by, done.undid.at, done.undid.reason)))
+    events.push(:restored(act(db, done.by, done.at, done.reason)))
+  }
+
+  if gift.voided is some(it) { events.push(:voided(act(db, it.by, it.at, it.reason))) }
+  events
+}
+
+// A standing gift is always as it was recorded, so its number is enough to say what the person saw.
 export mutation void(staff: Staff, edit db: State, edit tx: Tx, number: Int, reason: VoidReason) {
   gift = access.gift(db, staff, number)
   if access.void_refusal(tx.user_id, tx.role, gift) is some(why) { fail calls.forbidden(why) }
   ledger.void(edit db, number, Voiding { by: tx.user_id, at: tx.now, reason })
+}
+
+// After `repeats`, nothing has been saved, and staff are asked whether this is a separate gift.
+pub type RestoreOutcome = restored | repeats(List<Repeat>)
+
+// `void_count` is how many voids the gift's page listed, so that nobody undoes one that they haven't
+// seen. `separate_from` is as it is at the desk.
+export mutation restore(
+  staff: Staff,
+  edit db: State,
+  edit tx: Tx,
+  number: Int,
+  void_count: Seen<Int>,
+  separate_from: List<Int>,
+  reason: VoidReason,
+) -> RestoreOutcome {
+  gift = access.gift(db, staff, number)
+  if access.restore_refusal(tx.user_id, tx.role, gift) is some(why) { fail calls.forbidden(why) }
+  void_count.check_unchanged(
+    db.restores.count_under(number) + 1,
+    message: "This gift has since been restored and voided again. Check why before you restore it.",
+  )
+
+  // This comes before the matches, since the same check's second entry may have taken their room.
+  proposal = Proposal { giver: :listed(gift.donor_id), amount: gift.amount, day: gift.received }
+  if desk.question_about(db, staff, proposal, separate_from) is some(repeats) {
+    return :repeats(repeats)
+  }
+
+  undid = gift.voided else panic("a standing gift has just been refused")
+  done = Restore { undid, by: tx.user_id, at: tx.now, reason }
+  gave_before = access.read_donor(db, staff, gift.donor_id).gave_before
+  ledger.restore(edit db, number, done, gave_before: gave_before) catch misfit {
+    fail calls.invalid(explain(db, staff, misfit))
+  }
+
+  :restored
+}
+
+fn explain(db: State, staff: Staff, misfit: Misfit) -> Text {
+  terms = access.pledge(db, User.of_staff(staff), misfit.made.pledge_id).terms
+  left = dollars(misfit.verdict.amount)
+  why: Text = match misfit.verdict.reason {
+    :cap => "has {left} left of its cap"
+    :donor_limit => "has {left} left of its limit for this donor"
+    :not_started => "now starts after the day it was received"
+    :ended => "now ends before the day it was received"
+    :not_new => "is only for new donors, and this donor had given before"
+    :in_full | :own_gift => panic("neither stops a restore")
+  }
+
+  sponsor = account.name_of(db, terms.sponsor_id)
+  "This gift can't be restored. It had {dollars(misfit.made.amount)} from {sponsor}, but “{terms.title}” {why}."
 }

@@ -6,9 +6,10 @@ import ../share/money { Amount, Usd }
 import ./account { code_mailed_to, signed_in }
 import ./desk { Giver, Preview, Proposal, Unlisted }
 import ./donors
+import ./gifts { RestoreOutcome }
 import ./people { invited }
 import ./pledges { PledgeView }
-import ./state { Gift }
+import ./state { Gift, VoidReason }
 import ./terms { Terms, Title }
 
 // A manager, Sam from the staff, and a sponsor called Acme.
@@ -114,4 +115,23 @@ pub fn record_as(staff: TestClient, proposal: Proposal, separate_from: List<Int>
 
 pub fn Office.give(self, name: Str, amount: Amount, separate_from: List<Int> = []) -> Int {
   record_as(@sam, @proposal(name, amount), separate_from: separate_from)
+}
+
+// The call that the gift's page would make, if it were opened now.
+pub fn Office.restoring(
+  self,
+  number: Int,
+  reason: VoidReason = "It cleared",
+  separate_from: List<Int> = [],
+) -> calls.ExportCall<RestoreOutcome> {
+  void_count = @sam.send(Server.gifts.one(number)).history.count(it => it is :voided(_))
+  Server.gifts.restore(number, Seen.of(void_count), separate_from, reason)
+}
+
+// A line for each of the gift's voids and restores.
+pub fn Office.history(self, number: Int) -> List<Text> {
+  @sam.send(Server.gifts.one(number)).history.map(event => match event {
+    :voided(act) => "{act.by} voided: {act.note}"
+    :restored(act) => "{act.by} restored: {act.note}"
+  })
 }
