@@ -86,7 +86,7 @@ fieldset[name=code] { display: contents }
 .match { color: var(--match) }
 .void:not(dl), dl.void dd { color: var(--muted-foreground); text-decoration: line-through }
 .statement .badge { margin-inline: .4rem }
-.reference { overflow-wrap: anywhere }
+.reference, .history, .last-void { overflow-wrap: anywhere }
 .gift { color: var(--primary-text) }
 
 /* The appeal's progress */

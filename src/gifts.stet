@@ -158,8 +158,8 @@ export mutation void(staff: Staff, edit db: State, edit tx: Tx, number: Int, rea
 // After `repeats`, nothing has been saved, and staff are asked whether this is a separate gift.
 pub type RestoreOutcome = restored | repeats(List<Repeat>)
 
-// `void_count` is how many voids the gift's page listed, so that nobody undoes one that they haven't
-// seen. `separate_from` is as it is at the desk.
+// `void_count` is how many voids the gift's page listed, so that nobody undoes one that they
+// haven't seen. `separate_from` is as it is at the desk.
 export mutation restore(
   staff: Staff,
   edit db: State,

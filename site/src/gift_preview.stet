@@ -119,12 +119,14 @@ view RecordForm(proposal: Proposal, note: Note, preview: Preview, on.recorded: R
 }
 
 // No has the focus, so that a second Enter doesn't answer Yes.
-view RepeatQuestion(repeats: [Repeat], on.decline) {
+pub view RepeatQuestion(repeats: [Repeat], is_restore: Bool = false, on.decline) {
+  (verb, done) = if is_restore { ("restore", "restored") } else { ("record", "recorded") }
+
   <div class="alert warning repeats" role="alert">
     <div>
       <strong>"Is this a separate gift?"</strong>
       <p>
-        "It hasn't been recorded, since this donor already gave the same amount on the same day:"
+        "It hasn't been {done}, since this donor already gave the same amount on the same day:"
       </p>
       <ul>
         for repeat in repeats {
@@ -137,7 +139,7 @@ view RepeatQuestion(repeats: [Repeat], on.decline) {
     </div>
   </div>
   <footer>
-    <button type="button" autofocus on.click={on.decline()}>"No, don't record it"</button>
+    <button type="button" autofocus on.click={on.decline()}>"No, don't {verb} it"</button>
     <button>"Yes, it's a separate gift"</button>
   </footer>
 }

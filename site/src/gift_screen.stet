@@ -1,14 +1,18 @@
-// One recorded gift, with its matches.
+// One recorded gift, with its matches, its voids and its restores.
+import calls
 import locale
 import widgets/dialog
 import ../../share/money { dollars }
-import ../../src/gifts { GiftRow }
+import ../../src/desk { Repeat }
+import ../../src/gifts { Event, GiftDetail, GiftRow }
+import ./gift_preview { RepeatQuestion }
 import ./layout { Field, Shell }
 
 view GiftScreen(number: Int) at "/gifts/{number}" in Shell {
   live detail = await Server.gifts.one(number)
   live gift = @detail.gift
   var is_voiding = false
+  var is_restoring = false
 
   <title>"Gift #{number}"</title>
   <header>
@@ -23,9 +27,12 @@ view GiftScreen(number: Int) at "/gifts/{number}" in Shell {
     if @detail.may_void {
       <button on.click={@is_voiding = true}>"Void this gift"</button>
     }
+    if @detail.may_restore {
+      <button on.click={@is_restoring = true}>"Restore this gift"</button>
+    }
   </header>
   if @detail.voided is some(voided) {
-    <p class="alert warning">
+    <p class="alert warning last-void">
       "{voided.by} voided this gift and its matches on {locale.moment_date(voided.at)}: {voided.note}"
     </p>
   }
@@ -55,9 +62,34 @@ view GiftScreen(number: Int) at "/gifts/{number}" in Shell {
   <p class="muted">
     "Recorded by {@detail.recorded.by} on {locale.date_time(@detail.recorded.at)}."
   </p>
+  if not @detail.history.is_empty() { <History events={@detail.history}/> }
   if @is_voiding {
     <VoidDialog gift={@gift} on.close={@is_voiding = false}/>
   }
+  if @is_restoring {
+    <RestoreDialog detail={@detail} on.close={@is_restoring = false}/>
+  }
+}
+
+view History(events: [Event]) {
+  <section>
+    <h2>"Voids and restores"</h2>
+    <ol class="list history">
+      for position, event in events key position {
+        (done, act) = match event {
+          :voided(it) => ("Voided", it)
+          :restored(it) => ("Restored", it)
+        }
+
+        <li>
+          <div>
+            <span>"{done}: {act.note}"</span>
+            <small>"By {act.by} on {locale.date_time(act.at)}"</small>
+          </div>
+        </li>
+      }
+    </ol>
+  </section>
 }
 
 view VoidDialog(gift: GiftRow, on.close) {
@@ -70,7 +102,7 @@ view VoidDialog(gift: GiftRow, on.close) {
     >
       <h2>"Void {dollars(gift.amount)} from {gift.donor}?"</h2>
       <p class="muted">
-        "Its matches go back to their pledges, for gifts that are recorded from now on. This can't be undone."
+        "Its matches go back to their pledges, for gifts that are recorded from now on. It can only be restored while they still have room for it."
       </p>
       <Field
         label="Reason"
@@ -83,6 +115,46 @@ view VoidDialog(gift: GiftRow, on.close) {
         <button type="button" on.click={on.close()}>"Cancel"</button>
         <button class="danger">"Void it"</button>
       </footer>
+    </form>
+  </dialog.Dialog>
+}
+
+view RestoreDialog(detail: GiftDetail, on.close) {
+  live void_count = calls.deciding_on(detail.history.count(it => it is :voided(_)))
+
+  // This doesn't follow other desks, so that a Yes is only for gifts that were there to be read.
+  var asked_about: List<Repeat> = []
+
+  <dialog.Dialog aria-label="Restoring a gift" on.close={on.close()}>
+    <form
+      on.submit={
+        separate_from = @asked_about.map(it => it.number)
+        match await Server.gifts.restore(detail.gift.number, @void_count.seen, separate_from, form) {
+          :restored => await on.close()
+          :repeats(repeats) => @asked_about = repeats
+        }
+      }
+    >
+      <h2>"Restore {dollars(detail.gift.amount)} from {detail.gift.donor}?"</h2>
+      <p class="muted">"It will stand again, with the matches that it had and no others."</p>
+      if detail.voided is some(voided) {
+        <p class="last-void">"{voided.by} voided it: {voided.note}"</p>
+      }
+      <Field
+        label="Reason"
+        name="reason"
+        placeholder="Voided by mistake, or the check cleared"
+        required
+        autocomplete="off"
+      />
+      if @asked_about.last() is some(latest) {
+        <RepeatQuestion key={latest.number} repeats={@asked_about} is_restore on.decline={on.close()}/>
+      } else {
+        <footer>
+          <button type="button" on.click={on.close()}>"Cancel"</button>
+          <button class="primary">"Restore it"</button>
+        </footer>
+      }
     </form>
   </dialog.Dialog>
 }
