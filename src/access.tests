@@ -93,6 +93,20 @@ test "a sponsor can't tell whether one donor gave twice or two gave once, or why
   })
 }
 
+test "a sponsor can't tell that a gift was voided and restored" with scenarios {
+  set_time_limit(5m)
+  two_worlds.run(play, worlds => {
+    office = open_office()
+    _ = (office.add_pledge(march_terms(office.acme_id)), office.give("Ann Lee", 50))
+    _ = worlds.secretly(owner: office.sam, outsiders: [office.acme, anonymous()], () => {
+      office.sam.send(Server.gifts.void(1, "Ann's check bounced"))
+      office.sam.post_call(office.restoring(1))
+    })
+
+    try_donor_writes(office, [])
+  })
+}
+
 test "a sponsor can't tell that another has paid" with scenarios {
   set_time_limit(5m)
   two_worlds.run(play, worlds => {
@@ -200,10 +214,12 @@ fn set_up_users(name: Str, giver_is_listed: Bool) -> Customer {
     Proposal { giver: :unlisted(friend), amount: 1_000, day: date("2027-03-01") }
   }
 
-  _ = record_as(admin, proposal, separate_from: [1, 2])
+  number = record_as(admin, proposal, separate_from: [1, 2])
   ticks = [2, 3].map(row => Tick { row, separate_from: [:gift(1), :row(2)] })
   rows = [1, 2].map(count => "{name}-{count},{name}'s neighbor,,500,3/1/2027")
   _ = import_as(admin, file_of([rows[0], rows[1]]), ticks: ticks)
+  admin.send(Server.gifts.void(number, "It bounced"))
+  _ = admin.send(Server.gifts.restore(number, Seen.of(1), [], "It cleared"))
 
   Customer {
     people: [user],

@@ -20,6 +20,7 @@ import ./payments
 import ./people { invited }
 import ./pledges
 import ./reset
+import ./state { VoidReason }
 import ./statements
 import ./terms { Terms }
 
@@ -39,6 +40,8 @@ data FileRow { giving: Giving, reference: Pick, is_ticked: Bool }
 
 type Amendment = cap(Cents) | limit(Cents?) | starts(Day) | ends(Day) | whom | sponsor
 
+type Meanwhile = give(Giving) | give_again | amend(Pick, Amendment) | correct
+
 type Step =
   | promise(Promise)
   | amend(Pick, Amendment)
@@ -49,6 +52,8 @@ type Step =
   | import_gifts(FileRow, FileRow, FileRow)
   | import_past_donor(DonorNumber)
   | void_gift(Pick)
+  | restore_gift(Pick, confirms: Bool)
+  | void_and_restore(Pick, Meanwhile)  // This makes a restore likelier to be refused.
   | correct(DonorNumber)
   | name_sponsor_after(SponsorNumber, DonorNumber)
   | change_address(SponsorNumber)  // to donor 1's, or away from it
@@ -68,7 +73,13 @@ data ModelPledge {
 }
 
 // `matches` has what each pledge added, for those that there were at the time.
-data ModelGift { giving: Giving, matches: List<Int>, is_void: Bool = false, reference: Int? = none }
+data ModelGift {
+  giving: Giving,
+  matches: List<Int>,
+  is_void: Bool = false,
+  reference: Int? = none,
+  history: List<Text> = [],
+}
 
 data Model {
   pledges: List<ModelPledge> = [],
@@ -120,6 +131,25 @@ fn Model.repeats_of(self, giving: Giving) -> List<Int> {
   }
 
   numbers
+}
+
+// Whether each pledge that matched this void gift would keep its word if the gift stood again.
+fn Model.has_room_for(self, gift: ModelGift) -> Bool {
+  standing = @standing() + [copy gift]
+  theirs = standing.filter(it => it.giving.donor == gift.giving.donor)
+  for number, pledge in @pledges {
+    if gift.matched_by(number) == 0 { continue }
+    is_known = @gave_before[gift.giving.donor] or theirs.any(it => it.giving.day < pledge.starts)
+    if standing.sum(it => it.matched_by(number)) > pledge.cap
+        or theirs.sum(it => it.matched_by(number)) > (pledge.limit else 1_000)
+        or gift.giving.day < pledge.starts
+        or gift.giving.day > pledge.ends
+        or (pledge.new_only and is_known) {
+      return false
+    }
+  }
+
+  true
 }
 
 fn amended(pledge: ModelPledge, amendment: Amendment) -> ModelPledge {
@@ -294,14 +324,59 @@ fn Run.import_past_donor(edit self, donor: Int) {
   @donor_ids[donor] = @office.sam.send(Server.donors.suggest(@model.donor_names[donor]))[0].id
 }
 
+// No two of a gift's reasons are alike, so that they show the order of its list.
+fn Run.next_reason(self, index: Int) -> VoidReason {
+  VoidReason.of("Reason {@model.gifts[index].history.size}") else panic("it's short")
+}
+
 fn Run.void(edit self, index: Int) {
-  call = Server.gifts.void(index + 1, "A mistake")
+  reason = @next_reason(index)
+  call = Server.gifts.void(index + 1, reason)
   if @model.gifts[index].is_void {
     expect @office.sam.send(call) fails e and e.kind is :forbidden
   } else {
     @office.sam.send(call)
     @model.gifts[index].is_void = true
+    @model.gifts[index].history.push("Sam voided: {reason}")
   }
+}
+
+// If the manager is asked whether it's a separate gift, `confirms` is their answer.
+fn Run.restore(edit self, index: Int, confirms: Bool = true) {
+  (gift, reason) = (copy @model.gifts[index], @next_reason(index))
+  var call = @office.restoring(index + 1, reason: reason)
+  if not gift.is_void {
+    expect @office.manager.send(call) fails e and e.message == "This gift already stands."
+    return
+  }
+
+  repeats = @model.repeats_of(gift.giving)
+  if not repeats.is_empty() {
+    expect @office.manager.send(call) is :repeats(shown) and shown.map(it => it.number) == repeats
+    if not confirms { return }
+    call = @office.restoring(index + 1, reason: reason, separate_from: repeats)
+  }
+
+  if @model.has_room_for(gift) {
+    expect @office.manager.send(call) is :restored
+    @model.gifts[index].is_void = false
+    @model.gifts[index].history.push("Manager restored: {reason}")
+  } else {
+    expect @office.manager.send(call) fails e and e.kind is :invalid
+  }
+}
+
+fn Run.void_and_restore(edit self, index: Int, meanwhile: Meanwhile) {
+  giving = copy @model.gifts[index].giving
+  @void(index)
+  match meanwhile {
+    :give(other) => @give(other)
+    :give_again => @give(giving)
+    :amend(pick, amendment) => @amend(pick % @pledge_ids.size, amendment)
+    :correct => @correct(giving.donor)
+  }
+
+  @restore(index)
 }
 
 // Renames the donor, and changes whether they gave before the ledger.
@@ -373,6 +448,12 @@ fn Run.take_step(edit self, step: Step) {
     :import_gifts(first, second, third) => @import_gifts([first, second, third])
     :import_past_donor(donor) => @import_past_donor(donor)
     :void_gift(pick) => if not @model.gifts.is_empty() { @void(pick % @model.gifts.size) }
+    :restore_gift(pick, confirms) => {
+      if not @model.gifts.is_empty() { @restore(pick % @model.gifts.size, confirms: confirms) }
+    }
+    :void_and_restore(pick, meanwhile) => {
+      if not @model.gifts.is_empty() { @void_and_restore(pick % @model.gifts.size, meanwhile) }
+    }
     :correct(donor) => @correct(donor)
     :name_sponsor_after(sponsor, donor) => @name_sponsor_after(sponsor, donor)
     :change_address(sponsor) => @change_address(sponsor)
@@ -416,6 +497,7 @@ fn Run.check_history(self) {
     saved = @office.sam.send(Server.gifts.one(index + 1)).gift
     expect (saved.amount.units, saved.unlocked.units, saved.is_void)
       == (Int(gift.giving.cents), gift.matches.sum(), gift.is_void)
+    expect @office.history(index + 1) == gift.history
   }
 }
 

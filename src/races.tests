@@ -336,3 +336,67 @@ test "whatever fails during an import, it's saved whole or not at all, and only 
     expect ledger_from(office, 6) == ["A4 Cy Diaz $200, Acme $150"]
   })
 }
+
+// ## Restores
+
+test "of two people who restore a gift together, the later is told that it already stands" {
+  set_time_limit(5m)
+  play(() => {
+    office = open_appeal()
+    office.sam.send(Server.gifts.void(2, "Check bounced"))
+    call = office.restoring(2)
+    (sams, managers) = race(() => office.sam.post_call(call), () => office.manager.post_call(call))
+    expect won(sams) != won(managers)
+    expect (if won(sams) { managers } else { sams }).contains("already stands")
+    expect office.matched() == [150, 50]
+    expect office.history(2)[1..]
+      == ["{if won(sams) { "Sam" } else { "Manager" }} restored: It cleared"]
+  })
+}
+
+test "a restore and a desk can't both have what's left of a cap, or both enter one check" {
+  set_time_limit(5m)
+  is_same_check = each(false, true)
+  play(() => {
+    office = open_office()
+    id = office.add_pledge(march_terms(office.acme_id, cap: 150))
+    office.sam.send(Server.gifts.void(office.give("Ann", 100), "It bounced"))
+    proposal = office.proposal(if is_same_check { "Ann" } else { "Bo" }, 100)
+    (restoring, giving) = (office.restoring(1), Server.desk.record(proposal, quote(id, 100), ""))
+    (restore, gift) =
+      race(() => office.sam.post_call(restoring), () => office.manager.post_call(giving))
+    is_restored = restore.contains(`"restored"`)
+    later = if is_restored { gift } else { restore }
+    expect later.contains(match (is_same_check, is_restored) {
+      (true, _) => "repeats"
+      (false, true) => "now unlocks $50."
+      (false, false) => "has $50 left of its cap"
+    })
+
+    expect office.matched() == [100]
+      and stored_rows("gifts").size == if is_restored { 1 } else { 2 }
+  })
+}
+
+test "whatever fails during a restore, it's saved whole or not at all, and only once" {
+  set_time_limit(5m)
+  play(() => {
+    office = open_appeal()
+    office.sam.send(Server.gifts.void(2, "Check bounced"))
+    (sam, call) = (office.sam.with_header("idempotency-key", "k1"), office.restoring(2))
+    var was_acknowledged = false
+    simulate(() => { was_acknowledged = sam.post_call(call).end is :status(200) })
+
+    power_loss()
+    start([])
+    is_void = office.sam.send(Server.gifts.one(2)).gift.is_void
+    expect if is_void {
+      not was_acknowledged and office.matched() == [100, 0] and office.history(2).size == 1
+    } else {
+      office.matched() == [150, 50] and office.history(2).size == 2
+    }
+
+    expect sam.send(call) is :restored
+    expect office.matched() == [150, 50] and office.history(2).size == 2
+  })
+}

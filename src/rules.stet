@@ -185,7 +185,8 @@ pub fn restored_gifts_have_their_matches(before: State, after: State) -> Bool {
   })
 }
 
-// A match is made in the same change as its gift, and is then only voided or restored along with it.
+// A match is made in the same change as its gift, and is then only voided or restored along with
+// it.
 pub fn matches_are_fixed(before: State, after: State) -> Bool {
   after.matches.all_changes(before.matches, (key, was, now) => {
     earlier = was else return not before.gifts.has(key.0)

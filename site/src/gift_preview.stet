@@ -125,9 +125,7 @@ pub view RepeatQuestion(repeats: [Repeat], is_restore: Bool = false, on.decline)
   <div class="alert warning repeats" role="alert">
     <div>
       <strong>"Is this a separate gift?"</strong>
-      <p>
-        "It hasn't been {done}, since this donor already gave the same amount on the same day:"
-      </p>
+      <p>"It hasn't been {done}, since this donor already gave the same amount on the same day:"</p>
       <ul>
         for repeat in repeats {
           <li>

@@ -129,7 +129,9 @@ view RestoreDialog(detail: GiftDetail, on.close) {
     <form
       on.submit={
         separate_from = @asked_about.map(it => it.number)
-        match await Server.gifts.restore(detail.gift.number, @void_count.seen, separate_from, form) {
+        match await Server.gifts.restore(
+          detail.gift.number, @void_count.seen, separate_from, form,
+        ) {
           :restored => await on.close()
           :repeats(repeats) => @asked_about = repeats
         }
@@ -148,7 +150,12 @@ view RestoreDialog(detail: GiftDetail, on.close) {
         autocomplete="off"
       />
       if @asked_about.last() is some(latest) {
-        <RepeatQuestion key={latest.number} repeats={@asked_about} is_restore on.decline={on.close()}/>
+        <RepeatQuestion
+          key={latest.number}
+          repeats={@asked_about}
+          is_restore
+          on.decline={on.close()}
+        />
       } else {
         <footer>
           <button type="button" on.click={on.close()}>"Cancel"</button>
