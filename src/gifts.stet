@@ -12,7 +12,7 @@ import ./account
 import ./desk { Proposal, Repeat }
 import ./donors
 import ./ledger { Misfit }
-import ./state { Gift, Restore, State, VoidReason, Voiding }
+import ./state { Gift, Match, Restore, State, VoidReason, Voiding }
 
 // `unlocked` is what the gift was matched with when it was recorded, even if it's now void.
 pub data GiftRow {
@@ -169,6 +169,39 @@ export mutation restore(
   separate_from: List<Int>,
   reason: VoidReason,
 ) -> RestoreOutcome {
+  // The gift stands as it was recorded, with every match that it had and no other. No other gift or
+  // match changes.
+  claim if succeeds and result is :restored {
+    (old db).gifts.row(number) is some(was)
+      and db.gifts.row(number) == Gift { ..was, voided: none }
+      and db.gifts.differs_only_at((old db).gifts, number)
+  }
+
+  claim if succeeds and result is :restored {
+    every key: (Int, Text) {
+      if key.0 == number and (old db).matches.row(key) is some(made) {
+        db.matches.row(key) == Match { ..made, is_void: false }
+      } else {
+        db.matches.row(key) == (old db).matches.row(key)
+      }
+    }
+  }
+
+  // No check is counted twice, unless staff have said of each other gift that this is another.
+  claim if succeeds and result is :restored and db.gifts.row(number) is some(saved) {
+    every other: Int {
+      if other != number and desk.is_repeat(db, other, Proposal {
+        giver: :listed(saved.donor_id),
+        amount: saved.amount,
+        day: saved.received,
+      }) {
+        separate_from.has(other)
+      }
+    }
+  }
+
+  claim if succeeds and result is :repeats(_) { identical(db, old db) }
+
   gift = access.gift(db, staff, number)
   if access.restore_refusal(tx.user_id, tx.role, gift) is some(why) { fail calls.forbidden(why) }
   void_count.check_unchanged(

@@ -33,6 +33,7 @@ pub spec fn only_grows(was: State, now: State) -> Bool {
   identical(now.appeal, was.appeal)
     and identical(now.names, was.names)
     and identical(now.payments, was.payments)
+    and identical(now.restores, was.restores)
     and was.gifts.size() <= now.gifts.size()
     and (every id: Text { now.pledges.row(id)?.terms == was.pledges.row(id)?.terms })
     and (every id: Text {

@@ -178,11 +178,48 @@ pub data Misfit { made: Match, verdict: Verdict }
 // Brings back a void gift with just the matches that it had. If one no longer fits, this fails
 // partway, so the caller has to refuse its change.
 pub fn restore(edit db: State, number: Int, done: Restore, gave_before: Bool) fails Misfit {
+  claim every id: Text { db.pledges.row(id)?.terms == (old db).pledges.row(id)?.terms }
+  claim if succeeds {
+    every key: (Int, Text) {
+      if key.0 == number and (old db).matches.row(key) is some(made) {
+        db.matches.row(key) == Match { ..made, is_void: false }
+      } else {
+        db.matches.row(key) == (old db).matches.row(key)
+      }
+    }
+  }
+
+  claim if succeeds and db.gifts.row(number) is some(saved) {
+    every key: (Int, Text) {
+      if key.0 == number and db.matches.row(key) is some(made) {
+        still_covers(db, made, first_gift(db, saved.donor_id, gave_before))
+      }
+    }
+  }
+
   gift = db.gifts.get(number) else panic("the caller has found it")
   db.gifts.put(number, Gift { ..gift, voided: none })
   db.restores.insert((number, db.restores.count_under(number) + 1), done)
   first = first_gift(db, gift.donor_id, gave_before)
-  for key in db.matches.all().under(number).keys() { restore_match(edit db, key, first) }
+  keys = db.matches.all().under(number).keys()
+  for count, key in keys {
+    invariant every other: (Int, Text) {
+      if keys[..count].has(other) and (old db).matches.row(other) is some(made) {
+        db.matches.row(other) == Match { ..made, is_void: false } and still_covers(db, made, first)
+      } else {
+        db.matches.row(other) == (old db).matches.row(other)
+      }
+    }
+
+    restore_match(edit db, key, first)
+  }
+}
+
+// Whether the match's pledge covers its day, and a donor whose first gift was `first`.
+spec fn still_covers(db: State, made: Match, first: FirstGift) -> Bool {
+  terms = db.pledges.row(made.pledge_id)?.terms else return false
+  is_known = first is :before_the_ledger or (first is :received(day) and day < terms.starts)
+  terms.starts <= made.day <= terms.ends and not (terms.new_donors_only and is_known)
 }
 
 fn restore_match(edit db: State, key: (Int, Text), first: FirstGift) fails Misfit {

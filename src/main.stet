@@ -16,6 +16,7 @@ import server/saved_state
 import ./access
 import ./desk
 import ./gift_import
+import ./gifts
 import ./ledger
 import ./people
 import ./privacy
@@ -33,6 +34,7 @@ claim never uses members.delete_account
 
 // Each of those has a claim about gifts that repeat another.
 claim never uses ledger.record except [desk.record, gift_import.take_row]
+claim never uses ledger.restore except [gifts.restore]
 
 // Any of these can give an account to someone else.
 claim never uses members.set_name except [people.hand_over]

@@ -57,8 +57,8 @@ fn ask(db: State, user: User, now: Now, question: Question) -> Answer {
 }
 
 // Swapping all the donors, their gifts and their totals for any others changes no answer. That
-// covers names, addresses, notes and the reasons for voids. A match has its donor's id too, which
-// `statements.lines_for` is proved to leave out.
+// covers names, addresses, notes and each gift's voids and restores. A match has its donor's id
+// too, which `statements.lines_for` is proved to leave out.
 pub fn donors_change_no_answer(
   edit db: State,
   other: State,
@@ -71,6 +71,7 @@ pub fn donors_change_no_answer(
   before = answer(db, user, now, question)
   db.donors = copy other.donors
   db.gifts = copy other.gifts
+  db.restores = copy other.restores
   db.donor_totals = copy other.donor_totals
   after = answer(db, user, now, question)
   proof_only(identical(before, after))
