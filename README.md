@@ -2,7 +2,7 @@
 
 A charity's appeal ledger, written in Stet. It works out which sponsors' pledges match a gift, so staff can truthfully tell a donor what it will unlock.
 
-- **Staff** preview a gift, with each pledge's amount and reason, and record it. They import the payment service's export from a CSV file, with the same preview for each row. They can search and download the ledger, void a mistake, and follow the appeal's progress.
+- **Staff** preview a gift, with each pledge's amount and reason, and record it. They import the payment service's export from a CSV file, with the same preview for each row. They can search and download the ledger, void a mistake, restore a void gift, and follow the appeal's progress.
 - **The manager** also enters pledges and sponsors' payments, imports past donors, sets up the appeal, invites people, and changes a sponsor's name or address.
 - **Sponsors** see what they owe on their own pledges, with a statement that names no donor.
 
@@ -28,18 +28,25 @@ The proofs take Stet's store and accounts on trust, and say nothing of a call th
 - A new match is at most its gift, and within its pledge's dates. A pledge for new donors matches only a donor who isn't marked as having given before, and has no standing gift from before its first day.
 - No new match is for a gift from the pledge's own sponsor, by the rule below.
 - Each other pledge that covers a new gift matches all of it, unless that uses up its cap or the donor's limit. Where several gifts are saved together, a later one never takes what an earlier one went without.
-- New gifts get the next numbers, with no gap, and a gift's matches are made along with it. All that can happen to them later is to be voided, together.
+- New gifts get the next numbers, with no gap, and a gift's matches are made along with it. All that can happen to them later is to be voided or restored, together.
+- A restored gift gets back all of its matches, at their old amounts. Each is within its pledge's dates as they are now, and a pledge for new donors only gets one back for a donor who is still new.
+- No void or restore is ever edited or lost. A void is only undone by a restore that keeps it, and that's saved after the gift's earlier ones.
 - No two gifts share a reference, whether or not they're void.
 - While a pledge has matches that aren't void, it keeps its first day and whom it covers, its limit per donor doesn't go down, and it doesn't end before them.
 - A pledge is only given to someone who is a sponsor. Once it has a match or a payment, it keeps that sponsor and isn't deleted.
 - Neither a payment nor a lower cap takes a pledge's payments past its cap.
-- Only staff and managers record or void gifts, or change donors. Only a manager changes a pledge's terms or payments, voids a gift that someone else recorded, sets up the appeal, or names someone else. A sponsor can't change even their own name.
+- Only staff and managers record, void or restore gifts, or change donors. Only a manager changes a pledge's terms or payments, voids a gift that someone else recorded, restores one that someone else recorded or last voided, sets up the appeal, or names someone else. A sponsor can't change even their own name.
 
 **Proved of previewing and recording** (src/matching.stet, src/ledger.stet and src/desk.stet):
 - A preview has a verdict from every pledge, and its total is their sum. Each verdict stays within the pledge's terms, matches all that they allow, and gives a true reason. It's worked out for the amount, the day and the donor that it's asked about. That's proved of the very query that the desk calls, on the ledger and the accounts that it reads. That a newcomer isn't someone who's already listed is only checked, by name and address.
 - A gift is saved with the amount and the day that were sent, under the chosen donor or else a new one, and with just the shares that were quoted, or else it's refused. That the page sends the quote that it showed is only tested.
 - A listed donor's gift that has the amount and day of a standing gift of theirs is only recorded if the request confirms each such gift by its number. Otherwise nothing is saved, and the answer lists just those gifts. This is a claim about the desk's mutation, and not a rule of the store. Only it and an import's row may call the ledger's `record`. That the answer names who recorded each, and that the page confirms only those that it showed, is only tested.
-- However a donor splits their giving, over any days and among other people's gifts, the pieces unlock no more than one gift of the whole would have. This is proved of the function that decides a match, while the pledge's terms stay the same, nothing is voided, and nothing changes whether the donor is taken for its sponsor.
+- However a donor splits their giving, over any days and among other people's gifts, the pieces unlock no more than one gift of the whole would have. This is proved of the function that decides a match, while the pledge's terms stay the same, nothing is voided or restored, and nothing changes whether the donor is taken for its sponsor.
+
+**Proved of a restore** (src/gifts.stet and src/ledger.stet), besides the rules above:
+- The gift stands as it was recorded, with every match that it had and no other. No other gift or match changes.
+- It repeats no standing gift's donor, amount and day, unless the request confirms each such gift by its number. Asking about that saves nothing. Only this mutation may call the ledger's `restore`.
+- That a restore which fits is accepted, what a refusal says, that the reason and the time are saved as given, and that the gift's page lists them all in order are only tested.
 
 **Proved of an import** (src/gift_import.stet, src/donor_import.stet and src/growth.stet), besides the rules above:
 - Its gifts are numbered oldest day first, after every recorded gift. Each is in the importer's name and has a reference. No donor, gift or match that was already there changes. That a day's rows keep the file's order is only tested.
@@ -53,7 +60,7 @@ That an import is saved as it was previewed is checked on every confirmation, an
 **Proved of what a sponsor owes** (src/pledges.stet and src/statements.stet). Their list has every pledge of theirs. On each it's the total matched less that pledge's payments, or nothing if they've paid ahead, and paying it never takes them past the cap. A statement's running total leaves out void matches. That it lists each match just once and in order is only tested, as are its pages and its download, and the page's sum over several pledges.
 
 **Proved of what a sponsor can learn** (src/privacy.stet and src/access.stet):
-- No answer or refusal that they get depends on a donor's details, on a gift's note or reference, or on why it was voided, and nothing in a statement's line depends on who gave. That the order of the lines doesn't either is only tested. They do show what was matched and when, so a match that's cut short can hint that a donor has reached the limit.
+- No answer or refusal that they get depends on a donor's details, on a gift's note or reference, or on who voided or restored it, when or why, and nothing in a statement's line depends on who gave. That the order of the lines doesn't either is only tested. They do show what was matched and when, so a match that's cut short can hint that a donor has reached the limit.
 - No answer or refusal depends on another sponsor's pledge, or on whether it exists. The matches and payments that they're listed are their own pledge's. That another's matches and payments show in no other way is only tested.
 - Those two cover the seven queries that src/privacy.stet lists, which are all that a sponsor can call today. A query that's added later is only tested until it's listed there. So is what a mutation's reply gives away, and nothing covers how long a reply takes.
 - Only one function opens a donor's row, and it refuses a sponsor. The rules and the indexes that hash it can look inside too.
@@ -63,11 +70,11 @@ That an import is saved as it was previewed is checked on every confirmation, an
 **Checked on every save, but not proved:** a pledge's total is within its cap (its row's type allows nothing else), only a manager gives a role, and not to someone who has a pledge unless it's the sponsor's, two donors never share an address, and they share a name only if each has one.
 
 **Only tested:**
-- The whole server against a slow model, to the cent, with previews, repeated gifts, imports, voids, changed terms, corrected donors and sponsors, payments and restarts (src/model.tests).
+- The whole server against a slow model, to the cent, with previews, repeated gifts, imports, voids, restores, changed terms, corrected donors and sponsors, payments and restarts (src/model.tests).
 - That an import leaves the donors, gifts and matches that typing its accepted rows in at the desk would (src/import_twin.tests).
-- Two people acting at once, on a cap, a donor's limit, the same check, a new donor, an import, a void, a payment, a role or an address (src/races.tests and src/desk.tests). On the built server, eight desks race for a cap and for a limit (test/busy_day.sh).
+- Two people acting at once, on a cap, a donor's limit, the same check, a new donor, an import, a void, a restore, a payment, a role or an address (src/races.tests and src/desk.tests). On the built server, eight desks race for a cap and for a limit (test/busy_day.sh).
 - That a sponsor's newest address gets to their pledge and no earlier one does, whatever has happened to the account (src/addresses.tests).
-- That a gift is recorded once, and an import whole and once, through lost replies, crashes and disk faults. The built server is also killed during imports of 5,000 rows (test/large_import.sh).
+- That a gift is recorded once, and an import or a restore is saved whole and once, through lost replies, crashes and disk faults. The built server is also killed during imports of 5,000 rows (test/large_import.sh), and after 2,000 restores of one gift (test/many_restores.sh).
 - That each route refuses whom it should, even after a change of role, and that no request gets as far as breaking a rule (src/access.tests). The first of those copies one working request to each route, and can't make up a donor's id or a newcomer's name. So it runs twice, with a listed giver and with a newcomer, and each run still notes that it lacks the other kind. The second can't make up a preview's hash, so it saves no import of gifts.
 - That an open desk keeps up with other people, chooses the right donor on a bad network, and records just what its fields show (src/desk_page.tests).
 - Which names and addresses count as the same, "today" in the appeal's time zone, the appeal's progress, accounts, and the page.
@@ -99,4 +106,4 @@ For a hosting service, run `stet release --verify --target x86_64-linux-gnu` and
 
 An import of 5,000 rows takes under a second with a few pledges. If 40 pledges each match every row, it takes about four seconds and 400 MB. At about 80, it's more than the store saves in one change, so it's refused whole, and the file has to be split by date.
 
-Data from before imports opens as it is. An earlier release refuses data that this one has saved, so take a backup before you upgrade.
+Data from an earlier release opens as it is, and its void gifts can be restored. That release refuses data that this one has saved, so take a backup before you upgrade.
