@@ -20,54 +20,62 @@ That needs Node 22.15 or later. Open http://127.0.0.1:8081 and sign in as that f
 
 ## What's proved, and what's tested
 
-The proofs take Stet's store and accounts on trust, and say nothing of a call that panics or is refused. That fair requests are accepted is only tested.
+The proofs are about the server. They take Stet's store and accounts on trust, and say nothing of a call that panics. A call that's refused saves nothing. These are only tested, wherever a rule below relies on them:
+- That fair requests are accepted.
+- The page, including that it shows what the server says, and that it sends only the quotes and confirmations that staff saw and chose.
+- Which names and addresses count as the same. A "donor" below is one entry on the list of donors, and the end of this section says how one person can get two.
 
-**Proved for every mutation, including any that's added later** (src/state.stet and src/rules.stet). Each is also checked on every save. They're about changes, so only the first is checked of the rows that an earlier release saved.
+**Proved of every change to the saved data, even by code that's added later** (src/state.stet and src/rules.stet). Each is also checked on every save. Of the data that an earlier release saved, only the first is checked.
 - A pledge's total, and each donor's total under it, is the sum of their matches that aren't void.
 - Every gift is from a listed donor, and a donor's total never rises past the pledge's limit.
-- A new match is at most its gift, and within its pledge's dates. A pledge for new donors matches only a donor who isn't marked as having given before, and has no standing gift from before its first day.
-- No new match is for a gift from the pledge's own sponsor, by the rule below.
-- Each other pledge that covers a new gift matches all of it, unless that uses up its cap or the donor's limit. Where several gifts are saved together, a later one never takes what an earlier one went without.
+- A new match is at most its gift, and within its pledge's dates.
+- A pledge for new donors only matches a donor who is new when the gift is recorded. That's one who isn't marked as having given before, and has no standing gift from before its first day. The match stays if they're marked later, or if an older gift is then recorded or restored.
+- No pledge matches a donor who is taken for its sponsor when the gift is recorded. That isn't asked again, even by a restore.
+- Otherwise, each pledge whose dates cover a new gift matches all of it, unless that uses up its cap or the donor's limit. Where several gifts are saved together, a later one never takes what an earlier one went without.
 - New gifts get the next numbers, with no gap, and a gift's matches are made along with it. All that can happen to them later is to be voided or restored, together.
 - A restored gift gets back all of its matches, at their old amounts. Each is within its pledge's dates as they are now, and a pledge for new donors only gets one back for a donor who is still new.
-- No void or restore is ever edited or lost. A void is only undone by a restore that keeps it, and that's saved after the gift's earlier ones.
+- A gift's voids and restores are kept in order, and none is ever edited or lost. Each keeps the account that made it, and is shown under whatever name that account has now.
 - No two gifts share a reference, whether or not they're void.
 - While a pledge has matches that aren't void, it keeps its first day and whom it covers, its limit per donor doesn't go down, and it doesn't end before them.
-- A pledge is only given to someone who is a sponsor. Once it has a match or a payment, it keeps that sponsor and isn't deleted.
+- A pledge is only given to someone who is a sponsor. While it has a payment or a match, even a void one, it keeps that sponsor and isn't deleted.
 - Neither a payment nor a lower cap takes a pledge's payments past its cap.
 - Only staff and managers record, void or restore gifts, or change donors. Only a manager changes a pledge's terms or payments, voids a gift that someone else recorded, restores one that someone else recorded or last voided, sets up the appeal, or names someone else. A sponsor can't change even their own name.
 
 **Proved of previewing and recording** (src/matching.stet, src/ledger.stet and src/desk.stet):
-- A preview has a verdict from every pledge, and its total is their sum. Each verdict stays within the pledge's terms, matches all that they allow, and gives a true reason. It's worked out for the amount, the day and the donor that it's asked about. That's proved of the very query that the desk calls, on the ledger and the accounts that it reads. That a newcomer isn't someone who's already listed is only checked, by name and address.
-- A gift is saved with the amount and the day that were sent, under the chosen donor or else a new one, and with just the shares that were quoted, or else it's refused. That the page sends the quote that it showed is only tested.
-- A listed donor's gift that has the amount and day of a standing gift of theirs is only recorded if the request confirms each such gift by its number. Otherwise nothing is saved, and the answer lists just those gifts. This is a claim about the desk's mutation, and not a rule of the store. Only it and an import's row may call the ledger's `record`. That the answer names who recorded each, and that the page confirms only those that it showed, is only tested.
+- The desk's preview has an amount and a reason from every pledge, for the gift and the donor that it was asked about. Each amount is all that the pledge's terms allow, each reason is true, and the total is their sum. The sponsor's name and the terms that are shown beside each are only tested.
+- A gift is saved with the amount and the day that were sent, under the chosen donor or else a new one, and with just the matches that were quoted. That a newcomer is listed with the name, address and "given before" mark that were typed is only tested.
+- A gift that has the donor, amount and day of standing gifts is only recorded if the request confirms each of those by its number. Otherwise nothing is saved, and the answer lists just those gifts. That it names who recorded each is only tested. Only the desk and an import may call the ledger's `record`.
 - However a donor splits their giving, over any days and among other people's gifts, the pieces unlock no more than one gift of the whole would have. This is proved of the function that decides a match, while the pledge's terms stay the same, nothing is voided or restored, and nothing changes whether the donor is taken for its sponsor.
 
 **Proved of a restore** (src/gifts.stet and src/ledger.stet), besides the rules above:
 - The gift stands as it was recorded, with every match that it had and no other. No other gift or match changes.
-- It repeats no standing gift's donor, amount and day, unless the request confirms each such gift by its number. Asking about that saves nothing. Only this mutation may call the ledger's `restore`.
-- That a restore which fits is accepted, what a refusal says, that the reason and the time are saved as given, and that the gift's page lists them all in order are only tested.
+- It repeats no standing gift's donor, amount and day, unless the request confirms each such gift by its number. Asking about that saves nothing. Only this request may call the ledger's `restore`.
+- These are only tested: what a refusal says, that the reason and the time are saved as given, and the list on the gift's page.
 
 **Proved of an import** (src/gift_import.stet, src/donor_import.stet and src/growth.stet), besides the rules above:
 - Its gifts are numbered oldest day first, after every recorded gift. Each is in the importer's name and has a reference. No donor, gift or match that was already there changes. That a day's rows keep the file's order is only tested.
-- A row that's left out changes nothing, so it lists nobody. One that's accepted becomes one gift, with the amount and day that its line shows.
-- No row repeats the donor, amount and day of a standing gift or an accepted row, unless the tick that it's given names each of them. That it's given its own tick, and that the page ticks only what it showed, is only tested.
+- A row that's left out changes nothing, so it lists nobody. One that's accepted becomes just one gift.
+- No row repeats the donor, amount and day of a standing gift or an accepted row, unless it's ticked as separate from each of them. That a tick goes to the right row is only tested.
 - An import of past donors changes nothing but the list of donors, and a row that's left out doesn't change that. That it only lists and marks them is only tested.
-- Reading the file, finding each row's donor, which rows are left out and why, and the preview's matches and totals are only tested.
+- That a gift has the amount, day, reference and donor that are written in the file is only tested. So are which rows are left out and why, and that the preview lists every row, with the right matches and totals.
 
 That an import is saved as it was previewed is checked on every confirmation, and isn't proved. A preview carries out the import on a copy of the ledger, and takes a hash of each row with its donor and match, or its reason for being left out. The confirmation runs the same code as one change, and saves nothing unless it gets the same hash.
 
-**Proved of what a sponsor owes** (src/pledges.stet and src/statements.stet). Their list has every pledge of theirs. On each it's the total matched less that pledge's payments, or nothing if they've paid ahead, and paying it never takes them past the cap. A statement's running total leaves out void matches. That it lists each match just once and in order is only tested, as are its pages and its download, and the page's sum over several pledges.
+**Proved of what a sponsor owes** (src/pledges.stet and src/statements.stet). Their list has every pledge of theirs. On each they owe what it has matched less its payments, or nothing if they've paid ahead, and paying that never takes them past the cap. A statement's running total leaves out void matches. That it lists each match just once and in order is only tested, as are its pages and its download, and the page's sum over several pledges.
 
 **Proved of what a sponsor can learn** (src/privacy.stet and src/access.stet):
-- No answer or refusal that they get depends on a donor's details, on a gift's note or reference, or on who voided or restored it, when or why, and nothing in a statement's line depends on who gave. That the order of the lines doesn't either is only tested. They do show what was matched and when, so a match that's cut short can hint that a donor has reached the limit.
-- No answer or refusal depends on another sponsor's pledge, or on whether it exists. The matches and payments that they're listed are their own pledge's. That another's matches and payments show in no other way is only tested.
-- Those two cover the seven queries that src/privacy.stet lists, which are all that a sponsor can call today. A query that's added later is only tested until it's listed there. So is what a mutation's reply gives away, and nothing covers how long a reply takes.
+- Nothing that they're told is taken from the list of donors, from a gift's note or reference, or from its list of voids and restores. A statement's line has just a match's place, day and amount, whether it's void, and the running total. That the lines' order says nothing of who gave is only tested, and so is that no donor's name is copied to somewhere that they can see.
+- The matches themselves can still hint at something. One that's cut short can show that its donor has reached the limit, and a pledge for new donors shows which gifts came from new ones.
+- No answer or refusal depends on another sponsor's pledge, or on whether it exists. The matches and payments that they're shown are their own pledge's. That another's matches and payments show in no other way is only tested.
+- These proofs cover the seven queries that src/privacy.stet lists, which are all that a sponsor can call today. A query that's added later is only tested until it's listed there. So is what the reply to a change gives away, and nothing covers how long a reply takes.
 - Only one function opens a donor's row, and it refuses a sponsor. The rules and the indexes that hash it can look inside too.
 - Only one of the app's functions sets a role, and only one removes an account. Neither takes someone who has a pledge out of the sponsor's role. That a sponsor's address in ADMIN_EMAIL doesn't either is only tested.
-- Only one function changes an address, and only when a manager asks it for a sponsor's. That the old address then loses everything is only tested.
+- Only one function changes an address, and only when a manager asks it for a sponsor's. A manager can first make anyone else a sponsor, though. That the old address then loses everything is only tested.
 
-**Checked on every save, but not proved:** a pledge's total is within its cap (its row's type allows nothing else), only a manager gives a role, and not to someone who has a pledge unless it's the sponsor's, two donors never share an address, and they share a name only if each has one.
+**Checked on every save, but not proved:**
+- A pledge's total is within its cap. Its row's type allows nothing else.
+- Only a manager gives a role, and someone who has a pledge stays a sponsor.
+- Two donors never share an email address, and they share a name only if each has an address.
 
 **Only tested:**
 - The whole server against a slow model, to the cent, with previews, repeated gifts, imports, voids, restores, changed terms, corrected donors and sponsors, payments and restarts (src/model.tests).
@@ -77,7 +85,7 @@ That an import is saved as it was previewed is checked on every confirmation, an
 - That a gift is recorded once, and an import or a restore is saved whole and once, through lost replies, crashes and disk faults. The built server is also killed during imports of 5,000 rows (test/large_import.sh), and after 2,000 restores of one gift (test/many_restores.sh).
 - That each route refuses whom it should, even after a change of role, and that no request gets as far as breaking a rule (src/access.tests). The first of those copies one working request to each route, and can't make up a donor's id or a newcomer's name. So it runs twice, with a listed giver and with a newcomer, and each run still notes that it lacks the other kind. The second can't make up a preview's hash, so it saves no import of gifts.
 - That an open desk keeps up with other people, chooses the right donor on a bad network, and records just what its fields show (src/desk_page.tests).
-- Which names and addresses count as the same, "today" in the appeal's time zone, the appeal's progress, accounts, and the page.
+- "Today" in the appeal's time zone, the appeal's progress, and accounts.
 
 The limit per donor relies on staff choosing the right donor. The app refuses a repeated name or address, but can't tell that someone with a new address or another name is the same person. If that happens, void the gift and record it again under the right donor.
 
