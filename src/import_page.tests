@@ -84,6 +84,56 @@ test "the rows that need attention come first, however many others there are" {
   })
 }
 
+test "a row whose amount a comma has split needs attention, and is imported once it's mended" {
+  play(() => {
+    office = open_appeal()
+    file = """
+      Reference,Name,Received,Amount,Note
+      A1,Cy Diaz,2/27/2027,$1,250.50,
+      A2,Di Fox,2/27/2027,40,
+      A3,Ed Gray,2/27/2027,10
+      """
+    tab = previewing(office.sam, file)
+    expect figures(tab) == "2 2 $50 $100 3 1 0 1" and column(tab, 2) == ["A1", "A2", "A3"]
+    tab.click("Import 2 gifts")
+    expect office.matched() == [200, 100] and stored_rows("donors").size == 4
+
+    choose(tab, file.replace("$1,250.50", `"$1,250.50"`))
+    tab.click("Import 1 gift")
+    expect ledger_from(office, 3) == [
+      "A2 Di Fox $40, Acme $40, Bolt $40",
+      "A3 Ed Gray $10, Acme $10, Bolt $10",
+      "A1 Cy Diaz $1,250.50, Acme $250, Bolt $200",
+    ]
+  })
+}
+
+test "a value under no column's name, an empty cell too many and 0,250 each need attention" {
+  play(() => {
+    office = open_appeal()
+    file = """
+      Reference,Name,Received,Amount,
+      A1,Cy Diaz,2/27/2027,$1,250.50
+      A2,Di Fox,2/27/2027,"0,250",
+      A3,Ed Gray,2/27/2027,0.25,
+      A4,Fay Ho,2/27/2027,5,,
+      """
+    tab = previewing(office.sam, file)
+    expect figures(tab) == "1 1 $0.25 $0.50 4 3 0 3"
+    tab.click("Import 1 gift")
+    expect ledger_from(office, 3) == ["A3 Ed Gray $0.25, Acme $0.25, Bolt $0.25"]
+  })
+}
+
+test "a split row needs attention even if what's left of it looks already imported" {
+  play(() => {
+    (sam, header) = (open_appeal().sam, "Reference,Name,Received,Amount")
+    _ = import_as(sam, "{header}\nA1,Cy Diaz,2/27/2027,$1")
+    tab = previewing(sam, "{header}\nA1,Cy Diaz,2/27/2027,$1,250.50")
+    expect figures(tab) == "0 0 $0 $0 1 1 0 1" and column(tab, 5)[0].contains("a comma")
+  })
+}
+
 test "a file of 5,001 rows is refused, and one of 5,000 is imported" {
   set_time_limit(5m)
   play(() => {
@@ -200,6 +250,14 @@ test "a manager previews past donors, is shown a changed preview again, and conf
     expect tab.is_visible("Listed 1 past donor, and marked 2 already on the list.")
     choose(tab, file)
     expect figures(tab) == "0 0 4 1" and tab.is_disabled("Import 0 donors")
+  })
+}
+
+test "a past donor whose name a comma has split needs attention" {
+  play(() => {
+    tab = open_appeal().manager.open_tab("/donors/import")
+    choose(tab, "Name,Note\nFox, Di,")
+    expect figures(tab) == "0 0 0 1" and tab.is_disabled("Import 0 donors")
   })
 }
 
