@@ -41,6 +41,52 @@ test "a row with a value beyond the last column is marked" {
   expect read(file, gift_columns).map(row => row.has_extra_cells) == [true, false]
 }
 
+type Few = Int where 0 <= it <= 2
+type Place = Int where 0 <= it <= 7  // It wraps around.
+
+// The title and the value of each column, in any order. Some are for notes, which may be empty.
+fn table_of(columns: [Column], notes: Few, note: Str, swaps: [Place]) -> List<(Text, Text)> {
+  var cells = columns.map(column => (Text(column.title), "{column.name} 1"))
+  cells.append(List.filled(notes, ("Note", Text(note))))
+  for place in swaps { cells.swap(0, place % cells.size) }
+  cells
+}
+
+// The first row and the next each end with this many more commas.
+fn row_in(cells: [(Text, Text)], columns: [Column], commas: (Int, Int)) -> Row {
+  titles = cells.map(it => copy it.0).join(",") + ",".repeat(commas.0)
+  values = cells.map(it => copy it.1).join(",") + ",".repeat(commas.1)
+  [row] = read("{titles}\n{values}", columns) else panic("the row was lost")
+  row
+}
+
+test "a row that's written out to the last column is marked just if a comma has split a cell" (
+  notes: Few,
+  swaps: List<Place>,
+  unnamed: Few,
+  place: Place,
+  is_split: Bool,
+) {
+  (columns, note) = (each(gift_columns, donor_columns), each("", "Thanks"))
+  var cells = table_of(columns, notes, note, swaps)
+  if is_split { cells[place % cells.size].1.add(each(",250", ",", ",,,")) }
+  expect row_in(cells, columns, (unnamed, unnamed)).has_extra_cells == is_split
+}
+
+test "a split is noticed if it moves a value past the named columns, whatever commas end the rows" (
+  notes: Few,
+  swaps: List<Place>,
+  unnamed: Few,
+  commas: Few,
+  place: Place,
+) {
+  columns = each(gift_columns, donor_columns)
+  var cells = table_of(columns, notes, "Thanks", swaps)
+  expect not row_in(cells, columns, (unnamed, min(commas, unnamed))).has_extra_cells
+  cells[place % cells.size].1.add(",250")
+  expect row_in(cells, columns, (unnamed, commas)).has_extra_cells
+}
+
 test "a file is refused, with the reason" {
   expect refusal_of("Reference,Name,Received\nA1,Ann,2/27/2027")
     == "Its first row names no Amount column."
@@ -68,6 +114,18 @@ test "an amount reads as it's written, with or without its sign and commas" (amo
 }
 
 expect read_amount("1250.5") == 1_250.50 and read_amount("$ 1,250.50") == 1_250.50
+
+type Group = Int where 0 <= it <= 7
+
+test "an amount with a comma only reads if the ledger would write its dollars that way" (
+  first: Group,
+  others: List<Group>,
+) {
+  digits: List<Text> = ["", "0", "00", "000", "1", "01", "025", "250"]
+  whole = ([first] + others[..min(others.size, 2)]).map(group => copy digits[group]).join(",")
+  amount = read_amount("{each("", "$", "$ ")}{whole}{each("", ".50")}") else return
+  expect not whole.has(',') or dollars(amount).cut('.').0 == "${whole}"
+}
 
 test "what isn't plainly an amount isn't guessed at" {
   expect read_amount(
