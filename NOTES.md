@@ -66,7 +66,7 @@ Imports:
 - An import is saved whole and as previewed, or not at all, even through a crash. If any row's
   donor, match or reason for being left out would now differ, the new preview is shown instead.
 - A confirmation that's sent again after a dropped connection gets its first result.
-- A row that's left out lists nobody, and doesn't stop the others.
+- A row that's left out changes nothing, so it can be mended and imported. It doesn't stop the others.
 - An import changes no listed donor's name or address, and no recorded match.
 
 ## Other rules that a user would notice
@@ -127,21 +127,23 @@ Importing:
 - A file is CSV in UTF-8, with commas. Its first row names the columns, in any order or capitals:
   Reference, Name, Amount and Received for gifts, Name for past donors, and optionally Email. Other
   columns, spaces around values, and rows with nothing in these columns are ignored.
+- A row may leave off its last cells. It has extra cells if it has more than the first row, even
+  empty ones, or a value past the last named column. Such a row is only ignored if it's wholly empty.
 - A file is refused if it can't be read, lacks one of its columns or has it twice, or has more than
   5,000 rows, not counting the first or the empty ones.
-- Amounts read like 1250.5 or $1,250.50, with two decimals at most. Dates read like 2027-02-27 or
-  2/27/2027, with the month first and the year in full.
+- Amounts read like 1250.5 or $1,250.50, with two decimals at most. One that has a comma can't begin
+  with a zero. Dates read like 2027-02-27 or 2/27/2027, with the month first and the year in full.
 - A reference has up to 100 characters, and is compared exactly. Gifts from the desk have none.
 - A row belongs to the listed donor who has its address. With no address, it belongs to the one
   listed donor who has its name. Any other row lists a newcomer, if the desk would. Donors that
   earlier rows have listed count too.
 - A row is left out for the first of these that applies:
-  1. Its reference is a gift's, even a void one's, or an earlier accepted row's. That's ordinary, and
+  1. It has extra cells, since a comma may have split one. That goes for past donors too.
+  2. Its reference is a gift's, even a void one's, or an earlier accepted row's. That's ordinary, and
      only needs attention if the amount or day differs or doesn't read. A row whose day doesn't read
      is taken last.
-  2. A value is missing or doesn't read, the desk would refuse it, or several donors fit. That
-     includes a row with a value beyond the first row's last column, since a comma has split a cell.
-  3. It repeats the donor, amount and day of a standing gift or an earlier accepted row, and hasn't
+  3. A value is missing or doesn't read, the desk would refuse it, or several donors fit.
+  4. It repeats the donor, amount and day of a standing gift or an earlier accepted row, and hasn't
      been ticked as separate from each of them. So ticking one row can untick a later one.
 - The preview lists the rows that need attention or were ticked first, and then the rest in the order
   that they're taken. It's brought up to date by a tick or a refused confirmation, and not otherwise.

@@ -95,6 +95,12 @@ An import has nobody to ask, and knows a donor only by a row's address, or by it
 
 The preview shows each row's donor and marks the newcomers, so mend the file or the donor's details before you confirm. Afterwards, void the gift and record it at the desk, since the void gift keeps its reference.
 
+An import leaves out a row that has more cells than the first row, or a value past the last named column, since a comma may have split one. But a row may leave off its last cells, so two mistakes can go unnoticed:
+- A split amount that still fits the columns. Under `Reference,Name,Received,Amount,Note`, the row `A1,Cy Diaz,2/27/2027,$1,250.50` is a gift of $1 with a note. Put quotes around an amount that has a comma.
+- A file that's cut short. Its last row's 250.00 may have become 25, and the rows after that are missing.
+
+So compare the preview's total with the payment service's before you confirm.
+
 The app can't always know that a gift is a sponsor's own. It takes a donor for the sponsor if they have the sponsor's address, or have no address and the sponsor's name. So a sponsor is still matched by their own pledge if they give under any other address, even the one that they used to sign in with, or under another name with no address. And a stranger who has the sponsor's name and no address isn't matched by that pledge. Staff can correct the donor's details before they record the gift, or else void it and record it again.
 
 ## The code

@@ -20,8 +20,9 @@ pub table Column | title: Str {
 pub const gift_columns: List<Column> = [:reference, :person, :email, :amount, :received]
 pub const donor_columns: List<Column> = [:person, :email]
 
-// `number` is the one that a spreadsheet shows beside the row. `has_extra_cells` says that it has a
-// value beyond the last column, as it would if the comma in $1,250 had split a cell.
+// `number` is the one that a spreadsheet shows beside the row. `has_extra_cells` says that it has
+// more cells than the first row, or a value past the last named column, as it would if the comma in
+// $1,250 had split a cell.
 pub data Row {
   number: Int,
   reference: Text = "",
@@ -39,16 +40,24 @@ pub type Rows = List<Row> where it.size <= max_rows, "An import can have up to 5
 pub data Refusal { why: Text }
 
 // Returns the rows that have something in one of these columns, of which only Email may be missing.
+// A row with extra cells counts if it has anything at all, since its values may have been moved.
 pub fn read(file: Str, columns: [Column]) -> Rows fails Refusal {
   text = csv.repair(file, ',', csv.Leniency { trim_around_quotes: true })
   var reader = csv.reader(text, ',')
   while next_row(edit reader) and reader.row.all(cell => unicode.trim(cell).is_empty()) {}
   (places, width) = (find_columns(reader.row, columns), reader.row.size)
+  named_width = filled_width(reader.row)
 
   var rows = List<Row>()
   while next_row(edit reader) {
     cells = reader.row.map(cell => Text(unicode.trim(cell)))
-    if places.all((_, place) => (cells.get(place) else "").is_empty()) { continue }
+    filled = filled_width(cells)
+    if filled == 0 { continue }
+    has_extra_cells = cells.size > width or filled > named_width
+    if not has_extra_cells and places.all((_, place) => cell_in(cells, place).is_empty()) {
+      continue
+    }
+
     rows.push(Row {
       number: reader.row_number,
       reference: cell_in(cells, places.get(:reference)),
@@ -56,7 +65,7 @@ pub fn read(file: Str, columns: [Column]) -> Rows fails Refusal {
       email: cell_in(cells, places.get(:email)),
       amount: cell_in(cells, places.get(:amount)),
       received: cell_in(cells, places.get(:received)),
-      has_extra_cells: cells.size > width and cells[width..].any(cell => not cell.is_empty()),
+      has_extra_cells,
     })
   }
 
@@ -87,18 +96,27 @@ fn find_columns(titles: [Text], columns: [Column]) -> Map<Column, Int> {
   places
 }
 
+// How many cells there are, up to the last that has something in it.
+fn filled_width(cells: [Text]) -> Int {
+  last = cells.find_last_where(cell => not unicode.trim(cell).is_empty()) else return 0
+  last + 1
+}
+
 // A row may leave off its last cells.
 fn cell_in(cells: [Text], place: Int?) -> Text { cells.get(place else return "") else "" }
 
 // ## Values
 
-// Reads 1250.5 or $1,250.50. Commas have to be between thousands, so 12,50 isn't taken for 1250.
+// Reads 1250.5 or $1,250.50. Commas have to be between thousands, so 12,50 isn't taken for 1250,
+// or 0,250 for 250.
 pub fn read_amount(cell: Str) -> Amount? {
   number = unicode.trim(cell.strip_prefix("$") else cell)
   (whole, cents) = number.cut('.')
   if cents is some(digits) and not has_digits(digits, 1, 2) { return none }
   groups = whole.split(',').list()
-  is_grouped = has_digits(groups[0], 1, 3) and groups[1..].all(group => has_digits(group, 3, 3))
+  is_grouped = not whole.starts_with("0")
+    and has_digits(groups[0], 1, 3)
+    and groups[1..].all(group => has_digits(group, 3, 3))
   if not is_grouped and not has_digits(whole, 1, whole.size) { return none }
   Amount.of(try Usd.read(number.replace(",", "")))
 }

@@ -36,9 +36,11 @@ test "a file of past donors has its other columns ignored" {
     == [Row { number: 2, name: "Ann" }]
 }
 
-test "a row with a value beyond the last column is marked" {
-  file = "Reference,Name,Received,Amount\nA1,Ann,2/27/2027,$1,250\nA2,Bo,2/27/2027,5,,"
-  expect read(file, gift_columns).map(row => row.has_extra_cells) == [true, false]
+test "a row with a cell beyond the last column is marked, unless it has nothing at all" {
+  file = "Reference,Name,Received,Amount\nA1,Ann,2/27/2027,$1,250\nA2,Bo,2/27/2027,5,,\n,,,,,"
+  expect read(file, gift_columns).map(row => row.has_extra_cells) == [true, true]
+  expect read("Street,Phone,Name\n1 Elm St, Apt 2,,Ann", donor_columns)
+    == [Row { number: 2, has_extra_cells: true }]
 }
 
 type Few = Int where 0 <= it <= 2
@@ -114,6 +116,7 @@ test "an amount reads as it's written, with or without its sign and commas" (amo
 }
 
 expect read_amount("1250.5") == 1_250.50 and read_amount("$ 1,250.50") == 1_250.50
+expect read_amount("0250") == 250
 
 type Group = Int where 0 <= it <= 7
 
@@ -142,6 +145,8 @@ test "what isn't plainly an amount isn't guessed at" {
       "12,50",
       "1,2500",
       ",250",
+      "0,250",
+      "$01,250.50",
       "1250,000",
       "1.250,50",
       "1e3",

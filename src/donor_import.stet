@@ -73,6 +73,7 @@ fn take_row(edit db: State, edit newcomers: Newcomers, staff: Staff, row: Row) -
   claim if succeeds and result.outcome is :left_out(_) { identical(db, old db) }
 
   (details, listed_id) = {
+    importing.check_cells(row)
     details = importing.read_donor(row, gave_before: true)
     (details, importing.find_donor(db, staff, details))
   } catch BadRow(bad) {

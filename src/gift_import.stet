@@ -233,7 +233,13 @@ fn take_row(
     }
   }
 
-  reference = read_reference(row) catch bad { return :left_out(:bad(bad.why)) }
+  reference = {
+    importing.check_cells(row)
+    read_reference(row)
+  } catch bad {
+    return :left_out(:bad(bad.why))
+  }
+
   if db.gifts.find(it => it.reference, reference) is some((held_by, holder)) {
     return :left_out(:imported(Holder {
       earlier: progress.earlier(held_by),

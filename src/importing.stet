@@ -23,12 +23,15 @@ pub data BadRow { why: Text }
 pub type Who = listed(id: Text) | newcomer(row: Int)
 pub Who is Json
 
-// The details that a row's donor would be listed with.
-pub fn read_donor(row: Row, gave_before: Bool) -> Donor fails BadRow {
+// This comes before any of a row's values is read, since they may be in the wrong columns.
+pub fn check_cells(row: Row) fails BadRow {
   if row.has_extra_cells {
     fail BadRow { why: "It has more values than there are columns, so a comma may have split one." }
   }
+}
 
+// The details that a row's donor would be listed with.
+pub fn read_donor(row: Row, gave_before: Bool) -> Donor fails BadRow {
   (name, address) = (unicode.trim(row.name), unicode.trim(row.email))
   if name.is_empty() { fail BadRow { why: "It has no name." } }
   if not address.is_empty() and Email.read(address) is none {
