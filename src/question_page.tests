@@ -1,6 +1,7 @@
 // The question whether a gift is separate, at the desk and in a restore. Only a Yes answers it.
 import test_tabs { BrowserTab, css }
 import server/scenarios
+import ./desk_page { describe_gift }
 import ./gifts
 import ./importing { import_as, open_appeal }
 import ./main { play }
@@ -21,6 +22,21 @@ fn begin_restore(office: Office) -> BrowserTab {
   tab
 }
 
+// Each would repeat Bo Chen's $50 on February 25.
+table Place | button: Str        | last_field: Str {
+  desk      | "Record this gift" | "Note for staff"
+  restore   | "Restore it"       | "Reason"
+}
+
+// The form is filled in, and its button hasn't been pressed.
+fn Place.open(self, office: Office) -> BrowserTab {
+  if self is :restore { return begin_restore(office) }
+  tab = office.sam.open_tab("/")
+  describe_gift(tab, "Bo Chen", "Bo Chen", "50")
+  tab.type("Date received", "2027-02-25")
+  tab
+}
+
 test "Enter in a restore's reason leaves the question open, and the keyboard can then choose Yes" {
   play(() => {
     office = open_appeal()
@@ -35,5 +51,31 @@ test "Enter in a restore's reason leaves the question open, and the keyboard can
     for key in ["tab", "tab", "tab", "enter"] { tab.press(key) }
     expect office.history(2) == ["Sam voided: Check bounced", "Sam restored: It cleared"]
     expect office.matched() == [200, 100]
+  })
+}
+
+// The focus is moved back this many controls, or as far as the last field, and then a key is
+// pressed.
+type Back = Int where 0 <= it <= 3
+data Press { back: Back, is_enter: Bool }
+type Presses = List<Press> where it.size <= 6
+
+test "no key saves a repeated gift, unless it's pressed on Yes" (presses: Presses) {
+  set_time_limit(2m)
+  place = each(Place.all)
+  play(() => {
+    office = open_appeal()
+    tab = place.open(office)
+    tab.click(place.button)
+    for press in presses {
+      for _ in 0..press.back {
+        if not tab.is_focused(place.last_field) { tab.press("shift+tab") }
+      }
+
+      if tab.is_focused(css(".repeats a")) { continue }  // It only opens another tab.
+      tab.press(if press.is_enter { "enter" } else { "space" })
+      expect office.matched() == [150, 50]
+      if not tab.is_visible(question) { return }
+    }
   })
 }
