@@ -40,6 +40,7 @@ The money:
 - A gift is recorded once, and with no question, if the connection drops and the page sends it again.
 - No gift repeats a standing gift's donor, amount and day unless staff confirmed that it's separate,
   even when two arrive together. A confirmation covers only the gifts that were shown.
+- A repeated gift is recorded or restored only when someone chooses Yes. Enter in a field doesn't.
 - A recorded gift is never edited or removed. A mistake is voided, with a reason, and stays listed.
 - A sponsor's payments on a pledge stay within its cap, so a cap can't be lowered below them. The
   app has no refunds. To show one, the manager removes the payment and enters what was kept.

@@ -1,6 +1,6 @@
 // The question whether a gift is separate, at the desk and in a restore. Only a Yes answers it.
 import test_tabs { BrowserTab, css }
-import server/scenarios
+import server/scenarios { wait }
 import ./desk_page { describe_gift }
 import ./gifts
 import ./importing { import_as, open_appeal }
@@ -77,5 +77,42 @@ test "no key saves a repeated gift, unless it's pressed on Yes" (presses: Presse
       expect office.matched() == [150, 50]
       if not tab.is_visible(question) { return }
     }
+  })
+}
+
+test "a Yes that's refused says why in its form, and counts for nothing until it's pressed again" {
+  place = each(Place.all)
+  play(() => {
+    office = open_appeal()
+    tab = place.open(office)
+    tab.click(place.button)
+    if place is :desk { _ = office.give("Cy Diaz", 240) } else { tab.type("Reason", " ") }
+    wait(3s)
+    before = office.matched()
+    tab.click(yes)
+    expect tab.has_text(css("form"), if place is :desk { "has changed" } else { "Give a reason" })
+    expect office.matched() == before
+
+    tab.type(place.last_field, "It cleared")
+    tab.press_in(place.last_field, "enter")
+    expect office.matched() == before
+    tab.click(yes)
+    expect office.matched()[0] == before[0] + 50
+  })
+}
+
+test "the form is busy while a Yes is on its way, so No can't seem to take it back" {
+  place = each(Place.all)
+  play(() => {
+    office = open_appeal()
+    tab = place.open(office)
+    tab.click(place.button)
+    tab.set_network(:late_request(2s))
+    tab.click(yes)
+    expect tab.attribute(css("form"), "aria-busy") == "true"
+    tab.press_in(css("footer > :first-child"), "enter")
+    expect tab.is_visible(question)
+    wait(10s)
+    expect office.matched() == [200, 100] and not tab.is_visible(question)
   })
 }

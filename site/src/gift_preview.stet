@@ -99,16 +99,16 @@ view RecordForm(proposal: Proposal, note: Note, preview: Preview, on.recorded: R
   // This doesn't follow other desks, so that a Yes is only for gifts that were there to be read.
   var asked_about: List<Repeat> = []
 
-  <form
-    on.submit={
-      (amount, unlocked) = (proposal.amount, preview.unlocked)
-      separate_from = @asked_about.map(it => it.number)
-      match await Server.desk.record(proposal, @quote.seen, note, separate_from) {
-        :recorded(number) => await on.recorded(Receipt { number, amount, unlocked })
-        :repeats(repeats) => @asked_about = repeats
-      }
+  fn record(is_separate: Bool = false) {
+    (amount, unlocked) = (proposal.amount, preview.unlocked)
+    separate_from = if is_separate { @asked_about.map(it => it.number) } else { [] }
+    match await Server.desk.record(proposal, @quote.seen, note, separate_from) {
+      :recorded(number) => await on.recorded(Receipt { number, amount, unlocked })
+      :repeats(repeats) => @asked_about = repeats
     }
-  >
+  }
+
+  <form on.submit={await record(form)}>
     <small class="muted">"It will be recorded as received on {locale.date(proposal.day)}."</small>
     if @asked_about.last() is some(latest) {
       <RepeatQuestion key={latest.number} repeats={@asked_about} on.decline={@asked_about = []}/>
@@ -118,7 +118,8 @@ view RecordForm(proposal: Proposal, note: Note, preview: Preview, on.recorded: R
   </form>
 }
 
-// No has the focus, so that a second Enter doesn't answer Yes.
+// Only Yes sends its form with `is_separate`. No has the focus, so that a second Enter doesn't
+// answer Yes.
 pub view RepeatQuestion(repeats: [Repeat], is_restore: Bool = false, on.decline) {
   (verb, done) = if is_restore { ("restore", "restored") } else { ("record", "recorded") }
 
@@ -136,8 +137,10 @@ pub view RepeatQuestion(repeats: [Repeat], is_restore: Bool = false, on.decline)
       </ul>
     </div>
   </div>
+  // Enter in a field presses the form's first submit button, so that mustn't be Yes.
+  <button hidden>"Ask again"</button>
   <footer>
     <button type="button" autofocus on.click={on.decline()}>"No, don't {verb} it"</button>
-    <button>"Yes, it's a separate gift"</button>
+    <button name="is_separate" value="true">"Yes, it's a separate gift"</button>
   </footer>
 }

@@ -5,6 +5,7 @@ import widgets/dialog
 import ../../share/money { dollars }
 import ../../src/desk { Repeat }
 import ../../src/gifts { Event, GiftDetail, GiftRow }
+import ../../src/state { VoidReason }
 import ./gift_preview { RepeatQuestion }
 import ./layout { Field, Shell }
 
@@ -125,18 +126,16 @@ view RestoreDialog(detail: GiftDetail, on.close) {
   // This doesn't follow other desks, so that a Yes is only for gifts that were there to be read.
   var asked_about: List<Repeat> = []
 
+  fn restore(reason: VoidReason, is_separate: Bool = false) {
+    separate_from = if is_separate { @asked_about.map(it => it.number) } else { [] }
+    match await Server.gifts.restore(detail.gift.number, @void_count.seen, separate_from, reason) {
+      :restored => await on.close()
+      :repeats(repeats) => @asked_about = repeats
+    }
+  }
+
   <dialog.Dialog aria-label="Restoring a gift" on.close={on.close()}>
-    <form
-      on.submit={
-        separate_from = @asked_about.map(it => it.number)
-        match await Server.gifts.restore(
-          detail.gift.number, @void_count.seen, separate_from, form,
-        ) {
-          :restored => await on.close()
-          :repeats(repeats) => @asked_about = repeats
-        }
-      }
-    >
+    <form on.submit={await restore(form)}>
       <h2>"Restore {dollars(detail.gift.amount)} from {detail.gift.donor}?"</h2>
       <p class="muted">"It will stand again, with the matches that it had and no others."</p>
       if detail.voided is some(voided) {
