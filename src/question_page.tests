@@ -1,11 +1,12 @@
 // The question whether a gift is separate, at the desk and in a restore. Only a Yes answers it.
 import test_tabs { BrowserTab, css }
 import server/scenarios { wait }
+import ./desk { Proposal }
 import ./desk_page { describe_gift }
 import ./gifts
 import ./importing { import_as, open_appeal }
 import ./main { play }
-import ./office { Office }
+import ./office { Office, date, march_terms, record_as }
 
 with scenarios, test_tabs
 
@@ -114,5 +115,52 @@ test "the form is busy while a Yes is on its way, so No can't seem to take it ba
     expect tab.is_visible(question)
     wait(10s)
     expect office.matched() == [200, 100] and not tab.is_visible(question)
+  })
+}
+
+// Taps whatever is at this point of the window.
+fn tap_at(tab: BrowserTab, x: F64, y: F64) {
+  page = tab.bounding_box(css("html"))
+  tab.finger_down(css("html"), x - page.x, y - page.y)
+  tab.finger_up()
+}
+
+test "a second tap on the spot that brought up the question saves nothing" {
+  set_time_limit(5m)
+  (place, delay) = (each(Place.all), each(0s, 5s))
+  (width, height, more_pledges) = each((390, 800, 0), (1_280, 720, 4))
+  play(() => {
+    office = open_appeal()
+    for _ in 0..more_pledges { _ = office.add_pledge(march_terms(office.acme_id)) }
+    tab = place.open(office)
+    tab.resize(width, height)
+    if place is :desk { tab.scroll_by(css(".headline"), 0, 5_000) }
+    wait(1s)
+    (before, button) = (office.matched(), tab.bounding_box(place.button))
+    (x, y) = (button.x + button.width * 0.75, button.y + button.height / 2)
+    tap_at(tab, x, y)
+    expect tab.is_visible(question)
+    wait(delay)
+    tap_at(tab, x, y)
+    wait(1s)
+    expect office.matched() == before
+  })
+}
+
+test "a second Enter on Yes doesn't answer a question about a further gift" {
+  play(() => {
+    office = open_appeal()
+    tab = Place.desk.open(office)
+    again = Proposal { ..office.proposal("Bo Chen", 50), day: date("2027-02-25") }
+    _ = record_as(office.sam, again, separate_from: [2])
+    office.sam.send(Server.gifts.void(2, "Entered twice"))
+    wait(3s)
+    tab.click("Record this gift")
+    _ = office.sam.send(office.restoring(2, separate_from: [3]))
+    tab.press_in(yes, "enter")
+    expect tab.texts(css(".repeats a")) == ["Gift #2", "Gift #3"]
+    wait(3s)
+    tab.press("enter")
+    expect office.matched() == [200, 100]
   })
 }
