@@ -23,10 +23,10 @@ fn begin_restore(office: Office) -> BrowserTab {
   tab
 }
 
-// Each would repeat Bo Chen's $50 on February 25.
-table Place | button: Str        | last_field: Str {
-  desk      | "Record this gift" | "Note for staff"
-  restore   | "Restore it"       | "Reason"
+// Each would repeat the gift that has Bo Chen's $50 on February 25.
+table Place | button: Str        | last_field: Str  | repeated: Int {
+  desk      | "Record this gift" | "Note for staff" | 2
+  restore   | "Restore it"       | "Reason"         | 3
 }
 
 // The form is filled in, and its button hasn't been pressed.
@@ -147,20 +147,57 @@ test "a second tap on the spot that brought up the question saves nothing" {
   })
 }
 
+// It's asked again if another such gift is recorded or restored before the Yes arrives.
+type Asking = once | again_for_a_newer_gift | again_for_an_older_gift
+
+fn ask(office: Office, tab: BrowserTab, place: Place, asking: Asking) {
+  again = Proposal { ..office.proposal("Bo Chen", 50), day: date("2027-02-25") }
+  (older, newer) = (place.repeated, place.repeated + 1)
+  if asking is :again_for_an_older_gift {
+    _ = record_as(office.sam, again, separate_from: [older])
+    office.sam.send(Server.gifts.void(older, "Entered twice"))
+  }
+
+  tab.click(place.button)
+  match asking {
+    :once => return
+    :again_for_a_newer_gift => { _ = record_as(office.sam, again, separate_from: [older]) }
+    :again_for_an_older_gift => {
+      _ = office.sam.send(office.restoring(older, separate_from: [newer]))
+    }
+  }
+
+  tab.click(yes)
+  expect tab.count(css(".repeats li")) == 2
+  wait(3s)
+}
+
 test "a second Enter on Yes doesn't answer a question about a further gift" {
   play(() => {
     office = open_appeal()
     tab = Place.desk.open(office)
-    again = Proposal { ..office.proposal("Bo Chen", 50), day: date("2027-02-25") }
-    _ = record_as(office.sam, again, separate_from: [2])
-    office.sam.send(Server.gifts.void(2, "Entered twice"))
-    wait(3s)
-    tab.click("Record this gift")
-    _ = office.sam.send(office.restoring(2, separate_from: [3]))
-    tab.press_in(yes, "enter")
+    ask(office, tab, :desk, :again_for_an_older_gift)
     expect tab.texts(css(".repeats a")) == ["Gift #2", "Gift #3"]
-    wait(3s)
     tab.press("enter")
     expect office.matched() == [200, 100]
+  })
+}
+
+// On some screen, any control may be the one that comes up under a finger.
+test "however the question came up, no one control answers Yes, even if it's pressed again" {
+  set_time_limit(2m)
+  (place, asking, pressed) = (each(Place.all), each(Asking.all), each(0..3))
+  play(() => {
+    office = open_appeal()
+    tab = place.open(office)
+    ask(office, tab, place, asking)
+    controls = tab.texts(css("form :is(button, label:has([type=checkbox]))"))
+    expect controls.has(yes) and controls.size <= 3 and not tab.is_focused(yes)
+    (before, control) = (office.matched(), controls.get(pressed) else return)
+    for _ in 0..3 {
+      if tab.is_visible(control) and tab.is_enabled(control) { tab.click(control) }
+      wait(5s)
+      expect office.matched() == before
+    }
   })
 }
