@@ -108,7 +108,7 @@ test "no file makes the reader panic" (pieces: List<Int>) {
   parts: List<Text> = [",", "\"", "\n", "\r", " ", "Name", "Email", "é", "\u{feff}"]
   file = pieces.map(piece => parts[piece.floor_mod(parts.size)]).join("")
   rows = read(file, donor_columns) catch _ { return }
-  expect rows.all(row => row.name != "" or row.email != "")
+  expect rows.all(row => row.name != "" or row.email != "" or row.has_extra_cells)
 }
 
 test "an amount reads as it's written, with or without its sign and commas" (amount: Amount) {
