@@ -40,7 +40,8 @@ The money:
 - A gift is recorded once, and with no question, if the connection drops and the page sends it again.
 - No gift repeats a standing gift's donor, amount and day unless staff confirmed that it's separate,
   even when two arrive together. A confirmation covers only the gifts that were shown.
-- A repeated gift is recorded or restored only when someone chooses Yes. Enter in a field doesn't.
+- A repeated gift is recorded or restored only when someone chooses Yes. Enter in a field doesn't,
+  and nor does doing again what brought up the question, by the same key or on the same spot.
 - A recorded gift is never edited or removed. A mistake is voided, with a reason, and stays listed.
 - A sponsor's payments on a pledge stay within its cap, so a cap can't be lowered below them. The
   app has no refunds. To show one, the manager removes the payment and enters what was kept.
@@ -84,6 +85,8 @@ Imports:
 - Staff are asked about a repeated gift when they record it, and are shown each earlier one's number
   and who recorded it. If two desks add the same newcomer, the later is told that they're already
   listed, and is asked once it has chosen them.
+- At the desk and in a restore, Yes can't be chosen until staff tick that they've checked. The tick is
+  cleared if they're asked again about a further gift.
 - The desk's search offers up to eight donors. Whoever has the very name or address comes first.
 - While a pledge has matches that aren't void, its first day and whom it covers are
   fixed. Its limit per donor can only go up, its cap can't go below what it has matched,

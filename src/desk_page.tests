@@ -20,6 +20,12 @@ pub fn describe_gift(tab: BrowserTab, typed: Str, option: Str, amount: Str) {
   expect not tab.screen().contains("may not have been saved")
 }
 
+// Answers the question whether a gift is separate.
+pub fn choose_yes(tab: BrowserTab) {
+  tab.click("I've checked that it isn't the same payment")
+  tab.click("Yes, it's a separate gift")
+}
+
 test "a preview gives each pledge's amount and reason" with scenarios, test_tabs {
   play(() => {
     office = open_office()
@@ -165,7 +171,7 @@ test "a check that's entered twice isn't recorded until staff say that it's a se
     tab.click("Record this gift")
     expect office.matched() == [100, 100] and stored_rows("gifts").size == 1
     expect tab.texts(css(".repeats li")) == ["Gift #1, recorded by Sam"]
-    tab.click("Yes, it's a separate gift")
+    choose_yes(tab)
     expect tab.is_visible("Gift #2 is recorded. Its $100 unlocked $200.")
   })
 }
@@ -188,10 +194,10 @@ test "a Yes covers only the gifts that were shown, and a No or a new amount drop
 
     _ = office.give("Ann Lee", 100, separate_from: [1])
     wait(3s)
-    tab.click("Yes, it's a separate gift")
+    choose_yes(tab)
     expect tab.texts(css(".repeats li")) == ["Gift #1, recorded by Sam", "Gift #2, recorded by Sam"]
     expect stored_rows("gifts").size == 2 and tab.is_focused("No, don't record it")
-    tab.click("Yes, it's a separate gift")
+    choose_yes(tab)
     expect tab.is_visible("Gift #3 is recorded. Its $100 unlocked $0.")
   })
 }
@@ -206,7 +212,7 @@ test "a listed donor's gift whose reply is lost is one gift, with no question ab
     describe_gift(tab, "Ann Lee", "Ann Lee", "100")
     if is_repeat { tab.click("Record this gift") }
     tab.set_network(:lost_reply(1))
-    tab.click(if is_repeat { "Yes, it's a separate gift" } else { "Record this gift" })
+    if is_repeat { choose_yes(tab) } else { tab.click("Record this gift") }
     expect not tab.screen().contains("Gift #2, recorded by")
     wait(10s)
     expect tab.is_visible("Gift #2 is recorded. Its $100 unlocked $200.")

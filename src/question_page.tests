@@ -1,8 +1,8 @@
 // The question whether a gift is separate, at the desk and in a restore. Only a Yes answers it.
-import test_tabs { BrowserTab, css }
+import test_tabs { BrowserTab, css, role }
 import server/scenarios { wait }
 import ./desk { Proposal }
-import ./desk_page { describe_gift }
+import ./desk_page { choose_yes, describe_gift }
 import ./gifts
 import ./importing { import_as, open_appeal }
 import ./main { play }
@@ -13,35 +13,39 @@ with scenarios, test_tabs
 const question = "Is this a separate gift?"
 const yes = "Yes, it's a separate gift"
 
-// Gift 2 is void, and the same check has been imported as gift 3.
-fn begin_restore(office: Office) -> BrowserTab {
-  office.sam.send(Server.gifts.void(2, "Check bounced"))
-  _ = import_as(office.sam, "Reference,Name,Email,Amount,Received\nA1,Bo Chen,,50,2/25/2027")
-  tab = office.sam.open_tab("/gifts/2")
-  tab.click("Restore this gift")
-  tab.type("Reason", "A slip")
-  tab
-}
-
 // Each would repeat the gift that has Bo Chen's $50 on February 25.
 table Place | button: Str        | last_field: Str  | repeated: Int {
   desk      | "Record this gift" | "Note for staff" | 2
   restore   | "Restore it"       | "Reason"         | 3
 }
 
-// The form is filled in, and its button hasn't been pressed.
+// The form is filled in, and its button hasn't been pressed. For a restore, gift 2 is void, and the
+// same check has been imported as gift 3.
 fn Place.open(self, office: Office) -> BrowserTab {
-  if self is :restore { return begin_restore(office) }
-  tab = office.sam.open_tab("/")
-  describe_gift(tab, "Bo Chen", "Bo Chen", "50")
-  tab.type("Date received", "2027-02-25")
+  if self is :restore {
+    office.sam.send(Server.gifts.void(2, "Check bounced"))
+    _ = import_as(office.sam, "Reference,Name,Email,Amount,Received\nA1,Bo Chen,,50,2/25/2027")
+  }
+
+  tab = office.sam.open_tab(if self is :restore { "/gifts/2" } else { "/" })
+  @fill_in(tab)
   tab
+}
+
+fn Place.fill_in(self, tab: BrowserTab) {
+  if self is :restore {
+    tab.click("Restore this gift")
+    tab.type("Reason", "A slip")
+  } else {
+    describe_gift(tab, "Bo Chen", "Bo Chen", "50")
+    tab.type("Date received", "2027-02-25")
+  }
 }
 
 test "Enter in a restore's reason leaves the question open, and the keyboard can then choose Yes" {
   play(() => {
     office = open_appeal()
-    tab = begin_restore(office)
+    tab = Place.restore.open(office)
     tab.press_in("Reason", "enter")
     expect tab.texts(css(".repeats li")) == ["Gift #3, recorded by Sam"]
     tab.type("Reason", "It cleared")
@@ -49,7 +53,7 @@ test "Enter in a restore's reason leaves the question open, and the keyboard can
     expect tab.is_visible(question) and office.matched() == [150, 50]
     expect office.history(2) == ["Sam voided: Check bounced"]
 
-    for key in ["tab", "tab", "tab", "enter"] { tab.press(key) }
+    for key in ["tab", "tab", "space", "tab", "tab", "enter"] { tab.press(key) }
     expect office.history(2) == ["Sam voided: Check bounced", "Sam restored: It cleared"]
     expect office.matched() == [200, 100]
   })
@@ -90,7 +94,7 @@ test "a Yes that's refused says why in its form, and counts for nothing until it
     if place is :desk { _ = office.give("Cy Diaz", 240) } else { tab.type("Reason", " ") }
     wait(3s)
     before = office.matched()
-    tab.click(yes)
+    choose_yes(tab)
     expect tab.has_text(css("form"), if place is :desk { "has changed" } else { "Give a reason" })
     expect office.matched() == before
 
@@ -109,7 +113,7 @@ test "the form is busy while a Yes is on its way, so No can't seem to take it ba
     tab = place.open(office)
     tab.click(place.button)
     tab.set_network(:late_request(2s))
-    tab.click(yes)
+    choose_yes(tab)
     expect tab.attribute(css("form"), "aria-busy") == "true"
     tab.press_in(css("footer > :first-child"), "enter")
     expect tab.is_visible(question)
@@ -118,10 +122,11 @@ test "the form is busy while a Yes is on its way, so No can't seem to take it ba
   })
 }
 
-// Taps whatever is at this point of the window.
+// Taps whatever is at this point of the window, which has to be within the dialog if one is open.
 fn tap_at(tab: BrowserTab, x: F64, y: F64) {
-  page = tab.bounding_box(css("html"))
-  tab.finger_down(css("html"), x - page.x, y - page.y)
+  layer = css(if tab.is_visible(role(:dialog)) { "dialog" } else { "html" })
+  box = tab.bounding_box(layer)
+  tab.finger_down(layer, x - box.x, y - box.y)
   tab.finger_up()
 }
 
@@ -147,6 +152,36 @@ test "a second tap on the spot that brought up the question saves nothing" {
   })
 }
 
+test "on a phone, a tick moves nothing under the finger, and Yes then saves the gift" {
+  set_time_limit(2m)
+  place = each(Place.all)
+  play(() => {
+    office = open_appeal()
+    tab = place.open(office)
+    tab.resize(390, 800)
+    tab.tap(place.button)
+    wait(1s)
+    was = tab.bounding_box(yes)
+    tab.tap(css("form [type=checkbox]"))
+    expect tab.bounding_box(yes) == was
+    tab.tap(yes)
+    expect office.matched() == [200, 100]
+  })
+}
+
+test "a tick isn't kept for the next time that the question is asked" {
+  (place, is_reloaded) = (each(Place.all), each(false, true))
+  play(() => {
+    tab = place.open(open_appeal())
+    tab.click(place.button)
+    tab.click(css("form [type=checkbox]"))
+    if is_reloaded { tab.reload() } else { tab.click(css("footer > :first-child")) }
+    if is_reloaded or place is :restore { place.fill_in(tab) }
+    tab.click(place.button)
+    expect tab.is_disabled(yes)
+  })
+}
+
 // It's asked again if another such gift is recorded or restored before the Yes arrives.
 type Asking = once | again_for_a_newer_gift | again_for_an_older_gift
 
@@ -167,7 +202,7 @@ fn ask(office: Office, tab: BrowserTab, place: Place, asking: Asking) {
     }
   }
 
-  tab.click(yes)
+  choose_yes(tab)
   expect tab.count(css(".repeats li")) == 2
   wait(3s)
 }

@@ -2,6 +2,7 @@
 import test_tabs { BrowserTab, css }
 import server/scenarios { TestClient, wait }
 import ./desk { Proposal }
+import ./desk_page { choose_yes }
 import ./gifts
 import ./importing { open_appeal }
 import ./main { play }
@@ -122,7 +123,7 @@ test "the page asks before it restores a gift that has been recorded again" {
     tab.click("Restore it")
     expect tab.texts(css(".repeats li")) == ["Gift #3, recorded by Manager"]
     expect tab.is_focused("No, don't restore it") and office.matched() == [150, 50]
-    tab.click(if is_separate { "Yes, it's a separate gift" } else { "No, don't restore it" })
+    if is_separate { choose_yes(tab) } else { tab.click("No, don't restore it") }
     expect tab.count(css("dialog")) == 0
     expect office.matched() == if is_separate { [200, 100] } else { [150, 50] }
   })

@@ -110,17 +110,20 @@ view RecordForm(proposal: Proposal, note: Note, preview: Preview, on.recorded: R
 
   <form on.submit={await record(form)}>
     <small class="muted">"It will be recorded as received on {locale.date(proposal.day)}."</small>
-    if @asked_about.last() is some(latest) {
-      <RepeatQuestion key={latest.number} repeats={@asked_about} on.decline={@asked_about = []}/>
+    if not @asked_about.is_empty() {
+      <RepeatQuestion key={@asked_about} repeats={@asked_about} on.decline={@asked_about = []}/>
     } else {
       <button class="primary">"Record this gift"</button>
     }
   </form>
 }
 
-// Only Yes sends its form with `is_separate`. No has the focus, so that a second Enter doesn't
-// answer Yes.
+// Only Yes sends its form with `is_separate`. It may come up under a finger that's about to tap
+// again, so it needs a tick first. Key this by `repeats`, so that a further gift clears the tick
+// and gives No the focus.
 pub view RepeatQuestion(repeats: [Repeat], is_restore: Bool = false, on.decline) {
+  var has_checked = false
+
   (verb, done) = if is_restore { ("restore", "restored") } else { ("record", "recorded") }
 
   <div class="alert warning repeats" role="alert">
@@ -135,12 +138,19 @@ pub view RepeatQuestion(repeats: [Repeat], is_restore: Bool = false, on.decline)
           </li>
         }
       </ul>
+      <label>
+        <input type="checkbox" checked={edit @has_checked} data-never-store=""/>
+        "I've checked that it isn't the same payment"
+      </label>
     </div>
   </div>
+
   // Enter in a field presses the form's first submit button, so that mustn't be Yes.
   <button hidden>"Ask again"</button>
   <footer>
     <button type="button" autofocus on.click={on.decline()}>"No, don't {verb} it"</button>
-    <button name="is_separate" value="true">"Yes, it's a separate gift"</button>
+    <button name="is_separate" value="true" disabled={not @has_checked}>
+      "Yes, it's a separate gift"
+    </button>
   </footer>
 }

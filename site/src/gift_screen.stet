@@ -148,9 +148,9 @@ view RestoreDialog(detail: GiftDetail, on.close) {
         required
         autocomplete="off"
       />
-      if @asked_about.last() is some(latest) {
+      if not @asked_about.is_empty() {
         <RepeatQuestion
-          key={latest.number}
+          key={@asked_about}
           repeats={@asked_about}
           is_restore
           on.decline={on.close()}
