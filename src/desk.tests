@@ -2,6 +2,7 @@ import calls { Edit }
 import tasks
 import server/scenarios { anonymous, kill, start, stored_rows }
 import ./gifts
+import ./importing { file_of, import_as, ledger_from, open_appeal, preview_of, summary }
 import ./main { play }
 import ./office { date, from_unlisted, march_terms, open_office, quote_for, record_as }
 
@@ -101,6 +102,27 @@ test "a mistake is refused in plain words" with scenarios {
       and e.message.contains("before the day")
     expect record_as(sam, Proposal { ..ann, giver: :listed("nobody") }) fails e
       and e.message == "There's no such donor."
+  })
+}
+
+test "a gift from before 2000 gets no quote and isn't recorded, however it's sent" with scenarios {
+  day = each("0001-01-01", "1027-02-26", "1970-01-01", "1999-12-31")
+  play(() => {
+    (office, why) = (open_appeal(), "A gift can't be received before January 1, 2000.")
+    before = (stored_rows("gifts"), stored_rows("donors"))
+    for name in ["Bo Chen", "Cy Diaz"] {
+      gift = Proposal { ..office.proposal(name, 5), day: date(day) }
+      expect office.sam.send(Server.desk.preview(gift)) == :no_quote(why)
+      expect office.sam.send(Server.desk.record(gift, Seen.of([]), "")) fails e and e.message == why
+      file = file_of(["A1,{name},,5,{day}"])
+      expect summary(preview_of(office.sam, file)) == ["2: {why}"]
+      expect import_as(office.sam, file).count == 0
+    }
+
+    expect (stored_rows("gifts"), stored_rows("donors")) == before
+    _ = record_as(office.sam, Proposal { ..office.proposal("Bo Chen", 5), day: date("2000-01-01") })
+    _ = import_as(office.sam, file_of(["A1,Cy Diaz,,5,1/1/2000"]))
+    expect ledger_from(office, 3) == ["- Bo Chen $5", "A1 Cy Diaz $5"]
   })
 }
 

@@ -360,6 +360,21 @@ test "a date with a short year isn't taken for one in this year" with scenarios,
   })
 }
 
+test "the desk says that a gift can't be from before 2000, and gives it no quote"
+    with scenarios, test_tabs {
+  day = each("0001-01-01", "1027-02-26", "1970-01-01", "1999-12-31")
+  play(() => {
+    tab = open_office().sam.open_tab("/")
+    describe_gift(tab, "Bo Chen", not_listed, "5")
+    tab.type("Date received", day)
+    expect tab.count(css(".headline, .desk form")) == 0
+    expect tab.is_visible("A gift can't be received before January 1, 2000.")
+    tab.type("Date received", "2000-01-01")
+    tab.click("Record this gift")
+    expect tab.is_visible("Gift #1 is recorded. Its $5 unlocked $0.")
+  })
+}
+
 test "a gift is recorded as its fields read, or not at all" with scenarios, test_tabs {
   set_time_limit(2m)
   (amount, cents) = each(("1,040.5", some(104_050)), ("12,50", none), ("0", none), ("", none))

@@ -134,6 +134,23 @@ test "a split row needs attention even if what's left of it looks already import
   })
 }
 
+test "a row from the year 27 needs attention, leaves its donor new, and can be mended" {
+  play(() => {
+    office = open_appeal()
+    file = file_of(["A1,Cy Diaz,cy@x.org,100,2/26/0027", "A2,Cy Diaz,cy@x.org,60,2/27/2027"])
+    tab = previewing(office.sam, file)
+    expect figures(tab) == "1 1 $60 $120 2 1 0 1"
+    expect column(tab, 5)[0] == "Left out A gift can't be received before January 1, 2000."
+    tab.click("Import 1 gift")
+
+    choose(tab, file.replace("0027", "2027"))
+    tab.click("Import 1 gift")
+    expect ledger_from(office, 3)
+      == ["A2 Cy Diaz $60, Acme $60, Bolt $60", "A1 Cy Diaz $100, Acme $100, Bolt $100"]
+    expect office.matched() == [310, 210]
+  })
+}
+
 test "a file of 5,001 rows is refused, and one of 5,000 is imported" {
   set_time_limit(5m)
   play(() => {
