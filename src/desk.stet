@@ -53,6 +53,8 @@ export query preview(staff: Staff, proposal: Proposal) -> Answer {
     }
   }
 
+  claim if succeeds and result is :quote(_) { proposal.day.year >= 2000 }
+
   answer_to(database.state(), database.members(), staff, proposal)
 }
 
@@ -76,7 +78,7 @@ spec fn is_quote_for(
 
 fn answer_to(db: State, accounts: Members, staff: Staff, proposal: Proposal) -> Answer {
   claim if succeeds and result is :quote(shown) {
-    is_quote_for(db, accounts, staff, proposal, shown)
+    is_quote_for(db, accounts, staff, proposal, shown) and proposal.day.year >= 2000
   }
 
   match proposal.giver {

@@ -98,6 +98,11 @@ pub fn gifts_are_from_listed_donors(before: State, after: State) -> Bool {
   after.gifts.all_new_values(before.gifts, gift => gift.donor_id, id => after.donors.has(id))
 }
 
+// An earlier release took any year, and those gifts can still be voided and restored.
+pub fn gifts_are_from_2000_on(before: State, after: State) -> Bool {
+  after.gifts.all_new_values(before.gifts, gift => gift.received, day => day.year >= 2000)
+}
+
 // A change can add several, and they then have to leave no gap.
 pub fn gifts_join_the_end(before: State, after: State) -> Bool {
   after.gifts.all_changes(before.gifts, (number, was, _) => {

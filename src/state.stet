@@ -289,6 +289,12 @@ pub State is saved_state.Stored {
       tx.keeps_rule("a gift gets the next number", rules.gifts_join_the_end(before, after))
     proved require kept_order
 
+    kept_years = tx.keeps_rule(
+      "no gift is recorded for a day before 2000",
+      rules.gifts_are_from_2000_on(before, after),
+    )
+    proved require kept_years
+
     kept_references =
       tx.keeps_rule("no two gifts share a reference", rules.references_are_unique(before, after))
     proved require kept_references

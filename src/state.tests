@@ -150,6 +150,15 @@ test "a gift is from a listed donor" {
   expect broken_by(:staff, db => db.gifts.put(2, gift)).contains("from a listed donor")
 }
 
+test "a gift is recorded just if its day is in 2000 or later" (drawn: Date) {
+  day = each(drawn, date("1999-12-31"), date("2000-01-01"))
+  var before = State {}
+  before.donors.put("bo", donor_row("Bo", ""))
+  gift = Gift { ..march_gift("bo", 5), received: day }
+  broken = broken_from(before, :manager, db => db.gifts.put(1, gift))
+  expect if day < date("2000-01-01") { broken.contains("before 2000") } else { broken == "" }
+}
+
 test "not even a manager can edit or remove a gift or its match" {
   expect broken_by(:manager, db => db.gifts.put(1, march_gift("ann", 500))).contains("never edited")
   expect broken_by(:manager, db => db.gifts.remove(1)).contains("never edited")
