@@ -42,6 +42,8 @@ The money:
   even when two arrive together. A confirmation covers only the gifts that were shown.
 - A repeated gift is recorded or restored only when someone chooses Yes. Enter in a field doesn't,
   and nor does doing again what brought up the question, by the same key or on the same spot.
+- No gift is previewed or recorded for a day before January 1, 2000, and the refusal says so. One that
+  an earlier release recorded stays as it is, and can still be voided and restored.
 - A recorded gift is never edited or removed. A mistake is voided, with a reason, and stays listed.
 - A sponsor's payments on a pledge stay within its cap, so a cap can't be lowered below them. The
   app has no refunds. To show one, the manager removes the payment and enters what was kept.
@@ -142,7 +144,8 @@ Importing:
   listed donor who has its name. Any other row lists a newcomer, if the desk would. Donors that
   earlier rows have listed count too.
 - A row is left out for the first of these that applies:
-  1. It has extra cells, since a comma may have split one. That goes for past donors too.
+  1. It has extra cells, since a comma may have split one, or its day is before 2000. A past donor's
+     row is left out for extra cells too.
   2. Its reference is a gift's, even a void one's, or an earlier accepted row's. That's ordinary, and
      only needs attention if the amount or day differs or doesn't read. A row whose day doesn't read
      is taken last.

@@ -6,7 +6,7 @@ A charity's appeal ledger, written in Stet. It works out which sponsors' pledges
 - **The manager** also enters pledges and sponsors' payments, imports past donors, sets up the appeal, invites people, and changes a sponsor's name or address.
 - **Sponsors** see what they owe on their own pledges, with a statement that names no donor.
 
-NOTES.md has the rules, and says what an import's file has to look like.
+A gift can't be previewed, recorded or imported for a day before January 1, 2000. NOTES.md has the other rules, and says what an import's file has to look like.
 
 ## Starting it
 

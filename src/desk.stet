@@ -6,6 +6,7 @@ import unicode
 import server/backend { Staff, Tx, User }
 import server/members { Members }
 import server/saved_state
+import ../share/days { first_day, too_early }
 import ../share/money { Amount, Usd, dollars }
 import ./access
 import ./account
@@ -81,6 +82,7 @@ fn answer_to(db: State, accounts: Members, staff: Staff, proposal: Proposal) -> 
     is_quote_for(db, accounts, staff, proposal, shown) and proposal.day.year >= 2000
   }
 
+  if proposal.day < first_day { return :no_quote(too_early) }
   match proposal.giver {
     :listed(id) => {
       giver = access.read_donor(db, staff, id)
@@ -247,6 +249,7 @@ export mutation record(
     }
   }
 
+  if proposal.day < first_day { fail calls.invalid(too_early) }
   if proposal.day > appeal.date_at(db, tx.now) { fail calls.invalid(too_soon) }
 
   // This comes before the quote is checked, since the same check's first entry may have changed it.
@@ -294,6 +297,7 @@ fn save_gift(
 // Matches and records a listed donor's gift, from the desk or from an import. Returns its number,
 // and the preview that it had just beforehand.
 pub fn enter(edit db: State, accounts: Members, staff: Staff, gift: Gift) -> (Int, Preview) {
+  proved require gift.received.year >= 2000
   claim if succeeds { growth.adds_gifts(old db, db, accounts) }
   claim if succeeds {
     result.0 == (old db).gifts.size() + 1

@@ -5,6 +5,7 @@ import time { Date }
 import unicode
 import server/backend { Now, Request, Staff, Tx, User }
 import server/members { Members }
+import ../share/days { first_day, too_early }
 import ../share/money { Amount, Usd }
 import ../share/sheet { Row, Rows }
 import ./access
@@ -233,8 +234,10 @@ fn take_row(
     }
   }
 
+  // These need attention even if the row's reference is taken.
   reference = {
     importing.check_cells(row)
+    if received is some(day) and day < first_day { fail BadRow { why: too_early } }
     read_reference(row)
   } catch bad {
     return :left_out(:bad(bad.why))

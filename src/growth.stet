@@ -56,7 +56,9 @@ pub spec fn only_grows(was: State, now: State) -> Bool {
 pub spec fn has_sound_gifts(was: State, now: State) -> Bool {
   every number: Int {
     if new_gift(was, now, number) is some(gift) {
-      was.gifts.size() < number <= now.gifts.size() and donor_in(now, gift.donor_id) is not none
+      was.gifts.size() < number <= now.gifts.size()
+        and donor_in(now, gift.donor_id) is not none
+        and gift.received.year >= 2000
     }
   }
 }

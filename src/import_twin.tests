@@ -11,17 +11,18 @@ import ./main { play }
 import ./office { Office, date, record_as }
 
 type Pick = Int where 0 <= it <= 3
+type DayNumber = Int where 0 <= it <= 4
 type ReferenceNumber = Int where 0 <= it <= 11
 
-data Drawn { reference: ReferenceNumber, name: Pick, address: Pick, amount: Pick, day: Pick }
+data Drawn { reference: ReferenceNumber, name: Pick, address: Pick, amount: Pick, day: DayNumber }
 type File = List<Drawn> where it.size <= 16
 
-// Ann and Bo are listed, and Acme is a sponsor. The days are before the pledges, the listed donors'
-// day, today and tomorrow.
+// Ann and Bo are listed, and Acme is a sponsor. The days are too early, before the pledges, the
+// listed donors' day, today and tomorrow.
 const names: List<Text> = ["Ann Lee", "Bo Chen", "Cy Diaz", "Acme"]
 const addresses: List<Text> = ["", "ann@x.org", "cy@x.org", "acme@example.org"]
 const amounts: List<Amount> = [50, 100, 0.01, 199.99]
-const days: List<Text> = ["2027-02-19", "2027-02-25", "2027-03-01", "2027-03-02"]
+const days: List<Text> = ["1999-12-31", "2027-02-19", "2027-02-25", "2027-03-01", "2027-03-02"]
 
 fn line_of(row: Drawn) -> Text {
   "R{row.reference},{names[row.name]},{addresses[row.address]},{amounts[row.amount]},{days[row.day]}"

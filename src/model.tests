@@ -26,14 +26,16 @@ import ./terms { Terms }
 
 type Cents = Int where 1 <= it <= 150
 type Day = Int where 0 <= it <= 4
+type GiftDay = Int where -1 <= it <= 4
 type Pick = Int where 0 <= it <= 5  // Which pledge or gift. It wraps around.
 type DonorNumber = Int where 0 <= it <= 2
 type SponsorNumber = Int where 0 <= it <= 1
 
 const today = 3
+const last_day_of_1999 = -1
 
 data Promise { sponsor: SponsorNumber, days: (Day, Day), cap: Cents, limit: Cents?, new_only: Bool }
-data Giving { donor: DonorNumber, cents: Cents, day: Day }
+data Giving { donor: DonorNumber, cents: Cents, day: GiftDay }
 
 // A ticked row is said to be separate from every gift and row.
 data FileRow { giving: Giving, reference: Pick, is_ticked: Bool }
@@ -189,6 +191,7 @@ data Run {
 fn amount_of(cents: Int) -> Amount { Amount.of(Usd.units(cents)) else panic("it's small") }
 
 fn date_of(day: Int) -> Date {
+  if day == last_day_of_1999 { return date("1999-12-31") }
   date("2027-03-01").plus_days(day - today) else panic("it's near")
 }
 
@@ -243,6 +246,11 @@ fn Run.preview(self, giving: Giving) -> (Proposal, Seen<List<desk.Share>>) {
   }
 
   proposal = Proposal { giver, amount: amount_of(giving.cents), day: date_of(giving.day) }
+  if giving.day == last_day_of_1999 {
+    expect @office.sam.send(Server.desk.preview(proposal)) is :no_quote(_)
+    return (proposal, Seen.of([]))
+  }
+
   (shown, verdicts) = (quote_for(@office.sam, proposal), @model.verdicts(giving))
   expect shown.lines.map(line => (line.verdict.amount.units, line.verdict.reason)) == verdicts
   expect shown.unlocked.units == verdicts.sum(verdict => verdict.0)
@@ -253,7 +261,7 @@ fn Run.preview(self, giving: Giving) -> (Proposal, Seen<List<desk.Share>>) {
 fn Run.give(edit self, giving: Giving, confirms: Bool = true) {
   (proposal, quoted) = @preview(giving)
   var call = Server.desk.record(proposal, quoted, "")
-  if giving.day > today {
+  if giving.day > today or giving.day == last_day_of_1999 {
     expect @office.sam.send(call) fails e and e.kind is :invalid
     return
   }

@@ -1,5 +1,6 @@
 // Where staff describe a gift, see what it would unlock, and record it.
 import time { Date }
+import ../../share/days { too_early }
 import ../../share/money { Amount, dollars }
 import ../../src/desk { Giver, Note, Proposal, Unlisted }
 import ../../src/pledges { PledgeView }
@@ -88,7 +89,8 @@ pub view GiftDesk(listed: [PledgeView], today: Date) {
           } else if @amount is none {
             "Now enter an amount, such as 100 or 25.50."
           } else {
-            "Now enter the date received, with its year in full."
+            // The field takes a year such as 0027 for no date, so the server isn't asked about it.
+            <span><span>"Now enter the date received, with its year in full."</span> " " <span>{too_early}</span></span>
           }
         </p>
         <OpenPledges listed={listed} today={today}/>

@@ -2,7 +2,7 @@
 import assert from "node:assert/strict";
 import { spawn } from "node:child_process";
 import { once } from "node:events";
-import { mkdtempSync, rmSync } from "node:fs";
+import { cpSync, mkdtempSync, rmSync } from "node:fs";
 import { createServer } from "node:net";
 import { tmpdir } from "node:os";
 import { join } from "node:path";
@@ -40,10 +40,12 @@ export async function call(path, args = {}, headers = {}) {
   return JSON.parse(text);
 }
 
-// Starts the server on an empty folder. `work` is given a function that kills it and starts it again.
-export async function withServer(work) {
+// Starts the server on a copy of `savedData`, or else on an empty folder. `work` is given a function
+// that kills it and starts it again.
+export async function withServer(work, savedData) {
   const folder = mkdtempSync(join(tmpdir(), "gift-ledger-"));
   const settings = { PORT: port, DATA: join(folder, "data"), SMTP: "log" };
+  if (savedData) cpSync(savedData, settings.DATA, { recursive: true });
   let server, exited;
   const start = () => {
     server = spawn(process.argv[2], {

@@ -1,0 +1,2 @@
+
+3208465300 8512 12 2 5378
