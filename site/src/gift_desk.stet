@@ -90,7 +90,10 @@ pub view GiftDesk(listed: [PledgeView], today: Date) {
             "Now enter an amount, such as 100 or 25.50."
           } else {
             // The field takes a year such as 0027 for no date, so the server isn't asked about it.
-            <span><span>"Now enter the date received, with its year in full."</span> " " <span>{too_early}</span></span>
+            <span>
+              <span>"Now enter the date received, with its year in full."</span> " "
+              <span>{too_early}</span>
+            </span>
           }
         </p>
         <OpenPledges listed={listed} today={today}/>

@@ -108,6 +108,7 @@ view RecordForm(proposal: Proposal, note: Note, preview: Preview, on.recorded: R
     }
   }
 
+  // allow(unchecked-edit): its only named field is Yes
   <form on.submit={await record(form)}>
     <small class="muted">"It will be recorded as received on {locale.date(proposal.day)}."</small>
     if not @asked_about.is_empty() {

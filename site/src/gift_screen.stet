@@ -135,6 +135,7 @@ view RestoreDialog(detail: GiftDetail, on.close) {
   }
 
   <dialog.Dialog aria-label="Restoring a gift" on.close={on.close()}>
+    // allow(unchecked-edit): the reason starts blank, and the only other named field is Yes
     <form on.submit={await restore(form)}>
       <h2>"Restore {dollars(detail.gift.amount)} from {detail.gift.donor}?"</h2>
       <p class="muted">"It will stand again, with the matches that it had and no others."</p>
