@@ -5,6 +5,7 @@ import ./gifts
 import ./importing { file_of, import_as, ledger_from, open_appeal, preview_of, summary }
 import ./main { play }
 import ./office { date, from_unlisted, march_terms, open_office, quote_for, record_as }
+import ./people
 
 test "pledges stack, and a split gift stops at the donor's limit" with scenarios {
   play(() => {
@@ -251,6 +252,23 @@ test "a pledge adds nothing to its sponsor's own gift, and the others match it" 
     expect lines.all(line => line.verdict.reason is :in_full | :own_gift)
     _ = record_as(office.sam, proposal)
     expect office.matched() == expected
+  })
+}
+
+test "an address that begins with a + isn't taken for a sponsor's or a donor's that does too"
+    with scenarios {
+  play(() => {
+    (office, acmes) = (open_appeal(), "+15550000001@tmomail.net")
+    _ = office.manager.send(
+      Server.people.change_address(office.acme_id, Edit.of("acme@example.org", acmes))
+    )
+    own = Proposal { ..from_unlisted("Cy Diaz", acmes), amount: 20 }
+    other = Proposal { ..from_unlisted("Di Fox", "+15550000002@tmomail.net"), amount: 20 }
+    expect quote_for(office.sam, own).lines[0].verdict == Verdict { amount: 0, reason: :own_gift }
+    expect quote_for(office.sam, other).lines[0].verdict == Verdict { amount: 20, reason: :in_full }
+
+    _ = (record_as(office.sam, own), record_as(office.sam, other))
+    expect ledger_from(office, 3) == ["- Cy Diaz $20, Bolt $20", "- Di Fox $20, Acme $20, Bolt $20"]
   })
 }
 

@@ -249,3 +249,24 @@ test "staff find an imported gift by its reference and void it, and sponsors see
     }
   })
 }
+
+test "addresses that begin with a + are different donors', and a later + still begins a tag" {
+  play(() => {
+    office = open_appeal()
+    file = file_of([
+      "P1,Cy Diaz,+15551230001@tmomail.net,250,2/26/2027",
+      "P2,Di Fox,+15559870002@tmomail.net,200,2/27/2027",
+      "P3,Cy Diaz,+15551230001+gala@TMOMAIL.net,30,2/28/2027",
+      "P4,Ann Lee,ann+web@x.org,10,2/28/2027",
+    ])
+    expect preview_of(office.sam, file).newcomer_count == 2
+    _ = import_as(office.sam, file)
+    expect ledger_from(office, 3) == [
+      "P1 Cy Diaz $250, Acme $250, Bolt $250",
+      "P2 Di Fox $200, Acme $200",
+      "P3 Cy Diaz $30",
+      "P4 Ann Lee $10, Acme $10",
+    ]
+    expect office.matched() == [610, 300]
+  })
+}
