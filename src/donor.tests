@@ -1,5 +1,7 @@
-// These try every character that Unicode has, in the middle of a name.
 import text_search
+
+// ## Names
+// These try every character that Unicode has, in the middle of a name.
 
 // The characters that `is_wrong` is true of, in hexadecimal.
 fn characters_where(is_wrong: fn(Char) -> Bool) -> List<Text> {
@@ -81,4 +83,34 @@ test "a mark in any other script makes a different name" {
 test "no two letters from A to Z are taken for each other" {
   alphabet = "abcdefghijklmnopqrstuvwxyz".chars.list()
   expect Set.of(alphabet.map(letter => name_key("{letter}"))).size == 26
+}
+
+// ## Addresses
+
+// Only a mailbox's first character can be a +, since any other would begin a tag.
+type First = Int where 0 <= it <= 3
+type Later = Int where 0 <= it <= 2
+data Mailbox { first: First, rest: List<Later>, is_at_x: Bool } where rest.size <= 3
+
+// One way to write its address.
+data Spelling { tags: List<Later>, is_in_capitals: Bool } where tags.size <= 2
+
+fn key_of(mailbox: Mailbox, spelling: Spelling) -> Key {
+  (characters, tags): (List<Text>, List<Text>) = (["a", "1", "-", "+"], ["+", "+a", "+1"])
+  address = characters[mailbox.first]
+    + mailbox.rest.map(it => copy characters[it]).join("")
+    + spelling.tags.map(it => copy tags[it]).join("")
+    + if mailbox.is_at_x { "@x.org" } else { "@y.org" }
+  written = if spelling.is_in_capitals { address.upper_ascii() } else { address }
+  email_key(Email.read(written) else panic("that's an address"))
+}
+
+test "two addresses are one person's just if they reach the same mailbox" (
+  one: Mailbox,
+  another: Mailbox,
+  spellings: (Spelling, Spelling),
+) {
+  for other in [one, another] {
+    expect (key_of(one, spellings.0) == key_of(other, spellings.1)) == (one == other)
+  }
 }
