@@ -102,7 +102,8 @@ Imports:
 - A sponsor's new address is mailed a link that lasts a week, and they're listed as invited until
   it's used. The change enables a disabled account. It's refused if the address doesn't read, is
   another account's, or is the one that they have. The old one is free to be used again.
-- Two donors never share an email address. Capitals and a "+tag" don't make it a different one.
+- Two donors never share an email address. Capitals and a "+tag" don't make it a different one. A +
+  that begins an address is part of it, and only a later + begins a tag.
 - Two donors can share a name only if each has an email address. Capitals, spacing, punctuation and
   unseen characters don't make it a different name. Nor does an accent or a stroke on a Latin
   letter, so ł counts as l, ð as d, and the Turkish ı and İ as i. Marks in other scripts do count,

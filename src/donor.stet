@@ -81,9 +81,14 @@ table base_letter(letter: Char) -> Char {
   else                                   => letter
 }
 
-// Mail to Ann+gala@Example.com reaches ann@example.com.
+// Mail to Ann+gala@Example.com reaches ann@example.com. A + that begins an address, as it does one
+// that reaches a phone, is part of it.
 pub fn email_key(address: Email) -> Key {
-  mailbox = address.local_part.cut('+').0
+  mailbox: Text = match address.local_part.strip_prefix("+") {
+    some(rest) => "+{rest.cut('+').0}"
+    none => address.local_part.cut('+').0
+  }
+
   sha256.sha256(unicode.lower("{mailbox}@{address.domain}"))
 }
 
