@@ -1,12 +1,7 @@
 # Notes
 
 ## Open questions
-- **Should a gift be restorable without a match that no longer fits?** While it's void, later gifts
-  can use its room, and its pledge's terms or its donor's past can change. The ticket brings back
-  all of its matches or nothing, and the money rules outrank it, so today that restore is refused.
-  Staff can still record the gift again, and get the match that's left.
-- **Should a restore be refused if its donor has since turned out to be the pledge's sponsor?** Today
-  it isn't, since the rule compares them as they stood when the gift was recorded.
+None.
 
 ## Rules that must always hold
 Who may see and do what:
@@ -102,6 +97,8 @@ Imports:
 - A sponsor's new address is mailed a link that lasts a week, and they're listed as invited until
   it's used. The change enables a disabled account. It's refused if the address doesn't read, is
   another account's, or is the one that they have. The old one is free to be used again.
+- Inviting an address again before it has accepted gives its account the new name, without asking.
+- If the mail relay refuses an invitation, only the server's log says so.
 - Two donors never share an email address. Capitals and a "+tag" don't make it a different one. A +
   that begins an address is part of it, and only a later + begins a tag.
 - Two donors can share a name only if each has an email address. Capitals, spacing, punctuation and
@@ -123,6 +120,9 @@ Imports:
 - A void gift doesn't count against a donor's limit, or stop them from being new.
 - Restoring a gift from before a pledge's first day stops its donor from being new from then on. As
   when such a gift is recorded late, the matches that they already have stay.
+- A gift isn't restored without a match that no longer fits. Staff can record it again, and get the
+  match that's left.
+- A restore isn't refused because its donor has since turned out to be the pledge's sponsor.
 - A restore asks about a repeat even if the two were once confirmed as separate, and asks before it
   looks at the pledges.
 - If a gift is restored and voided again while someone has the restore form open, their restore is
@@ -148,8 +148,8 @@ Importing:
   1. It has extra cells, since a comma may have split one, or its day is before 2000. A past donor's
      row is left out for extra cells too.
   2. Its reference is a gift's, even a void one's, or an earlier accepted row's. That's ordinary, and
-     only needs attention if the amount or day differs or doesn't read. A row whose day doesn't read
-     is taken last.
+     only needs attention if the amount or day differs or doesn't read, whoever its donor is. A row
+     whose day doesn't read is taken last.
   3. A value is missing or doesn't read, the desk would refuse it, or several donors fit.
   4. It repeats the donor, amount and day of a standing gift or an earlier accepted row, and hasn't
      been ticked as separate from each of them. So ticking one row can untick a later one.
@@ -157,7 +157,7 @@ Importing:
   that they're taken. It's brought up to date by a tick or a refused confirmation, and not otherwise.
 - A change that alters no row's donor, match or reason, such as a new pledge that adds nothing or a
   corrected name, doesn't stop a confirmation.
-- Past donors are taken in the file's order, and each is marked as having given before. Whether a
-  row's donor is already marked has to be as it was previewed, too.
+- Past donors are taken in the file's order, and each is marked as having given before, even one who
+  first gave in this appeal. Whether a row's donor is already marked has to be as it was previewed, too.
 - The search under Gifts finds a gift by its whole reference, in any capitals. The download puts a '
   before a reference that a spreadsheet would change or run, such as 007 or =1.

@@ -15,7 +15,7 @@ A gift can't be previewed, recorded or imported for a day before January 1, 2000
 That needs Node 22.15 or later. Open http://127.0.0.1:8081 and sign in as that first manager. Set the time zone under Appeal, invite staff and sponsors under People, and enter the pledges. `stet run` prints each invitation instead of mailing it. The server starts with no settings too, but then nobody has an account. Any manager can demote or disable another. A manager who changes a sponsor's address to one of their own can sign in as that sponsor, and could do that to anyone else by first making them a sponsor.
 
     stet prove                # proves the claims
-    stet test --scripts       # runs the tests, and then tries the built server
+    stet test --scripts       # runs the tests, some in Chromium, and then tries the built server
     stet accept               # records the stored types, after they change
 
 ## What's proved, and what's tested
@@ -28,6 +28,7 @@ The proofs are about the server. They take Stet's store and accounts on trust, a
 **Proved of every change to the saved data, even by code that's added later** (src/state.stet and src/rules.stet). Each is also checked on every save. Of the data that an earlier release saved, only the first is checked.
 - A pledge's total, and each donor's total under it, is the sum of their matches that aren't void.
 - Every gift is from a listed donor, and a donor's total never rises past the pledge's limit.
+- No gift is recorded for a day before January 1, 2000. One that an earlier release recorded isn't held to that.
 - A new match is at most its gift, and within its pledge's dates.
 - A pledge for new donors only matches a donor who is new when the gift is recorded. That's one who isn't marked as having given before, and has no standing gift from before its first day. The match stays if they're marked later, or if an older gift is then recorded or restored.
 - No pledge matches a donor who is taken for its sponsor when the gift is recorded. That isn't asked again, even by a restore.
@@ -43,6 +44,7 @@ The proofs are about the server. They take Stet's store and accounts on trust, a
 
 **Proved of previewing and recording** (src/matching.stet, src/ledger.stet and src/desk.stet):
 - The desk's preview has an amount and a reason from every pledge, for the gift and the donor that it was asked about. Each amount is all that the pledge's terms allow, each reason is true, and the total is their sum. The sponsor's name and the terms that are shown beside each are only tested.
+- The desk gives no quote for a day before January 1, 2000. That the refusal says why is only tested.
 - A gift is saved with the amount and the day that were sent, under the chosen donor or else a new one, and with just the matches that were quoted. That a newcomer is listed with the name, address and "given before" mark that were typed is only tested.
 - A gift that has the donor, amount and day of standing gifts is only recorded if the request confirms each of those by its number. Otherwise nothing is saved, and the answer lists just those gifts. That it names who recorded each is only tested. Only the desk and an import may call the ledger's `record`.
 - However a donor splits their giving, over any days and among other people's gifts, the pieces unlock no more than one gift of the whole would have. This is proved of the function that decides a match, while the pledge's terms stay the same, nothing is voided or restored, and nothing changes whether the donor is taken for its sponsor.
@@ -85,6 +87,8 @@ That an import is saved as it was previewed is checked on every confirmation, an
 - That a gift is recorded once, and an import or a restore is saved whole and once, through lost replies, crashes and disk faults. The built server is also killed during imports of 5,000 rows (test/large_import.sh), and after 2,000 restores of one gift (test/many_restores.sh).
 - That each route refuses whom it should, even after a change of role, and that no request gets as far as breaking a rule (src/access.tests). The first of those copies one working request to each route, and can't make up a donor's id or a newcomer's name. So it runs twice, with a listed giver and with a newcomer, and each run still notes that it lacks the other kind. The second can't make up a preview's hash, so it saves no import of gifts.
 - That an open desk keeps up with other people, chooses the right donor on a bad network, and records just what its fields show (src/desk_page.tests).
+- That a repeated gift is only recorded or restored when staff tick and choose Yes, and never by Enter in a field or a second press of one key or spot (src/question_page.tests).
+- That data from the last release opens, with a gift from the year 27 and a donor whose address begins with a + (test/earlier_data.sh).
 - "Today" in the appeal's time zone, the appeal's progress, and accounts.
 
 The limit per donor relies on staff choosing the right donor. The app refuses a repeated name or address, but can't tell that someone with a new address or another name is the same person. If that happens, void the gift and record it again under the right donor.
@@ -120,4 +124,4 @@ For a hosting service, run `stet release --verify --target x86_64-linux-gnu` and
 
 An import of 5,000 rows takes under a second with a few pledges. If 40 pledges each match every row, it takes about four seconds and 400 MB. At about 80, it's more than the store saves in one change, so it's refused whole, and the file has to be split by date.
 
-Data from an earlier release opens as it is, and its void gifts can be restored. That release refuses data that this one has saved, so take a backup before you upgrade.
+Data from an earlier release opens as it is, and its void gifts can be restored. That release may refuse data that this one has saved, so take a backup before you upgrade.
