@@ -268,6 +268,8 @@ fn save_gift(
   quoted: Seen<List<Share>>,
   note: Note,
 ) -> Int {
+  proved require proposal.day.year >= 2000
+
   // A refusal saves nothing, so the quote can be checked against the gift as it would be saved.
   donor_id = match proposal.giver {
     :listed(id) => copy id
