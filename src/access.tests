@@ -3,18 +3,19 @@ import server/access_test { Customer }
 import server/request_search
 import server/scenarios { anonymous }
 import server/two_worlds
-import ./account { joined, signed_in }
+import ./account
 import ./desk { Proposal, Share, Unlisted }
 import ./donor { Donor }
-import ./donor_import { import_donors }
+import ./donor_import
 import ./donors
 import ./gift_import { Tick }
 import ./gifts
-import ./importing { file_of, import_as, rows_in }
+import ./importing { file_of, import_as, import_donors, rows_in }
+import ./logins { id_of, invited, signed_in }
 import ./main { play }
 import ./office { Office, date, march_terms, open_office, record_as }
 import ./payments
-import ./people { id_of, invited }
+import ./people
 import ./pledges
 import ./roles { Role }
 import ./terms { Terms }
@@ -180,7 +181,7 @@ const only_for_managers = """
 fn set_up_users(name: Str, giver_is_listed: Bool) -> Customer {
   // The sponsor has been staff and the clerk a manager, so each has to have lost those rights.
   ((user, sponsor_id), signed_out, admin) =
-    (invited(name, :staff), joined("old-{name}"), signed_in("admin"))
+    (invited(name, :staff), invited("old-{name}").0, signed_in("admin"))
   ((clerk, clerk_id), (leaver, leaver_id)) =
     (invited("clerk-{name}", :manager), invited("left-{name}", :staff))
   admin.send(Server.people.set_role(sponsor_id, :sponsor))

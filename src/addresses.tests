@@ -4,11 +4,12 @@ import test_tabs
 import server/scenarios {
   TestClient, anonymous, as_user, checkpoint, kill, move_clock, start, wait,
 }
-import ./account { code_mailed_to }
+import ./account
+import ./logins { code_mailed_to, follow_link, id_of, invited }
 import ./main { play }
 import ./office { Office, date, open_office }
 import ./payments
-import ./people { id_of, invited }
+import ./people
 import ./pledges
 import ./reset
 
@@ -21,11 +22,6 @@ fn change_by_page(office: Office, was: Str, now: Str) -> Text {
   code = code_mailed_to(now, since)
   tab.close()
   code
-}
-
-fn follow_link(code: Str, address: Str, password: Str) -> TestClient {
-  anonymous().send(Server.reset.set_password(code, password))
-  as_user(address).with_login(anonymous().post_call(Server.account.sign_in(address, password)))
 }
 
 fn is_dead_link(code: Str) -> Bool {
@@ -45,7 +41,7 @@ test "a sponsor whose address was mistyped can still get to their pledge"
 
     code = change_by_page(office, "ruth@exmaple.org", "ruth@example.org")
     expect is_dead_link(invitee.code)
-    listed = follow_link(code, "ruth@example.org", "a-password").send(Server.pledges.list())
+    listed = follow_link(code, "ruth@example.org").send(Server.pledges.list())
     expect listed.map(it => (it.id, it.sponsor)) == [(pledge_id, "Ruth Cole")]
     expect listed[0].matched == 100 and listed[0].paid == 40 and listed[0].owed == 60
     _ = office.give("Ann Lee", 200)
@@ -71,7 +67,7 @@ test "a contact who has left loses their open page, their link and their passwor
 
     code = change_by_page(office, "pat@example.org", "acme@example.com")
     expect is_dead_link(pats_code) and is_dead_link(reset_code)
-    acme = follow_link(code, "acme@example.com", "another-password")
+    acme = follow_link(code, "acme@example.com", password: "another-password")
     expect acme.send(Server.pledges.list()).map(it => it.sponsor) == ["Acme"]
   })
 }
@@ -99,7 +95,7 @@ test "an address that doesn't read, is taken or is unchanged is refused, and not
     expect office.manager.send(Server.people.change_address(invitee.id, from_old_screen)) fails e
       and e.message.contains("changed")
     expect office.manager.send(Server.people.list()) == everyone
-    expect follow_link(invitee.code, was, "a-password").send(Server.pledges.list()).size == 1
+    expect follow_link(invitee.code, was).send(Server.pledges.list()).size == 1
   })
 }
 
@@ -170,7 +166,7 @@ data Holder {
 fn Holder.accept(edit self, password: Str, pledge_id: Str) {
   code = @codes.pop() else return
   @codes.clear()  // A newer link has ended these.
-  session = follow_link(code, @address, password)
+  session = follow_link(code, @address, password: password)
   expect session.send(Server.pledges.list()).map(it => it.id) == [pledge_id]
   @passwords.push(password)
   @sessions.push(session)

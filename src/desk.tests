@@ -2,9 +2,9 @@ import calls { Edit }
 import tasks
 import server/scenarios { anonymous, kill, start, stored_rows }
 import ./gifts
-import ./importing { file_of, import_as, ledger_from, open_appeal, preview_of, summary }
+import ./importing { file_of, import_as, preview_of, summary }
 import ./main { play }
-import ./office { date, from_unlisted, march_terms, open_office, quote_for, record_as }
+import ./office { date, from_unlisted, march_terms, open_appeal, open_office, quote_for, record_as }
 import ./people
 
 test "pledges stack, and a split gift stops at the donor's limit" with scenarios {
@@ -123,7 +123,7 @@ test "a gift from before 2000 gets no quote and isn't recorded, however it's sen
     expect (stored_rows("gifts"), stored_rows("donors")) == before
     _ = record_as(office.sam, Proposal { ..office.proposal("Bo Chen", 5), day: date("2000-01-01") })
     _ = import_as(office.sam, file_of(["A1,Cy Diaz,,5,1/1/2000"]))
-    expect ledger_from(office, 3) == ["- Bo Chen $5", "A1 Cy Diaz $5"]
+    expect office.ledger_from(3) == ["- Bo Chen $5", "A1 Cy Diaz $5"]
   })
 }
 
@@ -260,7 +260,7 @@ test "an address that begins with a + isn't taken for a sponsor's or a donor's t
   play(() => {
     (office, acmes) = (open_appeal(), "+15550000001@tmomail.net")
     _ = office.manager.send(
-      Server.people.change_address(office.acme_id, Edit.of("acme@example.org", acmes))
+      Server.people.change_address(office.acme_id, Edit.of("acme@example.com", acmes))
     )
     own = Proposal { ..from_unlisted("Cy Diaz", acmes), amount: 20 }
     other = Proposal { ..from_unlisted("Di Fox", "+15550000002@tmomail.net"), amount: 20 }
@@ -268,7 +268,7 @@ test "an address that begins with a + isn't taken for a sponsor's or a donor's t
     expect quote_for(office.sam, other).lines[0].verdict == Verdict { amount: 20, reason: :in_full }
 
     _ = (record_as(office.sam, own), record_as(office.sam, other))
-    expect ledger_from(office, 3) == ["- Cy Diaz $20, Bolt $20", "- Di Fox $20, Acme $20, Bolt $20"]
+    expect office.ledger_from(3) == ["- Cy Diaz $20, Bolt $20", "- Di Fox $20, Acme $20, Bolt $20"]
   })
 }
 

@@ -1,16 +1,9 @@
 import extra/data_table { Query }
 import server/scenarios { TestClient, anonymous, stored_rows }
 import ./donors
-import ./importing { export_file, ledger_from, open_appeal, preview_of, rows_in, summary }
+import ./importing { donors_in, export_file, import_donors, preview_of, summary }
 import ./main { play }
-
-fn donors_in(lines: Str) -> Rows { rows_in("Name,Email\n{lines}", columns: sheet.donor_columns) }
-
-// Previews the rows and confirms them, as the page does.
-pub fn import_donors(manager: TestClient, lines: Str) -> Counts {
-  shown = manager.send(Server.donor_import.preview(donors_in(lines)))
-  manager.send(Server.donor_import.confirm(donors_in(lines), Seen.of(shown.fingerprint)))
-}
+import ./office { open_appeal }
 
 fn changes_in(shown: Preview) -> List<Text> {
   shown.lines.map(line => match line.outcome {
@@ -32,7 +25,7 @@ test "past donors are marked, and listed if need be, and no recorded match chang
     expect listed.map(it => "{it.name} <{it.email}> {it.gift_count}")
       == ["Ann Lee <ann@x.org> 1", "Bo Chen <> 1", "Cy Diaz <cy@x.org> 0"]
     expect listed.all(it => office.sam.send(Server.donors.one(it.id)).details.gave_before)
-    expect ledger_from(office, 2) == ["- Bo Chen $50, Acme $50, Bolt $50"]
+    expect office.ledger_from(2) == ["- Bo Chen $50, Acme $50, Bolt $50"]
 
     marked = stored_rows("donors")
     expect import_donors(office.manager, lines) == Counts { listed: 0, marked: 0 }

@@ -5,12 +5,9 @@ import ./desk { Unlisted }
 import ./donor { Donor }
 import ./donors
 import ./gifts
-import ./importing {
-  confirming, export_file, file_of, import_as, ledger_from, open_appeal, preview_of, rows_in,
-  summary,
-}
+import ./importing { confirming, export_file, file_of, import_as, preview_of, rows_in, summary }
 import ./main { play }
-import ./office { date, from_unlisted, march_terms, record_as }
+import ./office { date, from_unlisted, march_terms, open_appeal, record_as }
 import ./statements
 
 with scenarios
@@ -33,7 +30,7 @@ test "an export is previewed without saving anything, and then recorded oldest f
 
     expect office.sam.send(confirming(export_file, shown))
       == Imported { first: 3, count: 4, given: 1_500, unlocked: 650 }
-    expect ledger_from(office, 3) == [
+    expect office.ledger_from(3) == [
       "A2 Cy Diaz $100, Acme $100, Bolt $100",
       "A1 Acme Giving, Inc. $1,000, Bolt $150",
       "A3 Ann Lee $200, Acme $150",
@@ -42,7 +39,7 @@ test "an export is previewed without saving anything, and then recorded oldest f
     expect office.sam.send(Server.donors.list(Query {})).rows
         .map(it => "{it.name} <{it.email}> {it.gift_count}")
       == [
-        "Acme Giving, Inc. <acme@example.org> 1",
+        "Acme Giving, Inc. <acme@example.com> 1",
         "Ann Lee <ann@x.org> 2",
         "Bo Chen <> 1",
         "Cy Diaz <cy@x.org> 2",
@@ -67,7 +64,7 @@ test "a reference that's taken, even by a void gift or an earlier row, leaves it
       "7: is row 6",
     ]
     expect import_as(office.sam, again, ticks: ticks).count == 1
-    expect ledger_from(office, 7) == ["A5 Di Fox $40, Acme $40, Bolt $40"]
+    expect office.ledger_from(7) == ["A5 Di Fox $40, Acme $40, Bolt $40"]
   })
 }
 
@@ -261,7 +258,7 @@ test "addresses that begin with a + are different donors', and a later + still b
     ])
     expect preview_of(office.sam, file).newcomer_count == 2
     _ = import_as(office.sam, file)
-    expect ledger_from(office, 3) == [
+    expect office.ledger_from(3) == [
       "P1 Cy Diaz $250, Acme $250, Bolt $250",
       "P2 Di Fox $200, Acme $200",
       "P3 Cy Diaz $30",

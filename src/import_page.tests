@@ -2,9 +2,9 @@
 import test_tabs { BrowserTab, css, wait }
 import server/scenarios { TestClient, stored_rows }
 import ./desk { Proposal }
-import ./importing { export_file, file_of, import_as, ledger_from, open_appeal }
+import ./importing { export_file, file_of, import_as }
 import ./main { play }
-import ./office { date, record_as }
+import ./office { date, open_appeal, record_as }
 
 with scenarios, test_tabs
 
@@ -100,7 +100,7 @@ test "a row whose amount a comma has split needs attention, and is imported once
 
     choose(tab, file.replace("$1,250.50", `"$1,250.50"`))
     tab.click("Import 1 gift")
-    expect ledger_from(office, 3) == [
+    expect office.ledger_from(3) == [
       "A2 Di Fox $40, Acme $40, Bolt $40",
       "A3 Ed Gray $10, Acme $10, Bolt $10",
       "A1 Cy Diaz $1,250.50, Acme $250, Bolt $200",
@@ -121,7 +121,7 @@ test "a value under no column's name, an empty cell too many and 0,250 each need
     tab = previewing(office.sam, file)
     expect figures(tab) == "1 1 $0.25 $0.50 4 3 0 3"
     tab.click("Import 1 gift")
-    expect ledger_from(office, 3) == ["A3 Ed Gray $0.25, Acme $0.25, Bolt $0.25"]
+    expect office.ledger_from(3) == ["A3 Ed Gray $0.25, Acme $0.25, Bolt $0.25"]
   })
 }
 
@@ -145,7 +145,7 @@ test "a row from the year 27 needs attention, leaves its donor new, and can be m
 
     choose(tab, file.replace("0027", "2027"))
     tab.click("Import 1 gift")
-    expect ledger_from(office, 3)
+    expect office.ledger_from(3)
       == ["A2 Cy Diaz $60, Acme $60, Bolt $60", "A1 Cy Diaz $100, Acme $100, Bolt $100"]
     expect office.matched() == [310, 210]
   })
@@ -193,7 +193,7 @@ test "a tick updates the preview, and has to be made again if there's another gi
     tab.click(first)
     wait(1s)
     tab.click("Import 3 gifts")
-    expect ledger_from(office, 4)[0] == "C1 Ann Lee $100, Acme $50"
+    expect office.ledger_from(4)[0] == "C1 Ann Lee $100, Acme $50"
   })
 }
 

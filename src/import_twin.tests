@@ -6,9 +6,9 @@ import ../share/money { Amount, Usd }
 import ./desk { Giver, Proposal, Unlisted }
 import ./donors
 import ./gift_import { Earlier, Tick }
-import ./importing { file_of, import_as, ledger_from, open_appeal, preview_of }
+import ./importing { file_of, import_as, preview_of }
 import ./main { play }
-import ./office { Office, date, record_as }
+import ./office { Office, date, open_appeal, record_as }
 
 type Pick = Int where 0 <= it <= 3
 type DayNumber = Int where 0 <= it <= 4
@@ -20,7 +20,7 @@ type File = List<Drawn> where it.size <= 16
 // Ann and Bo are listed, and Acme is a sponsor. The days are too early, before the pledges, the
 // listed donors' day, today and tomorrow.
 const names: List<Text> = ["Ann Lee", "Bo Chen", "Cy Diaz", "Acme"]
-const addresses: List<Text> = ["", "ann@x.org", "cy@x.org", "acme@example.org"]
+const addresses: List<Text> = ["", "ann@x.org", "cy@x.org", "acme@example.com"]
 const amounts: List<Amount> = [50, 100, 0.01, 199.99]
 const days: List<Text> = ["1999-12-31", "2027-02-19", "2027-02-25", "2027-03-01", "2027-03-02"]
 
@@ -63,7 +63,7 @@ fn type_in(office: Office, row: Drawn, confirms_repeats: Bool) -> Bool {
 
 // Each gift's donor, day and matches, each donor's details and totals, and each pledge's total.
 fn books_of(office: Office) -> (List<Text>, List<Text>, List<Usd>) {
-  gift_lines = ledger_from(office, 1).map(line => Text(line.cut(' ').1 else ""))
+  gift_lines = office.ledger_from(1).map(line => Text(line.cut(' ').1 else ""))
   donor_lines = office.sam.send(Server.donors.list(Query {})).rows.map(listed => {
     history = office.sam.send(Server.donors.one(listed.id))
     given = history.gifts.map(gift => "{gift.number} on {gift.received}").join(", ")
@@ -92,7 +92,7 @@ test "an import leaves what typing its rows in at the desk would" (
     }
 
     imported = books_of(office)
-    references = ledger_from(office, 3).map(line => Text(line.cut(' ').0))
+    references = office.ledger_from(3).map(line => Text(line.cut(' ').0))
   })
 
   play(() => {

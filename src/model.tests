@@ -5,21 +5,20 @@ import time { Date }
 import extra/data_table { Query }
 import server/scenarios { TestClient, anonymous, checkpoint, kill, start }
 import ../share/money { Amount, Usd }
-import ./account { UserName, mailed_code, signed_in }
+import ./account { UserName }
 import ./desk { Giver, Proposal, Unlisted }
 import ./donor { Donor, DonorName }
-import ./donor_import { import_donors }
 import ./donors
 import ./gift_import { Earlier, Tick }
 import ./gifts
-import ./importing { confirming, file_of, preview_of }
+import ./importing { confirming, file_of, import_donors, preview_of }
+import ./logins { address_of, code_mailed_to, follow_link, invited }
 import ./main { play }
 import ./matching { Reason }
 import ./office { Office, date, march_terms, open_office, quote_for }
 import ./payments
-import ./people { invited }
+import ./people
 import ./pledges
-import ./reset
 import ./state { VoidReason }
 import ./statements
 import ./terms { Terms }
@@ -408,18 +407,15 @@ fn Run.name_sponsor_after(edit self, sponsor: Int, donor: Int) {
 
 fn Run.change_address(edit self, sponsor: Int) {
   (id, since) = (copy @sponsors[sponsor].1, checkpoint())
-  mailboxes: List<Text> = [["acme", "bolt"][sponsor], "donor+{sponsor}"]
+  (own, donors_own) = (address_of(["acme", "bolt"][sponsor]), address_of("donor+{sponsor}"))
   (was, now) = if @model.has_donors_address[sponsor] {
-    (mailboxes[1], mailboxes[0])
+    (donors_own, own)
   } else {
-    (mailboxes[0], mailboxes[1])
+    (own, donors_own)
   }
 
-  _ = @office.manager.send(
-    Server.people.change_address(id, Edit.of("{was}@example.com", "{now}@example.com"))
-  )
-  anonymous().send(Server.reset.set_password(mailed_code(now, since), "a-password"))
-  @sponsors[sponsor].0 = signed_in(now)
+  _ = @office.manager.send(Server.people.change_address(id, Edit.of(was, now)))
+  @sponsors[sponsor].0 = follow_link(code_mailed_to(now, since), now)
   @model.has_donors_address[sponsor] = not @model.has_donors_address[sponsor]
 }
 

@@ -1,13 +1,14 @@
-// What the scenes share. Each starts on March 1, 2027.
+// What the scenes share, apart from signing in (logins.tests) and files to import
+// (importing.tests). Each starts on March 1, 2027.
 import calls { Seen }
 import time { Date }
 import server/scenarios { TestClient, checkpoint }
-import ../share/money { Amount, Usd }
-import ./account { code_mailed_to, signed_in }
+import ../share/money { Amount, Usd, dollars }
 import ./desk { Giver, Preview, Proposal, Unlisted }
 import ./donors
 import ./gifts { RestoreOutcome }
-import ./people { invited }
+import ./logins { code_mailed_to, invited, signed_in }
+import ./people
 import ./pledges { PledgeView }
 import ./state { Gift, VoidReason }
 import ./terms { Terms, Title }
@@ -18,6 +19,29 @@ pub data Office { manager: TestClient, sam: TestClient, acme: TestClient, acme_i
 pub fn open_office() -> Office {
   (acme, acme_id) = invited("Acme")
   Office { manager: signed_in("admin"), sam: invited("Sam", :staff).0, acme, acme_id }
+}
+
+// Two pledges run from February 20. Acme's has a cap of $1,000 and a limit of $250, and Bolt's has
+// $300 for new donors. On February 25, Ann Lee, who had given before, gave $100, and Bo Chen $50.
+// So Acme has matched $150, and Bolt $50.
+pub fn open_appeal() -> Office {
+  office = open_office()
+  for terms in [
+    march_terms(office.acme_id, donor_limit: 250),
+    march_terms(invited("Bolt").1, title: "New friends", cap: 300, new_donors_only: true),
+  ] {
+    _ = office.add_pledge(Terms { ..terms, starts: date("2027-02-20") })
+  }
+
+  ann = Unlisted { name: "Ann Lee", email: "ann@x.org", gave_before: true }
+  _ = record_as(office.sam, Proposal {
+    giver: :unlisted(ann),
+    amount: 100,
+    day: date("2027-02-25"),
+  })
+
+  _ = record_as(office.sam, office.bos_gift())
+  office
 }
 
 pub fn date(text: Str) -> Date { Date.parse(text) else panic("that isn't a date") }
@@ -86,6 +110,11 @@ pub fn Office.proposal(self, name: Str, amount: Amount) -> Proposal {
   Proposal { giver, amount, day: date("2027-03-01") }
 }
 
+// Gift 2 of `open_appeal`, to be entered again or for another day.
+pub fn Office.bos_gift(self, day: Str = "2027-02-25") -> Proposal {
+  Proposal { ..@proposal("Bo Chen", 50), day: date(day) }
+}
+
 // A gift of $10 on March 1, from someone who is typed in.
 pub fn from_unlisted(name: Str, address: Str) -> Proposal {
   Proposal {
@@ -133,5 +162,15 @@ pub fn Office.history(self, number: Int) -> List<Text> {
   @sam.send(Server.gifts.one(number)).history.map(event => match event {
     :voided(act) => "{act.by} voided: {act.note}"
     :restored(act) => "{act.by} restored: {act.note}"
+  })
+}
+
+// A line for each gift from `first` on, with its reference, its donor and its matches.
+pub fn Office.ledger_from(self, first: Int) -> List<Text> {
+  count = @sam.send(Server.gifts.as_csv()).lines().size - 1
+  List.filled_by(count + 1 - first, offset => {
+    saved = @sam.send(Server.gifts.one(first + offset))
+    matches = saved.matches.map(made => ", {made.sponsor} {dollars(made.amount)}").join("")
+    "{saved.reference else "-"} {saved.gift.donor} {dollars(saved.gift.amount)}{matches}"
   })
 }

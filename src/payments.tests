@@ -1,9 +1,9 @@
 import calls { Edit }
 import test_tabs { css }
 import server/scenarios { wait }
+import ./logins { invited }
 import ./main { play }
 import ./office { date, march_terms, open_office }
-import ./people { invited }
 import ./terms { Terms }
 import ./pledges
 

@@ -1,27 +1,14 @@
 import calls { Edit }
 import test_tabs { open_tab }
 import server/scenarios { TestClient, anonymous, checkpoint, kill, start }
-import ./account { mailed_code, signed_in }
+import ./account
+import ./logins { code_mailed_to, follow_link, id_of, invited, signed_in }
 import ./main { play }
 import ./office { march_terms, open_office, quote_for }
 import ./people
 import ./reset
 import ./roles { Role }
 import ./donors
-
-// Returns someone whom the manager has invited, and their account's id.
-pub fn invited(name: Str, role: Role = :sponsor) -> (TestClient, Text) {
-  (admin, since) = (signed_in("admin"), checkpoint())
-  admin.send(Server.people.invite(name, "{name.lower_ascii()}@example.com", role))
-  anonymous().send(Server.reset.set_password(mailed_code(name, since), "a-password"))
-  (signed_in(name), id_of(admin, name))
-}
-
-pub fn id_of(staff: TestClient, name: Str) -> Text {
-  everyone = staff.send(Server.people.list())
-  copy (everyone.first_where(it => it.email == "{name.lower_ascii()}@example.com")
-    else panic("not listed")).id
-}
 
 test "a manager invites someone as staff, demotes them, and disables them"
     with scenarios, test_tabs {
@@ -33,9 +20,8 @@ test "a manager invites someone as staff, demotes them, and disables them"
     office.type("Their email", "ann@example.com")
     office.type("Their role", "staff")
     office.click("Invite")
-    anonymous().send(Server.reset.set_password(mailed_code("ann", since), "a-password"))
 
-    ann = signed_in("ann")
+    ann = follow_link(code_mailed_to("ann@example.com", since), "ann@example.com")
     expect ann.send(Server.account.me()).is_staff
     office.click("Manage ann@example.com")
     office.click("Make ann@example.com sponsor")
@@ -118,7 +104,7 @@ test "an invitation's link ends if it's withdrawn, disabled or sent again" with 
   play(() => {
     (manager, since) = (signed_in("admin"), checkpoint())
     manager.send(Server.people.invite("Cy", "cy@example.com", :manager))
-    (code, id) = (mailed_code("cy", since), id_of(manager, "cy"))
+    (code, id) = (code_mailed_to("cy@example.com", since), id_of(manager, "cy"))
     match ending {
       "withdrawn" => manager.send(Server.people.withdraw(id))
       "disabled" => manager.send(Server.people.set_disabled(id, true))

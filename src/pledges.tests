@@ -1,8 +1,8 @@
 import test_tabs { css }
 import server/scenarios { anonymous }
+import ./logins { invited }
 import ./main { play }
 import ./office { date, march_terms, open_office }
-import ./people { invited }
 
 test "staff see every pledge, a sponsor their own, and a visitor none" with scenarios {
   play(() => {

@@ -1,12 +1,11 @@
 // The question whether a gift is separate, at the desk and in a restore. Only a Yes answers it.
 import test_tabs { BrowserTab, css, role }
 import server/scenarios { wait }
-import ./desk { Proposal }
 import ./desk_page { choose_yes, describe_gift }
 import ./gifts
-import ./importing { import_as, open_appeal }
+import ./importing { import_as }
 import ./main { play }
-import ./office { Office, date, march_terms, record_as }
+import ./office { Office, date, march_terms, open_appeal, record_as }
 
 with scenarios, test_tabs
 
@@ -186,7 +185,7 @@ test "a tick isn't kept for the next time that the question is asked" {
 type Asking = once | again_for_a_newer_gift | again_for_an_older_gift
 
 fn ask(office: Office, tab: BrowserTab, place: Place, asking: Asking) {
-  again = Proposal { ..office.proposal("Bo Chen", 50), day: date("2027-02-25") }
+  again = office.bos_gift()
   (older, newer) = (place.repeated, place.repeated + 1)
   if asking is :again_for_an_older_gift {
     _ = record_as(office.sam, again, separate_from: [older])

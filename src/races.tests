@@ -4,21 +4,19 @@ import calls { Edit, Seen }
 import tasks
 import server/scenarios { Reply, anonymous, as_user, checkpoint, power_loss, start, stored_rows }
 import ../share/money { Amount }
+import ./account
 import ./desk { Repeat, Share }
 import ./donor_import
 import ./gifts
-import ./importing {
-  confirming, export_file, ledger_from, open_appeal, preview_of, rows_in, summary,
-}
+import ./importing { confirming, donors_in, export_file, preview_of, summary }
+import ./logins { code_mailed_to, invited }
 import ./main { play }
-import ./office { date, march_terms, open_office, quote_for, record_as }
+import ./office { date, march_terms, open_appeal, open_office, quote_for, record_as }
 import ./payments
-import ./people { invited }
+import ./people
 import ./pledges
-import ./terms { Terms }
-import ./account { mailed_code }
 import ./reset
-import ../share/sheet
+import ./terms { Terms }
 
 with scenarios
 
@@ -212,7 +210,7 @@ test "an address gets nothing by signing in or using its link just as it's repla
     (office, since) = (open_office(), checkpoint())
     _ = office.add_pledge(march_terms(office.acme_id))
     anonymous().send(Server.reset.send_link("acme@example.com"))
-    code = mailed_code("acme", since)
+    code = code_mailed_to("acme@example.com", since)
     changing =
       Server.people.change_address(office.acme_id, Edit.of("acme@example.com", "pat@example.org"))
     entering = if uses_link {
@@ -306,7 +304,7 @@ test "a donor who is in both kinds of import at once is listed once" {
   set_time_limit(5m)
   play(() => {
     office = open_appeal()
-    rows = rows_in("Name,Email\nCy Diaz,cy@x.org", columns: sheet.donor_columns)
+    rows = donors_in("Cy Diaz,cy@x.org")
     previewed = Seen.of(office.manager.send(Server.donor_import.preview(rows)).fingerprint)
     gifts = confirming(export_file, preview_of(office.sam, export_file))
     (sams, managers) = race(
@@ -333,7 +331,7 @@ test "whatever fails during an import, it's saved whole or not at all, and only 
     expect counts == [6, 4, 8] or (counts == [2, 2, 3] and not was_acknowledged)
     done = sam.send(call)
     expect (done.first, done.count) == (3, 4) and office.matched() == [550, 300]
-    expect ledger_from(office, 6) == ["A4 Cy Diaz $200, Acme $150"]
+    expect office.ledger_from(6) == ["A4 Cy Diaz $200, Acme $150"]
   })
 }
 

@@ -1,13 +1,11 @@
 // Restoring a gift from its page.
 import test_tabs { BrowserTab, css }
 import server/scenarios { TestClient, wait }
-import ./desk { Proposal }
 import ./desk_page { choose_yes }
 import ./gifts
-import ./importing { open_appeal }
+import ./logins { invited }
 import ./main { play }
-import ./office { Office, date, record_as }
-import ./people { invited }
+import ./office { Office, date, open_appeal, record_as }
 
 with scenarios, test_tabs
 
@@ -117,8 +115,7 @@ test "the page asks before it restores a gift that has been recorded again" {
   is_separate = each(false, true)
   play(() => {
     office = after_a_void()
-    again = Proposal { ..office.proposal("Bo Chen", 50), day: date("2027-02-25") }
-    _ = record_as(office.manager, again)
+    _ = record_as(office.manager, office.bos_gift())
     tab = open_form(office.sam)
     tab.click("Restore it")
     expect tab.texts(css(".repeats li")) == ["Gift #3, recorded by Manager"]

@@ -9,11 +9,11 @@ import ./desk { Proposal, Repeat }
 import ./donor { Donor }
 import ./donors
 import ./gifts
-import ./importing { file_of, import_as, ledger_from, open_appeal, preview_of, summary }
+import ./importing { file_of, import_as, preview_of, summary }
+import ./logins { invited }
 import ./main { play }
-import ./office { Office, date, march_terms, quote_for, record_as }
+import ./office { Office, date, march_terms, open_appeal, quote_for, record_as }
 import ./payments
-import ./people { invited }
 import ./pledges
 import ./statements
 import ./terms { Terms }
@@ -66,7 +66,7 @@ test "a restored gift has its old number and its old line, and uses its donor's 
     void(office, 1)
     expect office.give("Cy Diaz", 20) == 3
     restore(office, 1)
-    expect ledger_from(office, 3) == ["- Cy Diaz $20, Acme $20, Bolt $20"]
+    expect office.ledger_from(3) == ["- Cy Diaz $20, Acme $20, Bolt $20"]
     expect acmes_statement(office) == [(100, 100, false), (50, 150, false), (20, 170, false)]
     quote = quote_for(office.sam, office.proposal("Ann Lee", 200))
     expect quote.lines.map(line => line.verdict.amount) == [150, 0]
@@ -80,7 +80,7 @@ test "a restored gift that was imported still has its reference" {
     _ = import_as(office.sam, file)
     void(office, 3)
     restore(office, 3)
-    expect ledger_from(office, 3) == ["A7 Di Fox $40, Acme $40, Bolt $40"]
+    expect office.ledger_from(3) == ["A7 Di Fox $40, Acme $40, Bolt $40"]
     found = office.sam.send(Server.gifts.list(Query { search: "A7" })).rows
     expect found.map(it => (it.number, it.is_void)) == [(3, false)]
     expect summary(preview_of(office.sam, file)) == ["2: is gift 3"]
@@ -105,7 +105,7 @@ test "a restored gift gains nothing from a pledge that was entered or raised sin
     _ = office.add_pledge(Terms { ..cogs, starts: date("2027-02-20") })
     amend(office, 0, was => Terms { ..was, donor_limit: 500 })
     for number in [2, 3] { restore(office, number) }
-    expect ledger_from(office, 2)
+    expect office.ledger_from(2)
       == ["- Bo Chen $50, Acme $50, Bolt $50", "- Ann Lee $200, Acme $150"]
     expect owed(office) == [300, 50, 0]
   })
@@ -239,10 +239,6 @@ fn correct_bo(office: Office, change: fn(Donor) -> Donor) {
   _ = office.sam.send(Server.donors.update(bo.id, Edit.of(bo.details, change(bo.details))))
 }
 
-fn bos_gift(office: Office, day: Str) -> Proposal {
-  Proposal { ..office.proposal("Bo Chen", 50), day: date(day) }
-}
-
 test "a pledge for new donors doesn't get back a match for one who turned out not to be" {
   is_marked = each(false, true)
   play(() => {
@@ -251,7 +247,7 @@ test "a pledge for new donors doesn't get back a match for one who turned out no
     if is_marked {
       correct_bo(office, was => Donor { ..was, gave_before: true })
     } else {
-      _ = record_as(office.sam, bos_gift(office, "2027-02-19"))
+      _ = record_as(office.sam, office.bos_gift(day: "2027-02-19"))
     }
 
     expect_refused(office, 2, "only for new donors")
@@ -261,7 +257,7 @@ test "a pledge for new donors doesn't get back a match for one who turned out no
 test "restoring a gift from before a pledge leaves its donor's matches, and ends their being new" {
   play(() => {
     office = open_appeal()
-    void(office, record_as(office.sam, bos_gift(office, "2027-02-19")))
+    void(office, record_as(office.sam, office.bos_gift(day: "2027-02-19")))
     _ = office.give("Bo Chen", 10)
     restore(office, 3)
     expect office.matched() == [160, 60]
@@ -283,7 +279,7 @@ test "a gift that was recorded again is only restored if staff say that each is 
   play(() => {
     office = open_appeal()
     void(office, 2)
-    again = bos_gift(office, "2027-02-25")
+    again = office.bos_gift()
     _ = record_as(office.manager, again)
     expect office.sam.send(office.restoring(2))
       == :repeats([Repeat { number: 3, recorded_by: "Manager" }])

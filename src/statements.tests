@@ -1,9 +1,9 @@
 import test_tabs { css }
 import server/scenarios { wait }
 import ./gifts
+import ./logins { invited }
 import ./main { play }
 import ./office { march_terms, open_office }
-import ./people { invited }
 import ./pledges
 
 test "someone else's pledge looks like one that doesn't exist" with scenarios {
