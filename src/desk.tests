@@ -1,5 +1,4 @@
 import calls { Edit }
-import tasks
 import server/scenarios { anonymous, kill, start, stored_rows }
 import ./gifts
 import ./importing { file_of, import_as, preview_of, summary }
@@ -140,29 +139,6 @@ test "neither a sponsor nor a visitor can preview or record a gift, or look for 
       expect stored_rows("gifts").size == if status == 200 { 2 } else { 1 }
     }
   })
-}
-
-test "of two gifts that arrive together, the second is told what's left of the cap" with scenarios {
-  set_time_limit(5m)
-  simulate(only: [], () => play(() => {
-    office = open_office()
-    pledge_id = office.add_pledge(march_terms(office.acme_id, cap: 150))
-    (callers, proposals) = (
-      [copy office.sam, copy office.manager],
-      [office.proposal("Ann", 100), office.proposal("Bo", 100)],
-    )
-    quoted: List<Share> = [Share { pledge_id, amount: 100 }]
-    replies = tasks.map_index(
-      2,
-      i => callers[i].post_call(Server.desk.record(proposals[i], Seen.of(quoted), "")),
-    )
-    expect replies.count(reply => reply.status() == 200) == 1
-    second =
-      replies.find_where(reply => reply.contains("now unlocks $50.")) else panic("one is told")
-    expect office.matched() == [100]
-    expect record_as(callers[second], proposals[second]) == 2
-    expect office.matched() == [150]
-  }))
 }
 
 test "a gift is recorded once, even if it's sent again after the server is killed" with scenarios {

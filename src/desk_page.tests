@@ -1,4 +1,4 @@
-// The gift desk, as staff use it.
+// The gift desk, as staff use it. Its question about a repeated gift is in question_page.tests.
 import calls { Edit }
 import email { Email }
 import test_tabs { BrowserTab, css }
@@ -6,25 +6,12 @@ import server/scenarios { move_clock, stored_rows, wait }
 import ./donors
 import ./gifts
 import ./main { play }
-import ./office { Office, date, from_unlisted, march_terms, open_office, record_as }
+import ./office { Office, date, describe_gift, from_unlisted, march_terms, open_office, record_as }
 import ./people
 import ./pledges
 import ./terms { Terms }
 
 const not_listed = "Someone who isn't on the list"
-
-pub fn describe_gift(tab: BrowserTab, typed: Str, option: Str, amount: Str) {
-  tab.type("Donor", typed)
-  tab.click(css("[role=option] > *", text: option))
-  tab.type("Amount", amount)
-  expect not tab.screen().contains("may not have been saved")
-}
-
-// Answers the question whether a gift is separate.
-pub fn choose_yes(tab: BrowserTab) {
-  tab.click("I've checked that it isn't the same payment")
-  tab.click("Yes, it's a separate gift")
-}
 
 test "a preview gives each pledge's amount and reason" with scenarios, test_tabs {
   play(() => {
@@ -158,65 +145,6 @@ test "a gift whose reply is lost is recorded once" with scenarios, test_tabs {
     wait(10s)
     expect tab.is_visible("Gift #1 is recorded. Its $100 unlocked $100.")
     expect office.matched() == [100] and stored_rows("gifts").size == 1
-  })
-}
-
-test "a check that's entered twice isn't recorded until staff say that it's a separate gift"
-    with scenarios, test_tabs {
-  play(() => {
-    office = open_office()
-    _ = (office.add_two_pledges(), office.give("Ann Lee", 100))
-    tab = office.manager.open_tab("/")
-    describe_gift(tab, "Ann Lee", "Ann Lee", "100")
-    tab.click("Record this gift")
-    expect office.matched() == [100, 100] and stored_rows("gifts").size == 1
-    expect tab.texts(css(".repeats li")) == ["Gift #1, recorded by Sam"]
-    choose_yes(tab)
-    expect tab.is_visible("Gift #2 is recorded. Its $100 unlocked $200.")
-  })
-}
-
-test "a Yes covers only the gifts that were shown, and a No or a new amount drops the question"
-    with scenarios, test_tabs {
-  play(() => {
-    office = open_office()
-    _ = office.give("Ann Lee", 100)
-    tab = office.manager.open_tab("/")
-    describe_gift(tab, "Ann Lee", "Ann Lee", "100")
-    tab.click("Record this gift")
-    expect tab.is_focused("No, don't record it")
-    tab.press("enter")
-    tab.click("Record this gift")
-    tab.type("Amount", "10")
-    expect not tab.is_visible("Is this a separate gift?")
-    tab.type("Amount", "100")
-    tab.click("Record this gift")
-
-    _ = office.give("Ann Lee", 100, separate_from: [1])
-    wait(3s)
-    choose_yes(tab)
-    expect tab.texts(css(".repeats li")) == ["Gift #1, recorded by Sam", "Gift #2, recorded by Sam"]
-    expect stored_rows("gifts").size == 2 and tab.is_focused("No, don't record it")
-    choose_yes(tab)
-    expect tab.is_visible("Gift #3 is recorded. Its $100 unlocked $0.")
-  })
-}
-
-test "a listed donor's gift whose reply is lost is one gift, with no question about itself"
-    with scenarios, test_tabs {
-  is_repeat = each(false, true)
-  play(() => {
-    office = open_office()
-    _ = (office.add_two_pledges(), office.give("Ann Lee", if is_repeat { 100 } else { 5 }))
-    tab = office.sam.open_tab("/")
-    describe_gift(tab, "Ann Lee", "Ann Lee", "100")
-    if is_repeat { tab.click("Record this gift") }
-    tab.set_network(:lost_reply(1))
-    if is_repeat { choose_yes(tab) } else { tab.click("Record this gift") }
-    expect not tab.screen().contains("Gift #2, recorded by")
-    wait(10s)
-    expect tab.is_visible("Gift #2 is recorded. Its $100 unlocked $200.")
-    expect stored_rows("gifts").size == 2
   })
 }
 

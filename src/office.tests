@@ -1,6 +1,7 @@
 // What the scenes share, apart from signing in (logins.tests) and files to import
 // (importing.tests). Each starts on March 1, 2027.
 import calls { Seen }
+import test_tabs { BrowserTab, css }
 import time { Date }
 import server/scenarios { TestClient, checkpoint }
 import ../share/money { Amount, Usd, dollars }
@@ -144,6 +145,14 @@ pub fn record_as(staff: TestClient, proposal: Proposal, separate_from: List<Int>
 
 pub fn Office.give(self, name: Str, amount: Amount, separate_from: List<Int> = []) -> Int {
   record_as(@sam, @proposal(name, amount), separate_from: separate_from)
+}
+
+// Fills in the desk's donor and amount. `option` is the one to pick, of those that `typed` finds.
+pub fn describe_gift(tab: BrowserTab, typed: Str, option: Str, amount: Str) {
+  tab.type("Donor", typed)
+  tab.click(css("[role=option] > *", text: option))
+  tab.type("Amount", amount)
+  expect not tab.screen().contains("may not have been saved")
 }
 
 // The call that the gift's page would make, if it were opened now.

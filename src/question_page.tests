@@ -1,11 +1,10 @@
 // The question whether a gift is separate, at the desk and in a restore. Only a Yes answers it.
 import test_tabs { BrowserTab, css, role }
-import server/scenarios { wait }
-import ./desk_page { choose_yes, describe_gift }
+import server/scenarios { stored_rows, wait }
 import ./gifts
-import ./importing { import_as }
+import ./importing { file_of, import_as }
 import ./main { play }
-import ./office { Office, date, march_terms, open_appeal, record_as }
+import ./office { Office, describe_gift, march_terms, open_appeal, open_office, record_as }
 
 with scenarios, test_tabs
 
@@ -23,7 +22,7 @@ table Place | button: Str        | last_field: Str  | repeated: Int {
 fn Place.open(self, office: Office) -> BrowserTab {
   if self is :restore {
     office.sam.send(Server.gifts.void(2, "Check bounced"))
-    _ = import_as(office.sam, "Reference,Name,Email,Amount,Received\nA1,Bo Chen,,50,2/25/2027")
+    _ = import_as(office.sam, file_of(["A1,Bo Chen,,50,2/25/2027"]))
   }
 
   tab = office.sam.open_tab(if self is :restore { "/gifts/2" } else { "/" })
@@ -40,6 +39,88 @@ fn Place.fill_in(self, tab: BrowserTab) {
     tab.type("Date received", "2027-02-25")
   }
 }
+
+fn choose_yes(tab: BrowserTab) {
+  tab.click("I've checked that it isn't the same payment")
+  tab.click(yes)
+}
+
+// ## When it's asked, and what each answer does
+
+test "a check that's entered twice isn't recorded until staff say that it's a separate gift" {
+  play(() => {
+    office = open_office()
+    _ = (office.add_two_pledges(), office.give("Ann Lee", 100))
+    tab = office.manager.open_tab("/")
+    describe_gift(tab, "Ann Lee", "Ann Lee", "100")
+    tab.click("Record this gift")
+    expect office.matched() == [100, 100] and stored_rows("gifts").size == 1
+    expect tab.texts(css(".repeats li")) == ["Gift #1, recorded by Sam"]
+    choose_yes(tab)
+    expect tab.is_visible("Gift #2 is recorded. Its $100 unlocked $200.")
+  })
+}
+
+test "a Yes covers only the gifts that were shown, and a No or a new amount drops the question" {
+  play(() => {
+    office = open_office()
+    _ = office.give("Ann Lee", 100)
+    tab = office.manager.open_tab("/")
+    describe_gift(tab, "Ann Lee", "Ann Lee", "100")
+    tab.click("Record this gift")
+    expect tab.is_focused("No, don't record it")
+    tab.press("enter")
+    tab.click("Record this gift")
+    tab.type("Amount", "10")
+    expect not tab.is_visible("Is this a separate gift?")
+    tab.type("Amount", "100")
+    tab.click("Record this gift")
+
+    _ = office.give("Ann Lee", 100, separate_from: [1])
+    wait(3s)
+    choose_yes(tab)
+    expect tab.texts(css(".repeats li")) == ["Gift #1, recorded by Sam", "Gift #2, recorded by Sam"]
+    expect stored_rows("gifts").size == 2 and tab.is_focused("No, don't record it")
+    choose_yes(tab)
+    expect tab.is_visible("Gift #3 is recorded. Its $100 unlocked $0.")
+  })
+}
+
+test "a listed donor's gift whose reply is lost is one gift, with no question about itself" {
+  is_repeat = each(false, true)
+  play(() => {
+    office = open_office()
+    _ = (office.add_two_pledges(), office.give("Ann Lee", if is_repeat { 100 } else { 5 }))
+    tab = office.sam.open_tab("/")
+    describe_gift(tab, "Ann Lee", "Ann Lee", "100")
+    if is_repeat { tab.click("Record this gift") }
+    tab.set_network(:lost_reply(1))
+    if is_repeat { choose_yes(tab) } else { tab.click("Record this gift") }
+    expect not tab.screen().contains("Gift #2, recorded by")
+    wait(10s)
+    expect tab.is_visible("Gift #2 is recorded. Its $100 unlocked $200.")
+    expect stored_rows("gifts").size == 2
+  })
+}
+
+test "the page asks before it restores a gift that has been recorded again" {
+  is_separate = each(false, true)
+  play(() => {
+    office = open_appeal()
+    office.sam.send(Server.gifts.void(2, "Check bounced"))
+    _ = record_as(office.manager, office.bos_gift())
+    tab = office.sam.open_tab("/gifts/2")
+    Place.restore.fill_in(tab)
+    tab.click("Restore it")
+    expect tab.texts(css(".repeats li")) == ["Gift #3, recorded by Manager"]
+    expect tab.is_focused("No, don't restore it") and office.matched() == [150, 50]
+    if is_separate { choose_yes(tab) } else { tab.click("No, don't restore it") }
+    expect tab.count(css("dialog")) == 0
+    expect office.matched() == if is_separate { [200, 100] } else { [150, 50] }
+  })
+}
+
+// ## No Yes by accident
 
 test "Enter in a restore's reason leaves the question open, and the keyboard can then choose Yes" {
   play(() => {

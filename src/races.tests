@@ -1,5 +1,4 @@
 // Two people act at the same moment. Either may win, and each test says exactly what follows then.
-// The race for a cap is in desk.tests.
 import calls { Edit, Seen }
 import tasks
 import server/scenarios { Reply, anonymous, as_user, checkpoint, power_loss, start, stored_rows }
@@ -38,6 +37,29 @@ fn quote(pledge_id: Str, amount: Amount) -> Seen<List<Share>> {
   Seen.of([Share { pledge_id, amount }])
 }
 
+test "of two gifts that arrive together, the second is told what's left of the cap" {
+  set_time_limit(5m)
+  play(() => {
+    office = open_office()
+    id = office.add_pledge(march_terms(office.acme_id, cap: 150))
+    (ann, bo) = (office.proposal("Ann", 100), office.proposal("Bo", 100))
+    (sams, managers) = race(
+      () => office.sam.post_call(Server.desk.record(ann, quote(id, 100), "")),
+      () => office.manager.post_call(Server.desk.record(bo, quote(id, 100), "")),
+    )
+    expect won(sams) != won(managers)
+    (refused, later_desk, later_gift) = if won(sams) {
+      (managers, copy office.manager, bo)
+    } else {
+      (sams, copy office.sam, ann)
+    }
+
+    expect refused.contains("now unlocks $50.") and office.matched() == [100]
+    expect record_as(later_desk, later_gift) == 2
+    expect office.matched() == [150]
+  })
+}
+
 test "two desks can't both use what's left of one donor's limit" {
   set_time_limit(5m)
   play(() => {
@@ -54,7 +76,7 @@ test "two desks can't both use what's left of one donor's limit" {
   })
 }
 
-// A donor is only listed by a gift, so Ann's first is a void one, and these are gifts 2 to 4.
+// A void gift puts Ann on the list, so these are gifts 2 to 4.
 test "of two desks that enter one check, the later is asked, and a third is asked about both" {
   set_time_limit(5m)
   play(() => {

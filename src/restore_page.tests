@@ -1,11 +1,10 @@
-// Restoring a gift from its page.
+// Restoring a gift from its page. Its question about a repeated gift is in question_page.tests.
 import test_tabs { BrowserTab, css }
 import server/scenarios { TestClient, wait }
-import ./desk_page { choose_yes }
 import ./gifts
 import ./logins { invited }
 import ./main { play }
-import ./office { Office, date, open_appeal, record_as }
+import ./office { Office, open_appeal }
 
 with scenarios, test_tabs
 
@@ -24,6 +23,7 @@ fn open_form(staff: TestClient) -> BrowserTab {
 }
 
 test "a void gift's page restores it, and lists who did what, when and why" {
+  set_time_limit(2m)
   play(() => {
     office = after_a_void()
     expect not invited("Tia", :staff).0.open_tab("/gifts/2").is_visible("Restore this gift")
@@ -108,20 +108,5 @@ test "a form that's open while the gift is restored and voided again shows the n
     expect tab.is_visible("Sam voided it: Refunded") and office.matched() == [100, 0]
     tab.click("Restore it")
     expect office.matched() == [150, 50]
-  })
-}
-
-test "the page asks before it restores a gift that has been recorded again" {
-  is_separate = each(false, true)
-  play(() => {
-    office = after_a_void()
-    _ = record_as(office.manager, office.bos_gift())
-    tab = open_form(office.sam)
-    tab.click("Restore it")
-    expect tab.texts(css(".repeats li")) == ["Gift #3, recorded by Manager"]
-    expect tab.is_focused("No, don't restore it") and office.matched() == [150, 50]
-    if is_separate { choose_yes(tab) } else { tab.click("No, don't restore it") }
-    expect tab.count(css("dialog")) == 0
-    expect office.matched() == if is_separate { [200, 100] } else { [150, 50] }
   })
 }
