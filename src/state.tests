@@ -171,12 +171,15 @@ fn match_of(gift: Gift, amount: Amount) -> Match {
   Match { pledge_id: "p", donor_id: gift.donor_id, amount, day: gift.received }
 }
 
-// Records a second gift from Ann with any match at all, and keeps the totals right.
-fn force_match(edit db: State, gift: Gift, amount: Amount) {
-  db.gifts.put(2, gift)
-  db.matches.put((2, "p"), match_of(gift, amount))
+// Records the next gift with any match from "p", or with none for 0, and keeps the totals right.
+fn force_match(edit db: State, gift: Gift, matched: Total) {
+  number = db.gifts.size() + 1
+  db.gifts.put(number, gift)
+  amount = Amount.of(matched) else return
+  db.matches.put((number, "p"), match_of(gift, amount))
   _ = db.pledges.update("p", pledge => { pledge.matched += amount })
-  db.donor_totals.put(("p", "ann"), amount + 100)
+  for_donor = db.donor_totals.get(("p", gift.donor_id)) else 0
+  db.donor_totals.put(("p", gift.donor_id), for_donor + amount)
 }
 
 test "a match stays within its gift, its pledge's dates and its donor's limit" {
@@ -211,20 +214,11 @@ fn with_new_donor_pledge() -> State {
   db
 }
 
-// Records the first gift that "p" could match, with any match at all.
-fn force_first_match(edit db: State, gift: Gift, amount: Amount?) {
-  db.gifts.put(3, gift)
-  matched = amount else return
-  db.matches.put((3, "p"), match_of(gift, matched))
-  _ = db.pledges.update("p", pledge => { pledge.matched = matched })
-  db.donor_totals.put(("p", gift.donor_id), matched)
-}
-
 test "a pledge for new donors matches every new donor, and nobody else" {
   (donor_id, is_new) = each(("ann", true), ("bo", false), ("cy", false), ("di", true))
   (before, gift) = (with_new_donor_pledge(), march_gift(donor_id, 10))
-  if_matched = broken_from(before, :staff, db => force_first_match(edit db, gift, 10))
-  if_not = broken_from(before, :staff, db => force_first_match(edit db, gift, none))
+  if_matched = broken_from(before, :staff, db => force_match(edit db, gift, 10))
+  if_not = broken_from(before, :staff, db => force_match(edit db, gift, 0))
   if is_new {
     expect if_matched == "" and if_not.contains("all that each pledge allows")
   } else {
@@ -245,9 +239,8 @@ test "a pledge matches everyone's gift but its sponsor's" {
   var before = with_pledge_of(id)
   before.names.put(id, "Acme")
   before.donors.put("giver", donor_row(name, address))
-  for number in 1..=2 { before.gifts.put(number, march_gift("ann", 5)) }
   var after = copy before
-  force_first_match(edit after, march_gift("giver", 10), if is_matched { 10 } else { none })
+  force_match(edit after, march_gift("giver", 10), if is_matched { 10 } else { 0 })
   broken = broken_in(edit tx, before, after)
   expect match (is_sponsor, is_matched) {
     (true, true) => broken.contains("its sponsor's own gift")
@@ -259,23 +252,10 @@ test "a pledge matches everyone's gift but its sponsor's" {
 test "a gift isn't left a cent short of its amount, the cap or the donor's limit" {
   (before, short) = (with_new_donor_pledge(), "all that each pledge allows")
   (small, large) = (march_gift("ann", 10), march_gift("ann", 100))
-  expect broken_from(before, :staff, db => force_first_match(edit db, small, 9.99)).contains(short)
-  expect broken_from(before, :staff, db => force_first_match(edit db, large, 79.99)).contains(short)
-  expect broken_from(before, :staff, db => force_first_match(edit db, large, 80)) == ""
+  expect broken_from(before, :staff, db => force_match(edit db, small, 9.99)).contains(short)
+  expect broken_from(before, :staff, db => force_match(edit db, large, 79.99)).contains(short)
+  expect broken_from(before, :staff, db => force_match(edit db, large, 80)) == ""
   expect broken_by(:staff, db => force_match(edit db, large, 49.99)).contains(short)
-}
-
-// Records several gifts in one change, each with any match from "p", and keeps the totals right.
-fn force_matches(edit db: State, given: List<(Gift, Total)>) {
-  for (gift, matched) in given {
-    number = db.gifts.size() + 1
-    db.gifts.put(number, gift)
-    amount = Amount.of(matched) else continue
-    db.matches.put((number, "p"), match_of(gift, amount))
-    _ = db.pledges.update("p", pledge => { pledge.matched += amount })
-    for_donor = db.donor_totals.get(("p", gift.donor_id)) else 0
-    db.donor_totals.put(("p", gift.donor_id), for_donor + amount)
-  }
 }
 
 test "gifts that are recorded together leave no gap, and share no reference" {
@@ -292,11 +272,14 @@ test "of gifts that are recorded together, a later one doesn't take an earlier o
   first = each(Total(50), Total(49.99), Total(30))
   (ann, di) = (march_gift("ann", 50), march_gift("di", 50))
   under_cap = broken_from(with_new_donor_pledge(), :staff, db => {
-    force_matches(edit db, [(ann, first), (di, 80 - first)])
+    force_match(edit db, ann, first)
+    force_match(edit db, di, 80 - first)
   })
 
   under_limit = broken_by(:staff, db => {
-    force_matches(edit db, [(ann, first), (ann, 50 - first), (march_gift("bo", 5), 5)])
+    force_match(edit db, ann, first)
+    force_match(edit db, ann, 50 - first)
+    force_match(edit db, march_gift("bo", 5), 5)
   })
 
   for broken in [under_cap, under_limit] {
@@ -308,7 +291,8 @@ test "a donor isn't new if a gift from before the pledge is recorded along with 
   (gift, matched) = (march_gift("ann", 10), each(Total(0), Total(10)))
   early = Gift { ..gift, received: date("2027-02-28") }
   broken = broken_from(with_new_donor_pledge(), :staff, db => {
-    force_matches(edit db, [(early, 0), (gift, matched)])
+    force_match(edit db, early, 0)
+    force_match(edit db, gift, matched)
   })
 
   expect if matched == 0 { broken == "" } else { broken.contains("only a new donor") }
