@@ -1,19 +1,13 @@
 // Eight desks race for one pledge's cap. It has to go to the earliest gifts, and not a cent further.
 // Then they race for one donor's limit.
 import assert from "node:assert/strict";
+import { addPledge, addSponsor } from "./pledges.mjs";
 import { call, withServer } from "./server.mjs";
 
 const giftCount = 10_000;
 const giftDollars = 7;
 const cap = 50_000;
 const donorLimit = 1_000;
-
-async function addPledge(day) {
-  await call("people/invite", { name: "Acme", email: "acme@example.com", role: "sponsor" });
-  const [{ id }] = await call("pledges/sponsors");
-  const terms = { title: "Match", sponsor_id: id, starts: day, ends: day, cap };
-  return call("pledges/add", { terms: { ...terms, new_donors_only: false } });
-}
 
 const unlisted = (name) => ({ unlisted: { name, email: "", gave_before: false } });
 const atEachDesk = (work) => Array.from({ length: 8 }, work);
@@ -33,10 +27,8 @@ async function give(giver, day, separate_from = []) {
 }
 
 // Every desk adds the same new donor at once, and then they all split that donor's giving.
-async function raceForOneDonor(day) {
-  const [{ id: sponsor_id }] = await call("pledges/sponsors");
-  const terms = { title: "Limited", sponsor_id, starts: day, ends: day, cap, donor_limit: donorLimit };
-  const id = await call("pledges/add", { terms: { ...terms, new_donors_only: true } });
+async function raceForOneDonor(sponsorId, day) {
+  const id = await addPledge(sponsorId, { starts: day, ends: day, cap, donor_limit: donorLimit, new_donors_only: true });
   const proposal = { giver: unlisted("Zed Quill"), amount: giftDollars, day };
   const { shares } = (await call("desk/preview", { proposal })).quote;
   const tries = await Promise.allSettled(atEachDesk(() => call("desk/record", { proposal, quoted: shares, note: "" })));
@@ -60,7 +52,8 @@ async function raceForOneDonor(day) {
 
 async function runAppeal() {
   const day = await call("appeal/today");
-  const id = await addPledge(day);
+  const sponsorId = await addSponsor("Acme");
+  const id = await addPledge(sponsorId, { starts: day, ends: day, cap });
   let started = 0;
   const desk = async () => {
     while (started < giftCount) {
@@ -78,7 +71,7 @@ async function runAppeal() {
   console.time("finding a donor");
   assert.equal((await call("donors/suggest", { typed: "donor 42" }))[0].details.name, "Donor 42");
   console.timeEnd("finding a donor");
-  await raceForOneDonor(day);
+  await raceForOneDonor(sponsorId, day);
 }
 
 await withServer(runAppeal);

@@ -1,6 +1,7 @@
 // Imports of 5,000 rows, in the shapes that could be slow or too large.
 import assert from "node:assert/strict";
 import { setTimeout as sleep } from "node:timers/promises";
+import { addPledge, addSponsor } from "./pledges.mjs";
 import { call, withServer } from "./server.mjs";
 
 const maxRows = 5_000;
@@ -14,13 +15,7 @@ function rowsOf(cells, count = maxRows) {
 
 async function addPledges(...eachOnesTerms) {
   today = await call("appeal/today");
-  for (const [i, terms] of eachOnesTerms.entries()) {
-    const name = `Sponsor ${i}`;
-    await call("people/invite", { name, email: `sponsor${i}@example.com`, role: "sponsor" });
-    const sponsor_id = (await call("pledges/sponsors")).find((it) => it.name === name).id;
-    const usual = { title: "Match", starts: "2020-01-01", ends: "2099-01-01", new_donors_only: false };
-    await call("pledges/add", { terms: { sponsor_id, ...usual, ...terms } });
-  }
+  for (const [i, terms] of eachOnesTerms.entries()) await addPledge(await addSponsor(`Sponsor ${i}`), terms);
 }
 
 async function timed(label, work) {
@@ -39,7 +34,7 @@ async function importRows(label, rows, kind = "gift_import") {
 const matched = async () => (await call("pledges/list")).map((it) => it.matched);
 const countOf = async (list) => (await call(`${list}/list`, { query: {} })).total;
 
-// What's left of these two pledges is what the ticket's cases start with.
+// The first import uses up both of these caps.
 const twoPledges = [{ cap: 850, donor_limit: 250 }, { cap: 250, new_donors_only: true }];
 
 await withServer(async () => {

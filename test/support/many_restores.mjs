@@ -1,6 +1,7 @@
 // A gift that 40 pledges match is voided and restored again and again. After a crash, its list has
 // to be whole and in order, and each pledge has to have matched it just once.
 import assert from "node:assert/strict";
+import { addPledge, addSponsor } from "./pledges.mjs";
 import { call, withServer } from "./server.mjs";
 
 const pledgeCount = 40;
@@ -10,10 +11,9 @@ const reasonFor = (place) => `${place}`.padStart(6, "0") + "🎁".repeat(294);
 
 async function recordGift() {
   const day = await call("appeal/today");
-  await call("people/invite", { name: "Acme", email: "acme@example.com", role: "sponsor" });
-  const [{ id: sponsor_id }] = await call("pledges/sponsors");
-  const terms = { title: "Match", sponsor_id, starts: day, ends: day, cap: 50, new_donors_only: true };
-  for (let count = 0; count < pledgeCount; count++) await call("pledges/add", { terms });
+  const sponsorId = await addSponsor("Acme");
+  const terms = { starts: day, ends: day, cap: 50, new_donors_only: true };
+  for (let count = 0; count < pledgeCount; count++) await addPledge(sponsorId, terms);
   const proposal = { giver: { unlisted: { name: "Bo Chen", email: "", gave_before: false } }, amount: 50, day };
   const { shares } = (await call("desk/preview", { proposal })).quote;
   return (await call("desk/record", { proposal, quoted: shares, note: "" })).recorded;
