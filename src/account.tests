@@ -1,8 +1,6 @@
 import calls { Edit }
-import test_tabs { BrowserTab, open_tab }
-import server/scenarios {
-  Checkpoint, Reply, TestClient, anonymous, as_user, becomes_true, checkpoint, last_as_reply,
-}
+import test_tabs { css, open_tab }
+import server/scenarios { Reply, anonymous, checkpoint, wait }
 import ./logins { code_mailed_to, invited, sign_in_by_form, signed_in }
 import ./main { play }
 import ./office { march_terms, open_office, quote_for }
@@ -40,9 +38,22 @@ test "nobody joins without the code that was mailed to their address" with scena
 // The test above follows `anyone_may_join`, so it would still pass if that were switched on.
 test "nobody joins without an invitation" with scenarios {
   play(() => {
-    expect post_join("ann", none).contains("You need an invitation")
+    since = checkpoint()
+    refusal = post_join("zed", each(none, some(""), some("k7qm-2x9d-ht4b")))
+    expect refusal.status() == 403 and refusal.contains("You need an invitation to join.")
+    wait(1m)
+    expect since.outgoing_calls("MAIL zed@example.com").is_empty()
+    expect anonymous().send(Server.account.sign_in("zed@example.com", "a-password")) fails _
     expect signed_in("admin").send(Server.people.list()).map(it => it.email)
       == ["admin@example.com"]
+  })
+}
+
+test "a visitor can sign in or ask for a link, and isn't offered an account"
+    with scenarios, test_tabs {
+  play(() => {
+    expect open_tab("/").texts(css(".sign-in :is(a, button)"))
+      == ["Sign in", "Forgot your password?"]
   })
 }
 

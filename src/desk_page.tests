@@ -6,7 +6,9 @@ import server/scenarios { move_clock, stored_rows, wait }
 import ./donors
 import ./gifts
 import ./main { play }
-import ./office { Office, date, describe_gift, from_unlisted, march_terms, open_office, record_as }
+import ./office {
+  Office, date, describe_gift, from_unlisted, march_terms, open_appeal, open_office, record_as,
+}
 import ./people
 import ./pledges
 import ./terms { Terms }
@@ -300,6 +302,21 @@ test "the desk says that a gift can't be from before 2000, and gives it no quote
     tab.type("Date received", "2000-01-01")
     tab.click("Record this gift")
     expect tab.is_visible("Gift #1 is recorded. Its $5 unlocked $0.")
+  })
+}
+
+test "a day before 2000 is refused ahead of a listed name, and a future day isn't"
+    with scenarios, test_tabs {
+  play(() => {
+    tab = open_appeal().sam.open_tab("/")
+    describe_gift(tab, "Bo Chen", not_listed, "5")
+    for day in ["2027-03-01", "2027-03-02"] {
+      tab.type("Date received", day)
+      expect tab.has_text(css(".desk .alert"), "Bo Chen is already on the list.")
+    }
+
+    tab.type("Date received", "1999-12-31")
+    expect tab.texts(css(".desk .alert")) == ["A gift can't be received before January 1, 2000."]
   })
 }
 

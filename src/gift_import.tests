@@ -154,6 +154,27 @@ test "a row that doesn't read, or that the desk would refuse, lists nobody and s
   })
 }
 
+test "a row's values are judged in turn, and then whose it is" {
+  play(() => {
+    lines = summary(preview_of(open_appeal().sam, file_of([
+      ",,,0,3/2/2027",
+      "B2,,,0,3/2/2027",
+      "B3,Di Fox,di@,0,3/2/2027",
+      "B4,Di Fox,,0,3/2/2027",
+      "B5,Bo Chen,bo@x.org,5,3/2/2027",
+      "B6,Bo Chen,bo@x.org,5,3/1/2027",
+    ])))
+    expect lines[0].starts_with("7: Bo Chen is already on the list.")
+    expect lines[1..] == [
+      "2: It has no reference.",
+      "3: It has no name.",
+      "4: Its email address doesn't read as one.",
+      "5: Its amount isn't from $0.01 to $1 billion, written like 1250.5 or $1,250.50.",
+      "6: A gift can't be recorded before the day it's received.",
+    ]
+  })
+}
+
 test "a repeat is left out until it's ticked, and a tick covers only what was shown" {
   play(() => {
     office = open_appeal()
@@ -244,6 +265,20 @@ test "staff find an imported gift by its reference and void it, and sponsors see
     for reference in ["A1", "A2", "A3", "A4"] {
       expect not statement.contains(reference) and not download.contains(reference)
     }
+  })
+}
+
+test "the download guards a reference that a spreadsheet would change or run" {
+  play(() => {
+    sam = open_appeal().sam
+    file =
+      file_of(["007,Cy Diaz,,10,2/27/2027", "=1,Di Fox,,10,2/27/2027", "7,Ed Gray,,10,2/27/2027"])
+    expect import_as(sam, file).first == 3
+    expect sam.send(Server.gifts.as_csv()).replace("\"", "").lines()[3..] == [
+      "3,2027-02-27,Cy Diaz,10.00,20.00,,'007",
+      "4,2027-02-27,Di Fox,10.00,20.00,,'=1",
+      "5,2027-02-27,Ed Gray,10.00,20.00,,7",
+    ]
   })
 }
 

@@ -134,6 +134,29 @@ test "a split row needs attention even if what's left of it looks already import
   })
 }
 
+test "extra cells and a day before 2000 come ahead of a taken reference, and a future day doesn't" {
+  play(() => {
+    sam = open_appeal().sam
+    _ = import_as(sam, file_of(["A1,Cy Diaz,,10,2/27/2027"]))
+    tab = previewing(sam, file_of([
+      "A1,Cy Diaz,,10,12/31/1999,x",
+      "A1,Cy Diaz,,10,12/31/1999",
+      ",Di Fox,,5,12/31/1999",
+      "A1,Di Fox,,10,2/27/2027",
+      "A1,Cy Diaz,,10,3/2/2027",
+    ]))
+    expect figures(tab) == "0 0 $0 $0 5 5 2 4" and column(tab, 1) == ["2", "3", "4", "6", "5"]
+    expect tab.texts(css("tbody p")) == [
+      "Left out It has more values than there are columns, so a comma may have split one.",
+      "Left out A gift can't be received before January 1, 2000.",
+      "Left out A gift can't be received before January 1, 2000.",
+      "Already imported, as gift #3.",
+      "Differs That one is $10 on Feb 27, 2027.",
+      "Already imported, as gift #3.",
+    ]
+  })
+}
+
 test "a row from the year 27 needs attention, leaves its donor new, and can be mended" {
   play(() => {
     office = open_appeal()
@@ -267,6 +290,43 @@ test "a manager previews past donors, is shown a changed preview again, and conf
     expect tab.is_visible("Listed 1 past donor, and marked 2 already on the list.")
     choose(tab, file)
     expect figures(tab) == "0 0 4 1" and tab.is_disabled("Import 0 donors")
+  })
+}
+
+test "past donors are offered no import until there's a preview, and a lost reply imports them once" {
+  play(() => {
+    office = open_appeal()
+    tab = office.manager.open_tab("/donors/import")
+    tab.set_network(:offline)
+    choose(tab, "Name\nBo Chen\nDi Fox")
+    wait(1m)
+    expect tab.screen().contains("The preview couldn't be worked out.")
+    expect tab.texts(css("main button")) == ["Choose a CSV file", "Try again"]
+    tab.set_network(:ok)
+    tab.click("Try again")
+    expect figures(tab) == "1 1 0 0"
+
+    tab.set_network(:lost_reply(1))
+    tab.click("Import 2 donors")
+    wait(10s)
+    expect tab.is_visible("Listed 1 past donor, and marked 1 already on the list.")
+    expect stored_rows("donors").size == 3 and office.matched() == [150, 50]
+  })
+}
+
+test "a refused preview of past donors is taken away until the new one comes" {
+  play(() => {
+    office = open_appeal()
+    tab = office.manager.open_tab("/donors/import")
+    choose(tab, "Name\nDi Fox")
+    _ = office.give("Di Fox", 5)
+    tab.set_network(:late_reply(2s), only: "/_calls/donor_import/preview")
+    tab.click("Import 1 donor")
+    expect tab.is_visible("Checking the donors…")
+    expect tab.is_visible("The donors have changed since the preview, so nothing was imported.")
+    expect figures(tab) == "" and not tab.is_visible("Import 1 donor")
+    wait(5s)
+    expect figures(tab) == "0 1 0 0" and tab.screen().contains("Check this new preview")
   })
 }
 

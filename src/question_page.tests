@@ -120,6 +120,38 @@ test "the page asks before it restores a gift that has been recorded again" {
   })
 }
 
+test "a No leaves the desk as it was typed, and a later Yes records that" {
+  play(() => {
+    office = open_appeal()
+    tab = Place.desk.open(office)
+    tab.type("Note for staff", "Check 1042")
+    tab.click("Record this gift")
+    tab.click("No, don't record it")
+    expect ["Amount", "Date received", "Note for staff"].map(field => tab.value(field))
+      == ["50", "2027-02-25", "Check 1042"]
+    tab.click("Record this gift")
+    choose_yes(tab)
+    expect office.sam.send(Server.gifts.one(3)).recorded.note == "Check 1042"
+    expect office.matched() == [200, 100]
+  })
+}
+
+test "a restore asks before it looks at the pledges, and the question stays if they refuse it" {
+  play(() => {
+    office = open_appeal()
+    tab = Place.restore.open(office)
+    _ = office.give("Cy Diaz", 250)
+    tab.click("Restore it")
+    expect tab.texts(css(".repeats a")) == ["Gift #3"]
+    choose_yes(tab)
+    expect tab.is_visible(question)
+      and tab.is_visible(
+        "This gift can't be restored. It had $50 from Bolt, but “New friends” has $0 left of its cap."
+      )
+    expect office.history(2) == ["Sam voided: Check bounced"] and office.matched() == [400, 300]
+  })
+}
+
 // ## No Yes by accident
 
 test "Enter in a restore's reason leaves the question open, and the keyboard can then choose Yes" {
