@@ -1,9 +1,7 @@
-// Joining, signing in, and a user's own account.
+// Signing in, and a user's own account. people.stet makes the accounts, by inviting someone.
 import calls { Edit }
 import server/backend { Password, Session, Staff, Tx, User }
-import ../share/joining { anyone_may_join }
 import ./access
-import ./account_mail
 import ./state { database, State }
 
 pub type UserName = state.UserName
@@ -36,24 +34,16 @@ pub fn saved_name(db: State, user_id: Str) -> UserName {
   db.names.get(user_id) else panic("every account is made with a name")
 }
 
-// The page calls this twice: the first call mails a code, and the second brings it. Without that, a
-// stranger could take someone's address, and be given their records by staff who go by it. The
-// function that's passed last runs in the transaction that adds the user. It can refuse them or
-// save rows.
+// The page has no form for this. It's only here to tell whoever asks why they can't.
+// allow(unread): a request to join names these, and has to be read before it's refused
 export mutation join(
-  edit session: Session,
+  edit _: Session,
   name: UserName,
   email: Text,
   password: Password,
   code: Text?,
 ) by anyone {
-  safe to repeat
-
-  if not anyone_may_join { fail calls.forbidden("You need an invitation to join.") }
-  account_mail.check_can_send()
-  backend.sign_up_with_code(edit session, email, password, code, database, (draft, user) => {
-    draft.state.names.insert(user.id, name)
-  })
+  fail calls.forbidden("You need an invitation to join.")
 }
 
 export mutation sign_in(edit session: Session, email: Text, password: Password) by anyone {

@@ -1,14 +1,10 @@
 import calls { Edit }
 import test_tabs { css, open_tab }
-import server/scenarios { Reply, anonymous, checkpoint, wait }
-import ./logins { code_mailed_to, invited, sign_in_by_form, signed_in }
+import server/scenarios { anonymous, checkpoint, wait }
+import ./logins { invited, sign_in_by_form, signed_in }
 import ./main { play }
 import ./office { march_terms, open_office, quote_for }
 import ./people
-
-fn post_join(name: Str, code: Text?) -> Reply {
-  anonymous().post_call(Server.account.join(name, "{name}@example.com", "a-password", code))
-}
 
 test "signing in takes the right password, which its owner can change" with scenarios, test_tabs {
   play(() => {
@@ -24,26 +20,14 @@ test "signing in takes the right password, which its owner can change" with scen
   })
 }
 
-test "nobody joins without the code that was mailed to their address" with scenarios {
-  play(() => {
-    since = checkpoint()
-    _ = post_join("ann", none)
-    code = if anyone_may_join { code_mailed_to("ann@example.com", since) } else { "" }
-    refusal = if anyone_may_join { "That code is wrong" } else { "You need an invitation" }
-    expect post_join("bo", code).contains(refusal)
-    expect anonymous().send(Server.account.sign_in("bo@example.com", "a-password")) fails _
-  })
-}
-
-// The test above follows `anyone_may_join`, so it would still pass if that were switched on.
 test "nobody joins without an invitation" with scenarios {
   play(() => {
-    since = checkpoint()
-    refusal = post_join("zed", each(none, some(""), some("k7qm-2x9d-ht4b")))
+    (since, code) = (checkpoint(), each(none, some(""), some("k7qm-2x9d-ht4b")))
+    refusal = anonymous().post_call(Server.account.join("Zed", "zed@x.org", "a-password", code))
     expect refusal.status() == 403 and refusal.contains("You need an invitation to join.")
     wait(1m)
-    expect since.outgoing_calls("MAIL zed@example.com").is_empty()
-    expect anonymous().send(Server.account.sign_in("zed@example.com", "a-password")) fails _
+    expect since.outgoing_calls("MAIL zed@x.org").is_empty()
+    expect anonymous().send(Server.account.sign_in("zed@x.org", "a-password")) fails _
     expect signed_in("admin").send(Server.people.list()).map(it => it.email)
       == ["admin@example.com"]
   })
