@@ -16,6 +16,7 @@ import ./donors
 import ./growth
 import ./ledger
 import ./matching { Offer, Verdict }
+import ./repeats { Repeat }
 import ./rules
 import ./state { Gift, State, database }
 import ./terms { Terms }
@@ -189,9 +190,6 @@ fn preview_for(db: State, staff: Staff, donor_id: Str, offer: Offer) -> Preview 
 
 pub const too_soon = "A gift can't be recorded before the day it's received."
 
-// A standing gift that has the same donor, amount and day as the one being recorded.
-pub data Repeat { key number: Int, recorded_by: Text }
-
 // After `repeats`, nothing has been saved, and staff are asked whether this is a separate gift.
 pub type Outcome = recorded(number: Int) | repeats(List<Repeat>)
 
@@ -234,7 +232,7 @@ export mutation record(
   // No check is recorded twice, unless staff have said of each earlier gift that this is another.
   claim if succeeds and result is :recorded(_) {
     every earlier: Int {
-      if is_repeat(old db, earlier, proposal) { separate_from.has(earlier) }
+      if would_repeat(old db, earlier, proposal) { separate_from.has(earlier) }
     }
   }
 
@@ -245,7 +243,7 @@ export mutation record(
 
   claim if succeeds and result is :repeats(shown) {
     every earlier: Int {
-      shown.any(it => it.number == earlier) == is_repeat(db, earlier, proposal)
+      shown.any(it => it.number == earlier) == would_repeat(db, earlier, proposal)
     }
   }
 
@@ -253,10 +251,18 @@ export mutation record(
   if proposal.day > appeal.date_at(db, tx.now) { fail calls.invalid(too_soon) }
 
   // This comes before the quote is checked, since the same check's first entry may have changed it.
-  match question_about(db, staff, proposal, separate_from) {
-    some(repeats) => :repeats(repeats)
-    none => :recorded(save_gift(edit db, edit tx, staff, proposal, quoted, note))
+  if proposal.giver is :listed(id)
+      and repeats.question_about(db, staff, id, proposal.amount, proposal.day, separate_from)
+        is some(shown) {
+    return :repeats(shown)
   }
+
+  :recorded(save_gift(edit db, edit tx, staff, proposal, quoted, note))
+}
+
+// Someone who isn't listed has no gift to repeat.
+spec fn would_repeat(db: State, number: Int, proposal: Proposal) -> Bool {
+  proposal.giver is :listed(id) and repeats.is_repeat(db, number, id, proposal.amount, proposal.day)
 }
 
 // Returns the gift's number.
@@ -342,37 +348,6 @@ pub fn enter(edit db: State, accounts: Members, staff: Staff, gift: Gift) -> (In
   prove growth.matches_the_right_donors(old db, db, accounts)
   proof growth.adding_one(old db, db, accounts, number, gift)
   (number, current)
-}
-
-// The gifts that staff have to be asked about, or none if they've confirmed every one.
-pub fn question_about(
-  db: State,
-  staff: Staff,
-  proposal: Proposal,
-  separate_from: [Int],
-) -> List<Repeat>? {
-  (repeats, confirmed) = (repeats_of(db, proposal), Set.of(separate_from))
-  if repeats.all(number => confirmed.has(number)) { return none }
-  repeats.map(number => Repeat {
-    number,
-    recorded_by: account.name_of(db, access.gift(db, staff, number).recorded_by),
-  })
-}
-
-// The numbers of the standing gifts that have this donor, amount and day.
-pub fn repeats_of(db: State, proposal: Proposal) -> List<Int> {
-  claim every number: Int { result.has(number) == is_repeat(db, number, proposal) }
-
-  :listed(donor_id) = proposal.giver else return []
-  db.gifts.all_with_key(it => it.standing, (donor_id, proposal.day, proposal.amount.units)).keys()
-}
-
-pub spec fn is_repeat(db: State, number: Int, proposal: Proposal) -> Bool {
-  gift = db.gifts.row(number) else return false
-  proposal.giver == :listed(gift.donor_id)
-    and gift.voided is none
-    and gift.amount == proposal.amount
-    and gift.received == proposal.day
 }
 
 fn Unlisted.address(self) -> Email? { Email.read(unicode.trim(@email)) }

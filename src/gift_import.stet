@@ -11,11 +11,12 @@ import ../share/sheet { Row, Rows }
 import ./access
 import ./account
 import ./appeal
-import ./desk { Proposal }
+import ./desk
 import ./donor { Donor }
 import ./growth
 import ./importing { BadRow, Newcomers, Who }
 import ./matching { Verdict }
+import ./repeats
 import ./state { Gift, Reference, State, database }
 import ./terms { Terms }
 
@@ -224,11 +225,7 @@ fn take_row(
   claim if succeeds and result is :accepted(_) and db.gifts.row(number) is some(saved) {
     every other: Int {
       if (old db).donors.row(saved.donor_id) is not none
-          and desk.is_repeat(old db, other, Proposal {
-            giver: :listed(saved.donor_id),
-            amount: saved.amount,
-            day: saved.received,
-          }) {
+          and repeats.is_repeat(old db, other, saved.donor_id, saved.amount, saved.received) {
         separate_from.has((old progress).earlier(other))
       }
     }
@@ -259,9 +256,9 @@ fn take_row(
     return :left_out(:bad(bad.why))
   }
 
-  repeats = if listed_id is some(id) { repeats_of(db, progress, id, amount, day) } else { [] }
+  repeated = if listed_id is some(id) { repeats_of(db, progress, id, amount, day) } else { [] }
   confirmed = Set.of(separate_from)
-  if not repeats.all(earlier => confirmed.has(earlier)) { return :left_out(:repeats(repeats)) }
+  if not repeated.all(earlier => confirmed.has(earlier)) { return :left_out(:repeats(repeated)) }
 
   donor_id = listed_id else progress.newcomers.list(edit db, details, row.number)
   spec listed = db
@@ -284,7 +281,7 @@ fn take_row(
     amount,
     day,
     verdicts: quote.lines.map(line => line.verdict),
-    repeats,
+    repeats: repeated,
   })
 }
 
@@ -296,13 +293,10 @@ fn repeats_of(
   day: Date,
 ) -> List<Earlier> {
   claim every number: Int {
-    if desk.is_repeat(db, number, Proposal { giver: :listed(donor_id), amount, day }) {
-      result.has(progress.earlier(number))
-    }
+    if repeats.is_repeat(db, number, donor_id, amount, day) { result.has(progress.earlier(number)) }
   }
 
-  numbers = desk.repeats_of(db, Proposal { giver: :listed(donor_id), amount, day })
-  numbers.map(number => progress.earlier(number))
+  repeats.find(db, donor_id, amount, day).map(number => progress.earlier(number))
 }
 
 // ## Reading a row

@@ -1,7 +1,7 @@
 import calls { Edit }
 import extra/data_table { Query }
 import server/scenarios { anonymous, stored_rows }
-import ./desk { Unlisted }
+import ./desk { Proposal, Unlisted }
 import ./donor { Donor }
 import ./donors
 import ./gifts

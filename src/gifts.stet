@@ -9,9 +9,9 @@ import server/backend { Staff, Tx, User }
 import ../share/money { Usd, dollars }
 import ./access
 import ./account
-import ./desk { Proposal, Repeat }
 import ./donors
 import ./ledger { Misfit }
+import ./repeats { Repeat }
 import ./state { Gift, Match, Restore, State, VoidReason, Voiding }
 
 // `unlocked` is what the gift was matched with when it was recorded, even if it's now void.
@@ -190,11 +190,8 @@ export mutation restore(
   // No check is counted twice, unless staff have said of each other gift that this is another.
   claim if succeeds and result is :restored and db.gifts.row(number) is some(saved) {
     every other: Int {
-      if other != number and desk.is_repeat(db, other, Proposal {
-        giver: :listed(saved.donor_id),
-        amount: saved.amount,
-        day: saved.received,
-      }) {
+      if other != number
+          and repeats.is_repeat(db, other, saved.donor_id, saved.amount, saved.received) {
         separate_from.has(other)
       }
     }
@@ -210,10 +207,9 @@ export mutation restore(
   )
 
   // This comes before the matches, since the same check's second entry may have taken their room.
-  proposal = Proposal { giver: :listed(gift.donor_id), amount: gift.amount, day: gift.received }
-  if desk.question_about(db, staff, proposal, separate_from) is some(repeats) {
-    return :repeats(repeats)
-  }
+  question =
+    repeats.question_about(db, staff, gift.donor_id, gift.amount, gift.received, separate_from)
+  if question is some(shown) { return :repeats(shown) }
 
   undid = gift.voided else panic("a standing gift has just been refused")
   done = Restore { undid, by: tx.user_id, at: tx.now, reason }

@@ -4,7 +4,7 @@ import tasks
 import server/scenarios { Reply, anonymous, as_user, checkpoint, power_loss, start, stored_rows }
 import ../share/money { Amount }
 import ./account
-import ./desk { Repeat, Share }
+import ./desk { Share }
 import ./donor_import
 import ./gifts
 import ./importing { confirming, donors_in, export_file, preview_of, summary }
@@ -14,6 +14,7 @@ import ./office { date, march_terms, open_appeal, open_office, quote_for, record
 import ./payments
 import ./people
 import ./pledges
+import ./repeats { Repeat }
 import ./reset
 import ./terms { Terms }
 

@@ -5,7 +5,6 @@ import extra/data_table { Query }
 import server/scenarios { anonymous, kill, start, stored_rows }
 import ../share/money { Usd }
 import ./appeal { Appeal }
-import ./desk { Proposal, Repeat }
 import ./donor { Donor }
 import ./donors
 import ./gifts
@@ -15,6 +14,7 @@ import ./main { play }
 import ./office { Office, date, march_terms, open_appeal, quote_for, record_as }
 import ./payments
 import ./pledges
+import ./repeats { Repeat }
 import ./statements
 import ./terms { Terms }
 

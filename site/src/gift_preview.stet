@@ -4,8 +4,9 @@ import icons { Icon }
 import locale
 import time { Date }
 import ../../share/money { Usd, dollars }
-import ../../src/desk { Line, Note, Preview, Proposal, Repeat }
+import ../../src/desk { Line, Note, Preview, Proposal }
 import ../../src/matching { Verdict }
+import ../../src/repeats { Repeat }
 import ../../src/terms { Terms }
 
 pub data Receipt { number: Int, amount: Usd, unlocked: Usd }

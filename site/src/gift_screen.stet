@@ -3,8 +3,8 @@ import calls
 import locale
 import widgets/dialog
 import ../../share/money { dollars }
-import ../../src/desk { Repeat }
 import ../../src/gifts { Event, GiftDetail, GiftRow }
+import ../../src/repeats { Repeat }
 import ../../src/state { VoidReason }
 import ./gift_preview { RepeatQuestion }
 import ./layout { Field, Shell }
