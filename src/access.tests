@@ -4,13 +4,14 @@ import server/request_search
 import server/scenarios { anonymous }
 import server/two_worlds
 import ./account
-import ./desk { Proposal, Share, Unlisted }
+import ./desk { Proposal, Unlisted }
 import ./donor { Donor }
 import ./donor_import
 import ./donors
 import ./gift_import { Tick }
 import ./gifts
 import ./importing { file_of, import_as, import_donors, rows_in }
+import ./intake { Share }
 import ./logins { id_of, invited, signed_in }
 import ./main { play }
 import ./office { Office, date, march_terms, open_office, record_as }

@@ -1,4 +1,4 @@
-// Previewing a gift, and recording it.
+// Previewing a gift at the desk, and recording it.
 import calls { Seen }
 import email { Email }
 import time { Date }
@@ -7,19 +7,19 @@ import server/backend { Staff, Tx, User }
 import server/members { Members }
 import server/saved_state
 import ../share/days { first_day, too_early }
-import ../share/money { Amount, Usd, dollars }
+import ../share/money { Amount, dollars }
 import ./access
 import ./account
 import ./appeal
 import ./donor { Donor, DonorName }
 import ./donors
 import ./growth
+import ./intake { Line, Preview, Share }
 import ./ledger
-import ./matching { Offer, Verdict }
+import ./matching { Offer }
 import ./repeats { Repeat }
 import ./rules
 import ./state { Gift, State, database }
-import ./terms { Terms }
 
 pub type Note = state.Note
 
@@ -29,15 +29,6 @@ pub data Unlisted { name: Text = "", email: Text = "", gave_before: Bool = false
 pub type Giver = listed(id: Text) | unlisted(Unlisted)
 
 pub data Proposal { giver: Giver, amount: Amount, day: Date }
-
-// One pledge's answer to a proposal.
-pub data Line { key pledge_id: Text, sponsor: Text, terms: Terms, verdict: Verdict }
-
-// What a donor is told that one pledge will add.
-pub data Share { pledge_id: Text, amount: Usd }
-
-// `lines` has every pledge, and `shares` just those that add something.
-pub data Preview { lines: List<Line>, shares: List<Share>, unlocked: Usd }
 
 // An open page keeps its last answer if the next call is refused. So any reason that other people's
 // work can bring about, such as that this donor has just been listed, has to be a `no_quote`.
@@ -87,8 +78,8 @@ fn answer_to(db: State, accounts: Members, staff: Staff, proposal: Proposal) -> 
   match proposal.giver {
     :listed(id) => {
       giver = access.read_donor(db, staff, id)
-      offer = offer_from(db, accounts, id, giver, proposal.amount, proposal.day)
-      :quote(preview_for(db, staff, id, offer))
+      offer = intake.offer_from(db, accounts, id, giver, proposal.amount, proposal.day)
+      :quote(intake.preview_for(db, staff, id, offer))
     }
     :unlisted(typed) => {
       if objection(db, staff, typed) is some(why) { return :no_quote(why) }
@@ -104,7 +95,7 @@ fn answer_to(db: State, accounts: Members, staff: Staff, proposal: Proposal) -> 
         ),
       }
 
-      :quote(preview_for(db, staff, "", offer))
+      :quote(intake.preview_for(db, staff, "", offer))
     }
   }
 }
@@ -128,64 +119,6 @@ spec fn is_verdict_on(
   first_gift = ledger.first_gift(db, donor_id, gave_before)
   offer = Offer { amount: proposal.amount, day: proposal.day, first_gift, sponsor_ids }
   line.verdict == ledger.verdict(db, line.pledge_id, pledge, donor_id, offer)
-}
-
-fn offer_from(
-  db: State,
-  accounts: Members,
-  donor_id: Str,
-  giver: Donor,
-  amount: Amount,
-  day: Date,
-) -> Offer {
-  Offer {
-    amount,
-    day,
-    first_gift: ledger.first_gift(db, donor_id, giver.gave_before),
-    sponsor_ids: donors.sponsors_known_as(db, accounts, giver.name, giver.email),
-  }
-}
-
-// `donor_id` is "" for someone who isn't listed.
-fn preview_for(db: State, staff: Staff, donor_id: Str, offer: Offer) -> Preview {
-  // Staff are given every pledge's verdict, and a total that's the sum of those.
-  claim if access.is_staff(staff.role) {
-    result.lines.map(line => line.pledge_id) == db.pledges.entries().map(row => row.0)
-  }
-
-  claim every line in result.lines {
-    db.pledges.row(line.pledge_id) is some(pledge)
-      and line.verdict == ledger.verdict(db, line.pledge_id, pledge, donor_id, offer)
-  }
-
-  claim result.unlocked.units == result.lines.sum(line => line.verdict.amount.units)
-
-  // The shares are just the verdicts that add something.
-  claim every share in result.shares {
-    db.pledges.row(share.pledge_id) is some(pledge)
-      and 0 < share.amount == ledger.verdict(db, share.pledge_id, pledge, donor_id, offer).amount
-  }
-
-  claim if access.is_staff(staff.role) {
-    every id: Text {
-      if db.pledges.row(id) is some(pledge)
-          and ledger.verdict(db, id, pledge, donor_id, offer).amount > 0 {
-        result.shares.any(share => share.pledge_id == id)
-      }
-    }
-  }
-
-  lines = access.pledges(db, User.of_staff(staff)).map(((id, pledge)) => Line {
-    pledge_id: id,
-    sponsor: account.name_of(db, pledge.terms.sponsor_id),
-    terms: pledge.terms,
-    verdict: ledger.verdict(db, id, pledge, donor_id, offer),
-  })
-
-  shares = lines
-    .filter(line => line.verdict.amount > 0)
-    .map(line => Share { pledge_id: line.pledge_id, amount: line.verdict.amount })
-  Preview { lines, unlocked: shares.sum(share => share.amount), shares }
 }
 
 pub const too_soon = "A gift can't be recorded before the day it's received."
@@ -283,7 +216,7 @@ fn save_gift(
   }
 
   spec listed = db
-  (number, current) = enter(edit db, tx.members, staff, Gift {
+  (number, current) = intake.enter(edit db, tx.members, staff, Gift {
     donor_id,
     amount: proposal.amount,
     received: proposal.day,
@@ -300,54 +233,6 @@ fn save_gift(
   )
 
   number
-}
-
-// Matches and records a listed donor's gift, from the desk or from an import. Returns its number,
-// and the preview that it had just beforehand.
-pub fn enter(edit db: State, accounts: Members, staff: Staff, gift: Gift) -> (Int, Preview) {
-  proved require gift.received.year >= 2000
-  claim if succeeds { growth.adds_gifts(old db, db, accounts) }
-  claim if succeeds {
-    result.0 == (old db).gifts.size() + 1
-      and db.gifts.size() == result.0
-      and (old db).gifts.row(result.0) is none
-      and identical(db.gifts.row(result.0), some(gift))
-      and db.gifts.differs_only_at((old db).gifts, result.0)
-  }
-
-  claim if succeeds {
-    every share in result.1.shares {
-      db.matches.row((result.0, share.pledge_id))?.cents() == share.amount.units
-    }
-  }
-
-  claim identical(db.donors, (old db).donors)
-
-  giver = access.read_donor(db, staff, gift.donor_id)
-  offer = offer_from(db, accounts, gift.donor_id, giver, gift.amount, gift.received)
-  current = preview_for(db, staff, gift.donor_id, offer)
-  number = ledger.record(edit db, gift, giver.gave_before, offer.sponsor_ids)
-
-  prove growth.only_grows(old db, db)
-  prove growth.has_sound_gifts(old db, db)
-  prove growth.has_sound_matches(old db, db)
-  prove every day: Date {
-    if day <= gift.received {
-      growth.has_gift_before(db, gift.donor_id, day)
-        == rules.has_gift_before(old db, gift.donor_id, day)
-    }
-  }
-
-  prove every id: Text {
-    if db.pledges.row(id)?.terms.sponsor_id is some(sponsor) {
-      offer.sponsor_ids.has(sponsor)
-        == (growth.is_sponsor(giver, db.names.row(sponsor), accounts.get(sponsor)) == true)
-    }
-  }
-
-  prove growth.matches_the_right_donors(old db, db, accounts)
-  proof growth.adding_one(old db, db, accounts, number, gift)
-  (number, current)
 }
 
 fn Unlisted.address(self) -> Email? { Email.read(unicode.trim(@email)) }

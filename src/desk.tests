@@ -1,8 +1,10 @@
 import calls { Edit }
 import server/scenarios { anonymous, kill, start, stored_rows }
+import ../share/money { Usd }
 import ./gifts
 import ./importing { file_of, import_as, preview_of, summary }
 import ./main { play }
+import ./matching { Verdict }
 import ./office { date, from_unlisted, march_terms, open_appeal, open_office, quote_for, record_as }
 import ./people
 

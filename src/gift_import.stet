@@ -15,6 +15,7 @@ import ./desk
 import ./donor { Donor }
 import ./growth
 import ./importing { BadRow, Newcomers, Who }
+import ./intake
 import ./matching { Verdict }
 import ./repeats
 import ./state { Gift, Reference, State, database }
@@ -263,7 +264,7 @@ fn take_row(
   donor_id = listed_id else progress.newcomers.list(edit db, details, row.number)
   spec listed = db
   prove growth.adds_gifts(old db, listed, accounts)
-  (_, quote) = desk.enter(edit db, accounts, staff, Gift {
+  (_, quote) = intake.enter(edit db, accounts, staff, Gift {
     donor_id,
     amount,
     received: day,

@@ -1,6 +1,6 @@
-// What recording gifts does to the ledger. One gift from `desk.enter` does just this, and so do any
-// number in a row if they come oldest first. `State.rules` follows from it, so that's how those are
-// proved of an import. Nothing here runs.
+// What recording gifts does to the ledger. One gift from `intake.enter` does just this, and so do
+// any number in a row if they come oldest first. `State.rules` follows from it, so that's how those
+// are proved of an import. Nothing here runs.
 import time { Date }
 import server/members { Member, Members }
 import server/private_rows

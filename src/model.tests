@@ -12,6 +12,7 @@ import ./donors
 import ./gift_import { Earlier, Tick }
 import ./gifts
 import ./importing { confirming, file_of, import_donors, preview_of }
+import ./intake { Share }
 import ./logins { address_of, code_mailed_to, follow_link, invited }
 import ./main { play }
 import ./matching { Reason }
@@ -233,7 +234,7 @@ fn Run.amend(edit self, number: Int, amendment: Amendment) {
 }
 
 // Returns the gift and its quote, as they'd be sent to record it.
-fn Run.preview(self, giving: Giving) -> (Proposal, Seen<List<desk.Share>>) {
+fn Run.preview(self, giving: Giving) -> (Proposal, Seen<List<Share>>) {
   giver: Giver = if @donor_ids[giving.donor] is some(id) {
     :listed(id)
   } else {

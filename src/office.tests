@@ -5,9 +5,10 @@ import test_tabs { BrowserTab, css }
 import time { Date }
 import server/scenarios { TestClient, checkpoint }
 import ../share/money { Amount, Usd, dollars }
-import ./desk { Giver, Preview, Proposal, Unlisted }
+import ./desk { Giver, Proposal, Unlisted }
 import ./donors
 import ./gifts { RestoreOutcome }
+import ./intake { Preview }
 import ./logins { code_mailed_to, invited, signed_in }
 import ./people
 import ./pledges { PledgeView }

@@ -4,10 +4,11 @@ import tasks
 import server/scenarios { Reply, anonymous, as_user, checkpoint, power_loss, start, stored_rows }
 import ../share/money { Amount }
 import ./account
-import ./desk { Share }
+import ./desk
 import ./donor_import
 import ./gifts
 import ./importing { confirming, donors_in, export_file, preview_of, summary }
+import ./intake { Share }
 import ./logins { code_mailed_to, invited }
 import ./main { play }
 import ./office { date, march_terms, open_appeal, open_office, quote_for, record_as }

@@ -4,7 +4,8 @@ import icons { Icon }
 import locale
 import time { Date }
 import ../../share/money { Usd, dollars }
-import ../../src/desk { Line, Note, Preview, Proposal }
+import ../../src/desk { Note, Proposal }
+import ../../src/intake { Line, Preview }
 import ../../src/matching { Verdict }
 import ../../src/repeats { Repeat }
 import ../../src/terms { Terms }
