@@ -86,7 +86,7 @@ fn answer_to(db: State, accounts: Members, staff: Staff, proposal: Proposal) -> 
       offer = Offer {
         amount: proposal.amount,
         day: proposal.day,
-        first_gift: ledger.first_gift(db, "", typed.gave_before),
+        first_gift: ledger.first_gift(db, none, typed.gave_before),
         sponsor_ids: donors.sponsors_known_as(
           db,
           accounts,
@@ -95,7 +95,7 @@ fn answer_to(db: State, accounts: Members, staff: Staff, proposal: Proposal) -> 
         ),
       }
 
-      :quote(intake.preview_for(db, staff, "", offer))
+      :quote(intake.preview_for(db, staff, none, offer))
     }
   }
 }
@@ -108,11 +108,12 @@ spec fn is_verdict_on(
   line: Line,
 ) -> Bool {
   pledge = db.pledges.row(line.pledge_id) else return false
-  (donor_id, gave_before, name, address) = match proposal.giver {
+  donor_id = if proposal.giver is :listed(id) { some(id) } else { none }
+  (gave_before, name, address) = match proposal.giver {
     :listed(id) if access.read_donor(db, staff, id) returns saved =>
-      (id, saved.gave_before, saved.name, saved.email)
+      (saved.gave_before, saved.name, saved.email)
     :listed(_) => return false
-    :unlisted(typed) => ("", typed.gave_before, unicode.trim(typed.name), typed.address())
+    :unlisted(typed) => (typed.gave_before, unicode.trim(typed.name), typed.address())
   }
 
   sponsor_ids = donors.sponsors_known_as(db, accounts, name, address)
@@ -243,7 +244,7 @@ fn objection(db: State, staff: Staff, typed: Unlisted) -> Text? {
     return "That isn't an email address."
   }
 
-  donors.clash(db, staff, "", typed.name, typed.address())
+  donors.clash(db, staff, none, typed.name, typed.address())
 }
 
 fn add_donor(edit db: State, edit tx: Tx, staff: Staff, typed: Unlisted) -> Text {

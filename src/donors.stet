@@ -114,8 +114,8 @@ export mutation update(staff: Staff, edit db: State, id: Text, change: Edit<Dono
 }
 
 // Why this name and address would list someone twice, or none if they wouldn't. `own_id` is the
-// donor whom they're for, or "" for one who isn't listed yet.
-pub fn clash(db: State, staff: Staff, own_id: Str, name: Str, address: Email?) -> Text? {
+// donor whom they're for, or none for one who isn't listed yet.
+pub fn clash(db: State, staff: Staff, own_id: Str?, name: Str, address: Email?) -> Text? {
   if address is some(given)
       and db.donors.find(it => it.email, donor.email_key(given)) is some((id, _))
       and id != own_id {

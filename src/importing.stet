@@ -59,7 +59,7 @@ pub fn find_donor(db: State, staff: Staff, details: Donor) -> Text? {
     if db.donors.all_with_key(it => it.name, key).keys() is [id] { return id }
   }
 
-  if donors.clash(db, staff, "", details.name, details.email) is some(why) { fail BadRow { why } }
+  if donors.clash(db, staff, none, details.name, details.email) is some(why) { fail BadRow { why } }
   none
 }
 

@@ -40,8 +40,8 @@ pub fn offer_from(
   }
 }
 
-// `donor_id` is "" for someone who isn't listed.
-pub fn preview_for(db: State, staff: Staff, donor_id: Str, offer: Offer) -> Preview {
+// `donor_id` is none for someone who isn't listed.
+pub fn preview_for(db: State, staff: Staff, donor_id: Str?, offer: Offer) -> Preview {
   // Staff are given every pledge's verdict, and a total that's the sum of those.
   claim if access.is_staff(staff.role) {
     result.lines.map(line => line.pledge_id) == db.pledges.entries().map(row => row.0)

@@ -6,23 +6,26 @@ import ./rules
 import ./state { Gift, Match, Pledge, Restore, State, Voiding }
 import ./terms { Terms }
 
-// What `pledge` would match of this offer if it were recorded now.
-pub fn verdict(db: State, pledge_id: Str, pledge: Pledge, donor_id: Str, offer: Offer) -> Verdict {
-  for_donor = db.donor_totals.get((pledge_id, donor_id)) else 0
+// What `pledge` would match of this offer if it were recorded now. `donor_id` is none for someone
+// who isn't listed.
+pub fn verdict(db: State, pledge_id: Str, pledge: Pledge, donor_id: Str?, offer: Offer) -> Verdict {
+  for_donor = if donor_id is some(id) { db.donor_totals.get((pledge_id, id)) else 0 } else { 0 }
   matching.decide(pledge.terms, Used { in_all: pledge.matched, for_donor }, offer)
 }
 
 // `gave_before` says that the donor made a gift before there was a ledger.
-pub fn first_gift(db: State, donor_id: Str, gave_before: Bool) -> FirstGift {
+pub fn first_gift(db: State, donor_id: Str?, gave_before: Bool) -> FirstGift {
   claim (result is :before_the_ledger) == gave_before
   claim if not gave_before {
     every day: Date {
-      (result is :received(first) and first < day) == rules.has_gift_before(db, donor_id, day)
+      (result is :received(first) and first < day)
+        == (donor_id is some(listed) and rules.has_gift_before(db, listed, day))
     }
   }
 
   if gave_before { return :before_the_ledger }
-  number = db.earliest_gift_of(donor_id) else return :not_yet
+  id = donor_id else return :not_yet
+  number = db.earliest_gift_of(id) else return :not_yet
   :received(db.gifts.get(number)?.received else panic("its number has just been listed"))
 }
 
