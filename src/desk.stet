@@ -6,7 +6,7 @@ import unicode
 import server/backend { Staff, Tx, User }
 import server/members { Members }
 import server/saved_state
-import ../share/days { first_day, too_early }
+import ../share/days { after_today_refusal, before_2000_refusal, start_of_2000 }
 import ../share/money { Amount, dollars }
 import ./access
 import ./account
@@ -74,7 +74,7 @@ fn answer_to(db: State, accounts: Members, staff: Staff, proposal: Proposal) -> 
     is_quote_for(db, accounts, staff, proposal, shown) and proposal.day.year >= 2000
   }
 
-  if proposal.day < first_day { return :no_quote(too_early) }
+  if proposal.day < start_of_2000 { return :no_quote(before_2000_refusal) }
   match proposal.giver {
     :listed(id) => {
       giver = access.read_donor(db, staff, id)
@@ -121,8 +121,6 @@ spec fn is_verdict_on(
   offer = Offer { amount: proposal.amount, day: proposal.day, first_gift, sponsor_ids }
   line.verdict == ledger.verdict(db, line.pledge_id, pledge, donor_id, offer)
 }
-
-pub const too_soon = "A gift can't be recorded before the day it's received."
 
 // After `repeats`, nothing has been saved, and staff are asked whether this is a separate gift.
 pub type Outcome = recorded(number: Int) | repeats(List<Repeat>)
@@ -181,8 +179,8 @@ export mutation record(
     }
   }
 
-  if proposal.day < first_day { fail calls.invalid(too_early) }
-  if proposal.day > appeal.date_at(db, tx.now) { fail calls.invalid(too_soon) }
+  if proposal.day < start_of_2000 { fail calls.invalid(before_2000_refusal) }
+  if proposal.day > appeal.date_at(db, tx.now) { fail calls.invalid(after_today_refusal) }
 
   // This comes before the quote is checked, since the same check's first entry may have changed it.
   if proposal.giver is :listed(id)

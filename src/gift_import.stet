@@ -5,13 +5,12 @@ import time { Date }
 import unicode
 import server/backend { Now, Request, Staff, Tx, User }
 import server/members { Members }
-import ../share/days { first_day, too_early }
+import ../share/days { after_today_refusal, before_2000_refusal, start_of_2000 }
 import ../share/money { Amount, Usd }
 import ../share/sheet { Row, Rows }
 import ./access
 import ./account
 import ./appeal
-import ./desk
 import ./donor { Donor }
 import ./growth
 import ./importing { BadRow, Newcomers, Who }
@@ -68,19 +67,12 @@ export query preview(
   rows: Rows,
   ticks: List<Tick>,
 ) -> Preview {
-  accounts = database.members()
+  importer = Importer { staff, accounts: database.members(), id: staff.id, now }
   database.read(request, db => {
     var scratch = copy db
 
     // allow(lost-edit): a preview saves nothing
-    take_rows(
-      edit scratch,
-      accounts,
-      staff,
-      Stamp { by: staff.id, at: now, id: "new" },
-      rows,
-      ticks,
-    )
+    take_rows(edit scratch, importer, "new", rows, ticks)
   })
 }
 
@@ -97,8 +89,9 @@ export mutation confirm(
   previewed: Seen<Text>,
 ) -> Imported {
   first = db.gifts.size() + 1
-  stamp = Stamp { id: tx.new_id(), by: tx.user_id, at: tx.now }
-  done = take_rows(edit db, tx.members, staff, stamp, rows, ticks)
+  stem = tx.new_id()
+  importer = Importer { staff, accounts: tx.members, id: tx.user_id, now: tx.now }
+  done = take_rows(edit db, importer, stem, rows, ticks)
   proof growth.keeps_rules(old db, db, tx.members)
   previewed.check_unchanged(
     done.fingerprint,
@@ -115,62 +108,68 @@ export mutation confirm(
 
 // ## Taking the rows
 
-// Who is importing, and when. Newcomers' ids are made from `id`.
-data Stamp { by: Text, at: Moment, id: Text }
+// Who is importing, and when. `accounts` is where the sponsors' addresses are.
+data Importer { staff: read Staff, accounts: read Members, id: Text, now: Moment }
 
-// `accepted` has the number of each row that has become a gift, the first of which got `first`.
-data Progress { today: Date, first: Int, accepted: List<Int> = [], newcomers: Newcomers }
+// One run through a file. `accepted` has the number of each row that has become a gift so far, the
+// first of which got `first`.
+data Run {
+  today: Date,
+  ticks: Map<Int, List<Earlier>>,  // by row
+  first: Int,
+  accepted: List<Int> = [],
+  newcomers: Newcomers,
+}
 
-fn Progress.earlier(self, number: Int) -> Earlier {
+fn Run.earlier(self, number: Int) -> Earlier {
   if number < @first { :gift(number) } else { :row(@accepted[number - @first]) }
 }
 
-fn take_rows(
-  edit db: State,
-  accounts: Members,
-  staff: Staff,
-  stamp: Stamp,
-  rows: [Row],
-  ticks: [Tick],
-) -> Preview {
+// A row, and its day if that reads.
+data Turn { row: Row, day: Date? }
+
+// A row whose day doesn't read is taken last, when every reference is known.
+fn Turn.sort_key(self) -> Date { @day else end_of_time }
+
+const end_of_time: Date = Date.of(9_999, 12, 31) else panic("that's a date")
+
+// Newcomers' ids begin with `stem`.
+fn take_rows(edit db: State, importer: Importer, stem: Str, rows: [Row], ticks: [Tick]) -> Preview {
   claim if succeeds {
-    growth.adds_gifts(old db, db, accounts) and has_imported_gifts(old db, db, stamp.by)
+    growth.adds_gifts(old db, db, importer.accounts) and has_imported_gifts(old db, db, importer.id)
   }
 
   // The gifts are numbered, and so matched, oldest day first.
   claim if succeeds { is_in_day_order(old db, db) }
 
-  var progress = Progress {
-    today: appeal.date_at(db, stamp.at),
+  var run = Run {
+    today: appeal.date_at(db, importer.now),
+    ticks: Map.of(ticks, tick => (tick.row, tick.separate_from)),
     first: db.gifts.size() + 1,
-    newcomers: Newcomers { stem: stamp.id },
+    newcomers: Newcomers { stem },
   }
 
-  ticked = Map.of(ticks, tick => (tick.row, tick.separate_from))
   var lines = List<Line>()
-  turns = rows.map(row => (sheet.read_day(row.received), row)).sorted_by(it => it.0 else last_day)
-  for done, (day, row) in turns {
-    invariant growth.adds_gifts(old db, db, accounts)
-    invariant has_imported_gifts(old db, db, stamp.by) and is_in_day_order(old db, db)
+  turns =
+    rows.map(row => Turn { row, day: sheet.read_day(row.received) }).sorted_by(it => it.sort_key())
+  for done, turn in turns {
+    invariant growth.adds_gifts(old db, db, importer.accounts)
+    invariant has_imported_gifts(old db, db, importer.id) and is_in_day_order(old db, db)
     invariant every number: Int {
       if growth.new_gift(old db, db, number) is some(gift) {
-        done > 0 and gift.received <= (turns[done - 1].0 else last_day)
+        done > 0 and gift.received <= turns[done - 1].sort_key()
       }
     }
 
     spec before = db
-    separate_from = ticked.get(row.number) else []
-    outcome = take_row(edit db, edit progress, accounts, staff, stamp, row, day, separate_from)
-    prove done == 0 or (turns[done - 1].0 else last_day) <= (day else last_day)
-    proof growth.adding_more(old db, before, db, accounts)
-    lines.push(Line { row, outcome })
+    outcome = take_row(edit db, edit run, importer, turn)
+    prove done == 0 or turns[done - 1].sort_key() <= turn.sort_key()
+    proof growth.adding_more(old db, before, db, importer.accounts)
+    lines.push(Line { row: turn.row, outcome })
   }
 
-  sum_up(db, staff, lines, progress.newcomers.rows.size)
+  sum_up(db, importer.staff, lines, run.newcomers.rows.size)
 }
-
-// A row whose day doesn't read is taken last, when every reference is known.
-const last_day: Date = Date.of(9_999, 12, 31) else panic("that's a date")
 
 // Each new gift stands in the importer's name, and has a reference that no other gift has.
 spec fn has_imported_gifts(was: State, now: State, by: Str) -> Bool {
@@ -196,18 +195,9 @@ spec fn is_in_day_order(was: State, now: State) -> Bool {
   }
 }
 
-fn take_row(
-  edit db: State,
-  edit progress: Progress,
-  accounts: Members,
-  staff: Staff,
-  stamp: Stamp,
-  row: Row,
-  received: Date?,
-  separate_from: [Earlier],
-) -> Outcome {
-  claim if succeeds { growth.adds_gifts(old db, db, accounts) }
-  claim if succeeds { has_imported_gifts(old db, db, stamp.by) }
+fn take_row(edit db: State, edit run: Run, importer: Importer, turn: Turn) -> Outcome {
+  claim if succeeds { growth.adds_gifts(old db, db, importer.accounts) }
+  claim if succeeds { has_imported_gifts(old db, db, importer.id) }
 
   // A row that's left out lists nobody, and changes nothing else either.
   claim if succeeds and result is :left_out(_) { identical(db, old db) }
@@ -219,7 +209,7 @@ fn take_row(
       and db.gifts.differs_only_at((old db).gifts, number)
       and saved.amount == shown.amount
       and saved.received == shown.day
-      and saved.received == received
+      and saved.received == turn.day
   }
 
   // It repeats no standing gift, whether or not that's from this import, unless its tick says so.
@@ -227,96 +217,74 @@ fn take_row(
     every other: Int {
       if (old db).donors.row(saved.donor_id) is not none
           and repeats.is_repeat(old db, other, saved.donor_id, saved.amount, saved.received) {
-        separate_from.has((old progress).earlier(other))
+        (old run).ticks.get(turn.row.number) is some(tick) and tick.has((old run).earlier(other))
       }
     }
   }
 
-  // These need attention even if the row's reference is taken.
-  reference = {
-    importing.check_cells(row)
-    if received is some(day) and day < first_day { fail BadRow { why: too_early } }
-    read_reference(row)
-  } catch bad {
-    return :left_out(:bad(bad.why))
+  entry = judge(db, run, importer.staff, turn) catch failure {
+    match failure {
+      BadRow(bad) => return :left_out(:bad(bad.why))
+      Reason(reason) => return :left_out(reason)
+      else => fail failure
+    }
   }
 
-  if db.gifts.find(it => it.reference, reference) is some((held_by, holder)) {
-    return :left_out(:imported(Holder {
-      earlier: progress.earlier(held_by),
-      amount: holder.amount,
-      day: holder.received,
-      differs: sheet.read_amount(row.amount) != holder.amount or received != holder.received,
-    }))
-  }
-
-  prove every other: Int { db.gifts.row(other)?.reference != reference }
-  Entry { details, listed_id, amount, day } = read_entry(
-    db, staff, row, received, progress.today,
-  ) catch BadRow(bad) {
-    return :left_out(:bad(bad.why))
-  }
-
-  repeated = if listed_id is some(id) { repeats_of(db, progress, id, amount, day) } else { [] }
-  confirmed = Set.of(separate_from)
-  if not repeated.all(earlier => confirmed.has(earlier)) { return :left_out(:repeats(repeated)) }
-
-  donor_id = listed_id else progress.newcomers.list(edit db, details, row.number)
-  spec listed = db
-  prove growth.adds_gifts(old db, listed, accounts)
-  (_, quote) = intake.enter(edit db, accounts, staff, Gift {
-    donor_id,
-    amount,
-    received: day,
-    note: "",
-    recorded_by: stamp.by,
-    recorded_at: stamp.at,
-    reference,
-  })
-
-  proof growth.adding_more(old db, listed, db, accounts)
-  progress.accepted.push(row.number)
-  :accepted(Accepted {
-    donor: progress.newcomers.who(donor_id),
-    donor_name: access.read_donor(db, staff, donor_id).name,
-    amount,
-    day,
-    verdicts: quote.lines.map(line => line.verdict),
-    repeats: repeated,
-  })
+  :accepted(record(edit db, edit run, importer, entry))
 }
 
-fn repeats_of(
-  db: State,
-  progress: Progress,
-  donor_id: Str,
+// ## Judging a row
+
+// A row that's fit to be recorded. `listed_id` is none for a newcomer.
+data Entry {
+  row: Int,
+  reference: Reference,
+  details: Donor,
+  listed_id: Text?,
   amount: Amount,
   day: Date,
-) -> List<Earlier> {
-  claim every number: Int {
-    if repeats.is_repeat(db, number, donor_id, amount, day) { result.has(progress.earlier(number)) }
-  }
-
-  repeats.find(db, donor_id, amount, day).map(number => progress.earlier(number))
+  repeats: List<Earlier>,
 }
 
-// ## Reading a row
+// Fails with the first reason for leaving the row out, so these lines are in the reasons' order.
+fn judge(db: State, run: Run, staff: Staff, turn: Turn) -> Entry {
+  claim if succeeds { result.day == turn.day and result.day <= run.today }
 
-// `listed_id` is none for a newcomer.
-data Entry { details: Donor, listed_id: Text?, amount: Amount, day: Date }
+  // These two need attention even if the row's reference is taken.
+  row = turn.row
+  importing.check_cells(row)
+  if turn.day is some(day) and day < start_of_2000 { fail BadRow { why: before_2000_refusal } }
 
-fn read_entry(db: State, staff: Staff, row: Row, received: Date?, today: Date) -> Entry {
-  claim if succeeds { result.day == received and result.day <= today }
+  reference = read_reference(row)
+  if holder_of(db, run, reference, turn) is some(holder) { fail Reason.imported(holder) }
 
   details = importing.read_donor(row, gave_before: false)
-  (amount, day) = (read_amount(row), check_day(row, received, today))
-  Entry { listed_id: importing.find_donor(db, staff, details), details, amount, day }
+  amount = read_amount(row)
+  day = read_day(turn)
+  if day > run.today { fail BadRow { why: after_today_refusal } }
+  listed_id = importing.find_donor(db, staff, details)
+
+  repeated = if listed_id is some(id) { repeats_of(db, run, id, amount, day) } else { [] }
+  confirmed = Set.of(run.ticks.get(row.number) else [])
+  if not repeated.all(earlier => confirmed.has(earlier)) { fail Reason.repeats(repeated) }
+
+  Entry { row: row.number, reference, details, listed_id, amount, day, repeats: repeated }
 }
 
 fn read_reference(row: Row) -> Reference fails BadRow {
   text = unicode.trim(row.reference)
   if text.is_empty() { fail BadRow { why: "It has no reference." } }
   Reference.of(text) else fail BadRow { why: "Its reference is over 100 characters." }
+}
+
+fn holder_of(db: State, run: Run, reference: Reference, turn: Turn) -> Holder? {
+  (number, gift) = try db.gifts.find(it => it.reference, reference)
+  Holder {
+    earlier: run.earlier(number),
+    amount: gift.amount,
+    day: gift.received,
+    differs: sheet.read_amount(turn.row.amount) != gift.amount or turn.day != gift.received,
+  }
 }
 
 fn read_amount(row: Row) -> Amount fails BadRow {
@@ -326,12 +294,48 @@ fn read_amount(row: Row) -> Amount fails BadRow {
   }
 }
 
-fn check_day(row: Row, received: Date?, today: Date) -> Date fails BadRow {
-  if row.received.is_empty() { fail BadRow { why: "It has no date." } }
-  day = received
+fn read_day(turn: Turn) -> Date fails BadRow {
+  if turn.row.received.is_empty() { fail BadRow { why: "It has no date." } }
+  turn.day
     else fail BadRow { why: "Its date isn't a real one, written like 2027-02-27 or 2/27/2027." }
-  if day > today { fail BadRow { why: desk.too_soon } }
-  day
+}
+
+fn repeats_of(db: State, run: Run, donor_id: Str, amount: Amount, day: Date) -> List<Earlier> {
+  claim every number: Int {
+    if repeats.is_repeat(db, number, donor_id, amount, day) { result.has(run.earlier(number)) }
+  }
+
+  repeats.find(db, donor_id, amount, day).map(number => run.earlier(number))
+}
+
+// ## Recording a row
+
+fn record(edit db: State, edit run: Run, importer: Importer, take entry: Entry) -> Accepted {
+  proved require entry.day.year >= 2000
+
+  donor_id = entry.listed_id else run.newcomers.list(edit db, entry.details, entry.row)
+  spec listed = db
+  prove growth.adds_gifts(old db, listed, importer.accounts)
+  (_, quote) = intake.enter(edit db, importer.accounts, importer.staff, Gift {
+    donor_id,
+    amount: entry.amount,
+    received: entry.day,
+    note: "",
+    recorded_by: importer.id,
+    recorded_at: importer.now,
+    reference: entry.reference,
+  })
+
+  proof growth.adding_more(old db, listed, db, importer.accounts)
+  run.accepted.push(entry.row)
+  Accepted {
+    donor: run.newcomers.who(donor_id),
+    donor_name: access.read_donor(db, importer.staff, donor_id).name,
+    amount: entry.amount,
+    day: entry.day,
+    verdicts: quote.lines.map(line => line.verdict),
+    repeats: entry.repeats,
+  }
 }
 
 // ## The totals, and the fingerprint

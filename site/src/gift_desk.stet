@@ -1,6 +1,6 @@
 // Where staff describe a gift, see what it would unlock, and record it.
 import time { Date }
-import ../../share/days { too_early }
+import ../../share/days { before_2000_refusal }
 import ../../share/money { Amount, dollars }
 import ../../src/desk { Giver, Note, Proposal, Unlisted }
 import ../../src/pledges { PledgeView }
@@ -92,7 +92,7 @@ pub view GiftDesk(listed: [PledgeView], today: Date) {
             // The field takes a year such as 0027 for no date, so the server isn't asked about it.
             <span>
               <span>"Now enter the date received, with its year in full."</span> " "
-              <span>{too_early}</span>
+              <span>{before_2000_refusal}</span>
             </span>
           }
         </p>
