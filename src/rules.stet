@@ -1,5 +1,6 @@
-// The conditions behind `State.rules` and `State.invariants`. Each compares the saved data before a
-// change with the data after it.
+// The conditions behind `State.rules` and `State.invariants`, in their order. Each compares the
+// saved data before a change with the data after it. None calls ledger.stet or matching.stet, so
+// that one slip can't change both.
 import email { Email }
 import time { Date }
 import server/members { Member, Members }
@@ -8,6 +9,27 @@ import ./donor { Donor }
 import ./roles { Role }
 import ./state { Gift, Match, State, UserName }
 import ./terms { Terms }
+
+// ## Donors
+
+// Someone who was listed twice would get each limit twice. An index refuses a repeated address.
+// Older data can break this, and such a donor can still be marked as having given before.
+pub fn namesakes_have_addresses(before: State, after: State, reader: Reader) -> Bool {
+  after.donors.all_changes(before.donors, (_, was, now) => {
+    row = now else return true
+    details = row.read(reader)?.details else return false
+    if was is some(old_row)
+        and old_row.read(reader)?.details == Donor { ..details, gave_before: false } {
+      return true
+    }
+
+    name = donor.name_key(details.name)
+    after.donors.count_by(it => it.name, name) == 1
+      or after.donors.count_by(it => it.name_without_email, name) == 0
+  })
+}
+
+// ## Pledges
 
 pub fn terms_are_unchanged(before: State, after: State) -> Bool {
   after.pledges.all_changes(before.pledges, (_, was, now) => was?.terms == now?.terms)
@@ -29,6 +51,15 @@ pub fn used_pledges_keep_their_word(before: State, after: State) -> Bool {
       and terms.sponsor_id == earlier.terms.sponsor_id
       and terms.starts == earlier.terms.starts
       and terms.new_donors_only == earlier.terms.new_donors_only
+  })
+}
+
+pub fn pledges_outlast_their_matches(before: State, after: State) -> Bool {
+  after.pledges.all_changes(before.pledges, (id, was, now) => {
+    earlier = was else return true
+    ends = now?.terms.ends else return true
+    if ends == earlier.terms.ends { return true }
+    after.matches.all_with_key(it => it.pledge, id).values().all(it => it.is_void or it.day <= ends)
   })
 }
 
@@ -58,14 +89,7 @@ pub fn sponsors_keep_their_role(after: State, accounts: Members) -> Bool {
   })
 }
 
-pub fn pledges_outlast_their_matches(before: State, after: State) -> Bool {
-  after.pledges.all_changes(before.pledges, (id, was, now) => {
-    earlier = was else return true
-    ends = now?.terms.ends else return true
-    if ends == earlier.terms.ends { return true }
-    after.matches.all_with_key(it => it.pledge, id).values().all(it => it.is_void or it.day <= ends)
-  })
-}
+// ## Payments
 
 // A new payment could break this, and so could a lower cap. It isn't an invariant, since an earlier
 // release let a cap go below the payments, and the server has to start on such a pledge.
@@ -85,6 +109,8 @@ pub fn payments_are_within_caps(before: State, after: State) -> Bool {
   payments_fit and caps_fit
 }
 
+// ## Gifts
+
 pub fn gifts_are_recorded_by(before: State, after: State, user_id: Str, is_staff: Bool) -> Bool {
   after.gifts.all_new_values(
     before.gifts,
@@ -93,21 +119,16 @@ pub fn gifts_are_recorded_by(before: State, after: State, user_id: Str, is_staff
   )
 }
 
-// Limits go by a donor's id, so a gift under any other id would get a limit of its own.
-pub fn gifts_are_from_listed_donors(before: State, after: State) -> Bool {
-  after.gifts.all_new_values(before.gifts, gift => gift.donor_id, id => after.donors.has(id))
-}
-
-// An earlier release took any year, and those gifts can still be voided and restored.
-pub fn gifts_are_from_2000_on(before: State, after: State) -> Bool {
-  after.gifts.all_new_values(before.gifts, gift => gift.received, day => day.year >= 2000)
-}
-
 // A change can add several, and they then have to leave no gap.
 pub fn gifts_join_the_end(before: State, after: State) -> Bool {
   after.gifts.all_changes(before.gifts, (number, was, _) => {
     was is not none or before.gifts.size() < number <= after.gifts.size()
   })
+}
+
+// An earlier release took any year, and those gifts can still be voided and restored.
+pub fn gifts_are_from_2000_on(before: State, after: State) -> Bool {
+  after.gifts.all_new_values(before.gifts, gift => gift.received, day => day.year >= 2000)
 }
 
 // An index refuses a repeat too, but a proof doesn't show that no request gets that far.
@@ -127,6 +148,13 @@ pub fn gifts_are_fixed(before: State, after: State) -> Bool {
     earlier == Gift { ..gift, voided: none } or gift == Gift { ..earlier, voided: none }
   })
 }
+
+// Limits go by a donor's id, so a gift under any other id would get a limit of its own.
+pub fn gifts_are_from_listed_donors(before: State, after: State) -> Bool {
+  after.gifts.all_new_values(before.gifts, gift => gift.donor_id, id => after.donors.has(id))
+}
+
+// ## Voids and restores
 
 pub fn gifts_are_voided_by(
   before: State,
@@ -190,6 +218,20 @@ pub fn restored_gifts_have_their_matches(before: State, after: State) -> Bool {
   })
 }
 
+// A pledge's terms needn't allow a match while it's void, and its donor's past can change too.
+pub fn restored_matches_are_covered(before: State, after: State, reader: Reader) -> Bool {
+  after.matches.all_changes(before.matches, (key, was, now) => {
+    made = now else return true
+    if was is none or made.is_void { return true }
+    gift = after.gifts.get(key.0) else return false
+    pledge = after.pledges.get(made.pledge_id) else return false
+    pledge.terms.starts <= made.day <= pledge.terms.ends
+      and covers_donor(after, reader, pledge.terms, gift.donor_id)
+  })
+}
+
+// ## Matches
+
 // A match is made in the same change as its gift, and is then only voided or restored along with
 // it.
 pub fn matches_are_fixed(before: State, after: State) -> Bool {
@@ -223,44 +265,12 @@ pub fn donors_are_within_limits(before: State, after: State) -> Bool {
   })
 }
 
-// Someone who was listed twice would get each limit twice. An index refuses a repeated address.
-// Older data can break this, and such a donor can still be marked as having given before.
-pub fn namesakes_have_addresses(before: State, after: State, reader: Reader) -> Bool {
-  after.donors.all_changes(before.donors, (_, was, now) => {
-    row = now else return true
-    details = row.read(reader)?.details else return false
-    if was is some(old_row)
-        and old_row.read(reader)?.details == Donor { ..details, gave_before: false } {
-      return true
-    }
-
-    name = donor.name_key(details.name)
-    after.donors.count_by(it => it.name, name) == 1
-      or after.donors.count_by(it => it.name_without_email, name) == 0
-  })
-}
-
-// ## Who is matched, and how much
-// These don't call ledger.stet or matching.stet, so that one slip can't change both.
-
 pub fn matches_are_for_covered_donors(before: State, after: State, reader: Reader) -> Bool {
   after.matches.all_changes(before.matches, (_, was, now) => {
     if was is not none { return true }
     made = now else return true
     pledge = after.pledges.get(made.pledge_id) else return false
     covers_donor(after, reader, pledge.terms, made.donor_id)
-  })
-}
-
-// A pledge's terms needn't allow a match while it's void, and its donor's past can change too.
-pub fn restored_matches_are_covered(before: State, after: State, reader: Reader) -> Bool {
-  after.matches.all_changes(before.matches, (key, was, now) => {
-    made = now else return true
-    if was is none or made.is_void { return true }
-    gift = after.gifts.get(key.0) else return false
-    pledge = after.pledges.get(made.pledge_id) else return false
-    pledge.terms.starts <= made.day <= pledge.terms.ends
-      and covers_donor(after, reader, pledge.terms, gift.donor_id)
   })
 }
 

@@ -190,8 +190,9 @@ pub State is saved_state.Stored {
   keeps_jobs = true
   staff_role = Role.staff.rank()  // The lowest rank for an export that takes `Staff`.
 
-  // This runs after every change, whichever mutation or job made it. If a rule is broken,
-  // nothing is saved. To add a rule, copy one of these, and test it in state.tests.
+  // This runs after every change, whichever mutation or job made it. If a rule is broken, nothing
+  // is saved. To add a rule, copy one under its subject. rules.stet has the longer conditions, and
+  // state.tests the tests, under the same headings.
   fn rules(before: State, after: State, edit tx: saved_state.Tx) {
     // A new table won't compile until it's listed here. Give it a rule, or write `name: _`.
     State {
@@ -207,197 +208,217 @@ pub State is saved_state.Stored {
     } = after
 
     (is_staff, is_manager) = (tx.role >= Role.staff.rank(), tx.role >= Role.manager.rank())
+    reader = private_rows.read_as(access.staff_owner)
+
+    // ## Accounts
 
     only_own_name = names.all_changes(before.names, (member_id, _, _) => member_id == tx.user_id)
-    kept_names =
+    only_managers_name_others =
       tx.keeps_rule("only a manager can set someone else's name", only_own_name or is_manager)
-    proved require kept_names
+    proved require only_managers_name_others
 
     // Staff know a pledge by its sponsor's name. With the rule above, only a manager changes that.
-    renamed_by_staff = names.all_changes(before.names, (_, was, _) => was is none or is_staff)
-    kept_sponsor_names = tx.keeps_rule("a sponsor changes nobody's name", renamed_by_staff)
-    proved require kept_sponsor_names
+    sponsors_rename_nobody = tx.keeps_rule(
+      "a sponsor changes nobody's name",
+      names.all_changes(before.names, (_, was, _) => was is none or is_staff),
+    )
+    proved require sponsors_rename_nobody
 
-    kept_appeal = tx.keeps_rule(
+    // A rule's proof can't follow a change of role, so this is only checked.
+    tx.guard_rule("only a manager gives a role", is_manager or tx.members.new_roles().is_empty())
+
+    // ## The appeal
+
+    only_managers_set_up = tx.keeps_rule(
       "only a manager sets up the appeal",
       is_manager or after.appeal == before.appeal,
     )
-    proved require kept_appeal
+    proved require only_managers_set_up
 
-    donors_are_kept = donors.all_changes(before.donors, (_, _, now) => is_staff and now is not none)
-    kept_donors =
-      tx.keeps_rule("only staff change a donor, and nobody removes one", donors_are_kept)
-    proved require kept_donors
+    // ## Donors
 
-    kept_terms = tx.keeps_rule(
-      "only a manager sets a pledge's terms",
-      is_manager or rules.terms_are_unchanged(before, after),
+    only_staff_change_donors = tx.keeps_rule(
+      "only staff change a donor, and nobody removes one",
+      donors.all_changes(before.donors, (_, _, now) => is_staff and now is not none),
     )
-    proved require kept_terms
+    proved require only_staff_change_donors
 
-    kept_word = tx.keeps_rule(
-      "a pledge that has matched gifts keeps its word",
-      rules.used_pledges_keep_their_word(before, after),
-    )
-    proved require kept_word
-
-    kept_history = tx.keeps_rule(
-      "a pledge with matches or payments stays its sponsor's",
-      rules.histories_keep_their_sponsors(before, after),
-    )
-    proved require kept_history
-
-    kept_sponsors = tx.keeps_rule(
-      "only a sponsor is given a pledge",
-      rules.pledges_go_to_sponsors(before, after, tx.members),
-    )
-    proved require kept_sponsors
-
-    // A rule's proof can't follow a change of role, so these two are only checked. people.stet has
-    // claims about the second.
-    tx.guard_rule("only a manager gives a role", is_manager or tx.members.new_roles().is_empty())
-    tx.guard_rule(
-      "someone who has a pledge stays a sponsor",
-      rules.sponsors_keep_their_role(after, tx.members),
-    )
-
-    kept_last_day = tx.keeps_rule(
-      "a pledge doesn't end before its matches",
-      rules.pledges_outlast_their_matches(before, after),
-    )
-    proved require kept_last_day
-
-    kept_payments = tx.keeps_rule(
-      "only a manager changes payments",
-      payments.all_changes(before.payments, (_, _, _) => is_manager),
-    )
-    proved require kept_payments
-
-    kept_paid = tx.keeps_rule(
-      "payments stay within their pledge's cap",
-      rules.payments_are_within_caps(before, after),
-    )
-    proved require kept_paid
-
-    kept_recorder = tx.keeps_rule(
-      "only staff record gifts, each in their own name",
-      rules.gifts_are_recorded_by(before, after, tx.user_id, is_staff),
-    )
-    proved require kept_recorder
-
-    kept_order =
-      tx.keeps_rule("a gift gets the next number", rules.gifts_join_the_end(before, after))
-    proved require kept_order
-
-    kept_years = tx.keeps_rule(
-      "no gift is recorded for a day before 2000",
-      rules.gifts_are_from_2000_on(before, after),
-    )
-    proved require kept_years
-
-    kept_references =
-      tx.keeps_rule("no two gifts share a reference", rules.references_are_unique(before, after))
-    proved require kept_references
-
-    kept_gifts =
-      tx.keeps_rule("a gift is never edited or removed", rules.gifts_are_fixed(before, after))
-    proved require kept_gifts
-
-    kept_voiders = tx.keeps_rule(
-      "only staff void a gift, and only a manager voids someone else's",
-      rules.gifts_are_voided_by(before, after, tx.user_id, is_staff, is_manager),
-    )
-    proved require kept_voiders
-
-    kept_voids =
-      tx.keeps_rule("a void gift's matches are void", rules.void_gifts_have_no_match(before, after))
-    proved require kept_voids
-
-    kept_lists = tx.keeps_rule(
-      "a gift's list has each of its voids and restores, in order",
-      rules.voids_and_restores_stay_listed(before, after),
-    )
-    proved require kept_lists
-
-    kept_restorers = tx.keeps_rule(
-      "only a manager restores a gift that someone else recorded or voided",
-      rules.gifts_are_restored_by(before, after, tx.user_id, is_staff, is_manager),
-    )
-    proved require kept_restorers
-
-    kept_restores = tx.keeps_rule(
-      "a restored gift has all its matches back",
-      rules.restored_gifts_have_their_matches(before, after),
-    )
-    proved require kept_restores
-
-    kept_matches = tx.keeps_rule(
-      "a gift's match is settled when it's recorded",
-      rules.matches_are_fixed(before, after),
-    )
-    proved require kept_matches
-
-    kept_fit = tx.keeps_rule(
-      "a match is at most its gift, and within its pledge's dates",
-      rules.matches_fit_their_gifts(before, after),
-    )
-    proved require kept_fit
-
-    kept_limits = tx.keeps_rule(
-      "no donor is matched beyond a pledge's limit",
-      rules.donors_are_within_limits(before, after),
-    )
-    proved require kept_limits
-
-    reader = private_rows.read_as(access.staff_owner)
     tx.guard_rule(
       "two donors share a name only if each has an email address",
       rules.namesakes_have_addresses(before, after, reader),
     )
 
-    kept_givers = tx.keeps_rule(
+    // ## Pledges
+
+    only_managers_set_terms = tx.keeps_rule(
+      "only a manager sets a pledge's terms",
+      is_manager or rules.terms_are_unchanged(before, after),
+    )
+    proved require only_managers_set_terms
+
+    pledges_keep_their_word = tx.keeps_rule(
+      "a pledge that has matched gifts keeps its word",
+      rules.used_pledges_keep_their_word(before, after),
+    )
+    proved require pledges_keep_their_word
+
+    pledges_outlast_matches = tx.keeps_rule(
+      "a pledge doesn't end before its matches",
+      rules.pledges_outlast_their_matches(before, after),
+    )
+    proved require pledges_outlast_matches
+
+    pledges_keep_their_sponsors = tx.keeps_rule(
+      "a pledge with matches or payments stays its sponsor's",
+      rules.histories_keep_their_sponsors(before, after),
+    )
+    proved require pledges_keep_their_sponsors
+
+    only_sponsors_get_pledges = tx.keeps_rule(
+      "only a sponsor is given a pledge",
+      rules.pledges_go_to_sponsors(before, after, tx.members),
+    )
+    proved require only_sponsors_get_pledges
+
+    // This is about a change of role too, so it's only checked. people.stet has claims about it.
+    tx.guard_rule(
+      "someone who has a pledge stays a sponsor",
+      rules.sponsors_keep_their_role(after, tx.members),
+    )
+
+    // ## Payments
+
+    only_managers_change_payments = tx.keeps_rule(
+      "only a manager changes payments",
+      payments.all_changes(before.payments, (_, _, _) => is_manager),
+    )
+    proved require only_managers_change_payments
+
+    payments_fit_caps = tx.keeps_rule(
+      "payments stay within their pledge's cap",
+      rules.payments_are_within_caps(before, after),
+    )
+    proved require payments_fit_caps
+
+    // ## Gifts
+
+    only_staff_record = tx.keeps_rule(
+      "only staff record gifts, each in their own name",
+      rules.gifts_are_recorded_by(before, after, tx.user_id, is_staff),
+    )
+    proved require only_staff_record
+
+    numbers_leave_no_gap =
+      tx.keeps_rule("a gift gets the next number", rules.gifts_join_the_end(before, after))
+    proved require numbers_leave_no_gap
+
+    days_are_from_2000_on = tx.keeps_rule(
+      "no gift is recorded for a day before 2000",
+      rules.gifts_are_from_2000_on(before, after),
+    )
+    proved require days_are_from_2000_on
+
+    references_are_unique =
+      tx.keeps_rule("no two gifts share a reference", rules.references_are_unique(before, after))
+    proved require references_are_unique
+
+    gifts_are_never_edited =
+      tx.keeps_rule("a gift is never edited or removed", rules.gifts_are_fixed(before, after))
+    proved require gifts_are_never_edited
+
+    gifts_have_listed_donors = tx.keeps_rule(
       "a gift is from a listed donor",
       rules.gifts_are_from_listed_donors(before, after),
     )
-    proved require kept_givers
+    proved require gifts_have_listed_donors
 
-    kept_new_donors = tx.keeps_rule(
-      "a pledge for new donors matches only a new donor",
-      rules.matches_are_for_covered_donors(before, after, reader),
+    // ## Voids and restores
+
+    staff_void_only_their_own = tx.keeps_rule(
+      "only staff void a gift, and only a manager voids someone else's",
+      rules.gifts_are_voided_by(before, after, tx.user_id, is_staff, is_manager),
     )
-    proved require kept_new_donors
+    proved require staff_void_only_their_own
 
-    kept_cover = tx.keeps_rule(
+    matches_are_voided_too =
+      tx.keeps_rule("a void gift's matches are void", rules.void_gifts_have_no_match(before, after))
+    proved require matches_are_voided_too
+
+    history_is_complete = tx.keeps_rule(
+      "a gift's list has each of its voids and restores, in order",
+      rules.voids_and_restores_stay_listed(before, after),
+    )
+    proved require history_is_complete
+
+    staff_restore_only_their_own = tx.keeps_rule(
+      "only a manager restores a gift that someone else recorded or voided",
+      rules.gifts_are_restored_by(before, after, tx.user_id, is_staff, is_manager),
+    )
+    proved require staff_restore_only_their_own
+
+    matches_are_restored_too = tx.keeps_rule(
+      "a restored gift has all its matches back",
+      rules.restored_gifts_have_their_matches(before, after),
+    )
+    proved require matches_are_restored_too
+
+    restored_matches_are_covered = tx.keeps_rule(
       "a match only comes back for a day and a donor that its pledge covers",
       rules.restored_matches_are_covered(before, after, reader),
     )
-    proved require kept_cover
+    proved require restored_matches_are_covered
 
-    kept_others = tx.keeps_rule(
+    // ## Matches
+
+    matches_are_settled = tx.keeps_rule(
+      "a gift's match is settled when it's recorded",
+      rules.matches_are_fixed(before, after),
+    )
+    proved require matches_are_settled
+
+    matches_fit_gifts_and_dates = tx.keeps_rule(
+      "a match is at most its gift, and within its pledge's dates",
+      rules.matches_fit_their_gifts(before, after),
+    )
+    proved require matches_fit_gifts_and_dates
+
+    donors_are_within_limits = tx.keeps_rule(
+      "no donor is matched beyond a pledge's limit",
+      rules.donors_are_within_limits(before, after),
+    )
+    proved require donors_are_within_limits
+
+    new_donors_are_new = tx.keeps_rule(
+      "a pledge for new donors matches only a new donor",
+      rules.matches_are_for_covered_donors(before, after, reader),
+    )
+    proved require new_donors_are_new
+
+    own_gifts_are_unmatched = tx.keeps_rule(
       "no pledge matches its sponsor's own gift",
       rules.matches_are_for_other_people(before, after, reader, tx.members),
     )
-    proved require kept_others
+    proved require own_gifts_are_unmatched
 
-    kept_in_full = tx.keeps_rule(
+    gifts_get_all_they_can = tx.keeps_rule(
       "a gift gets all that each pledge allows",
       rules.gifts_get_all_they_can(before, after, reader, tx.members),
     )
-    proved require kept_in_full
+    proved require gifts_get_all_they_can
   }
 
   // The cap and the limit per donor are held on totals, so these tie each total to its matches.
   fn invariants(before: State, after: State, edit checks: saved_state.Checks) {
-    kept_pledge_totals = checks.keeps_rule(
+    pledge_totals_add_up = checks.keeps_rule(
       "a pledge's total is the sum of its matches",
       rules.pledge_totals_add_up(before, after),
     )
-    proved require kept_pledge_totals
+    proved require pledge_totals_add_up
 
-    kept_donor_totals = checks.keeps_rule(
+    donor_totals_add_up = checks.keeps_rule(
       "a donor's total is the sum of their matches",
       rules.donor_totals_add_up(before, after),
     )
-    proved require kept_donor_totals
+    proved require donor_totals_add_up
   }
 }
