@@ -248,7 +248,18 @@ data Entry {
 
 // Fails with the first reason for leaving the row out, so these lines are in the reasons' order.
 fn judge(db: State, run: Run, staff: Staff, turn: Turn) -> Entry {
-  claim if succeeds { result.day == turn.day and result.day <= run.today }
+  claim if succeeds {
+    result.day == turn.day and start_of_2000 <= result.day <= run.today
+  }
+
+  claim if succeeds { is_free(db, result.reference) }
+  claim if succeeds and result.listed_id is some(id) {
+    every other: Int {
+      if repeats.is_repeat(db, other, id, result.amount, result.day) {
+        run.ticks.get(turn.row.number) is some(tick) and tick.has(run.earlier(other))
+      }
+    }
+  }
 
   // These two need attention even if the row's reference is taken.
   row = turn.row
@@ -269,6 +280,10 @@ fn judge(db: State, run: Run, staff: Staff, turn: Turn) -> Entry {
   if not repeated.all(earlier => confirmed.has(earlier)) { fail Reason.repeats(repeated) }
 
   Entry { row: row.number, reference, details, listed_id, amount, day, repeats: repeated }
+}
+
+spec fn is_free(db: State, reference: Reference) -> Bool {
+  every number: Int { db.gifts.row(number)?.reference != reference }
 }
 
 fn read_reference(row: Row) -> Reference fails BadRow {
@@ -312,6 +327,7 @@ fn repeats_of(db: State, run: Run, donor_id: Str, amount: Amount, day: Date) -> 
 
 fn record(edit db: State, edit run: Run, importer: Importer, take entry: Entry) -> Accepted {
   proved require entry.day.year >= 2000
+  claim if succeeds { growth.adds_gifts(old db, db, importer.accounts) }
 
   donor_id = entry.listed_id else run.newcomers.list(edit db, entry.details, entry.row)
   spec listed = db

@@ -155,6 +155,10 @@ pub fn void(edit db: State, number: Int, voiding: Voiding) {
     if key.0 == number and db.matches.row(key) is some(made) { made.is_void }
   }
 
+  claim every key: (Int, Text) {
+    key.0 == number or db.matches.row(key) == (old db).matches.row(key)
+  }
+
   gift = db.gifts.get(number) else panic("the caller has found it")
   db.gifts.put(number, Gift { ..gift, voided: voiding })
   keys = db.matches.all().under(number).keys()
