@@ -5,7 +5,7 @@ import extra/data_table { DataTable }
 import ../../share/sheet
 import ../../src/account
 import ../../src/donor_import { Counts, Line, Preview }
-import ./import_parts { Attention, Chosen, FileChooser, Notices }
+import ./import_parts { Attention, Chosen, FileChooser, Notices, import_steps }
 import ./layout { Shell }
 
 view DonorImportScreen() at "/donors/import" in Shell {
@@ -43,48 +43,24 @@ view DonorImportScreen() at "/donors/import" in Shell {
 }
 
 view DonorImport(file: Chosen, on.imported: Counts) {
-  var shown: Preview? = none
-  var refusal: Text? = none
-  var failure: Text? = none
-
-  action refresh() {
-    restart if running
-
-    (@shown, @failure) = (none, none)
-    @shown = await Server.donor_import.preview(file.rows) catch error {
-      @failure = error.message
-      return
-    }
-  }
-
-  fn confirm(fingerprint: Text) {
-    @refusal = none
-
+  live steps = import_steps(
+    () => await Server.donor_import.preview(file.rows),
     // allow(unchecked-edit): the preview only changes at their own press
-    done = await Server.donor_import.confirm(file.rows, Seen.of(fingerprint)) catch error {
-      if error.kind is not :invalid { fail error }
-      @refusal = error.message
-      refresh()
-      return
-    }
+    fingerprint => await Server.donor_import.confirm(file.rows, Seen.of(fingerprint)),
+    on.imported: await on.imported(value),
+  )
 
-    await on.imported(done)
-  }
-
-  task first_preview { refresh() }
-
-  <Notices
-    refusal={@refusal}
-    failure={@failure}
-    is_current={@shown is not none}
-    on.retry={refresh()}
-  />
-  if @shown is some(preview) {
+  <Notices steps={@steps}/>
+  if @steps.is_current and @steps.shown is some(preview) {
     changes = preview.counts.listed + preview.counts.marked
     left_out = preview.lines.count(line => line.outcome is :left_out(_))
     <header>
       <h2>"Preview of {file.name}"</h2>
-      <button class="primary" disabled={changes == 0} on.click={await confirm(preview.fingerprint)}>
+      <button
+        class="primary"
+        disabled={changes == 0}
+        on.click={await @steps.confirm(preview.fingerprint)}
+      >
         "Import {changes.with_noun("donor", "donors")}"
       </button>
     </header>
@@ -97,7 +73,7 @@ view DonorImport(file: Chosen, on.imported: Counts) {
       <Attention count={left_out}/>
     </dl>
     <div class="stack preview"><DonorRows lines={preview.lines}/></div>
-  } else if @failure is none {
+  } else if @steps.failure is none {
     <p class="empty">"Checking the donors…"</p>
   }
 }

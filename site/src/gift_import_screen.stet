@@ -5,7 +5,7 @@ import ../../share/sheet
 import ../../src/account
 import ../../src/gift_import { Imported, Preview, Tick }
 import ./gift_import_rows { GiftRows, is_imported, needs_attention }
-import ./import_parts { Attention, Chosen, FileChooser, Notices }
+import ./import_parts { Attention, Chosen, FileChooser, Notices, import_steps }
 import ./layout { Shell }
 
 view GiftImportScreen() at "/gifts/import" in Shell {
@@ -56,51 +56,24 @@ view Receipt(done: Imported) {
   </p>
 }
 
-// The preview doesn't follow other people's gifts. It's costly, and what staff confirm has to be
-// what they've read.
+// A tick asks for a new preview, so the last one stays up meanwhile, dimmed.
 view GiftImport(file: Chosen, is_saving: Bool, on.imported: Imported) {
   var ticks: List<Tick> = []
-  var shown: Preview? = none
-  var is_current = false
-  var refusal: Text? = none
-  var failure: Text? = none
-
-  action refresh() {
-    restart if running
-
-    (@is_current, @failure) = (false, none)
-    @shown = await Server.gift_import.preview(file.rows, @ticks) catch error {
-      @failure = error.message
-      return
-    }
-
-    @is_current = true
-  }
-
-  fn confirm(fingerprint: Text) {
-    @refusal = none
-
+  live steps = import_steps(
+    () => await Server.gift_import.preview(file.rows, @ticks),
     // allow(unchecked-edit): the preview only changes at their own tick or press
-    done = await Server.gift_import.confirm(file.rows, @ticks, Seen.of(fingerprint)) catch error {
-      if error.kind is not :invalid { fail error }
-      @refusal = error.message
-      refresh()
-      return
-    }
+    fingerprint => await Server.gift_import.confirm(file.rows, @ticks, Seen.of(fingerprint)),
+    on.imported: await on.imported(value),
+  )
 
-    await on.imported(done)
-  }
-
-  task first_preview { refresh() }
-
-  <Notices refusal={@refusal} failure={@failure} is_current={@is_current} on.retry={refresh()}/>
-  if @shown is some(preview) {
+  <Notices steps={@steps}/>
+  if @steps.shown is some(preview) {
     <header>
       <h2>"Preview of {file.name}"</h2>
       <button
         class="primary"
-        disabled={not @is_current or preview.gift_count == 0}
-        on.click={await confirm(preview.fingerprint)}
+        disabled={not @steps.is_current or preview.gift_count == 0}
+        on.click={await @steps.confirm(preview.fingerprint)}
       >
         "Import {preview.gift_count.with_noun("gift", "gifts")}"
       </button>
@@ -108,7 +81,7 @@ view GiftImport(file: Chosen, is_saving: Bool, on.imported: Imported) {
     <fieldset
       class="stack preview"
       aria-label="The preview"
-      aria-busy={not @is_current}
+      aria-busy={not @steps.is_current}
       disabled={is_saving}
       data-never-store=""
     >
@@ -118,11 +91,11 @@ view GiftImport(file: Chosen, is_saving: Bool, on.imported: Imported) {
         ticks={@ticks}
         on.ticks={
           @ticks = value
-          refresh()
+          @steps.refresh()
         }
       />
     </fieldset>
-  } else if @failure is none {
+  } else if @steps.failure is none {
     <p class="empty">"Checking the pledges…"</p>
   }
 }

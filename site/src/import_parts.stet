@@ -1,4 +1,5 @@
 // What the two import screens share.
+import calls { CallError }
 import icons { Icon }
 import uploads
 import ../../share/sheet { Column, Rows }
@@ -47,17 +48,60 @@ pub view FileChooser(children: view(), columns: List<Column>, is_locked: Bool, o
   if @refusal is some(why) { <p class="alert danger" role="alert">{why}</p> }
 }
 
-// `refusal` says why the last confirmation was refused, and `failure` why there's no fresh preview.
-pub view Notices(refusal: Text?, failure: Text?, is_current: Bool, on.retry) {
-  if refusal is some(why) {
+// Previews a file, and confirms it by the preview's fingerprint. The preview doesn't follow other
+// people's changes. It's costly, and what staff confirm has to be what they've read.
+pub helper import_steps<Preview: Copy + Owned, Done: Copy + Owned>(
+  fetch_preview: later fn() -> Preview fails CallError,
+  save: later fn(Text) -> Done fails CallError,
+  on.imported: Done,
+) {
+  // The last preview to have come. It stops being current as soon as another is asked for.
+  pub var shown: Preview? = none
+  pub var is_current = false
+
+  // Why the last confirmation was refused, and why there's no current preview.
+  pub var refusal: Text? = none
+  pub var failure: Text? = none
+
+  pub action refresh() {
+    restart if running
+
+    (@is_current, @failure) = (false, none)
+    @shown = await fetch_preview() catch error {
+      @failure = error.message
+      return
+    }
+
+    @is_current = true
+  }
+
+  pub fn confirm(fingerprint: Text) {
+    @refusal = none
+    done = await save(fingerprint) catch error {
+      if error.kind is not :invalid { fail error }
+      @refusal = error.message
+      refresh()
+      return
+    }
+
+    await on.imported(done)
+  }
+
+  task first_preview { refresh() }
+}
+
+pub view Notices<Preview: Copy + Owned, Done: Copy + Owned>(
+  steps: import_steps<Preview, Done>,
+) {
+  if steps.refusal is some(why) {
     <p class="alert warning" role="alert">
-      if is_current { "{why} Check this new preview, and confirm it again." } else { "{why}" }
+      if steps.is_current { "{why} Check this new preview, and confirm it again." } else { "{why}" }
     </p>
   }
-  if failure is some(why) {
+  if steps.failure is some(why) {
     <p class="alert danger" role="alert">
       <span>"The preview couldn't be worked out. {why}"</span>
-      <button class="small end" on.click={on.retry()}>"Try again"</button>
+      <button class="small end" on.click={steps.refresh()}>"Try again"</button>
     </p>
   }
 }
