@@ -7,8 +7,8 @@ import ../../share/money { Usd, dollars }
 import ../../src/desk { Note, Proposal }
 import ../../src/intake { Line, Preview }
 import ../../src/matching { Verdict }
-import ../../src/repeats { Repeat }
 import ../../src/terms { Terms }
+import ./repeat_question { Answer, QuestionOrButtons, repeat_question }
 
 pub data Receipt { number: Int, amount: Usd, unlocked: Usd }
 
@@ -97,63 +97,22 @@ pub fn explain(promised: Terms, verdict: Verdict) -> Text {
 // once.
 view RecordForm(proposal: Proposal, note: Note, preview: Preview, on.recorded: Receipt) {
   live quote = calls.deciding_on(preview.shares)
+  live question = repeat_question()
 
-  // This doesn't follow other desks, so that a Yes is only for gifts that were there to be read.
-  var asked_about: List<Repeat> = []
-
-  fn record(is_separate: Bool = false) {
+  fn record(answer: Answer) {
     (amount, unlocked) = (proposal.amount, preview.unlocked)
-    separate_from = if is_separate { @asked_about.map(it => it.number) } else { [] }
+    separate_from = @question.separate_from(answer)
     match await Server.desk.record(proposal, @quote.seen, note, separate_from) {
       :recorded(number) => await on.recorded(Receipt { number, amount, unlocked })
-      :repeats(repeats) => @asked_about = repeats
+      :repeats(found) => @question.ask_about(found)
     }
   }
 
   // allow(unchecked-edit): its only named field is Yes
   <form on.submit={await record(form)}>
     <small class="muted">"It will be recorded as received on {locale.date(proposal.day)}."</small>
-    if not @asked_about.is_empty() {
-      <RepeatQuestion key={@asked_about} repeats={@asked_about} on.decline={@asked_about = []}/>
-    } else {
+    <QuestionOrButtons question={@question} on.decline={@question.dismiss()}>
       <button class="primary">"Record this gift"</button>
-    }
+    </QuestionOrButtons>
   </form>
-}
-
-// Only Yes sends its form with `is_separate`. It may come up under a finger that's about to tap
-// again, so it needs a tick first. Key this by `repeats`, so that a further gift clears the tick
-// and gives No the focus.
-pub view RepeatQuestion(repeats: [Repeat], is_restore: Bool = false, on.decline) {
-  var has_checked = false
-
-  (verb, done) = if is_restore { ("restore", "restored") } else { ("record", "recorded") }
-
-  <div class="alert warning repeats" role="alert">
-    <div>
-      <strong>"Is this a separate gift?"</strong>
-      <p>"It hasn't been {done}, since this donor already gave the same amount on the same day:"</p>
-      <ul>
-        for repeat in repeats {
-          <li>
-            <a href="/gifts/{repeat.number}" target="_blank">"Gift #{repeat.number}"</a>
-            ", recorded by {repeat.recorded_by}"
-          </li>
-        }
-      </ul>
-      <label>
-        <input type="checkbox" checked={edit @has_checked} data-never-store=""/>
-        "I've checked that it isn't the same payment"
-      </label>
-    </div>
-  </div>
-
-  // Enter in a field presses the form's first submit button, so that mustn't be Yes.
-  <button hidden>"Ask again"</button>
-  <footer>
-    <button type="button" autofocus on.click={on.decline()}>"No, don't {verb} it"</button>
-    <button name="is_separate" value="true" disabled={not @has_checked}>
-      "Yes, it's a separate gift"
-    </button>
-  </footer>
 }

@@ -4,10 +4,9 @@ import locale
 import widgets/dialog
 import ../../share/money { dollars }
 import ../../src/gifts { Event, GiftDetail, GiftRow }
-import ../../src/repeats { Repeat }
 import ../../src/state { VoidReason }
-import ./gift_preview { RepeatQuestion }
 import ./layout { Field, Shell }
+import ./repeat_question { Answer, QuestionOrButtons, repeat_question }
 
 view GiftScreen(number: Int) at "/gifts/{number}" in Shell {
   live detail = await Server.gifts.one(number)
@@ -122,15 +121,13 @@ view VoidDialog(gift: GiftRow, on.close) {
 
 view RestoreDialog(detail: GiftDetail, on.close) {
   live void_count = calls.deciding_on(detail.history.count(it => it is :voided(_)))
+  live question = repeat_question()
 
-  // This doesn't follow other desks, so that a Yes is only for gifts that were there to be read.
-  var asked_about: List<Repeat> = []
-
-  fn restore(reason: VoidReason, is_separate: Bool = false) {
-    separate_from = if is_separate { @asked_about.map(it => it.number) } else { [] }
+  fn restore(reason: VoidReason, answer: Answer) {
+    separate_from = @question.separate_from(answer)
     match await Server.gifts.restore(detail.gift.number, @void_count.seen, separate_from, reason) {
       :restored => await on.close()
-      :repeats(repeats) => @asked_about = repeats
+      :repeats(found) => @question.ask_about(found)
     }
   }
 
@@ -149,19 +146,12 @@ view RestoreDialog(detail: GiftDetail, on.close) {
         required
         autocomplete="off"
       />
-      if not @asked_about.is_empty() {
-        <RepeatQuestion
-          key={@asked_about}
-          repeats={@asked_about}
-          is_restore
-          on.decline={on.close()}
-        />
-      } else {
+      <QuestionOrButtons question={@question} is_restore on.decline={on.close()}>
         <footer>
           <button type="button" on.click={on.close()}>"Cancel"</button>
           <button class="primary">"Restore it"</button>
         </footer>
-      }
+      </QuestionOrButtons>
     </form>
   </dialog.Dialog>
 }

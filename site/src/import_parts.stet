@@ -90,9 +90,7 @@ pub helper import_steps<Preview: Copy + Owned, Done: Copy + Owned>(
   task first_preview { refresh() }
 }
 
-pub view Notices<Preview: Copy + Owned, Done: Copy + Owned>(
-  steps: import_steps<Preview, Done>,
-) {
+pub view Notices<Preview: Copy + Owned, Done: Copy + Owned>(steps: import_steps<Preview, Done>) {
   if steps.refusal is some(why) {
     <p class="alert warning" role="alert">
       if steps.is_current { "{why} Check this new preview, and confirm it again." } else { "{why}" }
