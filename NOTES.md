@@ -1,12 +1,12 @@
 # Notes
-The rules that SPEC.md and README.md don't give. A gift *stands* unless it's void.
+A gift *stands* unless it's void. README.md has the known limits.
 
 ## Rules that must always hold
 Who may see and do what:
 - **A visitor** can only sign in, or reset a password. Nobody joins without an invitation.
 - **A sponsor** sees their own pledges and what they owe. They never see anyone else's pledge, a
   donor's name or address, a gift's reference or its list of voids and restores, and they change
-  nothing in the ledger. While they have a pledge, they can't be given another role.
+  nothing in the ledger. Only a sponsor is given a pledge, and they then can't have another role.
 - **Staff** see every pledge, gift and donor. They preview, record and import gifts, correct
   donors' details, and void the gifts that they recorded or imported themselves. They restore one
   of those if its latest void was their own.
@@ -65,16 +65,12 @@ Accounts:
 - Staff and managers change their own names. A sponsor's is the one that staff see in a preview, and
   two sponsors may have the same one.
 - Inviting an address again before it has accepted gives its account the new name, without asking.
-- If the mail relay refuses an invitation, only the server's log says so.
 - A sponsor's new address is mailed a link that lasts a week, and they're listed as invited until
   it's used. The change enables a disabled account, and frees the old address. It's refused if the
   address doesn't read, is another account's, or is exactly the one that they have. Changing only
   its capitals counts as a new address.
-- Anyone's address can be changed once they're a sponsor. So a manager can make a colleague a
-  sponsor, change their address, give the role back, and record gifts as them.
 
 The appeal and its pledges:
-- Amounts are US dollars and cents, from $0.01 to $1,000,000,000.
 - The appeal lasts up to a year. Its progress counts the gifts received in its dates, and their
   matches. A gift on any other day is still recorded and matched.
 - "Today" is in the appeal's time zone, or in UTC until the appeal is set up.
@@ -86,8 +82,6 @@ The appeal and its pledges:
 - A pledge that has a payment or a match, even a void one, can't be deleted or change its sponsor.
 - The app has no refunds. To show one, the manager removes the payment and enters what was kept.
 - A sponsor sees each match's date and amount, which is the gift's amount if it was matched in full.
-  That names nobody, though someone who knows of a gift can pick it out, and a match that's cut
-  short can show that its donor gave before.
 
 Donors:
 - A donor is new if they had never given before the pledge's first day: they aren't marked as having
@@ -112,6 +106,7 @@ The desk, and a gift's page:
 - The question about a repeated gift comes before the match is checked, and shows each other gift's
   number and who recorded it. It's asked afresh, with its tick cleared, if there's a further gift,
   and at a restore even if the two were once confirmed as separate.
+- A gift's page shows whoever recorded, voided or restored it by the name that they have now.
 - If a gift is restored and voided again while someone has the restore form open, their restore is
   stopped once, so that they don't undo a void that they haven't seen.
 - The search under Gifts finds a gift by its whole reference, and overlooks its capitals only from A
@@ -122,8 +117,8 @@ An import's file:
 - It's CSV in UTF-8, with commas. Its first row names the columns, in any order or capitals:
   Reference, Name, Amount and Received for gifts, Name for past donors, and optionally Email. Other
   columns, spaces around values, and rows with nothing in these columns are ignored.
-- It's refused if it can't be read, lacks one of its columns or has it twice, or has more than 5,000
-  rows, not counting the first or the empty ones.
+- It's refused if it can't be read, lacks one of its columns or has it twice, or has too many rows,
+  not counting the first or the empty ones.
 - A row may leave off its last cells. It has extra cells if it has more than the first row, even
   empty ones, or a value past the last named column. Such a row is only ignored if it's wholly empty.
 - Amounts read like 1250.5 or $1,250.50, with two decimals at most. One that has a comma can't begin
