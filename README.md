@@ -51,14 +51,14 @@ The proofs are about the server. They take Stet's store and accounts on trust, a
 **These are proved of every change to the saved data,** even by code that's added later (src/state.stet). Of what an earlier release saved, only the totals are checked.
 - Each total is the sum of its matches that aren't void, and a donor's never rises past the pledge's limit.
 - A new gift gets all that each pledge allows, and no more. That respects the pledge's dates and whom it covers, and leaves out a donor who is taken for its sponsor.
-- Gifts are numbered in order, are from 2000 or later, and never share a reference. A gift and its matches are never edited, but only voided or restored together, and each void and restore stays listed.
+- New gifts are numbered in order, are from 2000 or later, and never share a reference. A gift and its matches are never edited, but only voided or restored together, and each void and restore stays listed.
 - While a pledge has matches that aren't void, its dates and limit can't be changed so as to rule them out. No change takes its payments past its cap.
 - Only staff and managers change gifts or donors, and only a manager changes a pledge's terms or payments.
 
 **These are proved of today's requests:**
 - The desk's preview has the right amount and a true reason from every pledge. A gift is saved with the amount and day that were sent, and just the matches that were quoted.
 - No gift is recorded, imported or restored with a standing gift's donor, amount and day, unless the request confirms that it's separate.
-- Splitting a gift unlocks no more than giving it whole. That's proved of the function that decides a match, while the pledge's terms and its sponsor's details stay the same, the donor's do too, and nothing is voided or restored.
+- Splitting a gift unlocks no more than giving it whole. That's proved of the function that decides a match, while nothing is voided or restored, and nobody changes the pledge's terms or the donor's or sponsor's details.
 - An import's gifts are matched oldest day first, and a row that's left out changes nothing. A restore changes no other gift.
 - On each pledge, a sponsor is shown as owing what it has matched less its payments, or nothing if they've paid ahead.
 - Nothing that a sponsor's queries return is taken from the list of donors, from a gift's note or reference, or from another sponsor's pledge. That covers the seven in src/privacy.stet, which are all that they can call today. That nothing leaks in another way is only tested, and nothing covers how long a reply takes.
