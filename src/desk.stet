@@ -18,7 +18,6 @@ import ./intake { Line, Preview, Share }
 import ./ledger
 import ./matching { Offer }
 import ./repeats { Repeat }
-import ./rules
 import ./state { Gift, State, database }
 
 pub type Note = state.Note
@@ -189,7 +188,9 @@ export mutation record(
     return :repeats(shown)
   }
 
-  :recorded(save_gift(edit db, edit tx, staff, proposal, quoted, note))
+  number = save_gift(edit db, edit tx, staff, proposal, quoted, note)
+  proof growth.keeps_rules(old db, db, tx.members)
+  :recorded(number)
 }
 
 // Someone who isn't listed has no gift to repeat.
@@ -207,6 +208,7 @@ fn save_gift(
   note: Note,
 ) -> Int {
   proved require proposal.day.year >= 2000
+  claim if succeeds { growth.adds_gifts(old db, db, tx.members) }
 
   // A refusal saves nothing, so the quote can be checked against the gift as it would be saved.
   donor_id = match proposal.giver {
@@ -225,7 +227,6 @@ fn save_gift(
   })
 
   proof growth.adding_more(old db, listed, db, tx.members)
-  proof growth.keeps_rules(old db, db, tx.members)
   quoted.check_unchanged(
     current.shares,
     message: "The match has changed, and this gift now unlocks {dollars(current.unlocked)}. It hasn't been recorded yet, so check the preview and record it again.",

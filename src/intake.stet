@@ -101,6 +101,13 @@ pub fn enter(edit db: State, accounts: Members, staff: Staff, gift: Gift) -> (In
     }
   }
 
+  claim if succeeds {
+    every id: Text {
+      db.matches.row((result.0, id)) == (old db).matches.row((result.0, id))
+        or result.1.shares.any(share => share.pledge_id == id)
+    }
+  }
+
   claim identical(db.donors, (old db).donors)
 
   giver = access.read_donor(db, staff, gift.donor_id)
